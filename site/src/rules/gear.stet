@@ -1,0 +1,139 @@
+// The things in a studio, and which of them can be wired together.
+import json { Json }
+
+pub const max_sounds = 8
+pub const max_channels = 16
+pub const max_name_length = 24
+
+pub type SoundId = Int where 0 <= it < max_sounds
+pub type ChannelId = Int where 0 <= it < max_channels
+pub type Name = Text where not it.is_blank() and it.char_count() <= max_name_length
+
+pub table Computer | label: Str {
+  gaming           | "Gaming PC"
+  streaming        | "Streaming PC"
+}
+
+pub table Listener | label: Str  | is_public: Bool {
+  you              | "You"       | false
+  teammates        | "Teammates" | false
+  viewers          | "Viewers"   | true
+  recording        | "Recording" | true
+}
+
+// A sound's speaker is the listener who makes it, and so could hear it come back as an echo.
+pub table SoundKind | label: Str    | speaker: Listener? {
+  voice             | "Voice"       | :you
+  game              | "Game"        | none
+  music             | "Music"       | none
+  chat              | "Team chat"   | :teammates
+  alerts            | "Alerts"      | none
+  call              | "Call"        | none
+  other             | "Other sound" | none
+}
+
+pub type Wish = hear | not_hear | either
+
+pub data Wishes {
+  you: Wish = :not_hear,
+  teammates: Wish = :not_hear,
+  viewers: Wish = :not_hear,
+  recording: Wish = :not_hear,
+}
+
+pub fn Wishes.of(self, listener: Listener) -> edit Wish {
+  match listener {
+    :you => @you
+    :teammates => @teammates
+    :viewers => @viewers
+    :recording => @recording
+  }
+}
+
+pub data Sound { name: Name, kind: SoundKind, computer: Computer, wishes: Wishes, is_private: Bool }
+
+// Whether this listener must not hear the sound, whatever was wished.
+pub fn Sound.is_barred_from(self, listener: Listener) -> Bool {
+  (@is_private and listener.is_public) or (@kind == :chat and listener == :teammates)
+}
+
+pub fn Sound.wish(self, listener: Listener) -> Wish {
+  if @is_barred_from(listener) { :not_hear } else { @wishes.of(listener) }
+}
+
+// A cable is a channel whose two ends are on different computers.
+pub table Place      | input: Computer | output: Computer {
+  gaming_mixer       | :gaming         | :gaming
+  streaming_mixer    | :streaming      | :streaming
+  cable_to_streaming | :gaming         | :streaming
+  cable_to_gaming    | :streaming      | :gaming
+}
+
+pub fn Place.is_cable(self) -> Bool { @input != @output }
+
+pub data Channel { name: Name, place: Place }
+
+pub type Node = sound(SoundId) | channel(ChannelId) | listener(Listener)
+pub data Wire { from: Node, to: Node }
+
+pub data Gear {
+  sounds: Map<SoundId, Sound> = Map(),
+  channels: Map<ChannelId, Channel> = Map(),
+  headphones: Computer = :gaming,
+  chat_app: Computer = :gaming,
+}
+
+pub Gear is Json
+pub Wire is Json
+
+pub fn Gear.computer_of(self, listener: Listener) -> Computer {
+  match listener {
+    :you => @headphones
+    :teammates => @chat_app
+    :viewers | :recording => :streaming
+  }
+}
+
+pub fn Gear.nodes(self) -> List<Node> {
+  sounds = @sounds.keys().map(id => Node.sound(id))
+  channels = @channels.keys().map(id => Node.channel(id))
+  sounds + channels + Listener.all.map(listener => Node.listener(listener))
+}
+
+// This is none for anything but one of this gear's channels.
+pub fn Gear.place_of(self, node: Node) -> Place? {
+  :channel(id) = node else return none
+  @channels.get(id)?.place
+}
+
+pub fn Gear.is_cable(self, node: Node) -> Bool {
+  @place_of(node) is some(place) and place.is_cable()
+}
+
+fn Gear.is_mixer_channel(self, node: Node) -> Bool {
+  @place_of(node) is some(place) and not place.is_cable()
+}
+
+fn Gear.output_of(self, node: Node) -> Computer? {
+  if node is :sound(id) { @sounds.get(id)?.computer } else { @place_of(node)?.output }
+}
+
+fn Gear.input_of(self, node: Node) -> Computer? {
+  if node is :listener(listener) { @computer_of(listener) } else { @place_of(node)?.input }
+}
+
+// A wire stays on one computer, and has a mixer channel at one end or both.
+pub fn Gear.allows(self, wire: Wire) -> Bool {
+  computer = @output_of(wire.from) else return false
+  touches_mixer = @is_mixer_channel(wire.from) or @is_mixer_channel(wire.to)
+  wire.from != wire.to and @input_of(wire.to) == computer and touches_mixer
+}
+
+// This is none if the node isn't part of this gear.
+pub fn Gear.name_of(self, node: Node) -> Text? {
+  match node {
+    :sound(id) => (try @sounds.get(id)).name
+    :channel(id) => (try @channels.get(id)).name
+    :listener(listener) => listener.label
+  }
+}

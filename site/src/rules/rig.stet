@@ -1,0 +1,128 @@
+// A rig is the gear and the wires between it. These are all the ways to change one.
+import json { Json }
+import unicode
+import ./gear {
+  Channel, ChannelId, Computer, Gear, Listener, Name, Node, Place, Sound, SoundId, SoundKind, Wire,
+  Wish, Wishes, max_channels, max_sounds,
+}
+
+pub type Rig { pub readonly gear: Gear, pub readonly wires: Set<Wire> }
+  // No wire dangles, or gets to the other computer without a cable.
+  claim every wire in @wires { @gear.allows(wire) }
+
+pub Rig is Json
+
+// Leaves out the wires that the gear doesn't allow.
+pub fn Rig.new(take gear: Gear = Gear {}, wires: Set<Wire> = Set()) -> Rig {
+  claim identical(result.gear, gear)
+
+  var allowed = Set<Wire>()
+  for wire in wires {
+    if gear.allows(wire) { allowed.add(wire) }
+  }
+
+  Rig { gear, wires: allowed }
+}
+
+fn Rig.change_gear(edit self, change: fn(edit Gear)) {
+  var gear = @gear
+  change(edit gear)
+  self = Rig(gear, @wires)
+}
+
+pub fn Rig.connect(edit self, wire: Wire) {
+  if @gear.allows(wire) { @wires.add(wire) }
+}
+
+pub fn Rig.disconnect(edit self, wire: Wire) { @wires.retain(other => other != wire) }
+
+pub fn Rig.name(self, node: Node) -> Text {
+  @gear.name_of(node) else panic("the node isn't in this rig")
+}
+
+table usual_wishes(kind: SoundKind) -> Wishes {
+  :voice => Wishes { you: :either, teammates: :hear, viewers: :hear, recording: :hear }
+  :music => Wishes { you: :hear, viewers: :hear }
+  :call  => Wishes { you: :hear }
+  else   => Wishes { you: :hear, viewers: :hear, recording: :hear }
+}
+
+// Returns none if the rig has no room for another.
+pub fn Rig.add_sound(edit self, kind: SoundKind, computer: Computer) -> ignorable Node? {
+  id = try SoundId.of(first_free(@gear.sounds.keys()))
+  name = @unused_name(kind.label)
+  sound = Sound { name, kind, computer, wishes: usual_wishes(kind), is_private: kind == :call }
+  @change_gear(gear => gear.sounds[id] = sound)
+  Node.sound(id)
+}
+
+// Returns none if the rig has no room for another.
+pub fn Rig.add_channel(edit self, place: Place) -> ignorable Node? {
+  id = try ChannelId.of(first_free(@gear.channels.keys()))
+  name = @unused_name(if place.is_cable() { "Cable" } else { "Channel" })
+  @change_gear(gear => gear.channels[id] = Channel { name, place })
+  Node.channel(id)
+}
+
+fn first_free(ids: [Int]) -> Int {
+  var id = 0
+  while ids.has(id) { id += 1 }
+  id
+}
+
+pub fn Rig.remove(edit self, node: Node) {
+  @change_gear(gear => {
+    gear.sounds.retain((id, _) => node != :sound(id))
+    gear.channels.retain((id, _) => node != :channel(id))
+  })
+}
+
+// Moves a sound, the headphones or the chat app, which loses the wires that it had.
+pub fn Rig.move_to(edit self, node: Node, computer: Computer) {
+  @change_gear(gear => match node {
+    :sound(id) => if edit gear.sounds.get(id) is some(sound) { sound.computer = computer }
+    :listener(:you) => gear.headphones = computer
+    :listener(:teammates) => gear.chat_app = computer
+    else => {}
+  })
+}
+
+pub fn Rig.set_private(edit self, id: SoundId, is_private: Bool) {
+  @change_gear(gear => if edit gear.sounds.get(id) is some(sound) { sound.is_private = is_private })
+}
+
+pub fn Rig.set_wish(edit self, id: SoundId, listener: Listener, wish: Wish) {
+  @change_gear(gear => if edit gear.sounds.get(id) is some(sound) {
+    sound.wishes.of(listener) = wish
+  })
+}
+
+pub fn Rig.node_named(self, name: Str) -> Node? {
+  @gear.nodes().first_where(node => @name(node).equals_no_case_ascii(name))
+}
+
+fn Rig.unused_name(self, stem: Str) -> Name {
+  var name: Text = stem, number = 1
+  while @node_named(name) is not none {
+    number += 1
+    name = "{stem} {number}"
+  }
+
+  name
+}
+
+pub type NameError = blank | too_long | taken
+
+// Paths and the checklist speak of things by name, so no two may share one.
+pub fn Rig.rename(edit self, node: Node, typed: Str) {
+  trimmed = unicode.trim(typed)
+  if trimmed.is_empty() { fail NameError.blank }
+  name = Name.of(trimmed) else fail NameError.too_long
+  if @node_named(name) is some(other) and other != node { fail NameError.taken }
+
+  @change_gear(gear => match node {
+    :sound(id) => if edit gear.sounds.get(id) is some(sound) { sound.name = name }
+    :channel(id) => if edit gear.channels.get(id) is some(channel) { channel.name = name }
+    :listener(_) => {}
+  })
+}

@@ -1,0 +1,76 @@
+import json
+
+// Voice → Channel → You, all on the gaming PC.
+fn small_rig() -> Rig {
+  var rig = Rig()
+  rig.add_sound(:voice, :gaming)
+  rig.add_channel(:gaming_mixer)
+  rig.connect(Wire { from: :sound(0), to: :channel(0) })
+  rig.connect(Wire { from: :channel(0), to: :listener(:you) })
+  rig
+}
+
+test "sound only changes computers by a cable, with a mixer channel at each end" {
+  var rig = small_rig()
+  rig.add_channel(:cable_to_streaming)
+  rig.add_channel(:streaming_mixer)
+  for from in rig.gear.nodes() {
+    for to in rig.gear.nodes() { rig.connect(Wire { from, to }) }
+  }
+
+  var wires = List<Text>()
+  for wire in rig.wires { wires.push("{rig.name(wire.from)} > {rig.name(wire.to)}") }
+  expect wires == [
+    "Voice > Channel", "Channel > You", "Channel > Cable", "Channel > Teammates",
+    "Cable > Channel 2", "Channel 2 > Viewers", "Channel 2 > Recording",
+  ]
+}
+
+test "a new channel doesn't inherit the wires of a removed one" {
+  var rig = small_rig()
+  rig.remove(:channel(0))
+  expect rig.add_channel(:gaming_mixer) == Node.channel(0)
+  expect rig.wires.is_empty() and rig.gear.sounds.size == 1
+}
+
+test "moving to the other computer unplugs just what moved" {
+  var rig = small_rig()
+  rig.move_to(:sound(0), :gaming)
+  expect rig == small_rig()
+  rig.move_to(:listener(:you), :streaming)
+  expect rig.wires == Set.of([Wire { from: :sound(0), to: :channel(0) }])
+}
+
+test "a rig holds 8 sounds and 16 channels" {
+  var rig = Rig()
+  for _ in 0..8 { expect rig.add_sound(:game, :gaming) is not none }
+  for _ in 0..16 { expect rig.add_channel(:gaming_mixer) is not none }
+  expect rig.add_sound(:game, :gaming) is none
+  expect rig.add_channel(:cable_to_gaming) is none
+  expect rig.name(:sound(7)) == "Game 8"
+}
+
+test "a name is trimmed, and can't be blank, long or taken" {
+  var rig = small_rig()
+  expect rig.rename(:channel(0), " ") fails NameError.blank
+  expect rig.rename(:channel(0), "x".repeat(25)) fails NameError.too_long
+  expect rig.rename(:channel(0), "voice") fails NameError.taken
+  expect rig == small_rig()
+  rig.rename(:sound(0), " VOICE ")
+  expect rig.name(:sound(0)) == "VOICE"
+}
+
+test "being private overrides a wish, without forgetting it" {
+  var rig = small_rig()
+  rig.set_private(0, true)
+  expect Listener.all.map(it => rig.gear.sounds[0].wish(it))
+    == [:either, :hear, :not_hear, :not_hear]
+  rig.set_private(0, false)
+  expect rig == small_rig()
+}
+
+test "a rig reads back from JSON, unless it has an impossible wire" {
+  text = json.encode(small_rig())
+  expect json.try_decode<Rig>(text) == small_rig()
+  expect json.try_decode<Rig>(text.replace(`"listener":"you"`, `"listener":"viewers"`)) is none
+}
