@@ -6,19 +6,21 @@ import ./gear {
   Wish, Wishes, max_channels, max_sounds,
 }
 
-pub type Rig { pub readonly gear: Gear, pub readonly wires: Set<Wire> }
+pub type Rig { pub readonly gear: Gear, pub readonly wires: List<Wire> }
   // No wire dangles, or gets to the other computer without a cable.
   claim every wire in @wires { @gear.allows(wire) }
+  // allow(slow-guard): the gear allows a few hundred wires at most, so a repeat is soon found.
+  claim every at, wire in @wires { not @wires[..at].has(wire) }
 
 pub Rig is Json
 
 // Leaves out the wires that the gear doesn't allow.
-pub fn Rig.new(take gear: Gear = Gear {}, wires: Set<Wire> = Set()) -> Rig {
+pub fn Rig.new(take gear: Gear = Gear {}, wires: [Wire] = []) -> Rig {
   claim identical(result.gear, gear)
 
-  var allowed = Set<Wire>()
+  var allowed = List<Wire>()
   for wire in wires {
-    if gear.allows(wire) { allowed.add(wire) }
+    if gear.allows(wire) and not allowed.has(wire) { allowed.push(wire) }
   }
 
   Rig { gear, wires: allowed }
@@ -31,7 +33,7 @@ fn Rig.change_gear(edit self, change: fn(edit Gear)) {
 }
 
 pub fn Rig.connect(edit self, wire: Wire) {
-  if @gear.allows(wire) { @wires.add(wire) }
+  if @gear.allows(wire) and not @wires.has(wire) { @wires.push(wire) }
 }
 
 pub fn Rig.disconnect(edit self, wire: Wire) { @wires.retain(other => other != wire) }

@@ -38,7 +38,7 @@ test "moving to the other computer unplugs just what moved" {
   rig.move_to(:sound(0), :gaming)
   expect rig == small_rig()
   rig.move_to(:listener(:you), :streaming)
-  expect rig.wires == Set.of([Wire { from: :sound(0), to: :channel(0) }])
+  expect rig.wires == [Wire { from: :sound(0), to: :channel(0) }]
 }
 
 test "a rig holds 8 sounds and 16 channels" {

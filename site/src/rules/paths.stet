@@ -1,0 +1,114 @@
+// Follows the wires from one node to another.
+import ./gear { Node, Wire }
+
+part proofs/paths
+
+pub type Route = List<Node>
+
+// A walk follows wires, and may go round a loop.
+pub spec fn is_walk(wires: [Wire], nodes: [Node], from: Node, to: Node) -> Bool {
+  nodes.size > 0
+    and nodes[0] == from
+    and nodes[nodes.size - 1] == to
+    and every i in 1..nodes.size { wires.has(Wire { from: nodes[i - 1], to: nodes[i] }) }
+}
+
+// A path is a walk that passes no node twice.
+pub spec fn is_path(wires: [Wire], nodes: [Node], from: Node, to: Node) -> Bool {
+  is_walk(wires, nodes, from, to) and every later in 0..nodes.size {
+    every earlier in 0..later { nodes[earlier] != nodes[later] }
+  }
+}
+
+// Returns the nodes that lead to `to`, starting with itself.
+pub fn upstream(wires: [Wire], to: Node) -> List<Node> {
+  claim result.has(to) and result.all_distinct(node => node)
+  claim every wire in wires {
+    if result.has(wire.to) { result.has(wire.from) }
+  }
+
+  claim terminates
+
+  var found: List<Node> = [to]
+  var untried = wires_not_leaving(wires, to)
+  while untried.find_where(wire => found.has(wire.to)) is some(at) {
+    invariant every wire in wires { found.has(wire.from) or untried.has(wire) }
+    invariant every wire in untried { not found.has(wire.from) }
+    decreases untried.size
+
+    node = untried[at].from
+    found.push(node)
+    untried = wires_not_leaving(untried, node)
+  }
+
+  found
+}
+
+fn wires_not_leaving(wires: [Wire], node: Node) -> List<Wire> {
+  claim are_onward(wires, result, node)
+  claim every wire in wires { wire.from != node or result.size < wires.size }
+
+  wires.filter(wire => wire.from != node)
+}
+
+pub fn reaches(wires: [Wire], from: Node, to: Node) -> Bool {
+  claim every walk: Route {
+    if is_walk(wires, walk, from, to) { result }
+  }
+
+  found = upstream(wires, to)
+  prove every walk: Route {
+    if is_walk(wires, walk, from, to) { found.has(from) }
+  } by {
+    walk_stays_upstream(wires, found, walk, from, to, 0)
+  }
+
+  found.has(from)
+}
+
+// Returns different paths, and all of them unless there are `limit` or more. Sixteen channels can
+// have trillions of paths between them, which is why there's a limit.
+pub fn find_paths(wires: [Wire], from: Node, to: Node, limit: Int) -> List<Route> {
+  claim every path in result { is_path(wires, path, from, to) }
+  claim result.all_distinct(path => path)
+  claim result.size >= limit or every path: Route {
+    if is_path(wires, path, from, to) { result.has(path) }
+  }
+
+  claim terminates
+  decreases wires.size
+
+  if from == to { return [[from]] }
+
+  // Only a step that can still reach the end is taken, so no time is lost in a maze of loops.
+  onward = wires_not_leaving(wires, from)
+  steps = upstream(onward, to)
+  var found = List<Route>()
+  for at, step in steps {
+    invariant every path in found {
+      is_path(wires, path, from, to) and path.size > 1 and steps[..at].has(path[1])
+    }
+
+    invariant found.all_distinct(path => path)
+    invariant every path: Route {
+      if is_path(wires, path, from, to) and steps[..at].has(path[1]) { found.has(path) }
+    }
+
+    if not wires.has(Wire { from, to: step }) { continue }
+    tails = find_paths(onward, step, to, limit - found.size)
+    paths = tails.map(tail => [from] + tail)
+    proof joined_tails_are_paths(wires, onward, tails, paths, from, step, to)
+    proof joined_tails_are_all_paths(wires, onward, tails, paths, from, step, to)
+    found += paths
+    if found.size >= limit { return found }
+  }
+
+  prove every path: Route {
+    if is_path(wires, path, from, to) { steps.has(path[1]) }
+  } by {
+    tail_is_path(wires, onward, path, from, to)
+    walk_stays_upstream(onward, steps, path[1..], path[1], to, 0)
+  }
+
+  found
+}
