@@ -21,15 +21,14 @@ pub table Listener | label: Str  | is_public: Bool {
   recording        | "Recording" | true
 }
 
-// A sound's speaker is the listener who makes it, and so could hear it come back as an echo.
-pub table SoundKind | label: Str    | speaker: Listener? {
-  voice             | "Voice"       | :you
-  game              | "Game"        | none
-  music             | "Music"       | none
-  chat              | "Team chat"   | :teammates
-  alerts            | "Alerts"      | none
-  call              | "Call"        | none
-  other             | "Other sound" | none
+pub table SoundKind | label: Str {
+  voice             | "Voice"
+  game              | "Game"
+  music             | "Music"
+  chat              | "Team chat"
+  alerts            | "Alerts"
+  call              | "Call"
+  other             | "Other sound"
 }
 
 pub type Wish = hear | not_hear | either

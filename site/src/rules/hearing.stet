@@ -1,0 +1,78 @@
+// What one listener hears of one sound, and what's wrong with that.
+import ./gear { Listener, Node, Sound, SoundId }
+import ./paths { Route, find_paths, is_path }
+import ./rig { Rig }
+
+pub const max_paths = 6
+
+// The worst comes first.
+pub table Fault | label: Str {
+  private_leak  | "Private leak"
+  echo          | "Echo"
+  twice         | "Twice"
+  leak          | "Leak"
+  silence       | "Silence"
+}
+
+pub data Hearing {
+  id: SoundId,
+  sound: Sound,
+  listener: Listener,
+  paths: List<Route>,
+  // The way that the listener's own sound comes back to them late, if it does.
+  echo: Route?,
+}
+
+pub fn Hearing.is_heard(self) -> Bool { not @paths.is_empty() }
+
+pub fn Hearing.has(self, fault: Fault) -> Bool {
+  wish = @sound.wish(@listener)
+  is_secret = @sound.is_private and @listener.is_public
+  match fault {
+    :private_leak => @is_heard() and is_secret
+    :echo => @echo is not none
+    :twice => @paths.size >= 2
+    :leak => @is_heard() and wish == :not_hear and not is_secret and @echo is none
+    :silence => not @is_heard() and wish == :hear
+  }
+}
+
+pub fn Hearing.faults(self) -> List<Fault> { Fault.all.filter(fault => @has(fault)) }
+
+// The hearing's paths are real and different, and none is left out unless there are too many.
+pub spec fn is_traced(rig: Rig, hearing: Hearing) -> Bool {
+  (from, to) = (Node.sound(hearing.id), Node.listener(hearing.listener))
+  (every path in hearing.paths { is_path(rig.wires, path, from, to) })
+    and hearing.paths.all_distinct(path => path)
+    and (hearing.paths.size >= max_paths or every path: Route {
+      if is_path(rig.wires, path, from, to) { hearing.paths.has(path) }
+    })
+}
+
+pub fn trace_sound(rig: Rig, id: SoundId, listener: Listener) -> Hearing {
+  require rig.gear.sounds.has(id)
+  claim result.id == id and result.listener == listener and result.sound == rig.gear.sounds[id]
+  claim is_traced(rig, result)
+
+  sound = rig.gear.sounds[id]
+  paths = find_paths(rig.wires, :sound(id), :listener(listener), max_paths)
+  echo: Route? = match (sound.kind, listener) {
+    // The internet delays the teammates' voices, so any way back to them is late.
+    (:chat, :teammates) => paths.first()
+    (:voice, :you) => route_over_cable(rig, :sound(id), :listener(listener))
+    else => none
+  }
+
+  Hearing { id, sound, listener, paths, echo }
+}
+
+fn route_over_cable(rig: Rig, from: Node, to: Node) -> Route? {
+  for cable in rig.gear.nodes() {
+    if not rig.gear.is_cable(cable) { continue }
+    [there, ..] = find_paths(rig.wires, from, cable, 1) else continue
+    [onward, ..] = find_paths(rig.wires, cable, to, 1) else continue
+    return there + onward[1..]
+  }
+
+  none
+}
