@@ -1,0 +1,39 @@
+// Rigs for tests to try.
+import ./examples { Example }
+import ./gear { Listener, SoundId, Wire, Wish }
+import ./rig { Rig }
+
+pub type Tweak = toggle(u8) | wish(SoundId, Listener, Wish) | make_private(SoundId)
+
+pub fn possible_wires(rig: Rig) -> List<Wire> {
+  nodes = rig.gear.nodes()
+  nodes.flat_map(from => nodes.map(to => Wire { from, to })).filter(wire => rig.gear.allows(wire))
+}
+
+pub fn tweaked(example: Example, tweaks: [Tweak]) -> Rig {
+  var rig = example.rig()
+  wires = possible_wires(rig)
+  for tweak in tweaks {
+    match tweak {
+      :toggle(number) => {
+        // Generated numbers tend to be small, so they're spread out.
+        wire = wires[Int(number) * 37 % wires.size]
+        if rig.wires.has(wire) { rig.disconnect(wire) } else { rig.connect(wire) }
+      }
+      :wish(id, listener, wish) => rig.set_wish(id, listener, wish)
+      :make_private(id) => rig.set_private(id, true)
+    }
+  }
+
+  rig
+}
+
+// The largest rig, with everything on one computer and wired to everything else.
+pub fn tangle() -> Rig {
+  var rig = Rig()
+  for _ in 0..8 { rig.add_sound(:call, :streaming) }
+  for _ in 0..16 { rig.add_channel(:streaming_mixer) }
+  rig.move_to(:listener(:you), :streaming)
+  rig.move_to(:listener(:teammates), :streaming)
+  Rig(rig.gear, possible_wires(rig))
+}

@@ -1,0 +1,47 @@
+// Finds feedback loops.
+import ./gear { Node, Wire }
+import ./paths { Route, find_paths, is_path, is_walk }
+
+// A loop is a walk that ends where it began.
+pub spec fn is_loop(wires: [Wire], route: [Node]) -> Bool {
+  route.size > 1 and is_walk(wires, route, route[0], route[0])
+}
+
+// The loops are real, and every channel that feeds back into itself is on one of them.
+pub spec fn are_the_loops(wires: [Wire], loops: [Route]) -> Bool {
+  (every route in loops { is_loop(wires, route) })
+    and every wire in wires { is_reported(wires, wire, loops) }
+}
+
+spec fn is_reported(wires: [Wire], wire: Wire, loops: [Route]) -> Bool {
+  (any route in loops { route.has(wire.from) })
+    or every back: Route { not is_path(wires, back, wire.to, wire.from) }
+}
+
+// A tangle can hold trillions of loops, so this returns at most one for each channel.
+pub fn find_loops(wires: [Wire]) -> List<Route> {
+  claim are_the_loops(wires, result)
+  claim terminates
+
+  var loops = List<Route>()
+  for at, wire in wires {
+    invariant every route in loops { is_loop(wires, route) }
+    invariant every done in wires[..at] { is_reported(wires, done, loops) }
+
+    if loops.any(route => route.has(wire.from)) { continue }
+    if loop_through(wires, wire) is some(route) { loops.push(route) }
+  }
+
+  loops
+}
+
+fn loop_through(wires: [Wire], wire: Wire) -> Route? {
+  proved require wires.has(wire)
+  claim if result is some(route) { is_loop(wires, route) and route.has(wire.from) }
+  claim if result is none {
+    every back: Route { not is_path(wires, back, wire.to, wire.from) }
+  }
+
+  [back, ..] = find_paths(wires, wire.to, wire.from, 1) else return none
+  [wire.from] + back
+}

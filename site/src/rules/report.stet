@@ -1,0 +1,137 @@
+// Everything that the page says about a rig.
+import ./gear { Listener, SoundId }
+import ./hearing { Fault, Hearing, is_traced, trace_sound }
+import ./loops { are_the_loops, find_loops }
+import ./paths { Route, is_path, reaches }
+import ./rig { Rig }
+
+// One fault of one sound, with each listener who's affected.
+pub data Problem { fault: Fault, id: SoundId, hearings: List<Hearing> }
+
+// A loop, with the sounds that get into it and the listeners who hear it howl.
+pub data Feedback { route: Route, sounds: List<SoundId>, listeners: List<Listener> }
+
+pub data Report { hearings: List<Hearing>, problems: List<Problem>, feedback: List<Feedback> }
+
+pub fn Report.problem_count(self) -> Int { @problems.size + @feedback.size }
+
+pub fn Report.hearing(self, id: SoundId, listener: Listener) -> Hearing? {
+  @hearings.first_where(hearing => hearing.id == id and hearing.listener == listener)
+}
+
+pub fn Report.howls(self, id: SoundId, listener: Listener) -> Bool {
+  @feedback.any(it => it.sounds.has(id) and it.listeners.has(listener))
+}
+
+spec fn is_flagged(problems: [Problem], fault: Fault, hearing: Hearing) -> Bool {
+  any problem in problems {
+    problem.fault == fault and problem.id == hearing.id and problem.hearings.has(hearing)
+  }
+}
+
+spec fn covers(hearings: [Hearing], id: SoundId, listener: Listener) -> Bool {
+  any hearing in hearings { hearing.id == id and hearing.listener == listener }
+}
+
+pub fn diagnose(rig: Rig) -> Report {
+  claim every id, _ in rig.gear.sounds {
+    every listener: Listener { covers(result.hearings, id, listener) }
+  }
+
+  claim every hearing in result.hearings {
+    is_traced(rig, hearing) and every fault: Fault {
+      if hearing.has(fault) { is_flagged(result.problems, fault, hearing) }
+    }
+  }
+
+  // She's never sent looking for a path that isn't there, or for a double that's a single.
+  claim every problem in result.problems {
+    every hearing in problem.hearings {
+      is_traced(rig, hearing) and (problem.fault != :twice or hearing.paths.size >= 2)
+    }
+  }
+
+  claim are_the_loops(rig.wires, result.feedback.map(it => it.route))
+  claim terminates
+
+  hearings = trace_all(rig)
+  Report { problems: list_problems(hearings), hearings, feedback: find_feedback(rig) }
+}
+
+// A sound that reaches a listener by two paths is flagged, with both of them. Where there are more
+// than six, six stand for them all.
+pub proof fn two_paths_are_flagged(rig: Rig, id: SoundId, listener: Listener, a: Route, b: Route) {
+  require rig.gear.sounds.has(id), a != b
+  require is_path(rig.wires, a, :sound(id), :listener(listener))
+  require is_path(rig.wires, b, :sound(id), :listener(listener))
+  claim if diagnose(rig) returns report {
+    any hearing in report.hearings {
+      hearing.id == id
+        and hearing.listener == listener
+        and is_flagged(report.problems, :twice, hearing)
+        and (hearing.paths.has(a) and hearing.paths.has(b) or hearing.paths.size >= 6)
+    }
+  }
+}
+
+fn trace_all(rig: Rig) -> List<Hearing> {
+  claim every hearing in result { is_traced(rig, hearing) }
+  claim every id, _ in rig.gear.sounds {
+    every listener: Listener { covers(result, id, listener) }
+  }
+
+  rig.gear.sounds.keys()
+    .flat_map(id => Listener.all.map(listener => trace_sound(rig, id, listener)))
+}
+
+fn list_problems(hearings: [Hearing]) -> List<Problem> {
+  claim every hearing in hearings {
+    every fault: Fault {
+      if hearing.has(fault) { is_flagged(result, fault, hearing) }
+    }
+  }
+
+  claim every problem in result {
+    every hearing in problem.hearings { hearings.has(hearing) and hearing.has(problem.fault) }
+  }
+
+  Fault.all.flat_map(fault => problems_of(fault, hearings))
+}
+
+fn problems_of(fault: Fault, hearings: [Hearing]) -> List<Problem> {
+  claim every hearing in hearings {
+    if hearing.has(fault) { is_flagged(result, fault, hearing) }
+  }
+
+  claim every problem in result {
+    every hearing in problem.hearings { hearings.has(hearing) and hearing.has(problem.fault) }
+  }
+
+  var problems = List<Problem>()
+  for id in 0..gear.max_sounds {
+    invariant every hearing in hearings {
+      if hearing.id < id and hearing.has(fault) { is_flagged(problems, fault, hearing) }
+    }
+
+    affected = hearings.filter(hearing => hearing.id == id and hearing.has(fault))
+    if not affected.is_empty() { problems.push(Problem { fault, id, hearings: affected }) }
+  }
+
+  problems
+}
+
+fn find_feedback(rig: Rig) -> List<Feedback> {
+  claim are_the_loops(rig.wires, result.map(it => it.route))
+
+  find_loops(rig.wires).map(route => Feedback {
+    route,
+    sounds: sounds_in(rig, route[0]),
+    listeners: Listener.all.filter(listener => reaches(rig.wires, route[0], :listener(listener))),
+  })
+}
+
+// The sounds that a channel carries, or a listener hears.
+pub fn sounds_in(rig: Rig, node: gear.Node) -> List<SoundId> {
+  sources = paths.upstream(rig.wires, node)
+  rig.gear.sounds.keys().filter(id => sources.has(:sound(id)))
+}

@@ -1,0 +1,45 @@
+import ./examples { Example, patch }
+import ./helpers { tangle }
+
+fn summary(report: Report) -> List<Text> {
+  report.problems.map(problem => {
+    listeners = problem.hearings.map(it => it.listener.name).join(" ")
+    "{problem.fault.name} {problem.hearings[0].sound.name}: {listeners}"
+  })
+}
+
+test "problems are grouped by fault and sound, worst first" {
+  expect summary(diagnose(Example.first_night.rig())) == [
+    "private_leak Family call: viewers recording",
+    "echo Team chat: teammates",
+    "twice Voice: viewers recording",
+    "leak Music: recording",
+    "silence Alerts: you",
+  ]
+}
+
+test "a tidy rig and an empty one have no problems" {
+  expect diagnose(Example.tidy.rig()).problem_count() == 0
+  expect diagnose(Rig()).problem_count() == 0
+}
+
+test "a loop is reported once, with those who hear it" {
+  rig = Example.howl.rig()
+  [howl] = diagnose(rig).feedback else panic("expected one loop")
+  expect howl.route.map(node => rig.name(node))
+    == ["Desktop", "Capture card", "Stream mix", "Return cable", "Desktop"]
+  expect howl.listeners == [:you, :viewers, :recording] and howl.sounds.size == 5
+}
+
+test "separate loops are each reported, even with no sound in them" {
+  var rig = Example.unwired.rig()
+  patch(edit rig, "Mic > Desktop > Mic")
+  patch(edit rig, "Music > Media > Stream mix > Media")
+  expect diagnose(rig).feedback.map(it => it.sounds) == [[], [3]]
+}
+
+test "the largest tangle is diagnosed" {
+  report = diagnose(tangle())
+  expect report.hearings.size == 32 and report.hearings.all(it => it.paths.size == 6)
+  expect 1 <= report.feedback.size <= 16
+}
