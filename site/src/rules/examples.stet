@@ -4,8 +4,8 @@ import ./rig { Rig }
 
 pub table Example | title: Str           | summary: Str {
   first_night     | "First night"        | "Wired in a hurry, with five classic mistakes"
-  howl            | "The howl"           | "One wire too many makes a feedback loop"
-  cable_short     | "One cable short"    | "No wiring can give her what she wants"
+  howl            | "The howl"           | "Listening to your own stream makes a loop"
+  cable_short     | "One cable short"    | "Team chat on the stream, but not the recording"
   tidy            | "Ready to go live"   | "Everyone hears just what they should"
   unwired         | "Start from scratch" | "Five sounds, a few channels and no wires"
 }
@@ -27,7 +27,7 @@ fn unwired() -> Rig {
   add_channels(edit rig, :gaming_mixer, ["Mic", "Desktop", "Headset"])
   add_channels(edit rig, :cable_to_gaming, ["Return cable"])
   add_channels(edit rig, :cable_to_streaming, ["Capture card", "Aux cable"])
-  add_channels(edit rig, :streaming_mixer, ["Media", "Stream mix"])
+  add_channels(edit rig, :streaming_mixer, ["Monitor", "Media", "Stream mix"])
   rig
 }
 
@@ -38,7 +38,8 @@ fn half_wired() -> Rig {
   patch(edit rig, "Mic > Aux cable > Stream mix > Viewers")
   patch(edit rig, "Game > Desktop > Capture card > Stream mix > Recording")
   patch(edit rig, "Desktop > You")
-  patch(edit rig, "Music > Media > Return cable > Headset > You")
+  patch(edit rig, "Music > Monitor > Return cable > Headset > You")
+  patch(edit rig, "Music > Media")
   patch(edit rig, "Alerts > Stream mix")
   rig
 }
@@ -57,18 +58,15 @@ fn first_night() -> Rig {
 
 fn tidy() -> Rig {
   var rig = half_wired()
-  add_channels(edit rig, :streaming_mixer, ["Monitor"])
   patch(edit rig, "Team chat > Desktop")
   patch(edit rig, "Media > Viewers")
-  patch(edit rig, "Alerts > Monitor > Return cable")
+  patch(edit rig, "Alerts > Monitor")
   rig
 }
 
 fn howl() -> Rig {
-  var rig = half_wired()
-  rig.remove(named(rig, "Headset"))
-  patch(edit rig, "Team chat > Desktop")
-  patch(edit rig, "Media > Viewers")
+  var rig = tidy()
+  rig.disconnect(Wire { from: named(rig, "Return cable"), to: named(rig, "Headset") })
   patch(edit rig, "Stream mix > Return cable > Desktop")
   rig
 }

@@ -109,7 +109,7 @@ pub fn Gear.is_cable(self, node: Node) -> Bool {
   @place_of(node) is some(place) and place.is_cable()
 }
 
-fn Gear.is_mixer_channel(self, node: Node) -> Bool {
+pub fn Gear.is_mixer_channel(self, node: Node) -> Bool {
   @place_of(node) is some(place) and not place.is_cable()
 }
 
@@ -126,6 +126,11 @@ pub fn Gear.allows(self, wire: Wire) -> Bool {
   computer = @output_of(wire.from) else return false
   touches_mixer = @is_mixer_channel(wire.from) or @is_mixer_channel(wire.to)
   wire.from != wire.to and @input_of(wire.to) == computer and touches_mixer
+}
+
+pub fn Gear.possible_wires(self) -> List<Wire> {
+  nodes = @nodes()
+  nodes.flat_map(from => nodes.map(to => Wire { from, to })).filter(wire => @allows(wire))
 }
 
 // This is none if the node isn't part of this gear.

@@ -5,14 +5,9 @@ import ./rig { Rig }
 
 pub type Tweak = toggle(u8) | wish(SoundId, Listener, Wish) | make_private(SoundId)
 
-pub fn possible_wires(rig: Rig) -> List<Wire> {
-  nodes = rig.gear.nodes()
-  nodes.flat_map(from => nodes.map(to => Wire { from, to })).filter(wire => rig.gear.allows(wire))
-}
-
 pub fn tweaked(example: Example, tweaks: [Tweak]) -> Rig {
   var rig = example.rig()
-  wires = possible_wires(rig)
+  wires = rig.gear.possible_wires()
   for tweak in tweaks {
     match tweak {
       :toggle(number) => {
@@ -35,5 +30,5 @@ pub fn tangle() -> Rig {
   for _ in 0..16 { rig.add_channel(:streaming_mixer) }
   rig.move_to(:listener(:you), :streaming)
   rig.move_to(:listener(:teammates), :streaming)
-  Rig(rig.gear, possible_wires(rig))
+  Rig(rig.gear, rig.gear.possible_wires())
 }

@@ -17,7 +17,7 @@ pub fn pin_of(node: Node) -> Pin {
   }
 }
 
-fn node_at(pin: Pin) -> Node {
+pub fn node_at(pin: Pin) -> Node {
   if pin < first_channel { return :sound(pin) }
   if pin < first_listener { return :channel(pin - first_channel) }
   :listener(Listener.all[pin - first_listener])

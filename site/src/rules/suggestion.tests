@@ -1,0 +1,64 @@
+import ./examples { Example, named, patch }
+import ./helpers { Tweak, tangle, tweaked }
+import ./report { diagnose }
+
+fn suggested(rig: Rig) -> Rig { (suggest(rig) else panic("no suggestion")).rig }
+
+test "a suggestion clears every problem in the examples that have enough gear" {
+  example = each(Example.first_night, Example.howl, Example.unwired)
+  expect diagnose(suggested(example.rig())).problem_count() == 0
+}
+
+test "nothing is suggested for a rig with no problems" {
+  expect suggest(Example.tidy.rig()) is none
+  expect suggest(Rig()) is none
+}
+
+test "one stray wire takes one change" {
+  var rig = Example.tidy.rig()
+  patch(edit rig, "Game > Mic")
+  suggestion = suggest(rig) else panic("no suggestion")
+  expect suggestion.unplug == [Wire { from: named(rig, "Game"), to: named(rig, "Mic") }]
+  expect suggestion.plug == []
+}
+
+test "one problem isn't traded for another, and the missing cable is named" {
+  var rig = Example.cable_short.rig()
+  expect suggest(rig) is none
+  expect missing_channel(rig) == Place.cable_to_streaming
+  rig.add_channel(:cable_to_streaming)
+  expect diagnose(suggested(rig)).problem_count() == 0
+}
+
+test "a secret is kept even if that makes a silence" {
+  var rig = Rig()
+  rig.move_to(:listener(:you), :streaming)
+  rig.add_sound(:call, :streaming)
+  rig.add_sound(:music, :streaming)
+  rig.add_channel(:streaming_mixer)
+  patch(edit rig, "Call > Channel > You")
+  patch(edit rig, "Music > Channel > Viewers")
+  expect diagnose(suggested(rig)).problems.map(it => (it.fault, it.id)) == [(:silence, 0)]
+  expect missing_channel(rig) == Place.streaming_mixer
+}
+
+test "the largest tangle is untangled" { expect diagnose(suggested(tangle())).problem_count() == 0 }
+
+test "a suggestion ends every private leak and loop, and otherwise only takes faults away" (
+  example: Example,
+  tweaks: List<Tweak>,
+) {
+  set_time_limit(120s)
+  rig = tweaked(example, tweaks)
+  before = diagnose(rig)
+  after = diagnose(suggest(rig)?.rig else rig)
+  expect after.feedback.is_empty() and not after.problems.any(it => it.fault == :private_leak)
+
+  was_urgent =
+    not before.feedback.is_empty() or before.problems.any(it => it.fault == :private_leak)
+  for at, hearing in after.hearings {
+    for fault in hearing.faults() {
+      expect before.hearings[at].has(fault) or was_urgent and fault == :silence
+    }
+  }
+}
