@@ -113,6 +113,10 @@ pub fn Gear.is_mixer_channel(self, node: Node) -> Bool {
   @place_of(node) is some(place) and not place.is_cable()
 }
 
+pub fn Gear.mixer_channels(self, computer: Computer) -> List<Node> {
+  @nodes().filter(node => @is_mixer_channel(node) and @input_of(node) == computer)
+}
+
 fn Gear.output_of(self, node: Node) -> Computer? {
   if node is :sound(id) { @sounds.get(id)?.computer } else { @place_of(node)?.output }
 }
