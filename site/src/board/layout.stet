@@ -4,7 +4,6 @@ import ./curves { Point, s_bend, u_turn }
 
 pub const board_width = 840.0
 pub const node_width = 168.0
-pub const node_height = 42.0
 
 const row_height = 56.0
 const heading_height = 44.0
@@ -66,7 +65,7 @@ fn zone(computer: Computer?, top: F64, columns: [Column]) -> Zone {
   Zone { computer, top, height: above + room + zone_padding, spots }
 }
 
-fn Layout.spots(self) -> List<Spot> { @zones.flat_map(it => it.spots) }
+pub fn Layout.spots(self) -> List<Spot> { @zones.flat_map(it => it.spots) }
 
 pub fn Layout.spot_of(self, node: Node) -> Spot? { @spots().first_where(spot => spot.node == node) }
 

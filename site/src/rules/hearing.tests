@@ -5,8 +5,6 @@ fn hearing_of(rig: Rig, name: Str, listener: Listener) -> Hearing {
   trace_sound(rig, id, listener)
 }
 
-fn spell(rig: Rig, route: Route) -> Text { route.map(node => rig.name(node)).join(" > ") }
-
 test "the first night has each kind of fault" {
   rig = Example.first_night.rig()
   expect hearing_of(rig, "Family call", :viewers).faults() == [:private_leak]
@@ -22,9 +20,9 @@ test "two paths are flagged even if they share both ends, or the sound isn't wan
   patch(edit rig, "Desktop > Aux cable")
   hearing = hearing_of(rig, "Family call", :viewers)
   expect hearing.faults() == [:private_leak, :twice]
-  expect hearing.paths.map(path => spell(rig, path)).sorted() == [
-    "Family call > Desktop > Aux cable > Stream mix > Viewers",
-    "Family call > Desktop > Capture card > Stream mix > Viewers",
+  expect hearing.paths.map(path => rig.spell(path)).sorted() == [
+    "Family call → Desktop → Aux cable → Stream mix → Viewers",
+    "Family call → Desktop → Capture card → Stream mix → Viewers",
   ]
 }
 
@@ -38,6 +36,6 @@ test "her own voice is an echo only if it has been over a cable" {
   patch(edit rig, "Return cable > Headset > You")
   hearing = hearing_of(rig, "Voice", :you)
   expect hearing.faults() == [:echo, :twice]
-  expect hearing.echo.map(route => spell(rig, route))
-    == "Voice > Mic > Aux cable > Media > Return cable > Headset > You"
+  expect hearing.echo.map(route => rig.spell(route))
+    == "Voice → Mic → Aux cable → Media → Return cable → Headset → You"
 }

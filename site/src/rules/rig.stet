@@ -42,6 +42,8 @@ pub fn Rig.name(self, node: Node) -> Text {
   @gear.name_of(node) else panic("the node isn't in this rig")
 }
 
+pub fn Rig.spell(self, route: [Node]) -> Text { route.map(node => @name(node)).join(" → ") }
+
 table usual_wishes(kind: SoundKind) -> Wishes {
   :voice => Wishes { you: :either, teammates: :hear, viewers: :hear, recording: :hear }
   :music => Wishes { you: :hear, viewers: :hear }

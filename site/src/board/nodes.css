@@ -1,0 +1,54 @@
+.node { position: absolute; height: 42px; translate: 0 -50% }
+
+.face {
+  display: flex;
+  align-items: center;
+  gap: 8px;
+  width: 100%;
+  height: 100%;
+  padding: 0 14px;
+  border: 1px solid #45405e;
+  border-radius: 9px;
+  background: linear-gradient(#2e2a42, #252236);
+  box-shadow: 0 2px 8px #0007;
+  font-weight: 600;
+  text-align: start;
+}
+.face:hover { border-color: #8d86b3 }
+.face :global(svg) { flex: none; color: var(--sound, #aaa4c9) }
+
+.sound .face {
+  border-color: color-mix(in srgb, var(--sound) 55%, transparent);
+  background: color-mix(in srgb, var(--sound) 13%, #1b1927);
+}
+.cable .face { border-radius: 21px; background: #14121d }
+.listener .face { border-color: #d9d5ee; background: #e9e6f7; color: #1b1927 }
+.listener .face :global(svg) { color: inherit }
+
+.name { flex: 1; max-height: 2.2em; overflow: hidden; overflow-wrap: anywhere; line-height: 1.1 }
+
+/* A lamp is lit for each sound that gets here. */
+.lamps {
+  position: absolute;
+  bottom: -5px;
+  left: 50%;
+  display: flex;
+  gap: 3px;
+  translate: -50%;
+  border-radius: 6px;
+  background: #0d0c14;
+}
+.lamps:has(i) { padding: 3px 5px }
+.lamps i { width: 9px; height: 4px; border-radius: 2px; background: var(--sound); box-shadow: 0 0 5px var(--sound) }
+
+.in, .out { position: absolute; top: 50%; translate: -50% -50% }
+.in, .cable .out { left: 0 }
+.out, .cable .in { left: 100% }
+.socket { width: 13px; height: 13px; border: 2px solid #8d86b3; border-radius: 50%; background: #0d0c14 }
+.socket.out { background: var(--sound, #c9c4e4); border-color: #0d0c14; width: 15px; height: 15px }
+
+@container (width < 640px) {
+  .face { gap: 2px; padding: 0 7px; font-size: 0.6875rem; text-align: center }
+  .face :global(svg:not(.lock)) { display: none }
+  .lamps i { width: 5px }
+}

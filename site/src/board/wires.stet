@@ -1,0 +1,33 @@
+// Draws the wires. Each has a colored strand for every sound that it carries.
+import ../rules/gear { SoundId, Wire }
+import ../rules/report { sounds_in }
+import ../rules/rig { Rig }
+import ./curves { Point, alongside }
+import ./layout { Layout, board_width }
+
+const strand_gap = 3.2
+
+pub view Wires(rig: Rig, layout: Layout) {
+  live carried = Map.of(rig.gear.nodes(), node => (node, sounds_in(rig, node)))
+
+  <svg viewBox="0 0 {board_width} {layout.height}" preserveAspectRatio="none" aria-hidden="true">
+    for wire in rig.wires key wire {
+      course = layout.course_of(wire) else continue
+      sounds = @carried.get(wire.from) else continue
+      <g class="wire" data-wire={rig.spell([wire.from, wire.to])}>
+        <Strands course={course} sounds={sounds}/>
+      </g>
+    }
+  </svg>
+}
+
+view Strands(course: List<Point>, sounds: List<SoundId>) {
+  live center = alongside(course, 0.0)
+
+  <polyline class="sleeve" points={@center} stroke-width={F64(sounds.size) * strand_gap + 4.0}/>
+  if sounds.is_empty() { <polyline class="idle" points={@center}/> }
+  for at, id in sounds key id {
+    offset = (F64(at) - F64(sounds.size - 1) / 2.0) * strand_gap
+    <polyline class="strand sound-{id}" points={alongside(course, offset)}/>
+  }
+}

@@ -1,0 +1,24 @@
+// Ways for page tests to read the board.
+import test_tabs { BrowserTab, css, open_tab }
+
+// The ids of the sounds whose strands are drawn on a wire such as "Mic → You".
+pub fn strands(tab: BrowserTab, wire: Str) -> List<Int> {
+  sounds_within(tab, "[data-wire='{wire}'] .strand")
+}
+
+pub fn lamps(tab: BrowserTab, node: Str) -> List<Int> {
+  sounds_within(tab, "[data-node='{node}'] i")
+}
+
+fn sounds_within(tab: BrowserTab, selector: Str) -> List<Int> {
+  List.filled_by(8, id => id).filter(id => tab.count(css("{selector}.sound-{id}")) > 0)
+}
+
+pub fn has_wire(tab: BrowserTab, wire: Str) -> Bool { tab.count(css("[data-wire='{wire}']")) == 1 }
+
+pub fn open_example(title: Str) -> BrowserTab {
+  tab = open_tab("/")
+  tab.click("Examples")
+  tab.click(title)
+  tab
+}
