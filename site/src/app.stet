@@ -2,20 +2,23 @@ import widgets/shortcuts
 import widgets/toasts
 import widgets/tooltips
 import ./board/board { Board }
+import ./state/focus
 import ./state/plan
 import ./toolbar { Toolbar }
 
-type Shortcut = undo | redo
+type Shortcut = undo | redo | deselect
 
 const commands = [
   shortcuts.Command { id: Shortcut.undo, label: "Undo", keys: "mod+z" },
   shortcuts.Command { id: Shortcut.redo, label: "Redo", keys: "mod+shift+z" },
+  shortcuts.Command { id: Shortcut.deselect, label: "Deselect", keys: "escape" },
 ]
 
 fn run(shortcut: Shortcut) {
   match shortcut {
     :undo => plan.step_back()
     :redo => plan.step_forward()
+    :deselect => focus.clear()
   }
 }
 

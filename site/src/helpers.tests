@@ -22,3 +22,13 @@ pub fn open_example(title: Str) -> BrowserTab {
   tab.click(title)
   tab
 }
+
+pub fn lit_wires(tab: BrowserTab) -> List<Text> {
+  var lit = List<Text>()
+  for position in 1..=tab.count(css(".wire")) {
+    wire = css(".wire.lit:nth-child({position})")
+    if tab.count(wire) == 1 and tab.attribute(wire, "data-wire") is some(name) { lit.push(name) }
+  }
+
+  lit.sorted()
+}

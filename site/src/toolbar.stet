@@ -4,10 +4,12 @@ import widgets/menus
 import widgets/toasts
 import ./rules/examples { Example }
 import ./rules/rig { Rig }
+import ./state/focus
 import ./state/plan
 
 fn load(rig: Rig, title: Str) {
   if rig == plan.rig { return toasts.show("“{title}” is already open.") }
+  focus.clear()
   plan.replace_with(rig)
   toasts.show("Opened “{title}”. Undo brings back what you had.")
 }

@@ -1,5 +1,5 @@
 import test_tabs { css, open_tab }
-import ../helpers { lamps, strands }
+import ../helpers { has_wire, lamps, lit_wires, strands }
 
 with test_tabs
 
@@ -11,4 +11,54 @@ test "each wire and each node shows the sounds that get to it" {
   expect strands(tab, "Return cable → Headset") == [3]
   expect lamps(tab, "Teammates") == [0, 2]
   expect lamps(tab, "You") == [0, 1, 2, 3, 5]
+}
+
+test "choosing a sound lights the wires that it takes, until Escape" {
+  tab = open_tab("/")
+  tab.click("Alerts")
+  expect lit_wires(tab) == ["Alerts → Stream mix", "Stream mix → Recording", "Stream mix → Viewers"]
+  expect tab.count(css(".lit .strand:not(.dim)")) == 3
+  tab.press("escape")
+  expect lit_wires(tab) == []
+}
+
+test "a sound is offered just the channels of its own computer" {
+  tab = open_tab("/")
+  tab.click("Alerts")
+  expect tab.count(css(".plug")) == 3
+  tab.click("Plug Alerts into Monitor")
+  expect strands(tab, "Headset → You") == [2, 3, 4]
+  tab.click("Unplug Alerts from Monitor")
+  expect strands(tab, "Headset → You") == [2, 3]
+}
+
+test "a listener can be wired from its own end" {
+  tab = open_tab("/")
+  tab.click("Teammates")
+  tab.click("Unplug Mic from Teammates")
+  expect lamps(tab, "Teammates") == []
+}
+
+fn socket(name: Str) -> Text { css("[data-node='{name}'] .socket.out") }
+
+test "wires are dragged from sockets, and an impossible one is explained" {
+  tab = open_tab("/")
+  tab.resize(1440, 1000)
+  tab.drag(socket("Headset"), "Teammates")
+  tab.drag(socket("Game"), "Mic")
+  expect has_wire(tab, "Headset → Teammates") and has_wire(tab, "Game → Mic")
+  tab.drag(socket("Game"), "Viewers")
+  expect tab.is_visible("Game can feed channels on the Gaming PC.")
+  expect tab.count(css(".wire")) == 23
+}
+
+test "Escape calls off a drag" {
+  tab = open_tab("/")
+  tab.point_at(socket("Game"), 7.0, 7.0)
+  tab.pointer_down()
+  tab.point_at("Mic", 60.0, 20.0)
+  expect tab.count(css(".loose")) == 1
+  tab.press("escape")
+  tab.pointer_up()
+  expect tab.count(css(".loose")) == 0 and not has_wire(tab, "Game → Mic")
 }

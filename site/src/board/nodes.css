@@ -46,6 +46,26 @@
 .out, .cable .in { left: 100% }
 .socket { width: 13px; height: 13px; border: 2px solid #8d86b3; border-radius: 50%; background: #0d0c14 }
 .socket.out { background: var(--sound, #c9c4e4); border-color: #0d0c14; width: 15px; height: 15px }
+.socket.out { cursor: grab; touch-action: none }
+.socket.out::after { content: ""; position: absolute; inset: -10px }
+.socket.out:hover { scale: 1.3 }
+
+.face[aria-pressed="true"] { outline: 2px solid #fff; outline-offset: 2px }
+.dim .face, .dim .lamps { filter: brightness(0.62) saturate(0.5) }
+
+.plug {
+  display: grid;
+  place-items: center;
+  width: 26px;
+  height: 26px;
+  padding: 0;
+  border: 2px solid var(--good);
+  border-radius: 50%;
+  background: #0d0c14;
+  color: var(--good);
+}
+.plug.plugged { border-color: #0d0c14; background: #fff; color: #0d0c14 }
+.plug:hover { scale: 1.15 }
 
 @container (width < 640px) {
   .face { gap: 2px; padding: 0 7px; font-size: 0.6875rem; text-align: center }

@@ -1,24 +1,35 @@
 // Draws one sound, channel, cable or listener on the board.
 import icons { Icon }
+import ../rules/gear { Wire }
 import ../rules/report { sounds_in }
 import ../rules/rig { Rig }
+import ../state/focus
+import ../state/plan
 import ../symbols { node_class, node_icon }
+import ./dragging
 import ./layout { Spot, board_width, node_width }
 
 fn percent(width: F64) -> F64 { width * 100.0 / board_width }
 
 pub view NodeBox(rig: Rig, spot: Spot) {
   name = rig.gear.name_of(spot.node) else return
+  is_selected = focus.selected == spot.node
 
   <div
     class="node {node_class(spot.node)}"
     class.cable={spot.is_cable}
+    class.dim={not is_selected and focus.highlight is some(it) and not it.touches(spot.node)}
     data-node={name}
     style.left="{percent(spot.left)}%"
     style.width="{percent(node_width)}%"
     style.top="{spot.middle}px"
   >
-    <button class="plain face" aria-label={name}>
+    <button
+      class="plain face"
+      aria-label={name}
+      aria-pressed={is_selected}
+      on.click={focus.toggle(spot.node)}
+    >
       <Icon name={node_icon(rig.gear, spot.node)}/>
       <span class="name">{name}</span>
       if spot.node is :sound(id) {
@@ -30,6 +41,35 @@ pub view NodeBox(rig: Rig, spot: Spot) {
       }
     </button>
     if spot.node is not :sound(_) { <span class="socket in"></span> }
-    if spot.node is not :listener(_) { <span class="socket out"></span> }
+    if spot.node is not :listener(_) {
+      // The empty handler makes the socket follow the pointer beyond its own edges.
+      <span
+        class="socket out"
+        on.pointerdown={dragging.start(spot.node, event)}
+        on.pointermove={}
+      ></span>
+    }
+    if focus.selected is some(other) {
+      <PlugButton wire={Wire { from: other, to: spot.node }} class="in"/>
+      <PlugButton wire={Wire { from: spot.node, to: other }} class="out"/>
+    }
   </div>
+}
+
+view PlugButton(wire: Wire, ...button) {
+  if not plan.rig.gear.allows(wire) { return }
+  is_plugged = plan.rig.wires.has(wire)
+  (from, to) = (plan.rig.name(wire.from), plan.rig.name(wire.to))
+  label = if is_plugged { "Unplug {from} from {to}" } else { "Plug {from} into {to}" }
+
+  <button
+    class="plain plug"
+    class.plugged={is_plugged}
+    aria-label={label}
+    data-tip={label}
+    on.click={plan.change(rig => rig.toggle(wire))}
+    ...
+  >
+    <Icon name={if is_plugged { icons.minus } else { icons.plus }}/>
+  </button>
 }

@@ -4,3 +4,14 @@ polyline { fill: none; stroke-linejoin: round; vector-effect: non-scaling-stroke
 .sleeve { stroke: #0d0c14; opacity: 0.75 }
 .idle { stroke: #6d6985; stroke-width: 2 }
 .strand { stroke: var(--sound); stroke-width: 2.2; transition: opacity 0.15s }
+.loose { stroke: #fff; stroke-width: 2.5; stroke-dasharray: 2 6; stroke-linecap: round }
+
+.wire { transition: opacity 0.15s }
+.dim { opacity: 0.16 }
+.lit .strand:not(.dim) { stroke-width: 3 }
+
+@media (prefers-reduced-motion: no-preference) {
+  .lit .strand:not(.dim) { stroke-dasharray: 16 4; animation: flow 0.6s linear infinite }
+}
+
+@keyframes flow { to { stroke-dashoffset: -20 } }

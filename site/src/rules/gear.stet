@@ -117,7 +117,7 @@ pub fn Gear.mixer_channels(self, computer: Computer) -> List<Node> {
   @nodes().filter(node => @is_mixer_channel(node) and @input_of(node) == computer)
 }
 
-fn Gear.output_of(self, node: Node) -> Computer? {
+pub fn Gear.output_of(self, node: Node) -> Computer? {
   if node is :sound(id) { @sounds.get(id)?.computer } else { @place_of(node)?.output }
 }
 

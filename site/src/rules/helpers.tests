@@ -13,7 +13,7 @@ pub fn tweaked(example: Example, tweaks: [Tweak]) -> Rig {
       :toggle(number) => {
         // Generated numbers tend to be small, so they're spread out.
         wire = wires[Int(number) * 37 % wires.size]
-        if rig.wires.has(wire) { rig.disconnect(wire) } else { rig.connect(wire) }
+        rig.toggle(wire)
       }
       :wish(id, listener, wish) => rig.set_wish(id, listener, wish)
       :make_private(id) => rig.set_private(id, true)

@@ -38,6 +38,10 @@ pub fn Rig.connect(edit self, wire: Wire) {
 
 pub fn Rig.disconnect(edit self, wire: Wire) { @wires.retain(other => other != wire) }
 
+pub fn Rig.toggle(edit self, wire: Wire) {
+  if @wires.has(wire) { @disconnect(wire) } else { @connect(wire) }
+}
+
 pub fn Rig.name(self, node: Node) -> Text {
   @gear.name_of(node) else panic("the node isn't in this rig")
 }

@@ -1,0 +1,56 @@
+// The wire that's being dragged out of a socket.
+import page
+import widgets/toasts
+import ../rules/gear { Node, Wire }
+import ../state/focus
+import ../state/plan
+import ../words
+import ./curves { Point }
+import ./layout { Layout, board_width }
+
+pub data Drag { from: Node, pointer: Int, at: Point }
+
+var held: Drag? = none
+
+// Whatever ends the selection, such as Escape, calls off the drag too.
+pub live drag: Drag? = if @held is some(it) and focus.selected == it.from { it } else { none }
+
+pub fn start(from: Node, event: PointerEvent) {
+  if event.button != 0 { return }
+  focus.select(from)
+  @held = Drag { from, pointer: event.id, at: point_of(event) else return }
+}
+
+pub fn follow(event: PointerEvent) {
+  if @drag is some(drag) and drag.pointer == event.id {
+    @held = Drag { ..drag, at: point_of(event) else return }
+  }
+}
+
+pub fn release(layout: Layout, event: PointerEvent) {
+  if @drag is some(drag) and drag.pointer == event.id and point_of(event) is some(point) {
+    if layout.node_at(point) is some(to) and to != drag.from {
+      plug_in(Wire { from: drag.from, to })
+    }
+  }
+
+  cancel()
+}
+
+pub fn cancel() { @held = none }
+
+fn plug_in(wire: Wire) {
+  if plan.rig.gear.allows(wire) {
+    plan.change(rig => rig.connect(wire))
+
+    // The plug buttons would otherwise cover the socket that she wants to drag from next.
+    focus.clear()
+  } else {
+    toasts.show(words.what_it_can_feed(plan.rig, wire.from), kind: :warning)
+  }
+}
+
+fn point_of(event: PointerEvent) -> Point? {
+  box = try page.rect("#board")
+  Point { x: (event.client_x - box.x) * board_width / box.width, y: event.client_y - box.y }
+}

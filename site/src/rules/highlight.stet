@@ -1,0 +1,21 @@
+// A part of the wiring to draw attention to.
+import ./gear { Node, SoundId, Wire }
+import ./paths { reaches, upstream }
+import ./rig { Rig }
+
+// If `sound` is none, every sound on the wires is meant.
+pub data Highlight { sound: SoundId?, wires: List<Wire> }
+
+pub fn Highlight.touches(self, node: Node) -> Bool {
+  @wires.any(wire => wire.from == node or wire.to == node)
+}
+
+// All that flows into a node, and all that flows on from it.
+pub fn around(rig: Rig, node: Node) -> Highlight {
+  before = upstream(rig.wires, node)
+  after = rig.gear.nodes().filter(other => reaches(rig.wires, node, other))
+  Highlight {
+    sound: if node is :sound(id) { id } else { none },
+    wires: rig.wires.filter(wire => before.has(wire.to) or after.has(wire.from)),
+  }
+}
