@@ -2,6 +2,7 @@ import widgets/shortcuts
 import widgets/toasts
 import widgets/tooltips
 import ./board/board { Board }
+import ./panels/problems { Problems }
 import ./state/focus
 import ./state/plan
 import ./toolbar { Toolbar }
@@ -46,6 +47,7 @@ view Page() {
       <section class="desk" aria-label="Patch board">
         <Board/>
       </section>
+      <aside><Problems/></aside>
     </main>
     <toasts.ToastList/>
     <tooltips.Tooltips/>

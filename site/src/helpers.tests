@@ -1,5 +1,7 @@
-// Ways for page tests to read the board.
-import test_tabs { BrowserTab, css, open_tab }
+// Ways for page tests to open the page and read it.
+import json
+import test_tabs { BrowserTab, css, open_blank_tab, open_tab }
+import ./rules/rig { Rig }
 
 // The ids of the sounds whose strands are drawn on a wire such as "Mic → You".
 pub fn strands(tab: BrowserTab, wire: Str) -> List<Int> {
@@ -32,3 +34,12 @@ pub fn lit_wires(tab: BrowserTab) -> List<Text> {
 
   lit.sorted()
 }
+
+pub fn open_rig(rig: Rig) -> BrowserTab {
+  tab = open_blank_tab()
+  tab.store(:local, "rig", json.encode(rig))
+  tab.visit("/")
+  tab
+}
+
+pub fn problems(tab: BrowserTab) -> List<Text> { tab.texts(css(".problem h3")) }

@@ -1,5 +1,7 @@
 // The sentences that the page builds from a rig.
-import ./rules/gear { Node }
+import ./rules/gear { Listener, Node, SoundId }
+import ./rules/paths { reaches }
+import ./rules/report { Feedback, Problem }
 import ./rules/rig { Rig }
 
 pub fn what_it_can_feed(rig: Rig, node: Node) -> Text {
@@ -9,4 +11,57 @@ pub fn what_it_can_feed(rig: Rig, node: Node) -> Text {
   } else {
     "{rig.name(node)} can feed channels on the {computer.label}."
   }
+}
+
+pub fn list_of(items: [Text]) -> Text {
+  if items.size < 2 { return items.join("") }
+  "{items[..items.size - 1].join(", ")} and {items[items.size - 1]}"
+}
+
+expect list_of(["a"]) == "a" and list_of(["a", "b", "c"]) == "a, b and c"
+
+pub fn names_of(rig: Rig, nodes: [Node]) -> Text { list_of(nodes.map(node => rig.name(node))) }
+
+table mention(listener: Listener, is_first: Bool) -> Text {
+  :recording | true  => "The recording"
+  :recording | false => "the recording"
+  _          | true  => listener.label
+  _          | false => listener.name
+}
+
+fn subject(listeners: [Listener]) -> Text {
+  list_of(List.filled_by(listeners.size, i => mention(listeners[i], i == 0)))
+}
+
+// Begins a sentence, as in "Viewers and the recording hear".
+fn who_hears(listeners: [Listener]) -> Text {
+  "{subject(listeners)} {if listeners is [:recording] { "hears" } else { "hear" }}"
+}
+
+pub fn problem_title(rig: Rig, problem: Problem) -> Text {
+  sound = rig.name(:sound(problem.id))
+  listeners = problem.hearings.map(hearing => hearing.listener)
+  who = who_hears(listeners)
+  match problem.fault {
+    :private_leak => "{who} {sound}, which is private"
+    :echo => "{who} an echo of {sound}"
+    :twice if problem.hearings.all(hearing => hearing.paths.size == 2) => "{who} {sound} twice"
+    :twice => "{who} {sound} more than once"
+    :leak => "{who} {sound}, but shouldn't"
+    :silence => "{subject(listeners)} can't hear {sound}"
+  }
+}
+
+pub fn feedback_title(feedback: Feedback) -> Text {
+  if feedback.sounds.is_empty() { return "This loop will howl once a sound gets into it" }
+  if feedback.listeners.is_empty() { return "This loop howls, though nobody hears it yet" }
+  "{who_hears(feedback.listeners)} a feedback howl"
+}
+
+// Explains a silence.
+pub fn how_far_it_gets(rig: Rig, id: SoundId) -> Text {
+  channels =
+    rig.gear.nodes().filter(node => node is :channel(_) and reaches(rig.wires, :sound(id), node))
+  if channels.is_empty() { return "It isn't plugged into any channel." }
+  "It only passes through {names_of(rig, channels)}."
 }

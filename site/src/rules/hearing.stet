@@ -39,6 +39,10 @@ pub fn Hearing.has(self, fault: Fault) -> Bool {
 
 pub fn Hearing.faults(self) -> List<Fault> { Fault.all.filter(fault => @has(fault)) }
 
+pub fn Hearing.routes_behind(self, fault: Fault) -> List<Route> {
+  if fault == :echo and @echo is some(route) { [route] } else { @paths }
+}
+
 // The hearing's paths are real and different, and none is left out unless there are too many.
 pub spec fn is_traced(rig: Rig, hearing: Hearing) -> Bool {
   (from, to) = (Node.sound(hearing.id), Node.listener(hearing.listener))

@@ -1,6 +1,7 @@
 // A part of the wiring to draw attention to.
 import ./gear { Node, SoundId, Wire }
-import ./paths { reaches, upstream }
+import ./paths { Route, reaches, upstream }
+import ./report { Problem }
 import ./rig { Rig }
 
 // If `sound` is none, every sound on the wires is meant.
@@ -18,4 +19,18 @@ pub fn around(rig: Rig, node: Node) -> Highlight {
     sound: if node is :sound(id) { id } else { none },
     wires: rig.wires.filter(wire => before.has(wire.to) or after.has(wire.from)),
   }
+}
+
+pub fn along(routes: [Route], sound: SoundId?) -> Highlight {
+  var wires = List<Wire>()
+  for route in routes {
+    for i in 1..route.size { wires.push(Wire { from: route[i - 1], to: route[i] }) }
+  }
+
+  Highlight { sound, wires }
+}
+
+pub fn of_problem(rig: Rig, problem: Problem) -> Highlight {
+  if problem.fault == :silence { return around(rig, :sound(problem.id)) }
+  along(problem.hearings.flat_map(hearing => hearing.routes_behind(problem.fault)), problem.id)
 }

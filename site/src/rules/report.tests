@@ -1,5 +1,5 @@
 import ./examples { Example, patch }
-import ./helpers { tangle }
+import ./test_rigs { tangle }
 
 fn summary(report: Report) -> List<Text> {
   report.problems.map(problem => {

@@ -1,5 +1,5 @@
 import ./examples { Example }
-import ./helpers { Tweak, tweaked }
+import ./test_rigs { Tweak, tweaked }
 import ./report { diagnose }
 
 test "a sketch has the rig's wires, and the flaws that its report has" (

@@ -1,5 +1,5 @@
 import ./examples { Example, named, patch }
-import ./helpers { Tweak, tangle, tweaked }
+import ./test_rigs { Tweak, tangle, tweaked }
 import ./report { diagnose }
 
 fn suggested(rig: Rig) -> Rig { (suggest(rig) else panic("no suggestion")).rig }

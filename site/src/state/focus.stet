@@ -3,21 +3,49 @@ import ../rules/gear { Node }
 import ../rules/highlight { Highlight, around }
 import ./plan
 
-var chosen: Node? = none
+// A highlight that a row of the report asked for. It lapses when the rig changes.
+data Tracing { row: Text, highlight: Highlight, revision: Int }
 
-// An undo can take away the node that was chosen.
-pub live selected: Node? = if @chosen is some(node) and plan.rig.gear.nodes().has(node) {
-  node
-} else {
-  none
+fn unless_lapsed(tracing: Tracing?, revision: Int) -> Tracing? {
+  if tracing?.revision == revision { tracing } else { none }
 }
 
-pub live highlight: Highlight? = @selected.map(node => around(plan.rig, node))
+var chosen: Node? = none
+var pinned: Tracing? = none
+var hovered: Tracing? = none
 
-pub fn select(node: Node) { @chosen = node }
+// An undo can take away the node that was chosen.
+pub live selected: Node? = plan.rig.gear.nodes().first_where(node => @chosen == node)
+
+live current_pin = unless_lapsed(@pinned, plan.revision)
+live current_hover = unless_lapsed(@hovered, plan.revision)
+
+pub live pinned_row: Text? = @current_pin?.row
+
+pub live highlight: Highlight? =
+  (@current_hover else @current_pin)?.highlight else @selected.map(node => around(plan.rig, node))
+
+pub fn clear() { (@chosen, @pinned, @hovered) = (none, none, none) }
+
+pub fn select(node: Node) {
+  clear()
+  @chosen = node
+}
 
 pub fn toggle(node: Node) {
   if @selected == node { clear() } else { select(node) }
 }
 
-pub fn clear() { @chosen = none }
+pub fn toggle_pin(row: Str, lit: Highlight) {
+  was_pinned = @pinned_row == row
+  clear()
+  if not was_pinned {
+    @pinned = Tracing { row, highlight: lit, revision: plan.revision }
+  }
+}
+
+pub fn hover(lit: Highlight) {
+  @hovered = Tracing { row: "", highlight: lit, revision: plan.revision }
+}
+
+pub fn stop_hovering() { @hovered = none }

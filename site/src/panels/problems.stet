@@ -1,0 +1,90 @@
+// The list of what's wrong, with the paths that are to blame.
+import icons { Icon }
+import ../rules/hearing { Fault, Hearing, max_paths }
+import ../rules/highlight { Highlight }
+import ../rules/paths { Route }
+import ../state/focus
+import ../state/plan
+import ../symbols { node_class }
+import ../words
+
+pub view Problems() {
+  <ul class="problems">
+    for feedback in plan.report.feedback key feedback.route {
+      <Card
+        row={plan.rig.spell(feedback.route)}
+        badge="Loop"
+        is_urgent={true}
+        title={words.feedback_title(feedback)}
+        lit={highlight.along([feedback.route], none)}
+      >
+        <RouteLine route={feedback.route}/>
+      </Card>
+    }
+    for problem in plan.report.problems key (problem.fault, problem.id) {
+      <Card
+        row="{problem.fault.name} {problem.id}"
+        badge={problem.fault.label}
+        is_urgent={problem.fault == :private_leak}
+        title={words.problem_title(plan.rig, problem)}
+        lit={highlight.of_problem(plan.rig, problem)}
+      >
+        if problem.fault == :silence {
+          <p class="muted">{words.how_far_it_gets(plan.rig, problem.id)}</p>
+        }
+        for hearing in problem.hearings key hearing.listener {
+          <Routes hearing={hearing} fault={problem.fault}/>
+        }
+      </Card>
+    }
+  </ul>
+}
+
+view Card(row: Str, badge: Str, is_urgent: Bool, title: Str, lit: Highlight, children: view()) {
+  fn show_on_board() {
+    focus.toggle_pin(row, lit)
+    if focus.pinned_row == row { Window.scroll_into_view("board") }
+  }
+
+  <li
+    class="problem"
+    data-kind={badge}
+    on.pointerenter={focus.hover(lit)}
+    on.pointerleave={focus.stop_hovering()}
+  >
+    <header>
+      <span class="badge" class.danger={is_urgent} class.warning={not is_urgent}>{badge}</span>
+      <h3>{title}</h3>
+      <button
+        class="ghost icon small"
+        aria-label="Trace: {title}"
+        data-tip="Trace it on the board"
+        aria-pressed={focus.pinned_row == row}
+        on.click={show_on_board()}
+      >
+        <Icon name={icons.route}/>
+      </button>
+    </header>
+    children()
+  </li>
+}
+
+view Routes(hearing: Hearing, fault: Fault) {
+  live routes = hearing.routes_behind(fault)
+
+  <div class="routes">
+    for route in @routes key route { <RouteLine route={route}/> }
+    if @routes.size >= max_paths {
+      <p class="muted">"There may be more paths than these {max_paths}."</p>
+    }
+  </div>
+}
+
+view RouteLine(route: Route) {
+  <p class="route">
+    for i, node in route key i {
+      if i > 0 { " → " }
+      <span class={node_class(node)}>{plan.rig.name(node)}</span>
+    }
+  </p>
+}

@@ -1,0 +1,60 @@
+import test_tabs { BrowserTab, css, open_tab }
+import ../helpers { lit_wires, open_example, open_rig, problems }
+import ../rules/test_rigs { tangle }
+
+with test_tabs
+
+fn routes(tab: BrowserTab, kind: Str) -> List<Text> {
+  tab.texts(css("[data-kind='{kind}'] .route"))
+}
+
+test "the first night's problems are listed, worst first, with their paths" {
+  tab = open_tab("/")
+  expect problems(tab) == [
+    "Viewers and the recording hear Family call, which is private",
+    "Teammates hear an echo of Team chat",
+    "Viewers and the recording hear Voice twice",
+    "The recording hears Music, but shouldn't",
+    "You can't hear Alerts",
+  ]
+  expect routes(tab, "Echo") == ["Team chat → Mic → Teammates"]
+  expect routes(tab, "Leak") == ["Music → Media → Stream mix → Recording"]
+  expect tab.is_visible("It only passes through Stream mix.")
+}
+
+test "a sound that's heard twice shows both paths to each listener" {
+  expect routes(open_tab("/"), "Twice") == [
+    "Voice → Mic → Aux cable → Stream mix → Viewers",
+    "Voice → Desktop → Capture card → Stream mix → Viewers",
+    "Voice → Mic → Aux cable → Stream mix → Recording",
+    "Voice → Desktop → Capture card → Stream mix → Recording",
+  ]
+}
+
+test "a loop is listed first, with its way round" {
+  tab = open_example("The howl")
+  expect problems(tab).first() == "You, viewers and the recording hear a feedback howl"
+  expect routes(tab, "Loop") == ["Desktop → Capture card → Stream mix → Return cable → Desktop"]
+}
+
+test "the largest tangle of loops doesn't hang the page" {
+  set_time_limit(120s)
+  tab = open_rig(tangle())
+  expect routes(tab, "Twice").size == 8 * 4 * 6 and routes(tab, "Loop").size > 0
+  expect tab.is_visible("There may be more paths than these 6.")
+}
+
+test "a problem is traced under the pointer, and stays traced until the rig changes" {
+  tab = open_example("The howl")
+  tab.click("Undo")
+  tab.hover(css("[data-kind=Echo]"))
+  expect lit_wires(tab) == ["Mic → Teammates", "Team chat → Mic"]
+  tab.hover("Examples")
+  expect lit_wires(tab) == []
+
+  tab.click("Trace: Teammates hear an echo of Team chat")
+  tab.hover("Examples")
+  expect lit_wires(tab) == ["Mic → Teammates", "Team chat → Mic"]
+  tab.click("Redo")
+  expect lit_wires(tab) == []
+}
