@@ -2,6 +2,7 @@ import widgets/shortcuts
 import widgets/toasts
 import widgets/tooltips
 import ./board/board { Board }
+import ./panels/matrix { Matrix }
 import ./panels/problems { Problems }
 import ./state/focus
 import ./state/plan
@@ -47,7 +48,11 @@ view Page() {
       <section class="desk" aria-label="Patch board">
         <Board/>
       </section>
-      <aside><Problems/></aside>
+      <aside>
+        <hgroup><h2>"Who hears what"</h2><p>"Press a cell to say what you want."</p></hgroup>
+        <Matrix/>
+        <Problems/>
+      </aside>
     </main>
     <toasts.ToastList/>
     <tooltips.Tooltips/>
