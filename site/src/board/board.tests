@@ -22,6 +22,12 @@ test "choosing a sound lights the wires that it takes, until Escape" {
   expect lit_wires(tab) == []
 }
 
+test "choosing a channel lights only the sounds that pass through it" {
+  tab = open_tab("/")
+  tab.click("Desktop")
+  expect tab.count(css("[data-wire='Stream mix → Viewers'] .strand:not(.dim)")) == 3
+}
+
 test "a sound is offered just the channels of its own computer" {
   tab = open_tab("/")
   tab.click("Alerts")

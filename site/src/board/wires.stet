@@ -26,7 +26,7 @@ pub view Wires(rig: Rig, layout: Layout, highlight: Highlight?) {
         <Strands
           course={course}
           sounds={sounds}
-          solo={if is_lit { highlight?.sound } else { none }}
+          bright={if is_lit and highlight is some(it) { it.sounds } else { sounds }}
         />
       </g>
     }
@@ -36,7 +36,7 @@ pub view Wires(rig: Rig, layout: Layout, highlight: Highlight?) {
   </svg>
 }
 
-view Strands(course: List<Point>, sounds: List<SoundId>, solo: SoundId?) {
+view Strands(course: List<Point>, sounds: List<SoundId>, bright: List<SoundId>) {
   live center = alongside(course, 0.0)
 
   <polyline class="sleeve" points={@center} stroke-width={F64(sounds.size) * strand_gap + 4.0}/>
@@ -45,7 +45,7 @@ view Strands(course: List<Point>, sounds: List<SoundId>, solo: SoundId?) {
     offset = (F64(at) - F64(sounds.size - 1) / 2.0) * strand_gap
     <polyline
       class="strand sound-{id}"
-      class.dim={solo is some(only) and only != id}
+      class.dim={not bright.has(id)}
       points={alongside(course, offset)}
     />
   }

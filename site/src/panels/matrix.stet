@@ -84,7 +84,7 @@ view Cell(hearing: Hearing) {
     class.wrong={not hearing.faults().is_empty()}
     class.urgent={howls or hearing.has(:private_leak)}
     on.pointerenter={
-      if hearing.is_heard() { focus.hover(highlight.along(hearing.paths, hearing.id)) }
+      if hearing.is_heard() { focus.hover(highlight.along(hearing.paths, [hearing.id])) }
     }
     on.pointerleave={focus.stop_hovering()}
   >

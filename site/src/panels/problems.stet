@@ -16,7 +16,7 @@ pub view Problems() {
         badge="Loop"
         is_urgent={true}
         title={words.feedback_title(feedback)}
-        lit={highlight.along([feedback.route], none)}
+        lit={highlight.along([feedback.route], feedback.sounds)}
       >
         <RouteLine route={feedback.route}/>
       </Card>

@@ -1,11 +1,10 @@
 // A part of the wiring to draw attention to.
 import ./gear { Node, SoundId, Wire }
 import ./paths { Route, reaches, upstream }
-import ./report { Problem }
+import ./report { Problem, sounds_in }
 import ./rig { Rig }
 
-// If `sound` is none, every sound on the wires is meant.
-pub data Highlight { sound: SoundId?, wires: List<Wire> }
+pub data Highlight { sounds: List<SoundId>, wires: List<Wire> }
 
 pub fn Highlight.touches(self, node: Node) -> Bool {
   @wires.any(wire => wire.from == node or wire.to == node)
@@ -16,21 +15,21 @@ pub fn around(rig: Rig, node: Node) -> Highlight {
   before = upstream(rig.wires, node)
   after = rig.gear.nodes().filter(other => reaches(rig.wires, node, other))
   Highlight {
-    sound: if node is :sound(id) { id } else { none },
+    sounds: sounds_in(rig, node),
     wires: rig.wires.filter(wire => before.has(wire.to) or after.has(wire.from)),
   }
 }
 
-pub fn along(routes: [Route], sound: SoundId?) -> Highlight {
+pub fn along(routes: [Route], sounds: [SoundId]) -> Highlight {
   var wires = List<Wire>()
   for route in routes {
     for i in 1..route.size { wires.push(Wire { from: route[i - 1], to: route[i] }) }
   }
 
-  Highlight { sound, wires }
+  Highlight { sounds, wires }
 }
 
 pub fn of_problem(rig: Rig, problem: Problem) -> Highlight {
   if problem.fault == :silence { return around(rig, :sound(problem.id)) }
-  along(problem.hearings.flat_map(hearing => hearing.routes_behind(problem.fault)), problem.id)
+  along(problem.hearings.flat_map(hearing => hearing.routes_behind(problem.fault)), [problem.id])
 }
