@@ -2,6 +2,7 @@ import widgets/shortcuts
 import widgets/toasts
 import widgets/tooltips
 import ./board/board { Board }
+import ./board/inspector { Inspector }
 import ./panels/matrix { Matrix }
 import ./panels/problems { Problems }
 import ./state/focus
@@ -47,6 +48,7 @@ view Page() {
     <main>
       <section class="desk" aria-label="Patch board">
         <Board/>
+        <Inspector/>
       </section>
       <aside>
         <hgroup><h2>"Who hears what"</h2><p>"Press a cell to say what you want."</p></hgroup>

@@ -13,6 +13,14 @@ pub fn what_it_can_feed(rig: Rig, node: Node) -> Text {
   }
 }
 
+// What a listener's wires are really plugged into.
+pub table device_of(listener: Listener) -> Str {
+  :you       => "your headphones"
+  :teammates => "the chat app's microphone input"
+  :viewers   => "the stream's audio track"
+  :recording => "the recording's audio track"
+}
+
 pub fn list_of(items: [Text]) -> Text {
   if items.size < 2 { return items.join("") }
   "{items[..items.size - 1].join(", ")} and {items[items.size - 1]}"

@@ -1,22 +1,1 @@
 .board { position: relative; container-type: inline-size; user-select: none }
-
-.zone { display: flex; align-items: center; gap: 4px; padding: 8px 10px 8px 16px }
-.zone.computer {
-  align-items: start;
-  border: 1px solid #2f2b43;
-  border-radius: 14px;
-  background: radial-gradient(#ffffff0d 1px, transparent 1px) 0 0 / 16px 16px, #1a1826;
-}
-
-h2 {
-  display: flex;
-  align-items: center;
-  gap: 8px;
-  height: 30px;
-  margin: 0 auto 0 0;
-  color: var(--muted-foreground);
-  font-size: 0.75rem;
-  letter-spacing: 0.09em;
-  text-transform: uppercase;
-  white-space: nowrap;
-}

@@ -10,6 +10,9 @@ import ./layout { Layout, board_width }
 
 pub data Drag { from: Node, pointer: Int, at: Point }
 
+// A press only selects its node once the pointer moves or lifts. By then the name field has lost
+// the focus, and has saved what was typed in it.
+var pressed: Drag? = none
 var held: Drag? = none
 
 // Whatever ends the selection, such as Escape, calls off the drag too.
@@ -17,17 +20,24 @@ pub live drag: Drag? = if @held is some(it) and focus.selected == it.from { it }
 
 pub fn start(from: Node, event: PointerEvent) {
   if event.button != 0 { return }
-  focus.select(from)
-  @held = Drag { from, pointer: event.id, at: point_of(event) else return }
+  @pressed = Drag { from, pointer: event.id, at: point_of(event) else return }
+}
+
+fn pick_up() {
+  picked = @pressed.take() else return
+  focus.select(picked.from)
+  @held = picked
 }
 
 pub fn follow(event: PointerEvent) {
+  pick_up()
   if @drag is some(drag) and drag.pointer == event.id {
     @held = Drag { ..drag, at: point_of(event) else return }
   }
 }
 
 pub fn release(layout: Layout, event: PointerEvent) {
+  pick_up()
   if @drag is some(drag) and drag.pointer == event.id and point_of(event) is some(point) {
     if layout.node_at(point) is some(to) and to != drag.from {
       plug_in(Wire { from: drag.from, to })
@@ -37,7 +47,7 @@ pub fn release(layout: Layout, event: PointerEvent) {
   cancel()
 }
 
-pub fn cancel() { @held = none }
+pub fn cancel() { (@pressed, @held) = (none, none) }
 
 fn plug_in(wire: Wire) {
   if plan.rig.gear.allows(wire) {

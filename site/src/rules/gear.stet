@@ -70,6 +70,10 @@ pub table Place      | input: Computer | output: Computer {
 
 pub fn Place.is_cable(self) -> Bool { @input != @output }
 
+pub fn Computer.mixer(self) -> Place {
+  if self == :gaming { :gaming_mixer } else { :streaming_mixer }
+}
+
 pub data Channel { name: Name, place: Place }
 
 pub type Node = sound(SoundId) | channel(ChannelId) | listener(Listener)

@@ -1,0 +1,97 @@
+// The bar under the board, which has the settings of whatever is selected.
+import icons { Icon }
+import widgets/toasts
+import ../rules/gear { Computer, Node, max_name_length }
+import ../rules/rig { NameError }
+import ../state/focus
+import ../state/plan
+import ../words
+
+pub view Inspector() {
+  <div class="inspector" class.open={focus.selected is not none} tabindex="-1">
+    if focus.selected is some(node) {
+      <div class="row">
+        <Settings node={node} key={node}/>
+        <button class="ghost icon end" aria-label="Done" data-tip="Done" on.click={focus.clear()}>
+          <Icon name={icons.x}/>
+        </button>
+      </div>
+      <p>"{describe(node)} Press + on the board to plug in a wire, or − to unplug it."</p>
+    } else {
+      <p>
+        <b>"Press anything on the board"</b>
+        " to trace it and change its wires, or drag from a bright socket to add a wire. Each color is one sound. This is only a plan, so nothing plays."
+      </p>
+    }
+  </div>
+}
+
+fn describe(node: Node) -> Text {
+  match node {
+    :listener(listener) => "This is {words.device_of(listener)}."
+    else => words.what_it_can_feed(plan.rig, node)
+  }
+}
+
+view Settings(node: Node) {
+  fn remove() {
+    plan.change(rig => rig.remove(node))
+    focus.clear()
+  }
+
+  if node is :listener(listener) {
+    <b>{listener.label}</b>
+    if not listener.is_public {
+      <ComputerChoice node={node} current={plan.rig.gear.computer_of(listener)}/>
+    }
+    return
+  }
+
+  <NameField node={node} key={plan.rig.name(node)}/>
+  if node is :sound(id) and plan.rig.gear.sounds.get(id) is some(sound) {
+    <ComputerChoice node={node} current={sound.computer}/>
+    <label data-tip="Keep it from the viewers and the recording">
+      <input
+        type="checkbox"
+        role="switch"
+        checked={sound.is_private}
+        on.change={plan.change(rig => rig.set_private(id, checked))}
+      />
+      "Private"
+    </label>
+  }
+  <button class="ghost" on.click={remove()}><Icon name={icons.trash_2}/>"Remove"</button>
+}
+
+view ComputerChoice(node: Node, current: Computer) {
+  <div class="segmented" role="group" aria-label="Computer">
+    for computer in Computer.all {
+      <button
+        aria-label="On the {computer.label}"
+        aria-pressed={computer == current}
+        on.click={plan.change(rig => rig.move_to(node, computer))}
+      >
+        {computer.label}
+      </button>
+    }
+  </div>
+}
+
+table refusal(error: NameError) -> Text {
+  :blank    => "A name can't be blank."
+  :too_long => "A name can have up to {max_name_length} characters."
+  :taken    => "Something else already has that name."
+}
+
+view NameField(node: Node) {
+  var typed = plan.rig.name(node)
+
+  fn rename() {
+    var renamed = copy plan.rig
+    renamed.rename(node, @typed) catch error { toasts.show(refusal(error), kind: :warning) }
+    @typed = renamed.name(node)
+    plan.replace_with(renamed)
+  }
+
+  <input class="name" aria-label="Name" value={edit @typed} on.change={rename()}/>
+}

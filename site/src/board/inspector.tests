@@ -1,0 +1,79 @@
+import test_tabs { css, open_tab }
+import ../helpers { has_wire, open_example, open_rig, problems }
+import ../rules/test_rigs { tangle }
+import ../rules/rig { Rig }
+
+with test_tabs
+
+test "marking a sound private flags where it already goes" {
+  tab = open_example("Ready to go live")
+  tab.click("Music")
+  tab.click("Private")
+  expect problems(tab) == ["Viewers hear Music, which is private"]
+  tab.click("Private")
+  expect problems(tab) == []
+}
+
+test "a new call is private, and is missing until it's plugged in" {
+  tab = open_example("Ready to go live")
+  tab.click("Add a sound to the Streaming PC")
+  tab.click("Call")
+  expect tab.is_checked("Private") and problems(tab) == ["You can't hear Call"]
+  tab.click("Plug Call into Monitor")
+  expect problems(tab) == []
+}
+
+test "a new cable runs the way that its button says, and a new channel is on its computer" {
+  tab = open_tab("/")
+  tab.click("Add a channel to the Gaming PC")
+  tab.click("Add a cable to Gaming")
+  tab.click("Plug Media into Cable")
+  tab.click("Plug Cable into Channel")
+  expect has_wire(tab, "Media → Cable") and has_wire(tab, "Cable → Channel")
+}
+
+test "a full plan says that it's full" {
+  tab = open_rig(Rig(tangle().gear))
+  tab.click("Add a cable to Streaming")
+  expect tab.is_visible("A plan can have up to 16 channels and cables.") and tab.is_disabled("Undo")
+}
+
+test "a name changes everywhere, unless it's refused" {
+  tab = open_tab("/")
+  tab.click("Mic")
+  tab.type("Name", "Desktop")
+  tab.press("enter")
+  expect tab.is_visible("Something else already has that name.") and tab.value("Name") == "Mic"
+  tab.type("Name", " Bus A ")
+  tab.press("enter")
+  expect has_wire(tab, "Voice → Bus A")
+  tab.click("Undo")
+  expect tab.value("Name") == "Mic"
+}
+
+test "a name that's left half typed goes to the node that it was typed for" {
+  tab = open_tab("/")
+  tab.click("Mic")
+  tab.type("Name", "Bus")
+  tab.point_at(each("Music", css("[data-node=Music] .socket.out")), 7.0, 7.0)
+  tab.pointer_down()
+  tab.pointer_up()
+  expect has_wire(tab, "Voice → Bus") and tab.value("Name") == "Music"
+}
+
+test "removing or moving something takes its wires, and Undo brings them back" {
+  tab = open_tab("/")
+  tab.click("Voice")
+  tab.click(each("Remove", "On the Streaming PC"))
+  expect tab.count(css(".wire")) == 19
+  tab.click("Undo")
+  expect tab.count(css(".wire")) == 21
+}
+
+test "undoing the addition of the selected channel closes its settings" {
+  tab = open_tab("/")
+  tab.click("Add a channel to the Gaming PC")
+  expect tab.is_visible("Remove")
+  tab.click("Undo")
+  expect not tab.is_visible("Remove")
+}
