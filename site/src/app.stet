@@ -5,6 +5,7 @@ import ./board/board { Board }
 import ./board/inspector { Inspector }
 import ./panels/matrix { Matrix }
 import ./panels/problems { Problems }
+import ./panels/verdict { Verdict }
 import ./state/focus
 import ./state/plan
 import ./toolbar { Toolbar }
@@ -53,6 +54,7 @@ view Page() {
       <aside>
         <hgroup><h2>"Who hears what"</h2><p>"Press a cell to say what you want."</p></hgroup>
         <Matrix/>
+        <Verdict/>
         <Problems/>
       </aside>
     </main>

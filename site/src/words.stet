@@ -1,5 +1,5 @@
 // The sentences that the page builds from a rig.
-import ./rules/gear { Listener, Node, SoundId }
+import ./rules/gear { Listener, Node, Place, SoundId }
 import ./rules/paths { reaches }
 import ./rules/report { Feedback, Problem }
 import ./rules/rig { Rig }
@@ -19,6 +19,10 @@ pub table device_of(listener: Listener) -> Str {
   :teammates => "the chat app's microphone input"
   :viewers   => "the stream's audio track"
   :recording => "the recording's audio track"
+}
+
+pub fn channel_at(place: Place) -> Text {
+  "{if place.is_cable() { "cable to" } else { "channel on" }} the {place.output.label}"
 }
 
 pub fn list_of(items: [Text]) -> Text {

@@ -1,4 +1,5 @@
 // The patch board: the two computers, the cables between them, and every wire.
+import ../state/advice
 import ../state/focus
 import ../state/plan
 import ./dragging
@@ -20,7 +21,7 @@ pub view Board() {
     on.pointercancel={dragging.cancel()}
   >
     for i, zone in @layout.zones key i { <ZoneBox zone={zone}/> }
-    <Wires rig={@rig} layout={@layout} highlight={focus.highlight}/>
+    <Wires rig={@rig} layout={@layout} highlight={focus.highlight} preview={advice.preview}/>
     for spot in @layout.spots() { <NodeBox rig={@rig} spot={spot}/> }
   </div>
 }

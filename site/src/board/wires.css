@@ -15,3 +15,7 @@ polyline { fill: none; stroke-linejoin: round; vector-effect: non-scaling-stroke
 }
 
 @keyframes flow { to { stroke-dashoffset: -20 } }
+
+.previewing .wire:not(.lit) { opacity: 0.22 }
+.to-unplug { stroke: var(--bad); stroke-width: 3.5; stroke-dasharray: 0 7; stroke-linecap: round }
+.to-plug { stroke: var(--good); stroke-width: 4 }

@@ -3,16 +3,22 @@ import ../rules/gear { SoundId, Wire }
 import ../rules/highlight { Highlight }
 import ../rules/report { sounds_in }
 import ../rules/rig { Rig }
+import ../rules/suggestion { Suggestion }
 import ./curves { Point, alongside, s_bend }
 import ./dragging
 import ./layout { Layout, board_width }
 
 const strand_gap = 3.2
 
-pub view Wires(rig: Rig, layout: Layout, highlight: Highlight?) {
+pub view Wires(rig: Rig, layout: Layout, highlight: Highlight?, preview: Suggestion?) {
   live carried = Map.of(rig.gear.nodes(), node => (node, sounds_in(rig, node)))
 
-  <svg viewBox="0 0 {board_width} {layout.height}" preserveAspectRatio="none" aria-hidden="true">
+  <svg
+    class.previewing={preview is not none}
+    viewBox="0 0 {board_width} {layout.height}"
+    preserveAspectRatio="none"
+    aria-hidden="true"
+  >
     for wire in rig.wires key wire {
       course = layout.course_of(wire) else continue
       sounds = @carried.get(wire.from) else continue
@@ -29,6 +35,10 @@ pub view Wires(rig: Rig, layout: Layout, highlight: Highlight?) {
           bright={if is_lit and highlight is some(it) { it.sounds } else { sounds }}
         />
       </g>
+    }
+    if preview is some(it) {
+      <Proposed wires={it.unplug} layout={layout} class="to-unplug"/>
+      <Proposed wires={it.plug} layout={layout} class="to-plug"/>
     }
     if dragging.drag is some(drag) and layout.spot_of(drag.from) is some(spot) {
       <polyline class="loose" points={alongside(s_bend(spot.output(), drag.at), 0.0)}/>
@@ -49,4 +59,13 @@ view Strands(course: List<Point>, sounds: List<SoundId>, bright: List<SoundId>) 
       points={alongside(course, offset)}
     />
   }
+}
+
+view Proposed(wires: List<Wire>, layout: Layout, ...g) {
+  <g ...>
+    for wire in wires key wire {
+      course = layout.course_of(wire) else continue
+      <polyline points={alongside(course, 0.0)}/>
+    }
+  </g>
 }

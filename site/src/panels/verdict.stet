@@ -1,0 +1,88 @@
+// The verdict on the plan, and the suggested fix when she asks for one.
+import icons { Icon }
+import ../rules/gear { Wire }
+import ../state/advice { Advice }
+import ../state/plan
+import ../words
+
+pub view Verdict() {
+  live count = plan.report.problem_count()
+
+  <div class="verdict" class.clear={@count == 0} tabindex="-1" aria-live="polite">
+    if advice.current is some(current) {
+      <Proposal current={current}/>
+    } else if plan.rig.gear.sounds.is_empty() and @count == 0 {
+      <p>"There are no sounds to trace yet."</p>
+    } else if @count == 0 {
+      <h3><Icon name={icons.circle_check}/>"Ready to go live"</h3>
+      <p>"Everyone hears what they should, once, with no echoes or loops."</p>
+    } else {
+      <div class="row">
+        <h3>"{@count.with_noun("problem", "problems")} to fix"</h3>
+        <button class="primary end" on.click={advice.ask()}>
+          <Icon name={icons.wand_sparkles}/>"Suggest a fix"
+        </button>
+      </div>
+    }
+  </div>
+}
+
+view Proposal(current: Advice) {
+  if current.suggestion is some(it) {
+    changes = (it.unplug.size + it.plug.size).with_noun("change", "changes")
+    left = current.afterward.problem_count()
+    <h3>
+      if left == 0 {
+        "{changes} would fix everything"
+      } else {
+        "{changes} would leave {left.with_noun("problem", "problems")}"
+      }
+    </h3>
+    <div class="changes">
+      <Changes title="Unplug" wires={it.unplug} class="unplug"/>
+      <Changes title="Plug in" wires={it.plug} class="plug-in"/>
+    </div>
+    for problem in current.afterward.problems key (problem.fault, problem.id) {
+      <p class="left warning">"Afterward: {words.problem_title(plan.rig, problem)}."</p>
+    }
+    if plan.rig.gear.sounds.any((_, sound) => sound.is_private) {
+      <p class="muted">
+        <Icon name={icons.lock}/>" No private sound would reach the viewers or the recording."
+      </p>
+    }
+  } else {
+    <h3>"No better wiring was found"</h3>
+    if current.missing is none {
+      <p>"Try adding channels or cables, or set some cells to “Either way”."</p>
+    }
+  }
+  if current.missing is some(place) {
+    <p>"With one more {words.channel_at(place)}, everything could be fixed."</p>
+  }
+  <Answers current={current}/>
+}
+
+view Answers(current: Advice) {
+  <div class="row">
+    if current.suggestion is not none {
+      <button class="primary" on.click={advice.accept()}>"Apply"</button>
+    }
+    if current.missing is some(place) {
+      <button class.primary={current.suggestion is none} on.click={advice.add_missing_channel()}>
+        if place.is_cable() { "Add that cable" } else { "Add that channel" }
+      </button>
+    }
+    <button class="ghost" on.click={advice.dismiss()}>"Not now"</button>
+  </div>
+}
+
+view Changes(title: Str, wires: List<Wire>, ...div) {
+  if wires.is_empty() { return }
+
+  <div ...>
+    <h4>{title}</h4>
+    <ul>
+      for wire in wires key wire { <li>{plan.rig.spell([wire.from, wire.to])}</li> }
+    </ul>
+  </div>
+}

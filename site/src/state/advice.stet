@@ -1,0 +1,47 @@
+// The suggestion that she has asked for. It lapses as soon as the rig changes, since it was only
+// checked against the private sounds of that rig.
+import ../rules/gear { Place }
+import ../rules/report { Report, diagnose }
+import ../rules/suggestion { Suggestion, missing_channel, suggest }
+import ./focus
+import ./plan
+
+pub data Advice {
+  suggestion: Suggestion?,
+  // What would still be wrong afterward, and where one more channel would let that be mended.
+  afterward: Report,
+  missing: Place?,
+  revision: Int,
+}
+
+var latest: Advice? = none
+
+pub live current: Advice? = if @latest?.revision == plan.revision { @latest } else { none }
+pub live preview: Suggestion? = if @current is some(it) { it.suggestion } else { none }
+
+pub fn ask() {
+  found = suggest(plan.rig)
+  afterward = diagnose(found?.rig else plan.rig)
+  missing = if afterward.problem_count() > 0 { missing_channel(plan.rig) } else { none }
+  focus.clear()
+  @latest = Advice { suggestion: found, afterward, missing, revision: plan.revision }
+}
+
+pub fn accept() {
+  if @preview is some(it) { plan.replace_with(it.rig) }
+}
+
+pub fn add_missing_channel() {
+  some(Advice { missing: some(place), .. }) = @current else return
+  plan.change(rig => { rig.add_channel(place) })
+  ask()
+}
+
+pub fn dismiss() { @latest = none }
+
+// Selecting something means that she has gone back to wiring by hand.
+task give_way {
+  run while focus.selected is not none
+
+  dismiss()
+}
