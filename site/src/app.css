@@ -7,11 +7,16 @@ hgroup p { margin: 0; color: var(--muted-foreground) }
 
 main { display: grid; grid-template-columns: minmax(0, 1fr) 500px; align-items: start; gap: 24px }
 
-aside { display: grid; grid-template-columns: minmax(0, 1fr); gap: 10px }
-aside hgroup { display: flex; flex-wrap: wrap; align-items: baseline; gap: 0 10px }
-h2 { margin: 0; font-size: 1rem }
+/* The board stays in view, so that a problem far down the list can still be traced on it. */
+@media (width >= 1120px) and (height >= 700px) {
+  .desk { position: sticky; top: 10px }
+}
 
 @media (width < 1120px) {
   .page { padding-inline: 10px }
   main { grid-template-columns: minmax(0, 1fr) }
+}
+
+@media print {
+  .desk { display: none }
 }

@@ -3,9 +3,7 @@ import widgets/toasts
 import widgets/tooltips
 import ./board/board { Board }
 import ./board/inspector { Inspector }
-import ./panels/matrix { Matrix }
-import ./panels/problems { Problems }
-import ./panels/verdict { Verdict }
+import ./panels/sidebar { Sidebar }
 import ./state/focus
 import ./state/plan
 import ./toolbar { Toolbar }
@@ -51,12 +49,7 @@ view Page() {
         <Board/>
         <Inspector/>
       </section>
-      <aside>
-        <hgroup><h2>"Who hears what"</h2><p>"Press a cell to say what you want."</p></hgroup>
-        <Matrix/>
-        <Verdict/>
-        <Problems/>
-      </aside>
+      <Sidebar/>
     </main>
     <toasts.ToastList/>
     <tooltips.Tooltips/>

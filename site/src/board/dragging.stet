@@ -4,7 +4,7 @@ import widgets/toasts
 import ../rules/gear { Node, Wire }
 import ../state/focus
 import ../state/plan
-import ../words
+import ../rules/words
 import ./curves { Point }
 import ./layout { Layout, board_width }
 

@@ -5,7 +5,7 @@ import ../rules/gear { Computer, Node, max_name_length }
 import ../rules/rig { NameError }
 import ../state/focus
 import ../state/plan
-import ../words
+import ../rules/words
 
 pub view Inspector() {
   <div class="inspector" class.open={focus.selected is not none} tabindex="-1">

@@ -4,7 +4,7 @@
 
 header { display: flex; align-items: center; gap: 8px }
 header > * { flex: none }
-h3 { flex: 1; margin: 0; font-size: 0.875rem; overflow-wrap: anywhere }
+h3 { flex: 1; margin: 0; font-size: 0.875rem; overflow-wrap: anywhere; text-wrap: wrap }
 
 .routes + .routes:has(p) { margin-top: 7px }
 p { margin: 3px 0 0; font-size: 0.75rem }

@@ -6,7 +6,7 @@ import ../rules/paths { Route }
 import ../state/focus
 import ../state/plan
 import ../symbols { node_class }
-import ../words
+import ../rules/words
 
 pub view Problems() {
   <ul class="problems">

@@ -3,7 +3,7 @@ import icons { Icon }
 import ../rules/gear { Wire }
 import ../state/advice { Advice }
 import ../state/plan
-import ../words
+import ../rules/words
 
 pub view Verdict() {
   live count = plan.report.problem_count()

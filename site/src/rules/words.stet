@@ -1,8 +1,8 @@
 // The sentences that the page builds from a rig.
-import ./rules/gear { Listener, Node, Place, SoundId }
-import ./rules/paths { reaches }
-import ./rules/report { Feedback, Problem }
-import ./rules/rig { Rig }
+import ./gear { Listener, Node, Place, SoundId }
+import ./paths { reaches }
+import ./report { Feedback, Problem }
+import ./rig { Rig }
 
 pub fn what_it_can_feed(rig: Rig, node: Node) -> Text {
   computer = rig.gear.output_of(node) else panic("a listener feeds nothing")

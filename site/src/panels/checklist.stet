@@ -1,0 +1,70 @@
+// The setup checklist, to tick off, copy or print.
+import icons { Icon }
+import json { Json }
+import storage
+import widgets/toasts
+import ../rules/steps { as_text, stages_of }
+import ../state/plan
+
+// A tick goes by its step's words, so a step that changes comes back unticked.
+data Ticks is Json { steps: List<Text> = [] }
+
+live ticks = storage.slot("ticks", Ticks {})
+
+live stages = stages_of(plan.rig)
+live all_steps = @stages.flat_map(stage => stage.steps)
+live done = @all_steps.filter(step => @ticks.value.steps.has(step))
+
+live caution: Text? = match plan.report.problem_count() {
+  0 => none
+  count => "This plan still has {count.with_noun("problem", "problems")}, and so will a setup that follows it."
+}
+
+fn tick(step: Str, is_done: Bool) {
+  ticked = @all_steps.filter(other => if other == step { is_done } else { @done.has(other) })
+  @ticks.set(Ticks { steps: ticked })
+}
+
+action copy_checklist() {
+  skip if running
+
+  list = as_text(@stages, @done)
+  if await Clipboard.write(if @caution is some(caution) { "{caution}\n\n{list}" } else { list }) {
+    toasts.show("The checklist was copied.", kind: :success)
+  } else {
+    toasts.show("This browser wouldn't copy it.", kind: :error)
+  }
+}
+
+pub view Checklist() {
+  if @all_steps.is_empty() {
+    <p class="empty">"There's nothing to set up yet."</p>
+    return
+  }
+
+  if @caution is some(caution) { <p class="alert warning">{caution}</p> }
+  <div class="row tools">
+    <progress aria-label="Steps done" max={@all_steps.size} value={@done.size}></progress>
+    <span>"{@done.size} of {@all_steps.size} done"</span>
+    <button class="ghost small end" disabled={@done.is_empty()} on.click={@ticks.set(Ticks {})}>
+      "Untick all"
+    </button>
+    <button class="ghost small" on.click={copy_checklist()}>
+      <Icon name={icons.copy_icon}/>"Copy"
+    </button>
+    <button class="ghost small" on.click={Window.print()}>
+      <Icon name={icons.printer}/>"Print"
+    </button>
+  </div>
+  for stage in @stages {
+    <section>
+      <h3>{stage.title}</h3>
+      for i, step in stage.steps key i {
+        <label>
+          <input type="checkbox" checked={@done.has(step)} on.change={tick(step, checked)}/>
+          <span>{step}</span>
+        </label>
+      }
+    </section>
+  }
+}

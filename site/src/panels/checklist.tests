@@ -1,0 +1,31 @@
+import test_tabs { open_tab }
+import ../helpers { open_example }
+
+with test_tabs
+
+test "ticks outlast a reload, but not a change to their step" {
+  tab = open_example("Ready to go live")
+  tab.click("Setup checklist")
+  tab.click("Send Voice only to Mic.")
+  tab.click("Send Game only to Desktop.")
+  tab.reload()
+  tab.click("Setup checklist")
+  expect tab.is_visible("2 of 25 done")
+
+  tab.click("Voice")
+  tab.click("Plug Voice into Headset")
+  expect tab.is_visible("1 of 25 done")
+    and not tab.is_checked("Send Voice only to Mic and Headset.")
+  tab.click("Untick all")
+  expect tab.is_visible("0 of 25 done")
+}
+
+test "a faulty plan's checklist has a warning, which is copied with it" {
+  warning = "This plan still has 5 problems, and so will a setup that follows it."
+  tab = open_tab("/")
+  tab.click("Setup checklist")
+  expect tab.is_visible(warning)
+  tab.click("Copy")
+  copied = tab.copied() else panic("nothing was copied")
+  expect copied.starts_with("{warning}\n\nBetween the computers\n[ ] Connect Return cable")
+}

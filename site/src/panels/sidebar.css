@@ -1,0 +1,10 @@
+aside, .panel { display: grid; grid-template-columns: minmax(0, 1fr); gap: 8px }
+.panel { margin: 0; padding: 2px 0 0 }
+
+hgroup { display: flex; flex-flow: row wrap; align-items: baseline; gap: 0 10px }
+h2 { margin: 0; font-size: 1rem }
+p { margin: 0 }
+
+@media print {
+  p, .tabs { display: none }
+}

@@ -1,0 +1,47 @@
+import ./examples { Example }
+
+test "the checklist has every cable, wire and wish of a tidy rig" {
+  expect as_text(stages_of(Example.tidy.rig()), ["Send Voice only to Mic."]) == """
+    Between the computers
+    [ ] Connect Return cable from the Streaming PC to the Gaming PC.
+    [ ] Connect Capture card from the Gaming PC to the Streaming PC.
+    [ ] Connect Aux cable from the Gaming PC to the Streaming PC.
+
+    On the Gaming PC
+    [ ] Set up 3 channels in the mixer: Mic, Desktop and Headset.
+    [x] Send Voice only to Mic.
+    [ ] Send Game only to Desktop.
+    [ ] Send Team chat only to Desktop.
+    [ ] Send Mic only to Aux cable and the chat app's microphone input.
+    [ ] Send Desktop only to Capture card and your headphones.
+    [ ] Send Headset only to your headphones.
+    [ ] Send Return cable only to Headset.
+
+    On the Streaming PC
+    [ ] Set up 3 channels in the mixer: Monitor, Media and Stream mix.
+    [ ] Send Music only to Monitor and Media.
+    [ ] Send Alerts only to Monitor and Stream mix.
+    [ ] Send Capture card only to Stream mix.
+    [ ] Send Aux cable only to Stream mix.
+    [ ] Send Monitor only to Return cable.
+    [ ] Send Media only to the stream's audio track.
+    [ ] Send Stream mix only to the stream's audio track and the recording's audio track.
+
+    Sound check
+    [ ] In your headphones, listen for Game, Team chat, Music and Alerts.
+    [ ] In the chat app's microphone input, listen for Voice.
+    [ ] In the chat app's microphone input, make sure that Game, Team chat, Music and Alerts can't be heard.
+    [ ] In the stream's audio track, listen for Voice, Game, Team chat, Music and Alerts.
+    [ ] In the recording's audio track, listen for Voice, Game, Team chat and Alerts.
+    [ ] In the recording's audio track, make sure that Music can't be heard.
+
+    """
+}
+
+test "gear that isn't wired needs no setting up" {
+  stages = stages_of(Example.unwired.rig())
+  expect stages.map(stage => stage.title)
+    == ["On the Gaming PC", "On the Streaming PC", "Sound check"]
+  expect stages[1].steps == ["Send Music nowhere.", "Send Alerts nowhere."]
+  expect stages_of(Rig()) == []
+}
