@@ -1,4 +1,4 @@
-import test_tabs { open_blank_tab, open_tab }
+import test_tabs { css, open_blank_tab, open_tab }
 import ./helpers { has_wire, open_example }
 
 with test_tabs
@@ -33,4 +33,20 @@ test "a damaged save is reported" {
   tab.store(:local, "rig", "[1, 2")
   tab.visit("/")
   expect tab.is_visible("Your saved plan couldn't be read, so this is an example.")
+}
+
+test "an exported plan opens in another browser" {
+  tab = open_example("The howl")
+  tab.click("Export")
+  other = open_tab("/", browser: "streaming")
+  other.add_file("plan.json", "application/json", tab.downloads()[0].text().bytes)
+  other.type(css("input[type=file]"), "plan.json")
+  expect has_wire(other, "Return cable → Desktop")
+}
+
+test "a file that isn't a plan is refused, and changes nothing" {
+  tab = open_tab("/")
+  tab.add_file("scenes.json", "application/json", `{"scenes": []}`.bytes)
+  tab.type(css("input[type=file]"), "scenes.json")
+  expect tab.is_visible("“scenes.json” isn't a Sound Slots plan.") and tab.is_disabled("Undo")
 }

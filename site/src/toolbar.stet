@@ -1,5 +1,8 @@
 // The buttons that act on the whole plan.
+import browser
 import icons { Icon }
+import json
+import uploads
 import widgets/menus
 import widgets/toasts
 import ./rules/examples { Example }
@@ -12,6 +15,21 @@ fn load(rig: Rig, title: Str) {
   focus.clear()
   plan.replace_with(rig)
   toasts.show("Opened “{title}”. Undo brings back what you had.")
+}
+
+action open_file(file: File) {
+  queue if running
+
+  name = Files.name(file)
+  if await Files.read_text(file) is some(text) and Rig.from_file(text) is some(opened) {
+    load(opened, name)
+  } else {
+    toasts.show("“{name}” isn't a Sound Slots plan.", kind: :error)
+  }
+}
+
+fn download() {
+  Files.download(File([json.encode(plan.rig)], "sound-slots.json"))
 }
 
 pub view Toolbar() {
@@ -44,5 +62,14 @@ pub view Toolbar() {
         </menus.MenuItem>
       }
     </menus.Menu>
+    <uploads.FileButton
+      class="ghost"
+      accept=".json"
+      multiple={false}
+      on.files={for file in value { open_file(file) }}
+    >
+      <Icon name={icons.folder_open}/>"Open"
+    </uploads.FileButton>
+    <button class="ghost" on.click={download()}><Icon name={icons.download}/>"Export"</button>
   </div>
 }

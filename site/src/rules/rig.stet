@@ -26,6 +26,12 @@ pub fn Rig.new(take gear: Gear = Gear {}, wires: [Wire] = []) -> Rig {
   Rig { gear, wires: allowed }
 }
 
+// Returns none unless the text is a whole rig, in which no two things share a name.
+pub fn Rig.from_file(text: Str) -> Rig? {
+  rig = try json.try_decode<Rig>(text)
+  if rig.gear.nodes().all(node => rig.node_named(rig.name(node)) == node) { rig } else { none }
+}
+
 fn Rig.change_gear(edit self, change: fn(edit Gear)) {
   var gear = @gear
   change(edit gear)

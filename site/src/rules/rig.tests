@@ -69,8 +69,9 @@ test "being private overrides a wish, without forgetting it" {
   expect rig == small_rig()
 }
 
-test "a rig reads back from JSON, unless it has an impossible wire" {
+test "a rig reads back from JSON, unless it has an impossible wire or a shared name" {
   text = json.encode(small_rig())
-  expect json.try_decode<Rig>(text) == small_rig()
+  expect Rig.from_file(text) == small_rig()
+  expect Rig.from_file(text.replace("Channel", "Voice")) is none
   expect json.try_decode<Rig>(text.replace(`"listener":"you"`, `"listener":"viewers"`)) is none
 }
