@@ -1,4 +1,5 @@
 // The patch board: the two computers, the cables between them, and every wire.
+import ../rules/highlight { along }
 import ../state/advice
 import ../state/focus
 import ../state/plan
@@ -11,6 +12,7 @@ import ./zones { ZoneBox }
 pub view Board() {
   live rig = plan.rig
   live layout = lay_out(@rig.gear)
+  live loops = along(plan.report.feedback.map(it => it.route), []).wires
 
   <div
     class="board"
@@ -21,7 +23,13 @@ pub view Board() {
     on.pointercancel={dragging.cancel()}
   >
     for i, zone in @layout.zones key i { <ZoneBox zone={zone}/> }
-    <Wires rig={@rig} layout={@layout} highlight={focus.highlight} preview={advice.preview}/>
+    <Wires
+      rig={@rig}
+      layout={@layout}
+      loops={@loops}
+      highlight={focus.highlight}
+      preview={advice.preview}
+    />
     for spot in @layout.spots() { <NodeBox rig={@rig} spot={spot}/> }
   </div>
 }

@@ -1,5 +1,5 @@
 import test_tabs { css, open_tab }
-import ../helpers { has_wire, lamps, lit_wires, strands }
+import ../helpers { has_wire, lamps, lit_wires, open_example, strands }
 
 with test_tabs
 
@@ -11,6 +11,12 @@ test "each wire and each node shows the sounds that get to it" {
   expect strands(tab, "Return cable → Headset") == [3]
   expect lamps(tab, "Teammates") == [0, 2]
   expect lamps(tab, "You") == [0, 1, 2, 3, 5]
+}
+
+test "a loop glows, and each listener who has a problem is marked" {
+  tab = open_example("The howl")
+  expect tab.count(css(".looping")) == 4 and tab.count(css(".trouble")) == 3
+  expect tab.count(css("[data-node=Teammates] .trouble")) == 0
 }
 
 test "choosing a sound lights the wires that it takes, until Escape" {

@@ -27,6 +27,19 @@
 
 .name { flex: 1; max-height: 2.2em; overflow: hidden; overflow-wrap: anywhere; line-height: 1.1 }
 
+.trouble {
+  position: absolute;
+  top: -8px;
+  right: -6px;
+  width: 20px;
+  border-radius: 50%;
+  background: var(--iffy);
+  box-shadow: 0 0 0 2px #0d0c14;
+  font-weight: 800;
+  line-height: 20px;
+  text-align: center;
+}
+
 /* A lamp is lit for each sound that gets here. */
 .lamps {
   position: absolute;

@@ -39,6 +39,9 @@ pub view NodeBox(rig: Rig, spot: Spot) {
           for id in sounds_in(rig, spot.node) { <i class="sound-{id}"></i> }
         </span>
       }
+      if spot.node is :listener(listener) and plan.report.troubles(listener) {
+        <span class="trouble">"!"</span>
+      }
     </button>
     if spot.node is not :sound(_) { <span class="socket in"></span> }
     if spot.node is not :listener(_) {

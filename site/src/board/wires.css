@@ -2,6 +2,7 @@ svg { position: absolute; inset: 0; width: 100%; height: 100%; pointer-events: n
 polyline { fill: none; stroke-linejoin: round; vector-effect: non-scaling-stroke }
 
 .sleeve { stroke: #0d0c14; opacity: 0.75 }
+.looping .sleeve { stroke: #ff3b4e; opacity: 1; filter: drop-shadow(0 0 7px #ff3b4e) }
 .idle { stroke: #6d6985; stroke-width: 2 }
 .strand { stroke: var(--sound); stroke-width: 2.2; transition: opacity 0.15s }
 .loose { stroke: #fff; stroke-width: 2.5; stroke-dasharray: 2 6; stroke-linecap: round }

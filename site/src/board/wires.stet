@@ -10,7 +10,13 @@ import ./layout { Layout, board_width }
 
 const strand_gap = 3.2
 
-pub view Wires(rig: Rig, layout: Layout, highlight: Highlight?, preview: Suggestion?) {
+pub view Wires(
+  rig: Rig,
+  layout: Layout,
+  loops: List<Wire>,
+  highlight: Highlight?,
+  preview: Suggestion?,
+) {
   live carried = Map.of(rig.gear.nodes(), node => (node, sounds_in(rig, node)))
 
   <svg
@@ -25,6 +31,7 @@ pub view Wires(rig: Rig, layout: Layout, highlight: Highlight?, preview: Suggest
       is_lit = highlight is some(it) and it.wires.has(wire)
       <g
         class="wire"
+        class.looping={loops.has(wire)}
         class.lit={is_lit}
         class.dim={highlight is not none and not is_lit}
         data-wire={rig.spell([wire.from, wire.to])}

@@ -23,6 +23,11 @@ pub fn Report.howls(self, id: SoundId, listener: Listener) -> Bool {
   @feedback.any(it => it.sounds.has(id) and it.listeners.has(listener))
 }
 
+pub fn Report.troubles(self, listener: Listener) -> Bool {
+  @feedback.any(it => it.listeners.has(listener) and not it.sounds.is_empty())
+    or @hearings.any(hearing => hearing.listener == listener and not hearing.faults().is_empty())
+}
+
 spec fn is_flagged(problems: [Problem], fault: Fault, hearing: Hearing) -> Bool {
   any problem in problems {
     problem.fault == fault and problem.id == hearing.id and problem.hearings.has(hearing)
