@@ -5,11 +5,13 @@ hgroup { display: block; margin-inline-end: auto }
 h1 { margin: 0; font-size: 1.25rem }
 hgroup p { margin: 0; color: var(--muted-foreground) }
 
-main { display: grid; grid-template-columns: minmax(0, 1fr) 500px; align-items: start; gap: 24px }
+main { display: grid; grid-template-columns: minmax(0, 1fr) 530px; align-items: start; gap: 24px }
 
-/* The board stays in view, so that a problem far down the list can still be traced on it. */
-@media (width >= 1120px) and (height >= 700px) {
-  .desk { position: sticky; top: 10px }
+/* Each half scrolls by itself, so that a problem far down the list can be traced on the board. */
+@media screen and (width >= 1120px) {
+  .page { display: flex; flex-direction: column; height: 100dvh; padding-bottom: 0 }
+  main { flex: 1; grid-template-rows: 100%; align-items: stretch; gap: 8px; min-height: 0; margin-inline: -8px }
+  main > :global(*) { position: relative; overflow-y: auto; padding: 0 8px 12px; scrollbar-width: thin }
 }
 
 @media (width < 1120px) {

@@ -50,3 +50,23 @@ test "a file that isn't a plan is refused, and changes nothing" {
   tab.type(css("input[type=file]"), "scenes.json")
   expect tab.is_visible("“scenes.json” isn't a Sound Slots plan.") and tab.is_disabled("Undo")
 }
+
+test "planning goes on when the browser can't save" {
+  tab = open_tab("/")
+  tab.set_storage_full(true)
+  tab.click("Alerts")
+  tab.click("Plug Alerts into Monitor")
+  expect has_wire(tab, "Alerts → Monitor")
+}
+
+test "the page fits a phone" {
+  tab = open_tab("/")
+  tab.resize(360, 740)
+  tab.click("Voice")
+  expect not tab.overflows_horizontally(css("html"))
+}
+
+test "random use never panics or hangs" {
+  set_time_limit(120s)
+  open_example(each("The howl", "One cable short", "Start from scratch")).run_random_steps(50)
+}

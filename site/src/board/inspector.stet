@@ -6,10 +6,14 @@ import ../rules/rig { NameError }
 import ../state/focus
 import ../state/plan
 import ../rules/words
+import ./dragging
 
 pub view Inspector() {
-  <div class="inspector" class.open={focus.selected is not none} tabindex="-1">
-    if focus.selected is some(node) {
+  // The open bar floats over the board, where it would hide the place to drop a wire.
+  live shown: Node? = if dragging.drag is none { focus.selected } else { none }
+
+  <div class="inspector" class.open={@shown is not none} tabindex="-1">
+    if @shown is some(node) {
       <div class="row">
         <Settings node={node} key={node}/>
         <button class="ghost icon end" aria-label="Done" data-tip="Done" on.click={focus.clear()}>

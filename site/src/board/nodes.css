@@ -6,7 +6,7 @@
   gap: 8px;
   width: 100%;
   height: 100%;
-  padding: 0 14px;
+  padding: 0 16px;
   border: 1px solid #45405e;
   border-radius: 9px;
   background: linear-gradient(#2e2a42, #252236);
@@ -82,6 +82,9 @@
 
 @container (width < 640px) {
   .face { gap: 2px; padding: 0 7px; font-size: 0.6875rem; text-align: center }
+  .listener .face { padding: 0 0 0 4px }
+  .listener .name { overflow: visible; white-space: nowrap }
+  .plug { width: 24px; height: 24px }
   .face :global(svg:not(.lock)) { display: none }
   .lamps i { width: 5px }
 }

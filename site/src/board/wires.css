@@ -19,4 +19,4 @@ polyline { fill: none; stroke-linejoin: round; vector-effect: non-scaling-stroke
 
 .previewing .wire:not(.lit) { opacity: 0.22 }
 .to-unplug { stroke: var(--bad); stroke-width: 3.5; stroke-dasharray: 0 7; stroke-linecap: round }
-.to-plug { stroke: var(--good); stroke-width: 4 }
+.to-plug { stroke: #fff; stroke-width: 4 }

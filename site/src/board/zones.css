@@ -20,3 +20,8 @@ h2 {
 }
 
 .cables > div { display: grid; justify-items: start }
+
+@container (width < 640px) {
+  .cables { padding-right: 0 }
+  .cables button { gap: 2px; padding-inline: 2px; font-size: 0.6875rem }
+}
