@@ -11,6 +11,8 @@ pub view Verdict() {
   <div class="verdict" class.clear={@count == 0} tabindex="-1" aria-live="polite">
     if advice.current is some(current) {
       <Proposal current={current}/>
+    } else if advice.ask.running {
+      <h3><span class="spinner"></span>"Trying other wirings…"</h3>
     } else if plan.rig.gear.sounds.is_empty() and @count == 0 {
       <p>"There are no sounds to trace yet."</p>
     } else if @count == 0 {

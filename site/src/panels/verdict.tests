@@ -1,12 +1,18 @@
-import test_tabs { css, open_tab }
+import test_tabs { BrowserTab, css, open_tab, wait }
 import ../helpers { lamps, open_example, problems }
 
 with test_tabs
 
+fn search(tab: BrowserTab, button: Str) {
+  tab.click(button)
+  expect tab.is_visible("Trying other wirings…")
+  wait(1s)
+}
+
 test "a suggestion is previewed, changes nothing until it's applied, and can be undone" {
   tab = open_tab("/")
   expect tab.is_visible("5 problems to fix")
-  tab.click("Suggest a fix")
+  search(tab, "Suggest a fix")
   expect tab.is_visible("9 changes would fix everything") and problems(tab).size == 5
   expect tab.texts(css(".unplug li")) == [
     "Family call → Desktop",
@@ -28,29 +34,29 @@ test "a suggestion is previewed, changes nothing until it's applied, and can be 
 
 test "a suggestion is withdrawn if another tab marks a sound private" {
   tab = open_tab("/")
-  tab.click("Suggest a fix")
+  search(tab, "Suggest a fix")
   other = open_tab("/")
   other.click("Music")
   other.click("Private")
   expect not tab.is_visible("Apply")
-  tab.click("Suggest a fix")
+  search(tab, "Suggest a fix")
   tab.click("Apply")
   expect lamps(tab, "Viewers") == [0, 1, 2, 4]
 }
 
 test "declining a suggestion, or going back to the board, puts it away" {
   tab = open_tab("/")
-  tab.click("Suggest a fix")
+  search(tab, "Suggest a fix")
   tab.click(each("Not now", "Mic"))
   expect tab.is_visible("Suggest a fix") and tab.count(css(".to-plug")) == 0
 }
 
 test "when a cable is missing, the page says which, and can add it" {
   tab = open_example("One cable short")
-  tab.click("Suggest a fix")
+  search(tab, "Suggest a fix")
   expect tab.is_visible("No better wiring was found")
   expect tab.is_visible("With one more cable to the Streaming PC, everything could be fixed.")
-  tab.click("Add that cable")
+  search(tab, "Add that cable")
   tab.click("Apply")
   expect problems(tab) == []
 }
@@ -59,7 +65,7 @@ test "a partial fix says what it would leave" {
   tab = open_example("One cable short")
   tab.click("Alerts")
   tab.click("Unplug Alerts from Monitor")
-  tab.click("Suggest a fix")
+  search(tab, "Suggest a fix")
   expect tab.is_visible("1 change would leave 1 problem")
   expect tab.texts(css(".left")) == ["Afterward: The recording hears Team chat, but shouldn't."]
 }

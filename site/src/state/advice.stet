@@ -19,11 +19,16 @@ var latest: Advice? = none
 pub live current: Advice? = if @latest?.revision == plan.revision { @latest } else { none }
 pub live preview: Suggestion? = if @current is some(it) { it.suggestion } else { none }
 
-pub fn ask() {
+pub action ask() {
+  restart if running
+
+  focus.clear()
+
+  // A hard search can take a second, so the page first gets a moment to say that it's searching.
+  await sleep(50ms)
   found = suggest(plan.rig)
   afterward = diagnose(found?.rig else plan.rig)
   missing = if afterward.problem_count() > 0 { missing_channel(plan.rig) } else { none }
-  focus.clear()
   @latest = Advice { suggestion: found, afterward, missing, revision: plan.revision }
 }
 
@@ -37,7 +42,10 @@ pub fn add_missing_channel() {
   ask()
 }
 
-pub fn dismiss() { @latest = none }
+pub fn dismiss() {
+  ask.stop()
+  @latest = none
+}
 
 // Selecting something means that she has gone back to wiring by hand.
 task give_way {
