@@ -46,7 +46,8 @@ pub fn Hearing.routes_behind(self, fault: Fault) -> List<Route> {
 // The hearing's paths are real and different, and none is left out unless there are too many.
 pub spec fn is_traced(rig: Rig, hearing: Hearing) -> Bool {
   (from, to) = (Node.sound(hearing.id), Node.listener(hearing.listener))
-  (every path in hearing.paths { is_path(rig.wires, path, from, to) })
+  rig.gear.sounds.get(hearing.id) == hearing.sound
+    and (every path in hearing.paths { is_path(rig.wires, path, from, to) })
     and hearing.paths.all_distinct(path => path)
     and (hearing.paths.size >= max_paths or every path: Route {
       if is_path(rig.wires, path, from, to) { hearing.paths.has(path) }
@@ -55,7 +56,7 @@ pub spec fn is_traced(rig: Rig, hearing: Hearing) -> Bool {
 
 pub fn trace_sound(rig: Rig, id: SoundId, listener: Listener) -> Hearing {
   require rig.gear.sounds.has(id)
-  claim result.id == id and result.listener == listener and result.sound == rig.gear.sounds[id]
+  claim result.id == id and result.listener == listener
   claim is_traced(rig, result)
 
   sound = rig.gear.sounds[id]

@@ -38,16 +38,21 @@ spec fn covers(hearings: [Hearing], id: SoundId, listener: Listener) -> Bool {
   any hearing in hearings { hearing.id == id and hearing.listener == listener }
 }
 
-pub fn diagnose(rig: Rig) -> Report {
-  claim every id, _ in rig.gear.sounds {
-    every listener: Listener { covers(result.hearings, id, listener) }
+// Every sound is traced to every listener, and every fault that's found is listed.
+pub spec fn is_complete(rig: Rig, report: Report) -> Bool {
+  is_each_traced = every id, _ in rig.gear.sounds {
+    every listener: Listener { covers(report.hearings, id, listener) }
   }
 
-  claim every hearing in result.hearings {
+  is_each_traced and every hearing in report.hearings {
     is_traced(rig, hearing) and every fault: Fault {
-      if hearing.has(fault) { is_flagged(result.problems, fault, hearing) }
+      if hearing.has(fault) { is_flagged(report.problems, fault, hearing) }
     }
   }
+}
+
+pub fn diagnose(rig: Rig) -> Report {
+  claim is_complete(rig, result)
 
   // She's never sent looking for a path that isn't there, or for a double that's a single.
   claim every problem in result.problems {
@@ -65,18 +70,37 @@ pub fn diagnose(rig: Rig) -> Report {
 
 // A sound that reaches a listener by two paths is flagged, with both of them. Where there are more
 // than six, six stand for them all.
-pub proof fn two_paths_are_flagged(rig: Rig, id: SoundId, listener: Listener, a: Route, b: Route) {
-  require rig.gear.sounds.has(id), a != b
+pub proof fn two_paths_are_flagged(
+  rig: Rig,
+  report: Report,
+  id: SoundId,
+  listener: Listener,
+  a: Route,
+  b: Route,
+) {
+  require is_complete(rig, report), rig.gear.sounds.has(id), a != b
   require is_path(rig.wires, a, :sound(id), :listener(listener))
   require is_path(rig.wires, b, :sound(id), :listener(listener))
-  claim if diagnose(rig) returns report {
-    any hearing in report.hearings {
-      hearing.id == id
-        and hearing.listener == listener
-        and is_flagged(report.problems, :twice, hearing)
-        and (hearing.paths.has(a) and hearing.paths.has(b) or hearing.paths.size >= 6)
-    }
+  claim any hearing in report.hearings {
+    hearing.id == id
+      and hearing.listener == listener
+      and is_flagged(report.problems, :twice, hearing)
+      and (hearing.paths.has(a) and hearing.paths.has(b) or hearing.paths.size >= 6)
   }
+}
+
+// She's never told that a plan has no problems while a private sound has a path to the public.
+pub proof fn no_false_all_clear(
+  rig: Rig,
+  report: Report,
+  id: SoundId,
+  listener: Listener,
+  path: Route,
+) {
+  require is_complete(rig, report), rig.gear.sounds.has(id), rig.gear.sounds[id].is_private
+  require listener is :viewers | :recording
+  require is_path(rig.wires, path, :sound(id), :listener(listener))
+  claim not report.problems.is_empty()
 }
 
 fn trace_all(rig: Rig) -> List<Hearing> {
