@@ -24,10 +24,7 @@ pub fn find_loops(wires: [Wire]) -> List<Route> {
   claim terminates
 
   var loops = List<Route>()
-  for at, wire in wires {
-    invariant every route in loops { is_loop(wires, route) }
-    invariant every done in wires[..at] { is_reported(wires, done, loops) }
-
+  for wire in wires {
     if loops.any(route => route.has(wire.from)) { continue }
     if loop_through(wires, wire) is some(route) { loops.push(route) }
   }

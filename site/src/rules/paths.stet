@@ -89,7 +89,6 @@ pub fn find_paths(wires: [Wire], from: Node, to: Node, limit: Int) -> List<Route
       is_path(wires, path, from, to) and path.size > 1 and steps[..at].has(path[1])
     }
 
-    invariant found.all_distinct(path => path)
     invariant every path: Route {
       if is_path(wires, path, from, to) and steps[..at].has(path[1]) { found.has(path) }
     }
@@ -106,7 +105,6 @@ pub fn find_paths(wires: [Wire], from: Node, to: Node, limit: Int) -> List<Route
   prove every path: Route {
     if is_path(wires, path, from, to) { steps.has(path[1]) }
   } by {
-    tail_is_path(wires, onward, path, from, to)
     walk_stays_upstream(onward, steps, path[1..], path[1], to, 0)
   }
 

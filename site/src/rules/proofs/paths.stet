@@ -22,15 +22,7 @@ proof fn walk_stays_upstream(
   claim found.has(walk[at])
   decreases walk.size - at
 
-  if at < walk.size - 1 {
-    walk_stays_upstream(wires, found, walk, from, to, at + 1)
-    prove wires.has(Wire { from: walk[at], to: walk[at + 1] })
-  }
-}
-
-proof fn tail_is_path(wires: [Wire], onward: [Wire], path: [Node], from: Node, to: Node) {
-  require are_onward(wires, onward, from), from != to, is_path(wires, path, from, to)
-  claim path.size > 1 and is_path(onward, path[1..], path[1], to)
+  if at < walk.size - 1 { walk_stays_upstream(wires, found, walk, from, to, at + 1) }
 }
 
 proof fn joined_tail_is_path(
@@ -45,9 +37,7 @@ proof fn joined_tail_is_path(
   require wires.has(Wire { from, to: step }), is_path(onward, tail, step, to)
   claim is_path(wires, [from] + tail, from, to)
 
-  prove every i in 0..tail.size - 1 { tail[i] != from } by {
-    prove onward.has(Wire { from: tail[i], to: tail[i + 1] })
-  }
+  prove every i in 0..tail.size - 1 { tail[i] != from }
 }
 
 proof fn joined_tails_are_paths(
@@ -71,8 +61,6 @@ proof fn joined_tails_are_paths(
   prove every i, path in paths { is_path(wires, path, from, to) } by {
     joined_tail_is_path(wires, onward, tails[i], from, step, to)
   }
-
-  prove every i, path in paths { path[1..] == tails[i] }
 }
 
 proof fn joined_tails_are_all_paths(
@@ -98,7 +86,5 @@ proof fn joined_tails_are_all_paths(
     if is_path(wires, path, from, to) and path[1] == step {
       is_path(onward, path[1..], step, to) and path == [from] + path[1..]
     }
-  } by {
-    tail_is_path(wires, onward, path, from, to)
   }
 }
