@@ -35,7 +35,7 @@ view Page() {
       <img src="/icon.svg" alt="" width="40" height="40"/>
       <hgroup>
         <h1>"Streamer's Sound Slots"</h1>
-        <p>"See who hears what, before you go live."</p>
+        <p>"See who hears what, before you go live. Press a sound to follow it."</p>
       </hgroup>
       <Toolbar/>
     </header>

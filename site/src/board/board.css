@@ -1,1 +1,1 @@
-.board { position: relative; container-type: inline-size; user-select: none }
+.board { position: relative; isolation: isolate; container-type: inline-size; user-select: none }

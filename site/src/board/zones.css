@@ -22,6 +22,8 @@ h2 {
 .cables > div { display: grid; justify-items: start }
 
 @container (width < 640px) {
+  /* There's no room for the wires to miss these labels, so they pass behind. */
+  .streaming > :is(h2, button) { z-index: 1; border-radius: 6px; background: #1a1826d9 }
   .cables { padding-right: 0 }
   .cables button { gap: 2px; padding-inline: 2px; font-size: 0.6875rem }
 }
