@@ -77,3 +77,12 @@ test "undoing the addition of the selected channel closes its settings" {
   tab.click("Undo")
   expect not tab.is_visible("Remove")
 }
+
+test "the headphones and the chat app can each move to the other computer" {
+  listener = each("You", "Teammates")
+  tab = open_tab("/")
+  tab.click(listener)
+  tab.click("On the Streaming PC")
+  tab.click("Plug Media into {listener}")
+  expect has_wire(tab, "Media → {listener}")
+}

@@ -1,5 +1,5 @@
 import test_tabs { BrowserTab, css, open_tab, role }
-import ../helpers { open_example, open_rig, problems }
+import ../helpers { lit_wires, open_example, open_rig, problems }
 import ../rules/rig { Rig }
 
 with test_tabs
@@ -44,4 +44,25 @@ test "a private sound can't be wished onto the stream" {
 
 test "with no sounds, the table says what to do" {
   expect open_rig(Rig()).is_visible("Add a sound to either computer, and it will show here.")
+}
+
+test "a sound that stays out of a loop doesn't howl" {
+  tab = open_example("The howl")
+  tab.click("Music")
+  tab.click("Unplug Music from Monitor")
+  expect row(tab, "Music") == "Missing, Silent, Hears, Silent"
+}
+
+test "pointing at a cell lights each of its paths" {
+  tab = open_tab("/")
+  tab.hover(css("[data-cell='Voice: Viewers'] .tile"))
+  expect lit_wires(tab) == [
+    "Aux cable → Stream mix",
+    "Capture card → Stream mix",
+    "Desktop → Capture card",
+    "Mic → Aux cable",
+    "Stream mix → Viewers",
+    "Voice → Desktop",
+    "Voice → Mic",
+  ]
 }
