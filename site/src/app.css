@@ -10,8 +10,20 @@ main { display: grid; grid-template-columns: minmax(0, 1fr) 530px; align-items: 
 /* Each half scrolls by itself, so that a problem far down the list can be traced on the board. */
 @media screen and (width >= 1120px) {
   .page { display: flex; flex-direction: column; height: 100dvh; padding-bottom: 0 }
-  main { flex: 1; grid-template-rows: 100%; align-items: stretch; gap: 8px; min-height: 0; margin-inline: -8px }
-  main > :global(*) { position: relative; overflow-y: auto; padding: 0 8px 12px; scrollbar-width: thin }
+  main {
+    flex: 1;
+    grid-template-rows: 100%;
+    align-items: stretch;
+    gap: 8px;
+    min-height: 0;
+    margin-inline: -8px;
+  }
+  main > :global(*) {
+    position: relative;
+    overflow-y: auto;
+    padding: 0 8px 12px;
+    scrollbar-width: thin;
+  }
 }
 
 @media (width < 1120px) {

@@ -1,4 +1,12 @@
-.inspector { display: grid; gap: 6px; margin-top: 10px; padding: 10px 14px; border: 1px dashed var(--border); border-radius: 14px; outline: none }
+.inspector {
+  display: grid;
+  gap: 6px;
+  margin-top: 10px;
+  padding: 10px 14px;
+  border: 1px dashed var(--border);
+  border-radius: 14px;
+  outline: none;
+}
 .inspector.open {
   position: sticky;
   bottom: 8px;

@@ -52,12 +52,24 @@
   background: #0d0c14;
 }
 .lamps:has(i) { padding: 3px 5px }
-.lamps i { width: 9px; height: 4px; border-radius: 2px; background: var(--sound); box-shadow: 0 0 5px var(--sound) }
+.lamps i {
+  width: 9px;
+  height: 4px;
+  border-radius: 2px;
+  background: var(--sound);
+  box-shadow: 0 0 5px var(--sound);
+}
 
 .in, .out { position: absolute; top: 50%; translate: -50% -50% }
 .in, .cable .out { left: 0 }
 .out, .cable .in { left: 100% }
-.socket { width: 13px; height: 13px; border: 2px solid #8d86b3; border-radius: 50%; background: #0d0c14 }
+.socket {
+  width: 13px;
+  height: 13px;
+  border: 2px solid #8d86b3;
+  border-radius: 50%;
+  background: #0d0c14;
+}
 .socket.out { background: var(--sound, #c9c4e4); border-color: #0d0c14; width: 15px; height: 15px }
 .socket.out { cursor: grab; touch-action: none }
 .socket.out::after { content: ""; position: absolute; inset: -10px }

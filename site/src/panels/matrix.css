@@ -1,10 +1,25 @@
 .matrix { border: 0; background: none; box-shadow: none; --row-background: transparent }
 .matrix :global(table) { width: 100%; min-width: 0; table-layout: fixed }
-.matrix :global(:is(th, td)) { height: auto; padding: 2px; border: 0; background: none; box-shadow: none }
+.matrix :global(:is(th, td)) {
+  height: auto;
+  padding: 2px;
+  border: 0;
+  background: none;
+  box-shadow: none;
+}
 .matrix :global(th) { font-size: 0.75rem; text-align: center }
 .matrix :global(th:first-child) { width: 24%; text-align: start }
 
-.name { display: flex; align-items: center; gap: 7px; color: var(--sound); font-weight: 600; line-height: 1.1; white-space: normal; overflow-wrap: anywhere }
+.name {
+  display: flex;
+  align-items: center;
+  gap: 7px;
+  color: var(--sound);
+  font-weight: 600;
+  line-height: 1.1;
+  white-space: normal;
+  overflow-wrap: anywhere;
+}
 
 .cell { --tone: var(--muted-foreground); --tint: 6% }
 .cell.heard { --tone: var(--good); --tint: 9% }

@@ -1,4 +1,9 @@
-aside, .panel { display: grid; grid-template-columns: minmax(0, 1fr); grid-auto-rows: max-content; gap: 8px }
+aside, .panel {
+  display: grid;
+  grid-template-columns: minmax(0, 1fr);
+  grid-auto-rows: max-content;
+  gap: 8px;
+}
 .panel { margin: 0; padding: 2px 0 0 }
 
 hgroup { display: flex; flex-flow: row wrap; align-items: baseline; gap: 0 10px }
