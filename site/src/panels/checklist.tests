@@ -1,5 +1,6 @@
-import test_tabs { open_tab }
-import ../helpers { open_example }
+import test_tabs { css, open_tab }
+import ../helpers { open_example, open_rig }
+import ../rules/test_rigs { idle_loop }
 
 with test_tabs
 
@@ -28,4 +29,14 @@ test "a faulty plan's checklist has a warning, which is copied with it" {
   tab.click("Copy")
   copied = tab.copied() else panic("nothing was copied")
   expect copied.starts_with("{warning}\n\nBetween the computers\n[ ] Connect Return cable")
+}
+
+test "a loop alone is enough for the warning" {
+  tab = open_rig(idle_loop())
+  tab.click("Setup checklist")
+  expect tab.texts(css("aside .alert"))
+    == ["This plan still has 1 problem, and so will a setup that follows it."]
+  tab.click("Channel")
+  tab.click("Unplug Channel from Channel 2")
+  expect tab.texts(css("aside .alert")) == []
 }

@@ -1,6 +1,7 @@
 import test_tabs { BrowserTab, css, open_tab }
 import ../helpers { lit_wires, open_example, open_rig, problems }
-import ../rules/test_rigs { tangle }
+import ../rules/examples { patch }
+import ../rules/test_rigs { idle_loop, tangle }
 
 with test_tabs
 
@@ -35,6 +36,20 @@ test "a loop is listed first, with its way round" {
   tab = open_example("The howl")
   expect problems(tab).first() == "You, viewers and the recording hear a feedback howl"
   expect routes(tab, "Loop") == ["Desktop → Capture card → Stream mix → Return cable → Desktop"]
+}
+
+test "a loop is listed even if no sound is in it, or nobody hears it" {
+  (chain, title) = each(
+    ("Channel > Channel 2", "This loop will howl once a sound gets into it"),
+    ("Channel 2 > You", "This loop will howl once a sound gets into it"),
+    ("Game > Channel 2", "This loop howls, though nobody hears it yet"),
+  )
+  var rig = idle_loop()
+  patch(edit rig, chain)
+  tab = open_rig(rig)
+  expect problems(tab) == [title]
+  expect routes(tab, "Loop") == ["Channel → Channel 2 → Channel"]
+  expect tab.count(css(".looping")) == 2 and tab.count(css(".trouble")) == 0
 }
 
 test "the largest tangle of loops doesn't hang the page" {

@@ -1,5 +1,7 @@
 import test_tabs { BrowserTab, css, open_tab, wait }
-import ../helpers { lamps, open_example, problems }
+import ../helpers { lamps, open_example, open_rig, problems }
+import ../rules/rig { Rig }
+import ../rules/test_rigs { idle_loop }
 
 with test_tabs
 
@@ -68,4 +70,21 @@ test "a partial fix says what it would leave" {
   search(tab, "Suggest a fix")
   expect tab.is_visible("1 change would leave 1 problem")
   expect tab.texts(css(".left")) == ["Afterward: The recording hears Team chat, but shouldn't."]
+}
+
+test "a plan whose only problem is a loop isn't ready until the loop is cut" {
+  tab = open_rig(idle_loop())
+  expect tab.texts(css(".verdict h3")) == ["1 problem to fix"]
+  search(tab, "Suggest a fix")
+  expect tab.texts(css(".verdict h3")) == ["1 change would fix everything"]
+  tab.click("Apply")
+  expect tab.texts(css(".verdict h3")) == ["Ready to go live"]
+}
+
+test "a loop is a problem even in a plan that has no sounds" {
+  expect open_rig(Rig()).is_visible("There are no sounds to trace yet.")
+
+  var rig = idle_loop()
+  for id in rig.gear.sounds.keys() { rig.remove(:sound(id)) }
+  expect open_rig(rig).texts(css(".verdict h3")) == ["1 problem to fix"]
 }

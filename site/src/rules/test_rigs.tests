@@ -1,5 +1,5 @@
 // Rigs for tests to try.
-import ./examples { Example }
+import ./examples { Example, patch }
 import ./gear { Listener, SoundId, Wire, Wish }
 import ./rig { Rig }
 
@@ -31,4 +31,12 @@ pub fn tangle() -> Rig {
   rig.move_to(:listener(:you), :streaming)
   rig.move_to(:listener(:teammates), :streaming)
   Rig(rig.gear, rig.gear.possible_wires())
+}
+
+// A rig whose only problem is a loop, which no sound gets into and nobody hears.
+pub fn idle_loop() -> Rig {
+  var rig = Example.tidy.rig()
+  for _ in 0..2 { rig.add_channel(:gaming_mixer) }
+  patch(edit rig, "Channel > Channel 2 > Channel")
+  rig
 }
