@@ -1,16 +1,9 @@
 import ./gear { ChannelId }
+import ./model { all_paths }
 
 type Few = Int where 0 <= it < 6
 
 fn wire(from: ChannelId, to: ChannelId) -> Wire { Wire { from: :channel(from), to: :channel(to) } }
-
-// The slow model tries every way of extending a trail.
-fn all_paths(wires: [Wire], trail: Route, to: Node) -> List<Route> {
-  here = trail[trail.size - 1]
-  if here == to { return [trail] }
-  steps = wires.filter(it => it.from == here and not trail.has(it.to))
-  steps.flat_map(it => all_paths(wires, trail + [it.to], to))
-}
 
 test "the paths are those that a slow search finds" (pairs: List<(Few, Few)>, from: Few, to: Few) {
   wires = Set.of(pairs.map(((a, b)) => wire(a, b))).keys()

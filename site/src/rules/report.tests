@@ -1,5 +1,6 @@
 import ./examples { Example, patch }
-import ./test_rigs { tangle }
+import ./model
+import ./test_rigs { random_rigs, tangle }
 
 fn summary(report: Report) -> List<Text> {
   report.problems.map(problem => {
@@ -42,4 +43,29 @@ test "the largest tangle is diagnosed" {
   report = diagnose(tangle())
   expect report.hearings.size == 32 and report.hearings.all(it => it.paths.size == 6)
   expect 1 <= report.feedback.size <= 16
+}
+
+test "the loops, and who hears what howl, are those of the slow model" (seed: u32) {
+  for rig in random_rigs(seed, 10) {
+    report = diagnose(rig)
+    expect Set.of(report.feedback.flat_map(it => it.route)) == model.looping(rig)
+    for listener in Listener.all {
+      ids = rig.gear.sounds.keys()
+      expect ids.filter(id => report.howls(id, listener))
+        == ids.filter(id => model.howls(rig, id, listener))
+      expect report.troubles(listener)
+        == ids.any(id => model.howls(rig, id, listener) or model.faults(rig, id, listener) != [])
+    }
+  }
+}
+
+test "the random rigs have every kind of problem, and some have none" {
+  rigs = random_rigs(0, 300)
+  found = rigs.map(rig => (model.problems(rig), model.looping(rig).size > 0))
+  for has_loop in [false, true] {
+    expect found.count(it => it.0 == [] and it.1 == has_loop) >= 3
+    for fault in Fault.all {
+      expect found.count(it => it.0.any(problem => problem.0 == fault) and it.1 == has_loop) >= 3
+    }
+  }
 }

@@ -1,6 +1,10 @@
 // Rigs for tests to try.
+import random { Rng }
 import ./examples { Example, patch }
-import ./gear { Listener, SoundId, Wire, Wish }
+import ./gear {
+  Channel, Computer, Gear, Listener, Place, Sound, SoundId, SoundKind, Wire, Wish, Wishes,
+  max_channels, max_sounds,
+}
 import ./rig { Rig }
 
 pub type Tweak = toggle(u8) | wish(SoundId, Listener, Wish) | make_private(SoundId)
@@ -39,4 +43,76 @@ pub fn idle_loop() -> Rig {
   for _ in 0..2 { rig.add_channel(:gaming_mixer) }
   patch(edit rig, "Channel > Channel 2 > Channel")
   rig
+}
+
+// Rigs with any gear on either computer, from empty to about a dozen channels.
+pub fn random_rigs(seed: u32, count: Int) -> List<Rig> {
+  var rng = random.new(seed), rigs = List<Rig>()
+  for _ in 0..count {
+    gear = random_gear(edit rng)
+    rigs.push(Rig(gear, random_wires(edit rng, gear)))
+  }
+
+  rigs
+}
+
+fn pick<T: Copy>(edit rng: Rng, choices: [T]) -> T { choices[rng.below(choices.size)] }
+
+fn random_gear(edit rng: Rng) -> Gear {
+  var gear = Gear {
+    headphones: pick(edit rng, Computer.all),
+    chat_app: pick(edit rng, Computer.all),
+  }
+
+  // The ids have gaps and are out of order, as they are once things have been removed.
+  sound_count = pick(edit rng, [0, 1, 1, 2, 2, 2, 3, 3, 4, 8])
+  for id in rng.sample(List.filled_by(max_sounds, id => id), sound_count) {
+    gear.sounds[id] = random_sound(edit rng, id)
+  }
+
+  var places = List<Place>()
+  for place in Place.all {
+    count = if place.is_cable() {
+      pick(edit rng, [0, 1, 1, 1, 2])
+    } else {
+      pick(edit rng, [0, 1, 2, 2, 3, 3, 4])
+    }
+
+    places.grow_by(count, place)
+  }
+
+  rng.shuffle(edit places)
+  for at, id in rng.sample(List.filled_by(max_channels, id => id), places.size) {
+    gear.channels[id] = Channel { name: "Channel {id}", place: places[at] }
+  }
+
+  gear
+}
+
+fn random_sound(edit rng: Rng, id: SoundId) -> Sound {
+  var wishes = Wishes {}
+  for listener in Listener.all { wishes.of(listener) = pick(edit rng, Wish.all) }
+
+  Sound {
+    name: "Sound {id}",
+    // A voice has the hardest rule, so it comes up most.
+    kind: if rng.chance(0.4) { :voice } else { pick(edit rng, SoundKind.all) },
+    computer: pick(edit rng, Computer.all),
+    wishes,
+    is_private: rng.chance(0.2),
+  }
+}
+
+fn random_wires(edit rng: Rng, gear: Gear) -> List<Wire> {
+  var wires = gear.possible_wires()
+
+  // Most wirings would have a loop, so in half of them the channels only feed later ones.
+  if rng.chance(0.5) { wires.retain(wire => not goes_back(wire)) }
+
+  count = wires.size * rng.between(25, 85) / 100
+  rng.sample(wires, count)
+}
+
+fn goes_back(wire: Wire) -> Bool {
+  wire.from is :channel(a) and wire.to is :channel(b) and a > b
 }

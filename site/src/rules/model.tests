@@ -1,0 +1,92 @@
+// A slow, plain reading of README.md, for tests to compare against. It mustn't call the code that
+// it checks, or a slip there would be in both.
+import ./gear { Listener, Node, SoundId, Wire }
+import ./hearing { Fault }
+import ./paths { Route }
+import ./rig { Rig }
+
+// Tries every way of extending a trail.
+pub fn all_paths(wires: [Wire], trail: Route, to: Node) -> List<Route> {
+  here = trail[trail.size - 1]
+  if here == to { return [trail] }
+  steps = wires.filter(it => it.from == here and not trail.has(it.to))
+  steps.flat_map(it => all_paths(wires, trail + [it.to], to))
+}
+
+pub fn leads_to(rig: Rig, from: Node, to: Node) -> Bool {
+  var reached: List<Node> = [from]
+  while rig.wires.first_where(it => reached.has(it.from) and not reached.has(it.to)) is some(wire) {
+    reached.push(wire.to)
+  }
+
+  reached.has(to)
+}
+
+pub fn paths_to(rig: Rig, id: SoundId, listener: Listener) -> List<Route> {
+  all_paths(rig.wires, [:sound(id)], :listener(listener))
+}
+
+pub fn cables(rig: Rig) -> List<Node> {
+  rig.gear.channels.keys()
+    .filter(id => rig.gear.channels[id].place is :cable_to_gaming | :cable_to_streaming)
+    .map(id => Node.channel(id))
+}
+
+pub fn echoes(rig: Rig, id: SoundId, listener: Listener) -> List<Route> {
+  match (rig.gear.sounds[id].kind, listener) {
+    (:chat, :teammates) => paths_to(rig, id, listener)
+    (:voice, :you) =>
+      paths_to(rig, id, listener).filter(path => cables(rig).any(it => path.has(it)))
+    else => []
+  }
+}
+
+// The worst comes first.
+pub fn faults(rig: Rig, id: SoundId, listener: Listener) -> List<Fault> {
+  sound = rig.gear.sounds[id]
+  wish = [
+    sound.wishes.you,
+    sound.wishes.teammates,
+    sound.wishes.viewers,
+    sound.wishes.recording,
+  ][Int(listener)]
+  is_secret = sound.is_private and listener is :viewers | :recording
+  is_own_chat = sound.kind == :chat and listener == :teammates
+  copies = paths_to(rig, id, listener).size
+  if copies == 0 {
+    return if wish == :hear and not is_secret and not is_own_chat { [:silence] } else { [] }
+  }
+
+  is_echo = not echoes(rig, id, listener).is_empty()
+  var found = List<Fault>()
+  if is_secret { found.push(:private_leak) }
+  if is_echo { found.push(:echo) }
+  if copies > 1 { found.push(:twice) }
+  if wish == :not_hear and not is_secret and not is_echo { found.push(:leak) }
+  found
+}
+
+// The channels that feed back into themselves.
+pub fn looping(rig: Rig) -> Set<Node> {
+  Set.of(rig.wires.filter(wire => leads_to(rig, wire.to, wire.from)).map(wire => wire.from))
+}
+
+pub fn howls(rig: Rig, id: SoundId, listener: Listener) -> Bool {
+  looping(rig)
+    .keys()
+    .any(node => leads_to(rig, :sound(id), node) and leads_to(rig, node, :listener(listener)))
+}
+
+// One problem for each fault of each sound, however many listeners it affects.
+pub fn problems(rig: Rig) -> List<(Fault, SoundId, List<Listener>)> {
+  var found = List<(Fault, SoundId, List<Listener>)>()
+  for id in rig.gear.sounds.keys() {
+    heard = Listener.all.map(listener => faults(rig, id, listener))
+    for fault in Fault.all {
+      affected = Listener.all.filter(listener => heard[Int(listener)].has(fault))
+      if not affected.is_empty() { found.push((fault, id, affected)) }
+    }
+  }
+
+  found.sorted_by(((fault, id, _)) => (Int(fault), id))
+}
