@@ -113,6 +113,8 @@ pub fn Gear.is_cable(self, node: Node) -> Bool {
   @place_of(node) is some(place) and place.is_cable()
 }
 
+pub fn Gear.cables(self) -> List<Node> { @nodes().filter(node => @is_cable(node)) }
+
 pub fn Gear.is_mixer_channel(self, node: Node) -> Bool {
   @place_of(node) is some(place) and not place.is_cable()
 }

@@ -1,6 +1,6 @@
 // What one listener hears of one sound, and what's wrong with that.
 import ./gear { Listener, Node, Sound, SoundId }
-import ./paths { Route, find_paths, is_path }
+import ./paths { Route, find_paths, is_path, path_via }
 import ./rig { Rig }
 
 pub const max_paths = 6
@@ -64,20 +64,9 @@ pub fn trace_sound(rig: Rig, id: SoundId, listener: Listener) -> Hearing {
   echo: Route? = match (sound.kind, listener) {
     // The internet delays the teammates' voices, so any way back to them is late.
     (:chat, :teammates) => paths.first()
-    (:voice, :you) => route_over_cable(rig, :sound(id), :listener(listener))
+    (:voice, :you) => path_via(rig.wires, :sound(id), rig.gear.cables(), :listener(listener))
     else => none
   }
 
   Hearing { id, sound, listener, paths, echo }
-}
-
-fn route_over_cable(rig: Rig, from: Node, to: Node) -> Route? {
-  for cable in rig.gear.nodes() {
-    if not rig.gear.is_cable(cable) { continue }
-    [there, ..] = find_paths(rig.wires, from, cable, 1) else continue
-    [onward, ..] = find_paths(rig.wires, cable, to, 1) else continue
-    return there + onward[1..]
-  }
-
-  none
 }

@@ -110,3 +110,26 @@ pub fn find_paths(wires: [Wire], from: Node, to: Node, limit: Int) -> List<Route
 
   found
 }
+
+// Returns a path that passes at least one of the stops, if there's any such path. Joining a path to
+// a stop with a path on from it won't do, since the two may share a channel.
+pub fn path_via(wires: [Wire], from: Node, stops: [Node], to: Node) -> Route? {
+  direct_path_via(wires, from, stops, to, [])
+}
+
+// On the way to a stop, a detour only uses up channels. So this never steps to a node in `nearer`,
+// which an earlier step could have gone straight to. That leaves a few hundred ways to try at most,
+// out of billions.
+fn direct_path_via(wires: [Wire], from: Node, stops: [Node], to: Node, nearer: [Node]) -> Route? {
+  if stops.has(from) { return find_paths(wires, from, to, 1).first() }
+  if from == to { return none }
+
+  onward = wires_not_leaving(wires, from)
+  steps = wires.filter(wire => wire.from == from and not nearer.has(wire.to)).map(wire => wire.to)
+  offered = nearer + steps
+  for step in steps {
+    if direct_path_via(onward, step, stops, to, offered) is some(tail) { return [from] + tail }
+  }
+
+  none
+}

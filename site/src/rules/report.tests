@@ -45,6 +45,26 @@ test "the largest tangle is diagnosed" {
   expect 1 <= report.feedback.size <= 16
 }
 
+test "the problems and their paths are those of the slow model" (seed: u32) {
+  for rig in random_rigs(seed, 10) {
+    problems = diagnose(rig).problems
+    expect problems.map(it => (it.fault, it.id, it.hearings.map(hearing => hearing.listener)))
+      == model.problems(rig)
+    for problem in problems {
+      for hearing in problem.hearings {
+        shown = hearing.routes_behind(problem.fault)
+        if problem.fault == :echo {
+          expect shown is [route] and model.echoes(rig, problem.id, hearing.listener).has(route)
+        } else {
+          real = model.paths_to(rig, problem.id, hearing.listener)
+          expect shown.size == min(real.size, 6)
+            and real.count(path => shown.has(path)) == shown.size
+        }
+      }
+    }
+  }
+}
+
 test "the loops, and who hears what howl, are those of the slow model" (seed: u32) {
   for rig in random_rigs(seed, 10) {
     report = diagnose(rig)
