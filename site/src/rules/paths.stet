@@ -20,6 +20,10 @@ pub spec fn is_path(wires: [Wire], nodes: [Node], from: Node, to: Node) -> Bool 
   }
 }
 
+pub spec fn leads_to(wires: [Wire], from: Node, to: Node) -> Bool {
+  any walk: Route { is_walk(wires, walk, from, to) }
+}
+
 // Returns the nodes that lead to `to`, starting with itself.
 pub fn upstream(wires: [Wire], to: Node) -> List<Node> {
   claim result.has(to) and result.all_distinct(node => node)
@@ -27,20 +31,25 @@ pub fn upstream(wires: [Wire], to: Node) -> List<Node> {
     if result.has(wire.to) { result.has(wire.from) }
   }
 
+  claim every node: Node { result.has(node) == leads_to(wires, node, to) }
   claim terminates
 
+  proof arrives_at_once(wires, to)
   var found: List<Node> = [to]
   var untried = wires_not_leaving(wires, to)
   while untried.find_where(wire => found.has(wire.to)) is some(at) {
     invariant every wire in wires { found.has(wire.from) or untried.has(wire) }
-    invariant every wire in untried { not found.has(wire.from) }
+    invariant every wire in untried { wires.has(wire) and not found.has(wire.from) }
+    invariant every other in found { leads_within(wires, other, to, found.size) }
     decreases untried.size
 
     node = untried[at].from
     found.push(node)
+    proof wire_leads_on(wires, untried[at], to, found.size)
     untried = wires_not_leaving(untried, node)
   }
 
+  proof nothing_else_leads_to(wires, found, to)
   found
 }
 
@@ -52,25 +61,19 @@ fn wires_not_leaving(wires: [Wire], node: Node) -> List<Wire> {
 }
 
 pub fn reaches(wires: [Wire], from: Node, to: Node) -> Bool {
-  claim every walk: Route {
-    if is_walk(wires, walk, from, to) { result }
-  }
+  claim result == leads_to(wires, from, to)
 
-  found = upstream(wires, to)
-  prove every walk: Route {
-    if is_walk(wires, walk, from, to) { found.has(from) }
-  } by {
-    walk_stays_upstream(wires, found, walk, from, to, 0)
-  }
-
-  found.has(from)
+  upstream(wires, to).has(from)
 }
 
 // Returns different paths, and all of them unless there are `limit` or more. Sixteen channels can
 // have trillions of paths between them, which is why there's a limit.
 pub fn find_paths(wires: [Wire], from: Node, to: Node, limit: Int) -> List<Route> {
+  proved require limit > 0
   claim every path in result { is_path(wires, path, from, to) }
   claim result.all_distinct(path => path)
+  claim result.is_empty() == not leads_to(wires, from, to)
+  claim result.size <= limit
   claim result.size >= limit or every path: Route {
     if is_path(wires, path, from, to) { result.has(path) }
   }
@@ -108,6 +111,7 @@ pub fn find_paths(wires: [Wire], from: Node, to: Node, limit: Int) -> List<Route
     walk_stays_upstream(onward, steps, path[1..], path[1], to, 0)
   }
 
+  proof some_path_leads_there(wires, from, to)
   found
 }
 

@@ -25,6 +25,80 @@ proof fn walk_stays_upstream(
   if at < walk.size - 1 { walk_stays_upstream(wires, found, walk, from, to, at + 1) }
 }
 
+proof fn nothing_else_leads_to(wires: [Wire], found: [Node], to: Node) {
+  require found.has(to)
+  require every wire in wires {
+    if found.has(wire.to) { found.has(wire.from) }
+  }
+
+  claim every from: Node {
+    if leads_to(wires, from, to) { found.has(from) }
+  }
+
+  prove every from: Node {
+    if leads_to(wires, from, to) { found.has(from) }
+  } by {
+    prove every walk: Route {
+      if is_walk(wires, walk, from, to) { found.has(from) }
+    } by {
+      walk_stays_upstream(wires, found, walk, from, to, 0)
+    }
+  }
+}
+
+// A walk can only be made longer if there's room in a list, so this keeps count of its nodes.
+spec fn leads_within(wires: [Wire], from: Node, to: Node, most: Int) -> Bool {
+  any walk: Route { is_walk(wires, walk, from, to) and walk.size <= most }
+}
+
+proof fn arrives_at_once(wires: [Wire], to: Node) {
+  claim leads_within(wires, to, to, 1)
+
+  prove is_walk(wires, [to], to, to)
+}
+
+proof fn wire_leads_on(wires: [Wire], wire: Wire, to: Node, most: Int) {
+  require most <= Size.max_items(), wires.has(wire), leads_within(wires, wire.to, to, most - 1)
+  claim leads_within(wires, wire.from, to, most)
+
+  prove every walk: Route {
+    if is_walk(wires, walk, wire.to, to) and walk.size < most {
+      leads_within(wires, wire.from, to, most)
+    }
+  } by {
+    prove is_walk(wires, [wire.from] + walk, wire.from, to)
+  }
+}
+
+proof fn some_path_leads_there(wires: [Wire], from: Node, to: Node) {
+  claim if leads_to(wires, from, to) {
+    any path: Route { is_path(wires, path, from, to) }
+  }
+
+  prove every walk: Route {
+    if is_walk(wires, walk, from, to) {
+      any path: Route { is_path(wires, path, from, to) }
+    }
+  } by {
+    laps_can_be_cut(wires, walk, from, to)
+  }
+}
+
+spec fn without_laps(walk: [Node]) -> [Node] {
+  claim result.size <= walk.size
+
+  if walk.size <= 1 { return walk }
+  rest = without_laps(walk[1..])
+  if rest.find(walk[0]) is some(again) { rest[again..] } else { [walk[0]] + rest }
+}
+
+proof fn laps_can_be_cut(wires: [Wire], walk: [Node], from: Node, to: Node) {
+  require is_walk(wires, walk, from, to)
+  claim is_path(wires, without_laps(walk), from, to)
+
+  if walk.size > 1 { laps_can_be_cut(wires, walk[1..], walk[1], to) }
+}
+
 proof fn joined_tail_is_path(
   wires: [Wire],
   onward: [Wire],
