@@ -97,7 +97,17 @@ pub fn Gear.computer_of(self, listener: Listener) -> Computer {
   }
 }
 
+pub spec fn Gear.has(self, node: Node) -> Bool {
+  match node {
+    :sound(id) => @sounds.has(id)
+    :channel(id) => @channels.has(id)
+    :listener(_) => true
+  }
+}
+
 pub fn Gear.nodes(self) -> List<Node> {
+  claim every node: Node { result.has(node) == @has(node) }
+
   sounds = @sounds.keys().map(id => Node.sound(id))
   channels = @channels.keys().map(id => Node.channel(id))
   sounds + channels + Listener.all.map(listener => Node.listener(listener))
@@ -113,7 +123,15 @@ pub fn Gear.is_cable(self, node: Node) -> Bool {
   @place_of(node) is some(place) and place.is_cable()
 }
 
-pub fn Gear.cables(self) -> List<Node> { @nodes().filter(node => @is_cable(node)) }
+pub spec fn Gear.joins_computers(self, node: Node) -> Bool {
+  node is :channel(id) and @channels.get(id)?.place is some(:cable_to_streaming | :cable_to_gaming)
+}
+
+pub fn Gear.cables(self) -> List<Node> {
+  claim every node: Node { result.has(node) == @joins_computers(node) }
+
+  @nodes().filter(node => @is_cable(node))
+}
 
 pub fn Gear.is_mixer_channel(self, node: Node) -> Bool {
   @place_of(node) is some(place) and not place.is_cable()

@@ -43,7 +43,18 @@ pub fn Hearing.routes_behind(self, fault: Fault) -> List<Route> {
   if fault == :echo and @echo is some(route) { [route] } else { @paths }
 }
 
-// The hearing's paths are real and different, and none is left out unless there are too many.
+// An echo is team chat's path to the teammates, or her voice's path to her over a cable.
+pub spec fn is_echo(rig: Rig, id: SoundId, listener: Listener, route: [Node]) -> Bool {
+  sound = rig.gear.sounds.get(id) else return false
+  is_path(rig.wires, route, :sound(id), :listener(listener)) and match (sound.kind, listener) {
+    (:chat, :teammates) => true
+    (:voice, :you) => any node in route { rig.gear.joins_computers(node) }
+    else => false
+  }
+}
+
+// The hearing's paths are real and different, and none is left out unless there are too many. It
+// has an echo just if there is one.
 pub spec fn is_traced(rig: Rig, hearing: Hearing) -> Bool {
   (from, to) = (Node.sound(hearing.id), Node.listener(hearing.listener))
   rig.gear.sounds.get(hearing.id) == hearing.sound
@@ -52,6 +63,11 @@ pub spec fn is_traced(rig: Rig, hearing: Hearing) -> Bool {
     and (hearing.paths.size >= max_paths or every path: Route {
       if is_path(rig.wires, path, from, to) { hearing.paths.has(path) }
     })
+    and hearing.paths.size <= max_paths
+    and match hearing.echo {
+      some(route) => is_echo(rig, hearing.id, hearing.listener, route)
+      none => every route: Route { not is_echo(rig, hearing.id, hearing.listener, route) }
+    }
 }
 
 pub fn trace_sound(rig: Rig, id: SoundId, listener: Listener) -> Hearing {

@@ -20,6 +20,10 @@ pub spec fn is_path(wires: [Wire], nodes: [Node], from: Node, to: Node) -> Bool 
   }
 }
 
+pub spec fn is_path_via(wires: [Wire], nodes: [Node], from: Node, stops: [Node], to: Node) -> Bool {
+  is_path(wires, nodes, from, to) and any node in nodes { stops.has(node) }
+}
+
 pub spec fn leads_to(wires: [Wire], from: Node, to: Node) -> Bool {
   any walk: Route { is_walk(wires, walk, from, to) }
 }
@@ -118,6 +122,11 @@ pub fn find_paths(wires: [Wire], from: Node, to: Node, limit: Int) -> List<Route
 // Returns a path that passes at least one of the stops, if there's any such path. Joining a path to
 // a stop with a path on from it won't do, since the two may share a channel.
 pub fn path_via(wires: [Wire], from: Node, stops: [Node], to: Node) -> Route? {
+  claim if result is some(path) { is_path_via(wires, path, from, stops, to) }
+  claim if result is none {
+    every path: Route { not is_path_via(wires, path, from, stops, to) }
+  }
+
   direct_path_via(wires, from, stops, to, [])
 }
 
@@ -125,15 +134,25 @@ pub fn path_via(wires: [Wire], from: Node, stops: [Node], to: Node) -> Route? {
 // which an earlier step could have gone straight to. That leaves a few hundred ways to try at most,
 // out of billions.
 fn direct_path_via(wires: [Wire], from: Node, stops: [Node], to: Node, nearer: [Node]) -> Route? {
+  claim if result is some(path) { is_path_via(wires, path, from, stops, to) }
+  claim if result is none { is_ruled_out(wires, from, stops, to, nearer) }
+  claim terminates
+  decreases wires.size
+
   if stops.has(from) { return find_paths(wires, from, to, 1).first() }
   if from == to { return none }
 
   onward = wires_not_leaving(wires, from)
   steps = wires.filter(wire => wire.from == from and not nearer.has(wire.to)).map(wire => wire.to)
   offered = nearer + steps
-  for step in steps {
-    if direct_path_via(onward, step, stops, to, offered) is some(tail) { return [from] + tail }
+  for at, step in steps {
+    invariant every tried in steps[..at] { is_ruled_out(onward, tried, stops, to, offered) }
+
+    tail = direct_path_via(onward, step, stops, to, offered) else continue
+    proof joined_tail_is_path(wires, onward, tail, from, step, to)
+    return [from] + tail
   }
 
+  proof detours_are_no_help(wires, onward, steps, from, stops, to, nearer)
   none
 }

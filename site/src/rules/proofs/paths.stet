@@ -162,3 +162,77 @@ proof fn joined_tails_are_all_paths(
     }
   }
 }
+
+// The path is at a stop after `stop_at` steps, none of which was to a node in `nearer`.
+spec fn gets_to_stop(path: [Node], stop_at: Int, stops: [Node], nearer: [Node]) -> Bool {
+  0 <= stop_at < path.size
+    and stops.has(path[stop_at])
+    and every i in 1..=stop_at { not nearer.has(path[i]) }
+}
+
+spec fn is_ruled_out(wires: [Wire], from: Node, stops: [Node], to: Node, nearer: [Node]) -> Bool {
+  every path: Route {
+    if is_path(wires, path, from, to) {
+      every stop_at in 0..path.size { not gets_to_stop(path, stop_at, stops, nearer) }
+    }
+  }
+}
+
+proof fn detours_are_no_help(
+  wires: [Wire],
+  onward: [Wire],
+  steps: [Node],
+  from: Node,
+  stops: [Node],
+  to: Node,
+  nearer: [Node],
+) {
+  require are_onward(wires, onward, from), not stops.has(from)
+  require every wire in wires {
+    if wire.from == from { nearer.has(wire.to) or steps.has(wire.to) }
+  }
+
+  require every step in steps { is_ruled_out(onward, step, stops, to, nearer + steps) }
+  claim is_ruled_out(wires, from, stops, to, nearer)
+
+  prove every path: Route {
+    if is_path(wires, path, from, to) {
+      every stop_at in 0..path.size { not gets_to_stop(path, stop_at, stops, nearer) }
+    }
+  } by {
+    prove every stop_at in 0..path.size { not gets_to_stop(path, stop_at, stops, nearer) } by {
+      if gets_to_stop(path, stop_at, stops, nearer) {
+        prove is_path(onward, path[1..], path[1], to)
+        takes_no_step(onward, steps, stops, to, nearer, path, stop_at, 1)
+      }
+    }
+  }
+}
+
+// If the path took any of the steps on its way to the stop, then its part from the last of those
+// would have been found.
+proof fn takes_no_step(
+  onward: [Wire],
+  steps: [Node],
+  stops: [Node],
+  to: Node,
+  nearer: [Node],
+  path: [Node],
+  stop_at: Int,
+  at: Int,
+) {
+  require path.size <= Size.max_items(),
+    gets_to_stop(path, stop_at, stops, nearer),
+    0 <= at <= stop_at
+  require is_path(onward, path[at..], path[at], to)
+  require every step in steps { is_ruled_out(onward, step, stops, to, nearer + steps) }
+  claim every i in at..=stop_at { not steps.has(path[i]) }
+  decreases stop_at - at
+
+  if at < stop_at {
+    takes_no_step(onward, steps, stops, to, nearer, path, stop_at, at + 1)
+  }
+
+  prove gets_to_stop(path[at..], stop_at - at, stops, nearer + steps)
+  prove not is_ruled_out(onward, path[at], stops, to, nearer + steps)
+}
