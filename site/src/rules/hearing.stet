@@ -1,6 +1,6 @@
 // What one listener hears of one sound, and what's wrong with that.
 import ./gear { Listener, Node, Sound, SoundId }
-import ./paths { Route, find_paths, is_path, path_via }
+import ./paths { Route, find_paths, has_two_paths, is_path, leads_to, path_via }
 import ./rig { Rig }
 
 pub const max_paths = 6
@@ -37,8 +37,13 @@ pub fn Hearing.has(self, fault: Fault) -> Bool {
   }
 }
 
-pub fn Hearing.faults(self) -> List<Fault> { Fault.all.filter(fault => @has(fault)) }
+pub fn Hearing.faults(self) -> List<Fault> {
+  claim every fault: Fault { result.has(fault) == @has(fault) }
 
+  Fault.all.filter(fault => @has(fault))
+}
+
+// These are the paths that the page shows. `faults_show_their_paths` says what they are.
 pub fn Hearing.routes_behind(self, fault: Fault) -> List<Route> {
   if fault == :echo and @echo is some(route) { [route] } else { @paths }
 }
@@ -53,6 +58,31 @@ pub spec fn is_echo(rig: Rig, id: SoundId, listener: Listener, route: [Node]) ->
   }
 }
 
+// What each fault means, in terms of the wires alone. It calls none of the code's helpers, such as
+// Sound.wish, so that a slip in one of those can't change it too.
+pub spec fn has_fault(rig: Rig, id: SoundId, listener: Listener, fault: Fault) -> Bool {
+  sound = rig.gear.sounds.get(id) else return false
+  (from, to) = (Node.sound(id), Node.listener(listener))
+  is_heard = leads_to(rig.wires, from, to)
+  is_secret = sound.is_private and listener is :viewers | :recording
+  is_own_chat = sound.kind == :chat and listener == :teammates
+  echoes = any route: Route { is_echo(rig, id, listener, route) }
+  wish = match listener {
+    :you => sound.wishes.you
+    :teammates => sound.wishes.teammates
+    :viewers => sound.wishes.viewers
+    :recording => sound.wishes.recording
+  }
+
+  match fault {
+    :private_leak => is_heard and is_secret
+    :echo => echoes
+    :twice => has_two_paths(rig.wires, from, to)
+    :leak => is_heard and wish == :not_hear and not is_secret and not echoes
+    :silence => not is_heard and wish == :hear and not is_secret and not is_own_chat
+  }
+}
+
 // The hearing's paths are real and different, and none is left out unless there are too many. It
 // has an echo just if there is one.
 pub spec fn is_traced(rig: Rig, hearing: Hearing) -> Bool {
@@ -64,6 +94,7 @@ pub spec fn is_traced(rig: Rig, hearing: Hearing) -> Bool {
       if is_path(rig.wires, path, from, to) { hearing.paths.has(path) }
     })
     and hearing.paths.size <= max_paths
+    and hearing.is_heard() == leads_to(rig.wires, from, to)
     and match hearing.echo {
       some(route) => is_echo(rig, hearing.id, hearing.listener, route)
       none => every route: Route { not is_echo(rig, hearing.id, hearing.listener, route) }
@@ -85,4 +116,47 @@ pub fn trace_sound(rig: Rig, id: SoundId, listener: Listener) -> Hearing {
   }
 
   Hearing { id, sound, listener, paths, echo }
+}
+
+// A hearing has just the faults that the wires have.
+pub proof fn faults_are_exact(rig: Rig, hearing: Hearing, fault: Fault) {
+  require is_traced(rig, hearing)
+  claim hearing.has(fault) == has_fault(rig, hearing.id, hearing.listener, fault)
+
+  (from, to) = (Node.sound(hearing.id), Node.listener(hearing.listener))
+  prove if hearing.paths.size >= 2 {
+    hearing.paths[0] != hearing.paths[1]
+      and is_path(rig.wires, hearing.paths[0], from, to)
+      and is_path(rig.wires, hearing.paths[1], from, to)
+  }
+
+  prove (hearing.paths.size >= 2) == has_two_paths(rig.wires, from, to)
+  prove (hearing.echo is not none)
+    == any route: Route { is_echo(rig, hearing.id, hearing.listener, route) }
+  prove if hearing.sound.kind == :chat
+      and hearing.listener == :teammates
+      and hearing.paths.size > 0 {
+    is_echo(rig, hearing.id, hearing.listener, hearing.paths[0])
+  }
+}
+
+// Every fault but a silence comes with real, different paths. An echo has the path that makes it
+// one, and any other fault has all of the sound's paths, or six of them.
+pub proof fn faults_show_their_paths(rig: Rig, hearing: Hearing, fault: Fault, shown: List<Route>) {
+  require is_traced(rig, hearing), hearing.has(fault), shown == hearing.routes_behind(fault)
+
+  spec from = Node.sound(hearing.id)
+  spec to = Node.listener(hearing.listener)
+  claim shown.is_empty() == (fault == :silence)
+  claim shown.all_distinct(path => path)
+    and every path in shown { is_path(rig.wires, path, from, to) }
+  claim if fault == :echo {
+    shown is [route] and is_echo(rig, hearing.id, hearing.listener, route)
+  }
+
+  claim if fault != :echo and shown.size != 6 {
+    every path: Route {
+      if is_path(rig.wires, path, from, to) { shown.has(path) }
+    }
+  }
 }

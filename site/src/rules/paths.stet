@@ -24,6 +24,14 @@ pub spec fn is_path_via(wires: [Wire], nodes: [Node], from: Node, stops: [Node],
   is_path(wires, nodes, from, to) and any node in nodes { stops.has(node) }
 }
 
+pub spec fn has_two_paths(wires: [Wire], from: Node, to: Node) -> Bool {
+  any a: Route {
+    any b: Route {
+      a != b and is_path(wires, a, from, to) and is_path(wires, b, from, to)
+    }
+  }
+}
+
 pub spec fn leads_to(wires: [Wire], from: Node, to: Node) -> Bool {
   any walk: Route { is_walk(wires, walk, from, to) }
 }

@@ -82,10 +82,11 @@ pub proof fn two_paths_are_flagged(
   require is_path(rig.wires, a, :sound(id), :listener(listener))
   require is_path(rig.wires, b, :sound(id), :listener(listener))
   claim any hearing in report.hearings {
+    shown = hearing.routes_behind(:twice)
     hearing.id == id
       and hearing.listener == listener
       and is_flagged(report.problems, :twice, hearing)
-      and (hearing.paths.has(a) and hearing.paths.has(b) or hearing.paths.size >= 6)
+      and (shown.has(a) and shown.has(b) or shown.size == 6)
   }
 }
 
