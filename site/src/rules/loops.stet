@@ -1,6 +1,6 @@
 // Finds feedback loops.
 import ./gear { Node, Wire }
-import ./paths { Route, find_paths, is_path, is_walk }
+import ./paths { Route, find_paths, is_path, is_walk, leads_to }
 
 // A loop is a walk that ends where it began.
 pub spec fn is_loop(wires: [Wire], route: [Node]) -> Bool {
@@ -14,8 +14,24 @@ pub spec fn are_the_loops(wires: [Wire], loops: [Route]) -> Bool {
 }
 
 spec fn is_reported(wires: [Wire], wire: Wire, loops: [Route]) -> Bool {
-  (any route in loops { route.has(wire.from) })
-    or every back: Route { not is_path(wires, back, wire.to, wire.from) }
+  (any route in loops { route.has(wire.from) }) or not leads_to(wires, wire.to, wire.from)
+}
+
+pub spec fn has_loop(wires: [Wire]) -> Bool {
+  any route: Route { is_loop(wires, route) }
+}
+
+pub proof fn some_loop_is_reported(wires: [Wire], loops: [Route]) {
+  require are_the_loops(wires, loops)
+  claim (loops.size > 0) == has_loop(wires)
+
+  prove if loops.size > 0 { is_loop(wires, loops[0]) }
+  prove every route: Route {
+    if is_loop(wires, route) { loops.size > 0 }
+  } by {
+    prove is_walk(wires, route[1..], route[1], route[0])
+    prove is_reported(wires, Wire { from: route[0], to: route[1] }, loops)
+  }
 }
 
 // A tangle can hold trillions of loops, so this returns at most one for each channel.
@@ -35,9 +51,7 @@ pub fn find_loops(wires: [Wire]) -> List<Route> {
 fn loop_through(wires: [Wire], wire: Wire) -> Route? {
   proved require wires.has(wire)
   claim if result is some(route) { is_loop(wires, route) and route.has(wire.from) }
-  claim if result is none {
-    every back: Route { not is_path(wires, back, wire.to, wire.from) }
-  }
+  claim (result is none) == not leads_to(wires, wire.to, wire.from)
 
   [back, ..] = find_paths(wires, wire.to, wire.from, 1) else return none
   [wire.from] + back

@@ -2,7 +2,7 @@
 import ./gear { Listener, SoundId }
 import ./hearing { Fault, Hearing, is_traced, trace_sound }
 import ./loops { are_the_loops, find_loops }
-import ./paths { Route, is_path, reaches }
+import ./paths { Route, leads_to, reaches }
 import ./rig { Rig }
 
 // One fault of one sound, with each listener who's affected.
@@ -13,6 +13,7 @@ pub data Feedback { route: Route, sounds: List<SoundId>, listeners: List<Listene
 
 pub data Report { hearings: List<Hearing>, problems: List<Problem>, feedback: List<Feedback> }
 
+// The page gives the all-clear when this is 0, and promises.stet says what that means.
 pub fn Report.problem_count(self) -> Int { @problems.size + @feedback.size }
 
 pub fn Report.hearing(self, id: SoundId, listener: Listener) -> Hearing? {
@@ -28,7 +29,7 @@ pub fn Report.troubles(self, listener: Listener) -> Bool {
     or @hearings.any(hearing => hearing.listener == listener and not hearing.faults().is_empty())
 }
 
-spec fn is_flagged(problems: [Problem], fault: Fault, hearing: Hearing) -> Bool {
+pub spec fn is_flagged(problems: [Problem], fault: Fault, hearing: Hearing) -> Bool {
   any problem in problems {
     problem.fault == fault and problem.id == hearing.id and problem.hearings.has(hearing)
   }
@@ -51,57 +52,25 @@ pub spec fn is_complete(rig: Rig, report: Report) -> Bool {
   }
 }
 
-pub fn diagnose(rig: Rig) -> Report {
-  claim is_complete(rig, result)
-
-  // She's never sent looking for a path that isn't there, or for a double that's a single.
-  claim every problem in result.problems {
-    every hearing in problem.hearings {
-      is_traced(rig, hearing) and (problem.fault != :twice or hearing.paths.size >= 2)
-    }
+// She's never sent looking for a path that isn't there, or for a fault that the sound doesn't have.
+spec fn is_real(rig: Rig, problem: Problem) -> Bool {
+  problem.hearings.size > 0 and every hearing in problem.hearings {
+    is_traced(rig, hearing) and hearing.id == problem.id and hearing.has(problem.fault)
   }
+}
 
-  claim are_the_loops(rig.wires, result.feedback.map(it => it.route))
+pub spec fn is_report_of(rig: Rig, report: Report) -> Bool {
+  is_complete(rig, report)
+    and (every problem in report.problems { is_real(rig, problem) })
+    and are_the_loops(rig.wires, report.feedback.map(it => it.route))
+}
+
+pub fn diagnose(rig: Rig) -> Report {
+  claim is_report_of(rig, result)
   claim terminates
 
   hearings = trace_all(rig)
   Report { problems: list_problems(hearings), hearings, feedback: find_feedback(rig) }
-}
-
-// A sound that reaches a listener by two paths is flagged, with both of them. Where there are more
-// than six, six stand for them all.
-pub proof fn two_paths_are_flagged(
-  rig: Rig,
-  report: Report,
-  id: SoundId,
-  listener: Listener,
-  a: Route,
-  b: Route,
-) {
-  require is_complete(rig, report), rig.gear.sounds.has(id), a != b
-  require is_path(rig.wires, a, :sound(id), :listener(listener))
-  require is_path(rig.wires, b, :sound(id), :listener(listener))
-  claim any hearing in report.hearings {
-    shown = hearing.routes_behind(:twice)
-    hearing.id == id
-      and hearing.listener == listener
-      and is_flagged(report.problems, :twice, hearing)
-      and (shown.has(a) and shown.has(b) or shown.size == 6)
-  }
-}
-
-// She's never told that a plan has no problems while a private sound has a path to the public.
-pub proof fn no_false_all_clear(
-  rig: Rig,
-  report: Report,
-  id: SoundId,
-  listener: Listener,
-  path: Route,
-) {
-  require is_complete(rig, report), rig.gear.sounds.has(id), rig.gear.sounds[id].is_private
-  require listener is :viewers | :recording
-  require is_path(rig.wires, path, :sound(id), :listener(listener))
-  claim not report.problems.is_empty()
 }
 
 fn trace_all(rig: Rig) -> List<Hearing> {
@@ -114,6 +83,12 @@ fn trace_all(rig: Rig) -> List<Hearing> {
     .flat_map(id => Listener.all.map(listener => trace_sound(rig, id, listener)))
 }
 
+spec fn is_drawn_from(hearings: [Hearing], problem: Problem) -> Bool {
+  problem.hearings.size > 0 and every hearing in problem.hearings {
+    hearings.has(hearing) and hearing.id == problem.id and hearing.has(problem.fault)
+  }
+}
+
 fn list_problems(hearings: [Hearing]) -> List<Problem> {
   claim every hearing in hearings {
     every fault: Fault {
@@ -121,9 +96,7 @@ fn list_problems(hearings: [Hearing]) -> List<Problem> {
     }
   }
 
-  claim every problem in result {
-    every hearing in problem.hearings { hearings.has(hearing) and hearing.has(problem.fault) }
-  }
+  claim every problem in result { is_drawn_from(hearings, problem) }
 
   Fault.all.flat_map(fault => problems_of(fault, hearings))
 }
@@ -133,9 +106,7 @@ fn problems_of(fault: Fault, hearings: [Hearing]) -> List<Problem> {
     if hearing.has(fault) { is_flagged(result, fault, hearing) }
   }
 
-  claim every problem in result {
-    every hearing in problem.hearings { hearings.has(hearing) and hearing.has(problem.fault) }
-  }
+  claim every problem in result { is_drawn_from(hearings, problem) }
 
   var problems = List<Problem>()
   for id in 0..gear.max_sounds {

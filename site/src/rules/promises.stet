@@ -1,0 +1,120 @@
+// What she can rely on in any report that `diagnose` makes. These are claims about the very
+// functions that the page calls to draw it.
+import ./gear { Listener, SoundId }
+import ./hearing { Fault, faults_are_exact, has_fault }
+import ./loops { has_loop }
+import ./paths { Route, has_two_paths, is_path, leads_to }
+import ./report { Report, is_complete, is_flagged, is_report_of }
+import ./rig { Rig }
+
+// A sound that reaches a listener by two paths is flagged, with both of them. Where there are more
+// than six, six stand for them all.
+pub proof fn two_paths_are_flagged(
+  rig: Rig,
+  report: Report,
+  id: SoundId,
+  listener: Listener,
+  a: Route,
+  b: Route,
+) {
+  require is_complete(rig, report), rig.gear.sounds.has(id), a != b
+  require is_path(rig.wires, a, :sound(id), :listener(listener))
+  require is_path(rig.wires, b, :sound(id), :listener(listener))
+  claim any hearing in report.hearings {
+    shown = hearing.routes_behind(:twice)
+    hearing.id == id
+      and hearing.listener == listener
+      and is_flagged(report.problems, :twice, hearing)
+      and (shown.has(a) and shown.has(b) or shown.size == 6)
+  }
+}
+
+// She's never told that a plan has no problems while a private sound has a path to the public.
+pub proof fn no_false_all_clear(
+  rig: Rig,
+  report: Report,
+  id: SoundId,
+  listener: Listener,
+  path: Route,
+) {
+  require is_complete(rig, report), rig.gear.sounds.has(id), rig.gear.sounds[id].is_private
+  require listener is :viewers | :recording
+  require is_path(rig.wires, path, :sound(id), :listener(listener))
+  claim not report.problems.is_empty() and report.problem_count() > 0
+}
+
+// A problem is listed just if the wires have it.
+pub proof fn problems_are_exact(
+  rig: Rig,
+  report: Report,
+  id: SoundId,
+  listener: Listener,
+  fault: Fault,
+) {
+  require is_report_of(rig, report)
+  claim has_fault(rig, id, listener, fault) == any problem in report.problems {
+    problem.fault == fault
+      and problem.id == id
+      and any it in problem.hearings { it.listener == listener }
+  }
+
+  prove every it in report.hearings {
+    it.has(fault) == has_fault(rig, it.id, it.listener, fault)
+  } by {
+    faults_are_exact(rig, it, fault)
+  }
+
+  prove every problem in report.problems {
+    every it in problem.hearings { has_fault(rig, it.id, it.listener, problem.fault) }
+  } by {
+    faults_are_exact(rig, it, problem.fault)
+  }
+}
+
+pub spec fn is_faultless(rig: Rig) -> Bool {
+  every id, _ in rig.gear.sounds {
+    every listener: Listener {
+      every fault: Fault { not has_fault(rig, id, listener, fault) }
+    }
+  }
+}
+
+// The all-clear is given just when the plan has no fault and no loop, not even a silent one.
+pub proof fn all_clear_is_exact(rig: Rig, report: Report) {
+  require is_report_of(rig, report)
+  claim (report.problem_count() == 0) == (is_faultless(rig) and not has_loop(rig.wires))
+
+  loops.some_loop_is_reported(rig.wires, report.feedback.map(it => it.route))
+  if report.problems.first() is some(problem) {
+    faults_are_exact(rig, problem.hearings[0], problem.fault)
+    prove not is_faultless(rig)
+  } else {
+    prove every id, _ in rig.gear.sounds {
+      every listener: Listener {
+        every fault: Fault { not has_fault(rig, id, listener, fault) }
+      }
+    } by {
+      problems_are_exact(rig, report, id, listener, fault)
+    }
+  }
+}
+
+// This is the harm to avoid, however the faults are defined. If she goes live on the all-clear,
+// then each cell that says Wanted is heard, none that says Unwanted is, and nothing is doubled.
+pub proof fn all_clear_grants_every_wish(
+  rig: Rig,
+  report: Report,
+  id: SoundId,
+  listener: Listener,
+) {
+  require is_report_of(rig, report), report.problem_count() == 0, rig.gear.sounds.has(id)
+
+  spec wish = rig.gear.sounds[id].wish(listener)
+  claim wish == :either or leads_to(rig.wires, :sound(id), :listener(listener)) == (wish == :hear)
+  claim not has_two_paths(rig.wires, :sound(id), :listener(listener))
+
+  all_clear_is_exact(rig, report)
+  prove not has_fault(rig, id, listener, :private_leak) and not has_fault(rig, id, listener, :twice)
+  prove not has_fault(rig, id, listener, :leak) and not has_fault(rig, id, listener, :silence)
+  prove not has_fault(rig, id, listener, :echo)
+}
