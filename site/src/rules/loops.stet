@@ -34,6 +34,16 @@ pub proof fn some_loop_is_reported(wires: [Wire], loops: [Route]) {
   }
 }
 
+pub proof fn loop_goes_round(wires: [Wire], route: Route, node: Node) {
+  require is_loop(wires, route), route.has(node)
+  claim leads_to(wires, route[0], node) and leads_to(wires, node, route[0])
+
+  if route.find(node) is some(at) {
+    prove is_walk(wires, route[..at + 1], route[0], node)
+      and is_walk(wires, route[at..], node, route[0])
+  }
+}
+
 // A tangle can hold trillions of loops, so this returns at most one for each channel.
 pub fn find_loops(wires: [Wire]) -> List<Route> {
   claim are_the_loops(wires, result)

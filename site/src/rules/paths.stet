@@ -78,6 +78,24 @@ pub fn reaches(wires: [Wire], from: Node, to: Node) -> Bool {
   upstream(wires, to).has(from)
 }
 
+pub proof fn ways_join(wires: [Wire], from: Node, via: Node, to: Node) {
+  claim if leads_to(wires, from, via) and leads_to(wires, via, to) { leads_to(wires, from, to) }
+
+  some_path_leads_there(wires, from, via)
+  some_path_leads_there(wires, via, to)
+  prove every there: Route {
+    every onward: Route {
+      if is_path(wires, there, from, via) and is_path(wires, onward, via, to) {
+        leads_to(wires, from, to)
+      }
+    }
+  } by {
+    path_is_short(wires, there, from, via)
+    path_is_short(wires, onward, via, to)
+    prove is_walk(wires, there + onward[1..], from, to)
+  }
+}
+
 // Returns different paths, and all of them unless there are `limit` or more. Sixteen channels can
 // have trillions of paths between them, which is why there's a limit.
 pub fn find_paths(wires: [Wire], from: Node, to: Node, limit: Int) -> List<Route> {

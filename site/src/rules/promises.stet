@@ -1,9 +1,9 @@
 // What she can rely on in any report that `diagnose` makes. These are claims about the very
 // functions that the page calls to draw it.
-import ./gear { Listener, SoundId }
+import ./gear { Listener, SoundId, Wire }
 import ./hearing { Fault, faults_are_exact, has_fault }
-import ./loops { has_loop }
-import ./paths { Route, has_two_paths, is_path, leads_to }
+import ./loops { has_loop, is_loop }
+import ./paths { Route, has_two_paths, is_path, is_walk, leads_to }
 import ./report { Report, is_complete, is_flagged, is_report_of }
 import ./rig { Rig }
 
@@ -68,6 +68,55 @@ pub proof fn problems_are_exact(
     every it in problem.hearings { has_fault(rig, it.id, it.listener, problem.fault) }
   } by {
     faults_are_exact(rig, it, problem.fault)
+  }
+}
+
+// The table has a cell for every sound and listener, with just the faults that the wires have.
+pub proof fn cells_are_exact(
+  rig: Rig,
+  report: Report,
+  id: SoundId,
+  listener: Listener,
+  fault: Fault,
+) {
+  require is_report_of(rig, report), rig.gear.sounds.has(id)
+  claim report.hearing(id, listener) is some(cell)
+    and cell.is_heard() == leads_to(rig.wires, :sound(id), :listener(listener))
+    and cell.has(fault) == has_fault(rig, id, listener, fault)
+
+  if report.hearing(id, listener) is some(found) { faults_are_exact(rig, found, fault) }
+}
+
+// The sound gets into the loop that this wire is on, and that loop feeds the listener.
+pub spec fn howls_through(rig: Rig, id: SoundId, wire: Wire, listener: Listener) -> Bool {
+  leads_to(rig.wires, :sound(id), wire.from)
+    and leads_to(rig.wires, wire.to, wire.from)
+    and leads_to(rig.wires, wire.from, :listener(listener))
+}
+
+// A cell howls if any loop would make it, even one of those that the report doesn't list.
+pub proof fn howls_are_exact(rig: Rig, report: Report, id: SoundId, listener: Listener) {
+  require is_report_of(rig, report), rig.gear.sounds.has(id)
+  claim report.howls(id, listener)
+    == any wire in rig.wires { howls_through(rig, id, wire, listener) }
+
+  prove every it in report.feedback { is_loop(rig.wires, it.route) }
+
+  if report.feedback.first_where(it => it.sounds.has(id) and it.listeners.has(listener))
+      is some(howl) {
+    prove is_walk(rig.wires, howl.route[1..], howl.route[1], howl.route[0])
+    prove howls_through(rig, id, Wire { from: howl.route[0], to: howl.route[1] }, listener)
+  }
+
+  prove every wire in rig.wires {
+    if howls_through(rig, id, wire, listener) { report.howls(id, listener) }
+  } by {
+    prove any it in report.feedback { it.route.has(wire.from) }
+    if report.feedback.first_where(it => it.route.has(wire.from)) is some(listed) {
+      loops.loop_goes_round(rig.wires, listed.route, wire.from)
+      paths.ways_join(rig.wires, :sound(id), wire.from, listed.route[0])
+      paths.ways_join(rig.wires, listed.route[0], wire.from, :listener(listener))
+    }
   }
 }
 

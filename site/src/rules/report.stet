@@ -59,15 +59,28 @@ spec fn is_real(rig: Rig, problem: Problem) -> Bool {
   }
 }
 
+// The loop has just the sounds that get into it, and just the listeners that it feeds.
+spec fn is_followed(rig: Rig, feedback: Feedback) -> Bool {
+  start = feedback.route.first() else return false
+  (every id: SoundId {
+    feedback.sounds.has(id) == (rig.gear.sounds.has(id) and leads_to(rig.wires, :sound(id), start))
+  })
+    and every listener: Listener {
+      feedback.listeners.has(listener) == leads_to(rig.wires, start, :listener(listener))
+    }
+}
+
 pub spec fn is_report_of(rig: Rig, report: Report) -> Bool {
   is_complete(rig, report)
     and (every problem in report.problems { is_real(rig, problem) })
     and are_the_loops(rig.wires, report.feedback.map(it => it.route))
+    and every feedback in report.feedback { is_followed(rig, feedback) }
 }
 
 pub fn diagnose(rig: Rig) -> Report {
   claim is_report_of(rig, result)
   claim terminates
+  claim never panics except ["deep recursion"]
 
   hearings = trace_all(rig)
   Report { problems: list_problems(hearings), hearings, feedback: find_feedback(rig) }
@@ -123,6 +136,7 @@ fn problems_of(fault: Fault, hearings: [Hearing]) -> List<Problem> {
 
 fn find_feedback(rig: Rig) -> List<Feedback> {
   claim are_the_loops(rig.wires, result.map(it => it.route))
+  claim every feedback in result { is_followed(rig, feedback) }
 
   find_loops(rig.wires).map(route => Feedback {
     route,
@@ -133,6 +147,10 @@ fn find_feedback(rig: Rig) -> List<Feedback> {
 
 // The sounds that a channel carries, or a listener hears.
 pub fn sounds_in(rig: Rig, node: gear.Node) -> List<SoundId> {
+  claim every id: SoundId {
+    result.has(id) == (rig.gear.sounds.has(id) and leads_to(rig.wires, :sound(id), node))
+  }
+
   sources = paths.upstream(rig.wires, node)
   rig.gear.sounds.keys().filter(id => sources.has(:sound(id)))
 }

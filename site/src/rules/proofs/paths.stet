@@ -84,6 +84,24 @@ proof fn some_path_leads_there(wires: [Wire], from: Node, to: Node) {
   }
 }
 
+spec fn number_of(node: Node) -> Int {
+  match node {
+    :sound(id) => id
+    :channel(id) => gear.max_sounds + id
+    :listener(listener) => gear.max_sounds + gear.max_channels + Int(listener)
+  }
+}
+
+// This is why two paths can be joined, and still fit in a list.
+proof fn path_is_short(wires: [Wire], path: [Node], from: Node, to: Node) {
+  require is_path(wires, path, from, to)
+
+  spec node_count = gear.max_sounds + gear.max_channels + gear.Listener.all.size
+  claim path.size <= node_count
+
+  pigeonhole_in_range(path, node => number_of(node), 0, node_count)
+}
+
 spec fn without_laps(walk: [Node]) -> [Node] {
   claim result.size <= walk.size
 
