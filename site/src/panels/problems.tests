@@ -1,6 +1,6 @@
 import test_tabs { BrowserTab, css, open_tab }
 import ../helpers { lit_wires, open_example, open_rig, problems }
-import ../rules/examples { patch }
+import ../rules/examples { Example, patch }
 import ../rules/test_rigs { idle_loop, tangle }
 
 with test_tabs
@@ -29,6 +29,23 @@ test "a sound that's heard twice shows both paths to each listener" {
     "Voice → Desktop → Capture card → Stream mix → Viewers",
     "Voice → Mic → Aux cable → Stream mix → Recording",
     "Voice → Desktop → Capture card → Stream mix → Recording",
+  ]
+}
+
+test "an echo shows and lights the path over the cables, and not the direct one or the loop" {
+  var rig = Example.unwired.rig()
+  patch(edit rig, "Voice > Mic > Aux cable")
+  patch(edit rig, "Voice > Desktop > Aux cable > Media > Return cable > Mic > You")
+  tab = open_rig(rig)
+  expect routes(tab, "Echo") == ["Voice → Desktop → Aux cable → Media → Return cable → Mic → You"]
+  tab.click("Trace: You hear an echo of Voice")
+  expect lit_wires(tab) == [
+    "Aux cable → Media",
+    "Desktop → Aux cable",
+    "Media → Return cable",
+    "Mic → You",
+    "Return cable → Mic",
+    "Voice → Desktop",
   ]
 }
 

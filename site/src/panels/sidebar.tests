@@ -1,0 +1,101 @@
+// No claim says what a view draws, so these read the page back and compare it with the slow model.
+import test_tabs { BrowserTab, css }
+import ../helpers { open_rig }
+import ../rules/gear { Listener, SoundId, Wire }
+import ../rules/examples { named }
+import ../rules/model
+import ../rules/paths { Route }
+import ../rules/rig { Rig }
+import ../rules/test_rigs { random_rigs }
+
+with test_tabs
+
+test "the page shows each loop, problem and cell of a random plan, and counts them" (seed: u32) {
+  set_time_limit(120s)
+  rig = random_rigs(seed, 1)[0]
+  tab = open_rig(rig)
+  check_loops(tab, rig)
+  check_problems(tab, rig)
+  check_verdict(tab, rig)
+  for id, sound in rig.gear.sounds {
+    expect tab.texts(css("[data-cell^='{sound.name}:'] b"))
+      == Listener.all.map(listener => cell(rig, id, listener))
+  }
+}
+
+fn routes_in(tab: BrowserTab, rig: Rig, card: Str) -> List<Route> {
+  tab.texts(css("{card} .route")).map(line => line.split_text(" → ").map(name => named(rig, name)))
+}
+
+fn loop_count(tab: BrowserTab) -> Int { tab.count(css("[data-kind=Loop]")) }
+
+fn check_loops(tab: BrowserTab, rig: Rig) {
+  loops = routes_in(tab, rig, "[data-kind=Loop]")
+  expect Set.of(loops.flat_map(route => route)) == model.looping(rig)
+  for route in loops {
+    expect route.size > 2 and route.first() == route.last()
+    for i in 1..route.size {
+      expect rig.wires.has(Wire { from: route[i - 1], to: route[i] })
+    }
+  }
+}
+
+fn check_problems(tab: BrowserTab, rig: Rig) {
+  var position = loop_count(tab)
+  for (fault, id, listeners) in model.problems(rig) {
+    position += 1
+    card = ".problem:nth-child({position})"
+    expect tab.texts(css("{card} .badge")) == [fault.label]
+    expect tab.has_text(css("{card} h3"), rig.gear.sounds[id].name)
+
+    shown = routes_in(tab, rig, card)
+    var total = 0
+    for listener in listeners {
+      real = if fault == :echo {
+        model.echoes(rig, id, listener)
+      } else {
+        model.paths_to(rig, id, listener)
+      }
+
+      due = if fault == :echo { 1 } else { min(real.size, 6) }
+      expect real.count(path => shown.has(path)) == due
+      total += due
+    }
+
+    expect shown.size == total
+  }
+
+  expect tab.count(css(".problem")) == position
+}
+
+fn check_verdict(tab: BrowserTab, rig: Rig) {
+  count = loop_count(tab) + model.problems(rig).size
+  heading = tab.texts(css(".verdict h3"))
+  if count > 0 {
+    expect heading == ["{count.with_noun("problem", "problems")} to fix"]
+  } else if rig.gear.sounds.is_empty() {
+    expect heading == []
+  } else {
+    expect heading == ["Ready to go live"]
+  }
+}
+
+fn cell(rig: Rig, id: SoundId, listener: Listener) -> Text {
+  faults = model.faults(rig, id, listener)
+  word = if model.howls(rig, id, listener) {
+    "Howl"
+  } else if faults.has(:echo) {
+    "Echo"
+  } else if faults.has(:leak) or faults.has(:private_leak) {
+    "Leak"
+  } else {
+    "Hears"
+  }
+
+  match model.paths_to(rig, id, listener).size {
+    0 => if faults.has(:silence) { "Missing" } else { "Silent" }
+    1 => word
+    copies if copies < 6 => "{word} ×{copies}"
+    else => "{word} ×6+"
+  }
+}
