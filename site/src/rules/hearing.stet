@@ -32,7 +32,8 @@ pub fn Hearing.has(self, fault: Fault) -> Bool {
     :private_leak => @is_heard() and is_secret
     :echo => @echo is not none
     :twice => @paths.size >= 2
-    :leak => @is_heard() and wish == :not_hear and not is_secret and @echo is none
+    // A sound that's barred has a worse fault to go by: a private leak, or team chat's echo.
+    :leak => @is_heard() and wish == :not_hear and not @sound.is_barred_from(@listener)
     :silence => not @is_heard() and wish == :hear
   }
 }
@@ -66,7 +67,6 @@ pub spec fn has_fault(rig: Rig, id: SoundId, listener: Listener, fault: Fault) -
   is_heard = leads_to(rig.wires, from, to)
   is_secret = sound.is_private and listener is :viewers | :recording
   is_own_chat = sound.kind == :chat and listener == :teammates
-  echoes = any route: Route { is_echo(rig, id, listener, route) }
   wish = match listener {
     :you => sound.wishes.you
     :teammates => sound.wishes.teammates
@@ -76,9 +76,9 @@ pub spec fn has_fault(rig: Rig, id: SoundId, listener: Listener, fault: Fault) -
 
   match fault {
     :private_leak => is_heard and is_secret
-    :echo => echoes
+    :echo => any route: Route { is_echo(rig, id, listener, route) }
     :twice => has_two_paths(rig.wires, from, to)
-    :leak => is_heard and wish == :not_hear and not is_secret and not echoes
+    :leak => is_heard and wish == :not_hear and not is_secret and not is_own_chat
     :silence => not is_heard and wish == :hear and not is_secret and not is_own_chat
   }
 }

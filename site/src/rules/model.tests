@@ -57,12 +57,11 @@ pub fn faults(rig: Rig, id: SoundId, listener: Listener) -> List<Fault> {
     return if wish == :hear and not is_secret and not is_own_chat { [:silence] } else { [] }
   }
 
-  is_echo = not echoes(rig, id, listener).is_empty()
   var found = List<Fault>()
   if is_secret { found.push(:private_leak) }
-  if is_echo { found.push(:echo) }
+  if not echoes(rig, id, listener).is_empty() { found.push(:echo) }
   if copies > 1 { found.push(:twice) }
-  if wish == :not_hear and not is_secret and not is_echo { found.push(:leak) }
+  if wish == :not_hear and not is_secret and not is_own_chat { found.push(:leak) }
   found
 }
 

@@ -166,4 +166,5 @@ pub proof fn all_clear_grants_every_wish(
   prove not has_fault(rig, id, listener, :private_leak) and not has_fault(rig, id, listener, :twice)
   prove not has_fault(rig, id, listener, :leak) and not has_fault(rig, id, listener, :silence)
   prove not has_fault(rig, id, listener, :echo)
+  paths.some_path_leads_there(rig.wires, :sound(id), :listener(listener))
 }

@@ -1,5 +1,6 @@
 import ./examples { Example, named, patch }
-import ./test_rigs { Tweak, tangle, tweaked }
+import ./gear { SoundKind }
+import ./test_rigs { Tweak, random_rigs, tangle, tweaked }
 import ./report { diagnose }
 
 fn suggested(rig: Rig) -> Rig { (suggest(rig) else panic("no suggestion")).rig }
@@ -42,6 +43,25 @@ test "a secret is kept even if that makes a silence" {
   expect missing_channel(rig) == Place.streaming_mixer
 }
 
+// Two channels can't make her three mixes, so the echo can be mended and the leak can't.
+test "mending an echo doesn't bring out a leak that it was hiding" {
+  var rig = Rig()
+  rig.move_to(:listener(:you), :streaming)
+  for kind in [SoundKind.music, :voice, :alerts] { rig.add_sound(kind, :streaming) }
+  for place in Place.all { rig.add_channel(place) }
+  rig.add_channel(:streaming_mixer)
+  rig.set_wish(1, :you, :not_hear)
+  rig.set_wish(1, :teammates, :either)
+  rig.set_wish(1, :recording, :either)
+  rig.set_wish(2, :viewers, :not_hear)
+  patch(edit rig, "Voice > Channel 2 > Viewers")
+  patch(edit rig, "Music > Channel 2 > You")
+  patch(edit rig, "Alerts > Channel 3 > Recording")
+  patch(edit rig, "Channel 2 > Cable 2 > Channel > Cable > Channel 3 > You")
+  expect diagnose(suggested(rig)).problems.map(it => (it.fault, it.id)) == [(:leak, 1)]
+  expect diagnose(rig).hearing(1, :you)?.faults() == [:echo, :twice, :leak]
+}
+
 test "the largest tangle is untangled" { expect diagnose(suggested(tangle())).problem_count() == 0 }
 
 test "a suggestion ends every private leak and loop, and otherwise only takes faults away" (
@@ -49,7 +69,15 @@ test "a suggestion ends every private leak and loop, and otherwise only takes fa
   tweaks: List<Tweak>,
 ) {
   set_time_limit(120s)
-  rig = tweaked(example, tweaks)
+  check_suggestion(tweaked(example, tweaks))
+}
+
+test "that holds for any gear, wherever the headphones and the chat app are" (seed: u32) {
+  set_time_limit(120s)
+  for rig in random_rigs(seed, 3) { check_suggestion(rig) }
+}
+
+fn check_suggestion(rig: Rig) {
   before = diagnose(rig)
   after = diagnose(suggest(rig)?.rig else rig)
   expect after.feedback.is_empty() and not after.problems.any(it => it.fault == :private_leak)

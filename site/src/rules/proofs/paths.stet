@@ -70,7 +70,7 @@ proof fn wire_leads_on(wires: [Wire], wire: Wire, to: Node, most: Int) {
   }
 }
 
-proof fn some_path_leads_there(wires: [Wire], from: Node, to: Node) {
+pub proof fn some_path_leads_there(wires: [Wire], from: Node, to: Node) {
   claim if leads_to(wires, from, to) {
     any path: Route { is_path(wires, path, from, to) }
   }
