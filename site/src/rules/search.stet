@@ -1,5 +1,5 @@
 // Looks for better wiring. It's a search with a budget, so it may miss an answer. Nothing here is
-// trusted to keep a secret, since suggestion.stet checks whatever it proposes.
+// trusted, since suggestion.stet checks whatever it proposes.
 import ./gear { Gear, Wire }
 import ./sketch { Flaw, Link, Pin, Sketch, pin_of }
 

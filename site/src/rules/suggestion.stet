@@ -1,5 +1,7 @@
-// Suggested reassignments, which never give a secret away.
-import ./gear { Place, Wire }
+// Suggested reassignments, which never give a secret away or make a plan worse.
+import ./gear { Listener, Place, SoundId, Wire }
+import ./hearing { Fault, faults_are_exact, has_fault, trace_sound }
+import ./loops { find_loops, has_loop, some_loop_is_reported }
 import ./paths { Route, is_walk, reaches }
 import ./rig { Rig }
 import ./search
@@ -16,6 +18,18 @@ pub spec fn keeps_secrets(rig: Rig) -> Bool {
   }
 }
 
+// Every fault afterward was there before, apart from a silence if there was a loop or a private
+// leak to end.
+pub spec fn adds_no_fault(before: Rig, after: Rig, id: SoundId, listener: Listener) -> Bool {
+  every fault: Fault {
+    if has_fault(after, id, listener, fault) {
+      has_fault(before, id, listener, fault) or fault == :silence and is_urgent(before)
+    }
+  }
+}
+
+pub spec fn is_urgent(rig: Rig) -> Bool { has_loop(rig.wires) or not keeps_secrets(rig) }
+
 // `rig` is the rig as it would be afterward.
 pub type Suggestion {
   pub readonly rig: Rig,
@@ -23,11 +37,18 @@ pub type Suggestion {
   pub readonly plug: List<Wire>,
 }
   claim keeps_secrets(@rig)
+  claim not has_loop(@rig.wires)
 
 // Returns none if no better wiring was found.
 pub fn suggest(rig: Rig) -> Suggestion? {
   // Only wires change, so a secret can't be kept by unmarking it or removing it.
   claim if result is some(it) { keeps_secrets(it.rig) and identical(it.rig.gear, rig.gear) }
+
+  claim if result is some(it) {
+    every id, _ in rig.gear.sounds {
+      every listener: Listener { adds_no_fault(rig, it.rig, id, listener) }
+    }
+  }
 
   // Someone who makes the listed changes by hand gets the wiring that was checked.
   claim if result is some(it) {
@@ -38,7 +59,7 @@ pub fn suggest(rig: Rig) -> Suggestion? {
   }
 
   proposed = Rig(rig.gear, search.better_wires(rig.gear, rig.wires))
-  if has_private_leak(proposed) { return none }
+  if has_private_leak(proposed) or feeds_back(proposed) or is_worse(rig, proposed) { return none }
 
   unplug = rig.wires.filter(wire => not proposed.wires.has(wire))
   plug = proposed.wires.filter(wire => not rig.wires.has(wire))
@@ -47,13 +68,61 @@ pub fn suggest(rig: Rig) -> Suggestion? {
 }
 
 fn has_private_leak(rig: Rig) -> Bool {
-  claim result or keeps_secrets(rig)
+  claim result == not keeps_secrets(rig)
 
   rig.gear.sounds.any((id, sound) => {
     sound.is_private
       and (reaches(rig.wires, :sound(id), :listener(:viewers))
         or reaches(rig.wires, :sound(id), :listener(:recording)))
   })
+}
+
+fn feeds_back(rig: Rig) -> Bool {
+  claim result == has_loop(rig.wires)
+
+  found = find_loops(rig.wires)
+  proof some_loop_is_reported(rig.wires, found)
+  not found.is_empty()
+}
+
+fn is_worse(before: Rig, after: Rig) -> Bool {
+  proved require identical(before.gear, after.gear)
+  claim result == not every id, _ in before.gear.sounds {
+    every listener: Listener { adds_no_fault(before, after, id, listener) }
+  }
+
+  may_silence = has_private_leak(before) or feeds_back(before)
+  before.gear.sounds.any(
+    (id, _) => Listener.all.any(listener => gains_fault(before, after, id, listener, may_silence))
+  )
+}
+
+fn gains_fault(
+  before: Rig,
+  after: Rig,
+  id: SoundId,
+  listener: Listener,
+  may_silence: Bool,
+) -> Bool {
+  proved require before.gear.sounds.has(id), after.gear.sounds.has(id)
+  proved require may_silence == is_urgent(before)
+  claim result == not adds_no_fault(before, after, id, listener)
+
+  faults_of(after, id, listener).any(fault => {
+    not faults_of(before, id, listener).has(fault) and not (fault == :silence and may_silence)
+  })
+}
+
+fn faults_of(rig: Rig, id: SoundId, listener: Listener) -> List<Fault> {
+  proved require rig.gear.sounds.has(id)
+  claim every fault: Fault { result.has(fault) == has_fault(rig, id, listener, fault) }
+
+  traced = trace_sound(rig, id, listener)
+  prove every fault: Fault { traced.has(fault) == has_fault(rig, id, listener, fault) } by {
+    faults_are_exact(rig, traced, fault)
+  }
+
+  traced.faults()
 }
 
 // Returns a place where one more channel or cable would let every problem be mended.

@@ -1,5 +1,6 @@
 import ./examples { Example, named, patch }
 import ./gear { SoundKind }
+import ./model
 import ./test_rigs { Tweak, random_rigs, tangle, tweaked }
 import ./report { diagnose }
 
@@ -79,7 +80,11 @@ test "that holds for any gear, wherever the headphones and the chat app are" (se
 
 fn check_suggestion(rig: Rig) {
   before = diagnose(rig)
-  after = diagnose(suggest(rig)?.rig else rig)
+  offered = suggest(rig)?.rig else rig
+  after = diagnose(offered)
+
+  // A proposal that the check dropped would only show as "No better wiring was found".
+  expect Set.of(offered.wires) == Set.of(search.better_wires(rig.gear, rig.wires))
   expect after.feedback.is_empty() and not after.problems.any(it => it.fault == :private_leak)
 
   was_urgent =
@@ -88,5 +93,33 @@ fn check_suggestion(rig: Rig) {
     for fault in hearing.faults() {
       expect before.hearings[at].has(fault) or was_urgent and fault == :silence
     }
+  }
+}
+
+// So a sound is only silenced where plugging it back in would do harm.
+test "every change in a suggestion is needed" (seed: u32) {
+  set_time_limit(120s)
+  for rig in random_rigs(seed, 3) {
+    suggestion = suggest(rig) else continue
+    for wire in suggestion.unplug + suggestion.plug {
+      var undone = copy suggestion.rig
+      undone.toggle(wire)
+      expect model.looping(undone).size > 0 or rig.gear.sounds.any((id, _) => {
+        Listener.all.any(listener => {
+          model.faults(undone, id, listener)
+            .any(fault => not model.faults(suggestion.rig, id, listener).has(fault))
+        })
+      })
+    }
+  }
+}
+
+test "adding the channel that's named lets everything be fixed" (seed: u32) {
+  set_time_limit(120s)
+  for rig in random_rigs(seed, 3) {
+    var larger = copy rig
+    larger.add_channel(missing_channel(rig) else continue)
+    fixed = suggest(larger)?.rig else larger
+    expect model.problems(fixed) == [] and model.looping(fixed).size == 0
   }
 }
