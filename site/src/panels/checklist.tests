@@ -1,6 +1,7 @@
 import test_tabs { css, open_tab }
 import ../helpers { open_example, open_rig }
-import ../rules/test_rigs { idle_loop }
+import ../rules/follower { expect_to_build }
+import ../rules/test_rigs { idle_loop, random_rigs }
 
 with test_tabs
 
@@ -39,4 +40,19 @@ test "a loop alone is enough for the warning" {
   tab.click("Channel")
   tab.click("Unplug Channel from Channel 2")
   expect tab.texts(css("aside .alert")) == []
+}
+
+test "the checklist that's shown builds the plan, and it's the one that's copied" (seed: u32) {
+  set_time_limit(120s)
+  rig = random_rigs(seed, 1)[0]
+  tab = open_rig(rig)
+  tab.click("Setup checklist")
+  shown = tab.texts(css("aside section h3, aside section label"))
+  expect_to_build(rig, shown)
+  if shown.is_empty() { return }
+
+  tab.click("Copy")
+  copied = tab.copied() else panic("nothing was copied")
+  expect copied.replace("[ ] ", "").replace("\n\n", "\n").trim()
+    == (tab.texts(css("aside .alert")) + shown).join("\n")
 }

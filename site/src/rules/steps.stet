@@ -1,5 +1,5 @@
 // The setup checklist, which turns a rig into things to do.
-import ./gear { Computer, Listener, Node, Wire, Wish }
+import ./gear { Computer, Listener, Node, Place, Wire, Wish }
 import ./rig { Rig }
 import ./words { device_of, list_of, names_of }
 
@@ -16,38 +16,92 @@ pub fn stages_of(rig: Rig) -> List<Stage> {
   stages.filter(stage => not stage.steps.is_empty())
 }
 
+spec fn has_wire(rig: Rig, node: Node) -> Bool {
+  any wire in rig.wires { node == wire.from or node == wire.to }
+}
+
 fn is_wired(rig: Rig, node: Node) -> Bool {
   rig.wires.any(wire => wire.from == node or wire.to == node)
 }
 
+fn cables_to_connect(rig: Rig) -> List<Node> {
+  claim every node: Node {
+    result.has(node) == (rig.gear.joins_computers(node) and has_wire(rig, node))
+  }
+
+  rig.gear.cables().filter(node => is_wired(rig, node))
+}
+
+fn channels_to_set_up(rig: Rig, computer: Computer) -> List<Node> {
+  spec mixer = if computer == :gaming { Place.gaming_mixer } else { Place.streaming_mixer }
+  claim every node: Node {
+    result.has(node) == (rig.gear.place_of(node) == mixer and has_wire(rig, node))
+  }
+
+  rig.gear.mixer_channels(computer).filter(node => is_wired(rig, node))
+}
+
+// One step's worth of wires, before it's put into words.
+data Sending { from: Node, targets: List<Node> }
+
+spec fn gives(sendings: [Sending], wire: Wire) -> Bool {
+  any sending in sendings { sending.from == wire.from and sending.targets.has(wire.to) }
+}
+
+fn sendings_on(rig: Rig, computer: Computer) -> List<Sending> {
+  // She's given every wire that's on this computer, and no other.
+  claim every wire: Wire {
+    gives(result, wire) == (rig.wires.has(wire) and rig.gear.output_of(wire.from) == computer)
+  }
+
+  // A step says "only to", so one that left out a target would have her unplug it.
+  claim every sending in result {
+    every wire in rig.wires { wire.from != sending.from or sending.targets.has(wire.to) }
+  }
+
+  // A sound that goes nowhere still has a step, or it would play wherever it did before.
+  claim every id, sound in rig.gear.sounds {
+    sound.computer != computer or any sending in result { sending.from == :sound(id) }
+  }
+
+  senders = rig.gear.nodes().filter(node => {
+    rig.gear.output_of(node) == computer and (node is :sound(_) or is_wired(rig, node))
+  })
+
+  senders.map(from => Sending { from, targets: targets_of(rig, from) })
+}
+
+fn targets_of(rig: Rig, from: Node) -> List<Node> {
+  claim every to: Node { result.has(to) == rig.wires.has(Wire { from, to }) }
+
+  rig.gear.nodes().filter(to => rig.wires.has(Wire { from, to }))
+}
+
+// So between them, the two computers' steps give the whole plan.
+pub proof fn every_wire_is_on_a_computer(rig: Rig) {
+  claim every wire in rig.wires { rig.gear.output_of(wire.from) is not none }
+}
+
 fn cable_steps(rig: Rig) -> List<Text> {
-  rig.gear.nodes().filter_map(node => {
-    place = try rig.gear.place_of(node)
-    if not place.is_cable() or not is_wired(rig, node) { return none }
-    some("Connect {rig.name(node)} from the {place.input.label} to the {place.output.label}.")
+  cables_to_connect(rig).map(cable => {
+    place = rig.gear.place_of(cable) else panic("a cable has a place")
+    "Connect {rig.name(cable)} from the {place.input.label} to the {place.output.label}."
   })
 }
 
 fn computer_steps(rig: Rig, computer: Computer) -> List<Text> {
   var steps = List<Text>()
-  channels = rig.gear.mixer_channels(computer).filter(node => is_wired(rig, node))
+  channels = channels_to_set_up(rig, computer)
   if not channels.is_empty() {
     steps.push(
       "Set up {channels.size.with_noun("channel", "channels")} in the mixer: {names_of(rig, channels)}."
     )
   }
 
-  for node in rig.gear.nodes() {
-    if rig.gear.output_of(node) == computer and (node is :sound(_) or is_wired(rig, node)) {
-      steps.push(sending_step(rig, node))
-    }
-  }
-
-  steps
+  steps + sendings_on(rig, computer).map(it => sending_step(rig, it.from, it.targets))
 }
 
-fn sending_step(rig: Rig, from: Node) -> Text {
-  targets = rig.gear.nodes().filter(to => rig.wires.has(Wire { from, to }))
+fn sending_step(rig: Rig, from: Node, targets: [Node]) -> Text {
   if targets.is_empty() { return "Send {rig.name(from)} nowhere." }
 
   names = targets.map(to => if to is :listener(listener) {

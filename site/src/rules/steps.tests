@@ -1,4 +1,10 @@
 import ./examples { Example }
+import ./follower { expect_to_build }
+import ./test_rigs { random_rigs, tangle }
+
+fn lines_of(rig: Rig) -> List<Text> {
+  stages_of(rig).flat_map(stage => [stage.title] + stage.steps)
+}
 
 test "the checklist has every cable, wire and wish of a tidy rig" {
   expect as_text(stages_of(Example.tidy.rig()), ["Send Voice only to Mic."]) == """
@@ -45,3 +51,9 @@ test "gear that isn't wired needs no setting up" {
   expect stages[1].steps == ["Send Music nowhere.", "Send Alerts nowhere."]
   expect stages_of(Rig()) == []
 }
+
+test "following the checklist builds every wire of the plan, and no other" (seed: u32) {
+  for rig in random_rigs(seed, 10) { expect_to_build(rig, lines_of(rig)) }
+}
+
+test "the checklist builds the largest tangle" { expect_to_build(tangle(), lines_of(tangle())) }
