@@ -1,7 +1,7 @@
 // The setup checklist, which turns a rig into things to do.
 import ./gear { Computer, Listener, Node, Place, Wire, Wish }
 import ./rig { Rig }
-import ./words { device_of, list_of, names_of }
+import ./words { device_of, list_of }
 
 pub data Stage { key title: Text, steps: List<Text> }
 
@@ -85,7 +85,7 @@ pub proof fn every_wire_is_on_a_computer(rig: Rig) {
 fn cable_steps(rig: Rig) -> List<Text> {
   cables_to_connect(rig).map(cable => {
     place = rig.gear.place_of(cable) else panic("a cable has a place")
-    "Connect {rig.name(cable)} from the {place.input.label} to the {place.output.label}."
+    "Connect {listed(rig, [cable])} from the {place.input.label} to the {place.output.label}."
   })
 }
 
@@ -94,7 +94,7 @@ fn computer_steps(rig: Rig, computer: Computer) -> List<Text> {
   channels = channels_to_set_up(rig, computer)
   if not channels.is_empty() {
     steps.push(
-      "Set up {channels.size.with_noun("channel", "channels")} in the mixer: {names_of(rig, channels)}."
+      "Set up {channels.size.with_noun("channel", "channels")} in the mixer: {listed(rig, channels)}."
     )
   }
 
@@ -102,15 +102,24 @@ fn computer_steps(rig: Rig, computer: Computer) -> List<Text> {
 }
 
 fn sending_step(rig: Rig, from: Node, targets: [Node]) -> Text {
-  if targets.is_empty() { return "Send {rig.name(from)} nowhere." }
+  if targets.is_empty() { return "Send {listed(rig, [from])} nowhere." }
+  "Send {listed(rig, [from])} only to {listed(rig, targets)}."
+}
 
-  names = targets.map(to => if to is :listener(listener) {
+fn listed(rig: Rig, nodes: [Node]) -> Text {
+  list_of(nodes.map(node => if node is :listener(listener) {
     Text(device_of(listener))
   } else {
-    rig.name(to)
-  })
+    as_one_item(rig.name(node))
+  }))
+}
 
-  "Send {rig.name(from)} only to {list_of(names)}."
+// A name such as "Mic and Desktop" goes in quotes, or she'd take it for other things.
+fn as_one_item(name: Str) -> Text {
+  is_misleading = name.has(',')
+    or " {name} ".contains(" and ")
+    or Listener.all.any(it => device_of(it).equals_no_case_ascii(name))
+  if is_misleading { "“{name}”" } else { name }
 }
 
 // These go by what she wants and not by the wires, so that they'd catch a fault in the plan too.
@@ -129,7 +138,7 @@ fn sound_checks(rig: Rig, listener: Listener) -> List<Text> {
 
 fn sounds_wished(rig: Rig, listener: Listener, wish: Wish) -> Text? {
   sounds = rig.gear.sounds.values().filter(sound => sound.wish(listener) == wish)
-  if sounds.is_empty() { none } else { list_of(sounds.map(sound => Text(sound.name))) }
+  if sounds.is_empty() { none } else { list_of(sounds.map(sound => as_one_item(sound.name))) }
 }
 
 pub fn as_text(stages: [Stage], done: [Text]) -> Text {

@@ -1,4 +1,4 @@
-import ./examples { Example }
+import ./examples { Example, named }
 import ./follower { expect_to_build }
 import ./test_rigs { random_rigs, tangle }
 
@@ -57,3 +57,19 @@ test "following the checklist builds every wire of the plan, and no other" (seed
 }
 
 test "the checklist builds the largest tangle" { expect_to_build(tangle(), lines_of(tangle())) }
+
+test "a name that would read as other wires is in quotes" {
+  name = each("Mic and Desktop", "Mic, Desktop", "Your headphones")
+  var rig = Example.tidy.rig()
+  rig.rename(named(rig, "Headset"), name)
+  rig.rename(named(rig, "Music"), "Game and Alerts")
+  rig.rename(named(rig, "Monitor"), "Band")
+  lines = lines_of(rig)
+  expect lines.has("Send Return cable only to “{name}”.")
+  expect lines.has("Set up 3 channels in the mixer: Mic, Desktop and “{name}”.")
+  expect lines.has(
+    "In the recording's audio track, make sure that “Game and Alerts” can't be heard."
+  )
+  expect lines.has("Send Alerts only to Band and Stream mix.")
+  expect lines.has("Send “Game and Alerts” only to Band and Media.")
+}
