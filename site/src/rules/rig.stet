@@ -17,6 +17,9 @@ pub Rig is Json
 // Leaves out the wires that the gear doesn't allow.
 pub fn Rig.new(take gear: Gear = Gear {}, wires: [Wire] = []) -> Rig {
   claim identical(result.gear, gear)
+  claim every wire: Wire {
+    result.wires.has(wire) == (wires.has(wire) and gear.allows(wire))
+  }
 
   var allowed = List<Wire>()
   for wire in wires {
@@ -45,6 +48,13 @@ pub fn Rig.connect(edit self, wire: Wire) {
 pub fn Rig.disconnect(edit self, wire: Wire) { @wires.retain(other => other != wire) }
 
 pub fn Rig.toggle(edit self, wire: Wire) {
+  claim @wires.has(wire) == (@gear.allows(wire) and not (old @wires).has(wire))
+  claim every other: Wire {
+    other == wire or @wires.has(other) == (old @wires).has(other)
+  }
+
+  claim identical(@gear, old @gear)
+
   if @wires.has(wire) { @disconnect(wire) } else { @connect(wire) }
 }
 
@@ -102,6 +112,10 @@ pub fn Rig.move_to(edit self, node: Node, computer: Computer) {
 }
 
 pub fn Rig.set_private(edit self, id: SoundId, is_private: Bool) {
+  claim every other, sound in old @gear.sounds {
+    @gear.sounds.get(other) == if other == id { Sound { ..sound, is_private } } else { sound }
+  }
+
   @change_gear(gear => if edit gear.sounds.get(id) is some(sound) { sound.is_private = is_private })
 }
 

@@ -1,4 +1,5 @@
 import json
+import ./test_rigs { random_rigs }
 
 // Voice → Channel → You, all on the gaming PC.
 fn small_rig() -> Rig {
@@ -74,4 +75,36 @@ test "a rig reads back from JSON, unless it has an impossible wire or a shared n
   expect Rig.from_file(text) == small_rig()
   expect Rig.from_file(text.replace("Channel", "Voice")) is none
   expect json.try_decode<Rig>(text.replace(`"listener":"you"`, `"listener":"viewers"`)) is none
+}
+
+// A suggestion only keeps the secrets that are still marked, so no other edit may lose a mark.
+test "an edit leaves the other sounds, the other wires and every private mark alone" (seed: u32) {
+  for rig in random_rigs(seed, 2) {
+    for node in rig.gear.nodes() {
+      var edited = copy rig
+      edited.rename(node, "Renamed")
+      edited.add_sound(:game, :gaming)
+      edited.add_channel(:gaming_mixer)
+      if node is :sound(id) { edited.set_wish(id, :viewers, :hear) }
+      expect edited.wires == rig.wires
+
+      for computer in Computer.all { edited.move_to(node, computer) }
+      expect rig.gear.sounds.all(
+        (id, sound) => edited.gear.sounds[id].is_private == sound.is_private
+      )
+
+      edited.remove(node)
+      expect rig.gear.sounds.all(
+        (id, sound) => edited.gear.sounds.get(id)
+          == if node == :sound(id) { none } else { some(sound) }
+      )
+      is_fixed = node is :listener(:viewers | :recording)
+      expect edited.wires
+        == rig.wires.filter(wire => is_fixed or wire.from != node and wire.to != node)
+    }
+  }
+}
+
+test "any rig reads back from its file" (seed: u32) {
+  for rig in random_rigs(seed, 3) { expect Rig.from_file(json.encode(rig)) == rig }
 }
