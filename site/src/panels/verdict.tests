@@ -46,6 +46,38 @@ test "a suggestion is withdrawn if another tab marks a sound private" {
   expect lamps(tab, "Viewers") == [0, 1, 2, 4]
 }
 
+test "a suggestion is withdrawn if an undo or a redo makes a sound private again" {
+  button = each("Undo", "Redo")
+  tab = open_tab("/")
+  tab.click("Music")
+  tab.click("Private")
+  tab.click(if button == "Undo" { "Private" } else { "Undo" })
+  search(tab, "Suggest a fix")
+  expect tab.is_visible("Apply")
+  tab.click(button)
+  expect not tab.is_visible("Apply") and tab.count(css(".to-plug")) == 0
+}
+
+test "a sound that another tab marks private during the search is kept private" {
+  tab = open_tab("/")
+  other = open_tab("/")
+  other.click("Music")
+  tab.click("Suggest a fix")
+  other.click("Private")
+  expect tab.is_visible("Trying other wirings…")
+  wait(1s)
+  tab.click("Apply")
+  expect lamps(tab, "Viewers") == [0, 1, 2, 4] and other.is_checked("Private")
+}
+
+test "the board doesn't preview a suggestion beside the checklist" {
+  tab = open_tab("/")
+  search(tab, "Suggest a fix")
+  expect tab.count(css(".to-plug")) == 1
+  tab.click("Setup checklist")
+  expect tab.count(css(".to-plug")) == 0
+}
+
 test "declining a suggestion, or going back to the board, puts it away" {
   tab = open_tab("/")
   search(tab, "Suggest a fix")
