@@ -129,15 +129,6 @@ pub proof fn faults_are_exact(rig: Rig, hearing: Hearing, fault: Fault) {
       and is_path(rig.wires, hearing.paths[0], from, to)
       and is_path(rig.wires, hearing.paths[1], from, to)
   }
-
-  prove (hearing.paths.size >= 2) == has_two_paths(rig.wires, from, to)
-  prove (hearing.echo is not none)
-    == any route: Route { is_echo(rig, hearing.id, hearing.listener, route) }
-  prove if hearing.sound.kind == :chat
-      and hearing.listener == :teammates
-      and hearing.paths.size > 0 {
-    is_echo(rig, hearing.id, hearing.listener, hearing.paths[0])
-  }
 }
 
 // Every fault but a silence comes with real, different paths. An echo has the path that makes it

@@ -25,12 +25,10 @@ pub proof fn some_loop_is_reported(wires: [Wire], loops: [Route]) {
   require are_the_loops(wires, loops)
   claim (loops.size > 0) == has_loop(wires)
 
-  prove if loops.size > 0 { is_loop(wires, loops[0]) }
   prove every route: Route {
     if is_loop(wires, route) { loops.size > 0 }
   } by {
     prove is_walk(wires, route[1..], route[1], route[0])
-    prove is_reported(wires, Wire { from: route[0], to: route[1] }, loops)
   }
 }
 

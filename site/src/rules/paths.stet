@@ -46,7 +46,6 @@ pub fn upstream(wires: [Wire], to: Node) -> List<Node> {
   claim every node: Node { result.has(node) == leads_to(wires, node, to) }
   claim terminates
 
-  proof arrives_at_once(wires, to)
   var found: List<Node> = [to]
   var untried = wires_not_leaving(wires, to)
   while untried.find_where(wire => found.has(wire.to)) is some(at) {
@@ -81,8 +80,9 @@ pub fn reaches(wires: [Wire], from: Node, to: Node) -> Bool {
 pub proof fn ways_join(wires: [Wire], from: Node, via: Node, to: Node) {
   claim if leads_to(wires, from, via) and leads_to(wires, via, to) { leads_to(wires, from, to) }
 
+  // Both walks are cut down to paths, which are short enough to join.
   some_path_leads_there(wires, from, via)
-  some_path_leads_there(wires, via, to)
+  some_path_leads_there(wires, via, to)  // The prover can do without this half.
   prove every there: Route {
     every onward: Route {
       if is_path(wires, there, from, via) and is_path(wires, onward, via, to) {
@@ -171,9 +171,7 @@ fn direct_path_via(wires: [Wire], from: Node, stops: [Node], to: Node, nearer: [
   onward = wires_not_leaving(wires, from)
   steps = wires.filter(wire => wire.from == from and not nearer.has(wire.to)).map(wire => wire.to)
   offered = nearer + steps
-  for at, step in steps {
-    invariant every tried in steps[..at] { is_ruled_out(onward, tried, stops, to, offered) }
-
+  for step in steps {
     tail = direct_path_via(onward, step, stops, to, offered) else continue
     proof joined_tail_is_path(wires, onward, tail, from, step, to)
     return [from] + tail

@@ -66,8 +66,6 @@ pub proof fn problems_are_exact(
 
   prove every problem in report.problems {
     every it in problem.hearings { has_fault(rig, it.id, it.listener, problem.fault) }
-  } by {
-    faults_are_exact(rig, it, problem.fault)
   }
 }
 
@@ -111,7 +109,6 @@ pub proof fn howls_are_exact(rig: Rig, report: Report, id: SoundId, listener: Li
   prove every wire in rig.wires {
     if howls_through(rig, id, wire, listener) { report.howls(id, listener) }
   } by {
-    prove any it in report.feedback { it.route.has(wire.from) }
     if report.feedback.first_where(it => it.route.has(wire.from)) is some(listed) {
       loops.loop_goes_round(rig.wires, listed.route, wire.from)
       paths.ways_join(rig.wires, :sound(id), wire.from, listed.route[0])
@@ -136,7 +133,6 @@ pub proof fn all_clear_is_exact(rig: Rig, report: Report) {
   loops.some_loop_is_reported(rig.wires, report.feedback.map(it => it.route))
   if report.problems.first() is some(problem) {
     faults_are_exact(rig, problem.hearings[0], problem.fault)
-    prove not is_faultless(rig)
   } else {
     prove every id, _ in rig.gear.sounds {
       every listener: Listener {
@@ -163,8 +159,8 @@ pub proof fn all_clear_grants_every_wish(
   claim not has_two_paths(rig.wires, :sound(id), :listener(listener))
 
   all_clear_is_exact(rig, report)
-  prove not has_fault(rig, id, listener, :private_leak) and not has_fault(rig, id, listener, :twice)
-  prove not has_fault(rig, id, listener, :leak) and not has_fault(rig, id, listener, :silence)
-  prove not has_fault(rig, id, listener, :echo)
+  prove every fault: Fault { not has_fault(rig, id, listener, fault) }
+
+  // If team chat gets to the teammates at all, it has a path there, which is an echo.
   paths.some_path_leads_there(rig.wires, :sound(id), :listener(listener))
 }

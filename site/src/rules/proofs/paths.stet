@@ -51,12 +51,6 @@ spec fn leads_within(wires: [Wire], from: Node, to: Node, most: Int) -> Bool {
   any walk: Route { is_walk(wires, walk, from, to) and walk.size <= most }
 }
 
-proof fn arrives_at_once(wires: [Wire], to: Node) {
-  claim leads_within(wires, to, to, 1)
-
-  prove is_walk(wires, [to], to, to)
-}
-
 proof fn wire_leads_on(wires: [Wire], wire: Wire, to: Node, most: Int) {
   require most <= Size.max_items(), wires.has(wire), leads_within(wires, wire.to, to, most - 1)
   claim leads_within(wires, wire.from, to, most)
@@ -220,7 +214,6 @@ proof fn detours_are_no_help(
   } by {
     prove every stop_at in 0..path.size { not gets_to_stop(path, stop_at, stops, nearer) } by {
       if gets_to_stop(path, stop_at, stops, nearer) {
-        prove is_path(onward, path[1..], path[1], to)
         takes_no_step(onward, steps, stops, to, nearer, path, stop_at, 1)
       }
     }
@@ -252,5 +245,7 @@ proof fn takes_no_step(
   }
 
   prove gets_to_stop(path[at..], stop_at - at, stops, nearer + steps)
+
+  // So path[at] isn't one of the steps, since those were all ruled out.
   prove not is_ruled_out(onward, path[at], stops, to, nearer + steps)
 }
