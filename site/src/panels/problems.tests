@@ -32,6 +32,31 @@ test "a sound that's heard twice shows both paths to each listener" {
   ]
 }
 
+test "three paths are all shown, and aren't called twice or cut short" {
+  var rig = Example.tidy.rig()
+  patch(edit rig, "Game > Headset > Desktop")
+  tab = open_rig(rig)
+  expect tab.is_visible("You, viewers and the recording hear Game more than once")
+  expect routes(tab, "Twice").filter(it => it.starts_with("Game") and it.ends_with("You")).sorted()
+    == ["Game → Desktop → You", "Game → Headset → Desktop → You", "Game → Headset → You"]
+  expect not tab.is_visible("There may be more paths than these 6.")
+}
+
+test "a silence says how far its sound gets" {
+  var rig = Example.unwired.rig()
+  patch(edit rig, "Music > Monitor > Return cable > Headset")
+  expect open_rig(rig)
+      .texts(css("[data-kind=Silence] p"))
+      .filter(it => it != "It isn't plugged into any channel.")
+    == ["It only passes through Headset, Return cable and Monitor."]
+}
+
+test "tracing a loop lights its way round" {
+  tab = open_rig(idle_loop())
+  tab.click("Trace: This loop will howl once a sound gets into it")
+  expect lit_wires(tab) == ["Channel 2 → Channel", "Channel → Channel 2"]
+}
+
 test "an echo shows and lights the path over the cables, and not the direct one or the loop" {
   var rig = Example.unwired.rig()
   patch(edit rig, "Voice > Mic > Aux cable")
