@@ -34,42 +34,79 @@ The brief leaves these open.
 - An **echo** is someone's own sound coming back late: team chat reaching the teammates, or your
   voice reaching your headphones over a cable. Any sound that arrives by two paths is heard
   **twice**. A path passes no channel twice, so going round a **loop** is reported as the loop.
+  An echo takes a path too: a voice that only crosses a cable on its way round a loop isn't one.
+- If your voice is unwanted in your headphones and echoes there, that's both an echo and a leak.
+  Team chat that reaches the teammates is only an echo.
 - Where a sound has more than six paths to one listener, six are shown, with a note saying so.
 - A suggestion only changes wires. It causes no new problem, except that it may silence a sound to
   end a loop or a private leak. Its search has a budget, so it can miss a fix, or the shortest one.
-- A checklist step whose words change comes back unticked.
+- A checklist step whose words change comes back unticked. The checklist puts a name in quotes if
+  it would read as other things, as “Mic and Desktop” would.
 
 ## The rules, and how they're checked
 
+The proofs hold for every plan. They reach as far as the values that the page draws from, and
+promises.stet has those about the report. **What the page draws, and all of its wording, is only
+tested.** Tests open it on random plans, with any gear on either computer, and compare the problems,
+paths, verdict and table that it shows with a slow model of the rules above.
+
 **A sound that reaches a listener by two paths is always flagged, with both paths shown.** It's
-proved, for every plan, that the report flags it and holds both paths, or six different ones if
-there are more. It's also proved that those paths are real, that a single path is never flagged as
-two, and that the report is never free of problems while a private sound has a path to the viewers
-or the recording. That the page draws the report is only tested.
+proved that it's listed as a problem, and that the paths to show include both, or six different ones
+if there are more. It's also proved that those paths are real, and that one is never flagged as two.
+
+**Echoes, leaks and silences are flagged.** It's proved that each is listed, and is in its cell of
+the table, just when the wires have it by the definitions above. The route to show for an echo is
+proved to be a path, which for your voice crosses a cable. Their order and grouping are only tested.
 
 **Feedback loops are reported without hanging the page.** It's proved that every channel that's on
-a loop is on a reported one, that each reported loop is real, and that making the report always
-ends. Its speed isn't proved. The largest tangle, with 432 wires, is tested, and its report took
-under a tenth of a second when it was measured by hand.
+a loop is on a reported one, and that each reported loop is real and has the right sounds and
+listeners. A sound is proved to howl for a listener just when some loop lies between them. Making
+the report always ends, and can't panic unless it runs out of stack. Its speed isn't proved. The
+largest tangle, with 432 wires, is tested, and so is a maze that makes the search for an echo work
+hard. Each report took under a tenth of a second when it was measured by hand.
 
-**A suggested reassignment never sends a private sound to the viewers or the recording.** The
-search isn't proved, so this rule is checked on every call, and a proposal that fails is dropped.
-The check is proved: in any suggestion that's returned, no private sound has any way to either of
-them, no sound has been unmarked or removed, and the listed changes give just that wiring. It's
-only tested that the search ends, that it finds fixes and causes no new problems, and that the page
-withdraws a suggestion when the plan changes.
+**"Ready to go live" is true.** The page goes by the number of problems, which is proved to be 0
+just when the plan has none of those faults and no loop, even one with no sound in it. Then every
+wanted sound is heard, no unwanted one is, none is heard twice, and no private one gets to the
+viewers or the recording. That any other number is right is only tested.
 
-Everything else is only tested, including echoes, ordinary leaks, silences, who hears a loop, the
-checklist, the drawing, saving and undo. Printing hasn't been tested.
+**A suggested reassignment never sends a private sound to the viewers or the recording, and causes
+no new problem.** The search isn't proved, so these rules are checked on every call, and a proposal
+that fails is dropped. The check is proved. In any suggestion that's returned:
+
+- No private sound has any way to the viewers or the recording, and none was unmarked or removed.
+- There's no loop, and no listener has a new kind of fault with any sound. The one exception is a
+  new silence, in a plan that had a loop or a private leak.
+- The listed changes give just that wiring.
+
+It's only tested that the search ends and finds fixes, that the check never has to drop one, and
+that each change is needed, which is what limits those silences. The same goes for the missing
+cable that's named, and for the page withdrawing a suggestion when the plan changes.
+
+**The checklist gives every wire of the plan, and no other.** That's proved of each computer's steps
+before they're put into words. So is that every sound has a step, and that the channels and cables
+to set up are just those that have a wire. Their wording, their gathering into one list and the
+sound check are only tested: a test follows the words on the page for random plans, and has to end
+up with the same wiring.
+
+**Editing.** It's proved that a plan never has an impossible or a repeated wire, that + and − change
+only their own wire, and that Private changes only its own sound's mark. A plan from a file or from
+storage has its wires checked as it's read. That other edits keep the private marks is only tested.
+
+Everything else is only tested, including the board, names, saving and undo. Printing hasn't been
+tested.
 
 ## The code
 
 | In site/src | |
 |-|-|
-| rules/ | Plain types and functions, and all the claims. Start with gear.stet, report.stet and suggestion.stet |
+| rules/ | Plain types and functions, and all the claims. Start with gear.stet, promises.stet and suggestion.stet |
 | state/ | The saved plan, the selection, and the suggestion on offer |
 | board/ | The patch board |
 | panels/ | The table, the problems, the suggested fix and the checklist |
+
+In rules/, test_rigs.tests makes the random plans, model.tests is the slow model, and follower.tests
+follows a checklist. Keep the model and the spec functions apart from the code that they check.
 
 The page uses Stet's look, data table, undo, uploads, icons, menus, tabs, toasts, tooltips and
 shortcuts. It leaves out these parts:
