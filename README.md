@@ -61,7 +61,7 @@ proved to be a path, which for your voice crosses a cable. Their order and group
 **Feedback loops are reported without hanging the page.** It's proved that every channel that's on
 a loop is on a reported one, and that each reported loop is real and has the right sounds and
 listeners. A sound is proved to howl for a listener just when some loop lies between them. Making
-the report always ends, and can't panic unless it runs out of stack. Its speed isn't proved. The
+the report always ends, and can't panic, given enough stack and memory. Its speed isn't proved. The
 largest tangle, with 432 wires, is tested, and so is a maze that makes the search for an echo work
 hard. Each report took under a tenth of a second when it was measured by hand.
 
@@ -90,8 +90,9 @@ sound check are only tested: a test follows the words on the page for random pla
 up with the same wiring.
 
 **Editing.** It's proved that a plan never has an impossible or a repeated wire, that + and − change
-only their own wire, and that Private changes only its own sound's mark. A plan from a file or from
-storage has its wires checked as it's read. That other edits keep the private marks is only tested.
+only their own wire, and that Private sets its own sound's mark and no other's. A plan from a file
+or from storage has its wires checked as it's read. That other edits keep the private marks is only
+tested.
 
 Everything else is only tested, including the board, names, saving and undo. Printing hasn't been
 tested.
