@@ -44,6 +44,14 @@ test "a secret is kept even if that makes a silence" {
   expect missing_channel(rig) == Place.streaming_mixer
 }
 
+test "a loop that two stray wires made is ended without taking a sound off the stream" {
+  var rig = Example.cable_short.rig()
+  patch(edit rig, "Headset > Desktop")
+  patch(edit rig, "Stream mix > Return cable")
+  expect diagnose(suggested(rig)).problems.map(it => (it.fault, rig.name(:sound(it.id))))
+    == [(:leak, "Team chat")]
+}
+
 // Two channels can't make her three mixes, so the echo can be mended and the leak can't.
 test "mending an echo doesn't bring out a leak that it was hiding" {
   var rig = Rig()
