@@ -70,6 +70,13 @@ pub fn looping(rig: Rig) -> Set<Node> {
   Set.of(rig.wires.filter(wire => leads_to(rig, wire.to, wire.from)).map(wire => wire.from))
 }
 
+pub fn has_loop_or_private_leak(rig: Rig) -> Bool {
+  looping(rig).size > 0 or rig.gear.sounds.any((id, sound) => {
+    sound.is_private
+      and [Listener.viewers, :recording].any(it => leads_to(rig, :sound(id), :listener(it)))
+  })
+}
+
 pub fn howls(rig: Rig, id: SoundId, listener: Listener) -> Bool {
   looping(rig)
     .keys()

@@ -1,7 +1,7 @@
 import ./examples { Example, named, patch }
 import ./gear { SoundKind }
 import ./model
-import ./test_rigs { Tweak, random_rigs, tangle, tweaked }
+import ./test_rigs { Tweak, calmed, random_rigs, tangle, tweaked }
 import ./report { diagnose }
 
 fn suggested(rig: Rig) -> Rig { (suggest(rig) else panic("no suggestion")).rig }
@@ -101,6 +101,25 @@ fn check_suggestion(rig: Rig) {
     for fault in hearing.faults() {
       expect before.hearings[at].has(fault) or was_urgent and fault == :silence
     }
+  }
+}
+
+fn silences_more(before: Rig, after: Rig) -> Bool {
+  before.gear.sounds.any((id, _) => {
+    Listener.all.any(listener => {
+      model.faults(after, id, listener) == [:silence]
+        and model.faults(before, id, listener) != [:silence]
+    })
+  })
+}
+
+test "nothing is silenced if unplugging a few stray wires would do" (seed: u32) {
+  set_time_limit(120s)
+  for drawn in random_rigs(seed, 10) {
+    (calm, strays) = calmed(drawn)
+    rig = Rig(calm.gear, calm.wires + strays[..min(strays.size, 3)])
+    if strays.is_empty() or silences_more(rig, calm) { continue }
+    expect not silences_more(rig, suggested(rig))
   }
 }
 

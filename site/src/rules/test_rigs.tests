@@ -5,6 +5,7 @@ import ./gear {
   Channel, Computer, Gear, Listener, Place, Sound, SoundId, SoundKind, Wire, Wish, Wishes,
   max_channels, max_sounds,
 }
+import ./model
 import ./rig { Rig }
 
 pub type Tweak = toggle(u8) | wish(SoundId, Listener, Wish) | make_private(SoundId)
@@ -43,6 +44,20 @@ pub fn idle_loop() -> Rig {
   for _ in 0..2 { rig.add_channel(:gaming_mixer) }
   patch(edit rig, "Channel > Channel 2 > Channel")
   rig
+}
+
+// Returns the rig without its loops and private leaks, and the wires that had to be left out.
+pub fn calmed(rig: Rig) -> (Rig, List<Wire>) {
+  var calm = Rig(rig.gear), strays = List<Wire>()
+  for wire in rig.wires {
+    calm.connect(wire)
+    if model.has_loop_or_private_leak(calm) {
+      calm.disconnect(wire)
+      strays.push(wire)
+    }
+  }
+
+  (calm, strays)
 }
 
 // Rigs with any gear on either computer, from empty to about a dozen channels.
