@@ -1,6 +1,8 @@
 // Looks for better wiring. It's a search with a budget, so it may miss an answer. Nothing here is
 // trusted, since suggestion.stet checks whatever it proposes.
 import ./gear { Gear, Wire }
+import ./hearing { trace_sound }
+import ./rig { Rig }
 import ./sketch { Flaw, Link, Pin, Sketch, pin_of }
 
 // How many wirings to judge when mending all the flaws at once, and when mending one.
@@ -22,12 +24,12 @@ fn Search.new(gear: Gear) -> Search {
   }
 }
 
-// Returns wires with as few flaws as could be found, and as like the given ones as possible.
-pub fn better_wires(gear: Gear, wires: [Wire]) -> List<Wire> {
-  search = Search(gear)
-  start = Sketch(wires)
-  better =
-    search.mend(start, [], whole_budget) else search.wire_afresh() else search.mend_each(start)
+// Returns wires with as few flaws as could be found, and as like the rig's as possible.
+pub fn better_wires(rig: Rig) -> List<Wire> {
+  search = Search(rig.gear)
+  start = Sketch(rig.wires)
+  flawless = search.mend(start, [], whole_budget) else search.wire_afresh()
+  better = flawless else search.mend_each(search.mend_urgent(rig))
   search.without_needless_changes(start, better).wires()
 }
 
@@ -107,13 +109,37 @@ fn links_behind(current: Sketch, flaw: Flaw) -> List<Link> {
   })
 }
 
-// Mends the flaws that can be mended without causing others. Feedback and private leaks are worse
-// than a silence, so those are cut whatever it costs.
-fn Search.mend_each(self, take current: Sketch) -> Sketch {
+// Feedback and private leaks are worse than a silence, so those are cut whatever it costs. But a
+// silence that this causes only stays if no way is found to do without it.
+fn Search.mend_urgent(self, rig: Rig) -> Sketch {
+  start = Sketch(rig.wires)
+  var current = start
   while current.flaws(@gear).first_where(flaw => @is_urgent(flaw)) is some(flaw) {
     current = current.toggled(links_behind(current, flaw)[..1])
   }
 
+  known = start.flaws(@gear).filter(flaw => not @is_urgent(flaw) and is_reported(rig, flaw))
+  for silence in current.flaws(@gear).filter(flaw => not known.has(flaw)) {
+    flaws = current.flaws(@gear)
+    if not flaws.has(silence) { continue }
+    others = known + flaws.filter(other => other != silence)
+    current = @mend(start, others, single_budget) else @mend(current, others, single_budget) else current
+  }
+
+  current
+}
+
+// Where there's a loop, a sketch finds echoes and doubles that she hasn't been told of.
+fn is_reported(rig: Rig, flaw: Flaw) -> Bool {
+  match (flaw.kind, sketch.node_at(flaw.from), sketch.node_at(flaw.to)) {
+    (:echo, :sound(id), :listener(listener)) => trace_sound(rig, id, listener).has(:echo)
+    (:doubled, :sound(id), :listener(listener)) => trace_sound(rig, id, listener).has(:twice)
+    else => true
+  }
+}
+
+// Mends the flaws that can be mended without causing others.
+fn Search.mend_each(self, take current: Sketch) -> Sketch {
   for flaw in current.flaws(@gear) {
     others = current.flaws(@gear).filter(other => other != flaw)
     if @mend(current, others, single_budget) is some(mended) { current = mended }

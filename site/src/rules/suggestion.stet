@@ -58,7 +58,7 @@ pub fn suggest(rig: Rig) -> Suggestion? {
     }
   }
 
-  proposed = Rig(rig.gear, search.better_wires(rig.gear, rig.wires))
+  proposed = Rig(rig.gear, search.better_wires(rig))
   if has_private_leak(proposed) or feeds_back(proposed) or is_worse(rig, proposed) { return none }
 
   unplug = rig.wires.filter(wire => not proposed.wires.has(wire))

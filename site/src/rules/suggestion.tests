@@ -92,7 +92,7 @@ fn check_suggestion(rig: Rig) {
   after = diagnose(offered)
 
   // A proposal that the check dropped would only show as "No better wiring was found".
-  expect Set.of(offered.wires) == Set.of(search.better_wires(rig.gear, rig.wires))
+  expect Set.of(offered.wires) == Set.of(search.better_wires(rig))
   expect after.feedback.is_empty() and not after.problems.any(it => it.fault == :private_leak)
 
   was_urgent =
