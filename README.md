@@ -39,7 +39,8 @@ The brief leaves these open.
   Team chat that reaches the teammates is only an echo.
 - Where a sound has more than six paths to one listener, six are shown, with a note saying so.
 - A suggestion only changes wires. It causes no new problem, except that it may silence a sound to
-  end a loop or a private leak. Its search has a budget, so it can miss a fix, or the shortest one.
+  end a loop or a private leak, if it finds no other way. Its search has a budget, so it can miss a
+  fix, or the shortest one.
 - A checklist step whose words change comes back unticked. The checklist puts a name in quotes if
   it would read as other things, as “Mic and Desktop” would.
 
@@ -76,12 +77,14 @@ that fails is dropped. The check is proved. In any suggestion that's returned:
 
 - No private sound has any way to the viewers or the recording, and none was unmarked or removed.
 - There's no loop, and no listener has a new kind of fault with any sound. The one exception is a
-  new silence, in a plan that had a loop or a private leak.
+  new silence, and only if every way from that sound to that listener took a wire that was on a loop
+  or in a private leak.
 - The listed changes give just that wiring.
 
 It's only tested that the search ends and finds fixes, that the check never has to drop one, and
-that each change is needed, which is what limits those silences. The same goes for the missing
-cable that's named, and for the page withdrawing a suggestion when the plan changes.
+that each change is needed. The same goes for silencing nothing where unplugging a few wires would
+do, for the missing cable that's named, and for the page withdrawing a suggestion when the plan
+changes.
 
 **The checklist gives every wire of the plan, and no other.** That's proved of each computer's steps
 before they're put into words. So is that every sound has a step, and that the channels and cables

@@ -122,8 +122,9 @@ fn Search.mend_urgent(self, rig: Rig) -> Sketch {
   for silence in current.flaws(@gear).filter(flaw => not known.has(flaw)) {
     flaws = current.flaws(@gear)
     if not flaws.has(silence) { continue }
-    others = known + flaws.filter(other => other != silence)
-    current = @mend(start, others, single_budget) else @mend(current, others, single_budget) else current
+    others = flaws.filter(other => other != silence) + known
+    current =
+      @mend(start, others, single_budget) else @mend(current, others, single_budget) else current
   }
 
   current

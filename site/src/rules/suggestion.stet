@@ -2,7 +2,7 @@
 import ./gear { Listener, Place, SoundId, Wire }
 import ./hearing { Fault, faults_are_exact, has_fault, trace_sound }
 import ./loops { find_loops, has_loop, some_loop_is_reported }
-import ./paths { Route, is_walk, reaches }
+import ./paths { Route, is_walk, leads_to, reaches, upstream }
 import ./rig { Rig }
 import ./search
 
@@ -18,17 +18,30 @@ pub spec fn keeps_secrets(rig: Rig) -> Bool {
   }
 }
 
-// Every fault afterward was there before, apart from a silence if there was a loop or a private
-// leak to end.
+// Every fault afterward was there before, apart from the silence of a sound that was at risk.
 pub spec fn adds_no_fault(before: Rig, after: Rig, id: SoundId, listener: Listener) -> Bool {
   every fault: Fault {
     if has_fault(after, id, listener, fault) {
-      has_fault(before, id, listener, fault) or fault == :silence and is_urgent(before)
+      has_fault(before, id, listener, fault)
+        or fault == :silence and is_at_risk(before, id, listener)
     }
   }
 }
 
-pub spec fn is_urgent(rig: Rig) -> Bool { has_loop(rig.wires) or not keeps_secrets(rig) }
+// The sound has no way to the listener that stays off the urgent wires.
+pub spec fn is_at_risk(rig: Rig, id: SoundId, listener: Listener) -> Bool {
+  not leads_to(rig.wires.filter(wire => not is_urgent(rig, wire)), :sound(id), :listener(listener))
+}
+
+// The wire is on a loop, or on a private sound's way to the viewers or the recording.
+pub spec fn is_urgent(rig: Rig, wire: Wire) -> Bool {
+  goes_public = leads_to(rig.wires, wire.to, :listener(:viewers))
+    or leads_to(rig.wires, wire.to, :listener(:recording))
+  leads_to(rig.wires, wire.to, wire.from)
+    or goes_public and any id, sound in rig.gear.sounds {
+      sound.is_private and leads_to(rig.wires, :sound(id), wire.from)
+    }
+}
 
 // `rig` is the rig as it would be afterward.
 pub type Suggestion {
@@ -91,23 +104,29 @@ fn is_worse(before: Rig, after: Rig) -> Bool {
     every listener: Listener { adds_no_fault(before, after, id, listener) }
   }
 
-  may_silence = has_private_leak(before) or feeds_back(before)
+  safe = before.wires.filter(wire => is_safe(before, wire))
   before.gear.sounds.any(
-    (id, _) => Listener.all.any(listener => gains_fault(before, after, id, listener, may_silence))
+    (id, _) => Listener.all.any(listener => gains_fault(before, after, id, listener, safe))
   )
 }
 
-fn gains_fault(
-  before: Rig,
-  after: Rig,
-  id: SoundId,
-  listener: Listener,
-  may_silence: Bool,
-) -> Bool {
+fn is_safe(rig: Rig, wire: Wire) -> Bool {
+  claim result == not is_urgent(rig, wire)
+
+  sources = upstream(rig.wires, wire.from)
+  if sources.has(wire.to) { return false }
+  has_secret = rig.gear.sounds.any((id, sound) => sound.is_private and sources.has(:sound(id)))
+  if not has_secret { return true }
+  not reaches(rig.wires, wire.to, :listener(:viewers))
+    and not reaches(rig.wires, wire.to, :listener(:recording))
+}
+
+fn gains_fault(before: Rig, after: Rig, id: SoundId, listener: Listener, safe: [Wire]) -> Bool {
   proved require before.gear.sounds.has(id), after.gear.sounds.has(id)
-  proved require may_silence == is_urgent(before)
+  proved require safe == before.wires.filter(wire => not is_urgent(before, wire))
   claim result == not adds_no_fault(before, after, id, listener)
 
+  may_silence = not reaches(safe, :sound(id), :listener(listener))
   faults_of(after, id, listener).any(fault => {
     not faults_of(before, id, listener).has(fault) and not (fault == :silence and may_silence)
   })

@@ -1,7 +1,7 @@
 import ./examples { Example, named, patch }
 import ./gear { SoundKind }
 import ./model
-import ./test_rigs { Tweak, calmed, random_rigs, tangle, tweaked }
+import ./test_rigs { Tweak, calmed, idle_loop, random_rigs, tangle, tweaked }
 import ./report { diagnose }
 
 fn suggested(rig: Rig) -> Rig { (suggest(rig) else panic("no suggestion")).rig }
@@ -50,6 +50,13 @@ test "a loop that two stray wires made is ended without taking a sound off the s
   patch(edit rig, "Stream mix > Return cable")
   expect diagnose(suggested(rig)).problems.map(it => (it.fault, rig.name(:sound(it.id))))
     == [(:leak, "Team chat")]
+}
+
+test "a loop or a private leak is no excuse for silencing a sound that has no part in it" {
+  rig = each(Example.first_night.rig(), idle_loop())
+  var muted = copy rig
+  muted.disconnect(Wire { from: named(rig, "Mic"), to: :listener(:teammates) })
+  expect is_worse(rig, muted) and not is_worse(rig, rig)
 }
 
 // Two channels can't make her three mixes, so the echo can be mended and the leak can't.
