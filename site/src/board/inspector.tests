@@ -51,6 +51,18 @@ test "a name changes everywhere, unless it's refused" {
   expect tab.value("Name") == "Mic"
 }
 
+test "a name that would look like another, or like nothing, is refused" {
+  (typed, refusal) = each(
+    ("Stream  mix", "Something else already has that name."),
+    ("\u{200b}", "A name can't be blank."),
+  )
+  tab = open_tab("/")
+  tab.click("Media")
+  tab.type("Name", typed)
+  tab.press("enter")
+  expect tab.value("Name") == "Media" and tab.is_visible(refusal)
+}
+
 test "a name that's left half typed goes to the node that it was typed for" {
   tab = open_tab("/")
   tab.click("Mic")
