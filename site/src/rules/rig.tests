@@ -1,5 +1,5 @@
 import json
-import ./test_rigs { random_rigs }
+import ./test_rigs { random_rigs, respelled }
 
 // Voice → Channel → You, all on the gaming PC.
 fn small_rig() -> Rig {
@@ -59,6 +59,36 @@ test "a name is trimmed, and can't be blank, long or taken" {
   expect rig == small_rig()
   rig.rename(:sound(0), " VOICE ")
   expect rig.name(:sound(0)) == "VOICE"
+}
+
+test "a name is taken just if another reads the same, however each is spelled" (
+  first: u32,
+  second: u32,
+) {
+  names = ["Stream mix", "Streammix", "Café", "Cafe", "Мой голос", "Écoute 2"]
+  for name in names {
+    for other in names {
+      var rig = small_rig()
+      rig.rename(:sound(0), respelled(name, first))
+      if other == name {
+        expect rig.rename(:channel(0), respelled(other, second)) fails NameError.taken
+      } else {
+        expect rig.rename(:channel(0), respelled(other, second)) succeeds
+      }
+    }
+  }
+}
+
+test "a new channel's name doesn't read like another" (seed: u32) {
+  var rig = small_rig()
+  rig.rename(:sound(0), respelled("Channel 2", seed))
+  rig.add_channel(:gaming_mixer)
+  expect rig.name(:channel(1)) == "Channel 3"
+}
+
+test "a plan that was exported with names that only look alike still opens" {
+  text = json.encode(small_rig()).replace("Voice", "É").replace("Channel", "é")
+  expect Rig.from_file(text)?.wires == small_rig().wires
 }
 
 test "being private overrides a wish, without forgetting it" {

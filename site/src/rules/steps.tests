@@ -1,6 +1,6 @@
 import ./examples { Example, named }
 import ./follower { expect_to_build }
-import ./test_rigs { random_rigs, tangle }
+import ./test_rigs { random_rigs, respelled, tangle }
 
 fn lines_of(rig: Rig) -> List<Text> {
   stages_of(rig).flat_map(stage => [stage.title] + stage.steps)
@@ -72,4 +72,13 @@ test "a name that would read as other wires is in quotes" {
   )
   expect lines.has("Send Alerts only to Band and Stream mix.")
   expect lines.has("Send “Game and Alerts” only to Band and Media.")
+}
+
+test "such a name is in quotes however it's spelled" (seed: u32) {
+  var rig = Example.tidy.rig()
+  channel = named(rig, "Headset")
+  for name in ["Mic and Desktop", "Your headphones"] {
+    rig.rename(channel, respelled(name, seed))
+    expect lines_of(rig).has("Send Return cable only to “{rig.name(channel)}”.")
+  }
 }

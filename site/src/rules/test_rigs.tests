@@ -1,5 +1,6 @@
 // Rigs for tests to try.
 import random { Rng }
+import unicode
 import ./examples { Example, patch }
 import ./gear {
   Channel, Computer, Gear, Listener, Place, Sound, SoundId, SoundKind, Wire, Wish, Wishes,
@@ -72,6 +73,22 @@ pub fn random_rigs(seed: u32, count: Int) -> List<Rig> {
 }
 
 fn pick<T: Copy>(edit rng: Rng, choices: [T]) -> T { choices[rng.below(choices.size)] }
+
+// Writes the same words with other capitals, spaces and accent codes, and marks that don't show.
+pub fn respelled(name: Str, seed: u32) -> Text {
+  var rng = random.new(seed), spelling = ""
+  for character in name.chars {
+    letter = "{character}"
+    ways: List<Text> = if character == ' ' {
+      [" ", "  ", "\u{a0}", "\u{2009}", " \u{200b} "]
+    } else {
+      [letter, unicode.upper(letter), unicode.lower(letter), unicode.nfd(letter)]
+    }
+    spelling.add(pick(edit rng, ways))
+  }
+
+  spelling + pick(edit rng, ["", "\u{200b}", "\u{200e}"])
+}
 
 fn random_gear(edit rng: Rng) -> Gear {
   var gear = Gear {
