@@ -28,6 +28,8 @@ The brief leaves these open.
 
 - A plan has up to 8 sounds, and 16 channels and cables in all. A cable carries one mix one way,
   with a mixer channel at each end. Volume and timing aren't modeled.
+- No two things can be given names that differ only in capitals, spacing or marks that don't show.
+  Letters from different alphabets count as different, even where they look alike.
 - Your own headphones are a fourth listener. "Chat" is your teammates' voices.
 - A **leak** is a sound that's heard where it's unwanted, and a **silence** is one that's wanted
   and not heard. A private sound is always unwanted by the viewers and the recording.

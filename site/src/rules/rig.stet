@@ -29,10 +29,12 @@ pub fn Rig.new(take gear: Gear = Gear {}, wires: [Wire] = []) -> Rig {
   Rig { gear, wires: allowed }
 }
 
-// Returns none unless the text is a whole rig, in which no two things share a name.
+// Returns none unless the text is a whole rig, in which no two things share a name. Names that only
+// look alike are let in, since an older export may have them.
 pub fn Rig.from_file(text: Str) -> Rig? {
   rig = try json.try_decode<Rig>(text)
-  if rig.gear.nodes().all(node => rig.node_named(rig.name(node)) == node) { rig } else { none }
+  names = rig.gear.nodes().map(node => rig.name(node).lower_ascii())
+  if Set.of(names).size == names.size { rig } else { none }
 }
 
 fn Rig.change_gear(edit self, change: fn(edit Gear)) {
@@ -125,8 +127,15 @@ pub fn Rig.set_wish(edit self, id: SoundId, listener: Listener, wish: Wish) {
   })
 }
 
+// What a reader gets from a name, whatever its capitals, its spacing and its marks that don't show.
+pub fn reading_of(name: Str) -> Text {
+  shown = unicode.split_where(name, unicode.is_default_ignorable).join("")
+  unicode.name_key(unicode.words(shown).join(" "))
+}
+
 pub fn Rig.node_named(self, name: Str) -> Node? {
-  @gear.nodes().first_where(node => @name(node).equals_no_case_ascii(name))
+  reading = reading_of(name)
+  @gear.nodes().first_where(node => reading_of(@name(node)) == reading)
 }
 
 fn Rig.unused_name(self, stem: Str) -> Name {
@@ -144,7 +153,7 @@ pub type NameError = blank | too_long | taken
 // Paths and the checklist speak of things by name, so no two may share one.
 pub fn Rig.rename(edit self, node: Node, typed: Str) {
   trimmed = unicode.trim(typed)
-  if trimmed.is_empty() { fail NameError.blank }
+  if reading_of(trimmed).is_empty() { fail NameError.blank }
   name = Name.of(trimmed) else fail NameError.too_long
   if @node_named(name) is some(other) and other != node { fail NameError.taken }
 

@@ -1,6 +1,6 @@
 // The setup checklist, which turns a rig into things to do.
 import ./gear { Computer, Listener, Node, Place, Wire, Wish }
-import ./rig { Rig }
+import ./rig { Rig, reading_of }
 import ./words { device_of, list_of }
 
 pub data Stage { key title: Text, steps: List<Text> }
@@ -116,9 +116,10 @@ fn listed(rig: Rig, nodes: [Node]) -> Text {
 
 // A name such as "Mic and Desktop" goes in quotes, or she'd take it for other things.
 fn as_one_item(name: Str) -> Text {
-  is_misleading = name.has(',')
-    or " {name} ".contains(" and ")
-    or Listener.all.any(it => device_of(it).equals_no_case_ascii(name))
+  reading = reading_of(name)
+  is_misleading = reading.has(',')
+    or " {reading} ".contains(" and ")
+    or Listener.all.any(it => device_of(it) == reading)
   if is_misleading { "“{name}”" } else { name }
 }
 
