@@ -1,6 +1,6 @@
 import test_tabs { BrowserTab, css, open_tab }
 import ../helpers { lit_wires, open_example, open_rig, problems }
-import ../rules/examples { Example, patch }
+import ../rules/examples { Example, named, patch }
 import ../rules/test_rigs { idle_loop, tangle }
 
 with test_tabs
@@ -40,6 +40,14 @@ test "three paths are all shown, and aren't called twice or cut short" {
   expect routes(tab, "Twice").filter(it => it.starts_with("Game") and it.ends_with("You")).sorted()
     == ["Game → Desktop → You", "Game → Headset → Desktop → You", "Game → Headset → You"]
   expect not tab.is_visible("There may be more paths than these 6.")
+}
+
+test "a path runs the way that its arrows point, with names in Hebrew too" {
+  var rig = Example.first_night.rig()
+  rig.rename(named(rig, "Team chat"), "צוות")
+  rig.rename(named(rig, "Mic"), "מיקרופון")
+  boxes = open_rig(rig).bounding_boxes(css("[data-kind=Echo] .route > *"))
+  expect boxes is [chat, mic, teammates] and chat.x < mic.x < teammates.x
 }
 
 test "a silence says how far its sound gets" {
