@@ -1,8 +1,8 @@
 // No claim says what a view draws, so these read the page back and compare it with the slow model.
-import test_tabs { BrowserTab, css }
+import test_tabs { BrowserTab, css, wait }
 import ../helpers { open_rig }
 import ../rules/gear { Listener, SoundId, Wire }
-import ../rules/examples { named }
+import ../rules/examples { Example, named }
 import ../rules/model
 import ../rules/paths { Route }
 import ../rules/rig { Rig }
@@ -97,5 +97,22 @@ fn cell(rig: Rig, id: SoundId, listener: Listener) -> Text {
     1 => word
     copies if copies < 6 => "{word} ×{copies}"
     else => "{word} ×6+"
+  }
+}
+
+test "each path, loop and suggested wire has its names set apart, from left to right" {
+  set_time_limit(120s)
+  stem = each("צ", "ق", "A → ")
+  var rig = Example.howl.rig()
+  for at, node in rig.gear.nodes() { rig.rename(node, "{stem}{at}") }
+  tab = open_rig(rig)
+  tab.click("Suggest a fix")
+  wait(1s)
+  for lines in [".changes li", ".problem .route"] {
+    names = tab.bounding_boxes(css("{lines} span"))
+    for line in tab.bounding_boxes(css(lines)) {
+      inside = names.filter(name => name.overlaps(line))
+      expect inside.size >= 2 and inside == inside.sorted_by(name => (name.y, name.x))
+    }
   }
 }
