@@ -2,11 +2,10 @@
 import icons { Icon }
 import ../rules/hearing { Fault, Hearing, max_paths }
 import ../rules/highlight { Highlight }
-import ../rules/paths { Route }
 import ../state/focus
 import ../state/plan
-import ../symbols { node_class }
 import ../rules/words
+import ./route_line { RouteLine }
 
 pub view Problems() {
   <ul class="problems">
@@ -78,13 +77,4 @@ view Routes(hearing: Hearing, fault: Fault) {
       <p class="muted">"There may be more paths than these {max_paths}."</p>
     }
   </div>
-}
-
-view RouteLine(route: Route) {
-  <p class="route">
-    for i, node in route key i {
-      if i > 0 { " → " }
-      <span class={node_class(node)}>{plan.rig.name(node)}</span>
-    }
-  </p>
 }

@@ -15,8 +15,8 @@ h3, h4 { display: flex; align-items: center; gap: 8px; margin: 0; font-size: 0.9
 p { margin: 0 }
 
 .changes { display: grid; grid-template-columns: repeat(auto-fit, minmax(10rem, 1fr)); gap: 10px }
-ul { margin: 4px 0 0; padding: 0; list-style: none; columns: 11rem; font-size: 0.8125rem }
-li { margin: 0; padding-block: 1px }
+ul { margin: 4px 0 0; padding: 0; list-style: none; columns: 11rem }
+li { margin: 0; break-inside: avoid }
 
 /* The headings are also the key to the preview on the board. */
 h4 { font-size: 0.8125rem }

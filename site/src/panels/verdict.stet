@@ -4,6 +4,7 @@ import ../rules/gear { Wire }
 import ../state/advice { Advice }
 import ../state/plan
 import ../rules/words
+import ./route_line { RouteLine }
 
 pub view Verdict() {
   live count = plan.report.problem_count()
@@ -84,7 +85,7 @@ view Changes(title: Str, wires: List<Wire>, ...div) {
   <div ...>
     <h4>{title}</h4>
     <ul>
-      for wire in wires key wire { <li>{plan.rig.spell([wire.from, wire.to])}</li> }
+      for wire in wires key wire { <li><RouteLine route={[wire.from, wire.to]}/></li> }
     </ul>
   </div>
 }

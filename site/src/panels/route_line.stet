@@ -1,0 +1,13 @@
+// Spells out a path, a loop or a wire.
+import ../rules/paths { Route }
+import ../state/plan
+import ../symbols { node_class }
+
+pub view RouteLine(route: Route) {
+  <p class="route">
+    for i, node in route key i {
+      if i > 0 { " → " }
+      <span class={node_class(node)}>{plan.rig.name(node)}</span>
+    }
+  </p>
+}
