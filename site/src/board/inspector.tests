@@ -73,6 +73,16 @@ test "a name that's left half typed goes to the node that it was typed for" {
   expect has_wire(tab, "Voice → Bus") and tab.value("Name") == "Music"
 }
 
+test "a name that's been typed is kept when a finger drags a wire" {
+  tab = open_tab("/")
+  tab.click("Media")
+  tab.type("Name", "Bus")
+  tab.finger_down(css("[data-node=Game] .socket.out"), 7.0, 7.0)
+  tab.finger_move("Headset", 40.0, 20.0)
+  tab.finger_up()
+  expect has_wire(tab, "Game → Headset") and has_wire(tab, "Music → Bus")
+}
+
 test "removing or moving something takes its wires, and Undo brings them back" {
   tab = open_tab("/")
   tab.click("Voice")
