@@ -83,6 +83,27 @@ test "a name that's been typed is kept when a finger drags a wire" {
   expect has_wire(tab, "Game → Headset") and has_wire(tab, "Music → Bus")
 }
 
+test "a name that's been typed is kept, whatever a finger taps to close its field" {
+  set_time_limit(120s)
+  tab = open_tab("/")
+  targets: List<Text> = [
+    "Done",
+    "Game",
+    "Add a channel to the Gaming PC",
+    "Trace: Teammates hear an echo of Team chat",
+    css("[data-node=Game] .socket.out"),
+    "Suggest a fix",
+  ]
+  var name = "Media"
+  for at, target in targets {
+    tab.click(name)
+    name = "Bus {at}"
+    tab.type("Name", name)
+    tab.tap(target)
+    expect has_wire(tab, "Music → {name}")
+  }
+}
+
 test "removing or moving something takes its wires, and Undo brings them back" {
   tab = open_tab("/")
   tab.click("Voice")
