@@ -10,8 +10,8 @@ import ./layout { Layout, board_width }
 
 pub data Drag { from: Node, pointer: Int, at: Point }
 
-// A press only selects its node once the pointer moves or lifts. By then the name field has lost
-// the focus, and has saved what was typed in it.
+// A press only selects its node once the pointer moves or lifts. By then the name field has saved
+// what was typed in it.
 var pressed: Drag? = none
 var held: Drag? = none
 
@@ -20,6 +20,9 @@ pub live drag: Drag? = if @held is some(it) and focus.selected == it.from { it }
 
 pub fn start(from: Node, event: PointerEvent) {
   if event.button != 0 { return }
+
+  // A finger, unlike a mouse, leaves the focus in the name field.
+  Window.report_change("name")
   @pressed = Drag { from, pointer: event.id, at: point_of(event) else return }
 }
 

@@ -97,5 +97,5 @@ view NameField(node: Node) {
     plan.replace_with(renamed)
   }
 
-  <input class="name" aria-label="Name" value={edit @typed} on.change={rename()}/>
+  <input id="name" class="name" aria-label="Name" value={edit @typed} on.change={rename()}/>
 }
