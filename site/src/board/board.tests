@@ -1,4 +1,4 @@
-import test_tabs { css, open_tab }
+import test_tabs { css, open_tab, wait }
 import ../helpers { has_wire, lamps, lit_wires, open_example, strands }
 
 with test_tabs
@@ -73,4 +73,17 @@ test "Escape calls off a drag" {
   tab.press("escape")
   tab.pointer_up()
   expect tab.count(css(".loose")) == 0 and not has_wire(tab, "Game → Mic")
+}
+
+test "a wire that's let go over the page's title isn't plugged into a channel behind it" {
+  tab = open_tab("/")
+  tab.resize(1280, 500)
+  tab.scroll_by(css(".desk"), 0.0, 120.0)
+  wait(1s)
+  tab.point_at(socket("Family call"), 7.0, 7.0)
+  tab.pointer_down()
+  tab.point_at(css(".page > header"), 340.0, 20.0)
+  expect tab.count(css(".loose")) == 1
+  tab.pointer_up()
+  expect not has_wire(tab, "Family call → Mic")
 }
