@@ -87,3 +87,28 @@ test "a wire that's let go over the page's title isn't plugged into a channel be
   tab.pointer_up()
   expect not has_wire(tab, "Family call → Mic")
 }
+
+// In a wide window the board scrolls by itself, and in a narrow one the whole page does.
+test "a drop plugs a wire in just if its channel is in sight" {
+  set_time_limit(120s)
+  (width, scroll) = each((1280, 120.0), (1000, 190.0))
+  tab = open_example("Start from scratch")
+  tab.resize(width, 500)
+  tab.scroll_by("Desktop", 0.0, scroll)
+  wait(1s)
+  top = max(tab.bounding_box(css(".desk")).y, 0.0)
+  start = tab.bounding_box(socket("Team chat"))
+  var in_sight = List<Text>()
+  for channel in ["Mic", "Desktop", "Headset"] {
+    end = tab.bounding_box(channel)
+    if end.y + 20.0 > top { in_sight.push(channel) }
+    tab.point_at(socket("Team chat"), 7.0, 7.0)
+    tab.pointer_down()
+    tab.point_at(socket("Team chat"), end.x + 60.0 - start.x, end.y + 20.0 - start.y)
+    tab.pointer_up()
+    tab.press("escape")
+    expect has_wire(tab, "Team chat → {channel}") == in_sight.has(channel)
+  }
+
+  expect in_sight == ["Desktop", "Headset"]
+}
