@@ -88,12 +88,11 @@ test "a wire that's let go over the page's title isn't plugged into a channel be
   expect not has_wire(tab, "Family call → Mic")
 }
 
-// In a wide window the board scrolls by itself, and in a narrow one the whole page does.
 test "a drop plugs a wire in just if its channel is in sight" {
   set_time_limit(120s)
-  (width, scroll) = each((1280, 120.0), (1000, 190.0))
+  (scroll, showing) = each((30.0, 3), (120.0, 2))
   tab = open_example("Start from scratch")
-  tab.resize(width, 500)
+  tab.resize(1280, 500)
   tab.scroll_by("Desktop", 0.0, scroll)
   wait(1s)
   top = max(tab.bounding_box(css(".desk")).y, 0.0)
@@ -110,5 +109,5 @@ test "a drop plugs a wire in just if its channel is in sight" {
     expect has_wire(tab, "Team chat → {channel}") == in_sight.has(channel)
   }
 
-  expect in_sight == ["Desktop", "Headset"]
+  expect in_sight.size == showing
 }

@@ -42,7 +42,7 @@ pub fn follow(event: PointerEvent) {
 pub fn release(layout: Layout, event: PointerEvent) {
   pick_up()
   if @drag is some(drag) and drag.pointer == event.id and point_of(event) is some(point) {
-    if layout.node_at(point) is some(to) and to != drag.from {
+    if layout.node_at(point) is some(to) and to != drag.from and is_in_sight(event) {
       plug_in(Wire { from: drag.from, to })
     }
   }
@@ -66,4 +66,11 @@ fn plug_in(wire: Wire) {
 fn point_of(event: PointerEvent) -> Point? {
   box = try page.rect("#board")
   Point { x: (event.client_x - box.x) * board_width / box.width, y: event.client_y - box.y }
+}
+
+// The board goes on beyond the desk and the window, where it has been scrolled away.
+fn is_in_sight(event: PointerEvent) -> Bool {
+  desk = page.rect(".desk") else panic("the board is on the desk")
+  (_, window_height) = Window.size()
+  max(desk.y, 0.0) <= event.client_y <= min(desk.y + desk.height, F64(window_height))
 }
