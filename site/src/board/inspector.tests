@@ -1,4 +1,4 @@
-import test_tabs { css, open_tab }
+import test_tabs { css, open_tab, role, wait }
 import ../helpers { has_wire, open_example, open_rig, problems }
 import ../rules/test_rigs { tangle }
 import ../rules/rig { Rig }
@@ -12,6 +12,14 @@ test "marking a sound private flags where it already goes" {
   expect problems(tab) == ["Viewers hear Music, which is private"]
   tab.click("Private")
   expect problems(tab) == []
+}
+
+test "the keyboard brings up what Private means" {
+  tab = open_tab("/")
+  tab.press_in("Music", "enter")
+  tab.press_in("On the Streaming PC", "tab")
+  wait(1s)
+  expect tab.texts(role(:tooltip)) == ["Keep it from the viewers and the recording"]
 }
 
 test "a new call is private, and is missing until it's plugged in" {

@@ -66,3 +66,9 @@ test "pointing at a cell lights each of its paths" {
     "Voice → Mic",
   ]
 }
+
+test "the keyboard lights a cell's paths too" {
+  tab = open_tab("/")
+  tab.press_in(css("[data-cell='Alerts: Teammates'] .tile"), "tab")
+  expect lit_wires(tab) == ["Alerts → Stream mix", "Stream mix → Viewers"]
+}

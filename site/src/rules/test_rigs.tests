@@ -84,6 +84,7 @@ pub fn respelled(name: Str, seed: u32) -> Text {
     } else {
       [letter, unicode.upper(letter), unicode.lower(letter), unicode.nfd(letter)]
     }
+
     spelling.add(pick(edit rng, ways))
   }
 
