@@ -1,5 +1,5 @@
-import test_tabs { css, open_blank_tab, open_tab }
-import ./helpers { has_wire, open_example }
+import test_tabs { css, open_blank_tab, open_tab, role, wait }
+import ./helpers { has_wire, lit_wires, open_example }
 
 with test_tabs
 
@@ -64,6 +64,39 @@ test "the page fits a phone" {
   tab.resize(360, 740)
   tab.click("Voice")
   expect not tab.overflows_horizontally(css("html"))
+}
+
+test "Tab shows each control, and the tip and the paths that pointing at it would" {
+  set_time_limit(120s)
+  tab = open_tab("/")
+  tab.resize(1280, 640)
+  tab.press_in("Music", "enter")
+  tab.focus("Examples")
+  var cells = 0, tips = 0
+  while not tab.is_focused(role(:tab, "Problems")) {
+    tab.press("tab")
+    wait(400ms)
+    if tab.count(css(".board :focus")) == 1 {
+      expect not tab.bounding_box(css(":focus")).overlaps(tab.bounding_box(css(".inspector")))
+    }
+
+    tipped = css("[data-tip]:focus-within")
+    if tab.count(tipped) > 0 {
+      expect tab.texts(role(:tooltip)).size == 1
+      tips += 1
+    }
+
+    if tab.count(css(".tile:focus")) == 1 {
+      by_key = lit_wires(tab)
+      tab.hover(css(":focus"))
+      expect lit_wires(tab) == by_key
+      tab.hover(css("h1"))
+      cells += 1
+    }
+  }
+
+  expect cells == 24 and tips == 5
+  expect lit_wires(tab).has("Music → Monitor")
 }
 
 test "random use never panics or hangs" {
