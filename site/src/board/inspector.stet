@@ -37,6 +37,8 @@ fn describe(node: Node) -> Text {
   }
 }
 
+const private_tip = "Keep it from the viewers and the recording"
+
 view Settings(node: Node) {
   fn remove() {
     plan.change(rig => rig.remove(node))
@@ -54,10 +56,12 @@ view Settings(node: Node) {
   <NameField node={node} key={plan.rig.name(node)}/>
   if node is :sound(id) and plan.rig.gear.sounds.get(id) is some(sound) {
     <ComputerChoice node={node} current={sound.computer}/>
-    <label data-tip="Keep it from the viewers and the recording">
+    // The pointer finds the tip on the label, and the keyboard on the switch.
+    <label data-tip={private_tip}>
       <input
         type="checkbox"
         role="switch"
+        data-tip={private_tip}
         checked={sound.is_private}
         on.change={plan.change(rig => rig.set_private(id, checked))}
       />

@@ -1,6 +1,7 @@
 // The table of who hears what, where she also says who should.
 import fields
 import icons { Icon }
+import page
 import extra/data_table
 import widgets/menus
 import ../rules/gear { Listener, SoundId, Wish }
@@ -76,6 +77,7 @@ view Cell(hearing: Hearing) {
   howls = plan.report.howls(hearing.id, listener)
   wish = sound.wish(listener)
   is_barred = sound.is_barred_from(listener)
+  lit = highlight.along(hearing.paths, [hearing.id])
 
   <div
     class="cell"
@@ -83,10 +85,10 @@ view Cell(hearing: Hearing) {
     class.heard={hearing.is_heard()}
     class.wrong={not hearing.faults().is_empty()}
     class.urgent={howls or hearing.has(:private_leak)}
-    on.pointerenter={
-      if hearing.is_heard() { focus.hover(highlight.along(hearing.paths, [hearing.id])) }
-    }
+    on.pointerenter={if hearing.is_heard() { focus.hover(lit) }}
     on.pointerleave={focus.stop_hovering()}
+    on.focusin={if hearing.is_heard() and page.exists(":focus-visible") { focus.tab_to(lit) }}
+    on.focusout={focus.tab_away()}
   >
     <menus.Menu class="plain tile">
       view label() {

@@ -13,19 +13,22 @@ fn unless_lapsed(tracing: Tracing?, revision: Int) -> Tracing? {
 var chosen: Node? = none
 var pinned: Tracing? = none
 var hovered: Tracing? = none
+var tabbed_to: Tracing? = none
 
 // An undo can take away the node that was chosen.
 pub live selected: Node? = plan.rig.gear.nodes().first_where(node => @chosen == node)
 
 live current_pin = unless_lapsed(@pinned, plan.revision)
-live current_hover = unless_lapsed(@hovered, plan.revision)
+live glance = unless_lapsed(@hovered, plan.revision) else unless_lapsed(@tabbed_to, plan.revision)
 
 pub live pinned_row: Text? = @current_pin?.row
 
 pub live highlight: Highlight? =
-  (@current_hover else @current_pin)?.highlight else @selected.map(node => around(plan.rig, node))
+  (@glance else @current_pin)?.highlight else @selected.map(node => around(plan.rig, node))
 
-pub fn clear() { (@chosen, @pinned, @hovered) = (none, none, none) }
+pub fn clear() {
+  (@chosen, @pinned, @hovered, @tabbed_to) = (none, none, none, none)
+}
 
 pub fn select(node: Node) {
   clear()
@@ -49,3 +52,11 @@ pub fn hover(lit: Highlight) {
 }
 
 pub fn stop_hovering() { @hovered = none }
+
+// The keyboard takes over from a pointer that was left resting on something.
+pub fn tab_to(lit: Highlight) {
+  stop_hovering()
+  @tabbed_to = Tracing { row: "", highlight: lit, revision: plan.revision }
+}
+
+pub fn tab_away() { @tabbed_to = none }
