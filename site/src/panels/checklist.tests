@@ -22,6 +22,26 @@ test "ticks outlast a reload, but not a change to their step" {
   expect tab.is_visible("0 of 25 done")
 }
 
+test "a sound check has to be done again once a new wire feeds its listener" {
+  check = "In the recording's audio track, make sure that Music can't be heard."
+  tab = open_example("Ready to go live")
+  tab.click("Setup checklist")
+  tab.click(check)
+  tab.click("Media")
+  expect tab.is_checked(check)
+  tab.click("Plug Media into Recording")
+  expect not tab.is_checked(check)
+}
+
+test "a step that was done on one computer isn't done on the other" {
+  tab = open_example("Start from scratch")
+  tab.click("Setup checklist")
+  tab.click("Send Music nowhere.")
+  tab.click("Music")
+  tab.click("On the Gaming PC")
+  expect not tab.is_checked("Send Music nowhere.")
+}
+
 test "a faulty plan's checklist has a warning, which is copied with it" {
   warning = "This plan still has 5 problems, and so will a setup that follows it."
   tab = open_tab("/")
