@@ -1,7 +1,12 @@
+import json
 import test_tabs { css, open_tab }
 import ../helpers { open_example, open_rig }
+import ../rules/examples { Example }
 import ../rules/follower { expect_to_build }
+import ../rules/gear { Listener }
+import ../rules/model
 import ../rules/test_rigs { idle_loop, random_rigs }
+import ../rules/words { device_of }
 
 with test_tabs
 
@@ -40,6 +45,35 @@ test "a step that was done on one computer isn't done on the other" {
   tab.click("Music")
   tab.click("On the Gaming PC")
   expect not tab.is_checked("Send Music nowhere.")
+}
+
+test "changing any one wire unticks just the steps that it rewords, and the checks that it feeds" {
+  set_time_limit(120s)
+  rig = Example.tidy.rig()
+  tab = open_rig(rig)
+  tab.click("Setup checklist")
+  ticked = tab.texts(css("aside section label"))
+  for step in ticked { tab.click(step) }
+
+  for wire in rig.gear.possible_wires() {
+    var changed = copy rig
+    changed.toggle(wire)
+    tab.store(:local, "rig", json.encode(changed))
+    fed = Listener.all.filter(it => model.leads_to(rig, wire.to, :listener(it)))
+    standing = tab.texts(css("aside section label")).filter(step => {
+      ticked.has(step) and not fed.any(it => step.starts_with("In {device_of(it)},"))
+    })
+
+    expect tab.texts(css("aside section :checked + span")) == standing
+  }
+}
+
+test "a tick that was saved as its words alone still counts" {
+  tab = open_example("Ready to go live")
+  tab.store(:local, "ticks", `{"steps": ["Send Voice only to Mic."]}`)
+  tab.click("Setup checklist")
+  tab.click("Send Game only to Desktop.")
+  expect tab.is_visible("2 of 25 done")
 }
 
 test "a faulty plan's checklist has a warning, which is copied with it" {
