@@ -43,8 +43,9 @@ The brief leaves these open.
 - A suggestion only changes wires. It causes no new problem, except that it may silence a sound to
   end a loop or a private leak, if it finds no other way. Its search has a budget, so it can miss a
   fix, or the shortest one.
-- A checklist step whose words change comes back unticked. The checklist puts a name in quotes if
-  it would read as other things, as “Mic and Desktop” would.
+- A checklist step comes back unticked if its words or its computer change, and a sound check does
+  if any wire that feeds its listener changes.
+- The checklist puts a name in quotes if it would read as other things, as “Mic and Desktop” would.
 
 ## The rules, and how they're checked
 

@@ -3,17 +3,23 @@ import icons { Icon }
 import json { Json }
 import storage
 import widgets/toasts
-import ../rules/steps { as_text, stages_of }
+import ../rules/steps { Context, as_text, contexts_of, stages_of }
 import ../state/plan
 
-// A tick goes by its step's words, so a step that changes comes back unticked.
-data Ticks is Json { steps: List<Text> = [] }
+// A tick goes by its step's words and context, so a step comes back unticked if either changes.
+data Ticks is Json { steps: List<Text> = [], contexts: Map<Text, Context> = Map() }
+
+// Older saves have only the words.
+fn Ticks.has(self, step: Str, context: Context?) -> Bool {
+  @steps.has(step) and (not @contexts.has(step) or @contexts.get(step) == context)
+}
 
 live ticks = storage.slot("ticks", Ticks {})
 
 live stages = stages_of(plan.rig)
 live all_steps = @stages.flat_map(stage => stage.steps)
-live done = @all_steps.filter(step => @ticks.value.steps.has(step))
+live contexts = contexts_of(plan.rig)
+live done = @all_steps.filter(step => @ticks.value.has(step, @contexts.get(step)))
 
 live caution: Text? = match plan.report.problem_count() {
   0 => none
@@ -22,7 +28,7 @@ live caution: Text? = match plan.report.problem_count() {
 
 fn tick(step: Str, is_done: Bool) {
   ticked = @all_steps.filter(other => if other == step { is_done } else { @done.has(other) })
-  @ticks.set(Ticks { steps: ticked })
+  @ticks.set(Ticks { steps: ticked, contexts: @contexts })
 }
 
 action copy_checklist() {

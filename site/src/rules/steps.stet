@@ -1,5 +1,6 @@
 // The setup checklist, which turns a rig into things to do.
 import ./gear { Computer, Listener, Node, Place, Wire, Wish }
+import ./paths { upstream }
 import ./rig { Rig, reading_of }
 import ./words { device_of, list_of }
 
@@ -140,6 +141,25 @@ fn sound_checks(rig: Rig, listener: Listener) -> List<Text> {
 fn sounds_wished(rig: Rig, listener: Listener, wish: Wish) -> Text? {
   sounds = rig.gear.sounds.values().filter(sound => sound.wish(listener) == wish)
   if sounds.is_empty() { none } else { list_of(sounds.map(sound => as_one_item(sound.name))) }
+}
+
+// What a step's words leave unsaid: where it's done, or which wires a sound check tries.
+pub type Context = on(Computer) | through(Set<Wire>)
+
+pub fn contexts_of(rig: Rig) -> Map<Text, Context> {
+  var contexts = Map<Text, Context>()
+  for computer in Computer.all {
+    for step in computer_steps(rig, computer) { contexts[step] = :on(computer) }
+  }
+
+  for listener in Listener.all {
+    sources = upstream(rig.wires, :listener(listener))
+    for step in sound_checks(rig, listener) {
+      contexts[step] = :through(Set.of(rig.wires.filter(wire => sources.has(wire.to))))
+    }
+  }
+
+  contexts
 }
 
 pub fn as_text(stages: [Stage], done: [Text]) -> Text {
