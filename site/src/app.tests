@@ -22,6 +22,18 @@ test "the plan outlasts a reload" {
   expect has_wire(tab, "Return cable → Desktop")
 }
 
+test "her own plan isn't lost if she looks at an example and then reloads" {
+  tab = open_tab("/")
+  tab.click("Game")
+  tab.click("Plug Game into Headset")
+  tab.click("Examples")
+  tab.click("The howl")
+  tab.reload()
+  tab.click("Examples")
+  tab.click("Before “The howl”")
+  expect has_wire(tab, "Game → Headset")
+}
+
 test "another tab's change shows here, and can't be undone from here" {
   tab = open_example("Start from scratch")
   _ = open_example("The howl")
