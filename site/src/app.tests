@@ -1,5 +1,8 @@
+import json
 import test_tabs { css, open_blank_tab, open_tab, role, wait }
-import ./helpers { has_wire, lit_wires, open_example }
+import ./helpers { has_wire, lit_wires, open_example, open_rig }
+import ./rules/examples { Example }
+import ./rules/test_rigs { random_rigs }
 
 with test_tabs
 
@@ -32,6 +35,31 @@ test "her own plan isn't lost if she looks at an example and then reloads" {
   tab.click("Examples")
   tab.click("Before “The howl”")
   expect has_wire(tab, "Game → Headset")
+}
+
+test "each of her last ten plans can be had back without Undo, whatever replaced it" {
+  set_time_limit(120s)
+  wanted = each(0..10)
+  rigs = random_rigs(1, 10)
+  tab = open_rig(rigs[0])
+  for at, rig in rigs[1..] {
+    if at % 2 == 0 {
+      tab.click("Examples")
+      tab.click(Example.all[at / 2].title)
+    }
+
+    tab.add_file("{at}.json", "application/json", json.encode(rig).bytes)
+    tab.type(css("input[type=file]"), "{at}.json")
+  }
+
+  // The last is replaced by going back to the one before it. The newest is listed first.
+  for position in [1, 10 - wanted] {
+    tab.reload()
+    tab.click("Examples")
+    tab.click(css(".shelf [role=menuitem]:nth-of-type({position})"))
+  }
+
+  expect tab.stored(:local, "rig") == json.encode(rigs[wanted])
 }
 
 test "another tab's change shows here, and can't be undone from here" {
