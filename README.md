@@ -21,6 +21,8 @@ only been tried in Chromium.
 4. **Work through the setup checklist,** or copy or print it.
 
 The plan is kept in the browser. Export and Open carry it to another, and Ctrl+Z undoes a change.
+Undo lasts until the tab is reloaded, or another tab changes the plan. Opening an example or a file
+sets your own plan aside, and the last ten of those are at the foot of the Examples menu.
 
 ## How it reads the brief
 
@@ -108,7 +110,7 @@ tested.
 | In site/src | |
 |-|-|
 | rules/ | Plain types and functions, and all the claims. Start with gear.stet, promises.stet and suggestion.stet |
-| state/ | The saved plan, the selection, and the suggestion on offer |
+| state/ | The saved plan, the earlier ones, the selection, and the suggestion on offer |
 | board/ | The patch board |
 | panels/ | The table, the problems, the suggested fix and the checklist |
 

@@ -39,7 +39,6 @@ test "her own plan isn't lost if she looks at an example and then reloads" {
 
 test "each of her last ten plans can be had back without Undo, whatever replaced it" {
   set_time_limit(120s)
-  wanted = each(0..10)
   rigs = random_rigs(1, 10)
   tab = open_rig(rigs[0])
   for at, rig in rigs[1..] {
@@ -52,14 +51,14 @@ test "each of her last ten plans can be had back without Undo, whatever replaced
     tab.type(css("input[type=file]"), "{at}.json")
   }
 
-  // The last is replaced by going back to the one before it. The newest is listed first.
-  for position in [1, 10 - wanted] {
-    tab.reload()
+  // The newest is listed first, and going back to one sets aside the one that was open.
+  tab.reload()
+  positions = [1, 3, 4, 5, 6, 7, 8, 9, 10, 9]
+  for at, wanted in [8, 7, 6, 5, 4, 3, 2, 1, 0, 9] {
     tab.click("Examples")
-    tab.click(css(".shelf [role=menuitem]:nth-of-type({position})"))
+    tab.click(css(".shelf [role=menuitem]:nth-of-type({positions[at]})"))
+    expect tab.stored(:local, "rig") == json.encode(rigs[wanted])
   }
-
-  expect tab.stored(:local, "rig") == json.encode(rigs[wanted])
 }
 
 test "another tab's change shows here, and can't be undone from here" {

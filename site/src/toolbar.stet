@@ -9,10 +9,12 @@ import ./rules/examples { Example }
 import ./rules/rig { Rig }
 import ./state/focus
 import ./state/plan
+import ./state/shelf
 
 fn load(rig: Rig, title: Str) {
   if rig == plan.rig { return toasts.show("“{title}” is already open.") }
   focus.clear()
+  shelf.keep(plan.rig, title)
   plan.replace_with(rig)
   toasts.show("Opened “{title}”. Undo brings back what you had.")
 }
@@ -61,6 +63,7 @@ pub view Toolbar() {
           </span>
         </menus.MenuItem>
       }
+      <EarlierPlans/>
     </menus.Menu>
     <uploads.FileButton
       class="ghost"
@@ -71,5 +74,21 @@ pub view Toolbar() {
       <Icon name={icons.folder_open}/>"Open"
     </uploads.FileButton>
     <button class="ghost" on.click={download()}><Icon name={icons.download}/>"Export"</button>
+  </div>
+}
+
+view EarlierPlans() {
+  if shelf.plans.is_empty() { return }
+
+  <div class="shelf" role="group" aria-label="Your earlier plans">
+    <small class="muted" aria-hidden="true">"Your earlier plans"</small>
+    for i, it in shelf.plans key i {
+      title = "Before “{it.replaced_by}”"
+      sounds = it.rig.gear.sounds.size.with_noun("sound", "sounds")
+      wires = it.rig.wires.size.with_noun("wire", "wires")
+      <menus.MenuItem aria-label={title} on.click={load(it.rig, "Earlier plan")}>
+        <span class="two-lines">{title}<small class="muted">"{sounds} and {wires}"</small></span>
+      </menus.MenuItem>
+    }
   </div>
 }
