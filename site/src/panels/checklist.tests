@@ -86,6 +86,18 @@ test "a faulty plan's checklist has a warning, which is copied with it" {
   expect copied.starts_with("{warning}\n\nBetween the computers\n[ ] Connect Return cable")
 }
 
+test "the whole checklist is printed, with its warning and without its buttons" {
+  tab = open_tab("/")
+  tab.click("Setup checklist")
+  lines = css("aside :is(.alert, section h3, section label)")
+  on_screen = tab.texts(lines)
+  expect tab.is_visible("Print")
+  tab.set_printing(true)
+  expect tab.texts(lines) == on_screen and not tab.is_visible("Print")
+  sheet = tab.bounding_box(css(".page"))
+  expect tab.bounding_boxes(lines).all(line => line.y + line.height <= sheet.y + sheet.height)
+}
+
 test "a loop alone is enough for the warning" {
   tab = open_rig(idle_loop())
   tab.click("Setup checklist")
