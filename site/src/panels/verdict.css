@@ -23,3 +23,7 @@ h4 { font-size: 0.8125rem }
 h4::after { content: ""; width: 32px; border-top: 3px solid }
 .unplug h4 { color: var(--bad) }
 .unplug h4::after { border-top-style: dotted }
+
+@media print {
+  button { display: none }
+}
