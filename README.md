@@ -97,10 +97,11 @@ to set up are just those that have a wire. Their wording, their gathering into o
 sound check are only tested: a test follows the words on the page for random plans, and has to end
 up with the same wiring.
 
-**Editing.** It's proved that a plan never has an impossible or a repeated wire, that + and − change
-only their own wire, and that Private sets its own sound's mark and no other's. A plan from a file
-or from storage has its wires checked as it's read. That other edits keep the private marks is only
-tested.
+**Editing.** It's proved that a plan never has a repeated wire or one that its gear doesn't allow,
+though which wires the gear allows is only tested. It's also proved that + and − change only their
+own wire, and that Private sets its own sound's mark and no other's. So is that adding, moving,
+renaming, wishing and removing leave the mark of every sound that remains. A plan from a file or
+from storage has its wires checked as it's read.
 
 Everything else is only tested, including the board, names, saving and undo. Printing hasn't been
 tested.

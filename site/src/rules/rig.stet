@@ -37,6 +37,11 @@ pub fn Rig.from_file(text: Str) -> Rig? {
   if Set.of(names).size == names.size { rig } else { none }
 }
 
+// A suggestion only keeps the secrets that are still marked, so no other edit may lose a mark.
+spec fn keeps_marks(before: Gear, after: Gear) -> Bool {
+  every id, sound in before.sounds { after.sounds.get(id)?.is_private == sound.is_private }
+}
+
 fn Rig.change_gear(edit self, change: fn(edit Gear)) {
   var gear = @gear
   change(edit gear)
@@ -75,6 +80,8 @@ table usual_wishes(kind: SoundKind) -> Wishes {
 
 // Returns none if the rig has no room for another.
 pub fn Rig.add_sound(edit self, kind: SoundKind, computer: Computer) -> ignorable Node? {
+  claim keeps_marks(old @gear, @gear)
+
   id = try SoundId.of(first_free(@gear.sounds.keys()))
   name = @unused_name(kind.label)
   sound = Sound { name, kind, computer, wishes: usual_wishes(kind), is_private: kind == :call }
@@ -84,6 +91,8 @@ pub fn Rig.add_sound(edit self, kind: SoundKind, computer: Computer) -> ignorabl
 
 // Returns none if the rig has no room for another.
 pub fn Rig.add_channel(edit self, place: Place) -> ignorable Node? {
+  claim keeps_marks(old @gear, @gear)
+
   id = try ChannelId.of(first_free(@gear.channels.keys()))
   name = @unused_name(if place.is_cable() { "Cable" } else { "Channel" })
   @change_gear(gear => gear.channels[id] = Channel { name, place })
@@ -97,6 +106,8 @@ fn first_free(ids: [Int]) -> Int {
 }
 
 pub fn Rig.remove(edit self, node: Node) {
+  claim every id, sound in old @gear.sounds { node == :sound(id) or @gear.sounds.get(id) == sound }
+
   @change_gear(gear => {
     gear.sounds.retain((id, _) => node != :sound(id))
     gear.channels.retain((id, _) => node != :channel(id))
@@ -105,6 +116,8 @@ pub fn Rig.remove(edit self, node: Node) {
 
 // Moves a sound, the headphones or the chat app, which loses the wires that it had.
 pub fn Rig.move_to(edit self, node: Node, computer: Computer) {
+  claim keeps_marks(old @gear, @gear)
+
   @change_gear(gear => match node {
     :sound(id) => if edit gear.sounds.get(id) is some(sound) { sound.computer = computer }
     :listener(:you) => gear.headphones = computer
@@ -122,6 +135,8 @@ pub fn Rig.set_private(edit self, id: SoundId, is_private: Bool) {
 }
 
 pub fn Rig.set_wish(edit self, id: SoundId, listener: Listener, wish: Wish) {
+  claim keeps_marks(old @gear, @gear)
+
   @change_gear(gear => if edit gear.sounds.get(id) is some(sound) {
     sound.wishes.of(listener) = wish
   })
@@ -152,6 +167,8 @@ pub type NameError = blank | too_long | taken
 
 // Paths and the checklist speak of things by name, so no two may share one.
 pub fn Rig.rename(edit self, node: Node, typed: Str) {
+  claim keeps_marks(old @gear, @gear)
+
   trimmed = unicode.trim(typed)
   if reading_of(trimmed).is_empty() { fail NameError.blank }
   name = Name.of(trimmed) else fail NameError.too_long

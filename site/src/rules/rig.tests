@@ -107,7 +107,6 @@ test "a rig reads back from JSON, unless it has an impossible wire or a shared n
   expect json.try_decode<Rig>(text.replace(`"listener":"you"`, `"listener":"viewers"`)) is none
 }
 
-// A suggestion only keeps the secrets that are still marked, so no other edit may lose a mark.
 test "an edit leaves the other sounds, the other wires and every private mark alone" (seed: u32) {
   for rig in random_rigs(seed, 2) {
     for node in rig.gear.nodes() {
