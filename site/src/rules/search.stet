@@ -122,7 +122,7 @@ fn Search.mend_urgent(self, rig: Rig) -> Sketch {
   for silence in current.flaws(@gear).filter(flaw => not known.has(flaw)) {
     flaws = current.flaws(@gear)
     if not flaws.has(silence) { continue }
-    others = flaws.filter(other => other != silence) + known
+    others = flaws.filter(other => other != silence) + copy known
     current =
       @mend(start, others, single_budget) else @mend(current, others, single_budget) else current
   }
