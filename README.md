@@ -7,8 +7,21 @@ only been tried in Chromium.
 
     stet run --watch    # serves the page, and needs Node 22.15 or later
     stet prove          # proves the claims
-    stet test           # runs the tests
+    stet test           # runs the tests, and with --scripts, test/print.py too
     stet release        # writes the site to site/dist
+
+## Questions for the owner
+
+- Should a suggestion ever silence a wanted sound? It does so as a last resort, to end a loop or a
+  private leak, and lists the silence under "Afterward". It could refuse to suggest anything.
+- Should she have to confirm "Untick all", or be able to undo it? Undo only covers the plan. Ticking
+  a step also forgets the ticks of any steps that aren't in the list just then.
+- Should the plan outlast a crash of the browser, which can lose the last minute's changes? That
+  would mean moving everyone's saved plan to another kind of storage.
+- Should a saved plan that can't be read be offered as a download? The page says so and shows an
+  example. The old text stays in the browser's storage, where she can't get at it.
+- Should a name be saved as it's typed? It's saved on Enter or on leaving its field, so Escape, a
+  reload or closing the tab drops one that's half typed.
 
 ## Using it
 
@@ -44,7 +57,7 @@ The brief leaves these open.
 - Where a sound has more than six paths to one listener, six are shown, with a note saying so.
 - A suggestion only changes wires. It causes no new problem, except that it may silence a sound to
   end a loop or a private leak, if it finds no other way. Its search has a budget, so it can miss a
-  fix, or the shortest one.
+  fix, or the shortest one. On the largest plans it holds the page up for about a second.
 - A checklist step comes back unticked if its words or its computer change, and a sound check does
   if any wire that feeds its listener changes.
 - The checklist puts a name in quotes if it would read as other things, as “Mic and Desktop” would.
@@ -103,8 +116,9 @@ own wire, and that Private sets its own sound's mark and no other's. So is that 
 renaming, wishing and removing leave the mark of every sound that remains. A plan from a file or
 from storage has its wires checked as it's read.
 
-Everything else is only tested, including the board, names, saving and undo. Printing hasn't been
-tested.
+Everything else is only tested, including the board, names, ticks, the keyboard, saving and undo.
+Printing is tested in Chromium's print styles, but not on a printer. Its colors are checked by
+test/print.py, which needs Python 3.10 or later.
 
 ## The code
 
