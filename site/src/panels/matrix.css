@@ -41,16 +41,14 @@
 }
 .tile:hover { border-color: var(--foreground) }
 b { color: var(--tone); font-size: 0.8125rem }
-small {
-  display: flex;
-  align-items: center;
-  gap: 3px;
-  color: light-dark(#55525f, #b4b1c2);
-  font-size: 0.6875rem;
-}
+small { display: flex; align-items: center; gap: 3px; color: #b4b1c2; font-size: 0.6875rem }
 
 @media (width < 480px) {
   .name { font-size: 0.75rem }
   .name :global(svg) { display: none }
   small { font-size: 0.625rem }
+}
+
+@media print {
+  small { color: var(--muted-foreground) }
 }
