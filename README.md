@@ -10,19 +10,6 @@ only been tried in Chromium.
     stet test           # runs the tests, and with --scripts, test/print.py too
     stet release        # writes the site to site/dist
 
-## Questions for the owner
-
-- Should a suggestion ever silence a wanted sound? It does so as a last resort, to end a loop or a
-  private leak, and lists the silence under "Afterward". It could refuse to suggest anything.
-- Should she have to confirm "Untick all", or be able to undo it? Undo only covers the plan. Ticking
-  a step also forgets the ticks of any steps that aren't in the list just then.
-- Should the plan outlast a crash of the browser, which can lose the last minute's changes? That
-  would mean moving everyone's saved plan to another kind of storage.
-- Should a saved plan that can't be read be offered as a download? The page says so and shows an
-  example. The old text stays in the browser's storage, where she can't get at it.
-- Should a name be saved as it's typed? It's saved on Enter or on leaving its field, so Escape, a
-  reload or closing the tab drops one that's half typed.
-
 ## Using it
 
 1. **Wire the board.** Press a sound, channel, cable or listener to trace it, and then + or − to
@@ -55,12 +42,42 @@ The brief leaves these open.
 - If your voice is unwanted in your headphones and echoes there, that's both an echo and a leak.
   Team chat that reaches the teammates is only an echo.
 - Where a sound has more than six paths to one listener, six are shown, with a note saying so.
-- A suggestion only changes wires. It causes no new problem, except that it may silence a sound to
-  end a loop or a private leak, if it finds no other way. Its search has a budget, so it can miss a
-  fix, or the shortest one. On the largest plans it holds the page up for about a second.
+- A suggestion only changes wires and mutes, and causes no new problem in any scene, apart from the
+  silences under Limits.
 - A checklist step comes back unticked if its words or its computer change, and a sound check does
   if any wire that feeds its listener changes.
 - The checklist puts a name in quotes if it would read as other things, as “Mic and Desktop” would.
+
+## Scenes and mutes
+
+- A plan has one to six scenes, which share its gear, wires and private marks. Each has its own
+  name, mutes and wishes. Scenes' names follow the rules for other names, among themselves.
+- A new scene is a copy of the one shown. Choosing a scene isn't an edit, so it's neither saved nor
+  undone. New things start unmuted, with the usual wishes, in every scene.
+- A muted sound, channel or cable keeps its wires and passes nothing. A silence that mutes cause
+  shows one blocked path to each listener, and names what's muted on it.
+- It's still a problem if only mutes keep a private sound from the viewers or the recording, or
+  stop a loop. "Ready to go live" needs every scene to have no problem.
+- A suggestion is for all the scenes. It leaves no loop and no private leak, even with every mute
+  off. In a plan with one scene it may unmute things, but it unplugs instead of muting.
+- The checklist gives the wiring once, and then each scene's mutes, unmutes and sound check. Those
+  ticks belong to their scene, whatever it's renamed to, and a new scene has none. A sound check
+  also comes back unticked if its scene's mute changes on anything that's wired to its listener.
+- A plan from before there were scenes opens with its ticks, as one scene, Live, with no mutes.
+
+## Limits
+
+- As a last resort, a suggestion may silence a wanted sound to end a loop or a private leak, even
+  one that a mute is holding back. It lists the silence under "Afterward".
+- The search has a budget, so it can miss a fix, or the shortest one. On the largest plans it holds
+  the page up for about a second, or about three with six scenes.
+- "Untick all" isn't confirmed and can't be undone, since Undo only covers the plan. Ticking a step
+  also forgets the ticks of any steps that aren't in the list just then.
+- A crash of the browser can lose the last minute's changes.
+- If a saved plan can't be read, the page says so and shows an example. The old text stays in the
+  browser's storage, and isn't offered as a download.
+- A name is saved on Enter or on leaving its field, so Escape, a reload or closing the tab drops one
+  that's half typed.
 
 ## The rules, and how they're checked
 
