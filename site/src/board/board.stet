@@ -9,9 +9,20 @@ import ./nodes { NodeBox }
 import ./wires { Wires }
 import ./zones { ZoneBox }
 
+const narrow_window = "(width < 840px)"
+
+var is_narrow = Window.matches_media(narrow_window)
+
+task follow_window {
+  loop {
+    await Window.wait_for(["resize"])
+    @is_narrow = Window.matches_media(narrow_window)
+  }
+}
+
 pub view Board() {
   live rig = plan.rig
-  live layout = lay_out(@rig.gear)
+  live layout = lay_out(@rig.gear, @is_narrow)
   live loops = along(plan.report.feedback.map(it => it.route), []).wires
 
   <div

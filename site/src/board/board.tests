@@ -1,5 +1,6 @@
 import test_tabs { css, open_tab, wait }
-import ../helpers { has_wire, lamps, lit_wires, open_example, strands }
+import ../helpers { has_wire, lamps, lit_wires, open_example, open_rig, strands }
+import ../rules/examples { Example }
 
 with test_tabs
 
@@ -110,4 +111,18 @@ test "a drop plugs a wire in just if its channel is in sight" {
   }
 
   expect in_sight.size == showing
+}
+
+test "on a phone, no wire comes near a computer's heading or its buttons" {
+  set_time_limit(120s)
+  var rig = Example.first_night.rig()
+  for wire in rig.gear.possible_wires() { rig.connect(wire) }
+  tab = open_rig(rig)
+  for width in [320, 390, 740] {
+    tab.resize(width, 740)
+    wires = tab.bounding_boxes(css(".wire"))
+    labels = tab.bounding_boxes(css(".zone:not(.cables) > :is(h2, button)"))
+    expect labels.size == 6 and wires.size == rig.wires.size
+    expect not labels.any(label => wires.any(wire => wire.overlaps(label)))
+  }
 }

@@ -23,16 +23,21 @@ pub fn Spot.output(self) -> Point {
   Point { x: if @is_cable { @left } else { @left + node_width }, y: @middle }
 }
 
+pub type Heading = above | beside | below
+
 // The zone that has no computer holds the cables.
-pub data Zone { computer: Computer?, top: F64, height: F64, spots: List<Spot> }
+pub data Zone { computer: Computer?, heading: Heading, top: F64, height: F64, spots: List<Spot> }
 
 pub data Layout { zones: List<Zone>, height: F64 }
 
-pub fn lay_out(gear: Gear) -> Layout {
-  gaming = zone(Computer.gaming, 0.0, columns_of(gear, :gaming))
-  cables =
-    zone(none, gaming.height, [(channel_column, gear.nodes().filter(node => gear.is_cable(node)))])
-  streaming = zone(Computer.streaming, cables.top + cables.height, columns_of(gear, :streaming))
+// On a narrow board the cables' wires have no room to miss the streaming PC's heading, so it goes
+// at the foot.
+pub fn lay_out(gear: Gear, is_narrow: Bool) -> Layout {
+  gaming = zone(Computer.gaming, :above, 0.0, columns_of(gear, :gaming))
+  cables = zone(none, :beside, gaming.height, [(channel_column, gear.cables())])
+  heading: Heading = if is_narrow { :below } else { :above }
+  streaming =
+    zone(Computer.streaming, heading, cables.top + cables.height, columns_of(gear, :streaming))
   Layout { height: streaming.top + streaming.height, zones: [gaming, cables, streaming] }
 }
 
@@ -49,9 +54,10 @@ fn columns_of(gear: Gear, computer: Computer) -> List<Column> {
 }
 
 // Spreads each column's nodes evenly over the height that the fullest one needs.
-fn zone(computer: Computer?, top: F64, columns: [Column]) -> Zone {
+fn zone(computer: Computer?, heading: Heading, top: F64, columns: [Column]) -> Zone {
   rows = max(columns.map(((_, nodes)) => nodes.size).max() else 0, 1)
-  above = if computer is none { zone_padding } else { heading_height }
+  above = if heading == :above { heading_height } else { zone_padding }
+  below = if heading == :below { heading_height } else { zone_padding }
   room = F64(rows) * row_height
 
   var spots = List<Spot>()
@@ -62,7 +68,7 @@ fn zone(computer: Computer?, top: F64, columns: [Column]) -> Zone {
     }
   }
 
-  Zone { computer, top, height: above + room + zone_padding, spots }
+  Zone { computer, heading, top, height: above + room + below, spots }
 }
 
 pub fn Layout.spots(self) -> List<Spot> { @zones.flat_map(it => it.spots) }

@@ -3,7 +3,7 @@ import ../rules/test_rigs { tangle }
 
 test "every node has a spot of its own, and every wire runs from socket to socket" {
   gear = each(Example.first_night.rig().gear, tangle().gear, Gear {})
-  layout = lay_out(gear)
+  layout = lay_out(gear, each(false, true))
   expect layout.spots().size == gear.nodes().size
   for spot in layout.spots() {
     expect layout.node_at(spot.input()) == spot.node and layout.node_at(spot.output()) == spot.node

@@ -5,6 +5,7 @@
   border-radius: 14px;
   background: radial-gradient(#ffffff0d 1px, transparent 1px) 0 0 / 16px 16px, #1a1826;
 }
+.zone.heading-below { align-items: end }
 
 h2 {
   display: flex;
@@ -22,7 +23,7 @@ h2 {
 .cables > div { display: grid; justify-items: start }
 
 @container (width < 640px) {
-  /* There's no room for the wires to miss these labels, so they pass behind. */
+  /* Beside the sidebar, a small board's wires can't miss these labels, so they pass behind. */
   .streaming > :is(h2, button) { z-index: 1; border-radius: 6px; background: #1a1826d9 }
   .cables { padding-right: 0 }
   .cables button { gap: 2px; padding-inline: 2px; font-size: 0.6875rem }

@@ -25,6 +25,7 @@ fn add_channel(place: Place) {
 pub view ZoneBox(zone: Zone) {
   <div
     class="zone {zone.computer?.name else "cables"}"
+    class.heading-below={zone.heading == :below}
     role="presentation"
     style.height="{zone.height}px"
     on.click={if event.target_is_self { focus.clear() }}
