@@ -1,8 +1,8 @@
 import json
 import test_tabs { css, open_blank_tab, open_tab, role, wait }
-import ./helpers { has_wire, lit_wires, open_example, open_rig }
+import ./helpers { has_wire, lit_wires, open_example, open_rig, problems }
 import ./rules/examples { Example }
-import ./rules/test_rigs { random_rigs }
+import ./rules/test_rigs { old_export, random_rigs }
 
 with test_tabs
 
@@ -58,6 +58,21 @@ test "each of her last ten plans can be had back without Undo, whatever replaced
     tab.click("Examples")
     tab.click(css(".shelf [role=menuitem]:nth-of-type({positions[at]})"))
     expect tab.stored(:local, "rig") == json.encode(rigs[wanted])
+  }
+}
+
+test "plans that were saved or set aside before there were scenes still open" {
+  tab = open_blank_tab()
+  tab.store(:local, "rig", old_export.replace("Alerts", "Bells"))
+  earlier = old_export.replace("Alerts", "Chimes")
+  tab.store(:local, "shelf", `{"plans":[{"replaced_by":"Bells","rig":` + earlier + "}]}")
+  tab.visit("/")
+  expect problems(tab).last() == "You can't hear Bells"
+  for (title, sound) in [("Bells", "Chimes"), ("Earlier plan", "Bells")] {
+    tab.click("Examples")
+    tab.click("Before “{title}”")
+    tab.reload()
+    expect problems(tab).last() == "You can't hear {sound}"
   }
 }
 

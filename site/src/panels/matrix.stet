@@ -73,9 +73,8 @@ fn outcome(hearing: Hearing, howls: Bool) -> Text {
 }
 
 view Cell(hearing: Hearing) {
-  (sound, listener) = (hearing.sound, hearing.listener)
+  (sound, listener, wish) = (hearing.sound, hearing.listener, hearing.wish)
   howls = plan.report.howls(hearing.id, listener)
-  wish = sound.wish(listener)
   is_barred = sound.is_barred_from(listener)
   lit = highlight.along(hearing.paths, [hearing.id])
 
@@ -109,7 +108,7 @@ view Cell(hearing: Hearing) {
         for choice in Wish.all {
           <menus.RadioItem
             checked={choice == wish}
-            on.click={plan.change(rig => rig.set_wish(hearing.id, listener, choice))}
+            on.click={plan.change(rig => rig.set_wish(0, hearing.id, listener, choice))}
           >
             {wish_label(choice)}
           </menus.RadioItem>

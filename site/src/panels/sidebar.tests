@@ -42,7 +42,7 @@ fn check_loops(tab: BrowserTab, rig: Rig) {
 
 fn check_problems(tab: BrowserTab, rig: Rig) {
   var position = loop_count(tab)
-  for (fault, id, listeners) in model.problems(rig) {
+  for (fault, id, listeners) in model.problems(rig, rig.scenes[0]) {
     position += 1
     card = ".problem:nth-child({position})"
     expect tab.texts(css("{card} .badge")) == [fault.label]
@@ -69,7 +69,7 @@ fn check_problems(tab: BrowserTab, rig: Rig) {
 }
 
 fn check_verdict(tab: BrowserTab, rig: Rig) {
-  count = loop_count(tab) + model.problems(rig).size
+  count = loop_count(tab) + model.problems(rig, rig.scenes[0]).size
   heading = tab.texts(css(".verdict h3"))
   if count > 0 {
     expect heading == ["{count.with_noun("problem", "problems")} to fix"]
@@ -81,7 +81,7 @@ fn check_verdict(tab: BrowserTab, rig: Rig) {
 }
 
 fn cell(rig: Rig, id: SoundId, listener: Listener) -> Text {
-  faults = model.faults(rig, id, listener)
+  faults = model.faults(rig, rig.scenes[0], id, listener)
   word = if model.howls(rig, id, listener) {
     "Howl"
   } else if faults.has(:echo) {

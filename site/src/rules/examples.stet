@@ -77,7 +77,7 @@ fn cable_short() -> Rig {
   var rig = tidy()
   rig.remove(named(rig, "Aux cable"))
   patch(edit rig, "Mic > Capture card")
-  if named(rig, "Team chat") is :sound(chat) { rig.set_wish(chat, :recording, :not_hear) }
+  if named(rig, "Team chat") is :sound(chat) { rig.set_wish(0, chat, :recording, :not_hear) }
   rig
 }
 

@@ -100,7 +100,7 @@ pub fn expect_to_build(rig: Rig, lines: [Text]) {
     expect studio.sent.has(:sound(id))
     for listener in Listener.all {
       expect (studio.checks.get((:sound(id), :listener(listener))) else :either)
-        == sound.wish(listener)
+        == sound.wish(rig.scenes[0].wishes[id], listener)
     }
   }
 

@@ -49,15 +49,15 @@ pub fn Wishes.of(self, listener: Listener) -> edit Wish {
   }
 }
 
-pub data Sound { name: Name, kind: SoundKind, computer: Computer, wishes: Wishes, is_private: Bool }
+pub data Sound { name: Name, kind: SoundKind, computer: Computer, is_private: Bool }
 
 // Whether this listener must not hear the sound, whatever was wished.
 pub fn Sound.is_barred_from(self, listener: Listener) -> Bool {
   (@is_private and listener.is_public) or (@kind == :chat and listener == :teammates)
 }
 
-pub fn Sound.wish(self, listener: Listener) -> Wish {
-  if @is_barred_from(listener) { :not_hear } else { @wishes.of(listener) }
+pub fn Sound.wish(self, wishes: Wishes, listener: Listener) -> Wish {
+  if @is_barred_from(listener) { :not_hear } else { wishes.of(listener) }
 }
 
 // A cable is a channel whose two ends are on different computers.

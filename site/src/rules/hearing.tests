@@ -3,7 +3,7 @@ import ./gear { Place, Wire }
 
 fn hearing_of(rig: Rig, name: Str, listener: Listener) -> Hearing {
   :sound(id) = named(rig, name) else panic("not a sound")
-  trace_sound(rig, id, listener)
+  trace_sound(rig, rig.scenes[0], id, listener)
 }
 
 test "the first night has each kind of fault" {

@@ -4,6 +4,7 @@ import ./gear { Listener, Node, SoundId, Wire }
 import ./hearing { Fault }
 import ./paths { Route }
 import ./rig { Rig }
+import ./scene { Scene }
 
 // Tries every way of extending a trail.
 pub fn all_paths(wires: [Wire], trail: Route, to: Node) -> List<Route> {
@@ -42,14 +43,10 @@ pub fn echoes(rig: Rig, id: SoundId, listener: Listener) -> List<Route> {
 }
 
 // The worst comes first.
-pub fn faults(rig: Rig, id: SoundId, listener: Listener) -> List<Fault> {
+pub fn faults(rig: Rig, scene: Scene, id: SoundId, listener: Listener) -> List<Fault> {
   sound = rig.gear.sounds[id]
-  wish = [
-    sound.wishes.you,
-    sound.wishes.teammates,
-    sound.wishes.viewers,
-    sound.wishes.recording,
-  ][Int(listener)]
+  wishes = scene.wishes[id]
+  wish = [wishes.you, wishes.teammates, wishes.viewers, wishes.recording][Int(listener)]
   is_secret = sound.is_private and listener is :viewers | :recording
   is_own_chat = sound.kind == :chat and listener == :teammates
   copies = paths_to(rig, id, listener).size
@@ -84,10 +81,10 @@ pub fn howls(rig: Rig, id: SoundId, listener: Listener) -> Bool {
 }
 
 // One problem for each fault of each sound, however many listeners it affects.
-pub fn problems(rig: Rig) -> List<(Fault, SoundId, List<Listener>)> {
+pub fn problems(rig: Rig, scene: Scene) -> List<(Fault, SoundId, List<Listener>)> {
   var found = List<(Fault, SoundId, List<Listener>)>()
   for id in rig.gear.sounds.keys() {
-    heard = Listener.all.map(listener => faults(rig, id, listener))
+    heard = Listener.all.map(listener => faults(rig, scene, id, listener))
     for fault in Fault.all {
       affected = Listener.all.filter(listener => heard[Int(listener)].has(fault))
       if not affected.is_empty() { found.push((fault, id, affected)) }

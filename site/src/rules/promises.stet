@@ -6,18 +6,20 @@ import ./loops { has_loop, is_loop }
 import ./paths { Route, has_two_paths, is_path, is_walk, leads_to }
 import ./report { Report, is_complete, is_flagged, is_report_of }
 import ./rig { Rig }
+import ./scene { Scene }
 
 // A sound that reaches a listener by two paths is flagged, with both of them. Where there are more
 // than six, six stand for them all.
 pub proof fn two_paths_are_flagged(
   rig: Rig,
+  scene: Scene,
   report: Report,
   id: SoundId,
   listener: Listener,
   a: Route,
   b: Route,
 ) {
-  require is_complete(rig, report), rig.gear.sounds.has(id), a != b
+  require is_complete(rig, scene, report), rig.gear.sounds.has(id), a != b
   require is_path(rig.wires, a, :sound(id), :listener(listener))
   require is_path(rig.wires, b, :sound(id), :listener(listener))
   claim any hearing in report.hearings {
@@ -32,12 +34,13 @@ pub proof fn two_paths_are_flagged(
 // She's never told that a plan has no problems while a private sound has a path to the public.
 pub proof fn no_false_all_clear(
   rig: Rig,
+  scene: Scene,
   report: Report,
   id: SoundId,
   listener: Listener,
   path: Route,
 ) {
-  require is_complete(rig, report), rig.gear.sounds.has(id), rig.gear.sounds[id].is_private
+  require is_complete(rig, scene, report), rig.gear.sounds.has(id), rig.gear.sounds[id].is_private
   require listener is :viewers | :recording
   require is_path(rig.wires, path, :sound(id), :listener(listener))
   claim not report.problems.is_empty() and report.problem_count() > 0
@@ -46,68 +49,82 @@ pub proof fn no_false_all_clear(
 // A problem is listed just if the wires have it.
 pub proof fn problems_are_exact(
   rig: Rig,
+  scene: Scene,
   report: Report,
   id: SoundId,
   listener: Listener,
   fault: Fault,
 ) {
-  require is_report_of(rig, report)
-  claim has_fault(rig, id, listener, fault) == any problem in report.problems {
+  require is_report_of(rig, scene, report)
+  claim has_fault(rig, scene, id, listener, fault) == any problem in report.problems {
     problem.fault == fault
       and problem.id == id
       and any it in problem.hearings { it.listener == listener }
   }
 
   prove every it in report.hearings {
-    it.has(fault) == has_fault(rig, it.id, it.listener, fault)
+    it.has(fault) == has_fault(rig, scene, it.id, it.listener, fault)
   } by {
-    faults_are_exact(rig, it, fault)
+    faults_are_exact(rig, scene, it, fault)
   }
 
   prove every problem in report.problems {
-    every it in problem.hearings { has_fault(rig, it.id, it.listener, problem.fault) }
+    every it in problem.hearings { has_fault(rig, scene, it.id, it.listener, problem.fault) }
   }
 }
 
 // The table has a cell for every sound and listener, with just the faults that the wires have.
 pub proof fn cells_are_exact(
   rig: Rig,
+  scene: Scene,
   report: Report,
   id: SoundId,
   listener: Listener,
   fault: Fault,
 ) {
-  require is_report_of(rig, report), rig.gear.sounds.has(id)
+  require is_report_of(rig, scene, report), rig.gear.sounds.has(id)
   claim report.hearing(id, listener) is some(cell)
     and cell.is_heard() == leads_to(rig.wires, :sound(id), :listener(listener))
-    and cell.has(fault) == has_fault(rig, id, listener, fault)
+    and cell.has(fault) == has_fault(rig, scene, id, listener, fault)
 
-  if report.hearing(id, listener) is some(found) { faults_are_exact(rig, found, fault) }
+  if report.hearing(id, listener) is some(found) { faults_are_exact(rig, scene, found, fault) }
 }
 
 // The sound gets into the loop that this wire is on, and that loop feeds the listener.
-pub spec fn howls_through(rig: Rig, id: SoundId, wire: Wire, listener: Listener) -> Bool {
+pub spec fn howls_through(
+  rig: Rig,
+  scene: Scene,
+  id: SoundId,
+  wire: Wire,
+  listener: Listener,
+) -> Bool {
   leads_to(rig.wires, :sound(id), wire.from)
     and leads_to(rig.wires, wire.to, wire.from)
     and leads_to(rig.wires, wire.from, :listener(listener))
 }
 
 // A cell howls if any loop would make it, even one of those that the report doesn't list.
-pub proof fn howls_are_exact(rig: Rig, report: Report, id: SoundId, listener: Listener) {
-  require is_report_of(rig, report), rig.gear.sounds.has(id)
+pub proof fn howls_are_exact(
+  rig: Rig,
+  scene: Scene,
+  report: Report,
+  id: SoundId,
+  listener: Listener,
+) {
+  require is_report_of(rig, scene, report), rig.gear.sounds.has(id)
   claim report.howls(id, listener)
-    == any wire in rig.wires { howls_through(rig, id, wire, listener) }
+    == any wire in rig.wires { howls_through(rig, scene, id, wire, listener) }
 
   prove every it in report.feedback { is_loop(rig.wires, it.route) }
 
   if report.feedback.first_where(it => it.sounds.has(id) and it.listeners.has(listener))
       is some(howl) {
     prove is_walk(rig.wires, howl.route[1..], howl.route[1], howl.route[0])
-    prove howls_through(rig, id, Wire { from: howl.route[0], to: howl.route[1] }, listener)
+    prove howls_through(rig, scene, id, Wire { from: howl.route[0], to: howl.route[1] }, listener)
   }
 
   prove every wire in rig.wires {
-    if howls_through(rig, id, wire, listener) { report.howls(id, listener) }
+    if howls_through(rig, scene, id, wire, listener) { report.howls(id, listener) }
   } by {
     if report.feedback.first_where(it => it.route.has(wire.from)) is some(listed) {
       loops.loop_goes_round(rig.wires, listed.route, wire.from)
@@ -117,29 +134,29 @@ pub proof fn howls_are_exact(rig: Rig, report: Report, id: SoundId, listener: Li
   }
 }
 
-pub spec fn is_faultless(rig: Rig) -> Bool {
+pub spec fn is_faultless(rig: Rig, scene: Scene) -> Bool {
   every id, _ in rig.gear.sounds {
     every listener: Listener {
-      every fault: Fault { not has_fault(rig, id, listener, fault) }
+      every fault: Fault { not has_fault(rig, scene, id, listener, fault) }
     }
   }
 }
 
 // The all-clear is given just when the plan has no fault and no loop, not even a silent one.
-pub proof fn all_clear_is_exact(rig: Rig, report: Report) {
-  require is_report_of(rig, report)
-  claim (report.problem_count() == 0) == (is_faultless(rig) and not has_loop(rig.wires))
+pub proof fn all_clear_is_exact(rig: Rig, scene: Scene, report: Report) {
+  require is_report_of(rig, scene, report)
+  claim (report.problem_count() == 0) == (is_faultless(rig, scene) and not has_loop(rig.wires))
 
   loops.some_loop_is_reported(rig.wires, report.feedback.map(it => it.route))
   if report.problems.first() is some(problem) {
-    faults_are_exact(rig, problem.hearings[0], problem.fault)
+    faults_are_exact(rig, scene, problem.hearings[0], problem.fault)
   } else {
     prove every id, _ in rig.gear.sounds {
       every listener: Listener {
-        every fault: Fault { not has_fault(rig, id, listener, fault) }
+        every fault: Fault { not has_fault(rig, scene, id, listener, fault) }
       }
     } by {
-      problems_are_exact(rig, report, id, listener, fault)
+      problems_are_exact(rig, scene, report, id, listener, fault)
     }
   }
 }
@@ -148,18 +165,20 @@ pub proof fn all_clear_is_exact(rig: Rig, report: Report) {
 // then each cell that says Wanted is heard, none that says Unwanted is, and nothing is doubled.
 pub proof fn all_clear_grants_every_wish(
   rig: Rig,
+  scene: Scene,
   report: Report,
   id: SoundId,
   listener: Listener,
 ) {
-  require is_report_of(rig, report), report.problem_count() == 0, rig.gear.sounds.has(id)
+  require is_report_of(rig, scene, report), report.problem_count() == 0
+  require rig.gear.sounds.has(id), scene.wishes.has(id)
 
-  spec wish = rig.gear.sounds[id].wish(listener)
+  spec wish = rig.gear.sounds[id].wish(scene.wishes[id], listener)
   claim wish == :either or leads_to(rig.wires, :sound(id), :listener(listener)) == (wish == :hear)
   claim not has_two_paths(rig.wires, :sound(id), :listener(listener))
 
-  all_clear_is_exact(rig, report)
-  prove every fault: Fault { not has_fault(rig, id, listener, fault) }
+  all_clear_is_exact(rig, scene, report)
+  prove every fault: Fault { not has_fault(rig, scene, id, listener, fault) }
 
   // If team chat gets to the teammates at all, it has a path there, which is an echo.
   paths.some_path_leads_there(rig.wires, :sound(id), :listener(listener))

@@ -1,9 +1,10 @@
-// Everything that the page says about a rig.
+// Everything that the page says about one scene of a rig.
 import ./gear { Listener, SoundId }
 import ./hearing { Fault, Hearing, is_traced, trace_sound }
 import ./loops { are_the_loops, find_loops }
 import ./paths { Route, leads_to, reaches }
 import ./rig { Rig }
+import ./scene { Scene }
 
 // One fault of one sound, with each listener who's affected.
 pub data Problem { fault: Fault, id: SoundId, hearings: List<Hearing> }
@@ -40,22 +41,22 @@ spec fn covers(hearings: [Hearing], id: SoundId, listener: Listener) -> Bool {
 }
 
 // Every sound is traced to every listener, and every fault that's found is listed.
-pub spec fn is_complete(rig: Rig, report: Report) -> Bool {
+pub spec fn is_complete(rig: Rig, scene: Scene, report: Report) -> Bool {
   is_each_traced = every id, _ in rig.gear.sounds {
     every listener: Listener { covers(report.hearings, id, listener) }
   }
 
   is_each_traced and every hearing in report.hearings {
-    is_traced(rig, hearing) and every fault: Fault {
+    is_traced(rig, scene, hearing) and every fault: Fault {
       if hearing.has(fault) { is_flagged(report.problems, fault, hearing) }
     }
   }
 }
 
 // She's never sent looking for a path that isn't there, or for a fault that the sound doesn't have.
-spec fn is_real(rig: Rig, problem: Problem) -> Bool {
+spec fn is_real(rig: Rig, scene: Scene, problem: Problem) -> Bool {
   problem.hearings.size > 0 and every hearing in problem.hearings {
-    is_traced(rig, hearing) and hearing.id == problem.id and hearing.has(problem.fault)
+    is_traced(rig, scene, hearing) and hearing.id == problem.id and hearing.has(problem.fault)
   }
 }
 
@@ -70,30 +71,32 @@ spec fn is_followed(rig: Rig, feedback: Feedback) -> Bool {
     }
 }
 
-pub spec fn is_report_of(rig: Rig, report: Report) -> Bool {
-  is_complete(rig, report)
-    and (every problem in report.problems { is_real(rig, problem) })
+pub spec fn is_report_of(rig: Rig, scene: Scene, report: Report) -> Bool {
+  is_complete(rig, scene, report)
+    and (every problem in report.problems { is_real(rig, scene, problem) })
     and are_the_loops(rig.wires, report.feedback.map(it => it.route))
     and every feedback in report.feedback { is_followed(rig, feedback) }
 }
 
-pub fn diagnose(rig: Rig) -> Report {
-  claim is_report_of(rig, result)
+pub fn diagnose(rig: Rig, scene: Scene) -> Report {
+  require scene.fits(rig.gear)
+  claim is_report_of(rig, scene, result)
   claim terminates
   claim never panics except ["deep recursion"]
 
-  hearings = trace_all(rig)
+  hearings = trace_all(rig, scene)
   Report { problems: list_problems(hearings), hearings, feedback: find_feedback(rig) }
 }
 
-fn trace_all(rig: Rig) -> List<Hearing> {
-  claim every hearing in result { is_traced(rig, hearing) }
+fn trace_all(rig: Rig, scene: Scene) -> List<Hearing> {
+  require scene.fits(rig.gear)
+  claim every hearing in result { is_traced(rig, scene, hearing) }
   claim every id, _ in rig.gear.sounds {
     every listener: Listener { covers(result, id, listener) }
   }
 
   rig.gear.sounds.keys()
-    .flat_map(id => Listener.all.map(listener => trace_sound(rig, id, listener)))
+    .flat_map(id => Listener.all.map(listener => trace_sound(rig, scene, id, listener)))
 }
 
 spec fn is_drawn_from(hearings: [Hearing], problem: Problem) -> Bool {

@@ -1,21 +1,40 @@
-// A rig is the gear and the wires between it. These are all the ways to change one.
+// A rig is the gear, the wires between it, and its scenes. These are all the ways to change one.
 import json { Json }
 import unicode
 import ./gear {
   Channel, ChannelId, Computer, Gear, Listener, Name, Node, Place, Sound, SoundId, SoundKind, Wire,
-  Wish, Wishes, max_channels, max_sounds,
+  Wish, max_channels, max_sounds,
 }
+import ./old_rig { RigV1 }
+import ./scene { Scene, can_share_a_rig, first_scene }
 
-pub type Rig { pub readonly gear: Gear, pub readonly wires: List<Wire> }
+pub type Rig {
+  pub readonly gear: Gear,
+  pub readonly wires: List<Wire>,
+  pub readonly scenes: List<Scene>,
+}
   // No wire dangles, or gets to the other computer without a cable.
   claim every wire in @wires { @gear.allows(wire) }
   // allow(slow-guard): the gear allows a few hundred wires at most, so a repeat is soon found.
   claim every at, wire in @wires { not @wires[..at].has(wire) }
+  claim can_share_a_rig(@scenes)
+  claim every scene in @scenes { scene.fits(@gear) }
 
-pub Rig is Json
+pub Rig is Json {
+  is_saved = true
+  version = 2
+  fn upgrade(take old: RigV1) -> Rig {
+    Rig(old.gear.without_wishes(), old.wires, [first_scene(old.gear.wishes())])
+  }
+}
 
-// Leaves out the wires that the gear doesn't allow.
-pub fn Rig.new(take gear: Gear = Gear {}, wires: [Wire] = []) -> Rig {
+// Leaves out the wires that the gear doesn't allow, and fits the scenes to it.
+pub fn Rig.new(
+  take gear: Gear = Gear {},
+  wires: [Wire] = [],
+  scenes: List<Scene> = [first_scene()],
+) -> Rig {
+  proved require can_share_a_rig(scenes)
   claim identical(result.gear, gear)
   claim every wire: Wire {
     result.wires.has(wire) == (wires.has(wire) and gear.allows(wire))
@@ -26,7 +45,7 @@ pub fn Rig.new(take gear: Gear = Gear {}, wires: [Wire] = []) -> Rig {
     if gear.allows(wire) and not allowed.has(wire) { allowed.push(wire) }
   }
 
-  Rig { gear, wires: allowed }
+  Rig { scenes: scenes.map(scene => scene.fitted_to(gear)), gear, wires: allowed }
 }
 
 // Returns none unless the text is a whole rig, in which no two things share a name. Names that only
@@ -45,7 +64,7 @@ spec fn keeps_marks(before: Gear, after: Gear) -> Bool {
 fn Rig.change_gear(edit self, change: fn(edit Gear)) {
   var gear = @gear
   change(edit gear)
-  self = Rig(gear, @wires)
+  self = Rig(gear, @wires, @scenes)
 }
 
 pub fn Rig.connect(edit self, wire: Wire) {
@@ -71,20 +90,13 @@ pub fn Rig.name(self, node: Node) -> Text {
 
 pub fn Rig.spell(self, route: [Node]) -> Text { route.map(node => @name(node)).join(" → ") }
 
-table usual_wishes(kind: SoundKind) -> Wishes {
-  :voice => Wishes { you: :either, teammates: :hear, viewers: :hear, recording: :hear }
-  :music => Wishes { you: :hear, viewers: :hear }
-  :call  => Wishes { you: :hear }
-  else   => Wishes { you: :hear, viewers: :hear, recording: :hear }
-}
-
 // Returns none if the rig has no room for another.
 pub fn Rig.add_sound(edit self, kind: SoundKind, computer: Computer) -> ignorable Node? {
   claim keeps_marks(old @gear, @gear)
 
   id = try SoundId.of(first_free(@gear.sounds.keys()))
   name = @unused_name(kind.label)
-  sound = Sound { name, kind, computer, wishes: usual_wishes(kind), is_private: kind == :call }
+  sound = Sound { name, kind, computer, is_private: kind == :call }
   @change_gear(gear => gear.sounds[id] = sound)
   Node.sound(id)
 }
@@ -134,12 +146,18 @@ pub fn Rig.set_private(edit self, id: SoundId, is_private: Bool) {
   @change_gear(gear => if edit gear.sounds.get(id) is some(sound) { sound.is_private = is_private })
 }
 
-pub fn Rig.set_wish(edit self, id: SoundId, listener: Listener, wish: Wish) {
-  claim keeps_marks(old @gear, @gear)
+// Only the scene at this position has changed, if that.
+spec fn keeps_all_but_scene(before: Rig, after: Rig, at: Int) -> Bool {
+  identical(after.gear, before.gear)
+    and after.wires == before.wires
+    and after.scenes.size == before.scenes.size
+    and every other, scene in before.scenes { other == at or identical(after.scenes[other], scene) }
+}
 
-  @change_gear(gear => if edit gear.sounds.get(id) is some(sound) {
-    sound.wishes.of(listener) = wish
-  })
+pub fn Rig.set_wish(edit self, at: Int, id: SoundId, listener: Listener, wish: Wish) {
+  claim keeps_all_but_scene(old self, self, at)
+
+  if edit @scenes[at].wishes.get(id) is some(wishes) { wishes.of(listener) = wish }
 }
 
 // What a reader gets from a name, whatever its capitals, its spacing and its marks that don't show.

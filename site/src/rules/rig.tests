@@ -94,7 +94,7 @@ test "a plan that was exported with names that only look alike still opens" {
 test "being private overrides a wish, without forgetting it" {
   var rig = small_rig()
   rig.set_private(0, true)
-  expect Listener.all.map(it => rig.gear.sounds[0].wish(it))
+  expect Listener.all.map(it => rig.gear.sounds[0].wish(rig.scenes[0].wishes[0], it))
     == [:either, :hear, :not_hear, :not_hear]
   rig.set_private(0, false)
   expect rig == small_rig()
@@ -114,7 +114,7 @@ test "an edit leaves the other sounds, the other wires and every private mark al
       edited.rename(node, "Renamed")
       edited.add_sound(:game, :gaming)
       edited.add_channel(:gaming_mixer)
-      if node is :sound(id) { edited.set_wish(id, :viewers, :hear) }
+      if node is :sound(id) { edited.set_wish(0, id, :viewers, :hear) }
       expect edited.wires == rig.wires
 
       for computer in Computer.all { edited.move_to(node, computer) }

@@ -3,6 +3,7 @@
 import ./gear { Gear, Wire }
 import ./hearing { trace_sound }
 import ./rig { Rig }
+import ./scene { Scene }
 import ./sketch { Flaw, Link, Pin, Sketch, pin_of }
 
 // How many wirings to judge when mending all the flaws at once, and when mending one.
@@ -12,12 +13,14 @@ const single_budget = 600
 // How many more to judge after an answer is found, in the hope of a shorter one.
 const polish_budget = 2500
 
-type Search { gear: Gear, allowed: Sketch, mixer: List<Pin>, cables: List<Pin> }
+type Search { gear: Gear, scene: Scene, allowed: Sketch, mixer: List<Pin>, cables: List<Pin> }
 
-fn Search.new(gear: Gear) -> Search {
+fn Search.new(rig: Rig) -> Search {
+  gear = rig.gear
   nodes = gear.nodes()
   Search {
     gear,
+    scene: rig.scenes[0],
     allowed: Sketch(gear.possible_wires()),
     mixer: nodes.filter(node => gear.is_mixer_channel(node)).map(pin_of),
     cables: nodes.filter(node => gear.is_cable(node)).map(pin_of),
@@ -26,14 +29,14 @@ fn Search.new(gear: Gear) -> Search {
 
 // Returns wires with as few flaws as could be found, and as like the rig's as possible.
 pub fn better_wires(rig: Rig) -> List<Wire> {
-  search = Search(rig.gear)
+  search = Search(rig)
   start = Sketch(rig.wires)
   flawless = search.mend(start, [], whole_budget) else search.wire_afresh()
   better = flawless else search.mend_each(search.mend_urgent(rig))
   search.without_needless_changes(start, better).wires()
 }
 
-pub fn can_be_flawless(gear: Gear) -> Bool { Search(gear).wire_afresh() is not none }
+pub fn can_be_flawless(rig: Rig) -> Bool { Search(rig).wire_afresh() is not none }
 
 fn Search.wire_afresh(self) -> Sketch? { @mend(Sketch([]), [], whole_budget) }
 
@@ -42,7 +45,7 @@ type Attempt { changes: List<Link>, next_flaw: Flaw?, cost: Int }
 fn is_cheaper(a: Attempt, b: Attempt) -> Bool { a.cost < b.cost }
 
 fn Search.attempt(self, start: Sketch, take changes: List<Link>, tolerated: [Flaw]) -> Attempt {
-  flaws = start.toggled(changes).flaws(@gear).filter(flaw => not tolerated.has(flaw))
+  flaws = start.toggled(changes).flaws(@gear, @scene).filter(flaw => not tolerated.has(flaw))
 
   // A flaw costs about as many changes as the longest way of mending it.
   Attempt { cost: changes.size + 4 * flaws.size, next_flaw: flaws.first(), changes }
@@ -114,13 +117,13 @@ fn links_behind(current: Sketch, flaw: Flaw) -> List<Link> {
 fn Search.mend_urgent(self, rig: Rig) -> Sketch {
   start = Sketch(rig.wires)
   var current = start
-  while current.flaws(@gear).first_where(flaw => @is_urgent(flaw)) is some(flaw) {
+  while current.flaws(@gear, @scene).first_where(flaw => @is_urgent(flaw)) is some(flaw) {
     current = current.toggled(links_behind(current, flaw)[..1])
   }
 
-  known = start.flaws(@gear).filter(flaw => not @is_urgent(flaw) and is_reported(rig, flaw))
-  for silence in current.flaws(@gear).filter(flaw => not known.has(flaw)) {
-    flaws = current.flaws(@gear)
+  known = start.flaws(@gear, @scene).filter(flaw => not @is_urgent(flaw) and is_reported(rig, flaw))
+  for silence in current.flaws(@gear, @scene).filter(flaw => not known.has(flaw)) {
+    flaws = current.flaws(@gear, @scene)
     if not flaws.has(silence) { continue }
     others = flaws.filter(other => other != silence) + copy known
     current =
@@ -133,16 +136,18 @@ fn Search.mend_urgent(self, rig: Rig) -> Sketch {
 // Where there's a loop, a sketch finds echoes and doubles that she hasn't been told of.
 fn is_reported(rig: Rig, flaw: Flaw) -> Bool {
   match (flaw.kind, sketch.node_at(flaw.from), sketch.node_at(flaw.to)) {
-    (:echo, :sound(id), :listener(listener)) => trace_sound(rig, id, listener).has(:echo)
-    (:doubled, :sound(id), :listener(listener)) => trace_sound(rig, id, listener).has(:twice)
+    (:echo, :sound(id), :listener(listener)) =>
+      trace_sound(rig, rig.scenes[0], id, listener).has(:echo)
+    (:doubled, :sound(id), :listener(listener)) =>
+      trace_sound(rig, rig.scenes[0], id, listener).has(:twice)
     else => true
   }
 }
 
 // Mends the flaws that can be mended without causing others.
 fn Search.mend_each(self, take current: Sketch) -> Sketch {
-  for flaw in current.flaws(@gear) {
-    others = current.flaws(@gear).filter(other => other != flaw)
+  for flaw in current.flaws(@gear, @scene) {
+    others = current.flaws(@gear, @scene).filter(other => other != flaw)
     if @mend(current, others, single_budget) is some(mended) { current = mended }
   }
 
@@ -161,10 +166,12 @@ fn Search.without_needless_changes(self, start: Sketch, take better: Sketch) -> 
   var is_settled = false
   while not is_settled {
     is_settled = true
-    flaws = better.flaws(@gear)
+    flaws = better.flaws(@gear, @scene)
     for (from, to) in better.toggled(start.links()).links() {
       undone = better.toggled([(from, to)])
-      if undone.flaws(@gear).all(flaw => flaws.has(flaw)) { (better, is_settled) = (undone, false) }
+      if undone.flaws(@gear, @scene).all(flaw => flaws.has(flaw)) {
+        (better, is_settled) = (undone, false)
+      }
     }
   }
 

@@ -1,5 +1,6 @@
 // A rig's wiring as rows of bits, which a search can copy and judge many thousands of times.
 import ./gear { Gear, Listener, Node, Wire, max_channels, max_sounds }
+import ./scene { Scene }
 
 const first_channel = max_sounds
 const first_listener = max_sounds + max_channels
@@ -74,7 +75,7 @@ pub type FlawKind = feedback | unwanted | echo | doubled | missing
 pub data Flaw { kind: FlawKind, from: Pin, to: Pin }
 
 // This agrees with the report whenever there are no loops.
-pub fn Sketch.flaws(self, gear: Gear) -> List<Flaw> {
+pub fn Sketch.flaws(self, gear: Gear, scene: Scene) -> List<Flaw> {
   reach = @reach()
   var flaws = List<Flaw>()
   for pin in first_channel..first_listener {
@@ -84,7 +85,7 @@ pub fn Sketch.flaws(self, gear: Gear) -> List<Flaw> {
   for from, sound in gear.sounds {
     doubled = @reached_twice(reach, from)
     for listener in Listener.all {
-      (to, wish) = (pin_of(:listener(listener)), sound.wish(listener))
+      (to, wish) = (pin_of(:listener(listener)), sound.wish(scene.wishes[from], listener))
       is_heard = reach.has(from, to)
       if is_heard and wish == :not_hear { flaws.push(Flaw { kind: :unwanted, from, to }) }
       if not is_heard and wish == :hear { flaws.push(Flaw { kind: :missing, from, to }) }

@@ -1,7 +1,6 @@
 import ./examples { Example }
 import ./model
-import ./test_rigs { Tweak, random_rigs, tweaked }
-import ./report { diagnose }
+import ./test_rigs { Tweak, first_report, random_rigs, tweaked }
 import ./rig { Rig }
 
 test "a sketch has the rig's wires, and the flaws that its report has" (
@@ -19,8 +18,8 @@ fn compare_with_report(rig: Rig) {
   sketch = Sketch(rig.wires)
   expect Set.of(sketch.wires()) == Set.of(rig.wires)
 
-  report = diagnose(rig)
-  flaws = sketch.flaws(rig.gear)
+  report = first_report(rig)
+  flaws = sketch.flaws(rig.gear, rig.scenes[0])
   expect flaws.any(flaw => flaw.kind == :feedback) == (report.feedback.size > 0)
   for hearing in report.hearings {
     (id, listener) = (hearing.id, hearing.listener)

@@ -139,8 +139,9 @@ fn sound_checks(rig: Rig, listener: Listener) -> List<Text> {
 }
 
 fn sounds_wished(rig: Rig, listener: Listener, wish: Wish) -> Text? {
-  sounds = rig.gear.sounds.values().filter(sound => sound.wish(listener) == wish)
-  if sounds.is_empty() { none } else { list_of(sounds.map(sound => as_one_item(sound.name))) }
+  sounds = rig.gear.sounds
+  ids = sounds.keys().filter(id => sounds[id].wish(rig.scenes[0].wishes[id], listener) == wish)
+  if ids.is_empty() { none } else { listed(rig, ids.map(id => Node.sound(id))) }
 }
 
 // What a step's words leave unsaid: where it's done, or which wires a sound check tries.

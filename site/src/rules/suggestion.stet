@@ -21,8 +21,8 @@ pub spec fn keeps_secrets(rig: Rig) -> Bool {
 // Every fault afterward was there before, apart from the silence of a sound that was at risk.
 pub spec fn adds_no_fault(before: Rig, after: Rig, id: SoundId, listener: Listener) -> Bool {
   every fault: Fault {
-    if has_fault(after, id, listener, fault) {
-      has_fault(before, id, listener, fault)
+    if has_fault(after, after.scenes[0], id, listener, fault) {
+      has_fault(before, before.scenes[0], id, listener, fault)
         or fault == :silence and is_at_risk(before, id, listener)
     }
   }
@@ -71,7 +71,7 @@ pub fn suggest(rig: Rig) -> Suggestion? {
     }
   }
 
-  proposed = Rig(rig.gear, search.better_wires(rig))
+  proposed = Rig(rig.gear, search.better_wires(rig), rig.scenes)
   if has_private_leak(proposed) or feeds_back(proposed) or is_worse(rig, proposed) { return none }
 
   unplug = rig.wires.filter(wire => not proposed.wires.has(wire))
@@ -134,11 +134,15 @@ fn gains_fault(before: Rig, after: Rig, id: SoundId, listener: Listener, safe: [
 
 fn faults_of(rig: Rig, id: SoundId, listener: Listener) -> List<Fault> {
   proved require rig.gear.sounds.has(id)
-  claim every fault: Fault { result.has(fault) == has_fault(rig, id, listener, fault) }
+  claim every fault: Fault {
+    result.has(fault) == has_fault(rig, rig.scenes[0], id, listener, fault)
+  }
 
-  traced = trace_sound(rig, id, listener)
-  prove every fault: Fault { traced.has(fault) == has_fault(rig, id, listener, fault) } by {
-    faults_are_exact(rig, traced, fault)
+  traced = trace_sound(rig, rig.scenes[0], id, listener)
+  prove every fault: Fault {
+    traced.has(fault) == has_fault(rig, rig.scenes[0], id, listener, fault)
+  } by {
+    faults_are_exact(rig, rig.scenes[0], traced, fault)
   }
 
   traced.faults()
@@ -148,6 +152,6 @@ fn faults_of(rig: Rig, id: SoundId, listener: Listener) -> List<Fault> {
 pub fn missing_channel(rig: Rig) -> Place? {
   Place.all.first_where(place => {
     var larger = copy rig
-    larger.add_channel(place) is not none and search.can_be_flawless(larger.gear)
+    larger.add_channel(place) is not none and search.can_be_flawless(larger)
   })
 }

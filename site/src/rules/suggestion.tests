@@ -1,14 +1,13 @@
 import ./examples { Example, named, patch }
 import ./gear { SoundKind }
 import ./model
-import ./test_rigs { Tweak, calmed, idle_loop, random_rigs, tangle, tweaked }
-import ./report { diagnose }
+import ./test_rigs { Tweak, calmed, first_report, idle_loop, random_rigs, tangle, tweaked }
 
 fn suggested(rig: Rig) -> Rig { (suggest(rig) else panic("no suggestion")).rig }
 
 test "a suggestion clears every problem in the examples that have enough gear" {
   example = each(Example.first_night, Example.howl, Example.unwired)
-  expect diagnose(suggested(example.rig())).problem_count() == 0
+  expect first_report(suggested(example.rig())).problem_count() == 0
 }
 
 test "nothing is suggested for a rig with no problems" {
@@ -29,7 +28,7 @@ test "one problem isn't traded for another, and the missing cable is named" {
   expect suggest(rig) is none
   expect missing_channel(rig) == Place.cable_to_streaming
   rig.add_channel(:cable_to_streaming)
-  expect diagnose(suggested(rig)).problem_count() == 0
+  expect first_report(suggested(rig)).problem_count() == 0
 }
 
 test "a secret is kept even if that makes a silence" {
@@ -40,7 +39,7 @@ test "a secret is kept even if that makes a silence" {
   rig.add_channel(:streaming_mixer)
   patch(edit rig, "Call > Channel > You")
   patch(edit rig, "Music > Channel > Viewers")
-  expect diagnose(suggested(rig)).problems.map(it => (it.fault, it.id)) == [(:silence, 0)]
+  expect first_report(suggested(rig)).problems.map(it => (it.fault, it.id)) == [(:silence, 0)]
   expect missing_channel(rig) == Place.streaming_mixer
 }
 
@@ -48,7 +47,7 @@ test "a loop that two stray wires made is ended without taking a sound off the s
   var rig = Example.cable_short.rig()
   patch(edit rig, "Headset > Desktop")
   patch(edit rig, "Stream mix > Return cable")
-  expect diagnose(suggested(rig)).problems.map(it => (it.fault, rig.name(:sound(it.id))))
+  expect first_report(suggested(rig)).problems.map(it => (it.fault, rig.name(:sound(it.id))))
     == [(:leak, "Team chat")]
 }
 
@@ -66,19 +65,21 @@ test "mending an echo doesn't bring out a leak that it was hiding" {
   for kind in [SoundKind.music, :voice, :alerts] { rig.add_sound(kind, :streaming) }
   for place in Place.all { rig.add_channel(place) }
   rig.add_channel(:streaming_mixer)
-  rig.set_wish(1, :you, :not_hear)
-  rig.set_wish(1, :teammates, :either)
-  rig.set_wish(1, :recording, :either)
-  rig.set_wish(2, :viewers, :not_hear)
+  rig.set_wish(0, 1, :you, :not_hear)
+  rig.set_wish(0, 1, :teammates, :either)
+  rig.set_wish(0, 1, :recording, :either)
+  rig.set_wish(0, 2, :viewers, :not_hear)
   patch(edit rig, "Voice > Channel 2 > Viewers")
   patch(edit rig, "Music > Channel 2 > You")
   patch(edit rig, "Alerts > Channel 3 > Recording")
   patch(edit rig, "Channel 2 > Cable 2 > Channel > Cable > Channel 3 > You")
-  expect diagnose(suggested(rig)).problems.map(it => (it.fault, it.id)) == [(:leak, 1)]
-  expect diagnose(rig).hearing(1, :you)?.faults() == [:echo, :twice, :leak]
+  expect first_report(suggested(rig)).problems.map(it => (it.fault, it.id)) == [(:leak, 1)]
+  expect first_report(rig).hearing(1, :you)?.faults() == [:echo, :twice, :leak]
 }
 
-test "the largest tangle is untangled" { expect diagnose(suggested(tangle())).problem_count() == 0 }
+test "the largest tangle is untangled" {
+  expect first_report(suggested(tangle())).problem_count() == 0
+}
 
 test "a suggestion ends every private leak and loop, and otherwise only takes faults away" (
   example: Example,
@@ -94,9 +95,9 @@ test "that holds for any gear, wherever the headphones and the chat app are" (se
 }
 
 fn check_suggestion(rig: Rig) {
-  before = diagnose(rig)
+  before = first_report(rig)
   offered = suggest(rig)?.rig else rig
-  after = diagnose(offered)
+  after = first_report(offered)
 
   // A proposal that the check dropped would only show as "No better wiring was found".
   expect Set.of(offered.wires) == Set.of(search.better_wires(rig))
@@ -114,8 +115,8 @@ fn check_suggestion(rig: Rig) {
 fn silences_more(before: Rig, after: Rig) -> Bool {
   before.gear.sounds.any((id, _) => {
     Listener.all.any(listener => {
-      model.faults(after, id, listener) == [:silence]
-        and model.faults(before, id, listener) != [:silence]
+      model.faults(after, after.scenes[0], id, listener) == [:silence]
+        and model.faults(before, before.scenes[0], id, listener) != [:silence]
     })
   })
 }
@@ -124,7 +125,7 @@ test "nothing is silenced if unplugging a few stray wires would do" (seed: u32) 
   set_time_limit(120s)
   for drawn in random_rigs(seed, 10) {
     (calm, strays) = calmed(drawn)
-    rig = Rig(calm.gear, calm.wires + strays[..min(strays.size, 3)])
+    rig = Rig(calm.gear, calm.wires + strays[..min(strays.size, 3)], calm.scenes)
     if strays.is_empty() or silences_more(rig, calm) { continue }
     expect not silences_more(rig, suggested(rig))
   }
@@ -140,8 +141,10 @@ test "every change in a suggestion is needed" (seed: u32) {
       undone.toggle(wire)
       expect model.looping(undone).size > 0 or rig.gear.sounds.any((id, _) => {
         Listener.all.any(listener => {
-          model.faults(undone, id, listener)
-            .any(fault => not model.faults(suggestion.rig, id, listener).has(fault))
+          model.faults(undone, undone.scenes[0], id, listener).any(
+            fault => not model.faults(suggestion.rig, suggestion.rig.scenes[0], id, listener)
+              .has(fault)
+          )
         })
       })
     }
@@ -154,6 +157,6 @@ test "adding the channel that's named lets everything be fixed" (seed: u32) {
     var larger = copy rig
     larger.add_channel(missing_channel(rig) else continue)
     fixed = suggest(larger)?.rig else larger
-    expect model.problems(fixed) == [] and model.looping(fixed).size == 0
+    expect model.problems(fixed, fixed.scenes[0]) == [] and model.looping(fixed).size == 0
   }
 }

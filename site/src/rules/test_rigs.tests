@@ -7,7 +7,14 @@ import ./gear {
   max_channels, max_sounds,
 }
 import ./model
+import ./report { Report, diagnose }
 import ./rig { Rig }
+import ./scene { first_scene }
+
+// "First night", as the page exported it before there were scenes.
+pub const old_export: Str = embed "old_first_night.json"
+
+pub fn first_report(rig: Rig) -> Report { diagnose(rig, rig.scenes[0]) }
 
 pub type Tweak = toggle(u8) | wish(SoundId, Listener, Wish) | make_private(SoundId)
 
@@ -21,7 +28,7 @@ pub fn tweaked(example: Example, tweaks: [Tweak]) -> Rig {
         wire = wires[Int(number) * 37 % wires.size]
         rig.toggle(wire)
       }
-      :wish(id, listener, wish) => rig.set_wish(id, listener, wish)
+      :wish(id, listener, wish) => rig.set_wish(0, id, listener, wish)
       :make_private(id) => rig.set_private(id, true)
     }
   }
@@ -49,7 +56,7 @@ pub fn idle_loop() -> Rig {
 
 // Returns the rig without its loops and private leaks, and the wires that had to be left out.
 pub fn calmed(rig: Rig) -> (Rig, List<Wire>) {
-  var calm = Rig(rig.gear), strays = List<Wire>()
+  var calm = Rig(rig.gear, [], rig.scenes), strays = List<Wire>()
   for wire in rig.wires {
     calm.connect(wire)
     if model.has_loop_or_private_leak(calm) {
@@ -65,8 +72,8 @@ pub fn calmed(rig: Rig) -> (Rig, List<Wire>) {
 pub fn random_rigs(seed: u32, count: Int) -> List<Rig> {
   var rng = random.new(seed), rigs = List<Rig>()
   for _ in 0..count {
-    gear = random_gear(edit rng)
-    rigs.push(Rig(gear, random_wires(edit rng, gear)))
+    unwired = random_unwired(edit rng)
+    rigs.push(Rig(unwired.gear, random_wires(edit rng, unwired.gear), unwired.scenes))
   }
 
   rigs
@@ -91,7 +98,8 @@ pub fn respelled(name: Str, seed: u32) -> Text {
   spelling + pick(edit rng, ["", "\u{200b}", "\u{200e}"])
 }
 
-fn random_gear(edit rng: Rng) -> Gear {
+fn random_unwired(edit rng: Rng) -> Rig {
+  var scene = first_scene()
   var gear = Gear {
     headphones: pick(edit rng, Computer.all),
     chat_app: pick(edit rng, Computer.all),
@@ -100,6 +108,7 @@ fn random_gear(edit rng: Rng) -> Gear {
   // The ids have gaps and are out of order, as they are once things have been removed.
   sound_count = pick(edit rng, [0, 1, 1, 2, 2, 2, 3, 3, 4, 8])
   for id in rng.sample(List.filled_by(max_sounds, id => id), sound_count) {
+    scene.wishes[id] = random_wishes(edit rng)
     gear.sounds[id] = random_sound(edit rng, id)
   }
 
@@ -119,19 +128,21 @@ fn random_gear(edit rng: Rng) -> Gear {
     gear.channels[id] = Channel { name: "Channel {id}", place: places[at] }
   }
 
-  gear
+  Rig(gear, [], [scene])
+}
+
+fn random_wishes(edit rng: Rng) -> Wishes {
+  var wishes = Wishes {}
+  for listener in Listener.all { wishes.of(listener) = pick(edit rng, Wish.all) }
+  wishes
 }
 
 fn random_sound(edit rng: Rng, id: SoundId) -> Sound {
-  var wishes = Wishes {}
-  for listener in Listener.all { wishes.of(listener) = pick(edit rng, Wish.all) }
-
   Sound {
     name: "Sound {id}",
     // A voice has the hardest rule, so it comes up most.
     kind: if rng.chance(0.4) { :voice } else { pick(edit rng, SoundKind.all) },
     computer: pick(edit rng, Computer.all),
-    wishes,
     is_private: rng.chance(0.2),
   }
 }

@@ -27,7 +27,7 @@ pub action ask() {
   // A hard search can take a second, so the page first gets a moment to say that it's searching.
   await sleep(50ms)
   found = suggest(plan.rig)
-  afterward = diagnose(found?.rig else plan.rig)
+  afterward = diagnose(found?.rig else plan.rig, plan.rig.scenes[0])
   missing = if afterward.problem_count() > 0 { missing_channel(plan.rig) } else { none }
   @latest = Advice { suggestion: found, afterward, missing, revision: plan.revision }
 }

@@ -9,7 +9,8 @@ const max_plans = 10
 pub data Shelved { rig: Rig, replaced_by: Text }
 
 // The newest comes first.
-data Shelf is Json { plans: List<Shelved> = [] }
+data Shelf { plans: List<Shelved> = [] }
+Shelf is Json { is_saved = true }
 
 live saved = storage.slot("shelf", Shelf {})
 

@@ -1,0 +1,44 @@
+// A part of the evening, such as a break. Scenes share the gear and the wires.
+import json { Json }
+import ./gear { Gear, Name, SoundId, SoundKind, Wishes }
+
+pub const max_scenes = 6
+
+// Unlike a scene's name and position, its id never changes.
+pub type SceneId = Int
+pub const first_scene_id = 0
+
+pub data Scene { key id: SceneId, name: Name, wishes: Map<SoundId, Wishes> }
+pub Scene is Json
+
+pub fn first_scene(take wishes: Map<SoundId, Wishes> = Map()) -> Scene {
+  Scene { id: first_scene_id, name: "Live", wishes }
+}
+
+// There are one to six, each with an id of its own.
+pub spec fn can_share_a_rig(scenes: [Scene]) -> Bool {
+  1 <= scenes.size <= max_scenes and every later in 0..scenes.size {
+    every earlier in 0..later { scenes[earlier].id != scenes[later].id }
+  }
+}
+
+// The scene has wishes for just this gear's sounds.
+pub fn Scene.fits(self, gear: Gear) -> Bool {
+  gear.sounds.all((id, _) => @wishes.has(id)) and @wishes.all((id, _) => gear.sounds.has(id))
+}
+
+table usual_wishes(kind: SoundKind) -> Wishes {
+  :voice => Wishes { you: :either, teammates: :hear, viewers: :hear, recording: :hear }
+  :music => Wishes { you: :hear, viewers: :hear }
+  :call  => Wishes { you: :hear }
+  else   => Wishes { you: :hear, viewers: :hear, recording: :hear }
+}
+
+// Forgets what the gear no longer has, and gives its new sounds the usual wishes.
+pub fn Scene.fitted_to(self, gear: Gear) -> Scene {
+  claim result.fits(gear) and result.id == @id
+
+  var wishes = Map<SoundId, Wishes>()
+  for id, sound in gear.sounds { wishes[id] = @wishes.get(id) else usual_wishes(sound.kind) }
+  Scene { ..self, wishes }
+}
