@@ -113,6 +113,14 @@ pub fn Gear.nodes(self) -> List<Node> {
   sounds + channels + Listener.all.map(listener => Node.listener(listener))
 }
 
+pub fn Gear.can_mute(self, node: Node) -> Bool {
+  match node {
+    :sound(id) => @sounds.has(id)
+    :channel(id) => @channels.has(id)
+    :listener(_) => false
+  }
+}
+
 // This is none for anything but one of this gear's channels.
 pub fn Gear.place_of(self, node: Node) -> Place? {
   :channel(id) = node else return none

@@ -6,7 +6,7 @@ import ./gear {
   Wish, max_channels, max_sounds,
 }
 import ./old_rig { RigV1 }
-import ./scene { Scene, can_share_a_rig, first_scene }
+import ./scene { Scene, SceneId, max_scenes, can_share_a_rig, first_scene }
 
 pub type Rig {
   pub readonly gear: Gear,
@@ -17,6 +17,7 @@ pub type Rig {
   claim every wire in @wires { @gear.allows(wire) }
   // allow(slow-guard): the gear allows a few hundred wires at most, so a repeat is soon found.
   claim every at, wire in @wires { not @wires[..at].has(wire) }
+  // allow(slow-guard): the ids are only compared if there are at most six.
   claim can_share_a_rig(@scenes)
   claim every scene in @scenes { scene.fits(@gear) }
 
@@ -48,13 +49,16 @@ pub fn Rig.new(
   Rig { scenes: scenes.map(scene => scene.fitted_to(gear)), gear, wires: allowed }
 }
 
-// Returns none unless the text is a whole rig, in which no two things share a name. Names that only
-// look alike are let in, since an older export may have them.
+// Returns none unless the text is a whole rig, in which no two things or scenes share a name.
+// Things whose names only look alike are let in, since an older export may have them.
 pub fn Rig.from_file(text: Str) -> Rig? {
   rig = try json.try_decode<Rig>(text)
   names = rig.gear.nodes().map(node => rig.name(node).lower_ascii())
-  if Set.of(names).size == names.size { rig } else { none }
+  readings = rig.scenes.map(scene => reading_of(scene.name))
+  if has_repeats(names) or has_repeats(readings) or readings.has("") { none } else { rig }
 }
+
+fn has_repeats(names: [Text]) -> Bool { Set.of(names).size < names.size }
 
 // A suggestion only keeps the secrets that are still marked, so no other edit may lose a mark.
 spec fn keeps_marks(before: Gear, after: Gear) -> Bool {
@@ -95,7 +99,7 @@ pub fn Rig.add_sound(edit self, kind: SoundKind, computer: Computer) -> ignorabl
   claim keeps_marks(old @gear, @gear)
 
   id = try SoundId.of(first_free(@gear.sounds.keys()))
-  name = @unused_name(kind.label)
+  name = unused_name(kind.label, it => @node_named(it) is not none)
   sound = Sound { name, kind, computer, is_private: kind == :call }
   @change_gear(gear => gear.sounds[id] = sound)
   Node.sound(id)
@@ -106,7 +110,8 @@ pub fn Rig.add_channel(edit self, place: Place) -> ignorable Node? {
   claim keeps_marks(old @gear, @gear)
 
   id = try ChannelId.of(first_free(@gear.channels.keys()))
-  name = @unused_name(if place.is_cable() { "Cable" } else { "Channel" })
+  stem = if place.is_cable() { "Cable" } else { "Channel" }
+  name = unused_name(stem, it => @node_named(it) is not none)
   @change_gear(gear => gear.channels[id] = Channel { name, place })
   Node.channel(id)
 }
@@ -160,6 +165,37 @@ pub fn Rig.set_wish(edit self, at: Int, id: SoundId, listener: Listener, wish: W
   if edit @scenes[at].wishes.get(id) is some(wishes) { wishes.of(listener) = wish }
 }
 
+pub fn Rig.set_muted(edit self, at: Int, node: Node, is_muted: Bool) {
+  claim keeps_all_but_scene(old self, self, at)
+  claim @scenes[at].mutes.has(node) == (is_muted and @gear.has(node) and node is not :listener(_))
+  claim every other: Node {
+    other == node or @scenes[at].mutes.has(other) == (old @scenes)[at].mutes.has(other)
+  }
+
+  if is_muted and @gear.can_mute(node) {
+    @scenes[at].mutes.add(node)
+  } else {
+    @scenes[at].mutes.swap_remove(node)
+  }
+}
+
+// Adds a copy of the scene at this position. Returns false if there's no room, or the id is in use.
+pub fn Rig.add_scene(edit self, copy_of: Int, id: SceneId) -> ignorable Bool {
+  claim identical(@gear, old @gear) and @wires == old @wires
+
+  if @scenes.size >= max_scenes or @scenes.any(scene => scene.id == id) { return false }
+  name = unused_name("Scene", it => @scene_named(it) is not none)
+  @scenes.push(Scene { ..@scenes[copy_of], id, name })
+  true
+}
+
+// The only scene stays.
+pub fn Rig.remove_scene(edit self, at: Int) {
+  claim identical(@gear, old @gear) and @wires == old @wires
+
+  if @scenes.size > 1 { _ = @scenes.remove(at) }
+}
+
 // What a reader gets from a name, whatever its capitals, its spacing and its marks that don't show.
 pub fn reading_of(name: Str) -> Text {
   shown = unicode.split_where(name, unicode.is_default_ignorable).join("")
@@ -171,9 +207,9 @@ pub fn Rig.node_named(self, name: Str) -> Node? {
   @gear.nodes().first_where(node => reading_of(@name(node)) == reading)
 }
 
-fn Rig.unused_name(self, stem: Str) -> Name {
+fn unused_name(stem: Str, is_taken: fn(Str) -> Bool) -> Name {
   var name: Text = stem, number = 1
-  while @node_named(name) is not none {
+  while is_taken(name) {
     number += 1
     name = "{stem} {number}"
   }
@@ -183,13 +219,17 @@ fn Rig.unused_name(self, stem: Str) -> Name {
 
 pub type NameError = blank | too_long | taken
 
+fn name_from(typed: Str) -> Name {
+  trimmed = unicode.trim(typed)
+  if reading_of(trimmed).is_empty() { fail NameError.blank }
+  Name.of(trimmed) else fail NameError.too_long
+}
+
 // Paths and the checklist speak of things by name, so no two may share one.
 pub fn Rig.rename(edit self, node: Node, typed: Str) {
   claim keeps_marks(old @gear, @gear)
 
-  trimmed = unicode.trim(typed)
-  if reading_of(trimmed).is_empty() { fail NameError.blank }
-  name = Name.of(trimmed) else fail NameError.too_long
+  name = name_from(typed)
   if @node_named(name) is some(other) and other != node { fail NameError.taken }
 
   @change_gear(gear => match node {
@@ -197,4 +237,16 @@ pub fn Rig.rename(edit self, node: Node, typed: Str) {
     :channel(id) => if edit gear.channels.get(id) is some(channel) { channel.name = name }
     :listener(_) => {}
   })
+}
+
+fn Rig.scene_named(self, name: Str) -> Int? {
+  @scenes.find_where(scene => reading_of(scene.name) == reading_of(name))
+}
+
+pub fn Rig.rename_scene(edit self, at: Int, typed: Str) {
+  claim keeps_all_but_scene(old self, self, at)
+
+  name = name_from(typed)
+  if @scene_named(name) is some(other) and other != at { fail NameError.taken }
+  @scenes[at].name = name
 }

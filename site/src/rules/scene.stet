@@ -1,6 +1,6 @@
 // A part of the evening, such as a break. Scenes share the gear and the wires.
 import json { Json }
-import ./gear { Gear, Name, SoundId, SoundKind, Wishes }
+import ./gear { Gear, Name, Node, SoundId, SoundKind, Wishes }
 
 pub const max_scenes = 6
 
@@ -8,7 +8,13 @@ pub const max_scenes = 6
 pub type SceneId = Int
 pub const first_scene_id = 0
 
-pub data Scene { key id: SceneId, name: Name, wishes: Map<SoundId, Wishes> }
+pub data Scene {
+  key id: SceneId,
+  name: Name,
+  wishes: Map<SoundId, Wishes>,
+  mutes: Set<Node> = Set(),
+}
+
 pub Scene is Json
 
 pub fn first_scene(take wishes: Map<SoundId, Wishes> = Map()) -> Scene {
@@ -22,9 +28,11 @@ pub spec fn can_share_a_rig(scenes: [Scene]) -> Bool {
   }
 }
 
-// The scene has wishes for just this gear's sounds.
+// The scene has wishes for just this gear's sounds, and only mutes what's there to mute.
 pub fn Scene.fits(self, gear: Gear) -> Bool {
-  gear.sounds.all((id, _) => @wishes.has(id)) and @wishes.all((id, _) => gear.sounds.has(id))
+  gear.sounds.all((id, _) => @wishes.has(id))
+    and @wishes.all((id, _) => gear.sounds.has(id))
+    and @mutes.all(node => gear.can_mute(node))
 }
 
 table usual_wishes(kind: SoundKind) -> Wishes {
@@ -37,8 +45,11 @@ table usual_wishes(kind: SoundKind) -> Wishes {
 // Forgets what the gear no longer has, and gives its new sounds the usual wishes.
 pub fn Scene.fitted_to(self, gear: Gear) -> Scene {
   claim result.fits(gear) and result.id == @id
+  claim every node: Node {
+    result.mutes.has(node) == (@mutes.has(node) and gear.can_mute(node))
+  }
 
   var wishes = Map<SoundId, Wishes>()
   for id, sound in gear.sounds { wishes[id] = @wishes.get(id) else usual_wishes(sound.kind) }
-  Scene { ..self, wishes }
+  Scene { ..self, wishes, mutes: @mutes.filter(node => gear.can_mute(node)) }
 }
