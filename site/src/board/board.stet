@@ -36,6 +36,7 @@ pub view Board() {
     for i, zone in @layout.zones key i { <ZoneBox zone={zone}/> }
     <Wires
       rig={@rig}
+      scene={plan.scene}
       layout={@layout}
       loops={@loops}
       highlight={focus.highlight}

@@ -1,7 +1,7 @@
 // Draws one sound, channel, cable or listener on the board.
 import icons { Icon }
 import ../rules/gear { Wire }
-import ../rules/report { sounds_in }
+import ../rules/report { sounds_through }
 import ../rules/rig { Rig }
 import ../state/focus
 import ../state/plan
@@ -36,7 +36,7 @@ pub view NodeBox(rig: Rig, spot: Spot) {
         if rig.gear.sounds.get(id)?.is_private == true { <Icon name={icons.lock} class="lock"/> }
       } else {
         <span class="lamps">
-          for id in sounds_in(rig, spot.node) { <i class="sound-{id}"></i> }
+          for id in sounds_through(rig, plan.scene, spot.node) { <i class="sound-{id}"></i> }
         </span>
       }
       if spot.node is :listener(listener) and plan.report.troubles(listener) {

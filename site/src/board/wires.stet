@@ -1,8 +1,9 @@
 // Draws the wires. Each has a colored strand for every sound that it carries.
 import ../rules/gear { SoundId, Wire }
 import ../rules/highlight { Highlight }
-import ../rules/report { sounds_in }
+import ../rules/report { sounds_through }
 import ../rules/rig { Rig }
+import ../rules/scene { Scene }
 import ../rules/suggestion { Suggestion }
 import ./curves { Point, alongside, s_bend }
 import ./dragging
@@ -12,12 +13,13 @@ const strand_gap = 3.2
 
 pub view Wires(
   rig: Rig,
+  scene: Scene,
   layout: Layout,
   loops: List<Wire>,
   highlight: Highlight?,
   preview: Suggestion?,
 ) {
-  live carried = Map.of(rig.gear.nodes(), node => (node, sounds_in(rig, node)))
+  live carried = Map.of(rig.gear.nodes(), node => (node, sounds_through(rig, scene, node)))
 
   <svg
     class.previewing={preview is not none}

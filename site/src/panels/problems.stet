@@ -26,7 +26,7 @@ pub view Problems() {
         badge={problem.fault.label}
         is_urgent={problem.fault == :private_leak}
         title={words.problem_title(plan.rig, problem)}
-        lit={highlight.of_problem(plan.rig, problem)}
+        lit={highlight.of_problem(plan.rig, plan.scene, problem)}
       >
         if problem.fault == :silence {
           <p class="muted">{words.how_far_it_gets(plan.rig, problem.id)}</p>

@@ -1,14 +1,16 @@
-// What one listener hears of one sound, and what's wrong with that.
-import ./gear { Listener, Node, Sound, SoundId, Wish }
+// What one listener hears of one sound in one scene, and what's wrong with that.
+import ./gear { Listener, Node, Sound, SoundId, Wire, Wish }
 import ./paths { Route, find_paths, has_two_paths, is_path, leads_to, path_via }
 import ./rig { Rig }
-import ./scene { Scene }
+import ./scene { Scene, is_blocked, unmuted }
 
 pub const max_paths = 6
 
 // The worst comes first.
 pub table Fault | label: Str {
   private_leak  | "Private leak"
+  // Only mutes keep a private sound from the viewers or the recording.
+  muted_leak    | "Muted leak"
   echo          | "Echo"
   twice         | "Twice"
   leak          | "Leak"
@@ -21,6 +23,8 @@ pub data Hearing {
   listener: Listener,
   wish: Wish,
   paths: List<Route>,
+  // If it isn't heard, the paths that it would take with every mute off.
+  blocked: List<Route>,
   // The way that the listener's own sound comes back to them late, if it does.
   echo: Route?,
 }
@@ -31,6 +35,7 @@ pub fn Hearing.has(self, fault: Fault) -> Bool {
   is_secret = @sound.is_private and @listener.is_public
   match fault {
     :private_leak => @is_heard() and is_secret
+    :muted_leak => not @blocked.is_empty() and is_secret
     :echo => @echo is not none
     :twice => @paths.size >= 2
     // A sound that's barred has a worse fault to go by: a private leak, or team chat's echo.
@@ -47,7 +52,12 @@ pub fn Hearing.faults(self) -> List<Fault> {
 
 // These are the paths that the page shows. `faults_show_their_paths` says what they are.
 pub fn Hearing.routes_behind(self, fault: Fault) -> List<Route> {
-  if fault == :echo and @echo is some(route) { [route] } else { @paths }
+  match fault {
+    :echo if @echo is some(route) => [route]
+    :silence if @blocked.first() is some(route) => [route]
+    :muted_leak => @blocked
+    else => @paths
+  }
 }
 
 // An echo is team chat's path to the teammates, or her voice's path to her over a cable.
@@ -59,11 +69,12 @@ pub spec fn is_echo(
   route: [Node],
 ) -> Bool {
   sound = rig.gear.sounds.get(id) else return false
-  is_path(rig.wires, route, :sound(id), :listener(listener)) and match (sound.kind, listener) {
-    (:chat, :teammates) => true
-    (:voice, :you) => any node in route { rig.gear.joins_computers(node) }
-    else => false
-  }
+  is_path(unmuted(scene, rig.wires), route, :sound(id), :listener(listener))
+    and match (sound.kind, listener) {
+      (:chat, :teammates) => true
+      (:voice, :you) => any node in route { rig.gear.joins_computers(node) }
+      else => false
+    }
 }
 
 // What each fault means, in terms of the wires alone. It calls none of the code's helpers, such as
@@ -78,7 +89,7 @@ pub spec fn has_fault(
   sound = rig.gear.sounds.get(id) else return false
   wishes = scene.wishes.get(id) else return false
   (from, to) = (Node.sound(id), Node.listener(listener))
-  is_heard = leads_to(rig.wires, from, to)
+  is_heard = leads_to(unmuted(scene, rig.wires), from, to)
   is_secret = sound.is_private and listener is :viewers | :recording
   is_own_chat = sound.kind == :chat and listener == :teammates
   wish = match listener {
@@ -90,27 +101,38 @@ pub spec fn has_fault(
 
   match fault {
     :private_leak => is_heard and is_secret
+    :muted_leak => not is_heard and is_secret and leads_to(rig.wires, from, to)
     :echo => any route: Route { is_echo(rig, scene, id, listener, route) }
-    :twice => has_two_paths(rig.wires, from, to)
+    :twice => has_two_paths(unmuted(scene, rig.wires), from, to)
     :leak => is_heard and wish == :not_hear and not is_secret and not is_own_chat
     :silence => not is_heard and wish == :hear and not is_secret and not is_own_chat
   }
 }
 
-// The hearing's paths are real and different, and none is left out unless there are too many. It
-// has an echo just if there is one.
+// The paths are real and different, and none is left out unless there are too many.
+spec fn are_the_paths(wires: [Wire], paths: [Route], from: Node, to: Node) -> Bool {
+  (every path in paths { is_path(wires, path, from, to) })
+    and paths.all_distinct(path => path)
+    and (paths.size >= max_paths or every path: Route {
+      if is_path(wires, path, from, to) { paths.has(path) }
+    })
+    and paths.size <= max_paths
+    and (paths.size > 0) == leads_to(wires, from, to)
+}
+
+// The hearing has the sound's open paths, or else its blocked ones, and an echo just if there is
+// one.
 pub spec fn is_traced(rig: Rig, scene: Scene, hearing: Hearing) -> Bool {
   (from, to) = (Node.sound(hearing.id), Node.listener(hearing.listener))
   wishes = scene.wishes.get(hearing.id) else return false
   rig.gear.sounds.get(hearing.id) == hearing.sound
     and hearing.wish == hearing.sound.wish(wishes, hearing.listener)
-    and (every path in hearing.paths { is_path(rig.wires, path, from, to) })
-    and hearing.paths.all_distinct(path => path)
-    and (hearing.paths.size >= max_paths or every path: Route {
-      if is_path(rig.wires, path, from, to) { hearing.paths.has(path) }
+    and are_the_paths(unmuted(scene, rig.wires), hearing.paths, from, to)
+    and (if hearing.is_heard() {
+      hearing.blocked.is_empty()
+    } else {
+      are_the_paths(rig.wires, hearing.blocked, from, to)
     })
-    and hearing.paths.size <= max_paths
-    and hearing.is_heard() == leads_to(rig.wires, from, to)
     and match hearing.echo {
       some(route) => is_echo(rig, scene, hearing.id, hearing.listener, route)
       none => every route: Route { not is_echo(rig, scene, hearing.id, hearing.listener, route) }
@@ -123,15 +145,23 @@ pub fn trace_sound(rig: Rig, scene: Scene, id: SoundId, listener: Listener) -> H
   claim is_traced(rig, scene, result)
 
   sound = rig.gear.sounds[id]
-  paths = find_paths(rig.wires, :sound(id), :listener(listener), max_paths)
+  (from, to, open) = (Node.sound(id), Node.listener(listener), scene.open_wires(rig.wires))
+  paths = find_paths(open, from, to, max_paths)
+  blocked: List<Route> = if paths.is_empty() {
+    find_paths(rig.wires, from, to, max_paths)
+  } else {
+    []
+  }
+
   echo: Route? = match (sound.kind, listener) {
     // The internet delays the teammates' voices, so any way back to them is late.
     (:chat, :teammates) => paths.first()
-    (:voice, :you) => path_via(rig.wires, :sound(id), rig.gear.cables(), :listener(listener))
+    (:voice, :you) => path_via(open, from, rig.gear.cables(), to)
     else => none
   }
 
-  Hearing { id, sound, listener, wish: sound.wish(scene.wishes[id], listener), paths, echo }
+  wish = sound.wish(scene.wishes[id], listener)
+  Hearing { id, sound, listener, wish, paths, blocked, echo }
 }
 
 // A hearing has just the faults that the wires have.
@@ -142,13 +172,13 @@ pub proof fn faults_are_exact(rig: Rig, scene: Scene, hearing: Hearing, fault: F
   (from, to) = (Node.sound(hearing.id), Node.listener(hearing.listener))
   prove if hearing.paths.size >= 2 {
     hearing.paths[0] != hearing.paths[1]
-      and is_path(rig.wires, hearing.paths[0], from, to)
-      and is_path(rig.wires, hearing.paths[1], from, to)
+      and is_path(unmuted(scene, rig.wires), hearing.paths[0], from, to)
+      and is_path(unmuted(scene, rig.wires), hearing.paths[1], from, to)
   }
 }
 
-// Every fault but a silence comes with real, different paths. An echo has the path that makes it
-// one, and any other fault has all of the sound's paths, or six of them.
+// A fault of a sound that's heard comes with real, different, open paths. An echo has the path that
+// makes it one, and any other such fault has all of the sound's open paths, or six of them.
 pub proof fn faults_show_their_paths(
   rig: Rig,
   scene: Scene,
@@ -157,19 +187,42 @@ pub proof fn faults_show_their_paths(
   shown: List<Route>,
 ) {
   require is_traced(rig, scene, hearing), hearing.has(fault), shown == hearing.routes_behind(fault)
+  require fault is not :silence | :muted_leak
 
   spec from = Node.sound(hearing.id)
   spec to = Node.listener(hearing.listener)
-  claim shown.is_empty() == (fault == :silence)
+  claim not shown.is_empty()
   claim shown.all_distinct(path => path)
-    and every path in shown { is_path(rig.wires, path, from, to) }
+    and every path in shown { is_path(unmuted(scene, rig.wires), path, from, to) }
   claim if fault == :echo {
     shown is [route] and is_echo(rig, scene, hearing.id, hearing.listener, route)
   }
 
   claim if fault != :echo and shown.size != 6 {
     every path: Route {
-      if is_path(rig.wires, path, from, to) { shown.has(path) }
+      if is_path(unmuted(scene, rig.wires), path, from, to) { shown.has(path) }
     }
   }
+}
+
+// The other faults show real paths, each with something muted on it. A silence has one if the wires
+// have any, and a muted leak has them all, or six of them.
+pub proof fn mutes_show_their_paths(
+  rig: Rig,
+  scene: Scene,
+  hearing: Hearing,
+  fault: Fault,
+  shown: List<Route>,
+) {
+  require is_traced(rig, scene, hearing), hearing.has(fault), shown == hearing.routes_behind(fault)
+  require fault is :silence | :muted_leak
+
+  spec from = Node.sound(hearing.id)
+  spec to = Node.listener(hearing.listener)
+  claim every path in shown {
+    is_path(rig.wires, path, from, to) and is_blocked(scene, path)
+  }
+
+  claim (shown.size > 0) == leads_to(rig.wires, from, to)
+  claim if fault == :silence { shown.size <= 1 } else { are_the_paths(rig.wires, shown, from, to) }
 }

@@ -3,6 +3,7 @@ import ./gear { Node, SoundId, Wire }
 import ./paths { Route, reaches, upstream }
 import ./report { Problem, sounds_in }
 import ./rig { Rig }
+import ./scene { Scene }
 
 pub data Highlight { sounds: List<SoundId>, wires: List<Wire> }
 
@@ -11,12 +12,13 @@ pub fn Highlight.touches(self, node: Node) -> Bool {
 }
 
 // All that flows into a node, and all that flows on from it.
-pub fn around(rig: Rig, node: Node) -> Highlight {
-  before = upstream(rig.wires, node)
-  after = rig.gear.nodes().filter(other => reaches(rig.wires, node, other))
+pub fn around(rig: Rig, scene: Scene, node: Node) -> Highlight {
+  open = scene.open_wires(rig.wires)
+  before = upstream(open, node)
+  after = rig.gear.nodes().filter(other => reaches(open, node, other))
   Highlight {
-    sounds: sounds_in(rig, node),
-    wires: rig.wires.filter(wire => before.has(wire.to) or after.has(wire.from)),
+    sounds: sounds_in(rig, scene, node),
+    wires: open.filter(wire => before.has(wire.to) or after.has(wire.from)),
   }
 }
 
@@ -29,7 +31,14 @@ pub fn along(routes: [Route], sounds: [SoundId]) -> Highlight {
   Highlight { sounds, wires }
 }
 
-pub fn of_problem(rig: Rig, problem: Problem) -> Highlight {
-  if problem.fault == :silence { return around(rig, :sound(problem.id)) }
-  along(problem.hearings.flat_map(hearing => hearing.routes_behind(problem.fault)), [problem.id])
+pub fn of_problem(rig: Rig, scene: Scene, problem: Problem) -> Highlight {
+  shown = problem.hearings.map(hearing => hearing.routes_behind(problem.fault))
+  var lit = along(shown.flat_map(routes => routes), [problem.id])
+
+  // A silence that has no path to blame shows how far its sound gets.
+  if shown.any(routes => routes.is_empty()) {
+    lit.wires += around(rig, scene, :sound(problem.id)).wires
+  }
+
+  lit
 }

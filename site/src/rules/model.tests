@@ -14,6 +14,12 @@ pub fn all_paths(wires: [Wire], trail: Route, to: Node) -> List<Route> {
   steps.flat_map(it => all_paths(wires, trail + [it.to], to))
 }
 
+// The rig as it sounds in a scene, where a muted thing might as well be unplugged.
+pub fn as_heard(rig: Rig, scene: Scene) -> Rig {
+  left = rig.wires.filter(it => not scene.mutes.has(it.from) and not scene.mutes.has(it.to))
+  Rig(rig.gear, left)
+}
+
 pub fn leads_to(rig: Rig, from: Node, to: Node) -> Bool {
   var reached: List<Node> = [from]
   while rig.wires.first_where(it => reached.has(it.from) and not reached.has(it.to)) is some(wire) {
@@ -49,14 +55,16 @@ pub fn faults(rig: Rig, scene: Scene, id: SoundId, listener: Listener) -> List<F
   wish = [wishes.you, wishes.teammates, wishes.viewers, wishes.recording][Int(listener)]
   is_secret = sound.is_private and listener is :viewers | :recording
   is_own_chat = sound.kind == :chat and listener == :teammates
-  copies = paths_to(rig, id, listener).size
+  heard = as_heard(rig, scene)
+  copies = paths_to(heard, id, listener).size
   if copies == 0 {
+    if is_secret and leads_to(rig, :sound(id), :listener(listener)) { return [:muted_leak] }
     return if wish == :hear and not is_secret and not is_own_chat { [:silence] } else { [] }
   }
 
   var found = List<Fault>()
   if is_secret { found.push(:private_leak) }
-  if not echoes(rig, id, listener).is_empty() { found.push(:echo) }
+  if not echoes(heard, id, listener).is_empty() { found.push(:echo) }
   if copies > 1 { found.push(:twice) }
   if wish == :not_hear and not is_secret and not is_own_chat { found.push(:leak) }
   found

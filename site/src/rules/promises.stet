@@ -6,7 +6,7 @@ import ./loops { has_loop, is_loop }
 import ./paths { Route, has_two_paths, is_path, is_walk, leads_to }
 import ./report { Report, is_complete, is_flagged, is_report_of }
 import ./rig { Rig }
-import ./scene { Scene }
+import ./scene { Scene, is_blocked, unmuted }
 
 // A sound that reaches a listener by two paths is flagged, with both of them. Where there are more
 // than six, six stand for them all.
@@ -20,8 +20,8 @@ pub proof fn two_paths_are_flagged(
   b: Route,
 ) {
   require is_complete(rig, scene, report), rig.gear.sounds.has(id), a != b
-  require is_path(rig.wires, a, :sound(id), :listener(listener))
-  require is_path(rig.wires, b, :sound(id), :listener(listener))
+  require is_path(unmuted(scene, rig.wires), a, :sound(id), :listener(listener))
+  require is_path(unmuted(scene, rig.wires), b, :sound(id), :listener(listener))
   claim any hearing in report.hearings {
     shown = hearing.routes_behind(:twice)
     hearing.id == id
@@ -31,7 +31,8 @@ pub proof fn two_paths_are_flagged(
   }
 }
 
-// She's never told that a plan has no problems while a private sound has a path to the public.
+// She's never told that a scene has no problems while a private sound has a path to the public,
+// whatever is muted on it.
 pub proof fn no_false_all_clear(
   rig: Rig,
   scene: Scene,
@@ -44,6 +45,14 @@ pub proof fn no_false_all_clear(
   require listener is :viewers | :recording
   require is_path(rig.wires, path, :sound(id), :listener(listener))
   claim not report.problems.is_empty() and report.problem_count() > 0
+}
+
+// Nobody is said to hear anything through a mute.
+pub proof fn mutes_pass_nothing(rig: Rig, scene: Scene, report: Report) {
+  require is_complete(rig, scene, report), scene.fits(rig.gear)
+  claim every hearing in report.hearings {
+    every path in hearing.paths { not is_blocked(scene, path) }
+  }
 }
 
 // A problem is listed just if the wires have it.
@@ -84,7 +93,7 @@ pub proof fn cells_are_exact(
 ) {
   require is_report_of(rig, scene, report), rig.gear.sounds.has(id)
   claim report.hearing(id, listener) is some(cell)
-    and cell.is_heard() == leads_to(rig.wires, :sound(id), :listener(listener))
+    and cell.is_heard() == leads_to(unmuted(scene, rig.wires), :sound(id), :listener(listener))
     and cell.has(fault) == has_fault(rig, scene, id, listener, fault)
 
   if report.hearing(id, listener) is some(found) { faults_are_exact(rig, scene, found, fault) }
@@ -98,9 +107,9 @@ pub spec fn howls_through(
   wire: Wire,
   listener: Listener,
 ) -> Bool {
-  leads_to(rig.wires, :sound(id), wire.from)
-    and leads_to(rig.wires, wire.to, wire.from)
-    and leads_to(rig.wires, wire.from, :listener(listener))
+  leads_to(unmuted(scene, rig.wires), :sound(id), wire.from)
+    and leads_to(unmuted(scene, rig.wires), wire.to, wire.from)
+    and leads_to(unmuted(scene, rig.wires), wire.from, :listener(listener))
 }
 
 // A cell howls if any loop would make it, even one of those that the report doesn't list.
@@ -113,23 +122,23 @@ pub proof fn howls_are_exact(
 ) {
   require is_report_of(rig, scene, report), rig.gear.sounds.has(id)
   claim report.howls(id, listener)
-    == any wire in rig.wires { howls_through(rig, scene, id, wire, listener) }
+    == any wire in unmuted(scene, rig.wires) { howls_through(rig, scene, id, wire, listener) }
 
-  prove every it in report.feedback { is_loop(rig.wires, it.route) }
+  prove every it in report.feedback { is_loop(unmuted(scene, rig.wires), it.route) }
 
   if report.feedback.first_where(it => it.sounds.has(id) and it.listeners.has(listener))
       is some(howl) {
-    prove is_walk(rig.wires, howl.route[1..], howl.route[1], howl.route[0])
+    prove is_walk(unmuted(scene, rig.wires), howl.route[1..], howl.route[1], howl.route[0])
     prove howls_through(rig, scene, id, Wire { from: howl.route[0], to: howl.route[1] }, listener)
   }
 
-  prove every wire in rig.wires {
+  prove every wire in unmuted(scene, rig.wires) {
     if howls_through(rig, scene, id, wire, listener) { report.howls(id, listener) }
   } by {
     if report.feedback.first_where(it => it.route.has(wire.from)) is some(listed) {
-      loops.loop_goes_round(rig.wires, listed.route, wire.from)
-      paths.ways_join(rig.wires, :sound(id), wire.from, listed.route[0])
-      paths.ways_join(rig.wires, listed.route[0], wire.from, :listener(listener))
+      loops.loop_goes_round(unmuted(scene, rig.wires), listed.route, wire.from)
+      paths.ways_join(unmuted(scene, rig.wires), :sound(id), wire.from, listed.route[0])
+      paths.ways_join(unmuted(scene, rig.wires), listed.route[0], wire.from, :listener(listener))
     }
   }
 }
@@ -142,12 +151,12 @@ pub spec fn is_faultless(rig: Rig, scene: Scene) -> Bool {
   }
 }
 
-// The all-clear is given just when the plan has no fault and no loop, not even a silent one.
+// The all-clear is given just when the scene has no fault and no loop, even a silent or muted one.
 pub proof fn all_clear_is_exact(rig: Rig, scene: Scene, report: Report) {
   require is_report_of(rig, scene, report)
   claim (report.problem_count() == 0) == (is_faultless(rig, scene) and not has_loop(rig.wires))
 
-  loops.some_loop_is_reported(rig.wires, report.feedback.map(it => it.route))
+  loops.some_loop_is_reported(unmuted(scene, rig.wires), report.feedback.map(it => it.route))
   if report.problems.first() is some(problem) {
     faults_are_exact(rig, scene, problem.hearings[0], problem.fault)
   } else {
@@ -174,12 +183,13 @@ pub proof fn all_clear_grants_every_wish(
   require rig.gear.sounds.has(id), scene.wishes.has(id)
 
   spec wish = rig.gear.sounds[id].wish(scene.wishes[id], listener)
-  claim wish == :either or leads_to(rig.wires, :sound(id), :listener(listener)) == (wish == :hear)
-  claim not has_two_paths(rig.wires, :sound(id), :listener(listener))
+  claim wish == :either
+    or leads_to(unmuted(scene, rig.wires), :sound(id), :listener(listener)) == (wish == :hear)
+  claim not has_two_paths(unmuted(scene, rig.wires), :sound(id), :listener(listener))
 
   all_clear_is_exact(rig, scene, report)
   prove every fault: Fault { not has_fault(rig, scene, id, listener, fault) }
 
   // If team chat gets to the teammates at all, it has a path there, which is an echo.
-  paths.some_path_leads_there(rig.wires, :sound(id), :listener(listener))
+  paths.some_path_leads_there(unmuted(scene, rig.wires), :sound(id), :listener(listener))
 }

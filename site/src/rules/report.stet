@@ -1,10 +1,10 @@
 // Everything that the page says about one scene of a rig.
 import ./gear { Listener, SoundId }
 import ./hearing { Fault, Hearing, is_traced, trace_sound }
-import ./loops { are_the_loops, find_loops }
+import ./loops { are_the_loops, find_loops, is_loop }
 import ./paths { Route, leads_to, reaches }
 import ./rig { Rig }
-import ./scene { Scene }
+import ./scene { Scene, is_blocked, unmuted }
 
 // One fault of one sound, with each listener who's affected.
 pub data Problem { fault: Fault, id: SoundId, hearings: List<Hearing> }
@@ -12,10 +12,16 @@ pub data Problem { fault: Fault, id: SoundId, hearings: List<Hearing> }
 // A loop, with the sounds that get into it and the listeners who hear it howl.
 pub data Feedback { route: Route, sounds: List<SoundId>, listeners: List<Listener> }
 
-pub data Report { hearings: List<Hearing>, problems: List<Problem>, feedback: List<Feedback> }
+pub data Report {
+  hearings: List<Hearing>,
+  problems: List<Problem>,
+  feedback: List<Feedback>,
+  // The loops that only mutes stop.
+  muted_loops: List<Route>,
+}
 
-// The page gives the all-clear when this is 0, and promises.stet says what that means.
-pub fn Report.problem_count(self) -> Int { @problems.size + @feedback.size }
+// A scene is all clear when this is 0, and promises.stet says what that means.
+pub fn Report.problem_count(self) -> Int { @problems.size + @feedback.size + @muted_loops.size }
 
 pub fn Report.hearing(self, id: SoundId, listener: Listener) -> Hearing? {
   @hearings.first_where(hearing => hearing.id == id and hearing.listener == listener)
@@ -61,21 +67,35 @@ spec fn is_real(rig: Rig, scene: Scene, problem: Problem) -> Bool {
 }
 
 // The loop has just the sounds that get into it, and just the listeners that it feeds.
-spec fn is_followed(rig: Rig, feedback: Feedback) -> Bool {
+spec fn is_followed(rig: Rig, scene: Scene, feedback: Feedback) -> Bool {
   start = feedback.route.first() else return false
   (every id: SoundId {
-    feedback.sounds.has(id) == (rig.gear.sounds.has(id) and leads_to(rig.wires, :sound(id), start))
+    feedback.sounds.has(id)
+      == (rig.gear.sounds.has(id) and leads_to(unmuted(scene, rig.wires), :sound(id), start))
   })
     and every listener: Listener {
-      feedback.listeners.has(listener) == leads_to(rig.wires, start, :listener(listener))
+      feedback.listeners.has(listener)
+        == leads_to(unmuted(scene, rig.wires), start, :listener(listener))
+    }
+}
+
+// Each loop is real and has a mute on it, and every muted channel that's on a loop is on one of
+// them.
+spec fn are_the_muted_loops(rig: Rig, scene: Scene, loops: [Route]) -> Bool {
+  (every route in loops { is_loop(rig.wires, route) and is_blocked(scene, route) })
+    and every wire in rig.wires {
+      if scene.mutes.has(wire.from) and leads_to(rig.wires, wire.to, wire.from) {
+        any route in loops { route.has(wire.from) }
+      }
     }
 }
 
 pub spec fn is_report_of(rig: Rig, scene: Scene, report: Report) -> Bool {
   is_complete(rig, scene, report)
     and (every problem in report.problems { is_real(rig, scene, problem) })
-    and are_the_loops(rig.wires, report.feedback.map(it => it.route))
-    and every feedback in report.feedback { is_followed(rig, feedback) }
+    and are_the_loops(unmuted(scene, rig.wires), report.feedback.map(it => it.route))
+    and are_the_muted_loops(rig, scene, report.muted_loops)
+    and every feedback in report.feedback { is_followed(rig, scene, feedback) }
 }
 
 pub fn diagnose(rig: Rig, scene: Scene) -> Report {
@@ -85,7 +105,12 @@ pub fn diagnose(rig: Rig, scene: Scene) -> Report {
   claim never panics except ["deep recursion"]
 
   hearings = trace_all(rig, scene)
-  Report { problems: list_problems(hearings), hearings, feedback: find_feedback(rig) }
+  Report {
+    problems: list_problems(hearings),
+    hearings,
+    feedback: find_feedback(rig, scene),
+    muted_loops: find_muted_loops(rig, scene),
+  }
 }
 
 fn trace_all(rig: Rig, scene: Scene) -> List<Hearing> {
@@ -137,23 +162,36 @@ fn problems_of(fault: Fault, hearings: [Hearing]) -> List<Problem> {
   problems
 }
 
-fn find_feedback(rig: Rig) -> List<Feedback> {
-  claim are_the_loops(rig.wires, result.map(it => it.route))
-  claim every feedback in result { is_followed(rig, feedback) }
+fn find_feedback(rig: Rig, scene: Scene) -> List<Feedback> {
+  claim are_the_loops(unmuted(scene, rig.wires), result.map(it => it.route))
+  claim every feedback in result { is_followed(rig, scene, feedback) }
 
-  find_loops(rig.wires).map(route => Feedback {
+  open = scene.open_wires(rig.wires)
+  find_loops(open).map(route => Feedback {
     route,
-    sounds: sounds_in(rig, route[0]),
-    listeners: Listener.all.filter(listener => reaches(rig.wires, route[0], :listener(listener))),
+    sounds: sounds_in(rig, scene, route[0]),
+    listeners: Listener.all.filter(listener => reaches(open, route[0], :listener(listener))),
   })
 }
 
-// The sounds that a channel carries, or a listener hears.
-pub fn sounds_in(rig: Rig, node: gear.Node) -> List<SoundId> {
+fn find_muted_loops(rig: Rig, scene: Scene) -> List<Route> {
+  claim are_the_muted_loops(rig, scene, result)
+
+  if scene.mutes.is_empty() { return [] }
+  find_loops(rig.wires).filter(route => route.any(node => scene.mutes.has(node)))
+}
+
+// The sounds that get to a channel, or that a listener hears.
+pub fn sounds_in(rig: Rig, scene: Scene, node: gear.Node) -> List<SoundId> {
   claim every id: SoundId {
-    result.has(id) == (rig.gear.sounds.has(id) and leads_to(rig.wires, :sound(id), node))
+    result.has(id)
+      == (rig.gear.sounds.has(id) and leads_to(unmuted(scene, rig.wires), :sound(id), node))
   }
 
-  sources = paths.upstream(rig.wires, node)
+  sources = paths.upstream(scene.open_wires(rig.wires), node)
   rig.gear.sounds.keys().filter(id => sources.has(:sound(id)))
+}
+
+pub fn sounds_through(rig: Rig, scene: Scene, node: gear.Node) -> List<SoundId> {
+  if scene.mutes.has(node) { [] } else { sounds_in(rig, scene, node) }
 }

@@ -1,6 +1,6 @@
 import ./examples { Example, patch }
 import ./model
-import ./test_rigs { first_report, random_rigs, tangle }
+import ./test_rigs { first_report, random_scenes, staged_rigs, tangle }
 
 fn summary(report: Report) -> List<Text> {
   report.problems.map(problem => {
@@ -46,18 +46,20 @@ test "the largest tangle is diagnosed" {
 }
 
 test "the problems and their paths are those of the slow model" (seed: u32) {
-  for rig in random_rigs(seed, 10) {
-    problems = first_report(rig).problems
+  for (rig, scene) in random_scenes(seed, 10) {
+    heard = model.as_heard(rig, scene)
+    problems = diagnose(rig, scene).problems
     expect problems.map(it => (it.fault, it.id, it.hearings.map(hearing => hearing.listener)))
-      == model.problems(rig, rig.scenes[0])
+      == model.problems(rig, scene)
     for problem in problems {
       for hearing in problem.hearings {
         shown = hearing.routes_behind(problem.fault)
         if problem.fault == :echo {
-          expect shown is [route] and model.echoes(rig, problem.id, hearing.listener).has(route)
+          expect shown is [route] and model.echoes(heard, problem.id, hearing.listener).has(route)
         } else {
-          real = model.paths_to(rig, problem.id, hearing.listener)
-          expect shown.size == min(real.size, 6)
+          is_unheard = problem.fault is :silence | :muted_leak
+          real = model.paths_to(if is_unheard { rig } else { heard }, problem.id, hearing.listener)
+          expect shown.size == min(real.size, if problem.fault == :silence { 1 } else { 6 })
             and real.count(path => shown.has(path)) == shown.size
         }
       }
@@ -66,23 +68,38 @@ test "the problems and their paths are those of the slow model" (seed: u32) {
 }
 
 test "the loops, and who hears what howl, are those of the slow model" (seed: u32) {
-  for rig in random_rigs(seed, 10) {
-    report = first_report(rig)
-    expect Set.of(report.feedback.flat_map(it => it.route)) == model.looping(rig)
+  for (rig, scene) in random_scenes(seed, 10) {
+    heard = model.as_heard(rig, scene)
+    report = diagnose(rig, scene)
+    expect Set.of(report.feedback.flat_map(it => it.route)) == model.looping(heard)
+    expect report.muted_loops.all(route => route.any(node => scene.mutes.has(node)))
+    expect Set.of(report.muted_loops.flat_map(route => route)).union(model.looping(heard))
+      == model.looping(rig)
     for listener in Listener.all {
       ids = rig.gear.sounds.keys()
       expect ids.filter(id => report.howls(id, listener))
-        == ids.filter(id => model.howls(rig, id, listener))
+        == ids.filter(id => model.howls(heard, id, listener))
       expect report.troubles(listener) == ids.any(
-        id => model.howls(rig, id, listener) or model.faults(rig, rig.scenes[0], id, listener) != []
+        id => model.howls(heard, id, listener) or model.faults(rig, scene, id, listener) != []
       )
     }
   }
 }
 
+test "one scene's mutes and wishes make no difference to another's report" (seed: u32) {
+  for rig in staged_rigs(seed, 3) {
+    var edited = copy rig
+    for node in rig.gear.nodes() { edited.set_muted(0, node, not rig.scenes[0].mutes.has(node)) }
+    for id in rig.gear.sounds.keys() { edited.set_wish(0, id, :viewers, :not_hear) }
+    for at in 1..rig.scenes.size {
+      expect diagnose(edited, edited.scenes[at]) == diagnose(rig, rig.scenes[at])
+    }
+  }
+}
+
 test "the random rigs have every kind of problem, and some have none" {
-  rigs = random_rigs(0, 300)
-  found = rigs.map(rig => (model.problems(rig, rig.scenes[0]), model.looping(rig).size > 0))
+  scenes = random_scenes(0, 300)
+  found = scenes.map(((rig, scene)) => (model.problems(rig, scene), model.looping(rig).size > 0))
   for has_loop in [false, true] {
     expect found.count(it => it.0 == [] and it.1 == has_loop) >= 3
     for fault in Fault.all {

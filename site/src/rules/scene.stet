@@ -1,6 +1,6 @@
 // A part of the evening, such as a break. Scenes share the gear and the wires.
 import json { Json }
-import ./gear { Gear, Name, Node, SoundId, SoundKind, Wishes }
+import ./gear { Gear, Name, Node, SoundId, SoundKind, Wire, Wishes }
 
 pub const max_scenes = 6
 
@@ -33,6 +33,22 @@ pub fn Scene.fits(self, gear: Gear) -> Bool {
   gear.sounds.all((id, _) => @wishes.has(id))
     and @wishes.all((id, _) => gear.sounds.has(id))
     and @mutes.all(node => gear.can_mute(node))
+}
+
+// A muted thing keeps its wires, but passes nothing on.
+pub spec fn unmuted(scene: Scene, wires: [Wire]) -> [Wire] {
+  wires.filter(wire => not scene.mutes.has(wire.from))
+}
+
+// The wires that can carry sound in this scene.
+pub fn Scene.open_wires(self, wires: [Wire]) -> List<Wire> {
+  claim result == unmuted(self, wires)
+
+  wires.filter(wire => not @mutes.has(wire.from))
+}
+
+pub spec fn is_blocked(scene: Scene, route: [Node]) -> Bool {
+  any node in route { scene.mutes.has(node) }
 }
 
 table usual_wishes(kind: SoundKind) -> Wishes {

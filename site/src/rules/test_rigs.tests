@@ -9,7 +9,7 @@ import ./gear {
 import ./model
 import ./report { Report, diagnose }
 import ./rig { Rig }
-import ./scene { first_scene }
+import ./scene { Scene, first_scene }
 
 // "First night", as the page exported it before there were scenes.
 pub const old_export: Str = embed "old_first_night.json"
@@ -77,6 +77,34 @@ pub fn random_rigs(seed: u32, count: Int) -> List<Rig> {
   }
 
   rigs
+}
+
+// The same, with one to six scenes that each have their own mutes and wishes.
+pub fn staged_rigs(seed: u32, count: Int) -> List<Rig> {
+  var rng = random.new(~seed), rigs = random_rigs(seed, count)
+  for edit rig in rigs {
+    stage(edit rng, edit rig, pick(edit rng, [1, 2, 2, 2, 3, 3, 6]))
+  }
+
+  rigs
+}
+
+fn stage(edit rng: Rng, edit rig: Rig, scene_count: Int) {
+  for id in 1..scene_count { rig.add_scene(0, id) }
+  for at in 0..scene_count {
+    odds = pick(edit rng, [0.0, 0.1, 0.2, 0.3])
+    for node in rig.gear.nodes() { rig.set_muted(at, node, rng.chance(odds)) }
+    for id in rig.gear.sounds.keys() {
+      for listener in Listener.all {
+        if rng.chance(0.3) { rig.set_wish(at, id, listener, pick(edit rng, Wish.all)) }
+      }
+    }
+  }
+}
+
+// Each scene of some staged rigs.
+pub fn random_scenes(seed: u32, count: Int) -> List<(Rig, Scene)> {
+  staged_rigs(seed, count).flat_map(rig => rig.scenes.map(scene => (rig, scene)))
 }
 
 fn pick<T: Copy>(edit rng: Rng, choices: [T]) -> T { choices[rng.below(choices.size)] }

@@ -45,6 +45,8 @@ fn subject(listeners: [Listener]) -> Text {
   list_of(List.filled_by(listeners.size, i => mention(listeners[i], i == 0)))
 }
 
+fn object(listeners: [Listener]) -> Text { list_of(listeners.map(it => mention(it, false))) }
+
 // Begins a sentence, as in "Viewers and the recording hear".
 fn who_hears(listeners: [Listener]) -> Text {
   "{subject(listeners)} {if listeners is [:recording] { "hears" } else { "hear" }}"
@@ -56,6 +58,7 @@ pub fn problem_title(rig: Rig, problem: Problem) -> Text {
   who = who_hears(listeners)
   match problem.fault {
     :private_leak => "{who} {sound}, which is private"
+    :muted_leak => "Only a mute keeps {sound}, which is private, from {object(listeners)}"
     :echo => "{who} an echo of {sound}"
     :twice if problem.hearings.all(hearing => hearing.paths.size == 2) => "{who} {sound} twice"
     :twice => "{who} {sound} more than once"

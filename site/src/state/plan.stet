@@ -13,7 +13,8 @@ pub var revision = 0
 live saved = storage.slot("rig", Example.first_night.rig(), on.outside_change: follow_other_tab())
 
 pub live rig = @saved.value
-pub live report = diagnose(@rig, @rig.scenes[0])
+pub live scene = @rig.scenes[0]
+pub live report = diagnose(@rig, @scene)
 pub live is_unreadable = @saved.is_unreadable
 pub live can_undo = @history.can_undo()
 pub live can_redo = @history.can_redo()
