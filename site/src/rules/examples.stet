@@ -1,11 +1,12 @@
 // Rigs to start from.
-import ./gear { Computer, Node, Place, SoundKind, Wire }
+import ./gear { Computer, Listener, Node, Place, SoundKind, Wire }
 import ./rig { Rig }
 
 pub table Example | title: Str           | summary: Str {
   first_night     | "First night"        | "Wired in a hurry, with five classic mistakes"
   howl            | "The howl"           | "Listening to your own stream makes a loop"
   cable_short     | "One cable short"    | "Team chat on the stream, but not the recording"
+  hot_mic         | "Hot mic"            | "Your voice stays on the stream during a break"
   tidy            | "Ready to go live"   | "Everyone hears just what they should"
   unwired         | "Start from scratch" | "Five sounds, a few channels and no wires"
 }
@@ -15,6 +16,7 @@ pub fn Example.rig(self) -> Rig {
     :first_night => first_night()
     :howl => howl()
     :cable_short => cable_short()
+    :hot_mic => hot_mic()
     :tidy => tidy()
     :unwired => unwired()
   }
@@ -78,6 +80,17 @@ fn cable_short() -> Rig {
   rig.remove(named(rig, "Aux cable"))
   patch(edit rig, "Mic > Capture card")
   if named(rig, "Team chat") is :sound(chat) { rig.set_wish(0, chat, :recording, :not_hear) }
+  rig
+}
+
+fn hot_mic() -> Rig {
+  var rig = tidy()
+  rig.add_scene(0, 1)
+  rig.rename_scene(1, "Be right back") catch _ { panic("an example has a bad name") }
+  if named(rig, "Voice") is :sound(voice) {
+    for listener in [Listener.viewers, :recording] { rig.set_wish(1, voice, listener, :not_hear) }
+  }
+
   rig
 }
 

@@ -1,10 +1,11 @@
-// Looks for better wiring. It's a search with a budget, so it may miss an answer. Nothing here is
+// Looks for better wires and mutes. It has a budget, so it may miss an answer. Nothing here is
 // trusted, since suggestion.stet checks whatever it proposes.
-import ./gear { Gear, Wire }
-import ./hearing { trace_sound }
+import ./hearing { Fault, trace_sound }
 import ./rig { Rig }
 import ./scene { Scene }
-import ./sketch { Flaw, Link, Pin, Sketch, pin_of }
+import ./sketch {
+  Flaw, FlawSet, Goals, Link, Pin, Sketch, mute_link, pin_of, positions_in, without,
+}
 
 // How many wirings to judge when mending all the flaws at once, and when mending one.
 const whole_budget = 12_000
@@ -13,47 +14,75 @@ const single_budget = 600
 // How many more to judge after an answer is found, in the hope of a shorter one.
 const polish_budget = 2500
 
-type Search { gear: Gear, scene: Scene, allowed: Sketch, mixer: List<Pin>, cables: List<Pin> }
+type Search {
+  rig: Rig,
+  goals: Goals,
+  allowed: Sketch,
+  mixer: List<Pin>,
+  cables: List<Pin>,
+  starts_muted: Bool = false,
+}
 
 fn Search.new(rig: Rig) -> Search {
   gear = rig.gear
-  nodes = gear.nodes()
   Search {
-    gear,
-    scene: rig.scenes[0],
+    rig,
+    goals: Goals(rig),
     allowed: Sketch(gear.possible_wires()),
-    mixer: nodes.filter(node => gear.is_mixer_channel(node)).map(pin_of),
-    cables: nodes.filter(node => gear.is_cable(node)).map(pin_of),
+    mixer: gear.nodes().filter(node => gear.is_mixer_channel(node)).map(pin_of),
+    cables: gear.cables().map(pin_of),
   }
 }
 
-// Returns wires with as few flaws as could be found, and as like the rig's as possible.
-pub fn better_wires(rig: Rig) -> List<Wire> {
+// Returns wires and mutes with as few flaws as could be found, and as like the rig's as possible.
+pub fn better_sketch(rig: Rig) -> Sketch {
   search = Search(rig)
-  start = Sketch(rig.wires)
+  start = Sketch(rig.wires, rig.scenes)
   flawless = search.mend(start, [], whole_budget) else search.wire_afresh()
-  better = flawless else search.mend_each(search.mend_urgent(rig))
-  search.without_needless_changes(start, better).wires()
+  better = flawless else search.mend_each(search.mend_urgent(start))
+  search.without_needless_changes(start, better)
 }
 
 pub fn can_be_flawless(rig: Rig) -> Bool { Search(rig).wire_afresh() is not none }
 
-fn Search.wire_afresh(self) -> Sketch? { @mend(Sketch([]), [], whole_budget) }
+// With one scene, unplugging does all that a mute could, and can't come off by accident.
+fn Search.may_mute(self) -> Bool { @rig.scenes.size > 1 }
+
+// Starts with no wires. Several scenes also start with everything muted, and open what they need.
+fn Search.wire_afresh(self) -> Sketch? {
+  if not @may_mute() { return @mend(Sketch([]), [], whole_budget) }
+
+  mutes = Set.of(@rig.gear.nodes().filter(node => @rig.gear.can_mute(node)))
+  start = Sketch([], @rig.scenes.map(scene => Scene { ..scene, mutes }))
+  opening = Search { ..self, starts_muted: true }
+  opening.mend(start, [], whole_budget)
+}
 
 type Attempt { changes: List<Link>, next_flaw: Flaw?, cost: Int }
 
 fn is_cheaper(a: Attempt, b: Attempt) -> Bool { a.cost < b.cost }
 
-fn Search.attempt(self, start: Sketch, take changes: List<Link>, tolerated: [Flaw]) -> Attempt {
-  flaws = start.toggled(changes).flaws(@gear, @scene).filter(flaw => not tolerated.has(flaw))
+fn Search.attempt(self, changed: Sketch, take changes: List<Link>, tolerated: FlawSet) -> Attempt {
+  flaws = without(changed.flaws(@goals), tolerated)
 
-  // A flaw costs about as many changes as the longest way of mending it.
-  Attempt { cost: changes.size + 4 * flaws.size, next_flaw: flaws.first(), changes }
+  count = flaws.sum(flaw => flaw.scenes.count_ones())
+
+  // From silence, any flaw but a missing sound is a dead end, so it's best to meet that at once.
+  // Mending a flaw takes more changes too, since a whole route has to be unmuted.
+  if @starts_muted {
+    next_flaw = flaws.first_where(flaw => flaw.kind != :missing) else flaws.first()
+    return Attempt { cost: changes.size + 12 * count, next_flaw, changes }
+  }
+
+  // A flaw costs about as many changes as the longest way of mending it, and half as many again for
+  // each other scene that has it.
+  Attempt { cost: changes.size + 2 * (flaws.size + count), next_flaw: flaws.first(), changes }
 }
 
 // Takes the cheapest attempt so far, and tries each way of mending its first flaw. Of the attempts
 // that are left with only tolerated flaws, the one with the fewest changes wins.
-fn Search.mend(self, start: Sketch, tolerated: [Flaw], budget: Int) -> Sketch? {
+fn Search.mend(self, start: Sketch, to_tolerate: [Flaw], budget: Int) -> Sketch? {
+  tolerated = FlawSet(to_tolerate)
   var attempts = Heap.of([@attempt(start, [], tolerated)], is_cheaper)
   var seen = Set<Sketch>(), tries_left = budget
   var best: Sketch? = none, fewest_changes = Int.max_value()
@@ -74,19 +103,77 @@ fn Search.mend(self, start: Sketch, tolerated: [Flaw], budget: Int) -> Sketch? {
       }
 
       tries_left -= 1
-      if seen.add(current.toggled(remedy)) {
-        attempts.push(@attempt(start, changes, tolerated), is_cheaper)
-      }
+      next = current.toggled(remedy)
+      if seen.has(next) { continue }
+      attempts.push(@attempt(next, changes, tolerated), is_cheaper)
+      seen.put(next)
     }
   }
 
   best
 }
 
-// Each remedy is some links to toggle.
+// Each remedy is some links to toggle. Mutes are tried in all of the flaw's scenes at once, and in
+// just the first.
 fn Search.remedies(self, current: Sketch, flaw: Flaw) -> List<List<Link>> {
-  if flaw.kind != :missing { return links_behind(current, flaw).map(link => [link]) }
-  @routes(flaw.from, flaw.to).map(route => route.filter(((from, to)) => not current.has(from, to)))
+  scenes = positions_in(flaw.scenes)
+  groups: List<List<Int>> = if scenes.size > 1 { [scenes, [scenes[0]]] } else { [scenes] }
+  if flaw.kind == :missing { return @openings(current, flaw, groups) }
+  if @is_urgent(flaw) { return links_behind(current, flaw).map(link => [link]) }
+
+  wires = links_behind(current, flaw, at: scenes[0])
+  var remedies: List<List<Link>> = wires.map(link => [link])
+  if @may_mute() {
+    for pin in senders(wires) { remedies += groups.map(group => mutes_of([pin], group)) }
+  }
+
+  remedies
+}
+
+// The ways to unmute something on a sound's way to a listener, or to open a direct route.
+fn Search.openings(self, current: Sketch, flaw: Flaw, groups: [List<Int>]) -> List<List<Link>> {
+  var openings = List<List<Link>>()
+  has_mutes = current.has_mutes()
+  if has_mutes {
+    for pin in senders(links_behind(current, flaw)) {
+      openings += opened(current, [], [pin], groups)
+    }
+  }
+
+  for route in @routes(flaw.from, flaw.to) {
+    plugs = route.filter(((from, to)) => not current.has(from, to))
+    if has_mutes {
+      openings += opened(current, plugs, senders(route), groups)
+    } else {
+      openings.push(plugs)
+    }
+  }
+
+  openings
+}
+
+// For each group of scenes that needs its own, the plugs together with the unmuting of the pins.
+fn opened(current: Sketch, plugs: [Link], pins: [Pin], groups: [List<Int>]) -> List<List<Link>> {
+  var openings = List<List<Link>>()
+  for group in groups {
+    links = plugs + mutes_of(pins, group).filter(((row, pin)) => current.has(row, pin))
+    if not links.is_empty() and not openings.has(links) { openings.push(links) }
+  }
+
+  openings
+}
+
+fn senders(wires: [Link]) -> List<Pin> {
+  var pins = List<Pin>()
+  for (from, _) in wires {
+    if not pins.has(Pin(from)) { pins.push(from) }
+  }
+
+  pins
+}
+
+fn mutes_of(pins: [Pin], scenes: [Int]) -> List<Link> {
+  pins.flat_map(pin => scenes.map(at => mute_link(at, pin)))
 }
 
 // The direct ways from a sound to a listener: through one channel, or through two and a cable.
@@ -104,51 +191,72 @@ fn Search.routes(self, sound: Pin, listener: Pin) -> List<List<Link>> {
   routes
 }
 
-// The links on the way from the flaw's start to its end.
-fn links_behind(current: Sketch, flaw: Flaw) -> List<Link> {
-  reach = current.reach()
+// The wires on the way from the flaw's start to its end, in a scene or else with every mute off.
+fn links_behind(current: Sketch, flaw: Flaw, at: Int? = none) -> List<Link> {
+  reach = current.reach(at)
   current.links().filter(((from, to)) => {
-    (from == flaw.from or reach.has(flaw.from, from)) and (to == flaw.to or reach.has(to, flaw.to))
+    reach.has(from, to)
+      and (from == flaw.from or reach.has(flaw.from, from))
+      and (to == flaw.to or reach.has(to, flaw.to))
   })
 }
 
 // Feedback and private leaks are worse than a silence, so those are cut whatever it costs. But a
 // silence that this causes only stays if no way is found to do without it.
-fn Search.mend_urgent(self, rig: Rig) -> Sketch {
-  start = Sketch(rig.wires)
+fn Search.mend_urgent(self, start: Sketch) -> Sketch {
   var current = start
-  while current.flaws(@gear, @scene).first_where(flaw => @is_urgent(flaw)) is some(flaw) {
+  while current.flaws(@goals).first_where(flaw => @is_urgent(flaw)) is some(flaw) {
     current = current.toggled(links_behind(current, flaw)[..1])
   }
 
-  known = start.flaws(@gear, @scene).filter(flaw => not @is_urgent(flaw) and is_reported(rig, flaw))
-  for silence in current.flaws(@gear, @scene).filter(flaw => not known.has(flaw)) {
-    flaws = current.flaws(@gear, @scene)
-    if not flaws.has(silence) { continue }
-    others = flaws.filter(other => other != silence) + copy known
-    current =
-      @mend(start, others, single_budget) else @mend(current, others, single_budget) else current
+  known =
+    start.flaws(@goals).filter(flaw => not @is_urgent(flaw)).map(flaw => as_reported(@rig, flaw))
+  for (silence, budget) in portions(without(current.flaws(@goals), FlawSet(known))) {
+    flaws = current.flaws(@goals)
+    if without([silence], FlawSet(flaws)) == [silence] { continue }
+    others = without(flaws, FlawSet([silence])) + copy known
+    current = @mend(start, others, budget) else @mend(current, others, budget) else current
   }
 
   current
 }
 
 // Where there's a loop, a sketch finds echoes and doubles that she hasn't been told of.
-fn is_reported(rig: Rig, flaw: Flaw) -> Bool {
-  match (flaw.kind, sketch.node_at(flaw.from), sketch.node_at(flaw.to)) {
-    (:echo, :sound(id), :listener(listener)) =>
-      trace_sound(rig, rig.scenes[0], id, listener).has(:echo)
-    (:doubled, :sound(id), :listener(listener)) =>
-      trace_sound(rig, rig.scenes[0], id, listener).has(:twice)
-    else => true
+fn as_reported(rig: Rig, take flaw: Flaw) -> Flaw {
+  if flaw.kind is not :echo | :doubled { return flaw }
+  (:sound(id), :listener(listener)) = (sketch.node_at(flaw.from), sketch.node_at(flaw.to))
+    else panic("only feedback is between channels")
+  fault: Fault = if flaw.kind == :echo { :echo } else { :twice }
+  for at in positions_in(flaw.scenes) {
+    if not trace_sound(rig, rig.scenes[at], id, listener).has(fault) {
+      flaw.scenes ^= sketch.bit(at)
+    }
   }
+
+  flaw
+}
+
+// Each flaw with its budget. One that's in several scenes may only be mendable in some, so it comes
+// again for each of them, with a share of the budget.
+fn portions(flaws: [Flaw]) -> List<(Flaw, Int)> {
+  var found = List<(Flaw, Int)>()
+  for flaw in flaws {
+    found.push((flaw, single_budget))
+    scenes = positions_in(flaw.scenes)
+    if scenes.size == 1 { continue }
+    for at in scenes {
+      found.push((Flaw { ..flaw, scenes: sketch.bit(at) }, single_budget / scenes.size))
+    }
+  }
+
+  found
 }
 
 // Mends the flaws that can be mended without causing others.
 fn Search.mend_each(self, take current: Sketch) -> Sketch {
-  for flaw in current.flaws(@gear, @scene) {
-    others = current.flaws(@gear, @scene).filter(other => other != flaw)
-    if @mend(current, others, single_budget) is some(mended) { current = mended }
+  for (flaw, budget) in portions(current.flaws(@goals)) {
+    others = without(current.flaws(@goals), FlawSet([flaw]))
+    if @mend(current, others, budget) is some(mended) { current = mended }
   }
 
   current
@@ -156,7 +264,7 @@ fn Search.mend_each(self, take current: Sketch) -> Sketch {
 
 fn Search.is_urgent(self, flaw: Flaw) -> Bool {
   match (sketch.node_at(flaw.from), sketch.node_at(flaw.to)) {
-    (:sound(id), :listener(listener)) => @gear.sounds[id].is_private and listener.is_public
+    (:sound(id), :listener(listener)) => @rig.gear.sounds[id].is_private and listener.is_public
     else => flaw.kind == :feedback
   }
 }
@@ -166,12 +274,11 @@ fn Search.without_needless_changes(self, start: Sketch, take better: Sketch) -> 
   var is_settled = false
   while not is_settled {
     is_settled = true
-    flaws = better.flaws(@gear, @scene)
-    for (from, to) in better.toggled(start.links()).links() {
-      undone = better.toggled([(from, to)])
-      if undone.flaws(@gear, @scene).all(flaw => flaws.has(flaw)) {
-        (better, is_settled) = (undone, false)
-      }
+    flaws = FlawSet(better.flaws(@goals))
+    changed = better.toggled(start.mute_links() + start.links())
+    for link in changed.mute_links() + changed.links() {
+      undone = better.toggled([link])
+      if without(undone.flaws(@goals), flaws).is_empty() { (better, is_settled) = (undone, false) }
     }
   }
 

@@ -1,6 +1,7 @@
 import ./examples { Example }
 import ./model
-import ./test_rigs { Tweak, first_report, random_rigs, tweaked }
+import ./test_rigs { Tweak, staged_rigs, tweaked }
+import ./report { diagnose }
 import ./rig { Rig }
 
 test "a sketch has the rig's wires, and the flaws that its report has" (
@@ -10,17 +11,27 @@ test "a sketch has the rig's wires, and the flaws that its report has" (
   compare_with_report(tweaked(example, tweaks))
 }
 
-test "a sketch agrees with the report on any gear" (seed: u32) {
-  for rig in random_rigs(seed, 10) { compare_with_report(rig) }
+test "a sketch agrees with the report on any gear, in each scene" (seed: u32) {
+  for rig in staged_rigs(seed, 10) { compare_with_report(rig) }
 }
 
 fn compare_with_report(rig: Rig) {
-  sketch = Sketch(rig.wires)
+  sketch = Sketch(rig.wires, rig.scenes)
   expect Set.of(sketch.wires()) == Set.of(rig.wires)
+  for at, scene in rig.scenes {
+    expect sketch.mutes(at) == scene.mutes
+    compare_scene(
+      rig,
+      scene,
+      sketch.flaws(Goals(rig)).filter(it => positions_in(it.scenes).has(at)),
+    )
+  }
+}
 
-  report = first_report(rig)
-  flaws = sketch.flaws(rig.gear, rig.scenes[0])
-  expect flaws.any(flaw => flaw.kind == :feedback) == (report.feedback.size > 0)
+fn compare_scene(rig: Rig, scene: Scene, flaws: [Flaw]) {
+  (report, heard) = (diagnose(rig, scene), model.as_heard(rig, scene))
+  expect flaws.any(flaw => flaw.kind == :feedback)
+    == (report.feedback.size + report.muted_loops.size > 0)
   for hearing in report.hearings {
     (id, listener) = (hearing.id, hearing.listener)
     to = pin_of(:listener(listener))
@@ -30,13 +41,14 @@ fn compare_with_report(rig: Rig) {
     // Unlike the report, a sketch also counts a voice that only crosses a cable on its way round a
     // loop. That does no harm, since the search cuts every loop before it puts up with any flaw.
     is_late = hearing.sound.kind == :voice and listener == :you and model.cables(rig).any(cable => {
-      model.leads_to(rig, :sound(id), cable) and model.leads_to(rig, cable, :listener(:you))
+      model.leads_to(heard, :sound(id), cable) and model.leads_to(heard, cable, :listener(:you))
     })
 
     expect kinds.has(:echo) == is_late
     expect (kinds.has(:unwanted) or kinds.has(:echo))
       == (hearing.has(:leak)
         or hearing.has(:private_leak)
+        or hearing.has(:muted_leak)
         or hearing.has(:echo)
         or is_late and report.howls(id, listener))
     if report.feedback.is_empty() { expect kinds.has(:doubled) == hearing.has(:twice) }

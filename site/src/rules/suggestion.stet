@@ -1,12 +1,14 @@
 // Suggested reassignments, which never give a secret away or make a plan worse.
-import ./gear { Listener, Place, SoundId, Wire }
+import ./gear { Listener, Node, Place, SoundId, Wire }
 import ./hearing { Fault, faults_are_exact, has_fault, trace_sound }
 import ./loops { find_loops, has_loop, some_loop_is_reported }
 import ./paths { Route, is_walk, leads_to, reaches, upstream }
 import ./rig { Rig }
+import ./scene { Scene, unmuted }
 import ./search
 
-// No private sound gets to the viewers or the recording, by however long a way.
+// No private sound gets to the viewers or the recording, by however long a way, even with every
+// mute off.
 pub spec fn keeps_secrets(rig: Rig) -> Bool {
   every id, sound in rig.gear.sounds {
     if sound.is_private {
@@ -18,19 +20,27 @@ pub spec fn keeps_secrets(rig: Rig) -> Bool {
   }
 }
 
-// Every fault afterward was there before, apart from the silence of a sound that was at risk.
-pub spec fn adds_no_fault(before: Rig, after: Rig, id: SoundId, listener: Listener) -> Bool {
+// Every fault that a scene has afterward was there before, apart from the silence of a sound that
+// was at risk.
+pub spec fn adds_no_fault(
+  before: Rig,
+  after: Rig,
+  at: Int,
+  id: SoundId,
+  listener: Listener,
+) -> Bool {
   every fault: Fault {
-    if has_fault(after, after.scenes[0], id, listener, fault) {
-      has_fault(before, before.scenes[0], id, listener, fault)
-        or fault == :silence and is_at_risk(before, id, listener)
+    if has_fault(after, after.scenes[at], id, listener, fault) {
+      has_fault(before, before.scenes[at], id, listener, fault)
+        or fault == :silence and is_at_risk(before, before.scenes[at], id, listener)
     }
   }
 }
 
-// The sound has no way to the listener that stays off the urgent wires.
-pub spec fn is_at_risk(rig: Rig, id: SoundId, listener: Listener) -> Bool {
-  not leads_to(rig.wires.filter(wire => not is_urgent(rig, wire)), :sound(id), :listener(listener))
+// The sound has no open way to the listener that stays off the urgent wires.
+pub spec fn is_at_risk(rig: Rig, scene: Scene, id: SoundId, listener: Listener) -> Bool {
+  safe = rig.wires.filter(wire => not is_urgent(rig, wire))
+  not leads_to(unmuted(scene, safe), :sound(id), :listener(listener))
 }
 
 // The wire is on a loop, or on a private sound's way to the viewers or the recording.
@@ -43,27 +53,46 @@ pub spec fn is_urgent(rig: Rig, wire: Wire) -> Bool {
     }
 }
 
-// `rig` is the rig as it would be afterward.
+// The scenes are the same in all but their mutes.
+pub spec fn keeps_scenes(before: Rig, after: Rig) -> Bool {
+  after.scenes.size == before.scenes.size and every at, scene in before.scenes {
+    after.scenes[at].id == scene.id
+      and after.scenes[at].name == scene.name
+      and after.scenes[at].wishes == scene.wishes
+  }
+}
+
+pub data MuteChanges { mute: Set<Node>, unmute: Set<Node> }
+
+// `rig` is the rig as it would be afterward, and `mutes` has the changes to each of its scenes.
 pub type Suggestion {
   pub readonly rig: Rig,
   pub readonly unplug: List<Wire>,
   pub readonly plug: List<Wire>,
+  pub readonly mutes: List<MuteChanges>,
 }
   claim keeps_secrets(@rig)
   claim not has_loop(@rig.wires)
 
-// Returns none if no better wiring was found.
+pub fn Suggestion.change_count(self) -> Int {
+  @unplug.size + @plug.size + @mutes.sum(it => it.mute.size + it.unmute.size)
+}
+
+// Returns none if nothing better was found.
 pub fn suggest(rig: Rig) -> Suggestion? {
-  // Only wires change, so a secret can't be kept by unmarking it or removing it.
+  // Only wires and mutes change, so nothing is mended by unmarking, removing or unwishing it.
   claim if result is some(it) { keeps_secrets(it.rig) and identical(it.rig.gear, rig.gear) }
+  claim if result is some(it) { keeps_scenes(rig, it.rig) }
 
   claim if result is some(it) {
-    every id, _ in rig.gear.sounds {
-      every listener: Listener { adds_no_fault(rig, it.rig, id, listener) }
+    every at in 0..rig.scenes.size {
+      every id, _ in rig.gear.sounds {
+        every listener: Listener { adds_no_fault(rig, it.rig, at, id, listener) }
+      }
     }
   }
 
-  // Someone who makes the listed changes by hand gets the wiring that was checked.
+  // Someone who makes the listed changes by hand gets the wires and mutes that were checked.
   claim if result is some(it) {
     every wire: Wire {
       it.rig.wires.has(wire)
@@ -71,13 +100,40 @@ pub fn suggest(rig: Rig) -> Suggestion? {
     }
   }
 
-  proposed = Rig(rig.gear, search.better_wires(rig), rig.scenes)
-  if has_private_leak(proposed) or feeds_back(proposed) or is_worse(rig, proposed) { return none }
+  claim if result is some(it) {
+    it.mutes.size == rig.scenes.size and every at, changes in it.mutes {
+      every node: Node {
+        it.rig.scenes[at].mutes.has(node)
+          == (changes.mute.has(node)
+            or rig.scenes[at].mutes.has(node) and not changes.unmute.has(node))
+      }
+    }
+  }
+
+  proposed = propose(rig)
+  if has_private_leak(proposed) or feeds_back(proposed) { return none }
+  for at in 0..rig.scenes.size {
+    if is_worse(rig, proposed, at) { return none }
+  }
 
   unplug = rig.wires.filter(wire => not proposed.wires.has(wire))
   plug = proposed.wires.filter(wire => not rig.wires.has(wire))
-  if unplug.is_empty() and plug.is_empty() { return none }
-  Suggestion { rig: proposed, unplug, plug }
+  mutes = List.filled_by(rig.scenes.size, at => {
+    (before, after) = (rig.scenes[at].mutes, proposed.scenes[at].mutes)
+    MuteChanges { mute: after.difference(before), unmute: before.difference(after) }
+  })
+
+  found = Suggestion { rig: proposed, unplug, plug, mutes }
+  if found.change_count() == 0 { none } else { found }
+}
+
+fn propose(rig: Rig) -> Rig {
+  claim identical(result.gear, rig.gear) and keeps_scenes(rig, result)
+
+  better = search.better_sketch(rig)
+  scenes =
+    List.filled_by(rig.scenes.size, at => Scene { ..rig.scenes[at], mutes: better.mutes(at) })
+  Rig(rig.gear, better.wires(), scenes)
 }
 
 fn has_private_leak(rig: Rig) -> Bool {
@@ -98,15 +154,17 @@ fn feeds_back(rig: Rig) -> Bool {
   not found.is_empty()
 }
 
-fn is_worse(before: Rig, after: Rig) -> Bool {
-  proved require identical(before.gear, after.gear)
+fn is_worse(before: Rig, after: Rig, at: Int) -> Bool {
+  proved require identical(before.gear, after.gear),
+    0 <= at < before.scenes.size,
+    at < after.scenes.size
   claim result == not every id, _ in before.gear.sounds {
-    every listener: Listener { adds_no_fault(before, after, id, listener) }
+    every listener: Listener { adds_no_fault(before, after, at, id, listener) }
   }
 
   safe = before.wires.filter(wire => is_safe(before, wire))
   before.gear.sounds.any(
-    (id, _) => Listener.all.any(listener => gains_fault(before, after, id, listener, safe))
+    (id, _) => Listener.all.any(listener => gains_fault(before, after, at, id, listener, safe))
   )
 }
 
@@ -121,28 +179,37 @@ fn is_safe(rig: Rig, wire: Wire) -> Bool {
     and not reaches(rig.wires, wire.to, :listener(:recording))
 }
 
-fn gains_fault(before: Rig, after: Rig, id: SoundId, listener: Listener, safe: [Wire]) -> Bool {
+fn gains_fault(
+  before: Rig,
+  after: Rig,
+  at: Int,
+  id: SoundId,
+  listener: Listener,
+  safe: [Wire],
+) -> Bool {
   proved require before.gear.sounds.has(id), after.gear.sounds.has(id)
+  proved require 0 <= at < before.scenes.size, at < after.scenes.size
   proved require safe == before.wires.filter(wire => not is_urgent(before, wire))
-  claim result == not adds_no_fault(before, after, id, listener)
+  claim result == not adds_no_fault(before, after, at, id, listener)
 
-  may_silence = not reaches(safe, :sound(id), :listener(listener))
-  faults_of(after, id, listener).any(fault => {
-    not faults_of(before, id, listener).has(fault) and not (fault == :silence and may_silence)
+  may_silence = not reaches(before.scenes[at].open_wires(safe), :sound(id), :listener(listener))
+  faults_of(after, after.scenes[at], id, listener).any(fault => {
+    not faults_of(before, before.scenes[at], id, listener).has(fault)
+      and not (fault == :silence and may_silence)
   })
 }
 
-fn faults_of(rig: Rig, id: SoundId, listener: Listener) -> List<Fault> {
-  proved require rig.gear.sounds.has(id)
+fn faults_of(rig: Rig, scene: Scene, id: SoundId, listener: Listener) -> List<Fault> {
+  proved require rig.gear.sounds.has(id), scene.wishes.has(id)
   claim every fault: Fault {
-    result.has(fault) == has_fault(rig, rig.scenes[0], id, listener, fault)
+    result.has(fault) == has_fault(rig, scene, id, listener, fault)
   }
 
-  traced = trace_sound(rig, rig.scenes[0], id, listener)
+  traced = trace_sound(rig, scene, id, listener)
   prove every fault: Fault {
-    traced.has(fault) == has_fault(rig, rig.scenes[0], id, listener, fault)
+    traced.has(fault) == has_fault(rig, scene, id, listener, fault)
   } by {
-    faults_are_exact(rig, rig.scenes[0], traced, fault)
+    faults_are_exact(rig, scene, traced, fault)
   }
 
   traced.faults()

@@ -1,7 +1,10 @@
 import ./examples { Example, named, patch }
 import ./gear { SoundKind }
 import ./model
-import ./test_rigs { Tweak, calmed, first_report, idle_loop, random_rigs, tangle, tweaked }
+import ./report { diagnose }
+import ./test_rigs {
+  Tweak, calmed, first_report, idle_loop, random_rigs, spoiled_rigs, staged_rigs, tangle, tweaked,
+}
 
 fn suggested(rig: Rig) -> Rig { (suggest(rig) else panic("no suggestion")).rig }
 
@@ -55,7 +58,7 @@ test "a loop or a private leak is no excuse for silencing a sound that has no pa
   rig = each(Example.first_night.rig(), idle_loop())
   var muted = copy rig
   muted.disconnect(Wire { from: named(rig, "Mic"), to: :listener(:teammates) })
-  expect is_worse(rig, muted) and not is_worse(rig, rig)
+  expect is_worse(rig, muted, 0) and not is_worse(rig, rig, 0)
 }
 
 // Two channels can't make her three mixes, so the echo can be mended and the leak can't.
@@ -94,36 +97,55 @@ test "that holds for any gear, wherever the headphones and the chat app are" (se
   for rig in random_rigs(seed, 3) { check_suggestion(rig) }
 }
 
+test "that holds in every scene, whatever is muted" (seed: u32) {
+  set_time_limit(120s)
+  for rig in staged_rigs(seed, 2) { check_suggestion(rig) }
+}
+
 fn check_suggestion(rig: Rig) {
-  before = first_report(rig)
   offered = suggest(rig)?.rig else rig
-  after = first_report(offered)
 
   // A proposal that the check dropped would only show as "No better wiring was found".
-  expect Set.of(offered.wires) == Set.of(search.better_wires(rig))
-  expect after.feedback.is_empty() and not after.problems.any(it => it.fault == :private_leak)
+  proposed = propose(rig)
+  expect Set.of(offered.wires) == Set.of(proposed.wires) and offered.scenes == proposed.scenes
+  expect not model.has_loop_or_private_leak(offered)
 
-  was_urgent =
-    not before.feedback.is_empty() or before.problems.any(it => it.fault == :private_leak)
-  for at, hearing in after.hearings {
-    for fault in hearing.faults() {
-      expect before.hearings[at].has(fault) or was_urgent and fault == :silence
+  was_urgent = model.has_loop_or_private_leak(rig)
+  for at, scene in rig.scenes {
+    (before, after) = (diagnose(rig, scene), diagnose(offered, offered.scenes[at]))
+    expect after.feedback.is_empty() and not after.problems.any(it => it.fault == :private_leak)
+    for cell, hearing in after.hearings {
+      for fault in hearing.faults() {
+        expect before.hearings[cell].has(fault) or was_urgent and fault == :silence
+      }
     }
   }
 }
 
-fn silences_more(before: Rig, after: Rig) -> Bool {
-  before.gear.sounds.any((id, _) => {
-    Listener.all.any(listener => {
-      model.faults(after, after.scenes[0], id, listener) == [:silence]
-        and model.faults(before, before.scenes[0], id, listener) != [:silence]
-    })
-  })
+// The faults that any cell of any scene has gained.
+fn new_faults(before: Rig, after: Rig) -> List<Fault> {
+  var found = List<Fault>()
+  for at, scene in before.scenes {
+    for id in before.gear.sounds.keys() {
+      for listener in Listener.all {
+        known = model.faults(before, scene, id, listener)
+        found += model.faults(after, after.scenes[at], id, listener).filter(it => not known.has(it))
+      }
+    }
+  }
+
+  found
+}
+
+fn silences_more(before: Rig, after: Rig) -> Bool { new_faults(before, after).has(:silence) }
+
+fn is_ready(rig: Rig) -> Bool {
+  rig.scenes.all(scene => model.problems(rig, scene) == []) and model.looping(rig).size == 0
 }
 
 test "nothing is silenced if unplugging a few stray wires would do" (seed: u32) {
   set_time_limit(120s)
-  for drawn in random_rigs(seed, 10) {
+  for drawn in random_rigs(seed, 10) + staged_rigs(seed, 3) {
     (calm, strays) = calmed(drawn)
     rig = Rig(calm.gear, calm.wires + strays[..min(strays.size, 3)], calm.scenes)
     if strays.is_empty() or silences_more(rig, calm) { continue }
@@ -134,29 +156,71 @@ test "nothing is silenced if unplugging a few stray wires would do" (seed: u32) 
 // So a sound is only silenced where plugging it back in would do harm.
 test "every change in a suggestion is needed" (seed: u32) {
   set_time_limit(120s)
-  for rig in random_rigs(seed, 3) {
+  for rig in random_rigs(seed, 3) + staged_rigs(seed, 1) {
     suggestion = suggest(rig) else continue
     for wire in suggestion.unplug + suggestion.plug {
       var undone = copy suggestion.rig
       undone.toggle(wire)
-      expect model.looping(undone).size > 0 or rig.gear.sounds.any((id, _) => {
-        Listener.all.any(listener => {
-          model.faults(undone, undone.scenes[0], id, listener).any(
-            fault => not model.faults(suggestion.rig, suggestion.rig.scenes[0], id, listener)
-              .has(fault)
-          )
-        })
-      })
+      expect model.looping(undone).size > 0 or new_faults(suggestion.rig, undone) != []
+    }
+
+    for at, changes in suggestion.mutes {
+      for node in changes.mute.keys() + changes.unmute.keys() {
+        var undone = copy suggestion.rig
+        undone.set_muted(at, node, changes.unmute.has(node))
+        expect new_faults(suggestion.rig, undone) != []
+      }
     }
   }
 }
 
 test "adding the channel that's named lets everything be fixed" (seed: u32) {
   set_time_limit(120s)
-  for rig in random_rigs(seed, 3) {
+  for rig in random_rigs(seed, 3) + staged_rigs(seed, 1) {
     var larger = copy rig
     larger.add_channel(missing_channel(rig) else continue)
-    fixed = suggest(larger)?.rig else larger
-    expect model.problems(fixed, fixed.scenes[0]) == [] and model.looping(fixed).size == 0
+    expect is_ready(suggest(larger)?.rig else larger)
   }
+}
+
+test "a fix is found for scenes that are known to have one" (seed: u32) {
+  set_time_limit(120s)
+  for rig in spoiled_rigs(seed, 2, 8) { expect is_ready(suggest(rig)?.rig else rig) }
+}
+
+test "a hot mic takes one mute, in just its scene" {
+  rig = Example.hot_mic.rig()
+  suggestion = suggest(rig) else panic("no suggestion")
+  expect suggestion.change_count() == 1 and is_ready(suggestion.rig)
+  expect suggestion.mutes[1].mute.keys() == [named(rig, "Aux cable")]
+}
+
+test "a channel that only a later scene needs is named" {
+  var rig = Example.hot_mic.rig()
+  for name in ["Aux cable", "Headset"] { rig.remove(named(rig, name)) }
+  for at in 0..2 {
+    for id in [3, 4] { rig.set_wish(at, id, :you, :either) }
+  }
+
+  expect not is_ready(suggest(rig)?.rig else rig)
+  expect is_ready(suggested(Rig(rig.gear, rig.wires, [rig.scenes[0]])))
+  rig.add_channel(missing_channel(rig) else panic("nothing was named"))
+  expect is_ready(suggested(rig))
+}
+
+// The sum is what the last program without scenes gave for these plans.
+test "one scene with no mutes gets the suggestions that it always did" {
+  set_time_limit(120s)
+  var sum: u32 = 0
+  for rig in random_rigs(0, 60) {
+    found = suggest(rig)
+    wires = if found is some(it) { it.unplug + it.plug } else { [] }
+    expect (found?.rig else rig).scenes == rig.scenes
+    told = wires.map(wire => rig.spell([wire.from, wire.to])).join(", ")
+    for byte in "{told}; {missing_channel(rig)?.name else ""}".bytes {
+      sum = sum *% 31 +% u32(byte)
+    }
+  }
+
+  expect sum == 2092512720
 }

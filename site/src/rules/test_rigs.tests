@@ -102,6 +102,56 @@ fn stage(edit rng: Rng, edit rig: Rig, scene_count: Int) {
   }
 }
 
+// Rigs that are known to have a fix. Each scene wishes for what it hears, and then some wires and
+// mutes are changed.
+pub fn spoiled_rigs(seed: u32, count: Int, changes: Int) -> List<Rig> {
+  var rng = random.new(seed), rigs = List<Rig>()
+  for drawn in staged_rigs(seed, count) {
+    var rig = contented(drawn)
+    wires = rig.gear.possible_wires()
+    if wires.is_empty() { continue }
+    for _ in 0..changes {
+      (wire, at) = (pick(edit rng, wires), rng.below(rig.scenes.size))
+      if rng.chance(0.5) {
+        rig.toggle(wire)
+      } else {
+        rig.set_muted(at, wire.from, not rig.scenes[at].mutes.has(wire.from))
+      }
+    }
+
+    rigs.push(rig)
+  }
+
+  rigs
+}
+
+fn contented(drawn: Rig) -> Rig {
+  var rig = Rig(drawn.gear, [], drawn.scenes)
+  ids = rig.gear.sounds.keys()
+  for wire in calmed(drawn).0.wires {
+    rig.connect(wire)
+    is_harmful = ids.any(id => {
+      Listener.all.any(
+        it => model.paths_to(rig, id, it).size > 1 or model.echoes(rig, id, it) != []
+      )
+    })
+
+    if is_harmful { rig.disconnect(wire) }
+  }
+
+  for at, scene in drawn.scenes {
+    heard = model.as_heard(rig, scene)
+    for id in ids {
+      for listener in Listener.all {
+        is_heard = model.leads_to(heard, :sound(id), :listener(listener))
+        rig.set_wish(at, id, listener, if is_heard { :hear } else { :not_hear })
+      }
+    }
+  }
+
+  rig
+}
+
 // Each scene of some staged rigs.
 pub fn random_scenes(seed: u32, count: Int) -> List<(Rig, Scene)> {
   staged_rigs(seed, count).flat_map(rig => rig.scenes.map(scene => (rig, scene)))

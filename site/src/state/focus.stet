@@ -23,8 +23,8 @@ live glance = unless_lapsed(@hovered, plan.revision) else unless_lapsed(@tabbed_
 
 pub live pinned_row: Text? = @current_pin?.row
 
-pub live highlight: Highlight? =
-  (@glance else @current_pin)?.highlight else @selected.map(node => around(plan.rig, plan.scene, node))
+pub live highlight: Highlight? = (@glance else @current_pin)?.highlight
+  else @selected.map(node => around(plan.rig, plan.scene, node))
 
 pub fn clear() {
   (@chosen, @pinned, @hovered, @tabbed_to) = (none, none, none, none)
