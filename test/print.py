@@ -75,7 +75,7 @@ def faint_texts(tab):
     tab.wait_for(".changes")
     tab.call("Emulation.setEmulatedMedia", media="print")
     faint = tab.run(FAINT_TEXTS)
-    tab.click("[role=tab]:last-of-type")
+    tab.click("aside [role=tab]:last-of-type")
     tab.wait_for("aside section label")
     return faint + tab.run(FAINT_TEXTS)
 

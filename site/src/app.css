@@ -5,12 +5,20 @@ hgroup { display: block; margin-inline-end: auto }
 h1 { margin: 0; font-size: 1.25rem }
 hgroup p { margin: 0; color: var(--muted-foreground) }
 
-main { display: grid; grid-template-columns: minmax(0, 1fr) 530px; align-items: start; gap: 24px }
+.halves {
+  display: grid;
+  grid-template-columns: minmax(0, 1fr) 530px;
+  align-items: start;
+  gap: 24px;
+  margin: 0;
+  padding: 0;
+}
 
 /* Each half scrolls by itself, so that a problem far down the list can be traced on the board. */
 @media screen and (width >= 1120px) {
   .page { display: flex; flex-direction: column; height: 100dvh; padding-bottom: 0 }
-  main {
+  main { display: flex; flex: 1; flex-direction: column; min-height: 0 }
+  .halves {
     flex: 1;
     grid-template-rows: 100%;
     align-items: stretch;
@@ -18,7 +26,7 @@ main { display: grid; grid-template-columns: minmax(0, 1fr) 530px; align-items: 
     min-height: 0;
     margin-inline: -8px;
   }
-  main > :global(*) {
+  .halves > :global(*) {
     position: relative;
     overflow-y: auto;
     padding: 0 8px 12px;
@@ -28,7 +36,7 @@ main { display: grid; grid-template-columns: minmax(0, 1fr) 530px; align-items: 
 
 @media (width < 1120px) {
   .page { padding-inline: 10px }
-  main { grid-template-columns: minmax(0, 1fr) }
+  .halves { grid-template-columns: minmax(0, 1fr) }
 }
 
 @media print {

@@ -1,9 +1,11 @@
 import widgets/shortcuts
+import widgets/tabs
 import widgets/toasts
 import widgets/tooltips
 import ./board/board { Board }
 import ./board/inspector { Inspector }
 import ./panels/sidebar { Sidebar }
+import ./scene_bar { SceneBar }
 import ./state/focus
 import ./state/plan
 import ./toolbar { Toolbar }
@@ -45,11 +47,14 @@ view Page() {
       </p>
     }
     <main>
-      <section class="desk" aria-label="Patch board">
-        <Board/>
-        <Inspector/>
-      </section>
-      <Sidebar/>
+      <SceneBar/>
+      <tabs.Panel id="scenes" class="halves">
+        <section class="desk" aria-label="Patch board">
+          <Board/>
+          <Inspector/>
+        </section>
+        <Sidebar/>
+      </tabs.Panel>
     </main>
     <toasts.ToastList/>
     <tooltips.Tooltips/>

@@ -43,3 +43,12 @@ pub fn open_rig(rig: Rig) -> BrowserTab {
 }
 
 pub fn problems(tab: BrowserTab) -> List<Text> { tab.texts(css(".problem h3")) }
+
+pub fn scenes(tab: BrowserTab) -> List<Text> { tab.texts(css(".scenes [role=tab]")) }
+
+pub fn choose_scene(tab: BrowserTab, name: Str) { tab.click(css(".scenes bdi", text: name)) }
+
+pub fn wish(tab: BrowserTab, cell: Str, choice: Str) {
+  tab.click(css("[data-cell='{cell}'] .tile"))
+  tab.click(css("[role=menuitemradio]", text: choice))
+}

@@ -16,6 +16,7 @@ fn load(rig: Rig, title: Str) {
   focus.clear()
   shelf.keep(plan.rig, title)
   plan.replace_with(rig)
+  plan.show(rig.scenes[0].id)
   toasts.show("Opened “{title}”. Undo brings back what you had.")
 }
 

@@ -21,8 +21,8 @@ pub live drag: Drag? = if @held is some(it) and focus.selected == it.from { it }
 pub fn start(from: Node, event: PointerEvent) {
   if event.button != 0 { return }
 
-  // A finger, unlike a mouse, leaves the focus in the name field.
-  Window.report_change("name")
+  // A finger, unlike a mouse, leaves the focus in a name field.
+  for field in ["name", "scene-name"] { Window.report_change(field) }
   @pressed = Drag { from, pointer: event.id, at: point_of(event) else return }
 }
 

@@ -1,8 +1,7 @@
 // The bar under the board, which has the settings of whatever is selected.
 import icons { Icon }
 import widgets/toasts
-import ../rules/gear { Computer, Node, max_name_length }
-import ../rules/rig { NameError }
+import ../rules/gear { Computer, Node }
 import ../state/focus
 import ../state/plan
 import ../rules/words
@@ -85,18 +84,12 @@ view ComputerChoice(node: Node, current: Computer) {
   </div>
 }
 
-table refusal(error: NameError) -> Text {
-  :blank    => "A name can't be blank."
-  :too_long => "A name can have up to {max_name_length} characters."
-  :taken    => "Something else already has that name."
-}
-
 view NameField(node: Node) {
   var typed = plan.rig.name(node)
 
   fn rename() {
     var renamed = copy plan.rig
-    renamed.rename(node, @typed) catch error { toasts.show(refusal(error), kind: :warning) }
+    renamed.rename(node, @typed) catch error { toasts.show(words.refusal(error), kind: :warning) }
     @typed = renamed.name(node)
     plan.replace_with(renamed)
   }

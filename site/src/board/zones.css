@@ -28,3 +28,7 @@ h2 {
   .cables { padding-right: 0 }
   .cables button { gap: 2px; padding-inline: 2px; font-size: 0.6875rem }
 }
+
+@container (width < 340px) {
+  .zone:not(.cables) > button { gap: 2px; padding-inline: 2px }
+}

@@ -108,7 +108,7 @@ view Cell(hearing: Hearing) {
         for choice in Wish.all {
           <menus.RadioItem
             checked={choice == wish}
-            on.click={plan.change(rig => rig.set_wish(0, hearing.id, listener, choice))}
+            on.click={plan.change(rig => rig.set_wish(plan.shown, hearing.id, listener, choice))}
           >
             {wish_label(choice)}
           </menus.RadioItem>

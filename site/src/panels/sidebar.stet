@@ -1,6 +1,7 @@
 // All that the page has to say about the plan.
 import widgets/tabs
 import ../state/advice
+import ../state/plan
 import ./checklist { Checklist }
 import ./matrix { Matrix }
 import ./problems { Problems }
@@ -23,7 +24,7 @@ pub view Sidebar() {
 
   <aside>
     <hgroup>
-      <h2>"Who hears what"</h2>
+      <h2>"Who hears what" if plan.rig.scenes.size > 1 { " in {plan.scene.name}" }</h2>
       <p class="muted">"Press a cell to say what you want."</p>
     </hgroup>
     <Matrix/>

@@ -1,8 +1,8 @@
 // The sentences that the page builds from a rig.
-import ./gear { Listener, Node, Place, SoundId }
+import ./gear { Listener, Node, Place, SoundId, max_name_length }
 import ./paths { reaches }
 import ./report { Feedback, Problem }
-import ./rig { Rig }
+import ./rig { NameError, Rig }
 
 pub fn what_it_can_feed(rig: Rig, node: Node) -> Text {
   computer = rig.gear.output_of(node) else panic("a listener feeds nothing")
@@ -19,6 +19,12 @@ pub table device_of(listener: Listener) -> Str {
   :teammates => "the chat app's microphone input"
   :viewers   => "the stream's audio track"
   :recording => "the recording's audio track"
+}
+
+pub table refusal(error: NameError) -> Text {
+  :blank    => "A name can't be blank."
+  :too_long => "A name can have up to {max_name_length} characters."
+  :taken    => "Something else already has that name."
 }
 
 pub fn channel_at(place: Place) -> Text {

@@ -4,20 +4,31 @@ import extra/undo
 import ../rules/examples { Example }
 import ../rules/report { diagnose }
 import ../rules/rig { Rig }
+import ../rules/scene { SceneId }
 
 var history = undo.History<Rig>.new(max_steps: 200)
 
 // This counts the changes, so that whatever was pointing at an earlier rig can tell.
 pub var revision = 0
 
+// Choosing a scene isn't a change to the plan.
+var chosen: SceneId? = none
+
 live saved = storage.slot("rig", Example.first_night.rig(), on.outside_change: follow_other_tab())
 
 pub live rig = @saved.value
-pub live scene = @rig.scenes[0]
-pub live report = diagnose(@rig, @scene)
+pub live reports = @rig.scenes.map(it => diagnose(@rig, it))
+
+// The position of the scene that's shown. An undo can take away the one that was chosen.
+pub live shown = @rig.scenes.find_where(it => @chosen == it.id) else 0
+pub live scene = @rig.scenes[@shown]
+pub live report = @reports[@shown]
+
 pub live is_unreadable = @saved.is_unreadable
 pub live can_undo = @history.can_undo()
 pub live can_redo = @history.can_redo()
+
+pub fn show(id: SceneId) { @chosen = id }
 
 pub fn change(make_change: fn(edit Rig)) {
   var next = copy @rig
