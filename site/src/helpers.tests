@@ -52,3 +52,10 @@ pub fn wish(tab: BrowserTab, cell: Str, choice: Str) {
   tab.click(css("[data-cell='{cell}'] .tile"))
   tab.click(css("[role=menuitemradio]", text: choice))
 }
+
+// Mutes or unmutes something in the scene that's shown.
+pub fn toggle_mute(tab: BrowserTab, name: Str) {
+  tab.press_in(name, "enter")
+  tab.press_in("Mute in {tab.value("Scene name")}", "space")
+  tab.click("Done")
+}

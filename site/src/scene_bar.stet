@@ -53,11 +53,11 @@ pub view SceneBar() {
       </button>
       <button
         class="ghost small"
-        aria-label="Remove this scene"
+        aria-label="Remove scene"
         disabled={plan.rig.scenes.size == 1}
         on.click={remove_scene()}
       >
-        <Icon name={icons.trash_2}/>"Remove"
+        <Icon name={icons.trash_2}/><span class="wide-only">"Remove scene"</span>
       </button>
     </div>
   </div>

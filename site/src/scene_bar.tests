@@ -1,8 +1,8 @@
 import test_tabs { BrowserTab, css, open_tab }
 import ./helpers { choose_scene, lit_wires, open_example, open_rig, problems, scenes, wish }
-import ./rules/examples { Example, named }
+import ./rules/examples { Example }
 import ./rules/rig { Rig }
-import ./rules/test_rigs { old_export }
+import ./rules/test_rigs { cooled_mic, old_export }
 
 with test_tabs
 
@@ -20,7 +20,7 @@ test "an old export has one scene, which can't be removed" {
   tab = open_example("Hot mic")
   choose_scene(tab, "Be right back")
   open_file(tab, old_export)
-  expect scenes(tab) == ["Live 5 problems"] and tab.is_disabled("Remove this scene")
+  expect scenes(tab) == ["Live 5 problems"] and tab.is_disabled("Remove scene")
 }
 
 test "a new scene has its own name, wishes and problems" {
@@ -70,7 +70,7 @@ test "scenes are chosen and removed by keyboard, and only the removal is undone"
   tab = open_rig(Example.hot_mic.rig())
   tab.press_in(css(".scenes [aria-selected=true]"), "right")
   expect tab.value("Scene name") == "Be right back" and tab.is_disabled("Undo")
-  tab.press_in("Remove this scene", "enter")
+  tab.press_in("Remove scene", "enter")
   expect scenes(tab) == ["Live 0 problems"]
   tab.press("ctrl+z")
   expect scenes(tab).size == 2 and tab.value("Scene name") == "Be right back"
@@ -82,15 +82,14 @@ test "each tab shows its own scene, until another removes it" {
   other = open_tab("/")
   other.click("Add a scene")
   choose_scene(other, "Live")
-  other.click("Remove this scene")
+  other.click("Remove scene")
   expect tab.value("Scene name") == "Be right back"
-  other.click("Remove this scene")
+  other.click("Remove scene")
   expect tab.value("Scene name") == "Scene" and scenes(tab) == ["Scene 0 problems"]
 }
 
 test "six scenes outlast a reload or an export, and a seventh can't be added" {
-  var rig = Example.hot_mic.rig()
-  rig.set_muted(1, named(rig, "Aux cable"), true)
+  rig = cooled_mic()
   tab = open_rig(rig)
   choose_scene(tab, "Be right back")
   for _ in 0..5 { tab.click("Add a scene") }

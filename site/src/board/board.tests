@@ -1,6 +1,9 @@
 import test_tabs { css, open_tab, wait }
-import ../helpers { has_wire, lamps, lit_wires, open_example, open_rig, strands }
+import ../helpers {
+  choose_scene, has_wire, lamps, lit_wires, open_example, open_rig, strands, toggle_mute,
+}
 import ../rules/examples { Example }
+import ../rules/test_rigs { cooled_mic }
 
 with test_tabs
 
@@ -125,4 +128,21 @@ test "on a phone, no wire comes near a computer's heading or its buttons" {
     expect labels.size == 6 and wires.size == rig.wires.size
     expect not labels.any(label => wires.any(wire => wire.overlaps(label)))
   }
+}
+
+test "a muted thing says so and keeps its wires, but passes nothing, in just its scene" {
+  tab = open_rig(cooled_mic())
+  toggle_mute(tab, "Game")
+  expect tab.texts(css(".node.is-muted .name")) == ["Game"] and strands(tab, "Game → Desktop") == []
+  expect lamps(tab, "Recording") == [0, 2, 4]
+  choose_scene(tab, "Be right back")
+  expect tab.texts(css("[data-node='Aux cable'] .mute-tag")) == ["Muted"]
+  expect tab.attribute("Aux cable", "aria-description") == "Muted"
+  expect has_wire(tab, "Aux cable → Stream mix") and strands(tab, "Aux cable → Stream mix") == []
+  expect strands(tab, "Mic → Aux cable") == [0] and lamps(tab, "Recording") == [1, 2, 4]
+
+  tab.click("Aux cable")
+  tab.click("Remove")
+  tab.click("Add a cable to Streaming")
+  expect tab.count(css(".mute-tag")) == 0
 }

@@ -23,7 +23,7 @@ pub view Inspector() {
     } else {
       <p>
         <b>"Press anything on the board"</b>
-        " to trace it and change its wires, or drag from a bright socket to add a wire. Each color is one sound. This is only a plan, so nothing plays."
+        " to trace it, mute it or change its wires, or drag from a bright socket to add a wire. Each color is one sound. This is only a plan, so nothing plays."
       </p>
     }
   </div>
@@ -67,6 +67,15 @@ view Settings(node: Node) {
       "Private"
     </label>
   }
+  <label>
+    <input
+      type="checkbox"
+      role="switch"
+      checked={plan.scene.mutes.has(node)}
+      on.change={plan.change(rig => rig.set_muted(plan.shown, node, checked))}
+    />
+    "Mute in {plan.scene.name}"
+  </label>
   <button class="ghost" on.click={remove()}><Icon name={icons.trash_2}/>"Remove"</button>
 }
 

@@ -124,9 +124,9 @@ test "removing or moving something takes its wires, and Undo brings them back" {
 test "undoing the addition of the selected channel closes its settings" {
   tab = open_tab("/")
   tab.click("Add a channel to the Gaming PC")
-  expect tab.is_visible("Remove")
+  expect tab.is_visible(role(:button, "Remove"))
   tab.click("Undo")
-  expect not tab.is_visible("Remove")
+  expect not tab.is_visible(role(:button, "Remove"))
 }
 
 test "the headphones and the chat app can each move to the other computer" {

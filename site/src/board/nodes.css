@@ -27,6 +27,28 @@
 
 .name { flex: 1; max-height: 2.2em; overflow: hidden; overflow-wrap: anywhere; line-height: 1.1 }
 
+.is-muted .face { border: 1px dashed #b4b1c2; background: #14121d }
+.is-muted .name { text-decoration: line-through }
+.mute-tag {
+  position: absolute;
+  top: -9px;
+  left: 50%;
+  display: flex;
+  align-items: center;
+  gap: 3px;
+  padding: 0 6px;
+  translate: -50%;
+  border-radius: 8px;
+  background: #c9c4e4;
+  color: #0d0c14;
+  font-size: 0.6875rem;
+  line-height: 15px;
+  white-space: nowrap;
+  --sound: currentColor;
+}
+.to-mute { background: var(--bad) }
+.to-unmute { background: #fff }
+
 .trouble {
   position: absolute;
   top: -8px;

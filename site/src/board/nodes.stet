@@ -1,8 +1,9 @@
 // Draws one sound, channel, cable or listener on the board.
 import icons { Icon }
-import ../rules/gear { Wire }
+import ../rules/gear { Node, Wire }
 import ../rules/report { sounds_through }
 import ../rules/rig { Rig }
+import ../state/advice
 import ../state/focus
 import ../state/plan
 import ../symbols { node_class, node_icon }
@@ -14,10 +15,12 @@ fn percent(width: F64) -> F64 { width * 100.0 / board_width }
 pub view NodeBox(rig: Rig, spot: Spot) {
   name = rig.gear.name_of(spot.node) else return
   is_selected = focus.selected == spot.node
+  is_muted = plan.scene.mutes.has(spot.node)
 
   <div
     class="node {node_class(spot.node)}"
     class.cable={spot.is_cable}
+    class.is-muted={is_muted}
     class.dim={not is_selected and focus.highlight is some(it) and not it.touches(spot.node)}
     data-node={name}
     style.left="{percent(spot.left)}%"
@@ -27,6 +30,7 @@ pub view NodeBox(rig: Rig, spot: Spot) {
     <button
       class="plain face"
       aria-label={name}
+      aria-description={if is_muted { "Muted" } else { none }}
       aria-pressed={is_selected}
       on.click={focus.toggle(spot.node)}
     >
@@ -39,6 +43,7 @@ pub view NodeBox(rig: Rig, spot: Spot) {
           for id in sounds_through(rig, plan.scene, spot.node) { <i class="sound-{id}"></i> }
         </span>
       }
+      <MuteTag node={spot.node}/>
       if spot.node is :listener(listener) and plan.report.troubles(listener) {
         <span class="trouble">"!"</span>
       }
@@ -57,6 +62,16 @@ pub view NodeBox(rig: Rig, spot: Spot) {
       <PlugButton wire={Wire { from: spot.node, to: other }} class="out"/>
     }
   </div>
+}
+
+view MuteTag(node: Node) {
+  if advice.mute_preview is some(it) and it.mute.has(node) {
+    <span class="mute-tag to-mute"><Icon name={icons.volume_x}/>"To mute"</span>
+  } else if advice.mute_preview is some(it) and it.unmute.has(node) {
+    <span class="mute-tag to-unmute"><Icon name={icons.volume_2}/>"To unmute"</span>
+  } else if plan.scene.mutes.has(node) {
+    <span class="mute-tag"><Icon name={icons.volume_x}/>"Muted"</span>
+  }
 }
 
 view PlugButton(wire: Wire, ...button) {

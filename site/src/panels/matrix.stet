@@ -49,6 +49,7 @@ table wish_label(wish: Wish) -> Str {
 }
 
 fn outcome(hearing: Hearing, howls: Bool) -> Text {
+  if hearing.has(:muted_leak) { return "Muted" }
   if not hearing.is_heard() {
     return if hearing.has(:silence) { "Missing" } else { "Silent" }
   }
@@ -83,7 +84,7 @@ view Cell(hearing: Hearing) {
     data-cell="{sound.name}: {listener.label}"
     class.heard={hearing.is_heard()}
     class.wrong={not hearing.faults().is_empty()}
-    class.urgent={howls or hearing.has(:private_leak)}
+    class.urgent={howls or hearing.has(:private_leak) or hearing.has(:muted_leak)}
     on.pointerenter={if hearing.is_heard() { focus.hover(lit) }}
     on.pointerleave={focus.stop_hovering()}
     on.focusin={if hearing.is_heard() and page.exists(":focus-visible") { focus.tab_to(lit) }}

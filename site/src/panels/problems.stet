@@ -2,6 +2,7 @@
 import icons { Icon }
 import ../rules/hearing { Fault, Hearing, max_paths }
 import ../rules/highlight { Highlight }
+import ../rules/paths { Route }
 import ../state/focus
 import ../state/plan
 import ../rules/words
@@ -20,19 +21,31 @@ pub view Problems() {
         <RouteLine route={feedback.route}/>
       </Card>
     }
+    for route in plan.report.muted_loops key route {
+      <Card
+        row={plan.rig.spell(route)}
+        badge="Muted loop"
+        is_urgent={true}
+        title="Only a mute stops this loop"
+        lit={highlight.along([route], plan.rig.gear.sounds.keys())}
+      >
+        <PathLine route={route}/>
+      </Card>
+    }
     for problem in plan.report.problems key (problem.fault, problem.id) {
       <Card
         row="{problem.fault.name} {problem.id}"
         badge={problem.fault.label}
-        is_urgent={problem.fault == :private_leak}
+        is_urgent={problem.fault is :private_leak | :muted_leak}
         title={words.problem_title(plan.rig, problem)}
         lit={highlight.of_problem(plan.rig, plan.scene, problem)}
       >
-        if problem.fault == :silence {
-          <p class="muted">{words.how_far_it_gets(plan.rig, problem.id)}</p>
-        }
         for hearing in problem.hearings key hearing.listener {
           <Routes hearing={hearing} fault={problem.fault}/>
+        }
+        if problem.fault == :silence
+            and words.how_far_it_gets(plan.rig, plan.scene, problem) is some(sentence) {
+          <p class="muted">{sentence}</p>
         }
       </Card>
     }
@@ -72,9 +85,16 @@ view Routes(hearing: Hearing, fault: Fault) {
   live routes = hearing.routes_behind(fault)
 
   <div class="routes">
-    for route in @routes key route { <RouteLine route={route}/> }
+    for route in @routes key route { <PathLine route={route}/> }
     if @routes.size >= max_paths {
       <p class="muted">"There may be more paths than these {max_paths}."</p>
     }
   </div>
+}
+
+view PathLine(route: Route) {
+  <RouteLine route={route} mutes={plan.scene.mutes}/>
+  if words.what_is_muted(plan.rig, plan.scene, route) is some(sentence) {
+    <p class="muted blame">{sentence}</p>
+  }
 }

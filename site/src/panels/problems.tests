@@ -1,7 +1,9 @@
 import test_tabs { BrowserTab, css, open_tab }
-import ../helpers { lit_wires, open_example, open_rig, problems }
+import ../helpers {
+  choose_scene, lit_wires, open_example, open_rig, problems, scenes, toggle_mute, wish,
+}
 import ../rules/examples { Example, named, patch }
-import ../rules/test_rigs { idle_loop, tangle }
+import ../rules/test_rigs { cooled_mic, idle_loop, tangle }
 
 with test_tabs
 
@@ -122,4 +124,72 @@ test "a problem is traced under the pointer, and stays traced until the rig chan
   expect lit_wires(tab) == ["Mic → Teammates", "Team chat → Mic"]
   tab.click("Redo")
   expect lit_wires(tab) == []
+}
+
+test "a silence that a mute causes shows the blocked path, and what's muted on it" {
+  tab = open_rig(cooled_mic())
+  toggle_mute(tab, "Return cable")
+  expect problems(tab) == ["You can't hear Music", "You can't hear Alerts"]
+  expect tab.texts(css(".problem:first-child p"))
+    == ["Music → Monitor → Return cable → Headset → You", "Return cable is muted."]
+  expect scenes(tab) == ["Live 2 problems", "Be right back 0 problems"]
+  tab.click("Trace: You can't hear Music")
+  expect lit_wires(tab).size == 4 and lit_wires(tab).has("Headset → You")
+
+  choose_scene(tab, "Be right back")
+  tab.press("ctrl+z")
+  expect scenes(tab) == ["Live 0 problems", "Be right back 0 problems"]
+  expect tab.texts(css(".verdict h3")) == ["Ready to go live"]
+}
+
+test "a silence names each mute on its path, and doesn't blame them for a missing wire" {
+  tab = open_example("Ready to go live")
+  for name in ["Monitor", "Return cable"] { toggle_mute(tab, name) }
+  wish(tab, "Music: Recording", "Wanted")
+  expect tab.texts(css(".problem:first-child p")) == [
+    "Music → Monitor → Return cable → Headset → You",
+    "Monitor and Return cable are muted.",
+    "Even with every mute off, it wouldn't get to the recording.",
+  ]
+}
+
+test "a second path is a double where the first is open, and a leak where it's muted" {
+  tab = open_rig(cooled_mic())
+  tab.click("Mic")
+  tab.click("Plug Mic into Capture card")
+  by_card: List<Text> = [
+    "Voice → Mic → Capture card → Stream mix → Recording",
+    "Voice → Mic → Capture card → Stream mix → Viewers",
+  ]
+  expect problems(tab) == ["Viewers and the recording hear Voice twice"]
+  expect routes(tab, "Twice").sorted()
+    == by_card.map(it => it.replace("Capture card", "Aux cable")) + by_card
+  choose_scene(tab, "Be right back")
+  expect problems(tab).size == 1 and routes(tab, "Leak").sorted() == by_card
+}
+
+test "a private sound that only a mute holds back is still a problem" {
+  tab = open_tab("/")
+  others = problems(tab)[1..]
+  toggle_mute(tab, "Family call")
+  expect tab.texts(css("[data-cell^='Family call:'] b")) == ["Missing", "Silent", "Muted", "Muted"]
+  expect problems(tab)[0]
+    == "Only a mute keeps Family call, which is private, from viewers and the recording"
+  expect problems(tab)[1..] == others + ["You can't hear Family call"]
+  expect routes(tab, "Muted leak") == [
+    "Family call → Desktop → Capture card → Stream mix → Viewers",
+    "Family call → Desktop → Capture card → Stream mix → Recording",
+  ]
+  expect tab.is_visible("6 problems to fix")
+}
+
+test "a loop that only a mute stops is still a problem" {
+  tab = open_example("The howl")
+  toggle_mute(tab, "Return cable")
+  expect Set.of(tab.texts(css(".cell b"))).keys().sorted() == ["Hears", "Missing", "Silent"]
+  expect problems(tab)
+    == ["Only a mute stops this loop", "You can't hear Music", "You can't hear Alerts"]
+  expect tab.texts(css("[data-kind='Muted loop'] p"))
+    == ["Desktop → Capture card → Stream mix → Return cable → Desktop", "Return cable is muted."]
+  expect tab.is_visible("3 problems to fix") and tab.count(css(".looping")) == 0
 }

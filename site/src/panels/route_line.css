@@ -17,3 +17,4 @@
   unicode-bidi: isolate;
 }
 .route .listener { font-weight: 600 }
+.route .is-muted { outline: 1px dashed; outline-offset: -1px; text-decoration: line-through }

@@ -1,25 +1,29 @@
 // No claim says what a view draws, so these read the page back and compare it with the slow model.
 import test_tabs { BrowserTab, css, wait }
-import ../helpers { open_rig }
+import ../helpers { choose_scene, open_rig, scenes }
 import ../rules/gear { Listener, SoundId, Wire }
 import ../rules/examples { Example, named }
 import ../rules/model
 import ../rules/paths { Route }
 import ../rules/rig { Rig }
-import ../rules/test_rigs { random_rigs }
+import ../rules/scene { Scene }
+import ../rules/test_rigs { staged_rigs }
 
 with test_tabs
 
-test "the page shows each loop, problem and cell of a random plan, and counts them" (seed: u32) {
+test "the page shows each loop, problem and cell of a random scene, and counts them" (seed: u32) {
   set_time_limit(120s)
-  rig = random_rigs(seed, 1)[0]
+  rig = staged_rigs(seed, 1)[0]
   tab = open_rig(rig)
-  check_loops(tab, rig)
-  check_problems(tab, rig)
-  check_verdict(tab, rig)
+  at = Int(seed) % rig.scenes.size
+  scene = rig.scenes[at]
+  if at > 0 { choose_scene(tab, scene.name) }
+  check_loops(tab, rig, scene)
+  check_problems(tab, rig, scene)
+  check_verdict(tab, rig, scene)
   for id, sound in rig.gear.sounds {
     expect tab.texts(css("[data-cell^='{sound.name}:'] b"))
-      == Listener.all.map(listener => cell(rig, id, listener))
+      == Listener.all.map(listener => cell(rig, scene, id, listener))
   }
 }
 
@@ -27,11 +31,14 @@ fn routes_in(tab: BrowserTab, rig: Rig, card: Str) -> List<Route> {
   tab.texts(css("{card} .route")).map(line => line.split_text(" → ").map(name => named(rig, name)))
 }
 
-fn loop_count(tab: BrowserTab) -> Int { tab.count(css("[data-kind=Loop]")) }
+fn loop_count(tab: BrowserTab) -> Int { tab.count(css("[data-kind=Loop], [data-kind='Muted loop']")) }
 
-fn check_loops(tab: BrowserTab, rig: Rig) {
-  loops = routes_in(tab, rig, "[data-kind=Loop]")
+fn check_loops(tab: BrowserTab, rig: Rig, scene: Scene) {
+  (open, muted) = (routes_in(tab, rig, "[data-kind=Loop]"), routes_in(tab, rig, "[data-kind='Muted loop']"))
+  loops = open + muted
+  expect Set.of(open.flat_map(route => route)) == model.looping(model.as_heard(rig, scene))
   expect Set.of(loops.flat_map(route => route)) == model.looping(rig)
+  expect muted.all(route => route.any(node => scene.mutes.has(node)))
   for route in loops {
     expect route.size > 2 and route.first() == route.last()
     for i in 1..route.size {
@@ -40,9 +47,10 @@ fn check_loops(tab: BrowserTab, rig: Rig) {
   }
 }
 
-fn check_problems(tab: BrowserTab, rig: Rig) {
+fn check_problems(tab: BrowserTab, rig: Rig, scene: Scene) {
+  heard = model.as_heard(rig, scene)
   var position = loop_count(tab)
-  for (fault, id, listeners) in model.problems(rig, rig.scenes[0]) {
+  for (fault, id, listeners) in model.problems(rig, scene) {
     position += 1
     card = ".problem:nth-child({position})"
     expect tab.texts(css("{card} .badge")) == [fault.label]
@@ -52,12 +60,12 @@ fn check_problems(tab: BrowserTab, rig: Rig) {
     var total = 0
     for listener in listeners {
       real = if fault == :echo {
-        model.echoes(rig, id, listener)
+        model.echoes(heard, id, listener)
       } else {
-        model.paths_to(rig, id, listener)
+        model.paths_to(if fault is :silence | :muted_leak { rig } else { heard }, id, listener)
       }
 
-      due = if fault == :echo { 1 } else { min(real.size, 6) }
+      due = if fault == :echo { 1 } else { min(real.size, if fault == :silence { 1 } else { 6 }) }
       expect real.count(path => shown.has(path)) == due
       total += due
     }
@@ -68,11 +76,16 @@ fn check_problems(tab: BrowserTab, rig: Rig) {
   expect tab.count(css(".problem")) == position
 }
 
-fn check_verdict(tab: BrowserTab, rig: Rig) {
-  count = loop_count(tab) + model.problems(rig, rig.scenes[0]).size
+fn check_verdict(tab: BrowserTab, rig: Rig, scene: Scene) {
+  count = loop_count(tab) + model.problems(rig, scene).size
   heading = tab.texts(css(".verdict h3"))
+  expect scenes(tab).has("{scene.name} {count.with_noun("problem", "problems")}")
+  troubled = rig.scenes.filter(it => model.problems(rig, it) != [])
   if count > 0 {
     expect heading == ["{count.with_noun("problem", "problems")} to fix"]
+  } else if not troubled.is_empty() {
+    total = troubled.sum(it => model.problems(rig, it).size).with_noun("problem", "problems")
+    expect heading.map(it => it.replace(" and ", ", ")) == ["{total} to fix in {troubled.map(it => it.name).join(", ")}"]
   } else if rig.gear.sounds.is_empty() {
     expect heading == []
   } else {
@@ -80,9 +93,10 @@ fn check_verdict(tab: BrowserTab, rig: Rig) {
   }
 }
 
-fn cell(rig: Rig, id: SoundId, listener: Listener) -> Text {
-  faults = model.faults(rig, rig.scenes[0], id, listener)
-  word = if model.howls(rig, id, listener) {
+fn cell(rig: Rig, scene: Scene, id: SoundId, listener: Listener) -> Text {
+  heard = model.as_heard(rig, scene)
+  faults = model.faults(rig, scene, id, listener)
+  word = if model.howls(heard, id, listener) {
     "Howl"
   } else if faults.has(:echo) {
     "Echo"
@@ -92,7 +106,8 @@ fn cell(rig: Rig, id: SoundId, listener: Listener) -> Text {
     "Hears"
   }
 
-  match model.paths_to(rig, id, listener).size {
+  match model.paths_to(heard, id, listener).size {
+    0 if faults.has(:muted_leak) => "Muted"
     0 => if faults.has(:silence) { "Missing" } else { "Silent" }
     1 => word
     copies if copies < 6 => "{word} ×{copies}"

@@ -6,6 +6,7 @@
   border: 1px solid color-mix(in srgb, var(--tone) 50%, transparent);
   border-radius: var(--radius);
   outline: none;
+  overflow-wrap: anywhere;
   background: color-mix(in srgb, var(--tone) 11%, transparent);
 }
 .verdict.clear { --tone: var(--good); padding: 18px }
@@ -17,6 +18,8 @@ p { margin: 0 }
 .changes { display: grid; grid-template-columns: repeat(auto-fit, minmax(10rem, 1fr)); gap: 10px }
 ul { margin: 4px 0 0; padding: 0; list-style: none; columns: 11rem }
 li { margin: 0; break-inside: avoid }
+.mutes { margin: 0; columns: auto }
+:is(.changes, .mutes):not(:has(li)) { display: none }
 
 /* The headings are also the key to the preview on the board. */
 h4 { font-size: 0.8125rem }

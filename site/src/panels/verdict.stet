@@ -1,6 +1,8 @@
 // The verdict on the plan, and the suggested fix when she asks for one.
 import icons { Icon }
-import ../rules/gear { Wire }
+import ../rules/gear { Node, Wire }
+import ../rules/report { are_all_clear, total_problems }
+import ../rules/suggestion { MuteChanges }
 import ../state/advice { Advice }
 import ../state/plan
 import ../rules/words
@@ -8,20 +10,25 @@ import ./route_line { RouteLine }
 
 pub view Verdict() {
   live count = plan.report.problem_count()
+  live is_ready = are_all_clear(plan.reports)
 
-  <div class="verdict" class.clear={@count == 0} tabindex="-1" aria-live="polite">
+  <div class="verdict" class.clear={@is_ready} tabindex="-1" aria-live="polite">
     if advice.current is some(current) {
       <Proposal current={current}/>
     } else if advice.ask.running {
       <h3><span class="spinner"></span>"Trying other wirings…"</h3>
-    } else if plan.rig.gear.sounds.is_empty() and @count == 0 {
+    } else if plan.rig.gear.sounds.is_empty() and @is_ready {
       <p>"There are no sounds to trace yet."</p>
-    } else if @count == 0 {
+    } else if @is_ready {
       <h3><Icon name={icons.circle_check}/>"Ready to go live"</h3>
       <p>"Everyone hears what they should, once, with no echoes or loops."</p>
     } else {
       <div class="row">
-        <h3>"{@count.with_noun("problem", "problems")} to fix"</h3>
+        if @count > 0 {
+          <h3>"{@count.with_noun("problem", "problems")} to fix"</h3>
+        } else {
+          <h3>{words.where_problems_are(plan.rig, plan.reports)}</h3>
+        }
         <button class="primary end" on.click={advice.ask()}>
           <Icon name={icons.wand_sparkles}/>"Suggest a fix"
         </button>
@@ -32,8 +39,8 @@ pub view Verdict() {
 
 view Proposal(current: Advice) {
   if current.suggestion is some(it) {
-    changes = (it.unplug.size + it.plug.size).with_noun("change", "changes")
-    left = current.afterward.problem_count()
+    changes = it.change_count().with_noun("change", "changes")
+    left = total_problems(current.afterward)
     <h3>
       if left == 0 {
         "{changes} would fix everything"
@@ -45,8 +52,18 @@ view Proposal(current: Advice) {
       <Changes title="Unplug" wires={it.unplug} class="unplug"/>
       <Changes title="Plug in" wires={it.plug} class="plug-in"/>
     </div>
-    for problem in current.afterward.problems key (problem.fault, problem.id) {
-      <p class="left warning">"Afterward: {words.problem_title(plan.rig, problem)}."</p>
+    <MuteList changes={it.mutes}/>
+    for at, report in current.afterward key at {
+      for problem in report.problems key (problem.fault, problem.id) {
+        <p class="left warning">
+          "Afterward, in "
+          <bdi>{plan.rig.scenes[at].name}</bdi>
+          ": {words.problem_title(plan.rig, problem)}."
+        </p>
+      }
+    }
+    if plan.rig.scenes.size > 1 {
+      <p class="muted">"Choose any scene to preview this on its board."</p>
     }
     if plan.rig.gear.sounds.any((_, sound) => sound.is_private) {
       <p class="muted">
@@ -88,4 +105,17 @@ view Changes(title: Str, wires: List<Wire>, ...div) {
       for wire in wires key wire { <li><RouteLine route={[wire.from, wire.to]}/></li> }
     </ul>
   </div>
+}
+
+view MuteList(changes: List<MuteChanges>) {
+  <ul class="mutes">
+    for at, it in changes key at {
+      for node in it.mute.keys() key node { <MuteLine verb="Mute" node={node} at={at}/> }
+      for node in it.unmute.keys() key node { <MuteLine verb="Unmute" node={node} at={at}/> }
+    }
+  </ul>
+}
+
+view MuteLine(verb: Str, node: Node, at: Int) {
+  <li>"{verb} "<b>{plan.rig.name(node)}</b>" in "<b>{plan.rig.scenes[at].name}</b></li>
 }

@@ -1,5 +1,10 @@
 import test_tabs { BrowserTab, css, open_tab, wait }
-import ../helpers { lamps, open_example, open_rig, problems }
+import ../helpers {
+  choose_scene, lamps, open_example, open_rig, problems, scenes, toggle_mute, wish,
+}
+import ../rules/examples { named }
+import ../rules/gear { Listener }
+import ../rules/model
 import ../rules/rig { Rig }
 import ../rules/test_rigs { idle_loop }
 
@@ -101,7 +106,8 @@ test "a partial fix says what it would leave" {
   tab.click("Unplug Alerts from Monitor")
   search(tab, "Suggest a fix")
   expect tab.is_visible("1 change would leave 1 problem")
-  expect tab.texts(css(".left")) == ["Afterward: The recording hears Team chat, but shouldn't."]
+  expect tab.texts(css(".left"))
+    == ["Afterward, in Live: The recording hears Team chat, but shouldn't."]
 }
 
 test "a plan whose only problem is a loop isn't ready until the loop is cut" {
@@ -119,4 +125,76 @@ test "a loop is a problem even in a plan that has no sounds" {
   var rig = idle_loop()
   for id in rig.gear.sounds.keys() { rig.remove(:sound(id)) }
   expect open_rig(rig).texts(css(".verdict h3")) == ["1 problem to fix"]
+}
+
+test "another scene's problem is named, and gets the same fix from either scene" {
+  tab = open_example("Hot mic")
+  expect tab.texts(css(".verdict h3")) == ["1 problem to fix in Be right back"]
+    and problems(tab) == []
+  choose_scene(tab, each("Live", "Be right back"))
+  search(tab, "Suggest a fix")
+  expect tab.texts(css(".verdict :is(h3, li)"))
+    == ["1 change would fix everything", "Mute Aux cable in Be right back"]
+  tab.click("Apply")
+  for scene in ["Live", "Be right back"] {
+    choose_scene(tab, scene)
+    expect tab.texts(css(".verdict h3")) == ["Ready to go live"] and lamps(tab, "Teammates") == [0]
+  }
+}
+
+test "a suggestion is previewed in each scene, and is applied and undone as one change" {
+  tab = open_example("Hot mic")
+  toggle_mute(tab, "Game")
+  tab.click("Alerts")
+  tab.click("Unplug Alerts from Monitor")
+  before = tab.stored(:local, "rig")
+  search(tab, "Suggest a fix")
+  expect tab.texts(css(".verdict li"))
+    == ["Alerts → Monitor", "Unmute Game in Live", "Mute Aux cable in Be right back"]
+  for (scene, node, tag) in [
+    ("Live", "Game", "To unmute"),
+    ("Be right back", "Aux cable", "To mute"),
+  ] {
+    choose_scene(tab, scene)
+    expect tab.texts(css("[data-node='{node}'] .mute-tag")) == [tag]
+    expect tab.count(css(".mute-tag")) == 1 and tab.count(css(".to-plug polyline")) == 1
+  }
+
+  tab.click("Apply")
+  expect scenes(tab) == ["Live 0 problems", "Be right back 0 problems"]
+  tab.click("Undo")
+  expect tab.stored(:local, "rig") == before
+}
+
+test "a suggestion is withdrawn when a scene is added or removed, here or in another tab" {
+  tab = open_example("Hot mic")
+  search(tab, "Suggest a fix")
+  editor = if each(false, true) { open_tab("/") } else { tab }
+  editor.click(each("Add a scene", "Remove scene"))
+  expect tab.is_visible("Suggest a fix") and tab.count(css(".mute-tag")) == 0
+}
+
+test "what a fix would leave is listed for just the scenes that it would be left in" {
+  tab = open_example("One cable short")
+  for _ in 0..2 { tab.click("Add a scene") }
+  choose_scene(tab, "Scene")
+  wish(tab, "Team chat: Recording", "Either way")
+  toggle_mute(tab, "Music")
+  search(tab, "Suggest a fix")
+  expect tab.is_visible("1 change would leave 2 problems")
+  expect tab.texts(css(".left")) == ["Live", "Scene 2"].map(
+    it => "Afterward, in {it}: The recording hears Team chat, but shouldn't."
+  )
+}
+
+test "a suggestion doesn't leave a private sound to a mute" {
+  tab = open_tab("/")
+  toggle_mute(tab, "Family call")
+  search(tab, "Suggest a fix")
+  tab.click("Apply")
+  expect tab.is_visible("Ready to go live")
+  rig = Rig.from_file(tab.stored(:local, "rig") else "") else panic("nothing was saved")
+  for listener in [Listener.viewers, :recording] {
+    expect not model.leads_to(rig, named(rig, "Family call"), :listener(listener))
+  }
 }

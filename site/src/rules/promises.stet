@@ -4,8 +4,8 @@ import ./gear { Listener, SoundId, Wire }
 import ./hearing { Fault, faults_are_exact, has_fault }
 import ./loops { has_loop, is_loop }
 import ./paths { Route, has_two_paths, is_path, is_walk, leads_to }
-import ./report { Report, is_complete, is_flagged, is_report_of }
-import ./rig { Rig }
+import ./report { Report, are_all_clear, are_the_reports, is_complete, is_flagged, is_report_of }
+import ./rig { Rig, keeps_all_but_scene }
 import ./scene { Scene, is_blocked, unmuted }
 
 // A sound that reaches a listener by two paths is flagged, with both of them. Where there are more
@@ -168,6 +168,24 @@ pub proof fn all_clear_is_exact(rig: Rig, scene: Scene, report: Report) {
       problems_are_exact(rig, scene, report, id, listener, fault)
     }
   }
+}
+
+// The plan is ready just when every one of its scenes is.
+pub proof fn readiness_is_exact(rig: Rig, reports: [Report]) {
+  require are_the_reports(rig, reports)
+  claim are_all_clear(reports) == (not has_loop(rig.wires) and every scene in rig.scenes { is_faultless(rig, scene) })
+
+  prove every at, scene in rig.scenes {
+    (reports[at].problem_count() == 0) == (is_faultless(rig, scene) and not has_loop(rig.wires))
+  } by {
+    all_clear_is_exact(rig, scene, reports[at])
+  }
+}
+
+// Muting and wishing only change their own scene, so the others keep just the faults that they had.
+pub proof fn other_scenes_keep_their_faults(before: Rig, after: Rig, changed: Int, at: Int, id: SoundId, listener: Listener, fault: Fault) {
+  require keeps_all_but_scene(before, after, changed), 0 <= at < before.scenes.size, at != changed
+  claim has_fault(after, after.scenes[at], id, listener, fault) == has_fault(before, before.scenes[at], id, listener, fault)
 }
 
 // This is the harm to avoid, however the faults are defined. If she goes live on the all-clear,

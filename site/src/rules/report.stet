@@ -113,6 +113,22 @@ pub fn diagnose(rig: Rig, scene: Scene) -> Report {
   }
 }
 
+// Returns a report for each scene.
+pub fn diagnose_scenes(rig: Rig) -> List<Report> {
+  claim are_the_reports(rig, result)
+
+  rig.scenes.map(scene => diagnose(rig, scene))
+}
+
+pub spec fn are_the_reports(rig: Rig, reports: [Report]) -> Bool {
+  reports.size == rig.scenes.size and every at, scene in rig.scenes { is_report_of(rig, scene, reports[at]) }
+}
+
+// The page only says "Ready to go live" when this is true.
+pub fn are_all_clear(reports: [Report]) -> Bool { reports.all(it => it.problem_count() == 0) }
+
+pub fn total_problems(reports: [Report]) -> Int { reports.sum(it => it.problem_count()) }
+
 fn trace_all(rig: Rig, scene: Scene) -> List<Hearing> {
   require scene.fits(rig.gear)
   claim every hearing in result { is_traced(rig, scene, hearing) }

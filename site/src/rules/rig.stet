@@ -152,7 +152,7 @@ pub fn Rig.set_private(edit self, id: SoundId, is_private: Bool) {
 }
 
 // Only the scene at this position has changed, if that.
-spec fn keeps_all_but_scene(before: Rig, after: Rig, at: Int) -> Bool {
+pub spec fn keeps_all_but_scene(before: Rig, after: Rig, at: Int) -> Bool {
   identical(after.gear, before.gear)
     and after.wires == before.wires
     and after.scenes.size == before.scenes.size

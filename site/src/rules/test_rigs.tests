@@ -1,7 +1,7 @@
 // Rigs for tests to try.
 import random { Rng }
 import unicode
-import ./examples { Example, patch }
+import ./examples { Example, named, patch }
 import ./gear {
   Channel, Computer, Gear, Listener, Place, Sound, SoundId, SoundKind, Wire, Wish, Wishes,
   max_channels, max_sounds,
@@ -44,6 +44,13 @@ pub fn tangle() -> Rig {
   rig.move_to(:listener(:you), :streaming)
   rig.move_to(:listener(:teammates), :streaming)
   Rig(rig.gear, rig.gear.possible_wires())
+}
+
+// "Hot mic", once its suggestion has been applied.
+pub fn cooled_mic() -> Rig {
+  var rig = Example.hot_mic.rig()
+  rig.set_muted(1, named(rig, "Aux cable"), true)
+  rig
 }
 
 // A rig whose only problem is a loop, which no sound gets into and nobody hears.

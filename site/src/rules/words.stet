@@ -1,8 +1,9 @@
 // The sentences that the page builds from a rig.
-import ./gear { Listener, Node, Place, SoundId, max_name_length }
+import ./gear { Listener, Node, Place, max_name_length }
 import ./paths { reaches }
-import ./report { Feedback, Problem }
+import ./report { Feedback, Problem, Report, total_problems }
 import ./rig { NameError, Rig }
+import ./scene { Scene }
 
 pub fn what_it_can_feed(rig: Rig, node: Node) -> Text {
   computer = rig.gear.output_of(node) else panic("a listener feeds nothing")
@@ -73,16 +74,39 @@ pub fn problem_title(rig: Rig, problem: Problem) -> Text {
   }
 }
 
+pub fn where_problems_are(rig: Rig, reports: [Report]) -> Text {
+  var names = List<Text>()
+  for at, scene in rig.scenes {
+    if reports[at].problem_count() > 0 { names.push(scene.name) }
+  }
+
+  "{total_problems(reports).with_noun("problem", "problems")} to fix in {list_of(names)}"
+}
+
 pub fn feedback_title(feedback: Feedback) -> Text {
   if feedback.sounds.is_empty() { return "This loop will howl once a sound gets into it" }
   if feedback.listeners.is_empty() { return "This loop howls, though nobody hears it yet" }
   "{who_hears(feedback.listeners)} a feedback howl"
 }
 
-// Explains a silence.
-pub fn how_far_it_gets(rig: Rig, id: SoundId) -> Text {
-  channels =
-    rig.gear.nodes().filter(node => node is :channel(_) and reaches(rig.wires, :sound(id), node))
+// Explains a silence, unless mutes are all that keep the sound from its listeners.
+pub fn how_far_it_gets(rig: Rig, scene: Scene, silence: Problem) -> Text? {
+  unwired = silence.hearings.filter(it => it.blocked.is_empty()).map(it => it.listener)
+  if unwired.is_empty() { return none }
+
+  reached = rig.gear.nodes().filter(node => reaches(rig.wires, :sound(silence.id), node))
+  channels = reached.filter(node => node is :channel(_))
   if channels.is_empty() { return "It isn't plugged into any channel." }
+  if reached.any(node => scene.mutes.has(node)) {
+    return "Even with every mute off, it wouldn't get to {object(unwired)}."
+  }
+
   "It only passes through {names_of(rig, channels)}."
+}
+
+// Returns none if the path or loop is open.
+pub fn what_is_muted(rig: Rig, scene: Scene, route: [Node]) -> Text? {
+  muted = Set.of(route).keys().filter(node => scene.mutes.has(node))
+  if muted.is_empty() { return none }
+  "{names_of(rig, muted)} {if muted.size == 1 { "is" } else { "are" }} muted."
 }

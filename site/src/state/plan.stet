@@ -2,7 +2,7 @@
 import storage
 import extra/undo
 import ../rules/examples { Example }
-import ../rules/report { diagnose }
+import ../rules/report { diagnose_scenes }
 import ../rules/rig { Rig }
 import ../rules/scene { SceneId }
 
@@ -17,7 +17,7 @@ var chosen: SceneId? = none
 live saved = storage.slot("rig", Example.first_night.rig(), on.outside_change: follow_other_tab())
 
 pub live rig = @saved.value
-pub live reports = @rig.scenes.map(it => diagnose(@rig, it))
+pub live reports = diagnose_scenes(@rig)
 
 // The position of the scene that's shown. An undo can take away the one that was chosen.
 pub live shown = @rig.scenes.find_where(it => @chosen == it.id) else 0
