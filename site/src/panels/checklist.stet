@@ -3,25 +3,31 @@ import icons { Icon }
 import json { Json }
 import storage
 import widgets/toasts
-import ../rules/steps { Context, as_text, contexts_of, stages_of }
+import ../rules/report { total_problems }
+import ../rules/steps { Context, as_text, contexts_of, stages_of, tick_name }
 import ../state/plan
 
-// A tick goes by its step's words and context, so a step comes back unticked if either changes.
+// A tick goes by its step's scene, words and context, so a step is unticked if any of them changes.
 data Ticks is Json { steps: List<Text> = [], contexts: Map<Text, Context> = Map() }
 
-// Older saves have only the words.
+// Older saves have only the words, and were ticked with nothing muted.
 fn Ticks.has(self, step: Str, context: Context?) -> Bool {
-  @steps.has(step) and (not @contexts.has(step) or @contexts.get(step) == context)
+  if not @steps.has(step) { return false }
+  if @contexts.has(step) {
+    @contexts.get(step) == context
+  } else {
+    context is not some(:through_mutes(_, _))
+  }
 }
 
 live ticks = storage.slot("ticks", Ticks {})
 
 live stages = stages_of(plan.rig)
-live all_steps = @stages.flat_map(stage => stage.steps)
+live all_steps = @stages.flat_map(stage => stage.steps.map(step => tick_name(stage.scene, step)))
 live contexts = contexts_of(plan.rig)
 live done = @all_steps.filter(step => @ticks.value.has(step, @contexts.get(step)))
 
-live caution: Text? = match plan.report.problem_count() {
+live caution: Text? = match total_problems(plan.reports) {
   0 => none
   count => "This plan still has {count.with_noun("problem", "problems")}, and so will a setup that follows it."
 }
@@ -62,12 +68,13 @@ pub view Checklist() {
       <Icon name={icons.printer}/>"Print"
     </button>
   </div>
-  for stage in @stages {
+  for at, stage in @stages key at {
     <section>
       <h3>{stage.title}</h3>
       for i, step in stage.steps key i {
+        name = tick_name(stage.scene, step)
         <label>
-          <input type="checkbox" checked={@done.has(step)} on.change={tick(step, checked)}/>
+          <input type="checkbox" checked={@done.has(name)} on.change={tick(name, checked)}/>
           <span>{step}</span>
         </label>
       }

@@ -1,11 +1,11 @@
 import json
-import test_tabs { css, open_tab }
-import ../helpers { open_example, open_rig }
+import test_tabs { BrowserTab, css, open_blank_tab, open_tab }
+import ../helpers { choose_scene, open_example, open_rig, toggle_mute }
 import ../rules/examples { Example }
 import ../rules/follower { expect_to_build }
 import ../rules/gear { Listener }
 import ../rules/model
-import ../rules/test_rigs { idle_loop, random_rigs }
+import ../rules/test_rigs { cooled_mic, idle_loop, old_export, staged_rigs }
 import ../rules/words { device_of }
 
 with test_tabs
@@ -110,7 +110,7 @@ test "a loop alone is enough for the warning" {
 
 test "the checklist that's shown builds the plan, and it's the one that's copied" (seed: u32) {
   set_time_limit(120s)
-  rig = random_rigs(seed, 1)[0]
+  rig = staged_rigs(seed, 1)[0]
   tab = open_rig(rig)
   tab.click("Setup checklist")
   shown = tab.texts(css("aside section h3, aside section label"))
@@ -121,4 +121,75 @@ test "the checklist that's shown builds the plan, and it's the one that's copied
   copied = tab.copied() else panic("nothing was copied")
   expect copied.replace("[ ] ", "").replace("\n\n", "\n").trim()
     == (tab.texts(css("aside .alert")) + shown).join("\n")
+}
+
+// The first three sections have the wiring.
+fn part(scene: Int) -> Text { "aside section:nth-of-type({scene + 4})" }
+
+fn ticked_in(tab: BrowserTab, scene: Int) -> List<Text> {
+  tab.texts(css("{part(scene)} :checked + span"))
+}
+
+const headphone_check = "In your headphones, listen for Game, Team chat, Music and Alerts."
+
+test "a tick stays with its scene, whatever is added, renamed or removed" {
+  tab = open_rig(cooled_mic())
+  tab.click("Setup checklist")
+  tab.click(css("{part(0)} label", text: headphone_check))
+  tab.click("Add a scene")
+  expect [0, 1, 2].map(at => ticked_in(tab, at)) == [[headphone_check], [], []]
+
+  tab.click(css("{part(2)} label", text: "Unmute Aux cable."))
+  tab.type("Scene name", "Countdown")
+  choose_scene(tab, "Live")
+  tab.click("Remove scene")
+  expect [0, 1].map(at => ticked_in(tab, at)) == [[], ["Unmute Aux cable."]]
+
+  choose_scene(tab, "Countdown")
+  tab.click("Remove scene")
+  for _ in 0..2 { tab.click("Add a scene") }
+  expect tab.count(css("aside :checked")) == 0
+}
+
+test "a mute unticks just its own scene's checks of the listeners that it's wired to" {
+  set_time_limit(120s)
+
+  // Mic's way to the stream is muted already, which makes no difference.
+  (muted, devices): (Str, List<Text>) =
+    each(("Media", ["stream"]), ("Mic", ["chat app", "stream", "recording"]))
+  tab = open_rig(cooled_mic())
+  tab.click("Setup checklist")
+  lines = tab.texts(css("aside section :is(h3, label)"))
+  for section in 1..=5 {
+    labels = "aside section:nth-of-type({section}) label"
+    for step in tab.texts(css(labels)) { tab.click(css(labels, text: step)) }
+  }
+
+  choose_scene(tab, "Be right back")
+  expect tab.texts(css("aside section :is(h3, :checked + span)")) == lines
+  (playing, away) = (ticked_in(tab, 0), ticked_in(tab, 1))
+  toggle_mute(tab, muted)
+  expect ticked_in(tab, 0) == playing
+  expect ticked_in(tab, 1)
+    == away.filter(step => not devices.any(it => step.starts_with("In the {it}'s")))
+}
+
+test "an old plan opens with its ticks, which a mute then takes back" {
+  check = "In the chat app's microphone input, listen for Voice."
+  wires = `[{"from":{"sound":0},"to":{"channel":0}},{"from":{"channel":0},"to":{"listener":"teammates"}},{"from":{"sound":2},"to":{"channel":0}}]`
+  saved = each(`{"steps":["CHECK"]}`, `{"steps":["CHECK"],"contexts":{"CHECK":{"through":WIRES}}}`)
+  tab = open_blank_tab()
+  tab.store(:local, "rig", old_export)
+  tab.store(:local, "ticks", saved.replace("CHECK", check).replace("WIRES", wires))
+  tab.visit("/")
+  tab.click("Setup checklist")
+  expect tab.texts(css("{part(0)} h3")) == ["Sound check"] and ticked_in(tab, 0) == [check]
+  toggle_mute(tab, "Mic")
+  expect ticked_in(tab, 0) == []
+}
+
+test "the checklist warns of a problem in a scene that isn't shown" {
+  tab = open_example("Hot mic")
+  tab.click("Setup checklist")
+  expect tab.is_visible("This plan still has 1 problem, and so will a setup that follows it.")
 }

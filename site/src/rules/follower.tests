@@ -16,8 +16,13 @@ type Studio {
   seat: Computer? = none,
   places: Map<Node, Place> = Map(),
   sent: Map<Node, List<Node>> = Map(),
-  checks: Map<(Node, Node), Wish> = Map(),
+  parts: List<Part> = [],
 }
+
+// What she did for one scene. Its name is left out if it's the only one and has no mutes.
+data Part { name: Text?, switched: Map<Node, Bool> = Map(), checks: Map<(Node, Node), Wish> = Map() }
+
+fn Studio.part(self) -> edit Part { @parts[@parts.size - 1] }
 
 fn Studio.read_list(self, list: Str) -> List<Node> {
   list.replace(" and ", ", ").split_text(", ").map(name => {
@@ -49,8 +54,15 @@ fn blanks(line: Str, pattern: Str) -> List<Text>? {
 }
 
 fn Studio.follow(edit self, line: Str) {
-  if line == "Between the computers" or line == "Sound check" {
+  if line == "Between the computers" {
     @seat = none
+  } else if line.lower_ascii().contains("sound check") {
+    @seat = none
+    @parts.push(Part { name: line.cut_text(" for ").1.map(name => Text(name)) })
+  } else if blanks(line, "Mute *.") is some([name]) {
+    @switch(@read(name), true)
+  } else if blanks(line, "Unmute *.") is some([name]) {
+    @switch(@read(name), false)
   } else if line == "On the Gaming PC" {
     @seat = :gaming
   } else if line == "On the Streaming PC" {
@@ -70,13 +82,17 @@ fn Studio.follow(edit self, line: Str) {
   } else if blanks(line, "Send * nowhere.") is some([from]) {
     @send(@read(from), [])
   } else if blanks(line, "In *, listen for *.") is some([device, sounds]) {
-    for sound in @read_list(sounds) { @checks[(sound, @read(device))] = :hear }
+    for sound in @read_list(sounds) { @check(sound, @read(device), :hear) }
   } else if blanks(line, "In *, make sure that * can't be heard.") is some([device, sounds]) {
-    for sound in @read_list(sounds) { @checks[(sound, @read(device))] = :not_hear }
+    for sound in @read_list(sounds) { @check(sound, @read(device), :not_hear) }
   } else {
     panic("can't follow {line}")
   }
 }
+
+fn Studio.switch(edit self, node: Node, is_muted: Bool) { @part().switched[node] = is_muted }
+
+fn Studio.check(edit self, sound: Node, listener: Node, wish: Wish) { @part().checks[(sound, listener)] = wish }
 
 // She has to be at the right computer, with the channels already there, and is only told once.
 fn Studio.send(edit self, from: Node, targets: List<Node>) {
@@ -88,7 +104,13 @@ fn Studio.send(edit self, from: Node, targets: List<Node>) {
 // `lines` has the checklist's headings and steps, in order.
 pub fn expect_to_build(rig: Rig, lines: [Text]) {
   var studio = Studio { labels: Rig(rig.gear) }
-  for line in lines { studio.follow(line) }
+  var seen = Set<(Int, Text)>()
+  for line in lines {
+    studio.follow(line)
+
+    // A tick goes by its step's scene and words, so two alike would be ticked together.
+    expect seen.add((studio.parts.size, line))
+  }
 
   wires = studio.sent.keys().flat_map(from => studio.sent[from].map(to => Wire { from, to }))
   expect Set.of(wires) == Set.of(rig.wires) and wires.size == rig.wires.size
@@ -96,14 +118,18 @@ pub fn expect_to_build(rig: Rig, lines: [Text]) {
     expect rig.gear.place_of(node) == place and wires.any(it => it.from == node or it.to == node)
   }
 
-  for id, sound in rig.gear.sounds {
-    expect studio.sent.has(:sound(id))
-    for listener in Listener.all {
-      expect (studio.checks.get((:sound(id), :listener(listener))) else :either)
-        == sound.wish(rig.scenes[0].wishes[id], listener)
+  expect rig.gear.sounds.all((id, _) => studio.sent.has(:sound(id)))
+  for scene in rig.scenes {
+    part = studio.parts.first_where(it => it.name == scene.name or rig.scenes.size == 1) else Part { name: none }
+    for node in rig.gear.nodes() {
+      is_ever_muted = rig.scenes.any(it => it.mutes.has(node))
+      expect part.switched.get(node) == if is_ever_muted { some(scene.mutes.has(node)) } else { none }
+    }
+
+    for id, sound in rig.gear.sounds {
+      for listener in Listener.all {
+        expect (part.checks.get((:sound(id), :listener(listener))) else :either) == sound.wish(scene.wishes[id], listener)
+      }
     }
   }
-
-  // A tick goes by its step's words, so two alike would be ticked together.
-  expect Set.of(lines).size == lines.size
 }

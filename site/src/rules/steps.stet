@@ -2,9 +2,11 @@
 import ./gear { Computer, Listener, Node, Place, Wire, Wish }
 import ./paths { upstream }
 import ./rig { Rig, reading_of }
+import ./scene { Scene, SceneId, first_scene_id }
 import ./words { device_of, list_of }
 
-pub data Stage { key title: Text, steps: List<Text> }
+// The wiring's stages have no scene.
+pub data Stage { title: Text, steps: List<Text>, scene: SceneId? = none }
 
 pub fn stages_of(rig: Rig) -> List<Stage> {
   var stages: List<Stage> = [Stage { title: "Between the computers", steps: cable_steps(rig) }]
@@ -12,8 +14,7 @@ pub fn stages_of(rig: Rig) -> List<Stage> {
     stages.push(Stage { title: "On the {computer.label}", steps: computer_steps(rig, computer) })
   }
 
-  checks = Listener.all.flat_map(listener => sound_checks(rig, listener))
-  stages.push(Stage { title: "Sound check", steps: checks })
+  stages += rig.scenes.map(scene => scene_stage(rig, scene))
   stages.filter(stage => not stage.steps.is_empty())
 }
 
@@ -124,49 +125,108 @@ fn as_one_item(name: Str) -> Text {
   if is_misleading { "“{name}”" } else { name }
 }
 
+fn scene_stage(rig: Rig, scene: Scene) -> Stage {
+  mutes = switches_of(rig, scene).map(it => switch_step(rig, it))
+  checks = Listener.all.flat_map(listener => sound_checks(rig, scene, listener))
+  title: Text = if not mutes.is_empty() {
+    "Mutes and sound check for {scene.name}"
+  } else if rig.scenes.size > 1 {
+    "Sound check for {scene.name}"
+  } else {
+    "Sound check"
+  }
+
+  Stage { title, steps: mutes + checks, scene: scene.id }
+}
+
+// One mute to turn on or off, before it's put into words.
+data Switch { node: Node, is_muted: Bool }
+
+fn switches_of(rig: Rig, scene: Scene) -> List<Switch> {
+  // She ends up with just this scene's mutes, whichever scene she comes from.
+  claim every switch in result { switch.is_muted == scene.mutes.has(switch.node) }
+  claim every node: Node {
+    (any switch in result { switch.node == node })
+      == any other in rig.scenes { other.mutes.has(node) }
+  }
+
+  nodes = rig.gear.nodes().filter(node => rig.scenes.any(other => other.mutes.has(node)))
+  nodes
+    .map(node => Switch { node, is_muted: scene.mutes.has(node) })
+    // Muting comes first, so that nothing gets out on the way from one scene to the next.
+    .sorted_by(switch => not switch.is_muted)
+}
+
+fn switch_step(rig: Rig, switch: Switch) -> Text {
+  "{if switch.is_muted { "Mute" } else { "Unmute" }} {listed(rig, [switch.node])}."
+}
+
 // These go by what she wants and not by the wires, so that they'd catch a fault in the plan too.
-fn sound_checks(rig: Rig, listener: Listener) -> List<Text> {
+fn sound_checks(rig: Rig, scene: Scene, listener: Listener) -> List<Text> {
   var checks = List<Text>()
-  if sounds_wished(rig, listener, :hear) is some(wanted) {
+  if sounds_wished(rig, scene, listener, :hear) is some(wanted) {
     checks.push("In {device_of(listener)}, listen for {wanted}.")
   }
 
-  if sounds_wished(rig, listener, :not_hear) is some(unwanted) {
+  if sounds_wished(rig, scene, listener, :not_hear) is some(unwanted) {
     checks.push("In {device_of(listener)}, make sure that {unwanted} can't be heard.")
   }
 
   checks
 }
 
-fn sounds_wished(rig: Rig, listener: Listener, wish: Wish) -> Text? {
+fn sounds_wished(rig: Rig, scene: Scene, listener: Listener, wish: Wish) -> Text? {
   sounds = rig.gear.sounds
-  ids = sounds.keys().filter(id => sounds[id].wish(rig.scenes[0].wishes[id], listener) == wish)
+  ids = sounds.keys().filter(id => sounds[id].wish(scene.wishes[id], listener) == wish)
   if ids.is_empty() { none } else { listed(rig, ids.map(id => Node.sound(id))) }
 }
 
-// What a step's words leave unsaid: where it's done, or which wires a sound check tries.
-pub type Context = on(Computer) | through(Set<Wire>)
+// Two scenes can have steps with the same words. The scene that a plan starts with goes by the
+// words alone, as ticks did before there were scenes.
+pub fn tick_name(scene: SceneId?, step: Str) -> Text {
+  if scene is some(id) and id != first_scene_id { "{id}: {step}" } else { step }
+}
 
+// What a step's words leave unsaid: where it's done, or which wires and mutes a sound check tries.
+pub type Context = on(Computer) | through(Set<Wire>) | through_mutes(Set<Wire>, Set<Node>)
+
+// The keys are the ticks' names.
 pub fn contexts_of(rig: Rig) -> Map<Text, Context> {
   var contexts = Map<Text, Context>()
   for computer in Computer.all {
     for step in computer_steps(rig, computer) { contexts[step] = :on(computer) }
   }
 
-  for listener in Listener.all {
-    sources = upstream(rig.wires, :listener(listener))
-    for step in sound_checks(rig, listener) {
-      contexts[step] = :through(Set.of(rig.wires.filter(wire => sources.has(wire.to))))
+  for scene in rig.scenes {
+    for switch in switches_of(rig, scene) {
+      computer = rig.gear.output_of(switch.node) else panic("a listener can't be muted")
+      contexts[tick_name(scene.id, switch_step(rig, switch))] = :on(computer)
+    }
+
+    for listener in Listener.all {
+      context = check_context(rig, scene, listener)
+      for step in sound_checks(rig, scene, listener) {
+        contexts[tick_name(scene.id, step)] = context
+      }
     }
   }
 
   contexts
 }
 
+fn check_context(rig: Rig, scene: Scene, listener: Listener) -> Context {
+  sources = upstream(rig.wires, :listener(listener))
+  wires = Set.of(rig.wires.filter(wire => sources.has(wire.to)))
+  mutes = scene.mutes.filter(node => sources.has(node))
+  if mutes.is_empty() { :through(wires) } else { :through_mutes(wires, mutes) }
+}
+
 pub fn as_text(stages: [Stage], done: [Text]) -> Text {
   stages
     .map(stage => {
-      lines = stage.steps.map(step => "[{if done.has(step) { "x" } else { " " }}] {step}\n")
+      lines = stage.steps.map(
+        step => "[{if done.has(tick_name(stage.scene, step)) { "x" } else { " " }}] {step}\n"
+      )
       "{stage.title}\n{lines.join("")}"
     })
     .join("\n")

@@ -1,6 +1,6 @@
 import ./examples { Example, named }
 import ./follower { expect_to_build }
-import ./test_rigs { random_rigs, respelled, tangle }
+import ./test_rigs { cooled_mic, random_rigs, respelled, staged_rigs, tangle }
 
 fn lines_of(rig: Rig) -> List<Text> {
   stages_of(rig).flat_map(stage => [stage.title] + stage.steps)
@@ -52,8 +52,8 @@ test "gear that isn't wired needs no setting up" {
   expect stages_of(Rig()) == []
 }
 
-test "following the checklist builds every wire of the plan, and no other" (seed: u32) {
-  for rig in random_rigs(seed, 10) { expect_to_build(rig, lines_of(rig)) }
+test "following the checklist builds every wire and mute of the plan, and no other" (seed: u32) {
+  for rig in random_rigs(seed, 10) + staged_rigs(seed, 3) { expect_to_build(rig, lines_of(rig)) }
 }
 
 test "the checklist builds the largest tangle" { expect_to_build(tangle(), lines_of(tangle())) }
@@ -81,4 +81,18 @@ test "such a name is in quotes however it's spelled" (seed: u32) {
     rig.rename(channel, respelled(name, seed))
     expect lines_of(rig).has("Send Return cable only to “{rig.name(channel)}”.")
   }
+}
+
+test "the wiring is given once, and then each scene's mutes and sound check" {
+  stages = stages_of(cooled_mic())
+  expect stages[..3] == stages_of(Example.tidy.rig())[..3]
+  [playing, away] = stages[3..] else panic("expected two scenes")
+  expect playing.title == "Mutes and sound check for Live"
+    and playing.steps[0] == "Unmute Aux cable."
+  expect playing.steps.has(
+    "In the stream's audio track, listen for Voice, Game, Team chat, Music and Alerts."
+  )
+  expect away.title == "Mutes and sound check for Be right back"
+    and away.steps[0] == "Mute Aux cable."
+  expect away.steps.has("In the stream's audio track, make sure that Voice can't be heard.")
 }
