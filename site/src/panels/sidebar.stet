@@ -24,7 +24,9 @@ pub view Sidebar() {
 
   <aside>
     <hgroup>
-      <h2>"Who hears what" if plan.rig.scenes.size > 1 { " in {plan.scene.name}" }</h2>
+      <h2>
+        "Who hears what" if plan.rig.scenes.size > 1 { " in {plan.scene.name}" }
+      </h2>
       <p class="muted">"Press a cell to say what you want."</p>
     </hgroup>
     <Matrix/>

@@ -31,10 +31,13 @@ fn routes_in(tab: BrowserTab, rig: Rig, card: Str) -> List<Route> {
   tab.texts(css("{card} .route")).map(line => line.split_text(" → ").map(name => named(rig, name)))
 }
 
-fn loop_count(tab: BrowserTab) -> Int { tab.count(css("[data-kind=Loop], [data-kind='Muted loop']")) }
+fn loop_count(tab: BrowserTab) -> Int {
+  tab.count(css("[data-kind=Loop], [data-kind='Muted loop']"))
+}
 
 fn check_loops(tab: BrowserTab, rig: Rig, scene: Scene) {
-  (open, muted) = (routes_in(tab, rig, "[data-kind=Loop]"), routes_in(tab, rig, "[data-kind='Muted loop']"))
+  (open, muted) =
+    (routes_in(tab, rig, "[data-kind=Loop]"), routes_in(tab, rig, "[data-kind='Muted loop']"))
   loops = open + muted
   expect Set.of(open.flat_map(route => route)) == model.looping(model.as_heard(rig, scene))
   expect Set.of(loops.flat_map(route => route)) == model.looping(rig)
@@ -65,7 +68,12 @@ fn check_problems(tab: BrowserTab, rig: Rig, scene: Scene) {
         model.paths_to(if fault is :silence | :muted_leak { rig } else { heard }, id, listener)
       }
 
-      due = if fault == :echo { 1 } else { min(real.size, if fault == :silence { 1 } else { 6 }) }
+      due = if fault == :echo {
+        1
+      } else {
+        min(real.size, if fault == :silence { 1 } else { 6 })
+      }
+
       expect real.count(path => shown.has(path)) == due
       total += due
     }
@@ -85,7 +93,8 @@ fn check_verdict(tab: BrowserTab, rig: Rig, scene: Scene) {
     expect heading == ["{count.with_noun("problem", "problems")} to fix"]
   } else if not troubled.is_empty() {
     total = troubled.sum(it => model.problems(rig, it).size).with_noun("problem", "problems")
-    expect heading.map(it => it.replace(" and ", ", ")) == ["{total} to fix in {troubled.map(it => it.name).join(", ")}"]
+    expect heading.map(it => it.replace(" and ", ", "))
+      == ["{total} to fix in {troubled.map(it => it.name).join(", ")}"]
   } else if rig.gear.sounds.is_empty() {
     expect heading == []
   } else {

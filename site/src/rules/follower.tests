@@ -20,7 +20,11 @@ type Studio {
 }
 
 // What she did for one scene. Its name is left out if it's the only one and has no mutes.
-data Part { name: Text?, switched: Map<Node, Bool> = Map(), checks: Map<(Node, Node), Wish> = Map() }
+data Part {
+  name: Text?,
+  switched: Map<Node, Bool> = Map(),
+  checks: Map<(Node, Node), Wish> = Map(),
+}
 
 fn Studio.part(self) -> edit Part { @parts[@parts.size - 1] }
 
@@ -92,7 +96,9 @@ fn Studio.follow(edit self, line: Str) {
 
 fn Studio.switch(edit self, node: Node, is_muted: Bool) { @part().switched[node] = is_muted }
 
-fn Studio.check(edit self, sound: Node, listener: Node, wish: Wish) { @part().checks[(sound, listener)] = wish }
+fn Studio.check(edit self, sound: Node, listener: Node, wish: Wish) {
+  @part().checks[(sound, listener)] = wish
+}
 
 // She has to be at the right computer, with the channels already there, and is only told once.
 fn Studio.send(edit self, from: Node, targets: List<Node>) {
@@ -120,15 +126,18 @@ pub fn expect_to_build(rig: Rig, lines: [Text]) {
 
   expect rig.gear.sounds.all((id, _) => studio.sent.has(:sound(id)))
   for scene in rig.scenes {
-    part = studio.parts.first_where(it => it.name == scene.name or rig.scenes.size == 1) else Part { name: none }
+    part = studio.parts.first_where(it => it.name == scene.name or rig.scenes.size == 1)
+      else Part { name: none }
     for node in rig.gear.nodes() {
       is_ever_muted = rig.scenes.any(it => it.mutes.has(node))
-      expect part.switched.get(node) == if is_ever_muted { some(scene.mutes.has(node)) } else { none }
+      expect part.switched.get(node)
+        == if is_ever_muted { some(scene.mutes.has(node)) } else { none }
     }
 
     for id, sound in rig.gear.sounds {
       for listener in Listener.all {
-        expect (part.checks.get((:sound(id), :listener(listener))) else :either) == sound.wish(scene.wishes[id], listener)
+        expect (part.checks.get((:sound(id), :listener(listener))) else :either)
+          == sound.wish(scene.wishes[id], listener)
       }
     }
   }

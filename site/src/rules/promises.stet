@@ -151,12 +151,32 @@ pub spec fn is_faultless(rig: Rig, scene: Scene) -> Bool {
   }
 }
 
+// Whatever is muted, some loop is listed just if the wires have one.
+pub proof fn no_mute_hides_a_loop(rig: Rig, scene: Scene, report: Report) {
+  require is_report_of(rig, scene, report)
+  claim (report.feedback.size + report.muted_loops.size > 0) == has_loop(rig.wires)
+
+  loops.some_loop_is_reported(unmuted(scene, rig.wires), report.feedback.map(it => it.route))
+  prove every route: Route {
+    if is_loop(rig.wires, route) { report.feedback.size + report.muted_loops.size > 0 }
+  } by {
+    if route[..route.size - 1].find_where(node => scene.mutes.has(node)) is some(at) {
+      loops.loop_goes_round(rig.wires, route, route[at])
+      loops.loop_goes_round(rig.wires, route, route[at + 1])
+      paths.ways_join(rig.wires, route[at + 1], route[0], route[at])
+      prove rig.wires.has(Wire { from: route[at], to: route[at + 1] })
+    } else {
+      prove is_loop(unmuted(scene, rig.wires), route)
+    }
+  }
+}
+
 // The all-clear is given just when the scene has no fault and no loop, even a silent or muted one.
 pub proof fn all_clear_is_exact(rig: Rig, scene: Scene, report: Report) {
   require is_report_of(rig, scene, report)
   claim (report.problem_count() == 0) == (is_faultless(rig, scene) and not has_loop(rig.wires))
 
-  loops.some_loop_is_reported(unmuted(scene, rig.wires), report.feedback.map(it => it.route))
+  no_mute_hides_a_loop(rig, scene, report)
   if report.problems.first() is some(problem) {
     faults_are_exact(rig, scene, problem.hearings[0], problem.fault)
   } else {
@@ -173,7 +193,8 @@ pub proof fn all_clear_is_exact(rig: Rig, scene: Scene, report: Report) {
 // The plan is ready just when every one of its scenes is.
 pub proof fn readiness_is_exact(rig: Rig, reports: [Report]) {
   require are_the_reports(rig, reports)
-  claim are_all_clear(reports) == (not has_loop(rig.wires) and every scene in rig.scenes { is_faultless(rig, scene) })
+  claim are_all_clear(reports)
+    == (not has_loop(rig.wires) and every scene in rig.scenes { is_faultless(rig, scene) })
 
   prove every at, scene in rig.scenes {
     (reports[at].problem_count() == 0) == (is_faultless(rig, scene) and not has_loop(rig.wires))
@@ -183,9 +204,18 @@ pub proof fn readiness_is_exact(rig: Rig, reports: [Report]) {
 }
 
 // Muting and wishing only change their own scene, so the others keep just the faults that they had.
-pub proof fn other_scenes_keep_their_faults(before: Rig, after: Rig, changed: Int, at: Int, id: SoundId, listener: Listener, fault: Fault) {
+pub proof fn other_scenes_keep_their_faults(
+  before: Rig,
+  after: Rig,
+  changed: Int,
+  at: Int,
+  id: SoundId,
+  listener: Listener,
+  fault: Fault,
+) {
   require keeps_all_but_scene(before, after, changed), 0 <= at < before.scenes.size, at != changed
-  claim has_fault(after, after.scenes[at], id, listener, fault) == has_fault(before, before.scenes[at], id, listener, fault)
+  claim has_fault(after, after.scenes[at], id, listener, fault)
+    == has_fault(before, before.scenes[at], id, listener, fault)
 }
 
 // This is the harm to avoid, however the faults are defined. If she goes live on the all-clear,

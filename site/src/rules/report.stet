@@ -121,7 +121,8 @@ pub fn diagnose_scenes(rig: Rig) -> List<Report> {
 }
 
 pub spec fn are_the_reports(rig: Rig, reports: [Report]) -> Bool {
-  reports.size == rig.scenes.size and every at, scene in rig.scenes { is_report_of(rig, scene, reports[at]) }
+  reports.size == rig.scenes.size
+    and every at, scene in rig.scenes { is_report_of(rig, scene, reports[at]) }
 }
 
 // The page only says "Ready to go live" when this is true.

@@ -6,7 +6,7 @@ import ./gear {
   Wish, max_channels, max_sounds,
 }
 import ./old_rig { RigV1 }
-import ./scene { Scene, SceneId, max_scenes, can_share_a_rig, first_scene }
+import ./scene { Scene, SceneId, can_share_a_rig, carries_over, first_scene, max_scenes }
 
 pub type Rig {
   pub readonly gear: Gear,
@@ -40,6 +40,9 @@ pub fn Rig.new(
   claim every wire: Wire {
     result.wires.has(wire) == (wires.has(wire) and gear.allows(wire))
   }
+
+  claim result.scenes.size == scenes.size
+  claim every at, scene in scenes { carries_over(scene, result.scenes[at], gear) }
 
   var allowed = List<Wire>()
   for wire in wires {
@@ -97,6 +100,9 @@ pub fn Rig.spell(self, route: [Node]) -> Text { route.map(node => @name(node)).j
 // Returns none if the rig has no room for another.
 pub fn Rig.add_sound(edit self, kind: SoundKind, computer: Computer) -> ignorable Node? {
   claim keeps_marks(old @gear, @gear)
+  claim if result is some(node) {
+    every scene in @scenes { not scene.mutes.has(node) }
+  }
 
   id = try SoundId.of(first_free(@gear.sounds.keys()))
   name = unused_name(kind.label, it => @node_named(it) is not none)
@@ -108,6 +114,9 @@ pub fn Rig.add_sound(edit self, kind: SoundKind, computer: Computer) -> ignorabl
 // Returns none if the rig has no room for another.
 pub fn Rig.add_channel(edit self, place: Place) -> ignorable Node? {
   claim keeps_marks(old @gear, @gear)
+  claim if result is some(node) {
+    every scene in @scenes { not scene.mutes.has(node) }
+  }
 
   id = try ChannelId.of(first_free(@gear.channels.keys()))
   stem = if place.is_cable() { "Cable" } else { "Channel" }
@@ -117,6 +126,8 @@ pub fn Rig.add_channel(edit self, place: Place) -> ignorable Node? {
 }
 
 fn first_free(ids: [Int]) -> Int {
+  claim not ids.has(result)
+
   var id = 0
   while ids.has(id) { id += 1 }
   id

@@ -58,14 +58,28 @@ table usual_wishes(kind: SoundKind) -> Wishes {
   else   => Wishes { you: :hear, viewers: :hear, recording: :hear }
 }
 
+// `after` has all that `before` said about this gear, and no more mutes.
+pub spec fn carries_over(before: Scene, after: Scene, gear: Gear) -> Bool {
+  after.id == before.id
+    and after.name == before.name
+    and (every id, wishes in before.wishes {
+      not gear.sounds.has(id) or after.wishes.get(id) == wishes
+    })
+    and every node: Node {
+      after.mutes.has(node) == (before.mutes.has(node) and gear.can_mute(node))
+    }
+}
+
 // Forgets what the gear no longer has, and gives its new sounds the usual wishes.
 pub fn Scene.fitted_to(self, gear: Gear) -> Scene {
-  claim result.fits(gear) and result.id == @id
-  claim every node: Node {
-    result.mutes.has(node) == (@mutes.has(node) and gear.can_mute(node))
-  }
+  claim result.fits(gear) and carries_over(self, result, gear)
 
   var wishes = Map<SoundId, Wishes>()
-  for id, sound in gear.sounds { wishes[id] = @wishes.get(id) else usual_wishes(sound.kind) }
+  for id, sound in gear.sounds {
+    invariant every kept, it in wishes { not @wishes.has(kept) or @wishes.get(kept) == it }
+
+    wishes[id] = @wishes.get(id) else usual_wishes(sound.kind)
+  }
+
   Scene { ..self, wishes, mutes: @mutes.filter(node => gear.can_mute(node)) }
 }

@@ -58,7 +58,7 @@ pub spec fn keeps_scenes(before: Rig, after: Rig) -> Bool {
   after.scenes.size == before.scenes.size and every at, scene in before.scenes {
     after.scenes[at].id == scene.id
       and after.scenes[at].name == scene.name
-      and after.scenes[at].wishes == scene.wishes
+      and every id, wishes in scene.wishes { after.scenes[at].wishes.get(id) == wishes }
   }
 }
 

@@ -45,9 +45,7 @@ pub fn toggle(node: Node) {
 pub fn toggle_pin(row: Str, lit: Highlight) {
   was_pinned = @pinned_row == row
   clear()
-  if not was_pinned {
-    @pinned = Tracing { row, highlight: lit, stamp: @stamp }
-  }
+  if not was_pinned { @pinned = Tracing { row, highlight: lit, stamp: @stamp } }
 }
 
 pub fn hover(lit: Highlight) {
