@@ -193,10 +193,12 @@ fn gains_fault(
   claim result == not adds_no_fault(before, after, at, id, listener)
 
   may_silence = not reaches(before.scenes[at].open_wires(safe), :sound(id), :listener(listener))
-  faults_of(after, after.scenes[at], id, listener).any(fault => {
-    not faults_of(before, before.scenes[at], id, listener).has(fault)
-      and not (fault == :silence and may_silence)
-  })
+  prove may_silence == is_at_risk(before, before.scenes[at], id, listener)
+
+  faults = faults_of(after, after.scenes[at], id, listener)
+  if faults.is_empty() { return false }
+  known = faults_of(before, before.scenes[at], id, listener)
+  faults.any(fault => not known.has(fault) and not (fault == :silence and may_silence))
 }
 
 fn faults_of(rig: Rig, scene: Scene, id: SoundId, listener: Listener) -> List<Fault> {
