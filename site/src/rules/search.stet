@@ -11,6 +11,9 @@ import ./sketch {
 const whole_budget = 12_000
 const single_budget = 600
 
+// How many to share among a flaw's scenes, when mending it in one at a time.
+const scenes_budget = 240
+
 // How many more to judge after an answer is found, in the hope of a shorter one.
 const polish_budget = 2500
 
@@ -237,7 +240,7 @@ fn as_reported(rig: Rig, take flaw: Flaw) -> Flaw {
 }
 
 // Each flaw with its budget. One that's in several scenes may only be mendable in some, so it comes
-// again for each of them, with a share of the budget.
+// again for each of them, with a smaller budget.
 fn portions(flaws: [Flaw]) -> List<(Flaw, Int)> {
   var found = List<(Flaw, Int)>()
   for flaw in flaws {
@@ -245,7 +248,7 @@ fn portions(flaws: [Flaw]) -> List<(Flaw, Int)> {
     scenes = positions_in(flaw.scenes)
     if scenes.size == 1 { continue }
     for at in scenes {
-      found.push((Flaw { ..flaw, scenes: sketch.bit(at) }, single_budget / scenes.size))
+      found.push((Flaw { ..flaw, scenes: sketch.bit(at) }, scenes_budget / scenes.size))
     }
   }
 

@@ -84,6 +84,17 @@ test "the largest tangle is untangled" {
   expect first_report(suggested(tangle())).problem_count() == 0
 }
 
+test "the largest tangle is untangled in six scenes, each with its own mutes" {
+  set_time_limit(120s)
+  var rig = tangle()
+  for at in 1..6 {
+    rig.add_scene(at - 1, at)
+    for node in [Node.sound(at), :channel(at)] { rig.set_muted(at, node, true) }
+  }
+
+  expect is_ready(suggested(rig))
+}
+
 test "a suggestion ends every private leak and loop, and otherwise only takes faults away" (
   example: Example,
   tweaks: List<Tweak>,
