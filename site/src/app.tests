@@ -2,7 +2,7 @@ import json
 import test_tabs { css, open_blank_tab, open_tab, role, wait }
 import ./helpers { has_wire, lit_wires, open_example, open_rig, problems }
 import ./rules/examples { Example }
-import ./rules/test_rigs { old_export, random_rigs }
+import ./rules/test_rigs { old_export, staged_rigs }
 
 with test_tabs
 
@@ -39,7 +39,7 @@ test "her own plan isn't lost if she looks at an example and then reloads" {
 
 test "each of her last ten plans can be had back without Undo, whatever replaced it" {
   set_time_limit(120s)
-  rigs = random_rigs(1, 10)
+  rigs = staged_rigs(1, 10)
   tab = open_rig(rigs[0])
   for at, rig in rigs[1..] {
     if at % 2 == 0 {
@@ -120,6 +120,21 @@ test "the page fits a phone" {
   expect not tab.overflows_horizontally(css("html"))
 }
 
+test "on a phone, the settings bar doesn't hide what has the focus, however long the scene's name" {
+  set_time_limit(120s)
+  var rig = Example.hot_mic.rig()
+  rig.rename_scene(0, "W".repeat(24))
+  tab = open_rig(rig)
+  tab.resize(360, 640)
+  tab.press_in("Voice", "enter")
+  expect not tab.overflows_horizontally(css("html"))
+  while not tab.is_focused("Recording") {
+    tab.press("tab")
+    wait(400ms)
+    expect not tab.bounding_box(css(":focus")).overlaps(tab.bounding_box(css(".inspector")))
+  }
+}
+
 test "Tab shows each control, and the tip and the paths that pointing at it would" {
   set_time_limit(120s)
   tab = open_tab("/")
@@ -155,5 +170,6 @@ test "Tab shows each control, and the tip and the paths that pointing at it woul
 
 test "random use never panics or hangs" {
   set_time_limit(120s)
-  open_example(each("The howl", "One cable short", "Start from scratch")).run_random_steps(50)
+  open_example(each("The howl", "One cable short", "Hot mic", "Start from scratch"))
+    .run_random_steps(50)
 }

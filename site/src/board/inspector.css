@@ -18,3 +18,4 @@
 p { margin: 0; color: #b4b1c2; font-size: 0.8125rem }
 b { color: var(--foreground) }
 .name { width: 11rem }
+label { overflow-wrap: anywhere }
