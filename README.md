@@ -14,11 +14,13 @@ only been tried in Chromium.
 
 1. **Wire the board.** Press a sound, channel, cable or listener to trace it, and then + or − to
    plug or unplug a wire. You can also drag from a bright socket. The bar under the board renames,
-   moves and removes things, and marks a sound private.
+   moves, mutes and removes things, and marks a sound private.
 2. **Say what you want.** Each cell of "Who hears what" can be Wanted, Unwanted or Either way.
-3. **Read the problems.** Point at one to light its paths. "Suggest a fix" previews a rewiring for
-   you to apply, and tells you if one more cable or channel would do it.
-4. **Work through the setup checklist,** or copy or print it.
+3. **Add a scene** for the countdown or a break, and change its mutes and wishes. The bar at the
+   top chooses, renames and removes scenes, and counts each one's problems. "Hot mic" has two.
+4. **Read the problems.** Point at one to light its paths. "Suggest a fix" previews wires and mutes
+   on each scene's board for you to apply, and tells you if one more cable or channel would do it.
+5. **Work through the setup checklist,** or copy or print it.
 
 The plan is kept in the browser. Export and Open carry it to another, and Ctrl+Z undoes a change.
 Undo lasts until the tab is reloaded, or another tab changes the plan. Opening an example or a file
@@ -63,7 +65,8 @@ The brief leaves these open.
 - The checklist gives the wiring once, and then each scene's mutes, unmutes and sound check. Those
   ticks belong to their scene, whatever it's renamed to, and a new scene has none. A sound check
   also comes back unticked if its scene's mute changes on anything that's wired to its listener.
-- A plan from before there were scenes opens with its ticks, as one scene, Live, with no mutes.
+- A plan from before there were scenes opens with its ticks, as one scene, Live, with no mutes. The
+  page as it was then can't read a plan that's saved or exported now.
 
 ## Limits
 
@@ -82,9 +85,20 @@ The brief leaves these open.
 ## The rules, and how they're checked
 
 The proofs hold for every plan. They reach as far as the values that the page draws from, and
-promises.stet has those about the report. **What the page draws, and all of its wording, is only
-tested.** Tests open it on random plans, with any gear on either computer, and compare the problems,
-paths, verdict and table that it shows with a slow model of the rules above.
+promises.stet has those about each scene's report. **What the page draws, and all of its wording, is
+only tested.** Tests open it on random plans, with any gear, scenes and mutes, and compare the
+problems, paths, verdict and table that it shows with a slow model of the rules above.
+
+**A mute passes nothing, and hides no danger.** It's proved that no path that's said to be heard has
+a mute on it. Doubles, echoes, leaks, silences and howls below go by the wires that a scene leaves
+open. It's proved that a private sound that only mutes hold back is listed, and that every muted
+channel that's on a loop is on a listed one. Those paths and loops are proved to be real and to have
+a mute on them, and so is a silence's path, which it has just if the wires do. Naming what's muted is
+only tested.
+
+**Scenes are independent.** It's proved that muting or wishing in one scene changes nothing else in
+the plan, and that every other scene keeps the same faults. That their reports stay the same in
+every detail is only tested.
 
 **A sound that reaches a listener by two paths is always flagged, with both paths shown.** It's
 proved that it's listed as a problem, and that the paths to show include both, or six different ones
@@ -99,39 +113,44 @@ a loop is on a reported one, and that each reported loop is real and has the rig
 listeners. A sound is proved to howl for a listener just when some loop lies between them. Making
 the report always ends, and can't panic, given enough stack and memory. Its speed isn't proved. The
 largest tangle, with 432 wires, is tested, and so is a maze that makes the search for an echo work
-hard. Each report took under a tenth of a second when it was measured by hand.
+hard. The largest plans that were tried by hand, with six scenes, each opened in under a second.
 
-**"Ready to go live" is true.** The page goes by the number of problems, which is proved to be 0
-just when the plan has none of those faults and no loop, even one with no sound in it. Then every
-wanted sound is heard, no unwanted one is, none is heard twice, and no private one gets to the
-viewers or the recording. That any other number is right is only tested.
+**"Ready to go live" is true.** The page goes by a test that's proved to pass just when no scene has
+any of those faults, and there's no loop, even a muted one or one with no sound in it. Then in every
+scene each wanted sound is heard, no unwanted one is, none is heard twice, and no private one has a
+path to the viewers or the recording. That any count but 0 is right is only tested.
 
 **A suggested reassignment never sends a private sound to the viewers or the recording, and causes
 no new problem.** The search isn't proved, so these rules are checked on every call, and a proposal
 that fails is dropped. The check is proved. In any suggestion that's returned:
 
-- No private sound has any way to the viewers or the recording, and none was unmarked or removed.
-- There's no loop, and no listener has a new kind of fault with any sound. The one exception is a
-  new silence, and only if every way from that sound to that listener took a wire that was on a loop
-  or in a private leak.
-- The listed changes give just that wiring.
+- Even with every mute off, there's no loop, and no private sound has any way to the viewers or the
+  recording.
+- The gear, the private marks, and the scenes' names and wishes are as they were.
+- In no scene does a listener have a new kind of fault with any sound. The one exception is a new
+  silence, and only if every open way from that sound to that listener took a wire that, with every
+  mute off, was on a loop or in a private leak.
+- The listed changes give just those wires and mutes.
 
 It's only tested that the search ends and finds fixes, that the check never has to drop one, and
 that each change is needed. The same goes for silencing nothing where unplugging a few wires would
-do, for the missing cable that's named, and for the page withdrawing a suggestion when the plan
-changes.
+do, for the missing cable that's named, for a plan with one scene and no mutes getting the
+suggestion that it did before there were scenes, and for the page withdrawing a suggestion when the
+plan changes.
 
 **The checklist gives every wire of the plan, and no other.** That's proved of each computer's steps
 before they're put into words. So is that every sound has a step, and that the channels and cables
-to set up are just those that have a wire. Their wording, their gathering into one list and the
-sound check are only tested: a test follows the words on the page for random plans, and has to end
-up with the same wiring.
+to set up are just those that have a wire. So is that a scene's steps mute just its mutes, and unmute
+just what only other scenes mute. Their wording, their gathering into one list and the sound checks
+are only tested: a test follows the words on the page for random plans, and has to end up with the
+same wires and mutes.
 
 **Editing.** It's proved that a plan never has a repeated wire or one that its gear doesn't allow,
 though which wires the gear allows is only tested. It's also proved that + and − change only their
 own wire, and that Private sets its own sound's mark and no other's. So is that adding, moving,
-renaming, wishing and removing leave the mark of every sound that remains. A plan from a file or
-from storage has its wires checked as it's read.
+renaming, wishing and removing leave the mark of every sound that remains. It's proved that a
+plan has one to six scenes, which only mute things that it has, and that a new thing is muted in none.
+A plan from a file or from storage has its wires and scenes checked as it's read.
 
 Everything else is only tested, including the board, names, ticks, the keyboard, saving and undo.
 Printing is tested in Chromium's print styles, but not on a printer. Its colors are checked by
@@ -141,8 +160,9 @@ test/print.py, which needs Python 3.10 or later.
 
 | In site/src | |
 |-|-|
-| rules/ | Plain types and functions, and all the claims. Start with gear.stet, promises.stet and suggestion.stet |
-| state/ | The saved plan, the earlier ones, the selection, and the suggestion on offer |
+| rules/ | Plain types and functions, and all the claims. Start with gear.stet, scene.stet, promises.stet and suggestion.stet |
+| state/ | The saved plan, the earlier ones, the scene shown, the selection, and the suggestion on offer |
+| scene_bar.stet | The scenes' tabs, and their buttons |
 | board/ | The patch board |
 | panels/ | The table, the problems, the suggested fix and the checklist |
 
@@ -154,6 +174,7 @@ shortcuts. It leaves out these parts:
 
 - extra/zoomable, because the board stretches to fit, and a drag on it makes a wire.
 - extra/panes, because the two halves become one scrolling column in a narrow window.
-- extra/sortable, because the order of sounds and channels means nothing.
+- extra/sortable, because the order of sounds and channels means nothing, and scenes stay in the
+  order that they were added.
 - The combobox's MultiSelect, because a channel's few possible wires are offered on the board.
 - Dialogs, because any change to the plan can be undone, so none needs confirming.
