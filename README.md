@@ -96,9 +96,9 @@ channel that's on a loop is on a listed one. Those paths and loops are proved to
 a mute on them, and so is a silence's path, which it has just if the wires do. Naming what's muted is
 only tested.
 
-**Scenes are independent.** It's proved that muting or wishing in one scene changes nothing else in
-the plan, and that every other scene keeps the same faults. That their reports stay the same in
-every detail is only tested.
+**Scenes are independent.** It's proved that muting or wishing in one scene changes nothing outside
+it, and that every other scene keeps the same faults. That their reports stay the same in every
+detail is only tested.
 
 **A sound that reaches a listener by two paths is always flagged, with both paths shown.** It's
 proved that it's listed as a problem, and that the paths to show include both, or six different ones

@@ -95,6 +95,6 @@ view Routes(hearing: Hearing, fault: Fault) {
 view PathLine(route: Route) {
   <RouteLine route={route} mutes={plan.scene.mutes}/>
   if words.what_is_muted(plan.rig, plan.scene, route) is some(sentence) {
-    <p class="muted blame">{sentence}</p>
+    <p class="muted">{sentence}</p>
   }
 }

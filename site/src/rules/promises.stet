@@ -166,6 +166,7 @@ pub proof fn no_mute_hides_a_loop(rig: Rig, scene: Scene, report: Report) {
       paths.ways_join(rig.wires, route[at + 1], route[0], route[at])
       prove rig.wires.has(Wire { from: route[at], to: route[at + 1] })
     } else {
+      // With no mute on it, it's an ordinary loop.
       prove is_loop(unmuted(scene, rig.wires), route)
     }
   }

@@ -244,8 +244,6 @@ proof fn takes_no_step(
     takes_no_step(onward, steps, stops, to, nearer, path, stop_at, at + 1)
   }
 
-  prove gets_to_stop(path[at..], stop_at - at, stops, nearer + steps)
-
   // So path[at] isn't one of the steps, since those were all ruled out.
   prove not is_ruled_out(onward, path[at], stops, to, nearer + steps)
 }
