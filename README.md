@@ -10,6 +10,12 @@ only been tried in Chromium.
     stet test           # runs the tests, and with --scripts, test/print.py too
     stet release        # writes the site to site/dist
 
+## An open question
+
+**Should a suggestion mend the rest, when a loop or a private leak is hard-wired all the way?** The
+ticket says to mend what can be mended and list what's left, but no suggestion may leave a loop or a
+private leak. That rule is kept, so the page offers nothing, says why, and names what's hard-wired.
+
 ## Using it
 
 1. **Wire the board.** Press a sound, channel, cable or listener to trace it, and then + or − to
@@ -67,6 +73,19 @@ The brief leaves these open.
   also comes back unticked if its scene's mute changes on anything that's wired to its listener.
 - A plan from before there were scenes opens with its ticks, as one scene, Live, with no mutes. The
   page as it was then can't read a plan that's saved or exported now.
+
+## Hard-wired things
+
+- Any sound, channel or cable can be marked **Hard-wired**, for all scenes at once. It keeps its mark
+  when it's moved or renamed. New things are unmarked, as is everything in examples and old plans.
+- A suggestion never plugs in or unplugs a wire that leaves a hard-wired thing, even one that feeds
+  nothing, and never changes a mark. It may change what feeds it, and mute or unmute it as usual. So
+  in a plan with one scene, it still mutes nothing.
+- When a suggestion leaves problems, or there's none, the page names all that's hard-wired. A missing
+  cable or channel is only named if it would fix everything with the marks as they are.
+- Marks don't limit your own edits, and never change who hears what, the problems, the checklist or
+  its ticks. Setting or clearing one is a change like any other: it's saved, it can be undone, and
+  it withdraws a suggestion.
 
 ## Limits
 
