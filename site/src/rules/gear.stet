@@ -49,7 +49,13 @@ pub fn Wishes.of(self, listener: Listener) -> edit Wish {
   }
 }
 
-pub data Sound { name: Name, kind: SoundKind, computer: Computer, is_private: Bool }
+pub data Sound {
+  name: Name,
+  kind: SoundKind,
+  computer: Computer,
+  is_private: Bool,
+  is_hard_wired: Bool = false,
+}
 
 // Whether this listener must not hear the sound, whatever was wished.
 pub fn Sound.is_barred_from(self, listener: Listener) -> Bool {
@@ -74,7 +80,7 @@ pub fn Computer.mixer(self) -> Place {
   if self == :gaming { :gaming_mixer } else { :streaming_mixer }
 }
 
-pub data Channel { name: Name, place: Place }
+pub data Channel { name: Name, place: Place, is_hard_wired: Bool = false }
 
 pub type Node = sound(SoundId) | channel(ChannelId) | listener(Listener)
 pub data Wire { from: Node, to: Node }
@@ -117,6 +123,15 @@ pub fn Gear.can_mute(self, node: Node) -> Bool {
   match node {
     :sound(id) => @sounds.has(id)
     :channel(id) => @channels.has(id)
+    :listener(_) => false
+  }
+}
+
+// A suggestion leaves a hard-wired thing feeding just what it feeds now.
+pub fn Gear.is_hard_wired(self, node: Node) -> Bool {
+  match node {
+    :sound(id) => @sounds.get(id)?.is_hard_wired == true
+    :channel(id) => @channels.get(id)?.is_hard_wired == true
     :listener(_) => false
   }
 }

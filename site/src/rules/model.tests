@@ -39,6 +39,12 @@ pub fn cables(rig: Rig) -> List<Node> {
     .map(id => Node.channel(id))
 }
 
+pub fn hard_wired(rig: Rig) -> List<Node> {
+  sounds = rig.gear.sounds.keys().filter(id => rig.gear.sounds[id].is_hard_wired)
+  channels = rig.gear.channels.keys().filter(id => rig.gear.channels[id].is_hard_wired)
+  sounds.map(id => Node.sound(id)) + channels.map(id => Node.channel(id))
+}
+
 pub fn echoes(rig: Rig, id: SoundId, listener: Listener) -> List<Route> {
   match (rig.gear.sounds[id].kind, listener) {
     (:chat, :teammates) => paths_to(rig, id, listener)

@@ -1,6 +1,7 @@
-import ./examples { Example }
+import ./examples { Example, named }
+import ./model
 import ./rig { Rig }
-import ./test_rigs { old_export }
+import ./test_rigs { old_export, unmarked_export }
 
 test "an old export opens as one scene, Live, with the wishes that it had" {
   expect Rig.from_file(old_export) == Example.first_night.rig()
@@ -13,4 +14,18 @@ test "an old export opens as one scene, Live, with the wishes that it had" {
 test "an old export is still refused if it has an impossible wire, or a repeated one" {
   wire = each(`{"from":{"sound":0},"to":{"channel":8}}`, `{"from":{"sound":0},"to":{"channel":0}}`)
   expect Rig.from_file(old_export.replace(`"wires":[`, `"wires":[` + "{wire},")) is none
+}
+
+test "an export with scenes, from before things could be hard-wired, opens as it was" {
+  var rig = Example.hot_mic.rig()
+  rig.set_muted(0, named(rig, "Game"), true)
+  expect Rig.from_file(unmarked_export) == rig
+}
+
+test "nothing is hard-wired in an old export or an example" {
+  for text in [old_export, unmarked_export] {
+    expect model.hard_wired(Rig.from_file(text) else panic("refused")) == []
+  }
+
+  for example in Example.all { expect model.hard_wired(example.rig()) == [] }
 }

@@ -162,6 +162,14 @@ pub fn Rig.set_private(edit self, id: SoundId, is_private: Bool) {
   @change_gear(gear => if edit gear.sounds.get(id) is some(sound) { sound.is_private = is_private })
 }
 
+pub fn Rig.set_hard_wired(edit self, node: Node, is_hard_wired: Bool) {
+  match node {
+    :sound(id) => if edit @gear.sounds.get(id) is some(it) { it.is_hard_wired = is_hard_wired }
+    :channel(id) => if edit @gear.channels.get(id) is some(it) { it.is_hard_wired = is_hard_wired }
+    :listener(_) => {}
+  }
+}
+
 // Only the scene at this position has changed, if that.
 pub spec fn keeps_all_but_scene(before: Rig, after: Rig, at: Int) -> Bool {
   identical(after.gear, before.gear)

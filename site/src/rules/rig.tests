@@ -1,5 +1,8 @@
 import json
-import ./test_rigs { random_rigs, respelled }
+import ./model
+import ./report { diagnose_scenes }
+import ./steps { contexts_of, stages_of }
+import ./test_rigs { marked_rigs, random_rigs, respelled }
 
 // Voice → Channel → You, all on the gaming PC.
 fn small_rig() -> Rig {
@@ -135,5 +138,45 @@ test "an edit leaves the other sounds, the other wires and every private mark al
 }
 
 test "any rig reads back from its file" (seed: u32) {
-  for rig in random_rigs(seed, 3) { expect Rig.from_file(json.encode(rig)) == rig }
+  for rig in random_rigs(seed, 3) + marked_rigs(seed, 3) {
+    expect Rig.from_file(json.encode(rig)) == rig
+  }
+}
+
+test "a hard-wired thing keeps its mark through any edit, and a new thing has none" (seed: u32) {
+  rig = marked_rigs(seed, 1)[0]
+  marked = model.hard_wired(rig)
+  for node in marked {
+    var edited = copy rig
+    edited.rename(node, "Renamed")
+    for computer in Computer.all { edited.move_to(node, computer) }
+    if node is :sound(id) { edited.set_private(id, true) }
+    edited.set_muted(0, node, true)
+    expect model.hard_wired(edited) == marked
+
+    edited.remove(node)
+    edited.add_sound(:game, :gaming)
+    edited.add_channel(:cable_to_streaming)
+    expect model.hard_wired(edited) == marked.filter(other => other != node)
+  }
+}
+
+test "marks change no report, no step of the checklist and no tick" (seed: u32) {
+  set_time_limit(120s)
+  rig = marked_rigs(seed, 1)[0]
+  var plain = copy rig
+  for node in rig.gear.nodes() { plain.set_hard_wired(node, false) }
+  expect model.hard_wired(plain) == [] and plain.wires == rig.wires and plain.scenes == rig.scenes
+  expect stages_of(plain) == stages_of(rig) and contexts_of(plain) == contexts_of(rig)
+
+  // A report has a copy of each sound, with its mark.
+  var reports = diagnose_scenes(rig)
+  for edit report in reports {
+    for edit it in report.hearings { it.sound.is_hard_wired = false }
+    for edit problem in report.problems {
+      for edit it in problem.hearings { it.sound.is_hard_wired = false }
+    }
+  }
+
+  expect reports == diagnose_scenes(plain)
 }

@@ -14,6 +14,9 @@ import ./scene { Scene, first_scene }
 // "First night", as the page exported it before there were scenes.
 pub const old_export: Str = embed "old_first_night.json"
 
+// "Hot mic" with Game muted in Live, as the page exported it before things could be hard-wired.
+pub const unmarked_export: Str = embed "old_hot_mic.json"
+
 pub fn first_report(rig: Rig) -> Report { diagnose(rig, rig.scenes[0]) }
 
 pub type Tweak = toggle(u8) | wish(SoundId, Listener, Wish) | make_private(SoundId)
@@ -107,6 +110,18 @@ fn stage(edit rng: Rng, edit rig: Rig, scene_count: Int) {
       }
     }
   }
+}
+
+// The same, with a few, many or all of their things hard-wired.
+pub fn marked_rigs(seed: u32, count: Int) -> List<Rig> {
+  var rng = random.new(seed ^ 1), rigs = staged_rigs(seed, count)
+  for edit rig in rigs { mark_some(edit rng, edit rig) }
+  rigs
+}
+
+fn mark_some(edit rng: Rng, edit rig: Rig) {
+  odds = pick(edit rng, [0.15, 0.3, 0.3, 0.5, 0.5, 0.7, 1.0])
+  for node in rig.gear.nodes() { rig.set_hard_wired(node, rng.chance(odds)) }
 }
 
 // Rigs that are known to have a fix. Each scene wishes for what it hears, and then some wires and
