@@ -91,6 +91,9 @@ pub fn Rig.toggle(edit self, wire: Wire) {
   if @wires.has(wire) { @disconnect(wire) } else { @connect(wire) }
 }
 
+// The wires that a suggestion can't unplug.
+pub fn Rig.hard_wires(self) -> List<Wire> { @wires.filter(wire => @gear.is_hard_wired(wire.from)) }
+
 pub fn Rig.name(self, node: Node) -> Text {
   @gear.name_of(node) else panic("the node isn't in this rig")
 }

@@ -20,7 +20,9 @@ const polish_budget = 2500
 type Search {
   rig: Rig,
   goals: Goals,
+  // The wires that there may be. Those from a hard-wired pin are there already, and have to stay.
   allowed: Sketch,
+  hard_wired: List<Pin>,
   mixer: List<Pin>,
   cables: List<Pin>,
   starts_muted: Bool = false,
@@ -28,16 +30,19 @@ type Search {
 
 fn Search.new(rig: Rig) -> Search {
   gear = rig.gear
+  free_wires = gear.possible_wires().filter(wire => not gear.is_hard_wired(wire.from))
   Search {
     rig,
     goals: Goals(rig),
-    allowed: Sketch(gear.possible_wires()),
+    allowed: Sketch(free_wires + rig.hard_wires()),
+    hard_wired: gear.nodes().filter(node => gear.is_hard_wired(node)).map(pin_of),
     mixer: gear.nodes().filter(node => gear.is_mixer_channel(node)).map(pin_of),
     cables: gear.cables().map(pin_of),
   }
 }
 
 // Returns wires and mutes with as few flaws as could be found, and as like the rig's as possible.
+// Every loop and private leak must have a wire that can be unplugged.
 pub fn better_sketch(rig: Rig) -> Sketch {
   search = Search(rig)
   start = Sketch(rig.wires, rig.scenes)
@@ -48,16 +53,20 @@ pub fn better_sketch(rig: Rig) -> Sketch {
 
 pub fn can_be_flawless(rig: Rig) -> Bool { Search(rig).wire_afresh() is not none }
 
-// With one scene, unplugging does all that a mute could, and can't come off by accident.
+// With one scene it unplugs instead, since a mute can come off by accident.
 fn Search.may_mute(self) -> Bool { @rig.scenes.size > 1 }
 
-// Starts with no wires. Several scenes also start with everything muted, and open what they need.
+// Starts with just the hard wires. Several scenes also start with everything muted, and open what
+// they need. One scene keeps her mutes on hard-wired things, as it has no other way to quiet those.
 fn Search.wire_afresh(self) -> Sketch? {
-  if not @may_mute() { return @mend(Sketch([]), [], whole_budget) }
+  mutes = if @may_mute() {
+    Set.of(@rig.gear.nodes().filter(node => @rig.gear.can_mute(node)))
+  } else {
+    @rig.scenes[0].mutes.filter(node => @rig.gear.is_hard_wired(node))
+  }
 
-  mutes = Set.of(@rig.gear.nodes().filter(node => @rig.gear.can_mute(node)))
-  start = Sketch([], @rig.scenes.map(scene => Scene { ..scene, mutes }))
-  opening = Search { ..self, starts_muted: true }
+  start = Sketch(@rig.hard_wires(), @rig.scenes.map(scene => Scene { ..scene, mutes }))
+  opening = Search { ..self, starts_muted: @may_mute() }
   opening.mend(start, [], whole_budget)
 }
 
@@ -122,15 +131,20 @@ fn Search.remedies(self, current: Sketch, flaw: Flaw) -> List<List<Link>> {
   scenes = positions_in(flaw.scenes)
   groups: List<List<Int>> = if scenes.size > 1 { [scenes, [scenes[0]]] } else { [scenes] }
   if flaw.kind == :missing { return @openings(current, flaw, groups) }
-  if @is_urgent(flaw) { return links_behind(current, flaw).map(link => [link]) }
+  if @is_urgent(flaw) { return @cuts(links_behind(current, flaw)) }
 
   wires = links_behind(current, flaw, at: scenes[0])
-  var remedies: List<List<Link>> = wires.map(link => [link])
+  var remedies = @cuts(wires)
   if @may_mute() {
     for pin in senders(wires) { remedies += groups.map(group => mutes_of([pin], group)) }
   }
 
   remedies
+}
+
+// The ways to unplug one of these wires.
+fn Search.cuts(self, wires: [Link]) -> List<List<Link>> {
+  wires.filter(((from, _)) => not @hard_wired.has(Pin(from))).map(link => [link])
 }
 
 // The ways to unmute something on a sound's way to a listener, or to open a direct route.
@@ -209,7 +223,7 @@ fn links_behind(current: Sketch, flaw: Flaw, at: Int? = none) -> List<Link> {
 fn Search.mend_urgent(self, start: Sketch) -> Sketch {
   var current = start
   while current.flaws(@goals).first_where(flaw => @is_urgent(flaw)) is some(flaw) {
-    current = current.toggled(links_behind(current, flaw)[..1])
+    current = current.toggled(@cuts(links_behind(current, flaw))[0])
   }
 
   known =

@@ -110,6 +110,7 @@ pub fn suggest(rig: Rig) -> Suggestion? {
     }
   }
 
+  if has_hard_wired_danger(rig) { return none }
   proposed = propose(rig)
   if has_private_leak(proposed) or feeds_back(proposed) { return none }
   for at in 0..rig.scenes.size {
@@ -123,8 +124,16 @@ pub fn suggest(rig: Rig) -> Suggestion? {
     MuteChanges { mute: after.difference(before), unmute: before.difference(after) }
   })
 
+  if (unplug + plug).any(wire => rig.gear.is_hard_wired(wire.from)) { return none }
   found = Suggestion { rig: proposed, unplug, plug, mutes }
   if found.change_count() == 0 { none } else { found }
+}
+
+// The hard wires alone make a loop or a private leak. No suggestion may leave one of those, and
+// none could end this one.
+pub fn has_hard_wired_danger(rig: Rig) -> Bool {
+  bare = Rig(rig.gear, rig.hard_wires(), rig.scenes)
+  has_private_leak(bare) or feeds_back(bare)
 }
 
 fn propose(rig: Rig) -> Rig {
@@ -219,6 +228,7 @@ fn faults_of(rig: Rig, scene: Scene, id: SoundId, listener: Listener) -> List<Fa
 
 // Returns a place where one more channel or cable would let every problem be mended.
 pub fn missing_channel(rig: Rig) -> Place? {
+  if has_hard_wired_danger(rig) { return none }
   Place.all.first_where(place => {
     var larger = copy rig
     larger.add_channel(place) is not none and search.can_be_flawless(larger)

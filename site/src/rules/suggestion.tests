@@ -1,9 +1,11 @@
+import json
 import ./examples { Example, named, patch }
 import ./gear { SoundKind }
 import ./model
 import ./report { diagnose }
 import ./test_rigs {
-  Tweak, calmed, first_report, idle_loop, random_rigs, spoiled_rigs, staged_rigs, tangle, tweaked,
+  Tweak, calmed, first_report, idle_loop, marked_rigs, random_rigs, spoiled_rigs, staged_rigs,
+  tangle, tweaked, with_marks,
 }
 
 fn suggested(rig: Rig) -> Rig { (suggest(rig) else panic("no suggestion")).rig }
@@ -113,8 +115,29 @@ test "that holds in every scene, whatever is muted" (seed: u32) {
   for rig in staged_rigs(seed, 2) { check_suggestion(rig) }
 }
 
+test "that holds whatever is hard-wired, unless a loop or a private leak is" (seed: u32) {
+  set_time_limit(120s)
+  for rig in marked_rigs(seed, 2) {
+    is_stuck = model.has_loop_or_private_leak(Rig(rig.gear, hard_wires_of(rig).keys()))
+    expect has_hard_wired_danger(rig) == is_stuck
+    if is_stuck {
+      expect suggest(rig) is none and missing_channel(rig) is none
+    } else {
+      check_suggestion(rig)
+    }
+  }
+}
+
+fn hard_wires_of(rig: Rig) -> Set<Wire> {
+  Set.of(rig.wires.filter(wire => model.hard_wired(rig).has(wire.from)))
+}
+
 fn check_suggestion(rig: Rig) {
   offered = suggest(rig)?.rig else rig
+  expect offered.gear == rig.gear and hard_wires_of(offered) == hard_wires_of(rig)
+  if rig.scenes is [only] {
+    expect offered.scenes[0].mutes.all(node => only.mutes.has(node))
+  }
 
   // A proposal that the check dropped would only show as "No better wiring was found".
   proposed = propose(rig)
@@ -167,7 +190,7 @@ test "nothing is silenced if unplugging a few stray wires would do" (seed: u32) 
 // So a sound is only silenced where plugging it back in would do harm.
 test "every change in a suggestion is needed" (seed: u32) {
   set_time_limit(120s)
-  for rig in random_rigs(seed, 3) + staged_rigs(seed, 1) {
+  for rig in random_rigs(seed, 3) + staged_rigs(seed, 1) + marked_rigs(seed, 1) {
     suggestion = suggest(rig) else continue
     for wire in suggestion.unplug + suggestion.plug {
       var undone = copy suggestion.rig
@@ -191,6 +214,16 @@ test "adding the channel that's named lets everything be fixed" (seed: u32) {
     var larger = copy rig
     larger.add_channel(missing_channel(rig) else continue)
     expect is_ready(suggest(larger)?.rig else larger)
+  }
+}
+
+test "it does so with the marks as they are" (seed: u32) {
+  set_time_limit(120s)
+  for rig in marked_rigs(seed, 2) {
+    var larger = copy rig
+    larger.add_channel(missing_channel(rig) else continue)
+    fixed = suggest(larger)?.rig else larger
+    expect is_ready(fixed) and hard_wires_of(fixed) == hard_wires_of(rig)
   }
 }
 
@@ -234,4 +267,41 @@ test "one scene with no mutes gets the suggestions that it always did" {
   }
 
   expect sum == 2092512720
+}
+
+// The sum is what the last program without hard-wired things gave for these plans.
+test "scenes with nothing hard-wired get the suggestions that they always did" {
+  set_time_limit(120s)
+  var sum: u32 = 0
+  for rig in staged_rigs(0, 40) {
+    offered = suggest(rig)?.rig else rig
+    told = json.encode(offered.wires) + json.encode(offered.scenes)
+    for byte in "{told}; {missing_channel(rig)?.name else ""}".bytes {
+      sum = sum *% 31 +% u32(byte)
+    }
+  }
+
+  expect sum == 408418050
+}
+
+test "a hard-wired loop or private leak gets no suggestion, until one wire of it is free" {
+  (example, names): (Example, List<Str>) = each(
+    (Example.first_night, ["Family call", "Desktop", "Capture card", "Stream mix"]),
+    (Example.howl, ["Return cable", "Desktop", "Capture card", "Stream mix"]),
+  )
+  var rig = with_marks(example.rig(), names)
+  rig.set_muted(0, named(rig, "Desktop"), each(false, true))
+  expect suggest(rig) is none and missing_channel(rig) is none
+  rig.set_hard_wired(named(rig, names[each(0..4)]), false)
+  expect not model.has_loop_or_private_leak(suggested(rig))
+}
+
+test "one scene may have a hard-wired thing unmuted, but not muted" {
+  var rig = with_marks(Example.tidy.rig(), ["Music", "Media"])
+  rig.set_muted(0, named(rig, "Media"), true)
+  expect suggest(rig)?.change_count() == 1 and suggested(rig).scenes[0].mutes.is_empty()
+
+  rig.set_muted(0, named(rig, "Media"), false)
+  rig.set_wish(0, 3, :viewers, :not_hear)
+  expect suggest(rig) is none and missing_channel(rig) is none
 }

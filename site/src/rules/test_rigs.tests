@@ -56,6 +56,11 @@ pub fn cooled_mic() -> Rig {
   rig
 }
 
+pub fn with_marks(take rig: Rig, names: [Str]) -> Rig {
+  for name in names { rig.set_hard_wired(named(rig, name), true) }
+  rig
+}
+
 // A rig whose only problem is a loop, which no sound gets into and nobody hears.
 pub fn idle_loop() -> Rig {
   var rig = Example.tidy.rig()
@@ -125,12 +130,13 @@ fn mark_some(edit rng: Rng, edit rig: Rig) {
 }
 
 // Rigs that are known to have a fix. Each scene wishes for what it hears, and then some wires and
-// mutes are changed.
-pub fn spoiled_rigs(seed: u32, count: Int, changes: Int) -> List<Rig> {
+// mutes are changed, though no wire that leaves a hard-wired thing.
+pub fn spoiled_rigs(seed: u32, count: Int, changes: Int, has_marks: Bool = false) -> List<Rig> {
   var rng = random.new(seed), rigs = List<Rig>()
   for drawn in staged_rigs(seed, count) {
     var rig = contented(drawn)
-    wires = rig.gear.possible_wires()
+    if has_marks { mark_some(edit rng, edit rig) }
+    wires = rig.gear.possible_wires().filter(wire => not model.hard_wired(rig).has(wire.from))
     if wires.is_empty() { continue }
     for _ in 0..changes {
       (wire, at) = (pick(edit rng, wires), rng.below(rig.scenes.size))
