@@ -2,6 +2,7 @@
 // trusted, since suggestion.stet checks whatever it proposes.
 import ./hearing { Fault, trace_sound }
 import ./rig { Rig }
+import ./routes { Routes }
 import ./scene { Scene }
 import ./sketch {
   Flaw, FlawSet, Goals, Link, Pin, Sketch, mute_link, pin_of, positions_in, without,
@@ -20,24 +21,18 @@ const polish_budget = 2500
 type Search {
   rig: Rig,
   goals: Goals,
-  // The wires that there may be. Those from a hard-wired pin are there already, and have to stay.
-  allowed: Sketch,
+  routes: Routes,
   hard_wired: List<Pin>,
-  mixer: List<Pin>,
-  cables: List<Pin>,
   starts_muted: Bool = false,
 }
 
 fn Search.new(rig: Rig) -> Search {
   gear = rig.gear
-  free_wires = gear.possible_wires().filter(wire => not gear.is_hard_wired(wire.from))
   Search {
     rig,
     goals: Goals(rig),
-    allowed: Sketch(free_wires + rig.hard_wires()),
+    routes: Routes(rig),
     hard_wired: gear.nodes().filter(node => gear.is_hard_wired(node)).map(pin_of),
-    mixer: gear.nodes().filter(node => gear.is_mixer_channel(node)).map(pin_of),
-    cables: gear.cables().map(pin_of),
   }
 }
 
@@ -147,7 +142,7 @@ fn Search.cuts(self, wires: [Link]) -> List<List<Link>> {
   wires.filter(((from, _)) => not @hard_wired.has(Pin(from))).map(link => [link])
 }
 
-// The ways to unmute something on a sound's way to a listener, or to open a direct route.
+// The ways to unmute something on a sound's way to a listener, or to open a route.
 fn Search.openings(self, current: Sketch, flaw: Flaw, groups: [List<Int>]) -> List<List<Link>> {
   var openings = List<List<Link>>()
   has_mutes = current.has_mutes()
@@ -157,7 +152,7 @@ fn Search.openings(self, current: Sketch, flaw: Flaw, groups: [List<Int>]) -> Li
     }
   }
 
-  for route in @routes(flaw.from, flaw.to) {
+  for route in @routes.between(flaw.from, flaw.to) {
     plugs = route.filter(((from, to)) => not current.has(from, to))
     if has_mutes {
       openings += opened(current, plugs, senders(route), groups)
@@ -191,21 +186,6 @@ fn senders(wires: [Link]) -> List<Pin> {
 
 fn mutes_of(pins: [Pin], scenes: [Int]) -> List<Link> {
   pins.flat_map(pin => scenes.map(at => mute_link(at, pin)))
-}
-
-// The direct ways from a sound to a listener: through one channel, or through two and a cable.
-fn Search.routes(self, sound: Pin, listener: Pin) -> List<List<Link>> {
-  var routes = List<List<Link>>()
-  for first in @mixer.filter(pin => @allowed.has(sound, pin)) {
-    if @allowed.has(first, listener) { routes.push([(sound, first), (first, listener)]) }
-    for cable in @cables.filter(pin => @allowed.has(first, pin)) {
-      for last in @mixer.filter(pin => @allowed.has(cable, pin) and @allowed.has(pin, listener)) {
-        routes.push([(sound, first), (first, cable), (cable, last), (last, listener)])
-      }
-    }
-  }
-
-  routes
 }
 
 // The wires on the way from the flaw's start to its end, in a scene or else with every mute off.

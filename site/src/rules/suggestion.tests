@@ -4,8 +4,8 @@ import ./gear { SoundKind }
 import ./model
 import ./report { diagnose }
 import ./test_rigs {
-  Tweak, calmed, first_report, idle_loop, marked_rigs, random_rigs, spoiled_rigs, staged_rigs,
-  tangle, tweaked, with_marks,
+  Tweak, calmed, first_report, idle_loop, marked_rigs, random_rigs, roundabout_rigs, spoiled_rigs,
+  staged_rigs, tangle, tweaked, with_marks,
 }
 
 fn suggested(rig: Rig) -> Rig { (suggest(rig) else panic("no suggestion")).rig }
@@ -232,6 +232,23 @@ test "a fix is found for scenes that are known to have one" (seed: u32) {
   for rig in spoiled_rigs(seed, 2, 8) { expect is_ready(suggest(rig)?.rig else rig) }
 }
 
+test "a fix is found that works round what's hard-wired, if there's known to be one" (seed: u32) {
+  set_time_limit(120s)
+  for rig in spoiled_rigs(seed, 1, 8, has_marks: true) + roundabout_rigs(seed, 1) {
+    expect is_ready(suggest(rig)?.rig else rig)
+  }
+}
+
+test "a sound that nothing can be done for doesn't keep the rest from being mended" (seed: u32) {
+  set_time_limit(120s)
+  var rig = copy roundabout_rigs(seed, 1)[0]
+  stuck = rig.add_sound(:game, :gaming) else panic("there's room for a sixth sound")
+  rig.set_hard_wired(stuck, true)
+  var mended = suggest(rig)?.rig else rig
+  mended.remove(stuck)
+  expect is_ready(mended)
+}
+
 test "a hot mic takes one mute, in just its scene" {
   rig = Example.hot_mic.rig()
   suggestion = suggest(rig) else panic("no suggestion")
@@ -304,4 +321,22 @@ test "one scene may have a hard-wired thing unmuted, but not muted" {
   rig.set_muted(0, named(rig, "Media"), false)
   rig.set_wish(0, 3, :viewers, :not_hear)
   expect suggest(rig) is none and missing_channel(rig) is none
+}
+
+test "a sound that's hard-wired to the other computer is brought back by a cable" {
+  var rig = Example.tidy.rig()
+  rig.disconnect(Wire { from: named(rig, "Desktop"), to: :listener(:you) })
+  rig = with_marks(rig, ["Game", "Team chat", "Desktop"])
+  suggestion = suggest(rig) else panic("no suggestion")
+  expect suggestion.change_count() == 1 and is_ready(suggestion.rig)
+  expect suggestion.plug == [Wire { from: named(rig, "Capture card"), to: named(rig, "Monitor") }]
+}
+
+test "one scene is rewired afresh without losing the mute that quiets a hard-wired thing" {
+  var rig = with_marks(Example.tidy.rig(), ["Music", "Media"])
+  rig.set_wish(0, 3, :viewers, :not_hear)
+  rig.set_muted(0, named(rig, "Media"), true)
+  expect is_ready(rig)
+  rig.remove(named(rig, "Return cable"))
+  expect missing_channel(rig) == Place.cable_to_gaming
 }

@@ -153,6 +153,31 @@ pub fn spoiled_rigs(seed: u32, count: Int, changes: Int, has_marks: Bool = false
   rigs
 }
 
+// Rigs that are known to have a fix, though it may take long ways round. Each thing fed one or two
+// others, and then those that aren't hard-wired lost some of their wires.
+pub fn roundabout_rigs(seed: u32, count: Int) -> List<Rig> {
+  var rng = random.new(seed), rigs = List<Rig>()
+  for _ in 0..count {
+    var drawn = Example.unwired.rig()
+    stage(edit rng, edit drawn, pick(edit rng, [1, 1, 2, 3]))
+    possible = drawn.gear.possible_wires()
+    for node in drawn.gear.nodes() {
+      wires = possible.filter(wire => wire.from == node)
+      for _ in 0..min(wires.size, 2) { drawn.connect(pick(edit rng, wires)) }
+    }
+
+    var rig = contented(drawn)
+    mark_some(edit rng, edit rig)
+    for wire in copy rig.wires {
+      if not model.hard_wired(rig).has(wire.from) and rng.chance(0.5) { rig.disconnect(wire) }
+    }
+
+    rigs.push(rig)
+  }
+
+  rigs
+}
+
 fn contented(drawn: Rig) -> Rig {
   var rig = Rig(drawn.gear, [], drawn.scenes)
   ids = rig.gear.sounds.keys()

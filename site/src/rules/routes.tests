@@ -1,0 +1,40 @@
+import ./examples { Example, named, patch }
+import ./gear { Place }
+import ./test_rigs { tangle, with_marks }
+
+fn spelled(rig: Rig, sound: Str, listener: Str) -> List<Text> {
+  routes = Routes(rig).between(pin_of(named(rig, sound)), pin_of(named(rig, listener)))
+  routes.map(route => rig.spell(route[1..].map(((from, _)) => sketch.node_at(from))))
+}
+
+test "with nothing hard-wired, a route takes one channel, or two and a cable" {
+  rig = Example.tidy.rig()
+  expect spelled(rig, "Game", "You") == ["Mic", "Desktop", "Headset"]
+  expect spelled(rig, "Game", "Viewers").size == 3 * 2 * 3
+}
+
+test "a route only leaves a hard-wired thing by a wire that it has" {
+  rig = with_marks(Example.tidy.rig(), ["Game", "Desktop", "Capture card"])
+  expect spelled(rig, "Game", "Recording") == [
+    "Desktop → Capture card → Stream mix",
+    "Desktop → Capture card → Stream mix → Monitor",
+    "Desktop → Capture card → Stream mix → Media",
+  ]
+  expect spelled(with_marks(Example.unwired.rig(), ["Game"]), "Game", "You") == []
+}
+
+test "the budget takes no route from the largest rig with nothing hard-wired" {
+  var rig = Rig()
+  rig.add_sound(:game, :gaming)
+  for (place, count) in [(Place.gaming_mixer, 5), (:cable_to_streaming, 5), (:streaming_mixer, 6)] {
+    for _ in 0..count { rig.add_channel(place) }
+  }
+
+  expect spelled(rig, "Game", "Viewers").size == 5 * 5 * 6
+}
+
+test "the routes through a hard-wired tangle come to an end" {
+  var rig = tangle()
+  for node in rig.gear.nodes() { rig.set_hard_wired(node, true) }
+  expect 16 <= spelled(rig, "Call", "You").size < trail_budget + 16
+}
