@@ -1,6 +1,8 @@
 import json
 import test_tabs { css, open_blank_tab, open_tab, role, wait }
-import ./helpers { has_wire, lit_wires, open_example, open_rig, problems }
+import ./helpers {
+  hard_wired, has_wire, lit_wires, open_example, open_rig, problems, toggle_hard_wired,
+}
 import ./rules/examples { Example }
 import ./rules/test_rigs { old_export, staged_rigs }
 
@@ -98,6 +100,41 @@ test "an exported plan opens in another browser" {
   expect has_wire(other, "Return cable → Desktop")
 }
 
+test "a mark outlasts a rename, a move, a reload and an export, but not removal" {
+  tab = open_example("Ready to go live")
+  toggle_hard_wired(tab, ["Music", "Capture card"])
+  tab.click("Music")
+  tab.type("Name", "Playlist")
+  tab.click("On the Gaming PC")
+  marked: List<Text> = ["Playlist", "Capture card"]
+  expect hard_wired(tab) == marked and tab.count(css("[data-wire^=Playlist]")) == 0
+  tab.reload()
+  expect hard_wired(tab) == marked
+
+  tab.click("Export")
+  other = open_tab("/", browser: "streaming")
+  other.add_file("plan.json", "application/json", tab.downloads()[0].text().bytes)
+  other.type(css("input[type=file]"), "plan.json")
+  expect hard_wired(other) == marked
+
+  tab.click("Capture card")
+  tab.click("Remove")
+  tab.click("Add a cable to Streaming")
+  expect hard_wired(tab) == ["Playlist"] and not tab.is_checked("Hard-wired")
+}
+
+test "an example that she has only marked is set aside with its marks" {
+  tab = open_example("Ready to go live")
+  toggle_hard_wired(tab, ["Game"])
+  tab.click("Examples")
+  tab.click("Ready to go live")
+  expect hard_wired(tab) == []
+  tab.reload()
+  tab.click("Examples")
+  tab.click("Before “Ready to go live”")
+  expect hard_wired(tab) == ["Game"]
+}
+
 test "a file that isn't a plan is refused, and changes nothing" {
   tab = open_tab("/")
   tab.add_file("scenes.json", "application/json", `{"scenes": []}`.bytes)
@@ -164,7 +201,7 @@ test "Tab shows each control, and the tip and the paths that pointing at it woul
     }
   }
 
-  expect cells == 24 and tips == 5
+  expect cells == 24 and tips == 6
   expect lit_wires(tab).has("Music → Monitor")
 }
 

@@ -53,6 +53,17 @@ pub fn wish(tab: BrowserTab, cell: Str, choice: Str) {
   tab.click(css("[role=menuitemradio]", text: choice))
 }
 
+pub fn hard_wired(tab: BrowserTab) -> List<Text> { tab.texts(css(".face:has(.hard-wired) .name")) }
+
+// Sets or clears each thing's mark, by keyboard.
+pub fn toggle_hard_wired(tab: BrowserTab, names: [Str]) {
+  for name in names {
+    tab.press_in(name, "enter")
+    tab.press_in("Hard-wired", "space")
+    tab.click("Done")
+  }
+}
+
 // Mutes or unmutes something in the scene that's shown.
 pub fn toggle_mute(tab: BrowserTab, name: Str) {
   tab.press_in(name, "enter")

@@ -37,6 +37,7 @@ fn describe(node: Node) -> Text {
 }
 
 const private_tip = "Keep it from the viewers and the recording"
+const hard_wired_tip = "Suggestions won't change what it feeds"
 
 view Settings(node: Node) {
   fn remove() {
@@ -75,6 +76,16 @@ view Settings(node: Node) {
       on.change={plan.change(rig => rig.set_muted(plan.shown, node, checked))}
     />
     "Mute in {plan.scene.name}"
+  </label>
+  <label data-tip={hard_wired_tip}>
+    <input
+      type="checkbox"
+      role="switch"
+      data-tip={hard_wired_tip}
+      checked={plan.rig.gear.is_hard_wired(node)}
+      on.change={plan.change(rig => rig.set_hard_wired(node, checked))}
+    />
+    <span>"Hard-wired "<Icon name={icons.pin}/></span>
   </label>
   <button class="ghost" on.click={remove()}><Icon name={icons.trash_2}/>"Remove"</button>
 }

@@ -1,5 +1,7 @@
-import test_tabs { css, open_tab, role, wait }
-import ../helpers { has_wire, open_example, open_rig, problems }
+import test_tabs { css, open_blank_tab, open_tab, role, wait }
+import ../helpers {
+  hard_wired, has_wire, open_example, open_rig, problems, toggle_hard_wired, toggle_mute,
+}
 import ../rules/test_rigs { tangle }
 import ../rules/rig { Rig }
 
@@ -136,4 +138,57 @@ test "the headphones and the chat app can each move to the other computer" {
   tab.click("On the Streaming PC")
   tab.click("Plug Media into {listener}")
   expect has_wire(tab, "Media → {listener}")
+}
+
+test "a sound, a channel or a cable is hard-wired in one step that can be undone" {
+  name = each("Family call", "Desktop", "Capture card")
+  tab = open_tab("/")
+  before = tab.texts(css("aside"))
+  tab.press_in(name, "enter")
+  tab.press_in("Hard-wired", "space")
+  expect hard_wired(tab) == [name] and tab.attribute(name, "aria-description") == "Hard-wired"
+  expect tab.texts(css("aside")) == before and tab.count(css(".face .lock")) == 1
+  tab.press("ctrl+z")
+  expect hard_wired(tab) == [] and not tab.is_checked("Hard-wired") and tab.is_disabled("Undo")
+  tab.press("ctrl+shift+z")
+  tab.click("Hard-wired")
+  expect hard_wired(tab) == []
+  tab.click("Undo")
+  expect hard_wired(tab) == [name] and tab.is_checked("Hard-wired")
+}
+
+test "a listener can't be hard-wired" {
+  tab = open_tab("/")
+  tab.click("You")
+  expect not tab.is_visible("Hard-wired")
+  tab.click("Mic")
+  expect tab.is_visible("Hard-wired")
+}
+
+test "she can still plug, unplug and mute a hard-wired thing" {
+  tab = open_tab("/")
+  toggle_hard_wired(tab, ["Game"])
+  tab.click("Game")
+  tab.click("Unplug Game from Desktop")
+  tab.click("Plug Game into Headset")
+  tab.click("Done")
+  toggle_mute(tab, "Game")
+  expect has_wire(tab, "Game → Headset") and not has_wire(tab, "Game → Desktop")
+  expect tab.attribute("Game", "aria-description") == "Muted, hard-wired"
+}
+
+test "on a phone, a tap sets the mark, which shows clear of the name, the lock and a mute's tag" {
+  set_time_limit(120s)
+  tab = open_blank_tab()
+  tab.add_touch_screen()
+  tab.resize(360, 740)
+  tab.visit("/")
+  for name in ["Family call", "Return cable"] {
+    for target in [name, "Hard-wired", "Mute in Live", "Done"] { tab.tap(target) }
+  }
+
+  pins = tab.bounding_boxes(css(".hard-wired svg"))
+  others = tab.bounding_boxes(css(".face :is(.name, .lock, .mute-tag)"))
+  expect pins.size == 2 and pins.all(pin => pin.width >= 10.0)
+  expect not pins.any(pin => others.any(other => other.overlaps(pin)))
 }

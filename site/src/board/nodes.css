@@ -49,6 +49,23 @@
 .to-mute { background: var(--bad) }
 .to-unmute { background: #fff }
 
+/* The pin is under the socket whose wires it holds, where it's clear of a mute's tag. */
+.hard-wired {
+  position: absolute;
+  right: -12px;
+  bottom: -5px;
+  display: grid;
+  place-items: center;
+  width: 16px;
+  height: 16px;
+  border-radius: 4px;
+  background: #c9c4e4;
+  box-shadow: 0 0 0 2px #0d0c14;
+  font-size: 0.75rem;
+  --sound: #0d0c14;
+}
+.cable .hard-wired { right: auto; left: -12px }
+
 .trouble {
   position: absolute;
   top: -8px;
@@ -119,6 +136,6 @@
   .listener .face { padding: 0 0 0 4px }
   .listener .name { overflow: visible; white-space: nowrap }
   .plug { width: 24px; height: 24px }
-  .face :global(svg:not(.lock)) { display: none }
+  .face :global(svg:not(.lock, .pin)) { display: none }
   .lamps i { width: 5px }
 }

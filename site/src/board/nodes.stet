@@ -12,10 +12,18 @@ import ./layout { Spot, board_width, node_width }
 
 fn percent(width: F64) -> F64 { width * 100.0 / board_width }
 
+table describe_marks(is_muted: Bool, is_hard_wired: Bool) -> Text? {
+  true  | true  => "Muted, hard-wired"
+  true  | false => "Muted"
+  false | true  => "Hard-wired"
+  false | false => none
+}
+
 pub view NodeBox(rig: Rig, spot: Spot) {
   name = rig.gear.name_of(spot.node) else return
   is_selected = focus.selected == spot.node
   is_muted = plan.scene.mutes.has(spot.node)
+  is_hard_wired = rig.gear.is_hard_wired(spot.node)
 
   <div
     class="node {node_class(spot.node)}"
@@ -30,7 +38,7 @@ pub view NodeBox(rig: Rig, spot: Spot) {
     <button
       class="plain face"
       aria-label={name}
-      aria-description={if is_muted { "Muted" } else { none }}
+      aria-description={describe_marks(is_muted, is_hard_wired)}
       aria-pressed={is_selected}
       on.click={focus.toggle(spot.node)}
     >
@@ -44,6 +52,9 @@ pub view NodeBox(rig: Rig, spot: Spot) {
         </span>
       }
       <MuteTag node={spot.node}/>
+      if is_hard_wired {
+        <span class="hard-wired"><Icon name={icons.pin} class="pin"/></span>
+      }
       if spot.node is :listener(listener) and plan.report.troubles(listener) {
         <span class="trouble">"!"</span>
       }

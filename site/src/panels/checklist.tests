@@ -1,11 +1,13 @@
 import json
 import test_tabs { BrowserTab, css, open_blank_tab, open_tab }
-import ../helpers { choose_scene, open_example, open_rig, toggle_mute }
+import ../helpers {
+  choose_scene, hard_wired, open_example, open_rig, toggle_hard_wired, toggle_mute,
+}
 import ../rules/examples { Example }
 import ../rules/follower { expect_to_build }
 import ../rules/gear { Listener }
 import ../rules/model
-import ../rules/test_rigs { cooled_mic, idle_loop, old_export, staged_rigs }
+import ../rules/test_rigs { cooled_mic, idle_loop, old_export, staged_rigs, unmarked_export }
 import ../rules/words { device_of }
 
 with test_tabs
@@ -192,4 +194,27 @@ test "the checklist warns of a problem in a scene that isn't shown" {
   tab = open_example("Hot mic")
   tab.click("Setup checklist")
   expect tab.is_visible("This plan still has 1 problem, and so will a setup that follows it.")
+}
+
+test "hard-wiring things leaves every step as it was, and ticked" {
+  tab = open_example("Ready to go live")
+  tab.click("Setup checklist")
+  steps = tab.texts(css("aside section label"))
+  for step in steps { tab.click(step) }
+  toggle_hard_wired(tab, ["Music", "Capture card"])
+  expect hard_wired(tab) == ["Capture card", "Music"] and tab.is_visible("25 of 25 done")
+  expect tab.texts(css("aside section :checked + span")) == steps
+}
+
+test "a plan that was saved before things could be hard-wired opens with its ticks" {
+  tab = open_blank_tab()
+  tab.store(:local, "rig", unmarked_export)
+  tab.store(
+    :local,
+    "ticks",
+    `{"steps":["1: Unmute Game."],"contexts":{"1: Unmute Game.":{"on":"gaming"}}}`,
+  )
+  tab.visit("/")
+  tab.click("Setup checklist")
+  expect hard_wired(tab) == [] and [0, 1].map(at => ticked_in(tab, at)) == [[], ["Unmute Game."]]
 }
