@@ -2,7 +2,7 @@
 import icons { Icon }
 import ../rules/gear { Node, Wire }
 import ../rules/report { are_all_clear, total_problems }
-import ../rules/suggestion { MuteChanges }
+import ../rules/suggestion { MuteChanges, has_hard_wired_danger }
 import ../state/advice { Advice }
 import ../state/plan
 import ../rules/words
@@ -72,9 +72,16 @@ view Proposal(current: Advice) {
     }
   } else {
     <h3>"No better wiring was found"</h3>
-    if current.missing is none {
+    if has_hard_wired_danger(plan.rig) {
+      <p>
+        "A loop or a private leak is hard-wired all the way, and a suggestion never leaves one in place. Unplug it yourself, or clear a mark on it."
+      </p>
+    } else if current.missing is none {
       <p>"Try adding channels or cables, or set some cells to “Either way”."</p>
     }
+  }
+  if not are_all_clear(current.afterward) and words.what_is_hard_wired(plan.rig) is some(marks) {
+    <p class="marks"><Icon name={icons.pin}/>" {marks}"</p>
   }
   if current.missing is some(place) {
     <p>"With one more {words.channel_at(place)}, everything could be fixed."</p>

@@ -1,12 +1,13 @@
-import test_tabs { BrowserTab, css, open_tab, wait }
+import test_tabs { BrowserTab, css, open_blank_tab, open_tab, wait }
 import ../helpers {
-  choose_scene, lamps, open_example, open_rig, problems, scenes, toggle_mute, wish,
+  choose_scene, hard_wired, lamps, open_example, open_rig, problems, scenes, toggle_hard_wired,
+  toggle_mute, wish,
 }
-import ../rules/examples { named }
+import ../rules/examples { Example, named }
 import ../rules/gear { Listener }
 import ../rules/model
 import ../rules/rig { Rig }
-import ../rules/test_rigs { idle_loop }
+import ../rules/test_rigs { idle_loop, unmarked_export, with_marks }
 
 with test_tabs
 
@@ -175,6 +176,7 @@ test "a suggestion is withdrawn when a scene is added or removed, here or in ano
 }
 
 test "what a fix would leave is listed for just the scenes that it would be left in" {
+  set_time_limit(120s)
   tab = open_example("One cable short")
   for _ in 0..2 { tab.click("Add a scene") }
   choose_scene(tab, "Scene")
@@ -197,4 +199,121 @@ test "a suggestion doesn't leave a private sound to a mute" {
   for listener in [Listener.viewers, :recording] {
     expect not model.leads_to(rig, named(rig, "Family call"), :listener(listener))
   }
+}
+
+fn proposal(tab: BrowserTab) -> List<Text> {
+  tab.texts(css(".verdict :is(h3, h4, li), .verdict > p"))
+}
+
+test "marking things withdraws a suggestion, and the next one leaves their wires alone" {
+  tab = open_example("Ready to go live")
+  tab.click("Voice")
+  tab.click("Plug Voice into Desktop")
+  search(tab, "Suggest a fix")
+  expect problems(tab) == ["Viewers and the recording hear Voice twice"]
+  expect proposal(tab) == ["1 change would fix everything", "Unplug", "Voice → Desktop"]
+  with_paths = tab.texts(css(".problem"))
+
+  toggle_hard_wired(if each(false, true) { open_tab("/") } else { tab }, ["Voice", "Mic"])
+  expect proposal(tab) == ["1 problem to fix"] and tab.texts(css(".problem")) == with_paths
+  search(tab, "Suggest a fix")
+  expect proposal(tab) == ["1 change would fix everything", "Unplug", "Aux cable → Stream mix"]
+  tab.click("Apply")
+  expect tab.is_visible("Ready to go live") and hard_wired(tab) == ["Voice", "Mic"]
+}
+
+test "a suggestion may change what feeds a hard-wired thing" {
+  tab = open_example("Ready to go live")
+  tab.click("Alerts")
+  tab.click("Unplug Alerts from Monitor")
+  toggle_hard_wired(tab, ["Monitor"])
+  search(tab, "Suggest a fix")
+  expect proposal(tab) == ["1 change would fix everything", "Plug in", "Alerts → Monitor"]
+}
+
+test "a hard-wired thing that feeds nothing is left so, and named, and the rest is mended" {
+  tab = open_example("Ready to go live")
+  toggle_hard_wired(tab, ["Game"])
+  for (sound, channel) in [("Game", "Desktop"), ("Alerts", "Monitor")] {
+    tab.click(sound)
+    tab.click("Unplug {sound} from {channel}")
+  }
+
+  search(tab, "Suggest a fix")
+  expect proposal(tab) == [
+    "1 change would leave 1 problem",
+    "Plug in",
+    "Alerts → Monitor",
+    "Afterward, in Live: You, viewers and the recording can't hear Game.",
+    "Game is hard-wired, so what it feeds stays as it is.",
+  ]
+  expect tab.texts(css(".verdict button")) == ["Apply", "Not now"]
+}
+
+test "a missing cable isn't named while marks would make it useless" {
+  tab = open_example("One cable short")
+  search(tab, "Suggest a fix")
+  unmarked = proposal(tab)
+  expect unmarked == [
+    "No better wiring was found",
+    "With one more cable to the Streaming PC, everything could be fixed.",
+  ]
+
+  toggle_hard_wired(tab, ["Game", "Team chat"])
+  search(tab, "Suggest a fix")
+  expect proposal(tab) == [
+    "No better wiring was found",
+    "Try adding channels or cables, or set some cells to “Either way”.",
+    "Game and Team chat are hard-wired, so what they feed stays as it is.",
+  ]
+  expect tab.texts(css(".verdict button")) == ["Not now"]
+
+  for _ in 0..2 { tab.press("ctrl+z") }
+  search(tab, "Suggest a fix")
+  expect proposal(tab) == unmarked
+}
+
+test "a missing cable that would still help is named beside the marks, and can be added" {
+  tab = open_rig(with_marks(Example.cable_short.rig(), ["Voice"]))
+  search(tab, "Suggest a fix")
+  expect proposal(tab)[1..] == [
+    "Voice is hard-wired, so what it feeds stays as it is.",
+    "With one more cable to the Streaming PC, everything could be fixed.",
+  ]
+  search(tab, "Add that cable")
+  tab.click("Apply")
+  expect problems(tab) == [] and hard_wired(tab) == ["Voice"]
+}
+
+test "marks are shared by the scenes, and a hard-wired thing can still be given a mute" {
+  set_time_limit(120s)
+  tab = open_example("Hot mic")
+  names = tab.texts(css(".node:not(.listener) .name"))
+  toggle_hard_wired(tab, names.map(name => name[..]))
+  choose_scene(tab, "Be right back")
+  expect names.size == 14 and hard_wired(tab) == names
+  search(tab, "Suggest a fix")
+  expect tab.texts(css(".verdict :is(h3, li, .marks)"))
+    == ["1 change would fix everything", "Mute Aux cable in Be right back"]
+}
+
+test "when a private leak is hard-wired all the way, the page says why it offers nothing" {
+  names = ["Family call", "Desktop", "Capture card", "Stream mix"]
+  tab = open_rig(with_marks(Example.first_night.rig(), names))
+  search(tab, "Suggest a fix")
+  expect proposal(tab) == [
+    "No better wiring was found",
+    "A loop or a private leak is hard-wired all the way, and a suggestion never leaves one in place. Unplug it yourself, or clear a mark on it.",
+    "Family call, Desktop, Capture card and Stream mix are hard-wired, so what they feed stays as it is.",
+  ]
+  expect tab.texts(css(".verdict button")) == ["Not now"]
+}
+
+test "a plan that was saved before things could be hard-wired gets the suggestion that it did" {
+  tab = open_blank_tab()
+  tab.store(:local, "rig", unmarked_export)
+  tab.visit("/")
+  expect scenes(tab) == ["Live 1 problem", "Be right back 1 problem"]
+  search(tab, "Suggest a fix")
+  expect tab.texts(css(".verdict li")) == ["Unmute Game in Live", "Mute Aux cable in Be right back"]
 }

@@ -110,3 +110,12 @@ pub fn what_is_muted(rig: Rig, scene: Scene, route: [Node]) -> Text? {
   if muted.is_empty() { return none }
   "{names_of(rig, muted)} {if muted.size == 1 { "is" } else { "are" }} muted."
 }
+
+// Returns none if nothing is.
+pub fn what_is_hard_wired(rig: Rig) -> Text? {
+  match rig.gear.nodes().filter(node => rig.gear.is_hard_wired(node)) {
+    [] => none
+    [only] => "{rig.name(only)} is hard-wired, so what it feeds stays as it is."
+    nodes => "{names_of(rig, nodes)} are hard-wired, so what they feed stays as it is."
+  }
+}
