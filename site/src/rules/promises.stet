@@ -5,7 +5,7 @@ import ./hearing { Fault, faults_are_exact, has_fault }
 import ./loops { has_loop, is_loop }
 import ./paths { Route, has_two_paths, is_path, is_walk, leads_to }
 import ./report { Report, are_all_clear, are_the_reports, is_complete, is_flagged, is_report_of }
-import ./rig { Rig, keeps_all_but_scene }
+import ./rig { Rig, keeps_all_but_hard_wiring, keeps_all_but_scene }
 import ./scene { Scene, is_blocked, unmuted }
 
 // A sound that reaches a listener by two paths is flagged, with both of them. Where there are more
@@ -215,6 +215,22 @@ pub proof fn other_scenes_keep_their_faults(
   fault: Fault,
 ) {
   require keeps_all_but_scene(before, after, changed), 0 <= at < before.scenes.size, at != changed
+  claim has_fault(after, after.scenes[at], id, listener, fault)
+    == has_fault(before, before.scenes[at], id, listener, fault)
+}
+
+// Marking something leaves each scene with the faults that it had. Its sounds, paths and loops go
+// by the wires and the mutes, which are the very same.
+pub proof fn marks_change_no_fault(
+  before: Rig,
+  after: Rig,
+  at: Int,
+  id: SoundId,
+  listener: Listener,
+  fault: Fault,
+) {
+  require keeps_all_but_hard_wiring(before, after), 0 <= at < before.scenes.size
+  claim unmuted(after.scenes[at], after.wires) == unmuted(before.scenes[at], before.wires)
   claim has_fault(after, after.scenes[at], id, listener, fault)
     == has_fault(before, before.scenes[at], id, listener, fault)
 }

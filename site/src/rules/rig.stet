@@ -68,6 +68,11 @@ spec fn keeps_marks(before: Gear, after: Gear) -> Bool {
   every id, sound in before.sounds { after.sounds.get(id)?.is_private == sound.is_private }
 }
 
+// Just the same things are hard-wired, so a new thing isn't.
+spec fn keeps_hard_wiring(before: Gear, after: Gear) -> Bool {
+  every node: Node { after.is_hard_wired(node) == before.is_hard_wired(node) }
+}
+
 fn Rig.change_gear(edit self, change: fn(edit Gear)) {
   var gear = @gear
   change(edit gear)
@@ -102,7 +107,7 @@ pub fn Rig.spell(self, route: [Node]) -> Text { route.map(node => @name(node)).j
 
 // Returns none if the rig has no room for another.
 pub fn Rig.add_sound(edit self, kind: SoundKind, computer: Computer) -> ignorable Node? {
-  claim keeps_marks(old @gear, @gear)
+  claim keeps_marks(old @gear, @gear) and keeps_hard_wiring(old @gear, @gear)
   claim if result is some(node) {
     every scene in @scenes { not scene.mutes.has(node) }
   }
@@ -116,7 +121,7 @@ pub fn Rig.add_sound(edit self, kind: SoundKind, computer: Computer) -> ignorabl
 
 // Returns none if the rig has no room for another.
 pub fn Rig.add_channel(edit self, place: Place) -> ignorable Node? {
-  claim keeps_marks(old @gear, @gear)
+  claim keeps_marks(old @gear, @gear) and keeps_hard_wiring(old @gear, @gear)
   claim if result is some(node) {
     every scene in @scenes { not scene.mutes.has(node) }
   }
@@ -138,6 +143,9 @@ fn first_free(ids: [Int]) -> Int {
 
 pub fn Rig.remove(edit self, node: Node) {
   claim every id, sound in old @gear.sounds { node == :sound(id) or @gear.sounds.get(id) == sound }
+  claim every other: Node {
+    @gear.is_hard_wired(other) == (other != node and (old @gear).is_hard_wired(other))
+  }
 
   @change_gear(gear => {
     gear.sounds.retain((id, _) => node != :sound(id))
@@ -147,7 +155,7 @@ pub fn Rig.remove(edit self, node: Node) {
 
 // Moves a sound, the headphones or the chat app, which loses the wires that it had.
 pub fn Rig.move_to(edit self, node: Node, computer: Computer) {
-  claim keeps_marks(old @gear, @gear)
+  claim keeps_marks(old @gear, @gear) and keeps_hard_wiring(old @gear, @gear)
 
   @change_gear(gear => match node {
     :sound(id) => if edit gear.sounds.get(id) is some(sound) { sound.computer = computer }
@@ -162,10 +170,35 @@ pub fn Rig.set_private(edit self, id: SoundId, is_private: Bool) {
     @gear.sounds.get(other) == if other == id { Sound { ..sound, is_private } } else { sound }
   }
 
+  claim keeps_hard_wiring(old @gear, @gear)
+
   @change_gear(gear => if edit gear.sounds.get(id) is some(sound) { sound.is_private = is_private })
 }
 
+// The rigs are the same in all but what's hard-wired.
+pub spec fn keeps_all_but_hard_wiring(before: Rig, after: Rig) -> Bool {
+  after.wires == before.wires
+    and identical(after.scenes, before.scenes)
+    and after.gear.headphones == before.gear.headphones
+    and after.gear.chat_app == before.gear.chat_app
+    and (every id: SoundId {
+      after.gear.sounds.get(id).map(it => Sound { ..it, is_hard_wired: false })
+        == before.gear.sounds.get(id).map(it => Sound { ..it, is_hard_wired: false })
+    })
+    and every id: ChannelId {
+      after.gear.channels.get(id).map(it => Channel { ..it, is_hard_wired: false })
+        == before.gear.channels.get(id).map(it => Channel { ..it, is_hard_wired: false })
+    }
+}
+
 pub fn Rig.set_hard_wired(edit self, node: Node, is_hard_wired: Bool) {
+  claim keeps_all_but_hard_wiring(old self, self)
+  claim @gear.is_hard_wired(node)
+    == (is_hard_wired and @gear.has(node) and node is not :listener(_))
+  claim every other: Node {
+    other == node or @gear.is_hard_wired(other) == (old @gear).is_hard_wired(other)
+  }
+
   match node {
     :sound(id) => if edit @gear.sounds.get(id) is some(it) { it.is_hard_wired = is_hard_wired }
     :channel(id) => if edit @gear.channels.get(id) is some(it) { it.is_hard_wired = is_hard_wired }
@@ -249,7 +282,7 @@ fn name_from(typed: Str) -> Name {
 
 // Paths and the checklist speak of things by name, so no two may share one.
 pub fn Rig.rename(edit self, node: Node, typed: Str) {
-  claim keeps_marks(old @gear, @gear)
+  claim keeps_marks(old @gear, @gear) and keeps_hard_wiring(old @gear, @gear)
 
   name = name_from(typed)
   if @node_named(name) is some(other) and other != node { fail NameError.taken }

@@ -92,6 +92,18 @@ pub fn suggest(rig: Rig) -> Suggestion? {
     }
   }
 
+  // A hard-wired thing feeds just what it did, and she's never told to touch a wire that leaves
+  // one.
+  claim if result is some(it) {
+    every wire: Wire {
+      if rig.gear.is_hard_wired(wire.from) {
+        it.rig.wires.has(wire) == rig.wires.has(wire)
+          and not it.plug.has(wire)
+          and not it.unplug.has(wire)
+      }
+    }
+  }
+
   // Someone who makes the listed changes by hand gets the wires and mutes that were checked.
   claim if result is some(it) {
     every wire: Wire {
