@@ -20,7 +20,8 @@ private leak. That rule is kept, so the page offers nothing, says why, and names
 
 1. **Wire the board.** Press a sound, channel, cable or listener to trace it, and then + or − to
    plug or unplug a wire. You can also drag from a bright socket. The bar under the board renames,
-   moves, mutes and removes things, and marks a sound private.
+   moves, mutes and removes things, and marks a sound private. Mark a thing Hard-wired if you can't
+   change what it feeds, and it gets a pin.
 2. **Say what you want.** Each cell of "Who hears what" can be Wanted, Unwanted or Either way.
 3. **Add a scene** for the countdown or a break, and change its mutes and wishes. The bar at the
    top chooses, renames and removes scenes, and counts each one's problems. "Hot mic" has two.
@@ -83,16 +84,19 @@ The brief leaves these open.
   in a plan with one scene, it still mutes nothing.
 - When a suggestion leaves problems, or there's none, the page names all that's hard-wired. A missing
   cable or channel is only named if it would fix everything with the marks as they are.
+- A suggestion may take a sound a long way round a hard-wired thing, even to the other computer and
+  back.
 - Marks don't limit your own edits, and never change who hears what, the problems, the checklist or
   its ticks. Setting or clearing one is a change like any other: it's saved, it can be undone, and
   it withdraws a suggestion.
+- The page as it was before these marks can read a plan that has them, but drops them.
 
 ## Limits
 
 - As a last resort, a suggestion may silence a wanted sound to end a loop or a private leak, even
   one that a mute is holding back. It lists the silence under "Afterward".
 - The search has a budget, so it can miss a fix, or the shortest one. On the largest plans it holds
-  the page up for about a second, or about three with six scenes.
+  the page up for a second or two, or up to about four with six scenes.
 - "Untick all" isn't confirmed and can't be undone, since Undo only covers the plan. Ticking a step
   also forgets the ticks of any steps that aren't in the list just then.
 - A crash of the browser can lose the last minute's changes.
@@ -145,7 +149,8 @@ that fails is dropped. The check is proved. In any suggestion that's returned:
 
 - Even with every mute off, there's no loop, and no private sound has any way to the viewers or the
   recording.
-- The gear, the private marks, and the scenes' names and wishes are as they were.
+- The gear, the private and hard-wired marks, and the scenes' names and wishes are as they were.
+- Each hard-wired thing feeds just what it did, and no listed change is to a wire that leaves one.
 - In no scene does a listener have a new kind of fault with any sound. The one exception is a new
   silence, and only if every open way from that sound to that listener took a wire that, with every
   mute off, was on a loop or in a private leak.
@@ -153,9 +158,13 @@ that fails is dropped. The check is proved. In any suggestion that's returned:
 
 It's only tested that the search ends and finds fixes, that the check never has to drop one, and
 that each change is needed. The same goes for silencing nothing where unplugging a few wires would
-do, for the missing cable that's named, for a plan with one scene and no mutes getting the
-suggestion that it did before there were scenes, and for the page withdrawing a suggestion when the
-plan changes.
+do, for the missing cable that's named, with or without marks, for a plan with nothing hard-wired
+getting the suggestion that it always did, for naming what's hard-wired, and for the page withdrawing
+a suggestion when the plan changes.
+
+**Marking something hard-wired never changes who hears what.** It's proved that it changes its own
+mark and nothing else in the plan, and that each scene keeps the same open wires and the same faults.
+That the reports, the checklist and its ticks stay the same in every detail is only tested.
 
 **The checklist gives every wire of the plan, and no other.** That's proved of each computer's steps
 before they're put into words. So is that every sound has a step, and that the channels and cables
@@ -167,8 +176,9 @@ same wires and mutes.
 **Editing.** It's proved that a plan never has a repeated wire or one that its gear doesn't allow,
 though which wires the gear allows is only tested. It's also proved that + and − change only their
 own wire, and that Private sets its own sound's mark and no other's. So is that adding, moving,
-renaming, wishing and removing leave the mark of every sound that remains. It's proved that a
-plan has one to six scenes, which only mute things that it has, and that a new thing is muted in none.
+renaming, wishing and removing leave the private and hard-wired marks of all that remains. It's
+proved that a plan has one to six scenes, which only mute things that it has, and that a new thing is
+neither hard-wired nor muted in any.
 A plan from a file or from storage has its wires and scenes checked as it's read.
 
 Everything else is only tested, including the board, names, ticks, the keyboard, saving and undo.
