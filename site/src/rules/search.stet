@@ -203,7 +203,7 @@ fn links_behind(current: Sketch, flaw: Flaw, at: Int? = none) -> List<Link> {
 fn Search.mend_urgent(self, start: Sketch) -> Sketch {
   var current = start
   while current.flaws(@goals).first_where(flaw => @is_urgent(flaw)) is some(flaw) {
-    current = current.toggled(@cuts(links_behind(current, flaw))[0])
+    current = current.toggled(@urgent_cut(current, flaw))
   }
 
   known =
@@ -216,6 +216,19 @@ fn Search.mend_urgent(self, start: Sketch) -> Sketch {
   }
 
   current
+}
+
+// Hard-wired things leave fewer ways to mend a silence, so then it pays to avoid making one.
+fn Search.urgent_cut(self, current: Sketch, flaw: Flaw) -> List<Link> {
+  cuts = @cuts(links_behind(current, flaw))
+  if @hard_wired.is_empty() { return cuts[0] }
+
+  known = @silences(current)
+  cuts.first_where(cut => @silences(current.toggled(cut)) == known) else cuts[0]
+}
+
+fn Search.silences(self, current: Sketch) -> List<Flaw> {
+  current.flaws(@goals).filter(flaw => flaw.kind == :missing)
 }
 
 // Where there's a loop, a sketch finds echoes and doubles that she hasn't been told of.

@@ -179,12 +179,23 @@ fn is_ready(rig: Rig) -> Bool {
 
 test "nothing is silenced if unplugging a few stray wires would do" (seed: u32) {
   set_time_limit(120s)
-  for drawn in random_rigs(seed, 10) + staged_rigs(seed, 3) {
-    (calm, strays) = calmed(drawn)
-    rig = Rig(calm.gear, calm.wires + strays[..min(strays.size, 3)], calm.scenes)
-    if strays.is_empty() or silences_more(rig, calm) { continue }
-    expect not silences_more(rig, suggested(rig))
+  for drawn in random_rigs(seed, 10) + staged_rigs(seed, 3) + marked_rigs(seed, 3) {
+    if with_harmless_strays(drawn) is some(rig) { expect not silences_more(rig, suggested(rig)) }
   }
+}
+
+test "nothing is silenced to end a loop that runs through hard-wired cables" {
+  rig = with_harmless_strays(marked_rigs(3471, 1)[0]) else panic("the drawn rig has changed")
+  expect not silences_more(rig, suggested(rig))
+}
+
+// Returns a rig whose loops and private leaks can be ended by unplugging up to three wires, without
+// a silence.
+fn with_harmless_strays(drawn: Rig) -> Rig? {
+  (calm, left_out) = calmed(drawn)
+  strays = left_out.filter(wire => not model.hard_wired(drawn).has(wire.from))
+  rig = Rig(calm.gear, calm.wires + strays[..min(strays.size, 3)], calm.scenes)
+  if strays.is_empty() or silences_more(rig, calm) { none } else { rig }
 }
 
 // So a sound is only silenced where plugging it back in would do harm.
