@@ -107,79 +107,95 @@ The brief leaves these open.
 
 ## The rules, and how they're checked
 
-The proofs hold for every plan. They reach as far as the values that the page draws from, and
-promises.stet has those about each scene's report. **What the page draws, and all of its wording, is
-only tested.** Tests open it on random plans, with any gear, scenes and mutes, and compare the
-problems, paths, verdict and table that it shows with a slow model of the rules above.
+The proofs hold for every plan, and cover the answers that the page works out. **How the page draws
+and words those answers is only tested.** Tests open it on random plans, with any gear, scenes and
+mutes, and compare the problems, paths, verdict and table that it shows with a slow model of the
+rules above.
 
-**A mute passes nothing, and hides no danger.** It's proved that no path that's said to be heard has
-a mute on it. Doubles, echoes, leaks, silences and howls below go by the wires that a scene leaves
-open. It's proved that a private sound that only mutes hold back is listed, and that every muted
-channel that's on a loop is on a listed one. Those paths and loops are proved to be real and to have
-a mute on them, and so is a silence's path, which it has just if the wires do. Naming what's muted is
-only tested.
+**A mute passes nothing, and hides no danger.** It's proved that nothing is said to be heard through
+a mute, that a private sound that only mutes hold back is still listed, and that a muted channel on
+a loop is shown on one. A silence shows a path just when mutes are all that's in the way. These
+paths and loops are proved to be real, and to have a mute on them. Naming what's muted is only
+tested.
 
-**Scenes are independent.** It's proved that muting or wishing in one scene changes nothing outside
-it, and that every other scene keeps the same faults. That their reports stay the same in every
-detail is only tested.
+**Scenes are independent.** It's proved that changing a mute or a wish in one scene changes nothing
+outside it, and that every other scene keeps the same faults. That their reports stay the same in
+every detail is only tested.
 
 **A sound that reaches a listener by two paths is always flagged, with both paths shown.** It's
-proved that it's listed as a problem, and that the paths to show include both, or six different ones
-if there are more. It's also proved that those paths are real, and that one is never flagged as two.
+proved that it's listed as a problem with all of its paths, or six different ones if there are more.
+It's also proved that those paths are real, and that one is never flagged as two.
 
 **Echoes, leaks and silences are flagged.** It's proved that each is listed, and is in its cell of
-the table, just when the wires have it by the definitions above. The route to show for an echo is
-proved to be a path, which for your voice crosses a cable. Their order and grouping are only tested.
+the table, just when the scene has it by the definitions above. An echo's path is proved to be real,
+and for your voice, to cross a cable. The order and grouping of the problems are only tested.
 
 **Feedback loops are reported without hanging the page.** It's proved that every channel that's on
 a loop is on a reported one, and that each reported loop is real and has the right sounds and
-listeners. A sound is proved to howl for a listener just when some loop lies between them. Making
-the report always ends, and can't panic, given enough stack and memory. Its speed isn't proved. The
-largest tangle, with 432 wires, is tested, and so is a maze that makes the search for an echo work
-hard. The largest plans that were tried by hand, with six scenes, each opened in under a second.
+listeners. Where loops share channels, some may only be listed once you've ended the others. A sound
+is proved to howl for a listener just when some loop lies between them.
 
-**"Ready to go live" is true.** The page goes by a test that's proved to pass just when no scene has
-any of those faults, and there's no loop, even a muted one or one with no sound in it. Then in every
+It's also proved that finding the problems always ends, and can't crash, given enough stack and
+memory. Its speed is only tested, on the largest tangle, with 432 wires, and on a maze of loops. The
+largest plans that were tried by hand, with six scenes, each opened in under a second.
+
+**"Ready to go live" is true.** It's proved that a plan counts as ready just when no scene has any
+of those faults, and there's no loop, even a muted one or one with no sound in it. Then in every
 scene each wanted sound is heard, no unwanted one is, none is heard twice, and no private one has a
-path to the viewers or the recording. That any count but 0 is right is only tested.
+path to the viewers or the recording. When there are problems, their count is only tested.
 
-**A suggested reassignment never sends a private sound to the viewers or the recording, and causes
-no new problem.** The search isn't proved, so these rules are checked on every call, and a proposal
-that fails is dropped. The check is proved. In any suggestion that's returned:
+**A suggestion never sends a private sound to the viewers or the recording. It causes no new
+problem, except a silence as a last resort.** The search isn't proved, so its answer is checked on
+every call, and dropped if it fails. The check is proved. In any suggestion that's offered:
 
 - Even with every mute off, there's no loop, and no private sound has any way to the viewers or the
   recording.
 - The gear, the private and hard-wired marks, and the scenes' names and wishes are as they were.
 - Each hard-wired thing feeds just what it did, and no listed change is to a wire that leaves one.
-- In no scene does a listener have a new kind of fault with any sound. The one exception is a new
-  silence, and only if every open way from that sound to that listener took a wire that, with every
-  mute off, was on a loop or in a private leak.
-- The listed changes give just those wires and mutes.
+- In no scene does a listener have a new kind of fault with any sound, except a silence. A cell
+  that says "Either way" may go either way.
+- A listener only loses a wanted sound if every path that brought it shared a wire with a loop or a
+  private leak, even a muted one.
+- Making the listed changes gives just the wires and mutes that were checked.
 
-It's only tested that the search ends and finds fixes, that the check never has to drop one, and
-that each change is needed. The same goes for silencing nothing where unplugging a few wires would
-do, for the missing cable that's named, with or without marks, for a plan with nothing hard-wired
-getting the suggestion that it always did, for naming what's hard-wired, and for the page withdrawing
-a suggestion when the plan changes.
+**That a silence is a last resort isn't proved or checked.** With things hard-wired, a suggestion
+sometimes silences a sound that other changes would have kept, so read "Afterward" before you apply
+it. REVIEWS.md has examples.
+
+These are only tested:
+
+- The search ends and finds fixes, the check never has to drop one, and each change is needed.
+- Nothing is silenced where unplugging a few wires would do.
+- A plan with one scene is given no new mute.
+- A missing cable or channel that's named would fix everything, with the marks as they are.
+- A plan with nothing hard-wired gets the suggestion that it always did.
+- The page names what's hard-wired, and withdraws a suggestion when the plan changes.
 
 **Marking something hard-wired never changes who hears what.** It's proved that it changes its own
-mark and nothing else in the plan, and that each scene keeps the same open wires and the same faults.
-That the reports, the checklist and its ticks stay the same in every detail is only tested.
+mark and nothing else in the plan, and that each scene keeps the same faults. That the reports, the
+checklist and its ticks stay the same in every detail is only tested.
 
 **The checklist gives every wire of the plan, and no other.** That's proved of each computer's steps
-before they're put into words. So is that every sound has a step, and that the channels and cables
-to set up are just those that have a wire. So is that a scene's steps mute just its mutes, and unmute
-just what only other scenes mute. Their wording, their gathering into one list and the sound checks
-are only tested: a test follows the words on the page for random plans, and has to end up with the
-same wires and mutes.
+before they're put into words. It's also proved that every sound has a step, and that the channels
+and cables to set up are just those that have a wire. A scene's steps are proved to mute just its
+mutes, and to unmute just what only other scenes mute. So no step takes off a mute that you've since
+dropped from every scene. The sound checks, and gathering the steps into one list, are only tested:
+a test follows the words on the page for random plans, and has to end up with the same wires and
+mutes.
 
-**Editing.** It's proved that a plan never has a repeated wire or one that its gear doesn't allow,
-though which wires the gear allows is only tested. It's also proved that + and − change only their
-own wire, and that Private sets its own sound's mark and no other's. So is that adding, moving,
-renaming, wishing and removing leave the private and hard-wired marks of all that remains. It's
-proved that a plan has one to six scenes, which only mute things that it has, and that a new thing is
-neither hard-wired nor muted in any.
-A plan from a file or from storage has its wires and scenes checked as it's read.
+**Editing keeps a plan whole.** These are proved:
+
+- A plan never has a repeated wire, or one that its gear doesn't allow.
+- It has one to six scenes, which only mute things that it has.
+- The + and − buttons plug in or unplug their own wire, and no other.
+- Private sets its own sound's mark, and no other's.
+- Adding, moving, renaming or removing something, or changing a wish, leaves the private and
+  hard-wired marks of all that remains.
+- A new thing is neither hard-wired nor muted.
+
+The first two are also checked when a plan is read from a file or from storage. Which wires the gear
+allows is only tested. It isn't proved that editing the gear keeps your other wires, or that editing
+the gear or a wire keeps your mutes and wishes.
 
 Everything else is only tested, including the board, names, ticks, the keyboard, saving and undo.
 Printing is tested in Chromium's print styles, but not on a printer. Its colors are checked by
