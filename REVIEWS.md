@@ -60,3 +60,68 @@ README.md names most of these gaps. Each was tried, and could hurt a user.
 - The rules alone, built as a command, on 12,000 examples with random edits and marks. No suggestion
   touched a hard wire, left a loop or a private leak, or added a fault other than a silence. A loop
   or private leak that could be unplugged always got a suggestion.
+
+## 2027-01-08, of 4258c79 (a second look: fingers, typing and long sessions)
+
+The code is the same as in the review above, whose findings stand. All of this was seen in the
+released site, in Chromium. Phones were emulated, and window sizes are in CSS pixels.
+
+### Two bugs
+
+**1. On a phone, one tap on a bright socket can remove a thing, move it, or take off its private
+mark.**
+
+- **Input:** on a first visit at 412 × 915, without scrolling, tap Music's bright socket once.
+- **The right answer** is that Music is selected and the plan is unchanged, as happens with a mouse,
+  or with a tap on the middle of its box. She pressed nothing that edits the plan.
+- **What it did:** it removed Music with its wires and wishes, and saved that, with no message. The
+  verdict got better, from 5 problems to 4. Once she reloads, there's no Undo.
+- **Also seen** at 390 × 664: scroll down 36 px and tap Family call's socket. It's no longer
+  private, and its private leak becomes an ordinary one. Other taps muted a thing, made it private
+  or hard-wired, or moved a sound to the other computer, which takes its wires.
+
+On four sizes of phone, 66 of 360 taps on a socket in the lowest 300 px of the screen changed the
+plan, and 16 of those removed something. A socket also takes the presses on about a seventh of its
+box, so she needn't be aiming for it. For a test, send touches with `Input.dispatchTouchEvent`, since
+`Input.synthesizeTapGesture` clicked nothing at all here.
+
+**2. A press on Private, just after typing a name, can be lost.**
+
+- **Input:** at 1280 × 720, or on a phone at 390 × 844, open "Start from scratch" and press Team
+  chat. Type "Discord call with Mum" as its name, and without Enter, press the middle of Private.
+- **The right answer** is that it's renamed and private, as it is if she presses Enter first.
+  README.md says that leaving the field saves a name too.
+- **What it did:** it saved the name, and left Private off. Unless she notices the switch, "Suggest
+  a fix" then sends that call to the viewers, and applying it gives "Ready to go live".
+- **Also seen** at 1440 × 800 in "Ready to go live": rename Mic to "Headset mic", and the press on
+  "Mute in Live" or Hard-wired is lost. At 1440 × 900 in "Hot mic", rename Live to "Starting soon",
+  and the press on Be right back's name is lost, so her next edits would go to the wrong scene.
+
+It depends on the name's length and the window's width, and each example failed three times in three.
+
+### For the owner to decide
+
+1. **The board cuts names short, with no sign that it has.** Private sounds named "Discord call
+   family" and "Discord call mods" both read "Discord call", on a phone and at 1280 px wide. She
+   could wire the wrong one. The table has the whole names.
+2. **"Untick all" is 6 px from Copy, and one slip loses every tick.** README.md names this gap. All
+   25 ticks of "Ready to go live" went, and neither Undo nor Redo brought them back.
+3. **Any edit in a second tab ends Undo in the first,** as README.md says. Remove Music in one tab
+   and add a scene in another, and neither tab can bring Music back.
+4. **Damaged storage leaves her no way back from the page.** A plan that can't be read is reported
+   and its text is kept, but she can't download it. One damaged set-aside plan hides all of them,
+   and that isn't reported. I had to damage the storage by hand to see either.
+
+### What else was tried, with nothing wrong
+
+- 782 random steps by mouse, keys and touch, with odd names, drags, scenes, ticks, suggestions, Undo
+  and reloads. After each, the saved plan matched a separate model of the edits. At 298 of them, the
+  page was also compared with a fresh load of the same storage, and showed the same.
+- 1,483 unmarked plans with random gear and one to four scenes, each made from a flawless one by up
+  to four edits. Every suggestion fixed everything, by a separate model, and none named a cable.
+- Files with a byte order mark, deep nesting, a later version, two plans, or 200 MB of noise, and the
+  same file twice. Names with control characters, through a file and back.
+- Storage that's refused, two tabs editing in turn, and a tab of the older build left open, which
+  couldn't overwrite the marks. A killed browser lost only its last edit, as README.md allows.
+- Six scenes in the print styles, forced colors, and Ctrl+Z on Russian and Hebrew keyboards. A
+  tangle of 316 wires in six scenes took two or three seconds a press, but didn't hang.
