@@ -42,6 +42,16 @@ pub fn open_rig(rig: Rig) -> BrowserTab {
   tab
 }
 
+pub fn open_phone(width: Int, height: Int) -> BrowserTab {
+  tab = open_blank_tab()
+  tab.add_touch_screen()
+  tab.resize(width, height)
+  tab.visit("/")
+  tab
+}
+
+pub fn socket(name: Str) -> Text { css("[data-node='{name}'] .socket.out") }
+
 pub fn problems(tab: BrowserTab) -> List<Text> { tab.texts(css(".problem h3")) }
 
 pub fn scenes(tab: BrowserTab) -> List<Text> { tab.texts(css(".scenes [role=tab]")) }

@@ -1,6 +1,6 @@
 import test_tabs { css, open_tab, wait }
 import ../helpers {
-  choose_scene, has_wire, lamps, lit_wires, open_example, open_rig, strands, toggle_mute,
+  choose_scene, has_wire, lamps, lit_wires, open_example, open_rig, socket, strands, toggle_mute,
 }
 import ../rules/examples { Example }
 import ../rules/test_rigs { cooled_mic }
@@ -54,8 +54,6 @@ test "a listener can be wired from its own end" {
   tab.click("Unplug Mic from Teammates")
   expect lamps(tab, "Teammates") == []
 }
-
-fn socket(name: Str) -> Text { css("[data-node='{name}'] .socket.out") }
 
 test "wires are dragged from sockets, and an impossible one is explained" {
   tab = open_tab("/")
