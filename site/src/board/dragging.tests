@@ -21,3 +21,55 @@ test "a tap on a socket doesn't press Private, but the next tap can" {
   tab.tap("Private")
   expect not tab.is_checked("Private")
 }
+
+type Gesture = tap | shaky_tap | shaky_click
+
+// A shaky press lands low on its target, and slides a little further down before it lifts.
+fn perform(tab: BrowserTab, target: Str, how: Gesture) {
+  box = tab.bounding_box(target)
+  (x, y) = (box.width / 2.0, box.height - 1.0)
+  match how {
+    :tap => tab.tap(target)
+    :shaky_tap => {
+      tab.finger_down(target, x, y)
+      tab.finger_move(target, x, y + 9.0)
+      tab.finger_up()
+    }
+    :shaky_click => {
+      tab.point_at(target, x, y)
+      tab.pointer_down()
+      tab.point_at(target, x, y + 9.0)
+      tab.pointer_up()
+    }
+  }
+}
+
+test "a press on any part of a thing, anywhere on the screen, selects it and does nothing else" {
+  set_time_limit(120s)
+  (width, height) = each((320, 568), (390, 664), (412, 915))
+  how = each(Gesture.tap, Gesture.shaky_tap, Gesture.shaky_click)
+  tab = open_phone(width, height)
+  var tried = 0
+  for _ in 0..3 {
+    for name in tab.texts(css(".face .name")) {
+      parts: List<Str> = if how == :tap { [".out", ".in", ".face"] } else { [".out"] }
+      for part in parts {
+        target = css("[data-node='{name}'] {part}")
+        if tab.count(target) == 0 { continue }
+        box = tab.bounding_box(target)
+
+        // What the settings bar would cover is the most at risk.
+        if not F64(height - 300) < box.y < F64(height - 20) - box.height { continue }
+        perform(tab, target, how)
+        expect selected(tab) == [name] and tab.is_disabled("Undo") and tab.count(css(".toast")) == 0
+        tab.press("escape")
+        tried += 1
+      }
+    }
+
+    tab.scroll_by("Headset", 0.0, 75.0)
+    wait(1s)
+  }
+
+  expect tried >= 10
+}
