@@ -29,6 +29,9 @@ private leak. That rule is kept, so the page offers nothing, says why, and names
    on each scene's board for you to apply, and tells you if one more cable or channel would do it.
 5. **Work through the setup checklist,** or copy or print it.
 
+A tap or a click does what you aimed it at, and nothing else. One on a socket selects its thing, and
+only becomes a drag once it has moved 15 pixels.
+
 The plan is kept in the browser. Export and Open carry it to another, and Ctrl+Z undoes a change.
 Undo lasts until the tab is reloaded, or another tab changes the plan. Opening an example or a file
 sets your own plan aside, and the last ten of those are at the foot of the Examples menu.

@@ -10,9 +10,15 @@ import ./layout { Layout, board_width }
 
 pub data Drag { from: Node, pointer: Int, at: Point }
 
-// A press only selects its node once the pointer moves or lifts. By then the name field has saved
+// `x` and `y` are in the window's pixels.
+data Press { from: Node, pointer: Int, x: F64, y: F64 }
+
+// How many pixels a press may slip, and still be a tap or a click.
+const slip = 15.0
+
+// A press only selects its node once it becomes a drag or lifts. By then the name field has saved
 // what was typed in it.
-var pressed: Drag? = none
+var pressed: Press? = none
 var held: Drag? = none
 
 // Whatever ends the selection, such as Escape, calls off the drag too.
@@ -23,24 +29,22 @@ pub fn start(from: Node, event: PointerEvent) {
 
   // A finger, unlike a mouse, leaves the focus in a name field.
   for field in ["name", "scene-name"] { Window.report_change(field) }
-  @pressed = Drag { from, pointer: event.id, at: point_of(event) else return }
-}
-
-fn pick_up() {
-  picked = @pressed.take() else return
-  focus.select(picked.from)
-  @held = picked
+  @pressed = Press { from, pointer: event.id, x: event.client_x, y: event.client_y }
 }
 
 pub fn follow(event: PointerEvent) {
-  pick_up()
-  if @drag is some(drag) and drag.pointer == event.id {
+  if @pressed is some(press) and press.pointer == event.id {
+    if (event.client_x - press.x).hypot(event.client_y - press.y) <= slip { return }
+    focus.select(press.from)
+    @held = Drag { from: press.from, pointer: press.pointer, at: point_of(event) else return }
+    @pressed = none
+  } else if @drag is some(drag) and drag.pointer == event.id {
     @held = Drag { ..drag, at: point_of(event) else return }
   }
 }
 
 pub fn release(layout: Layout, event: PointerEvent) {
-  pick_up()
+  if @pressed is some(press) { focus.select(press.from) }
   if @drag is some(drag) and drag.pointer == event.id and point_of(event) is some(point) {
     if layout.node_at(point) is some(to) and to != drag.from and is_in_sight(event) {
       plug_in(Wire { from: drag.from, to })

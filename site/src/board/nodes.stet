@@ -59,13 +59,17 @@ pub view NodeBox(rig: Rig, spot: Spot) {
         <span class="trouble">"!"</span>
       }
     </button>
-    if spot.node is not :sound(_) { <span class="socket in"></span> }
+    if spot.node is not :sound(_) {
+      <span class="socket in" role="presentation" on.click={focus.select(spot.node)}></span>
+    }
     if spot.node is not :listener(_) {
-      // The empty handler makes the socket follow the pointer beyond its own edges.
+      // The empty handler makes the socket follow the pointer beyond its own edges. A tap ends
+      // without a click, which would go to whatever selecting this has put under the finger.
       <span
         class="socket out"
         on.pointerdown={dragging.start(spot.node, event)}
         on.pointermove={}
+        on.touchend.prevent={}
       ></span>
     }
     if focus.selected is some(other) {
