@@ -1,0 +1,58 @@
+import json
+import test_tabs { BrowserTab, css, open_blank_tab, wait }
+import ./helpers { lamps, scenes }
+import ./rules/examples { Example }
+
+with test_tabs
+
+type Hand = mouse | finger
+
+fn open_window(example: Example, width: Int, height: Int, hand: Hand) -> BrowserTab {
+  tab = open_blank_tab()
+  if hand == :finger { tab.add_touch_screen() }
+  tab.resize(width, height)
+  tab.store(:local, "rig", json.encode(example.rig()))
+  tab.visit("/")
+  tab
+}
+
+// A real press stays where it came down, even if its target moves away before it lifts.
+fn press(tab: BrowserTab, target: Str, hand: Hand) {
+  if hand == :finger { return tab.tap(target) }
+  box = tab.bounding_box(target)
+  tab.point_at(target, box.width / 2.0, box.height / 2.0)
+  tab.pointer_down()
+  tab.pointer_up()
+}
+
+fn switch(label: Str) -> Text { css(".inspector label", text: label) }
+
+test "a call that's made private just after it's named is kept off the stream" {
+  (width, height, hand) = each((1280, 720, Hand.mouse), (390, 844, Hand.finger))
+  tab = open_window(:unwired, width, height, hand)
+  press(tab, "Team chat", hand)
+  tab.type("Name", "Discord call with Mum")
+  press(tab, switch("Private"), hand)
+  expect tab.is_checked("Private") and tab.is_visible("Discord call with Mum")
+  press(tab, "Suggest a fix", hand)
+  wait(1s)
+  press(tab, "Apply", hand)
+  expect lamps(tab, "Viewers") == [0, 1, 3, 4] and lamps(tab, "Recording") == [0, 1, 4]
+}
+
+test "a thing can be muted or hard-wired just after it's named" {
+  label = each("Mute in Live", "Hard-wired")
+  tab = open_window(:tidy, 1440, 800, :mouse)
+  tab.click("Mic")
+  tab.type("Name", "Headset mic")
+  press(tab, switch(label), :mouse)
+  expect tab.is_checked(label) and tab.is_visible("Headset mic")
+}
+
+test "a scene can be chosen just after another is named" {
+  tab = open_window(:hot_mic, 1440, 900, :mouse)
+  tab.type("Scene name", "Starting soon")
+  press(tab, css(".scenes bdi", text: "Be right back"), :mouse)
+  expect scenes(tab) == ["Starting soon 0 problems", "Be right back 1 problem"]
+  expect tab.value("Scene name") == "Be right back"
+}
