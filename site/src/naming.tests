@@ -1,14 +1,20 @@
 import json
 import test_tabs { BrowserTab, css, open_blank_tab, wait }
-import ./helpers { lamps, scenes }
+import ./helpers { lamps, scenes, socket }
 import ./rules/examples { Example }
 
 with test_tabs
 
 type Hand = mouse | finger
 
-fn open_window(example: Example, width: Int, height: Int, hand: Hand) -> BrowserTab {
-  tab = open_blank_tab()
+fn open_window(
+  example: Example,
+  width: Int,
+  height: Int,
+  hand: Hand,
+  browser: Str = "tab",
+) -> BrowserTab {
+  tab = open_blank_tab(browser: browser)
   if hand == :finger { tab.add_touch_screen() }
   tab.resize(width, height)
   tab.store(:local, "rig", json.encode(example.rig()))
@@ -55,4 +61,66 @@ test "a scene can be chosen just after another is named" {
   press(tab, css(".scenes bdi", text: "Be right back"), :mouse)
   expect scenes(tab) == ["Starting soon 0 problems", "Be right back 1 problem"]
   expect tab.value("Scene name") == "Be right back"
+}
+
+// Each name is much longer or shorter than the last, or else is refused.
+fn name_number(number: Int) -> Text {
+  match number % 5 {
+    0 | 2 => "{"W".repeat(21)} {number}"
+    4 => "W".repeat(25)
+    else => "{number}"
+  }
+}
+
+const controls: List<Text> = [
+  switch("Private"),
+  css(".inspector label", showing: "Mute in"),
+  switch("Hard-wired"),
+  "On the Streaming PC",
+  css("[data-node=Headset] .plug, [data-node=Media] .plug"),
+  "Remove",
+  "Done",
+  "Undo",
+  css(".scenes [role=tab]:last-child bdi"),
+  "Add a scene",
+  "Add a cable to Gaming",
+  "Desktop",
+  socket("Desktop"),
+  "Examples",
+  "Setup checklist",
+]
+
+test "a press on any control, after typing any name, does what it would after Enter" {
+  set_time_limit(120s)
+  (width, height, hand) =
+    each((1280, 720, Hand.mouse), (700, 900, Hand.mouse), (390, 844, Hand.finger))
+  field = each("Name", "Scene name")
+  hasty = open_window(:hot_mic, width, height, hand)
+  careful = open_window(:hot_mic, width, height, hand, browser: "careful")
+  for number, control in controls {
+    for tab in [hasty, careful] {
+      tab.press_in(css(".node.sound:nth-of-type(4) .face"), "enter")
+      tab.type(field, name_number(number))
+      if tab == careful { tab.press("enter") }
+      press(tab, control, hand)
+    }
+
+    expect hasty.screen() == careful.screen()
+    expect hasty.stored(:local, "rig") == careful.stored(:local, "rig")
+    for tab in [hasty, careful] {
+      for _ in 0..2 { tab.press("escape") }
+    }
+  }
+}
+
+test "a suggestion can be answered just after a scene is named" {
+  hand = each(Hand.mouse, Hand.finger)
+  (answer, verdict) =
+    each(("Apply", "Ready to go live"), ("Not now", "1 problem to fix in Be right back"))
+  tab = open_window(:hot_mic, 1280, 900, hand)
+  press(tab, "Suggest a fix", hand)
+  wait(1s)
+  tab.type("Scene name", "Starting soon")
+  press(tab, answer, hand)
+  expect scenes(tab)[0] == "Starting soon 0 problems" and tab.is_visible(verdict)
 }
