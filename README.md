@@ -30,7 +30,8 @@ private leak. That rule is kept, so the page offers nothing, says why, and names
 5. **Work through the setup checklist,** or copy or print it.
 
 A tap or a click does what you aimed it at, and nothing else. One on a socket selects its thing, and
-only becomes a drag once it has moved 15 pixels.
+only becomes a drag once it has moved 15 pixels. If you type a name and then press something without
+Enter, the name is saved as the press lifts, and the press counts.
 
 The plan is kept in the browser. Export and Open carry it to another, and Ctrl+Z undoes a change.
 Undo lasts until the tab is reloaded, or another tab changes the plan. Opening an example or a file

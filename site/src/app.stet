@@ -7,6 +7,7 @@ import ./board/inspector { Inspector }
 import ./panels/sidebar { Sidebar }
 import ./scene_bar { SceneBar }
 import ./state/focus
+import ./state/naming
 import ./state/plan
 import ./toolbar { Toolbar }
 
@@ -32,6 +33,7 @@ view Page() {
   <div
     class="page dark"
     on.keydown={if @keys.press(event, commands) is some(shortcut) { run(shortcut) }}
+    on.mousedown={if event.button == 0 { naming.begin_press() }}
   >
     <header>
       <img src="/icon.svg" alt="" width="40" height="40"/>

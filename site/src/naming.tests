@@ -2,6 +2,9 @@ import json
 import test_tabs { BrowserTab, css, open_blank_tab, wait }
 import ./helpers { lamps, scenes, socket }
 import ./rules/examples { Example }
+import ./rules/gear { Gear, Wire }
+import ./rules/rig { Rig }
+import ./rules/scene { Scene }
 
 with test_tabs
 
@@ -72,14 +75,20 @@ fn name_number(number: Int) -> Text {
   }
 }
 
+// This leaves out the scenes' ids, which are random.
+fn saved_plan(tab: BrowserTab) -> (Gear, List<Wire>, List<Scene>) {
+  rig = Rig.from_file(tab.stored(:local, "rig") else "") else panic("nothing was saved")
+  (rig.gear, rig.wires, rig.scenes.map(scene => Scene { ..scene, id: 0 }))
+}
+
 const controls: List<Text> = [
   switch("Private"),
   css(".inspector label", showing: "Mute in"),
   switch("Hard-wired"),
   "On the Streaming PC",
   css("[data-node=Headset] .plug, [data-node=Media] .plug"),
-  "Remove",
   "Done",
+  "Remove",
   "Undo",
   css(".scenes [role=tab]:last-child bdi"),
   "Add a scene",
@@ -87,7 +96,10 @@ const controls: List<Text> = [
   "Desktop",
   socket("Desktop"),
   "Examples",
+  css("tbody tr:first-child td:last-child .tile"),
+  css(".problem:first-child button"),
   "Setup checklist",
+  css("aside section:last-of-type label:first-of-type"),
 ]
 
 test "a press on any control, after typing any name, does what it would after Enter" {
@@ -105,8 +117,7 @@ test "a press on any control, after typing any name, does what it would after En
       press(tab, control, hand)
     }
 
-    expect hasty.screen() == careful.screen()
-    expect hasty.stored(:local, "rig") == careful.stored(:local, "rig")
+    expect hasty.screen() == careful.screen() and saved_plan(hasty) == saved_plan(careful)
     for tab in [hasty, careful] {
       for _ in 0..2 { tab.press("escape") }
     }

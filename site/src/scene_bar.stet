@@ -2,8 +2,8 @@
 import icons { Icon }
 import widgets/tabs
 import widgets/toasts
-import ./rules/scene { max_scenes }
-import ./rules/words
+import ./rules/scene { SceneId, max_scenes }
+import ./state/naming
 import ./state/plan
 
 fn add_scene() {
@@ -47,7 +47,7 @@ pub view SceneBar() {
       }
     </tabs.Tabs>
     <div class="row tools">
-      <NameField at={plan.shown} name={plan.scene.name} key={(plan.scene.id, plan.scene.name)}/>
+      <NameField id={plan.scene.id} name={plan.scene.name} key={(plan.scene.id, plan.scene.name)}/>
       <button class="ghost small" aria-label="Add a scene" on.click={add_scene()}>
         <Icon name={icons.plus}/>"Scene"
       </button>
@@ -63,17 +63,11 @@ pub view SceneBar() {
   </div>
 }
 
-view NameField(at: Int, name: Text) {
+view NameField(id: SceneId, name: Text) {
   var typed = name
 
   fn rename() {
-    var renamed = copy plan.rig
-    renamed.rename_scene(at, @typed) catch error {
-      toasts.show(words.refusal(error), kind: :warning)
-    }
-
-    @typed = renamed.scenes[at].name
-    plan.replace_with(renamed)
+    if not naming.submit(:scene(id), @typed) { @typed = name }
   }
 
   <div class="input name">

@@ -3,6 +3,7 @@ import page
 import widgets/toasts
 import ../rules/gear { Node, Wire }
 import ../state/focus
+import ../state/naming
 import ../state/plan
 import ../rules/words
 import ./curves { Point }
@@ -16,8 +17,8 @@ data Press { from: Node, pointer: Int, x: F64, y: F64 }
 // How many pixels a press may slip, and still be a tap or a click.
 const slip = 15.0
 
-// A press only selects its node once it becomes a drag or lifts. By then the name field has saved
-// what was typed in it.
+// A press only selects its node once it becomes a drag or lifts. By then the name field has
+// handed in what was typed in it.
 var pressed: Press? = none
 var held: Drag? = none
 
@@ -28,6 +29,7 @@ pub fn start(from: Node, event: PointerEvent) {
   if event.button != 0 { return }
 
   // A finger, unlike a mouse, leaves the focus in a name field.
+  naming.begin_press()
   for field in ["name", "scene-name"] { Window.report_change(field) }
   @pressed = Press { from, pointer: event.id, x: event.client_x, y: event.client_y }
 }
@@ -44,6 +46,7 @@ pub fn follow(event: PointerEvent) {
 }
 
 pub fn release(layout: Layout, event: PointerEvent) {
+  naming.end_press()
   if @pressed is some(press) { focus.select(press.from) }
   if @drag is some(drag) and drag.pointer == event.id and point_of(event) is some(point) {
     if layout.node_at(point) is some(to) and to != drag.from and is_in_sight(event) {

@@ -1,8 +1,8 @@
 // The bar under the board, which has the settings of whatever is selected.
 import icons { Icon }
-import widgets/toasts
 import ../rules/gear { Computer, Node }
 import ../state/focus
+import ../state/naming
 import ../state/plan
 import ../rules/words
 import ./dragging
@@ -108,10 +108,7 @@ view NameField(node: Node) {
   var typed = plan.rig.name(node)
 
   fn rename() {
-    var renamed = copy plan.rig
-    renamed.rename(node, @typed) catch error { toasts.show(words.refusal(error), kind: :warning) }
-    @typed = renamed.name(node)
-    plan.replace_with(renamed)
+    if not naming.submit(:thing(node), @typed) { @typed = plan.rig.name(node) }
   }
 
   <input id="name" class="name" aria-label="Name" value={edit @typed} on.change={rename()}/>

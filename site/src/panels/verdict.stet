@@ -12,7 +12,7 @@ pub view Verdict() {
   live count = plan.report.problem_count()
   live is_ready = are_all_clear(plan.reports)
 
-  <div class="verdict" class.clear={@is_ready} tabindex="-1" aria-live="polite">
+  <div class="verdict" id="verdict" class.clear={@is_ready} tabindex="-1" aria-live="polite">
     if advice.current is some(current) {
       <Proposal current={current}/>
     } else if advice.ask.running {
@@ -89,8 +89,10 @@ view Proposal(current: Advice) {
   <Answers current={current}/>
 }
 
+// Saving a scene's name withdraws the suggestion. So a press here only takes the focus from a name
+// field once it has been answered.
 view Answers(current: Advice) {
-  <div class="row">
+  <div class="row" role="presentation" on.mousedown.prevent={} on.click={Window.focus("verdict")}>
     if current.suggestion is not none {
       <button class="primary" on.click={advice.accept()}>"Apply"</button>
     }
