@@ -148,14 +148,14 @@ fn Search.openings(self, current: Sketch, flaw: Flaw, groups: [List<Int>]) -> Li
   has_mutes = current.has_mutes()
   if has_mutes {
     for pin in senders(links_behind(current, flaw)) {
-      openings += opened(current, [], [pin], groups)
+      openings.append(opened(current, [], [pin], groups))
     }
   }
 
   for route in @routes.between(flaw.from, flaw.to) {
     plugs = route.filter(((from, to)) => not current.has(from, to))
     if has_mutes {
-      openings += opened(current, plugs, senders(route), groups)
+      openings.append(opened(current, plugs, senders(route), groups))
     } else {
       openings.push(plugs)
     }
@@ -168,7 +168,13 @@ fn Search.openings(self, current: Sketch, flaw: Flaw, groups: [List<Int>]) -> Li
 fn opened(current: Sketch, plugs: [Link], pins: [Pin], groups: [List<Int>]) -> List<List<Link>> {
   var openings = List<List<Link>>()
   for group in groups {
-    links = plugs + mutes_of(pins, group).filter(((row, pin)) => current.has(row, pin))
+    var links: List<Link> = plugs
+    for pin in pins {
+      for at in group {
+        if current.is_muted(at, pin) { links.push(mute_link(at, pin)) }
+      }
+    }
+
     if not links.is_empty() and not openings.has(links) { openings.push(links) }
   }
 

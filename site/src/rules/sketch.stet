@@ -10,6 +10,9 @@ const pin_count = first_listener + 4
 // Each node has a pin: first the sounds, then the channels, and then the listeners.
 pub type Pin = Int where 0 <= it < pin_count
 
+// This has a bit for each pin. A browser copies a list of Ints much sooner than one of u32s.
+pub type Bits = Int where 0 <= it < 1 << pin_count
+
 // Each pin has a row, and after those each scene has one.
 const row_count = pin_count + max_scenes
 pub type Row = Int where 0 <= it < row_count
@@ -20,7 +23,7 @@ pub type Link = (Row, Pin)
 pub fn mute_link(at: Int, pin: Pin) -> Link { (pin_count + at, pin) }
 
 // This has a bit for each scene's position.
-pub type SceneBits = u32
+pub type SceneBits = Bits
 
 pub fn positions_in(scenes: SceneBits) -> List<Int> {
   List.filled_by(max_scenes, at => at).filter(at => (scenes & bit(at)) != 0)
@@ -40,10 +43,10 @@ pub fn node_at(pin: Pin) -> Node {
   :listener(Listener.all[pin - first_listener])
 }
 
-pub fn bit(pin: Pin) -> u32 { u32(1) << pin }
+pub fn bit(pin: Pin) -> Bits { 1 << pin }
 
 // Row `from` has the bit `to` for each link.
-pub type Sketch { rows: [u32; row_count] = [0; row_count] }
+pub type Sketch { rows: [Bits; row_count] = [0; row_count] }
 
 pub fn Sketch.new(wires: [Wire], scenes: [Scene] = []) -> Sketch {
   var sketch = Sketch {}
@@ -56,6 +59,8 @@ pub fn Sketch.new(wires: [Wire], scenes: [Scene] = []) -> Sketch {
 }
 
 pub fn Sketch.has(self, from: Row, to: Pin) -> Bool { (@rows[from] & bit(to)) != 0 }
+
+pub fn Sketch.is_muted(self, at: Int, pin: Pin) -> Bool { @has(pin_count + at, pin) }
 
 pub fn Sketch.toggled(take self, links: [Link]) -> Sketch {
   for (from, to) in links { @rows[from] ^= bit(to) }
@@ -105,7 +110,7 @@ pub fn Sketch.reach(self, at: Int? = none) -> Sketch {
 // Becomes the reach of a sketch, by Warshall's algorithm. In a browser, that's quicker than making
 // a new one.
 fn Sketch.retrace(edit self, sketch: Sketch, at: Int?) {
-  mutes: u32 = if at is some(scene) { sketch.rows[pin_count + scene] } else { 0 }
+  mutes: Bits = if at is some(scene) { sketch.rows[pin_count + scene] } else { 0 }
   for pin in 0..first_listener {
     @rows[pin] = if (mutes & bit(pin)) == 0 { sketch.rows[pin] } else { 0 }
   }
@@ -131,7 +136,7 @@ pub type FlawSet { scenes: List<SceneBits> }
 fn Flaw.slot(self) -> Int { (Int(@kind) * pin_count + @from) * 4 + @to % 4 }
 
 pub fn FlawSet.new(flaws: [Flaw]) -> FlawSet {
-  var scenes = List.filled(FlawKind.all.size * pin_count * 4, u32(0))
+  var scenes = List.filled(FlawKind.all.size * pin_count * 4, Bits(0))
   for flaw in flaws { scenes[flaw.slot()] |= flaw.scenes }
   FlawSet { scenes }
 }
@@ -225,7 +230,7 @@ fn Sketch.listen(
   scene: SceneBits,
   edit outcomes: List<Outcome>,
 ) {
-  var twice: u32 = 0
+  var twice: Bits = 0
   for i, goal in goals.list {
     (from, to) = (goal.from, goal.to)
     if to == first_listener { twice = @reached_twice(reach, from) }
@@ -245,9 +250,9 @@ fn note(edit flaws: List<Flaw>, kind: FlawKind, from: Pin, to: Pin, scenes: Scen
 }
 
 // A sound is doubled wherever two of its open wires meet, and from there on.
-fn Sketch.reached_twice(self, reach: Sketch, sound: Pin) -> u32 {
+fn Sketch.reached_twice(self, reach: Sketch, sound: Pin) -> Bits {
   reached = reach.rows[sound]
-  var once = @rows[sound], twice: u32 = 0
+  var once = @rows[sound], twice: Bits = 0
   for channel in first_channel..first_listener {
     if (reached & bit(channel)) == 0 { continue }
 
