@@ -189,6 +189,29 @@ test "nothing is silenced to end a loop that runs through hard-wired cables" {
   expect not silences_more(rig, suggested(rig))
 }
 
+fn with_a_scene_added(example: Example) -> Rig {
+  var rig = example.rig()
+  rig.add_scene(0, 1)
+  rig
+}
+
+test "a private leak is ended without taking Game off the stream" {
+  rig = with_marks(with_a_scene_added(:first_night), ["Family call", "Return cable"])
+  fixed = suggested(rig)
+  expect new_faults(rig, fixed) == [] and not model.has_loop_or_private_leak(fixed)
+  expect fixed.scenes.all(scene => model.problems(fixed, scene).size <= 1)
+}
+
+test "the howl is ended with no new problem, though an old one has to stay" {
+  rig = each(
+    with_marks(with_a_scene_added(:howl), ["Team chat", "Return cable", "Stream mix"]),
+    with_marks(Example.howl.rig(), ["Desktop", "Capture card", "Stream mix"]),
+    with_marks(with_a_scene_added(:howl), ["Desktop", "Capture card", "Stream mix"]),
+  )
+  fixed = suggested(rig)
+  expect new_faults(rig, fixed) == [] and not model.has_loop_or_private_leak(fixed)
+}
+
 // Returns a rig whose loops and private leaks can be ended by unplugging up to three wires, without
 // a silence.
 fn with_harmless_strays(drawn: Rig) -> Rig? {
