@@ -4,8 +4,8 @@ import ./gear { SoundKind }
 import ./model
 import ./report { diagnose }
 import ./test_rigs {
-  Tweak, calmed, first_report, idle_loop, marked_rigs, random_rigs, roundabout_rigs, spoiled_rigs,
-  staged_rigs, tangle, tweaked, with_marks,
+  Tweak, calmed, endangered_rigs, first_report, idle_loop, marked_rigs, random_rigs,
+  roundabout_rigs, spoiled_rigs, staged_rigs, tangle, tweaked, with_marks,
 }
 
 fn suggested(rig: Rig) -> Rig { (suggest(rig) else panic("no suggestion")).rig }
@@ -187,6 +187,14 @@ test "nothing is silenced if unplugging a few stray wires would do" (seed: u32) 
 test "nothing is silenced to end a loop that runs through hard-wired cables" {
   rig = with_harmless_strays(marked_rigs(3471, 1)[0]) else panic("the drawn rig has changed")
   expect not silences_more(rig, suggested(rig))
+}
+
+test "nothing is silenced if any wiring would do without it" (seed: u32) {
+  set_time_limit(120s)
+  for (rig, answer) in endangered_rigs(seed, 3) {
+    expect new_faults(rig, answer) == [] and not model.has_loop_or_private_leak(answer)
+    expect new_faults(rig, suggested(rig)) == []
+  }
 }
 
 fn with_a_scene_added(example: Example) -> Rig {

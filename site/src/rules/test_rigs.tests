@@ -3,7 +3,7 @@ import random { Rng }
 import unicode
 import ./examples { Example, named, patch }
 import ./gear {
-  Channel, Computer, Gear, Listener, Place, Sound, SoundId, SoundKind, Wire, Wish, Wishes,
+  Channel, Computer, Gear, Listener, Node, Place, Sound, SoundId, SoundKind, Wire, Wish, Wishes,
   max_channels, max_sounds,
 }
 import ./model
@@ -176,6 +176,45 @@ pub fn roundabout_rigs(seed: u32, count: Int) -> List<Rig> {
   }
 
   rigs
+}
+
+// Rigs with loops or private leaks, each with another wiring that ends those and has no new fault.
+// Both are "Ready to go live" with a private call, but like channels have swapped jobs in one of
+// them, which also has the other's hard wires. Neither can help a sound that's hard-wired to nothing.
+pub fn endangered_rigs(seed: u32, count: Int) -> List<(Rig, Rig)> {
+  var rng = random.new(seed), pairs = List<(Rig, Rig)>()
+  while pairs.size < count {
+    var safe = Example.tidy.rig()
+    for id in 1..pick(edit rng, [1, 2, 3]) { safe.add_scene(0, id) }
+    safe.add_sound(:call, :gaming)
+    patch(edit safe, "Call > Headset")
+    for node in safe.gear.nodes() { safe.set_hard_wired(node, rng.chance(0.2)) }
+    safe.set_hard_wired(safe.add_sound(:game, :gaming) else panic("there's room"), true)
+
+    swaps = swapped_channels(edit rng, safe.gear)
+    free = safe.wires
+      .map(it => Wire { from: swaps.get(it.from) else it.from, to: swaps.get(it.to) else it.to })
+      .filter(wire => not model.hard_wired(safe).has(wire.from))
+    rig = Rig(safe.gear, safe.hard_wires() + free, safe.scenes)
+    if not model.has_loop_or_private_leak(rig) { continue }
+
+    // Any other silence would leave the search less to keep.
+    silences = model.problems(rig, rig.scenes[0]).count(((fault, _, _)) => fault == :silence)
+    if silences == 1 { pairs.push((rig, safe)) }
+  }
+
+  pairs
+}
+
+// Gives each channel another that's in the same place, or else itself.
+fn swapped_channels(edit rng: Rng, gear: Gear) -> Map<Node, Node> {
+  var swaps = Map<Node, Node>()
+  for place in Place.all {
+    alike = gear.nodes().filter(node => gear.place_of(node) == place)
+    for at, other in rng.sample(alike, alike.size) { swaps[alike[at]] = other }
+  }
+
+  swaps
 }
 
 fn contented(drawn: Rig) -> Rig {
