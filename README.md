@@ -98,7 +98,8 @@ The brief leaves these open.
 ## Limits
 
 - As a last resort, a suggestion may silence a wanted sound to end a loop or a private leak, even
-  one that a mute is holding back. It lists the silence under "Afterward".
+  one that a mute is holding back. It lists the silence under "Afterward". Any wiring that it finds
+  with no new problem comes first, even one that takes more changes or leaves old problems.
 - The search has a budget, so it can miss a fix, or the shortest one. On the largest plans it holds
   the page up for a second or two, or up to about four with six scenes.
 - "Untick all" isn't confirmed and can't be undone, since Undo only covers the plan. Ticking a step

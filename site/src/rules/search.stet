@@ -15,6 +15,12 @@ const single_budget = 600
 // How many to share among a flaw's scenes, when mending it in one at a time.
 const scenes_budget = 240
 
+// How many times to start over when rebuilding, and how many wirings to judge each time. The first
+// few times treat a flaw's scenes alike, which leaves far fewer ways to try.
+const rebuilds = 8
+const rebuilds_with_scenes_alike = 3
+const rebuild_budget = 1500
+
 // How many more to judge after an answer is found, in the hope of a shorter one.
 const polish_budget = 2500
 
@@ -41,28 +47,33 @@ fn Search.new(rig: Rig) -> Search {
 pub fn better_sketch(rig: Rig) -> Sketch {
   search = Search(rig)
   start = Sketch(rig.wires, rig.scenes)
-  flawless = search.mend(start, [], whole_budget) else search.wire_afresh()
-  better = flawless else search.mend_each(search.mend_urgent(start))
+  flawless = search.mend(start, [], whole_budget) else search.wire_afresh(start)
+  better = flawless else search.mend_partly(start)
   search.without_needless_changes(start, better)
 }
 
-pub fn can_be_flawless(rig: Rig) -> Bool { Search(rig).wire_afresh() is not none }
+pub fn can_be_flawless(rig: Rig) -> Bool {
+  Search(rig).wire_afresh(Sketch(rig.wires, rig.scenes)) is not none
+}
 
 // With one scene it unplugs instead, since a mute can come off by accident.
 fn Search.may_mute(self) -> Bool { @rig.scenes.size > 1 }
 
-// Starts with just the hard wires. Several scenes also start with everything muted, and open what
-// they need. One scene keeps her mutes on hard-wired things, as it has no other way to quiet those.
-fn Search.wire_afresh(self) -> Sketch? {
+// Just the hard wires. Several scenes also start with everything muted, and open what they need. One
+// scene keeps her mutes on hard-wired things, as it has no other way to quiet those.
+fn Search.stripped(self, current: Sketch) -> Sketch {
   mutes = if @may_mute() {
     Set.of(@rig.gear.nodes().filter(node => @rig.gear.can_mute(node)))
   } else {
-    @rig.scenes[0].mutes.filter(node => @rig.gear.is_hard_wired(node))
+    current.mutes(0).filter(node => @rig.gear.is_hard_wired(node))
   }
 
-  start = Sketch(@rig.hard_wires(), @rig.scenes.map(scene => Scene { ..scene, mutes }))
+  Sketch(@rig.hard_wires(), @rig.scenes.map(scene => Scene { ..scene, mutes }))
+}
+
+fn Search.wire_afresh(self, current: Sketch) -> Sketch? {
   opening = Search { ..self, starts_muted: @may_mute() }
-  opening.mend(start, [], whole_budget)
+  opening.mend(@stripped(current), [], whole_budget)
 }
 
 type Attempt { changes: List<Link>, next_flaw: Flaw?, cost: Int }
@@ -204,20 +215,79 @@ fn links_behind(current: Sketch, flaw: Flaw, at: Int? = none) -> List<Link> {
   })
 }
 
-// Feedback and private leaks are worse than a silence, so those are cut whatever it costs. But a
-// silence that this causes only stays if no way is found to do without it.
-fn Search.mend_urgent(self, start: Sketch) -> Sketch {
+// Mends what it can. If ending the loops and private leaks makes a silence, any wiring that has only
+// the flaws that she already had is better, however many changes it takes.
+fn Search.mend_partly(self, start: Sketch) -> Sketch {
+  known =
+    start.flaws(@goals).filter(flaw => not @is_urgent(flaw)).map(flaw => as_reported(@rig, flaw))
+  mended = @mend_each(@mend_urgent(start, known))
+  if without(mended.flaws(@goals), FlawSet(known)).is_empty() { return mended }
+
+  harmless = @mend(start, known, whole_budget) else @rebuild(start, known)
+  if harmless is some(it) { @mend_each(it) } else { mended }
+}
+
+// `setbacks` counts how often no route would do, from each sound to each listener.
+type Rebuilding {
+  start: Sketch,
+  tolerated: FlawSet,
+  setbacks: Map<(Pin, Pin), Int> = Map(),
+  keeps_scenes_alike: Bool = true,
+  tries_left: Int = 0,
+}
+
+// Looks for any wiring that has only tolerated flaws. An early choice can spoil all that follow, so
+// it starts over several times, and begins with the sounds that gave the most trouble.
+fn Search.rebuild(self, start: Sketch, to_tolerate: [Flaw]) -> Sketch? {
+  var work = Rebuilding { start, tolerated: FlawSet(to_tolerate) }
+  for number in 0..rebuilds {
+    work.keeps_scenes_alike = number < rebuilds_with_scenes_alike
+    work.tries_left = rebuild_budget
+    if @build_on(@stripped(start), edit work) is some(built) { return built }
+  }
+
+  none
+}
+
+// Opens one route after another, and prefers those that are most like hers. That can't mend any
+// flaw but a missing sound, so any other is a dead end.
+fn Search.build_on(self, current: Sketch, edit work: Rebuilding) -> Sketch? {
+  flaws = without(current.flaws(@goals), work.tolerated)
+  if flaws.any(flaw => flaw.kind != :missing) { return none }
+  flaw = flaws.max_by(it => work.setbacks.get((it.from, it.to)) else 0) else return current
+
+  var openings = if work.keeps_scenes_alike {
+    @openings(current, flaw, [positions_in(flaw.scenes)])
+  } else {
+    @remedies(current, flaw)
+  }
+
+  openings.sort_by(links => {
+    links.count(((from, to)) => current.has(from, to) == work.start.has(from, to))
+  })
+
+  for opening in openings {
+    if work.tries_left == 0 { return none }
+    work.tries_left -= 1
+    if @build_on(current.toggled(opening), edit work) is some(built) { return built }
+  }
+
+  work.setbacks.get_or_insert((flaw.from, flaw.to), 0) += 1
+  none
+}
+
+// Feedback and private leaks are worse than a silence, so those are cut whatever it costs. Then it
+// tries to mend each silence that this caused.
+fn Search.mend_urgent(self, start: Sketch, known: [Flaw]) -> Sketch {
   var current = start
   while current.flaws(@goals).first_where(flaw => @is_urgent(flaw)) is some(flaw) {
     current = current.toggled(@urgent_cut(current, flaw))
   }
 
-  known =
-    start.flaws(@goals).filter(flaw => not @is_urgent(flaw)).map(flaw => as_reported(@rig, flaw))
   for (silence, budget) in portions(without(current.flaws(@goals), FlawSet(known))) {
     flaws = current.flaws(@goals)
     if without([silence], FlawSet(flaws)) == [silence] { continue }
-    others = without(flaws, FlawSet([silence])) + copy known
+    others = without(flaws, FlawSet([silence])) + known
     current = @mend(start, others, budget) else @mend(current, others, budget) else current
   }
 
