@@ -1,7 +1,7 @@
 import test_tabs { BrowserTab, css, open_blank_tab, open_tab, wait }
 import ../helpers {
-  choose_scene, hard_wired, lamps, open_example, open_rig, problems, scenes, toggle_hard_wired,
-  toggle_mute, wish,
+  choose_scene, hard_wired, has_wire, lamps, open_example, open_rig, problems, scenes,
+  toggle_hard_wired, toggle_mute, wish,
 }
 import ../rules/examples { Example, named }
 import ../rules/gear { Listener }
@@ -295,6 +295,19 @@ test "marks are shared by the scenes, and a hard-wired thing can still be given 
   search(tab, "Suggest a fix")
   expect tab.texts(css(".verdict :is(h3, li, .marks)"))
     == ["1 change would fix everything", "Mute Aux cable in Be right back"]
+}
+
+test "one suggestion fixes everything, with Team chat and Alerts hard-wired in two scenes" {
+  tab = open_tab("/")
+  tab.click("Add a scene")
+  toggle_hard_wired(tab, ["Team chat", "Alerts"])
+  search(tab, "Suggest a fix")
+  tab.click("Apply")
+  expect tab.texts(css(".verdict h3")) == ["Ready to go live"]
+  expect tab.count(css("[data-wire^='Team chat'], [data-wire^=Alerts]")) == 3
+  for wire in ["Team chat → Headset", "Team chat → Mic", "Alerts → Stream mix"] {
+    expect has_wire(tab, wire)
+  }
 }
 
 test "when a private leak is hard-wired all the way, the page says why it offers nothing" {
