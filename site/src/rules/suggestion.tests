@@ -250,6 +250,13 @@ test "every change in a suggestion is needed" (seed: u32) {
   }
 }
 
+test "once a suggestion is applied, asking again finds nothing" (seed: u32) {
+  set_time_limit(120s)
+  for rig in random_rigs(seed, 2) + staged_rigs(seed, 1) + marked_rigs(seed, 1) {
+    if suggest(rig) is some(it) { expect suggest(it.rig) is none }
+  }
+}
+
 test "adding the channel that's named lets everything be fixed" (seed: u32) {
   set_time_limit(120s)
   for rig in random_rigs(seed, 3) + staged_rigs(seed, 1) {
