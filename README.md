@@ -56,7 +56,8 @@ The brief leaves these open.
   Team chat that reaches the teammates is only an echo.
 - Where a sound has more than six paths to one listener, six are shown, with a note saying so.
 - A suggestion only changes wires and mutes, and causes no new problem in any scene, apart from the
-  silences under Limits.
+  silences under Limits. Once it's applied, asking again finds nothing more to mend. So it may also
+  mend a problem for just some of its listeners, which leaves the count as it was.
 - A checklist step comes back unticked if its words or its computer change, and a sound check does
   if any wire that feeds its listener changes.
 - The checklist puts a name in quotes if it would read as other things, as “Mic and Desktop” would.
@@ -100,8 +101,11 @@ The brief leaves these open.
 - As a last resort, a suggestion may silence a wanted sound to end a loop or a private leak, even
   one that a mute is holding back. It lists the silence under "Afterward". Any wiring that it finds
   with no new problem comes first, even one that takes more changes or leaves old problems.
-- The search has a budget, so it can miss a fix, or the shortest one. On the largest plans it holds
-  the page up for a second or two, or up to about four with six scenes.
+- The search has a budget, so it can miss a fix, the shortest one, or a way to avoid a silence. It
+  judges about 24,000 wirings in looking for a whole fix, and 24,000 more before it settles for a
+  silence. Each problem that's left gets about 600 for each listener, or 840 if it's in several
+  scenes. It goes round again until it mends nothing more. On the largest plans it holds the page up
+  for a second or two, or up to about four with six scenes.
 - "Untick all" isn't confirmed and can't be undone, since Undo only covers the plan. Ticking a step
   also forgets the ticks of any steps that aren't in the list just then.
 - A crash of the browser can lose the last minute's changes.

@@ -48,8 +48,24 @@ pub fn better_sketch(rig: Rig) -> Sketch {
   search = Search(rig)
   start = Sketch(rig.wires, rig.scenes)
   flawless = search.mend(start, [], whole_budget) else search.wire_afresh(start)
-  better = flawless else search.mend_partly(start)
-  search.without_needless_changes(start, better)
+  search.seen_through(start, flawless else search.mend_partly(start))
+}
+
+// One mend can open the way to another. So this does what she would by applying the answer and
+// asking again, until that finds nothing. Each round but the last takes a flaw away, so it ends.
+fn Search.seen_through(self, start: Sketch, take better: Sketch) -> Sketch {
+  var asked_about = start
+  loop {
+    current = @without_needless_changes(start, better)
+    if current == asked_about { return current }
+
+    // Wiring afresh has failed already, and would again from the same beginning.
+    has_new_beginning = @stripped(current) != @stripped(asked_about)
+    flawless = @mend(current, [], whole_budget)
+      else (if has_new_beginning { @wire_afresh(current) } else { none })
+    better = flawless else @mend_each(current)
+    asked_about = current
+  }
 }
 
 pub fn can_be_flawless(rig: Rig) -> Bool {

@@ -335,19 +335,25 @@ test "one scene with no mutes gets the suggestions that it always did" {
   expect sum == 2092512720
 }
 
-// The sum is what the last program without hard-wired things gave for these plans.
-test "scenes with nothing hard-wired get the suggestions that they always did" {
+// The sum is what the last program without hard-wired things gave for these plans. It left two
+// problems in the one that's passed over.
+test "scenes with nothing hard-wired get the suggestions that they always did, or better ones" {
   set_time_limit(120s)
   var sum: u32 = 0
-  for rig in staged_rigs(0, 40) {
+  for number, rig in staged_rigs(0, 40) {
     offered = suggest(rig)?.rig else rig
+    if number == 20 {
+      expect is_ready(offered)
+      continue
+    }
+
     told = json.encode(offered.wires) + json.encode(offered.scenes)
     for byte in "{told}; {missing_channel(rig)?.name else ""}".bytes {
       sum = sum *% 31 +% u32(byte)
     }
   }
 
-  expect sum == 408418050
+  expect sum == 1848535767
 }
 
 test "a hard-wired loop or private leak gets no suggestion, until one wire of it is free" {
