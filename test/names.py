@@ -1,6 +1,6 @@
 #!/usr/bin/env python3
 """Checks what can be read of the names on the board. A page test can't see where text is cut off."""
-import sys
+import random, sys
 
 from chromium import open_site
 
@@ -76,8 +76,36 @@ def two_calls(tab):
             yield f"At {size}, a lock is missing."
 
 
+def drawn_name(draw):
+    letters = draw.choice(["abcdefghijklmnopqrstuvwxyz", "WM", "il", "אבגדהוזח", "🎵🎮🎤"])
+    spaces = " " * draw.choice([0, len(letters) // 4 + 1])
+    length = draw.choice([draw.randint(4, 24), 24])
+    return " ".join("".join(draw.choices(letters + spaces, k=length - 1)).split()) + letters[0]
+
+
+def is_honest(reading, name):
+    whole = name.replace(" ", "")
+    start, cut, end = reading.partition("…")
+    if not cut:
+        return reading == whole
+    return start and end and whole.startswith(start) and whole[len(start):].endswith(end)
+
+
+def any_names(tab):
+    draw = random.Random(0)
+    for _ in range(4):
+        for name in list(tab.run(READINGS)):
+            new_name = drawn_name(draw)
+            if name not in ["You", "Teammates", "Viewers", "Recording"]:
+                rename(tab, name, new_name)
+        for width in [320, 360, 390, 600, 680, 900, 1120, 1280, 1600]:
+            for name, reading in readings(tab, width, 800).items():
+                if not is_honest(reading, name):
+                    yield f"At {width} wide, “{name}” reads “{reading}”."
+
+
 with open_site() as tab:
-    faults = list(two_calls(tab))
+    faults = [*two_calls(tab), *any_names(tab)]
 
 if faults:
     sys.exit("\n".join(faults))
