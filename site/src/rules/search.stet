@@ -75,8 +75,8 @@ pub fn can_be_flawless(rig: Rig) -> Bool {
 // With one scene it unplugs instead, since a mute can come off by accident.
 fn Search.may_mute(self) -> Bool { @rig.scenes.size > 1 }
 
-// Just the hard wires. Several scenes also start with everything muted, and open what they need. One
-// scene keeps her mutes on hard-wired things, as it has no other way to quiet those.
+// Just the hard wires. Several scenes also start with everything muted, and open what they need.
+// One scene keeps her mutes on hard-wired things, as it has no other way to quiet those.
 fn Search.stripped(self, current: Sketch) -> Sketch {
   mutes = if @may_mute() {
     Set.of(@rig.gear.nodes().filter(node => @rig.gear.can_mute(node)))
@@ -231,8 +231,8 @@ fn links_behind(current: Sketch, flaw: Flaw, at: Int? = none) -> List<Link> {
   })
 }
 
-// Mends what it can. If ending the loops and private leaks makes a silence, any wiring that has only
-// the flaws that she already had is better, however many changes it takes.
+// Mends what it can. If ending the loops and private leaks makes a silence, any wiring that has
+// only the flaws that she already had is better, however many changes it takes.
 fn Search.mend_partly(self, start: Sketch) -> Sketch {
   known =
     start.flaws(@goals).filter(flaw => not @is_urgent(flaw)).map(flaw => as_reported(@rig, flaw))

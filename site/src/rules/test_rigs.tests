@@ -180,7 +180,7 @@ pub fn roundabout_rigs(seed: u32, count: Int) -> List<Rig> {
 
 // Rigs with loops or private leaks, each with another wiring that ends those and has no new fault.
 // Both are "Ready to go live" with a private call, but like channels have swapped jobs in one of
-// them, which also has the other's hard wires. Neither can help a sound that's hard-wired to nothing.
+// them, which also has the other's hard wires. In both, one sound is hard-wired to nothing.
 pub fn endangered_rigs(seed: u32, count: Int) -> List<(Rig, Rig)> {
   var rng = random.new(seed), pairs = List<(Rig, Rig)>()
   while pairs.size < count {
