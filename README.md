@@ -45,6 +45,8 @@ The brief leaves these open.
   with a mixer channel at each end. Volume and timing aren't modeled.
 - No two things can be given names that differ only in capitals, spacing or marks that don't show.
   Letters from different alphabets count as different, even where they look alike.
+- The board shows a whole name where it fits, in small print if need be. Otherwise it shows the
+  name's start and its end, with "…" where it's cut.
 - Your own headphones are a fourth listener. "Chat" is your teammates' voices.
 - A **leak** is a sound that's heard where it's unwanted, and a **silence** is one that's wanted
   and not heard. A private sound is always unwanted by the viewers and the recording.

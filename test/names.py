@@ -23,9 +23,9 @@ READINGS = """(() => {
   const shown = (letter, box, text, face) => {
     const middle = (box.top + box.bottom) / 2;
     if (box.height == 0) return "";
-    for (let it = text.parentElement; it != face; it = it.parentElement) {
+    for (let it = text.parentElement; face.contains(it); it = it.parentElement) {
       const style = getComputedStyle(it), frame = it.getBoundingClientRect();
-      if (style.overflow == "visible") continue;
+      if (style.overflow == "visible" && it != face) continue;
       if (middle < frame.top || middle > frame.bottom) return "";
       const hasEllipsis = style.textOverflow == "ellipsis" && it.scrollWidth > it.clientWidth;
       const ellipsis = hasEllipsis ? parseFloat(style.fontSize) : 0;

@@ -25,10 +25,8 @@
 .listener .face { border-color: #d9d5ee; background: #e9e6f7; color: #1b1927 }
 .listener .face :global(svg) { color: inherit }
 
-.name { flex: 1; max-height: 2.2em; overflow: hidden; overflow-wrap: anywhere; line-height: 1.1 }
-
 .is-muted .face { border: 1px dashed #b4b1c2; background: #14121d }
-.is-muted .name { text-decoration: line-through }
+.is-muted :global(.label) { text-decoration: line-through }
 .mute-tag {
   position: absolute;
   top: -9px;
@@ -133,8 +131,9 @@
 
 @container (width < 640px) {
   .face { gap: 2px; padding: 0 7px; font-size: 0.6875rem; text-align: center }
-  .listener .face { padding: 0 0 0 4px }
-  .listener .name { overflow: visible; white-space: nowrap }
+  .listener .face { padding: 0 0 0 4px; font-size: min(0.6875rem, 3cqw) }
+  .face :global(.label) { line-height: 1 }
+  .listener :global(.label) { overflow: visible; white-space: nowrap }
   .plug { width: 24px; height: 24px }
   .face :global(svg:not(.lock, .pin)) { display: none }
   .lamps i { width: 5px }

@@ -8,6 +8,7 @@ import ../state/focus
 import ../state/plan
 import ../symbols { node_class, node_icon }
 import ./dragging
+import ./label { Label }
 import ./layout { Spot, board_width, node_width }
 
 fn percent(width: F64) -> F64 { width * 100.0 / board_width }
@@ -43,7 +44,7 @@ pub view NodeBox(rig: Rig, spot: Spot) {
       on.click={focus.toggle(spot.node)}
     >
       <Icon name={node_icon(rig.gear, spot.node)}/>
-      <span class="name">{name}</span>
+      <Label name={name}/>
       if spot.node is :sound(id) {
         if rig.gear.sounds.get(id)?.is_private == true { <Icon name={icons.lock} class="lock"/> }
       } else {
