@@ -7,14 +7,8 @@ only been tried in Chromium.
 
     stet run --watch    # serves the page, and needs Node 22.15 or later
     stet prove          # proves the claims
-    stet test           # runs the tests, and with --scripts, test/print.py too
+    stet test           # runs the tests, and with --scripts, those in test/ too
     stet release        # writes the site to site/dist
-
-## An open question
-
-**Should a suggestion mend the rest, when a loop or a private leak is hard-wired all the way?** The
-ticket says to mend what can be mended and list what's left, but no suggestion may leave a loop or a
-private leak. That rule is kept, so the page offers nothing, says why, and names what's hard-wired.
 
 ## Using it
 
@@ -89,6 +83,8 @@ The brief leaves these open.
 - A suggestion never plugs in or unplugs a wire that leaves a hard-wired thing, even one that feeds
   nothing, and never changes a mark. It may change what feeds it, and mute or unmute it as usual. So
   in a plan with one scene, it still mutes nothing.
+- When a loop or a private leak is hard-wired all the way, the page offers nothing and says why,
+  since no suggestion may leave one.
 - When a suggestion leaves problems, or there's none, the page names all that's hard-wired. A missing
   cable or channel is only named if it would fix everything with the marks as they are.
 - A suggestion may take a sound a long way round a hard-wired thing, even to the other computer and
@@ -169,17 +165,18 @@ every call, and dropped if it fails. The check is proved. In any suggestion that
   private leak, even a muted one.
 - Making the listed changes gives just the wires and mutes that were checked.
 
-**That a silence is a last resort isn't proved or checked.** With things hard-wired, a suggestion
-sometimes silences a sound that other changes would have kept, so read "Afterward" before you apply
-it. REVIEWS.md has examples.
+**That a silence is a last resort isn't proved or checked.** The search can run out of budget before
+it finds a way to keep a sound, so read "Afterward" before you apply a suggestion.
 
 These are only tested:
 
 - The search ends and finds fixes, the check never has to drop one, and each change is needed.
-- Nothing is silenced where unplugging a few wires would do.
+- Nothing is silenced where unplugging a few wires would do, or, in plans of the examples' size,
+  where a known rewiring would.
+- Once a suggestion is applied, asking again finds nothing.
 - A plan with one scene is given no new mute.
 - A missing cable or channel that's named would fix everything, with the marks as they are.
-- A plan with nothing hard-wired gets the suggestion that it always did.
+- A plan with nothing hard-wired gets the suggestion that it always did, or a better one.
 - The page names what's hard-wired, and withdraws a suggestion when the plan changes.
 
 **Marking something hard-wired never changes who hears what.** It's proved that it changes its own
@@ -209,15 +206,16 @@ allows is only tested. It isn't proved that editing the gear keeps your other wi
 the gear or a wire keeps your mutes and wishes.
 
 Everything else is only tested, including the board, names, ticks, the keyboard, saving and undo.
-Printing is tested in Chromium's print styles, but not on a printer. Its colors are checked by
-test/print.py, which needs Python 3.10 or later.
+Taps are tested on emulated phones, but not on a real one. Printing is tested in Chromium's print
+styles, but not on a printer. test/print.py checks its colors, and test/names.py checks what can be
+read of the board's names. Both need Python 3.10 or later.
 
 ## The code
 
 | In site/src | |
 |-|-|
 | rules/ | Plain types and functions, and all the claims. Start with gear.stet, scene.stet, promises.stet and suggestion.stet |
-| state/ | The saved plan, the earlier ones, the scene shown, the selection, and the suggestion on offer |
+| state/ | The saved plan, the earlier ones, the scene shown, the selection, a name that's waiting to be saved, and the suggestion on offer |
 | scene_bar.stet | The scenes' tabs, and their buttons |
 | board/ | The patch board |
 | panels/ | The table, the problems, the suggested fix and the checklist |
