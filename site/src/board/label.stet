@@ -6,7 +6,8 @@ pub view Label(name: Text) {
   start = unicode.first_graphemes(name, unicode.grapheme_count(name) / 2)
 
   <span class="fitting label">
-    <span class="fitting small-print">
+    // Being inert keeps the spare copies from the browser's Find.
+    <span class="fitting small-print" inert>
       <span class="cut">
         <span dir="auto">{start}</span>
         <span class="from-end" dir="auto"><span>{name[start.size..]}</span></span>
