@@ -1,7 +1,8 @@
 import json
-import test_tabs { css, open_blank_tab, open_tab, role, wait }
+import test_tabs { css, open_tab, role, wait }
 import ./helpers {
-  hard_wired, has_wire, lit_wires, open_example, open_rig, problems, toggle_hard_wired,
+  carry_to_another_browser, choose_example, hard_wired, has_wire, lit_wires, open_example,
+  open_file, open_page, open_rig, problems, toggle_hard_wired,
 }
 import ./rules/examples { Example }
 import ./rules/test_rigs { old_export, staged_rigs }
@@ -31,11 +32,9 @@ test "her own plan isn't lost if she looks at an example and then reloads" {
   tab = open_tab("/")
   tab.click("Game")
   tab.click("Plug Game into Headset")
-  tab.click("Examples")
-  tab.click("The howl")
+  choose_example(tab, "The howl")
   tab.reload()
-  tab.click("Examples")
-  tab.click("Before “The howl”")
+  choose_example(tab, "Before “The howl”")
   expect has_wire(tab, "Game → Headset")
 }
 
@@ -44,13 +43,8 @@ test "each of her last ten plans can be had back without Undo, whatever replaced
   rigs = staged_rigs(1, 10)
   tab = open_rig(rigs[0])
   for at, rig in rigs[1..] {
-    if at % 2 == 0 {
-      tab.click("Examples")
-      tab.click(Example.all[at / 2].title)
-    }
-
-    tab.add_file("{at}.json", "application/json", json.encode(rig).bytes)
-    tab.type(css("input[type=file]"), "{at}.json")
+    if at % 2 == 0 { choose_example(tab, Example.all[at / 2].title) }
+    open_file(tab, json.encode(rig), name: "{at}.json")
   }
 
   // The newest is listed first, and going back to one sets aside the one that was open.
@@ -64,15 +58,12 @@ test "each of her last ten plans can be had back without Undo, whatever replaced
 }
 
 test "plans that were saved or set aside before there were scenes still open" {
-  tab = open_blank_tab()
-  tab.store(:local, "rig", old_export.replace("Alerts", "Bells"))
-  earlier = old_export.replace("Alerts", "Chimes")
-  tab.store(:local, "shelf", `{"plans":[{"replaced_by":"Bells","rig":` + earlier + "}]}")
-  tab.visit("/")
+  (rig, earlier) = (old_export.replace("Alerts", "Bells"), old_export.replace("Alerts", "Chimes"))
+  shelf = `{"plans":[{"replaced_by":"Bells","rig":` + earlier + "}]}"
+  tab = open_page(rig: rig, shelf: shelf)
   expect problems(tab).last() == "You can't hear Bells"
   for (title, sound) in [("Bells", "Chimes"), ("Earlier plan", "Bells")] {
-    tab.click("Examples")
-    tab.click("Before “{title}”")
+    choose_example(tab, "Before “{title}”")
     tab.reload()
     expect problems(tab).last() == "You can't hear {sound}"
   }
@@ -85,18 +76,12 @@ test "another tab's change shows here, and can't be undone from here" {
 }
 
 test "a damaged save is reported" {
-  tab = open_blank_tab()
-  tab.store(:local, "rig", "[1, 2")
-  tab.visit("/")
+  tab = open_page(rig: "[1, 2")
   expect tab.is_visible("Your saved plan couldn't be read, so this is an example.")
 }
 
 test "an exported plan opens in another browser" {
-  tab = open_example("The howl")
-  tab.click("Export")
-  other = open_tab("/", browser: "streaming")
-  other.add_file("plan.json", "application/json", tab.downloads()[0].text().bytes)
-  other.type(css("input[type=file]"), "plan.json")
+  other = carry_to_another_browser(open_example("The howl"))
   expect has_wire(other, "Return cable → Desktop")
 }
 
@@ -110,12 +95,7 @@ test "a mark outlasts a rename, a move, a reload and an export, but not removal"
   expect hard_wired(tab) == marked and tab.count(css("[data-wire^=Playlist]")) == 0
   tab.reload()
   expect hard_wired(tab) == marked
-
-  tab.click("Export")
-  other = open_tab("/", browser: "streaming")
-  other.add_file("plan.json", "application/json", tab.downloads()[0].text().bytes)
-  other.type(css("input[type=file]"), "plan.json")
-  expect hard_wired(other) == marked
+  expect hard_wired(carry_to_another_browser(tab)) == marked
 
   tab.click("Capture card")
   tab.click("Remove")
@@ -126,19 +106,16 @@ test "a mark outlasts a rename, a move, a reload and an export, but not removal"
 test "an example that she has only marked is set aside with its marks" {
   tab = open_example("Ready to go live")
   toggle_hard_wired(tab, ["Game"])
-  tab.click("Examples")
-  tab.click("Ready to go live")
+  choose_example(tab, "Ready to go live")
   expect hard_wired(tab) == []
   tab.reload()
-  tab.click("Examples")
-  tab.click("Before “Ready to go live”")
+  choose_example(tab, "Before “Ready to go live”")
   expect hard_wired(tab) == ["Game"]
 }
 
 test "a file that isn't a plan is refused, and changes nothing" {
   tab = open_tab("/")
-  tab.add_file("scenes.json", "application/json", `{"scenes": []}`.bytes)
-  tab.type(css("input[type=file]"), "scenes.json")
+  open_file(tab, `{"scenes": []}`, name: "scenes.json")
   expect tab.is_visible("“scenes.json” isn't a Sound Slots plan.") and tab.is_disabled("Undo")
 }
 

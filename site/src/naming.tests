@@ -1,29 +1,12 @@
-import json
-import test_tabs { BrowserTab, css, open_blank_tab, wait }
-import ./helpers { lamps, scenes, socket }
+import test_tabs { BrowserTab, css }
+import ./helpers {
+  Device, Hand, desktop, lamps, open_rig, phone, saved_rig, scene_tab, scenes, socket, wait_for_fix,
+}
 import ./rules/examples { Example }
 import ./rules/gear { Gear, Wire }
-import ./rules/rig { Rig }
 import ./rules/scene { Scene }
 
 with test_tabs
-
-type Hand = mouse | finger
-
-fn open_window(
-  example: Example,
-  width: Int,
-  height: Int,
-  hand: Hand,
-  browser: Str = "tab",
-) -> BrowserTab {
-  tab = open_blank_tab(browser: browser)
-  if hand == :finger { tab.add_touch_screen() }
-  tab.resize(width, height)
-  tab.store(:local, "rig", json.encode(example.rig()))
-  tab.visit("/")
-  tab
-}
 
 // A real press stays where it came down, even if its target moves away before it lifts.
 fn press(tab: BrowserTab, target: Str, hand: Hand) {
@@ -37,21 +20,21 @@ fn press(tab: BrowserTab, target: Str, hand: Hand) {
 fn switch(label: Str) -> Text { css(".inspector label", text: label) }
 
 test "a call that's made private just after it's named is kept off the stream" {
-  (width, height, hand) = each((1280, 720, Hand.mouse), (390, 844, Hand.finger))
-  tab = open_window(:unwired, width, height, hand)
+  device = each(desktop(1280, 720), phone(390, 844))
+  (tab, hand) = (open_rig(Example.unwired.rig(), device: device), device.hand)
   press(tab, "Team chat", hand)
   tab.type("Name", "Discord call with Mum")
   press(tab, switch("Private"), hand)
   expect tab.is_checked("Private") and tab.is_visible("Discord call with Mum")
   press(tab, "Suggest a fix", hand)
-  wait(1s)
+  wait_for_fix(tab)
   press(tab, "Apply", hand)
   expect lamps(tab, "Viewers") == [0, 1, 3, 4] and lamps(tab, "Recording") == [0, 1, 4]
 }
 
 test "a thing can be muted or hard-wired just after it's named" {
   label = each("Mute in Live", "Hard-wired")
-  tab = open_window(:tidy, 1440, 800, :mouse)
+  tab = open_rig(Example.tidy.rig(), device: desktop(1440, 800))
   tab.click("Mic")
   tab.type("Name", "Headset mic")
   press(tab, switch(label), :mouse)
@@ -59,9 +42,9 @@ test "a thing can be muted or hard-wired just after it's named" {
 }
 
 test "a scene can be chosen just after another is named" {
-  tab = open_window(:hot_mic, 1440, 900, :mouse)
+  tab = open_rig(Example.hot_mic.rig(), device: desktop(1440, 900))
   tab.type("Scene name", "Starting soon")
-  press(tab, css(".scenes bdi", text: "Be right back"), :mouse)
+  press(tab, scene_tab("Be right back"), :mouse)
   expect scenes(tab) == ["Starting soon 0 problems", "Be right back 1 problem"]
   expect tab.value("Scene name") == "Be right back"
 }
@@ -75,9 +58,9 @@ fn name_number(number: Int) -> Text {
   }
 }
 
-// This leaves out the scenes' ids, which are random.
-fn saved_plan(tab: BrowserTab) -> (Gear, List<Wire>, List<Scene>) {
-  rig = Rig.from_file(tab.stored(:local, "rig") else "") else panic("nothing was saved")
+// The scenes' ids are random, so two tabs' plans are compared without them.
+fn saved_without_ids(tab: BrowserTab) -> (Gear, List<Wire>, List<Scene>) {
+  rig = saved_rig(tab)
   (rig.gear, rig.wires, rig.scenes.map(scene => Scene { ..scene, id: 0 }))
 }
 
@@ -104,20 +87,20 @@ const controls: List<Text> = [
 
 test "a press on any control, after typing any name, does what it would after Enter" {
   set_time_limit(120s)
-  (width, height, hand) =
-    each((1280, 720, Hand.mouse), (700, 900, Hand.mouse), (390, 844, Hand.finger))
+  device = each(desktop(1280, 720), desktop(700, 900), phone(390, 844))
   field = each("Name", "Scene name")
-  hasty = open_window(:hot_mic, width, height, hand)
-  careful = open_window(:hot_mic, width, height, hand, browser: "careful")
+  hasty = open_rig(Example.hot_mic.rig(), device: device)
+  careful = open_rig(Example.hot_mic.rig(), device: device, browser: "careful")
   for number, control in controls {
     for tab in [hasty, careful] {
       tab.press_in(css(".node.sound:nth-of-type(4) .face"), "enter")
       tab.type(field, name_number(number))
       if tab == careful { tab.press("enter") }
-      press(tab, control, hand)
+      press(tab, control, device.hand)
     }
 
-    expect hasty.screen() == careful.screen() and saved_plan(hasty) == saved_plan(careful)
+    expect hasty.screen() == careful.screen()
+      and saved_without_ids(hasty) == saved_without_ids(careful)
     for tab in [hasty, careful] {
       for _ in 0..2 { tab.press("escape") }
     }
@@ -128,9 +111,9 @@ test "a suggestion can be answered just after a scene is named" {
   hand = each(Hand.mouse, Hand.finger)
   (answer, verdict) =
     each(("Apply", "Ready to go live"), ("Not now", "1 problem to fix in Be right back"))
-  tab = open_window(:hot_mic, 1280, 900, hand)
+  tab = open_rig(Example.hot_mic.rig(), device: Device { width: 1280, height: 900, hand })
   press(tab, "Suggest a fix", hand)
-  wait(1s)
+  wait_for_fix(tab)
   tab.type("Scene name", "Starting soon")
   press(tab, answer, hand)
   expect scenes(tab)[0] == "Starting soon 0 problems" and tab.is_visible(verdict)

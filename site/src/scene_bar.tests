@@ -1,7 +1,9 @@
 import test_tabs { BrowserTab, css, open_tab }
-import ./helpers { choose_scene, lit_wires, open_example, open_rig, problems, scenes, wish }
+import ./helpers {
+  carry_to_another_browser, choose_scene, lit_wires, open_example, open_file, open_rig, problems,
+  saved_rig, scene_tab, scenes, socket, wish,
+}
 import ./rules/examples { Example }
-import ./rules/rig { Rig }
 import ./rules/test_rigs { cooled_mic, old_export }
 
 with test_tabs
@@ -9,11 +11,6 @@ with test_tabs
 fn rename_scene(tab: BrowserTab, name: Str) {
   tab.type("Scene name", name)
   tab.press("enter")
-}
-
-fn open_file(tab: BrowserTab, text: Str) {
-  tab.add_file("plan.json", "application/json", text.bytes)
-  tab.type(css("input[type=file]"), "plan.json")
 }
 
 test "an old export has one scene, which can't be removed" {
@@ -56,13 +53,7 @@ test "a name that reads as another scene's is refused, and Escape drops one that
 test "a name that's left half typed goes to the scene that it was typed for" {
   tab = open_example("Hot mic")
   tab.type("Scene name", "Playing")
-  tab.tap(
-    each(
-      css(".scenes bdi", text: "Be right back"),
-      "Add a scene",
-      css("[data-node=Game] .socket.out"),
-    )
-  )
+  tab.tap(each(scene_tab("Be right back"), "Add a scene", socket("Game")))
   expect scenes(tab)[..2] == ["Playing 0 problems", "Be right back 1 problem"]
 }
 
@@ -96,10 +87,7 @@ test "six scenes outlast a reload or an export, and a seventh can't be added" {
   expect scenes(tab).size == 6 and tab.is_visible("A plan can have up to 6 scenes.")
 
   tab.reload()
-  tab.click("Export")
-  other = open_tab("/", browser: "streaming")
-  open_file(other, tab.downloads()[0].text())
-  opened = Rig.from_file(other.stored(:local, "rig") else "") else panic("nothing was opened")
+  opened = saved_rig(carry_to_another_browser(tab))
   expect opened.scenes.map(it => (it.mutes, it.wishes))
     == [0, 1, 1, 1, 1, 1].map(at => (rig.scenes[at].mutes, rig.scenes[at].wishes))
 }

@@ -1,19 +1,19 @@
 import test_tabs { BrowserTab, css, wait }
-import ../helpers { open_phone, problems, socket }
+import ../helpers { open_page, phone, problems, socket }
 
 with test_tabs
 
 fn selected(tab: BrowserTab) -> List<Text> { tab.texts(css(".face[aria-pressed=true] .name")) }
 
 test "a tap on a socket doesn't press Remove, which opens under the finger" {
-  tab = open_phone(412, 915)
+  tab = open_page(device: phone(412, 915))
   tab.tap(socket("Music"))
   expect selected(tab) == ["Music"] and tab.count(css(".node.sound")) == 6
   expect problems(tab).size == 5 and tab.is_disabled("Undo")
 }
 
 test "a tap on a socket doesn't press Private, but the next tap can" {
-  tab = open_phone(390, 664)
+  tab = open_page(device: phone(390, 664))
   tab.scroll_by(css("h1"), 0.0, 36.0)
   wait(1s)
   tab.tap(socket("Family call"))
@@ -48,7 +48,7 @@ test "a press on any part of a thing, anywhere on the screen, selects it and doe
   set_time_limit(120s)
   (width, height) = each((320, 568), (390, 664), (412, 915))
   how = each(Gesture.tap, Gesture.shaky_tap, Gesture.shaky_click)
-  tab = open_phone(width, height)
+  tab = open_page(device: phone(width, height))
   var tried = 0
   for _ in 0..3 {
     for name in tab.texts(css(".face .name")) {

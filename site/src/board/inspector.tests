@@ -1,6 +1,7 @@
-import test_tabs { css, open_blank_tab, open_tab, role, wait }
+import test_tabs { css, open_tab, role, wait }
 import ../helpers {
-  hard_wired, has_wire, open_example, open_rig, problems, toggle_hard_wired, toggle_mute,
+  hard_wired, has_wire, open_example, open_page, open_rig, phone, problems, socket,
+  toggle_hard_wired, toggle_mute,
 }
 import ../rules/test_rigs { tangle }
 import ../rules/rig { Rig }
@@ -77,7 +78,7 @@ test "a name that's left half typed goes to the node that it was typed for" {
   tab = open_tab("/")
   tab.click("Mic")
   tab.type("Name", "Bus")
-  tab.point_at(each("Music", css("[data-node=Music] .socket.out")), 7.0, 7.0)
+  tab.point_at(each("Music", socket("Music")), 7.0, 7.0)
   tab.pointer_down()
   tab.pointer_up()
   expect has_wire(tab, "Voice → Bus") and tab.value("Name") == "Music"
@@ -87,7 +88,7 @@ test "a name that's been typed is kept when a finger drags a wire" {
   tab = open_tab("/")
   tab.click("Media")
   tab.type("Name", "Bus")
-  tab.finger_down(css("[data-node=Game] .socket.out"), 7.0, 7.0)
+  tab.finger_down(socket("Game"), 7.0, 7.0)
   tab.finger_move("Headset", 40.0, 20.0)
   tab.finger_up()
   expect has_wire(tab, "Game → Headset") and has_wire(tab, "Music → Bus")
@@ -101,7 +102,7 @@ test "a name that's been typed is kept, whatever a finger taps to close its fiel
     "Game",
     "Add a channel to the Gaming PC",
     "Trace: Teammates hear an echo of Team chat",
-    css("[data-node=Game] .socket.out"),
+    socket("Game"),
     "Suggest a fix",
   ]
   var name = "Media"
@@ -179,10 +180,7 @@ test "she can still plug, unplug and mute a hard-wired thing" {
 
 test "on a phone, a tap sets the mark, which shows clear of the name, the lock and a mute's tag" {
   set_time_limit(120s)
-  tab = open_blank_tab()
-  tab.add_touch_screen()
-  tab.resize(360, 740)
-  tab.visit("/")
+  tab = open_page(device: phone(360, 740))
   for name in ["Family call", "Return cable"] {
     for target in [name, "Hard-wired", "Mute in Live", "Done"] { tab.tap(target) }
   }

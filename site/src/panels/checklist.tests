@@ -1,7 +1,7 @@
 import json
-import test_tabs { BrowserTab, css, open_blank_tab, open_tab }
+import test_tabs { BrowserTab, css, open_tab }
 import ../helpers {
-  choose_scene, hard_wired, open_example, open_rig, toggle_hard_wired, toggle_mute,
+  choose_scene, hard_wired, open_example, open_page, open_rig, toggle_hard_wired, toggle_mute,
 }
 import ../rules/examples { Example }
 import ../rules/follower { expect_to_build }
@@ -180,10 +180,8 @@ test "an old plan opens with its ticks, which a mute then takes back" {
   check = "In the chat app's microphone input, listen for Voice."
   wires = `[{"from":{"sound":0},"to":{"channel":0}},{"from":{"channel":0},"to":{"listener":"teammates"}},{"from":{"sound":2},"to":{"channel":0}}]`
   saved = each(`{"steps":["CHECK"]}`, `{"steps":["CHECK"],"contexts":{"CHECK":{"through":WIRES}}}`)
-  tab = open_blank_tab()
-  tab.store(:local, "rig", old_export)
-  tab.store(:local, "ticks", saved.replace("CHECK", check).replace("WIRES", wires))
-  tab.visit("/")
+  old_ticks = saved.replace("CHECK", check).replace("WIRES", wires)
+  tab = open_page(rig: old_export, ticks: old_ticks)
   tab.click("Setup checklist")
   expect tab.texts(css("{part(0)} h3")) == ["Sound check"] and ticked_in(tab, 0) == [check]
   toggle_mute(tab, "Mic")
@@ -207,14 +205,8 @@ test "hard-wiring things leaves every step as it was, and ticked" {
 }
 
 test "a plan that was saved before things could be hard-wired opens with its ticks" {
-  tab = open_blank_tab()
-  tab.store(:local, "rig", unmarked_export)
-  tab.store(
-    :local,
-    "ticks",
-    `{"steps":["1: Unmute Game."],"contexts":{"1: Unmute Game.":{"on":"gaming"}}}`,
-  )
-  tab.visit("/")
+  old_ticks = `{"steps":["1: Unmute Game."],"contexts":{"1: Unmute Game.":{"on":"gaming"}}}`
+  tab = open_page(rig: unmarked_export, ticks: old_ticks)
   tab.click("Setup checklist")
   expect hard_wired(tab) == [] and [0, 1].map(at => ticked_in(tab, at)) == [[], ["Unmute Game."]]
 }

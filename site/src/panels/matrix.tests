@@ -1,5 +1,5 @@
 import test_tabs { BrowserTab, css, open_tab, role }
-import ../helpers { lit_wires, open_example, open_rig, problems }
+import ../helpers { lit_wires, open_example, open_rig, problems, wish }
 import ../rules/rig { Rig }
 
 with test_tabs
@@ -27,11 +27,9 @@ test "only those who are downstream of a loop hear it howl" {
 
 test "changing a wish changes what's a problem" {
   tab = open_example("Ready to go live")
-  tab.click(css("[data-cell='Music: Recording'] .tile"))
-  tab.click(css("[role=menuitemradio]", text: "Wanted"))
+  wish(tab, "Music: Recording", "Wanted")
   expect problems(tab) == ["The recording can't hear Music"]
-  tab.click(css("[data-cell='Music: Recording'] .tile"))
-  tab.click(css("[role=menuitemradio]", text: "Either way"))
+  wish(tab, "Music: Recording", "Either way")
   expect problems(tab) == []
 }
 

@@ -1,6 +1,6 @@
 // No claim says what a view draws, so these read the page back and compare it with the slow model.
-import test_tabs { BrowserTab, css, wait }
-import ../helpers { choose_scene, open_rig, scenes }
+import test_tabs { BrowserTab, css }
+import ../helpers { ask_for_fix, choose_scene, open_rig, scenes }
 import ../rules/gear { Listener, SoundId, Wire }
 import ../rules/examples { Example, named }
 import ../rules/model
@@ -130,8 +130,7 @@ test "each path, loop and suggested wire has its names set apart, from left to r
   var rig = Example.howl.rig()
   for at, node in rig.gear.nodes() { rig.rename(node, "{stem}{at}") }
   tab = open_rig(rig)
-  tab.click("Suggest a fix")
-  wait(1s)
+  ask_for_fix(tab)
   for lines in [".changes li", ".problem .route"] {
     names = tab.bounding_boxes(css("{lines} span"))
     for line in tab.bounding_boxes(css(lines)) {

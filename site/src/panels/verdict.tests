@@ -1,7 +1,7 @@
-import test_tabs { BrowserTab, css, open_blank_tab, open_tab, wait }
+import test_tabs { BrowserTab, css, open_tab }
 import ../helpers {
-  choose_scene, hard_wired, has_wire, lamps, open_example, open_rig, problems, scenes,
-  toggle_hard_wired, toggle_mute, wish,
+  ask_for_fix, choose_scene, hard_wired, has_wire, lamps, open_example, open_page, open_rig,
+  problems, saved_rig, scenes, toggle_hard_wired, toggle_mute, wait_for_fix, wish,
 }
 import ../rules/examples { Example, named }
 import ../rules/gear { Listener }
@@ -11,16 +11,14 @@ import ../rules/test_rigs { idle_loop, unmarked_export, with_marks }
 
 with test_tabs
 
-fn search(tab: BrowserTab, button: Str) {
-  tab.click(button)
-  expect tab.is_visible("Trying other wirings…")
-  wait(1s)
+fn proposal(tab: BrowserTab) -> List<Text> {
+  tab.texts(css(".verdict :is(h3, h4, li), .verdict > p"))
 }
 
 test "a suggestion is previewed, changes nothing until it's applied, and can be undone" {
   tab = open_tab("/")
   expect tab.is_visible("5 problems to fix")
-  search(tab, "Suggest a fix")
+  ask_for_fix(tab)
   expect tab.is_visible("9 changes would fix everything") and problems(tab).size == 5
   expect tab.texts(css(".unplug li")) == [
     "Family call → Desktop",
@@ -42,12 +40,12 @@ test "a suggestion is previewed, changes nothing until it's applied, and can be 
 
 test "a suggestion is withdrawn if another tab marks a sound private" {
   tab = open_tab("/")
-  search(tab, "Suggest a fix")
+  ask_for_fix(tab)
   other = open_tab("/")
   other.click("Music")
   other.click("Private")
   expect not tab.is_visible("Apply")
-  search(tab, "Suggest a fix")
+  ask_for_fix(tab)
   tab.click("Apply")
   expect lamps(tab, "Viewers") == [0, 1, 2, 4]
 }
@@ -58,7 +56,7 @@ test "a suggestion is withdrawn if an undo or a redo makes a sound private again
   tab.click("Music")
   tab.click("Private")
   tab.click(if button == "Undo" { "Private" } else { "Undo" })
-  search(tab, "Suggest a fix")
+  ask_for_fix(tab)
   expect tab.is_visible("Apply")
   tab.click(button)
   expect not tab.is_visible("Apply") and tab.count(css(".to-plug")) == 0
@@ -70,15 +68,14 @@ test "a sound that another tab marks private during the search is kept private" 
   other.click("Music")
   tab.click("Suggest a fix")
   other.click("Private")
-  expect tab.is_visible("Trying other wirings…")
-  wait(1s)
+  wait_for_fix(tab)
   tab.click("Apply")
   expect lamps(tab, "Viewers") == [0, 1, 2, 4] and other.is_checked("Private")
 }
 
 test "the board doesn't preview a suggestion beside the checklist" {
   tab = open_tab("/")
-  search(tab, "Suggest a fix")
+  ask_for_fix(tab)
   expect tab.count(css(".to-plug")) == 1
   tab.click("Setup checklist")
   expect tab.count(css(".to-plug")) == 0
@@ -86,17 +83,17 @@ test "the board doesn't preview a suggestion beside the checklist" {
 
 test "declining a suggestion, or going back to the board, puts it away" {
   tab = open_tab("/")
-  search(tab, "Suggest a fix")
+  ask_for_fix(tab)
   tab.click(each("Not now", "Mic"))
   expect tab.is_visible("Suggest a fix") and tab.count(css(".to-plug")) == 0
 }
 
 test "when a cable is missing, the page says which, and can add it" {
   tab = open_example("One cable short")
-  search(tab, "Suggest a fix")
+  ask_for_fix(tab)
   expect tab.is_visible("No better wiring was found")
   expect tab.is_visible("With one more cable to the Streaming PC, everything could be fixed.")
-  search(tab, "Add that cable")
+  ask_for_fix(tab, button: "Add that cable")
   tab.click("Apply")
   expect problems(tab) == []
 }
@@ -105,7 +102,7 @@ test "a partial fix says what it would leave" {
   tab = open_example("One cable short")
   tab.click("Alerts")
   tab.click("Unplug Alerts from Monitor")
-  search(tab, "Suggest a fix")
+  ask_for_fix(tab)
   expect tab.is_visible("1 change would leave 1 problem")
   expect tab.texts(css(".left"))
     == ["Afterward, in Live: The recording hears Team chat, but shouldn't."]
@@ -114,7 +111,7 @@ test "a partial fix says what it would leave" {
 test "a plan whose only problem is a loop isn't ready until the loop is cut" {
   tab = open_rig(idle_loop())
   expect tab.texts(css(".verdict h3")) == ["1 problem to fix"]
-  search(tab, "Suggest a fix")
+  ask_for_fix(tab)
   expect tab.texts(css(".verdict h3")) == ["1 change would fix everything"]
   tab.click("Apply")
   expect tab.texts(css(".verdict h3")) == ["Ready to go live"]
@@ -133,7 +130,7 @@ test "another scene's problem is named, and gets the same fix from either scene"
   expect tab.texts(css(".verdict h3")) == ["1 problem to fix in Be right back"]
     and problems(tab) == []
   choose_scene(tab, each("Live", "Be right back"))
-  search(tab, "Suggest a fix")
+  ask_for_fix(tab)
   expect tab.texts(css(".verdict :is(h3, li)"))
     == ["1 change would fix everything", "Mute Aux cable in Be right back"]
   tab.click("Apply")
@@ -149,7 +146,7 @@ test "a suggestion is previewed in each scene, and is applied and undone as one 
   tab.click("Alerts")
   tab.click("Unplug Alerts from Monitor")
   before = tab.stored(:local, "rig")
-  search(tab, "Suggest a fix")
+  ask_for_fix(tab)
   expect tab.texts(css(".verdict li"))
     == ["Alerts → Monitor", "Unmute Game in Live", "Mute Aux cable in Be right back"]
   for (scene, node, tag) in [
@@ -169,7 +166,7 @@ test "a suggestion is previewed in each scene, and is applied and undone as one 
 
 test "a suggestion is withdrawn when a scene is added or removed, here or in another tab" {
   tab = open_example("Hot mic")
-  search(tab, "Suggest a fix")
+  ask_for_fix(tab)
   editor = if each(false, true) { open_tab("/") } else { tab }
   editor.click(each("Add a scene", "Remove scene"))
   expect tab.is_visible("Suggest a fix") and tab.count(css(".mute-tag")) == 0
@@ -182,7 +179,7 @@ test "what a fix would leave is listed for just the scenes that it would be left
   choose_scene(tab, "Scene")
   wish(tab, "Team chat: Recording", "Either way")
   toggle_mute(tab, "Music")
-  search(tab, "Suggest a fix")
+  ask_for_fix(tab)
   expect tab.is_visible("1 change would leave 2 problems")
   expect tab.texts(css(".left")) == ["Live", "Scene 2"].map(
     it => "Afterward, in {it}: The recording hears Team chat, but shouldn't."
@@ -192,31 +189,27 @@ test "what a fix would leave is listed for just the scenes that it would be left
 test "a suggestion doesn't leave a private sound to a mute" {
   tab = open_tab("/")
   toggle_mute(tab, "Family call")
-  search(tab, "Suggest a fix")
+  ask_for_fix(tab)
   tab.click("Apply")
   expect tab.is_visible("Ready to go live")
-  rig = Rig.from_file(tab.stored(:local, "rig") else "") else panic("nothing was saved")
+  rig = saved_rig(tab)
   for listener in [Listener.viewers, :recording] {
     expect not model.leads_to(rig, named(rig, "Family call"), :listener(listener))
   }
-}
-
-fn proposal(tab: BrowserTab) -> List<Text> {
-  tab.texts(css(".verdict :is(h3, h4, li), .verdict > p"))
 }
 
 test "marking things withdraws a suggestion, and the next one leaves their wires alone" {
   tab = open_example("Ready to go live")
   tab.click("Voice")
   tab.click("Plug Voice into Desktop")
-  search(tab, "Suggest a fix")
+  ask_for_fix(tab)
   expect problems(tab) == ["Viewers and the recording hear Voice twice"]
   expect proposal(tab) == ["1 change would fix everything", "Unplug", "Voice → Desktop"]
   with_paths = tab.texts(css(".problem"))
 
   toggle_hard_wired(if each(false, true) { open_tab("/") } else { tab }, ["Voice", "Mic"])
   expect proposal(tab) == ["1 problem to fix"] and tab.texts(css(".problem")) == with_paths
-  search(tab, "Suggest a fix")
+  ask_for_fix(tab)
   expect proposal(tab) == ["1 change would fix everything", "Unplug", "Aux cable → Stream mix"]
   tab.click("Apply")
   expect tab.is_visible("Ready to go live") and hard_wired(tab) == ["Voice", "Mic"]
@@ -227,7 +220,7 @@ test "a suggestion may change what feeds a hard-wired thing" {
   tab.click("Alerts")
   tab.click("Unplug Alerts from Monitor")
   toggle_hard_wired(tab, ["Monitor"])
-  search(tab, "Suggest a fix")
+  ask_for_fix(tab)
   expect proposal(tab) == ["1 change would fix everything", "Plug in", "Alerts → Monitor"]
 }
 
@@ -239,7 +232,7 @@ test "a hard-wired thing that feeds nothing is left so, and named, and the rest 
     tab.click("Unplug {sound} from {channel}")
   }
 
-  search(tab, "Suggest a fix")
+  ask_for_fix(tab)
   expect proposal(tab) == [
     "1 change would leave 1 problem",
     "Plug in",
@@ -252,7 +245,7 @@ test "a hard-wired thing that feeds nothing is left so, and named, and the rest 
 
 test "a missing cable isn't named while marks would make it useless" {
   tab = open_example("One cable short")
-  search(tab, "Suggest a fix")
+  ask_for_fix(tab)
   unmarked = proposal(tab)
   expect unmarked == [
     "No better wiring was found",
@@ -260,7 +253,7 @@ test "a missing cable isn't named while marks would make it useless" {
   ]
 
   toggle_hard_wired(tab, ["Game", "Team chat"])
-  search(tab, "Suggest a fix")
+  ask_for_fix(tab)
   expect proposal(tab) == [
     "No better wiring was found",
     "Try adding channels or cables, or set some cells to “Either way”.",
@@ -269,18 +262,18 @@ test "a missing cable isn't named while marks would make it useless" {
   expect tab.texts(css(".verdict button")) == ["Not now"]
 
   for _ in 0..2 { tab.press("ctrl+z") }
-  search(tab, "Suggest a fix")
+  ask_for_fix(tab)
   expect proposal(tab) == unmarked
 }
 
 test "a missing cable that would still help is named beside the marks, and can be added" {
   tab = open_rig(with_marks(Example.cable_short.rig(), ["Voice"]))
-  search(tab, "Suggest a fix")
+  ask_for_fix(tab)
   expect proposal(tab)[1..] == [
     "Voice is hard-wired, so what it feeds stays as it is.",
     "With one more cable to the Streaming PC, everything could be fixed.",
   ]
-  search(tab, "Add that cable")
+  ask_for_fix(tab, button: "Add that cable")
   tab.click("Apply")
   expect problems(tab) == [] and hard_wired(tab) == ["Voice"]
 }
@@ -292,7 +285,7 @@ test "marks are shared by the scenes, and a hard-wired thing can still be given 
   toggle_hard_wired(tab, names.map(name => name[..]))
   choose_scene(tab, "Be right back")
   expect names.size == 14 and hard_wired(tab) == names
-  search(tab, "Suggest a fix")
+  ask_for_fix(tab)
   expect tab.texts(css(".verdict :is(h3, li, .marks)"))
     == ["1 change would fix everything", "Mute Aux cable in Be right back"]
 }
@@ -301,7 +294,7 @@ test "one suggestion fixes everything, with Team chat and Alerts hard-wired in t
   tab = open_tab("/")
   tab.click("Add a scene")
   toggle_hard_wired(tab, ["Team chat", "Alerts"])
-  search(tab, "Suggest a fix")
+  ask_for_fix(tab)
   tab.click("Apply")
   expect tab.texts(css(".verdict h3")) == ["Ready to go live"]
   expect tab.count(css("[data-wire^='Team chat'], [data-wire^=Alerts]")) == 3
@@ -313,7 +306,7 @@ test "one suggestion fixes everything, with Team chat and Alerts hard-wired in t
 test "when a private leak is hard-wired all the way, the page says why it offers nothing" {
   names = ["Family call", "Desktop", "Capture card", "Stream mix"]
   tab = open_rig(with_marks(Example.first_night.rig(), names))
-  search(tab, "Suggest a fix")
+  ask_for_fix(tab)
   expect proposal(tab) == [
     "No better wiring was found",
     "A loop or a private leak is hard-wired all the way, and a suggestion never leaves one in place. Unplug it yourself, or clear a mark on it.",
@@ -323,10 +316,8 @@ test "when a private leak is hard-wired all the way, the page says why it offers
 }
 
 test "a plan that was saved before things could be hard-wired gets the suggestion that it did" {
-  tab = open_blank_tab()
-  tab.store(:local, "rig", unmarked_export)
-  tab.visit("/")
+  tab = open_page(rig: unmarked_export)
   expect scenes(tab) == ["Live 1 problem", "Be right back 1 problem"]
-  search(tab, "Suggest a fix")
+  ask_for_fix(tab)
   expect tab.texts(css(".verdict li")) == ["Unmute Game in Live", "Mute Aux cable in Be right back"]
 }
