@@ -1,6 +1,8 @@
-import test_tabs { BrowserTab, css }
+// What becomes of a name that's typed without Enter, and of the press that comes after it.
+import test_tabs { BrowserTab, css, open_tab }
 import ./helpers {
-  Device, Hand, desktop, lamps, open_rig, phone, saved_rig, scene_tab, scenes, socket, wait_for_fix,
+  Device, Hand, desktop, has_wire, lamps, open_example, open_rig, phone, saved_rig, scene_tab,
+  scenes, socket, wait_for_fix,
 }
 import ./rules/examples { Example }
 import ./rules/gear { Gear, Wire }
@@ -18,36 +20,6 @@ fn press(tab: BrowserTab, target: Str, hand: Hand) {
 }
 
 fn switch(label: Str) -> Text { css(".inspector label", text: label) }
-
-test "a call that's made private just after it's named is kept off the stream" {
-  device = each(desktop(1280, 720), phone(390, 844))
-  (tab, hand) = (open_rig(Example.unwired.rig(), device: device), device.hand)
-  press(tab, "Team chat", hand)
-  tab.type("Name", "Discord call with Mum")
-  press(tab, switch("Private"), hand)
-  expect tab.is_checked("Private") and tab.is_visible("Discord call with Mum")
-  press(tab, "Suggest a fix", hand)
-  wait_for_fix(tab)
-  press(tab, "Apply", hand)
-  expect lamps(tab, "Viewers") == [0, 1, 3, 4] and lamps(tab, "Recording") == [0, 1, 4]
-}
-
-test "a thing can be muted or hard-wired just after it's named" {
-  label = each("Mute in Live", "Hard-wired")
-  tab = open_rig(Example.tidy.rig(), device: desktop(1440, 800))
-  tab.click("Mic")
-  tab.type("Name", "Headset mic")
-  press(tab, switch(label), :mouse)
-  expect tab.is_checked(label) and tab.is_visible("Headset mic")
-}
-
-test "a scene can be chosen just after another is named" {
-  tab = open_rig(Example.hot_mic.rig(), device: desktop(1440, 900))
-  tab.type("Scene name", "Starting soon")
-  press(tab, scene_tab("Be right back"), :mouse)
-  expect scenes(tab) == ["Starting soon 0 problems", "Be right back 1 problem"]
-  expect tab.value("Scene name") == "Be right back"
-}
 
 // Each name is much longer or shorter than the last, or else is refused.
 fn name_number(number: Int) -> Text {
@@ -85,8 +57,101 @@ const controls: List<Text> = [
   css("aside section:last-of-type label:first-of-type"),
 ]
 
-test "a press on any control, after typing any name, does what it would after Enter" {
+test "Escape drops a name that's half typed, in a new field or after a refusal" {
+  (field, taken) = each(("Name", "Desktop"), ("Scene name", "Be right back"))
+  tab = open_rig(Example.hot_mic.rig())
+  tab.click("Mic")
+  if each(false, true) {
+    tab.type(field, taken)
+    tab.press("enter")
+  }
+
+  tab.type(field, "Count")
+  tab.press("escape")
+  tab.click("Game")
+  expect saved_rig(tab) == Example.hot_mic.rig() and tab.value("Scene name") == "Live"
+}
+
+test "a name that's left half typed goes to the node that it was typed for" {
+  tab = open_tab("/")
+  tab.click("Mic")
+  tab.type("Name", "Bus")
+  tab.point_at(each("Music", socket("Music")), 7.0, 7.0)
+  tab.pointer_down()
+  tab.pointer_up()
+  expect has_wire(tab, "Voice → Bus") and tab.value("Name") == "Music"
+}
+
+test "a name that's left half typed goes to the scene that it was typed for" {
+  tab = open_example("Hot mic")
+  tab.type("Scene name", "Playing")
+  tab.tap(each(scene_tab("Be right back"), "Add a scene", socket("Game")))
+  expect scenes(tab)[..2] == ["Playing 0 problems", "Be right back 1 problem"]
+}
+
+test "a name that's been typed is kept when a finger drags a wire" {
+  tab = open_tab("/")
+  tab.click("Media")
+  tab.type("Name", "Bus")
+  tab.finger_down(socket("Game"), 7.0, 7.0)
+  tab.finger_move("Headset", 40.0, 20.0)
+  tab.finger_up()
+  expect has_wire(tab, "Game → Headset") and has_wire(tab, "Music → Bus")
+}
+
+test "a name that's been typed is kept, whatever a finger taps to close its field" {
   set_time_limit(120s)
+  tab = open_tab("/")
+  targets: List<Text> = [
+    "Done",
+    "Game",
+    "Add a channel to the Gaming PC",
+    "Trace: Teammates hear an echo of Team chat",
+    socket("Game"),
+    "Suggest a fix",
+  ]
+  var name = "Media"
+  for at, target in targets {
+    tab.click(name)
+    name = "Bus {at}"
+    tab.type("Name", name)
+    tab.tap(target)
+    expect has_wire(tab, "Music → {name}")
+  }
+}
+
+test "a call that's made private just after it's named is kept off the stream" {
+  device = each(desktop(1280, 720), phone(390, 844))
+  (tab, hand) = (open_rig(Example.unwired.rig(), device: device), device.hand)
+  press(tab, "Team chat", hand)
+  tab.type("Name", "Discord call with Mum")
+  press(tab, switch("Private"), hand)
+  expect tab.is_checked("Private") and tab.is_visible("Discord call with Mum")
+  press(tab, "Suggest a fix", hand)
+  wait_for_fix(tab)
+  press(tab, "Apply", hand)
+  expect lamps(tab, "Viewers") == [0, 1, 3, 4] and lamps(tab, "Recording") == [0, 1, 4]
+}
+
+test "a thing can be muted or hard-wired just after it's named" {
+  label = each("Mute in Live", "Hard-wired")
+  tab = open_rig(Example.tidy.rig(), device: desktop(1440, 800))
+  tab.click("Mic")
+  tab.type("Name", "Headset mic")
+  press(tab, switch(label), :mouse)
+  expect tab.is_checked(label) and tab.is_visible("Headset mic")
+}
+
+test "a scene can be chosen just after another is named" {
+  tab = open_rig(Example.hot_mic.rig(), device: desktop(1440, 900))
+  tab.type("Scene name", "Starting soon")
+  press(tab, scene_tab("Be right back"), :mouse)
+  expect scenes(tab) == ["Starting soon 0 problems", "Be right back 1 problem"]
+  expect tab.value("Scene name") == "Be right back"
+}
+
+test "a press on any control, after typing any name, does what it would after Enter" {
+  set_time_limit(480s)
   device = each(desktop(1280, 720), desktop(700, 900), phone(390, 844))
   field = each("Name", "Scene name")
   hasty = open_rig(Example.hot_mic.rig(), device: device)

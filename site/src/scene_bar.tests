@@ -1,7 +1,7 @@
 import test_tabs { BrowserTab, css, open_tab }
 import ./helpers {
   carry_to_another_browser, choose_scene, lit_wires, open_example, open_file, open_rig, problems,
-  saved_rig, scene_tab, scenes, socket, wish,
+  saved_rig, scenes, wish,
 }
 import ./rules/examples { Example }
 import ./rules/test_rigs { cooled_mic, old_export }
@@ -39,22 +39,12 @@ test "a new scene has its own name, wishes and problems" {
   expect tab.texts(css("[data-cell='Voice: Viewers'] small")) == ["Wanted"]
 }
 
-test "a name that reads as another scene's is refused, and Escape drops one that's half typed" {
+test "a name that reads as another scene's is refused" {
   tab = open_example("Hot mic")
   rename_scene(tab, "be  right back")
   expect tab.is_visible("Something else already has that name.")
     and tab.value("Scene name") == "Live"
-  tab.type("Scene name", "Count")
-  tab.press("escape")
-  tab.click("Mic")
   expect scenes(tab)[0] == "Live 0 problems"
-}
-
-test "a name that's left half typed goes to the scene that it was typed for" {
-  tab = open_example("Hot mic")
-  tab.type("Scene name", "Playing")
-  tab.tap(each(scene_tab("Be right back"), "Add a scene", socket("Game")))
-  expect scenes(tab)[..2] == ["Playing 0 problems", "Be right back 1 problem"]
 }
 
 test "scenes are chosen and removed by keyboard, and only the removal is undone" {

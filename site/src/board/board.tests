@@ -1,6 +1,6 @@
-import test_tabs { css, open_tab, wait }
+import test_tabs { css, open_tab }
 import ../helpers {
-  choose_scene, has_wire, lamps, lit_wires, open_example, open_rig, socket, strands, toggle_mute,
+  choose_scene, has_wire, lamps, lit_wires, open_example, open_rig, strands, toggle_mute,
 }
 import ../rules/examples { Example }
 import ../rules/test_rigs { cooled_mic }
@@ -53,65 +53,6 @@ test "a listener can be wired from its own end" {
   tab.click("Teammates")
   tab.click("Unplug Mic from Teammates")
   expect lamps(tab, "Teammates") == []
-}
-
-test "wires are dragged from sockets, and an impossible one is explained" {
-  tab = open_tab("/")
-  tab.resize(1440, 1000)
-  tab.drag(socket("Headset"), "Teammates")
-  tab.drag(socket("Game"), "Mic")
-  expect has_wire(tab, "Headset → Teammates") and has_wire(tab, "Game → Mic")
-  tab.drag(socket("Game"), "Viewers")
-  expect tab.is_visible("Game can feed channels on the Gaming PC.")
-  expect tab.count(css(".wire")) == 23
-}
-
-test "Escape calls off a drag" {
-  tab = open_tab("/")
-  tab.point_at(socket("Game"), 7.0, 7.0)
-  tab.pointer_down()
-  tab.point_at("Mic", 60.0, 20.0)
-  expect tab.count(css(".loose")) == 1
-  tab.press("escape")
-  tab.pointer_up()
-  expect tab.count(css(".loose")) == 0 and not has_wire(tab, "Game → Mic")
-}
-
-test "a wire that's let go over the page's title isn't plugged into a channel behind it" {
-  tab = open_tab("/")
-  tab.resize(1280, 500)
-  tab.scroll_by(css(".desk"), 0.0, 120.0)
-  wait(1s)
-  tab.point_at(socket("Family call"), 7.0, 7.0)
-  tab.pointer_down()
-  tab.point_at(css(".page > header"), 340.0, 20.0)
-  expect tab.count(css(".loose")) == 1
-  tab.pointer_up()
-  expect not has_wire(tab, "Family call → Mic")
-}
-
-test "a drop plugs a wire in just if its channel is in sight" {
-  set_time_limit(120s)
-  (scroll, showing) = each((30.0, 3), (120.0, 2))
-  tab = open_example("Start from scratch")
-  tab.resize(1280, 500)
-  tab.scroll_by("Desktop", 0.0, scroll)
-  wait(1s)
-  top = max(tab.bounding_box(css(".desk")).y, 0.0)
-  start = tab.bounding_box(socket("Team chat"))
-  var in_sight = List<Text>()
-  for channel in ["Mic", "Desktop", "Headset"] {
-    end = tab.bounding_box(channel)
-    if end.y + 20.0 > top { in_sight.push(channel) }
-    tab.point_at(socket("Team chat"), 7.0, 7.0)
-    tab.pointer_down()
-    tab.point_at(socket("Team chat"), end.x + 60.0 - start.x, end.y + 20.0 - start.y)
-    tab.pointer_up()
-    tab.press("escape")
-    expect has_wire(tab, "Team chat → {channel}") == in_sight.has(channel)
-  }
-
-  expect in_sight.size == showing
 }
 
 test "on a phone, no wire comes near a computer's heading or its buttons" {

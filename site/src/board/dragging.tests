@@ -1,26 +1,9 @@
-import test_tabs { BrowserTab, css, wait }
-import ../helpers { open_page, phone, problems, socket }
+import test_tabs { BrowserTab, css, open_tab, wait }
+import ../helpers { has_wire, open_example, open_page, phone, problems, socket }
 
 with test_tabs
 
 fn selected(tab: BrowserTab) -> List<Text> { tab.texts(css(".face[aria-pressed=true] .name")) }
-
-test "a tap on a socket doesn't press Remove, which opens under the finger" {
-  tab = open_page(device: phone(412, 915))
-  tab.tap(socket("Music"))
-  expect selected(tab) == ["Music"] and tab.count(css(".node.sound")) == 6
-  expect problems(tab).size == 5 and tab.is_disabled("Undo")
-}
-
-test "a tap on a socket doesn't press Private, but the next tap can" {
-  tab = open_page(device: phone(390, 664))
-  tab.scroll_by(css("h1"), 0.0, 36.0)
-  wait(1s)
-  tab.tap(socket("Family call"))
-  expect selected(tab) == ["Family call"] and tab.is_checked("Private")
-  tab.tap("Private")
-  expect not tab.is_checked("Private")
-}
 
 type Gesture = tap | shaky_tap | shaky_click
 
@@ -42,6 +25,82 @@ fn perform(tab: BrowserTab, target: Str, how: Gesture) {
       tab.pointer_up()
     }
   }
+}
+
+test "wires are dragged from sockets, and an impossible one is explained" {
+  tab = open_tab("/")
+  tab.resize(1440, 1000)
+  tab.drag(socket("Headset"), "Teammates")
+  tab.drag(socket("Game"), "Mic")
+  expect has_wire(tab, "Headset → Teammates") and has_wire(tab, "Game → Mic")
+  tab.drag(socket("Game"), "Viewers")
+  expect tab.is_visible("Game can feed channels on the Gaming PC.")
+  expect tab.count(css(".wire")) == 23
+}
+
+test "Escape calls off a drag" {
+  tab = open_tab("/")
+  tab.point_at(socket("Game"), 7.0, 7.0)
+  tab.pointer_down()
+  tab.point_at("Mic", 60.0, 20.0)
+  expect tab.count(css(".loose")) == 1
+  tab.press("escape")
+  tab.pointer_up()
+  expect tab.count(css(".loose")) == 0 and not has_wire(tab, "Game → Mic")
+}
+
+test "a wire that's let go over the page's title isn't plugged into a channel behind it" {
+  tab = open_tab("/")
+  tab.resize(1280, 500)
+  tab.scroll_by(css(".desk"), 0.0, 120.0)
+  wait(1s)
+  tab.point_at(socket("Family call"), 7.0, 7.0)
+  tab.pointer_down()
+  tab.point_at(css(".page > header"), 340.0, 20.0)
+  expect tab.count(css(".loose")) == 1
+  tab.pointer_up()
+  expect not has_wire(tab, "Family call → Mic")
+}
+
+test "a drop plugs a wire in just if its channel is in sight" {
+  set_time_limit(120s)
+  (scroll, showing) = each((30.0, 3), (120.0, 2))
+  tab = open_example("Start from scratch")
+  tab.resize(1280, 500)
+  tab.scroll_by("Desktop", 0.0, scroll)
+  wait(1s)
+  top = max(tab.bounding_box(css(".desk")).y, 0.0)
+  start = tab.bounding_box(socket("Team chat"))
+  var in_sight = List<Text>()
+  for channel in ["Mic", "Desktop", "Headset"] {
+    end = tab.bounding_box(channel)
+    if end.y + 20.0 > top { in_sight.push(channel) }
+    tab.point_at(socket("Team chat"), 7.0, 7.0)
+    tab.pointer_down()
+    tab.point_at(socket("Team chat"), end.x + 60.0 - start.x, end.y + 20.0 - start.y)
+    tab.pointer_up()
+    tab.press("escape")
+    expect has_wire(tab, "Team chat → {channel}") == in_sight.has(channel)
+  }
+
+  expect in_sight.size == showing
+}
+
+test "a tap on a socket doesn't press Remove, which opens under the finger" {
+  tab = open_page(device: phone(412, 915))
+  tab.tap(socket("Music"))
+  expect selected(tab) == ["Music"] and tab.count(css(".node.sound")) == 6
+  expect problems(tab).size == 5 and tab.is_disabled("Undo")
+}
+
+test "a tap on a socket doesn't press Private, but the next tap can" {
+  tab = open_page(device: phone(390, 664))
+  tab.scroll_by(css("h1"), 0.0, 36.0)
+  wait(1s)
+  tab.tap(socket("Family call"))
+  expect selected(tab) == ["Family call"] and tab.is_checked("Private")
+  tab.tap("Private")
+  expect not tab.is_checked("Private")
 }
 
 test "a press on any part of a thing, anywhere on the screen, selects it and does nothing else" {

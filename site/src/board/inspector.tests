@@ -1,7 +1,7 @@
 import test_tabs { css, open_tab, role, wait }
 import ../helpers {
-  hard_wired, has_wire, open_example, open_page, open_rig, phone, problems, socket,
-  toggle_hard_wired, toggle_mute,
+  hard_wired, has_wire, open_example, open_page, open_rig, phone, problems, toggle_hard_wired,
+  toggle_mute,
 }
 import ../rules/test_rigs { tangle }
 import ../rules/rig { Rig }
@@ -72,47 +72,6 @@ test "a name that would look like another, or like nothing, is refused" {
   tab.type("Name", typed)
   tab.press("enter")
   expect tab.value("Name") == "Media" and tab.is_visible(refusal)
-}
-
-test "a name that's left half typed goes to the node that it was typed for" {
-  tab = open_tab("/")
-  tab.click("Mic")
-  tab.type("Name", "Bus")
-  tab.point_at(each("Music", socket("Music")), 7.0, 7.0)
-  tab.pointer_down()
-  tab.pointer_up()
-  expect has_wire(tab, "Voice → Bus") and tab.value("Name") == "Music"
-}
-
-test "a name that's been typed is kept when a finger drags a wire" {
-  tab = open_tab("/")
-  tab.click("Media")
-  tab.type("Name", "Bus")
-  tab.finger_down(socket("Game"), 7.0, 7.0)
-  tab.finger_move("Headset", 40.0, 20.0)
-  tab.finger_up()
-  expect has_wire(tab, "Game → Headset") and has_wire(tab, "Music → Bus")
-}
-
-test "a name that's been typed is kept, whatever a finger taps to close its field" {
-  set_time_limit(120s)
-  tab = open_tab("/")
-  targets: List<Text> = [
-    "Done",
-    "Game",
-    "Add a channel to the Gaming PC",
-    "Trace: Teammates hear an echo of Team chat",
-    socket("Game"),
-    "Suggest a fix",
-  ]
-  var name = "Media"
-  for at, target in targets {
-    tab.click(name)
-    name = "Bus {at}"
-    tab.type("Name", name)
-    tab.tap(target)
-    expect has_wire(tab, "Music → {name}")
-  }
 }
 
 test "removing or moving something takes its wires, and Undo brings them back" {

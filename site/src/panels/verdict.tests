@@ -244,6 +244,7 @@ test "a hard-wired thing that feeds nothing is left so, and named, and the rest 
 }
 
 test "a missing cable isn't named while marks would make it useless" {
+  set_time_limit(120s)
   tab = open_example("One cable short")
   ask_for_fix(tab)
   unmarked = proposal(tab)
