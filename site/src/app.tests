@@ -1,7 +1,7 @@
 import json
 import test_tabs { css, open_tab, role, wait }
 import ./helpers {
-  carry_to_another_browser, choose_example, hard_wired, has_wire, lit_wires, open_example,
+  carry_to_another_browser, choose_example, desktop, hard_wired, has_wire, lit_wires, open_example,
   open_file, open_page, open_rig, problems, toggle_hard_wired,
 }
 import ./rules/examples { Example }
@@ -20,6 +20,12 @@ test "opening an example can be undone and redone, by button or by key" {
   expect has_wire(tab, "Voice → Mic")
   tab.press("ctrl+shift+z")
   expect not has_wire(tab, "Voice → Mic")
+}
+
+test "choosing the example that's open says so, and leaves nothing to undo" {
+  tab = open_page(device: desktop(1440, 1000))
+  choose_example(tab, "First night")
+  expect tab.is_visible("“First night” is already open.") and tab.is_disabled("Undo")
 }
 
 test "the plan outlasts a reload" {

@@ -1,8 +1,8 @@
 // What becomes of a name that's typed without Enter, and of the press that comes after it.
 import test_tabs { BrowserTab, css, open_tab }
 import ./helpers {
-  Device, Hand, desktop, has_wire, lamps, open_example, open_rig, phone, saved_rig, scene_tab,
-  scenes, socket, wait_for_fix,
+  Device, Hand, desktop, has_wire, lamps, open_example, open_page, open_rig, phone, saved_rig,
+  scene_tab, scenes, socket, wait_for_fix,
 }
 import ./rules/examples { Example }
 import ./rules/gear { Gear, Wire }
@@ -131,6 +131,47 @@ test "a call that's made private just after it's named is kept off the stream" {
   wait_for_fix(tab)
   press(tab, "Apply", hand)
   expect lamps(tab, "Viewers") == [0, 1, 3, 4] and lamps(tab, "Recording") == [0, 1, 4]
+}
+
+test "a press counts though the name before it is refused, and is all there is to undo" {
+  tab = open_page(device: desktop(1440, 1000))
+  tab.click("Music")
+  tab.type("Name", "x".repeat(25))
+  press(tab, switch("Private"), :mouse)
+  expect tab.is_visible("A name can have up to 24 characters.")
+  expect tab.value("Name") == "Music" and tab.is_checked("Private")
+  tab.click("Undo")
+  expect not tab.is_checked("Private") and tab.is_disabled("Undo")
+}
+
+test "a name is saved before the press that left it, so the press is undone first" {
+  tab = open_page(device: desktop(1440, 1000))
+  tab.click("Music")
+  tab.type("Name", "Playlist")
+  press(tab, switch("Private"), :mouse)
+  expect tab.is_checked("Private")
+  tab.click("Undo")
+  expect tab.value("Name") == "Playlist" and not tab.is_checked("Private")
+  tab.click("Undo")
+  expect tab.value("Name") == "Music" and tab.is_disabled("Undo")
+}
+
+test "a wire lands where it's dropped, though the name that's saved first moves the board" {
+  hand = each(Hand.mouse, Hand.finger)
+  tab = open_rig(Example.hot_mic.rig(), device: Device { width: 900, height: 1000, hand })
+  before = tab.bounding_box("Headset")
+  tab.type("Scene name", "W".repeat(24))
+  if hand == :finger {
+    tab.finger_down(socket("Game"), 7.0, 7.0)
+    tab.finger_move("Headset", 40.0, 20.0)
+    tab.finger_up()
+  } else {
+    tab.drag(socket("Game"), "Headset")
+  }
+
+  expect has_wire(tab, "Game → Headset") and tab.bounding_box("Headset").y > before.y + 30.0
+  tab.click("Undo")
+  expect not has_wire(tab, "Game → Headset") and tab.value("Scene name") == "W".repeat(24)
 }
 
 test "a thing can be muted or hard-wired just after it's named" {

@@ -1,5 +1,5 @@
 import test_tabs { BrowserTab, css, open_tab, wait }
-import ../helpers { has_wire, open_example, open_page, phone, problems, socket }
+import ../helpers { desktop, has_wire, open_example, open_page, phone, problems, socket }
 
 with test_tabs
 
@@ -36,6 +36,28 @@ test "wires are dragged from sockets, and an impossible one is explained" {
   tab.drag(socket("Game"), "Viewers")
   expect tab.is_visible("Game can feed channels on the Gaming PC.")
   expect tab.count(css(".wire")) == 23
+}
+
+test "a press on a socket only draws a wire once it has moved 15 pixels" {
+  (distance, loose_wires) = each((14.0, 0), (16.0, 1))
+  tab = open_page(device: desktop(1440, 1000))
+  (start, board) = (tab.bounding_box(socket("Game")), tab.bounding_box(css("#board")))
+  (x, y) = (start.x + start.width / 2.0 - board.x, start.y + start.height / 2.0 - board.y)
+  tab.point_at(css("#board"), x, y)
+  tab.pointer_down()
+  tab.point_at(css("#board"), x + distance, y)
+  expect tab.count(css(".loose")) == loose_wires
+  tab.pointer_up()
+  expect tab.count(css(".loose")) == 0 and selected(tab) == ["Game"] and tab.is_disabled("Undo")
+}
+
+test "a drag from a channel to the other computer says what the channel can feed" {
+  tab = open_page(device: desktop(1440, 1000))
+  tab.drag(socket("Mic"), "Viewers")
+  expect tab.is_visible(
+    "Mic can feed channels and listeners on the Gaming PC, and cables that leave it."
+  )
+  expect tab.is_disabled("Undo")
 }
 
 test "Escape calls off a drag" {

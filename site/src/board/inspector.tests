@@ -1,7 +1,7 @@
 import test_tabs { css, open_tab, role, wait }
 import ../helpers {
-  hard_wired, has_wire, open_example, open_page, open_rig, phone, problems, toggle_hard_wired,
-  toggle_mute,
+  desktop, hard_wired, has_wire, open_example, open_page, open_rig, phone, problems,
+  toggle_hard_wired, toggle_mute,
 }
 import ../rules/test_rigs { tangle }
 import ../rules/rig { Rig }
@@ -41,6 +41,17 @@ test "a new cable runs the way that its button says, and a new channel is on its
   tab.click("Plug Media into Cable")
   tab.click("Plug Cable into Channel")
   expect has_wire(tab, "Media → Cable") and has_wire(tab, "Cable → Channel")
+}
+
+test "new sounds of one kind are numbered, and a ninth sound is refused" {
+  tab = open_page(device: desktop(1440, 1000))
+  for _ in 0..3 {
+    tab.click("Add a sound to the Gaming PC")
+    tab.click(role(:menuitem, "Other sound"))
+  }
+
+  expect tab.texts(css(".matrix .name"))[6..] == ["Other sound", "Other sound 2"]
+  expect tab.is_visible("A plan can have up to 8 sounds.")
 }
 
 test "a full plan says that it's full" {

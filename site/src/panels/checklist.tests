@@ -1,7 +1,8 @@
 import json
 import test_tabs { BrowserTab, css, open_tab }
 import ../helpers {
-  choose_scene, hard_wired, open_example, open_page, open_rig, toggle_hard_wired, toggle_mute,
+  choose_example, choose_scene, desktop, hard_wired, open_example, open_page, open_rig,
+  toggle_hard_wired, toggle_mute,
 }
 import ../rules/examples { Example }
 import ../rules/follower { expect_to_build }
@@ -11,6 +12,15 @@ import ../rules/test_rigs { cooled_mic, idle_loop, old_export, staged_rigs, unma
 import ../rules/words { device_of }
 
 with test_tabs
+
+// The first three sections have the wiring.
+fn part(scene: Int) -> Text { "aside section:nth-of-type({scene + 4})" }
+
+fn ticked_in(tab: BrowserTab, scene: Int) -> List<Text> {
+  tab.texts(css("{part(scene)} :checked + span"))
+}
+
+const headphone_check = "In your headphones, listen for Game, Team chat, Music and Alerts."
 
 test "ticks outlast a reload, but not a change to their step" {
   tab = open_example("Ready to go live")
@@ -125,14 +135,20 @@ test "the checklist that's shown builds the plan, and it's the one that's copied
     == (tab.texts(css("aside .alert")) + shown).join("\n")
 }
 
-// The first three sections have the wiring.
-fn part(scene: Int) -> Text { "aside section:nth-of-type({scene + 4})" }
-
-fn ticked_in(tab: BrowserTab, scene: Int) -> List<Text> {
-  tab.texts(css("{part(scene)} :checked + span"))
+test "each scene's steps begin with its own mutes, and then take off the other's" {
+  tab = open_page(device: desktop(1440, 1000))
+  choose_example(tab, "Hot mic")
+  tab.click("Setup checklist")
+  expect tab.texts(css("aside section h3"))[3..]
+    == ["Sound check for Live", "Sound check for Be right back"]
+  toggle_mute(tab, "Game")
+  choose_scene(tab, "Be right back")
+  toggle_mute(tab, "Aux cable")
+  expect tab.texts(css("{part(0)} :is(h3, label)"))[..3]
+    == ["Mutes and sound check for Live", "Mute Game.", "Unmute Aux cable."]
+  expect tab.texts(css("{part(1)} :is(h3, label)"))[..3]
+    == ["Mutes and sound check for Be right back", "Mute Aux cable.", "Unmute Game."]
 }
-
-const headphone_check = "In your headphones, listen for Game, Team chat, Music and Alerts."
 
 test "a tick stays with its scene, whatever is added, renamed or removed" {
   tab = open_rig(cooled_mic())

@@ -1,7 +1,8 @@
 import test_tabs { BrowserTab, css, open_tab }
 import ../helpers {
-  ask_for_fix, choose_scene, hard_wired, has_wire, lamps, open_example, open_page, open_rig,
-  problems, saved_rig, scenes, toggle_hard_wired, toggle_mute, wait_for_fix, wish,
+  ask_for_fix, choose_example, choose_scene, desktop, hard_wired, has_wire, lamps, open_example,
+  open_page, open_rig, problems, saved_rig, scenes, toggle_hard_wired, toggle_mute, wait_for_fix,
+  wish,
 }
 import ../rules/examples { Example, named }
 import ../rules/gear { Listener }
@@ -96,6 +97,24 @@ test "when a cable is missing, the page says which, and can add it" {
   ask_for_fix(tab, button: "Add that cable")
   tab.click("Apply")
   expect problems(tab) == []
+}
+
+test "when a channel is missing, the page says where, and can add it and wire it in" {
+  tab = open_page(device: desktop(1440, 1000))
+  choose_example(tab, "Ready to go live")
+  tab.click("Media")
+  tab.click("Remove")
+  expect problems(tab) == ["Viewers can't hear Music"]
+  ask_for_fix(tab)
+  expect proposal(tab) == [
+    "No better wiring was found",
+    "With one more channel on the Streaming PC, everything could be fixed.",
+  ]
+  ask_for_fix(tab, button: "Add that channel")
+  expect proposal(tab)
+    == ["2 changes would fix everything", "Plug in", "Music → Channel", "Channel → Viewers"]
+  tab.click("Apply")
+  expect tab.texts(css(".verdict h3")) == ["Ready to go live"]
 }
 
 test "a partial fix says what it would leave" {
@@ -302,6 +321,31 @@ test "one suggestion fixes everything, with Team chat and Alerts hard-wired in t
   for wire in ["Team chat → Headset", "Team chat → Mic", "Alerts → Stream mix"] {
     expect has_wire(tab, wire)
   }
+}
+
+test "a howl through hard-wired things is rewired, and asking again names the missing cable" {
+  set_time_limit(120s)
+  tab = open_page(device: desktop(1440, 1000))
+  choose_example(tab, "The howl")
+  toggle_hard_wired(tab, ["Desktop", "Capture card", "Stream mix"])
+  ask_for_fix(tab)
+  expect tab.texts(css(".verdict h3")) == ["12 changes would leave 1 problem"]
+  expect tab.texts(css(".unplug li")) == [
+    "Aux cable → Stream mix", "Game → Desktop", "Music → Media", "Alerts → Stream mix",
+    "Team chat → Desktop", "Return cable → Desktop",
+  ]
+  expect tab.texts(css(".plug-in li")) == [
+    "Game → Headset", "Team chat → Headset", "Headset → Aux cable", "Return cable → Headset",
+    "Aux cable → Media", "Media → Recording",
+  ]
+
+  tab.click("Apply")
+  ask_for_fix(tab)
+  expect proposal(tab) == [
+    "No better wiring was found",
+    "Desktop, Capture card and Stream mix are hard-wired, so what they feed stays as it is.",
+    "With one more cable to the Gaming PC, everything could be fixed.",
+  ]
 }
 
 test "when a private leak is hard-wired all the way, the page says why it offers nothing" {
