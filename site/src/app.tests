@@ -4,8 +4,9 @@ import ./helpers {
   carry_to_another_browser, choose_example, desktop, hard_wired, has_wire, lit_wires, open_example,
   open_file, open_page, open_rig, problems, toggle_hard_wired,
 }
+import ./rules/drawn_rigs { rigs_with_scenes }
 import ./rules/examples { Example }
-import ./rules/test_rigs { old_export, staged_rigs }
+import ./rules/fixed_rigs { export_before_scenes }
 
 with test_tabs
 
@@ -46,7 +47,7 @@ test "her own plan isn't lost if she looks at an example and then reloads" {
 
 test "each of her last ten plans can be had back without Undo, whatever replaced it" {
   set_time_limit(120s)
-  rigs = staged_rigs(1, 10)
+  rigs = rigs_with_scenes(1, 10)
   tab = open_rig(rigs[0])
   for at, rig in rigs[1..] {
     if at % 2 == 0 { choose_example(tab, Example.all[at / 2].title) }
@@ -64,7 +65,10 @@ test "each of her last ten plans can be had back without Undo, whatever replaced
 }
 
 test "plans that were saved or set aside before there were scenes still open" {
-  (rig, earlier) = (old_export.replace("Alerts", "Bells"), old_export.replace("Alerts", "Chimes"))
+  (rig, earlier) = (
+    export_before_scenes.replace("Alerts", "Bells"),
+    export_before_scenes.replace("Alerts", "Chimes"),
+  )
   shelf = `{"plans":[{"replaced_by":"Bells","rig":` + earlier + "}]}"
   tab = open_page(rig: rig, shelf: shelf)
   expect problems(tab).last() == "You can't hear Bells"

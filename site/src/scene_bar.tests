@@ -4,7 +4,7 @@ import ./helpers {
   saved_rig, scenes, wish,
 }
 import ./rules/examples { Example }
-import ./rules/test_rigs { cooled_mic, old_export }
+import ./rules/fixed_rigs { cooled_mic, export_before_scenes }
 
 with test_tabs
 
@@ -16,7 +16,7 @@ fn rename_scene(tab: BrowserTab, name: Str) {
 test "an old export has one scene, which can't be removed" {
   tab = open_example("Hot mic")
   choose_scene(tab, "Be right back")
-  open_file(tab, old_export)
+  open_file(tab, export_before_scenes)
   expect scenes(tab) == ["Live 5 problems"] and tab.is_disabled("Remove scene")
 }
 

@@ -3,7 +3,7 @@ import ../helpers {
   choose_scene, has_wire, lamps, lit_wires, open_example, open_rig, strands, toggle_mute,
 }
 import ../rules/examples { Example }
-import ../rules/test_rigs { cooled_mic }
+import ../rules/fixed_rigs { cooled_mic }
 
 with test_tabs
 

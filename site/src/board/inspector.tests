@@ -3,7 +3,7 @@ import ../helpers {
   desktop, hard_wired, has_wire, open_example, open_page, open_rig, phone, problems,
   toggle_hard_wired, toggle_mute,
 }
-import ../rules/test_rigs { tangle }
+import ../rules/fixed_rigs { tangle }
 import ../rules/rig { Rig }
 
 with test_tabs

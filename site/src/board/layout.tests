@@ -1,5 +1,5 @@
 import ../rules/examples { Example }
-import ../rules/test_rigs { tangle }
+import ../rules/fixed_rigs { tangle }
 
 test "every node has a spot of its own, and every wire runs from socket to socket" {
   gear = each(Example.first_night.rig().gear, tangle().gear, Gear {})

@@ -4,11 +4,14 @@ import ../helpers {
   choose_example, choose_scene, desktop, hard_wired, open_example, open_page, open_rig,
   toggle_hard_wired, toggle_mute,
 }
+import ../rules/drawn_rigs { rigs_with_scenes }
 import ../rules/examples { Example }
+import ../rules/fixed_rigs {
+  cooled_mic, export_before_hard_wiring, export_before_scenes, idle_loop,
+}
 import ../rules/follower { expect_to_build }
 import ../rules/gear { Listener }
 import ../rules/model
-import ../rules/test_rigs { cooled_mic, idle_loop, old_export, staged_rigs, unmarked_export }
 import ../rules/words { device_of }
 
 with test_tabs
@@ -122,7 +125,7 @@ test "a loop alone is enough for the warning" {
 
 test "the checklist that's shown builds the plan, and it's the one that's copied" (seed: u32) {
   set_time_limit(120s)
-  rig = staged_rigs(seed, 1)[0]
+  rig = rigs_with_scenes(seed, 1)[0]
   tab = open_rig(rig)
   tab.click("Setup checklist")
   shown = tab.texts(css("aside section h3, aside section label"))
@@ -197,7 +200,7 @@ test "an old plan opens with its ticks, which a mute then takes back" {
   wires = `[{"from":{"sound":0},"to":{"channel":0}},{"from":{"channel":0},"to":{"listener":"teammates"}},{"from":{"sound":2},"to":{"channel":0}}]`
   saved = each(`{"steps":["CHECK"]}`, `{"steps":["CHECK"],"contexts":{"CHECK":{"through":WIRES}}}`)
   old_ticks = saved.replace("CHECK", check).replace("WIRES", wires)
-  tab = open_page(rig: old_export, ticks: old_ticks)
+  tab = open_page(rig: export_before_scenes, ticks: old_ticks)
   tab.click("Setup checklist")
   expect tab.texts(css("{part(0)} h3")) == ["Sound check"] and ticked_in(tab, 0) == [check]
   toggle_mute(tab, "Mic")
@@ -222,7 +225,7 @@ test "hard-wiring things leaves every step as it was, and ticked" {
 
 test "a plan that was saved before things could be hard-wired opens with its ticks" {
   old_ticks = `{"steps":["1: Unmute Game."],"contexts":{"1: Unmute Game.":{"on":"gaming"}}}`
-  tab = open_page(rig: unmarked_export, ticks: old_ticks)
+  tab = open_page(rig: export_before_hard_wiring, ticks: old_ticks)
   tab.click("Setup checklist")
   expect hard_wired(tab) == [] and [0, 1].map(at => ticked_in(tab, at)) == [[], ["Unmute Game."]]
 }

@@ -3,7 +3,7 @@ import ../helpers {
   choose_scene, lit_wires, open_example, open_rig, problems, scenes, toggle_mute, wish,
 }
 import ../rules/examples { Example, named, patch }
-import ../rules/test_rigs { cooled_mic, idle_loop, tangle }
+import ../rules/fixed_rigs { cooled_mic, idle_loop, tangle }
 
 with test_tabs
 

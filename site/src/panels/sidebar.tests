@@ -1,19 +1,19 @@
 // No claim says what a view draws, so these read the page back and compare it with the slow model.
 import test_tabs { BrowserTab, css }
 import ../helpers { ask_for_fix, choose_scene, open_rig, scenes }
-import ../rules/gear { Listener, SoundId, Wire }
+import ../rules/drawn_rigs { rigs_with_scenes }
 import ../rules/examples { Example, named }
+import ../rules/gear { Listener, SoundId, Wire }
 import ../rules/model
 import ../rules/paths { Route }
 import ../rules/rig { Rig }
 import ../rules/scene { Scene }
-import ../rules/test_rigs { staged_rigs }
 
 with test_tabs
 
 test "the page shows each loop, problem and cell of a random scene, and counts them" (seed: u32) {
   set_time_limit(120s)
-  rig = staged_rigs(seed, 1)[0]
+  rig = rigs_with_scenes(seed, 1)[0]
   tab = open_rig(rig)
   at = Int(seed) % rig.scenes.size
   scene = rig.scenes[at]

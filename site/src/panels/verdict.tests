@@ -5,10 +5,10 @@ import ../helpers {
   wish,
 }
 import ../rules/examples { Example, named }
+import ../rules/fixed_rigs { export_before_hard_wiring, idle_loop, with_hard_wired }
 import ../rules/gear { Listener }
 import ../rules/model
 import ../rules/rig { Rig }
-import ../rules/test_rigs { idle_loop, unmarked_export, with_marks }
 
 with test_tabs
 
@@ -287,7 +287,7 @@ test "a missing cable isn't named while marks would make it useless" {
 }
 
 test "a missing cable that would still help is named beside the marks, and can be added" {
-  tab = open_rig(with_marks(Example.cable_short.rig(), ["Voice"]))
+  tab = open_rig(with_hard_wired(Example.cable_short.rig(), ["Voice"]))
   ask_for_fix(tab)
   expect proposal(tab)[1..] == [
     "Voice is hard-wired, so what it feeds stays as it is.",
@@ -350,7 +350,7 @@ test "a howl through hard-wired things is rewired, and asking again names the mi
 
 test "when a private leak is hard-wired all the way, the page says why it offers nothing" {
   names = ["Family call", "Desktop", "Capture card", "Stream mix"]
-  tab = open_rig(with_marks(Example.first_night.rig(), names))
+  tab = open_rig(with_hard_wired(Example.first_night.rig(), names))
   ask_for_fix(tab)
   expect proposal(tab) == [
     "No better wiring was found",
@@ -361,7 +361,7 @@ test "when a private leak is hard-wired all the way, the page says why it offers
 }
 
 test "a plan that was saved before things could be hard-wired gets the suggestion that it did" {
-  tab = open_page(rig: unmarked_export)
+  tab = open_page(rig: export_before_hard_wiring)
   expect scenes(tab) == ["Live 1 problem", "Be right back 1 problem"]
   ask_for_fix(tab)
   expect tab.texts(css(".verdict li")) == ["Unmute Game in Live", "Mute Aux cable in Be right back"]

@@ -1,6 +1,7 @@
+import ./drawn_rigs { random_scenes, rigs_with_scenes }
 import ./examples { Example, patch }
+import ./fixed_rigs { first_report, tangle }
 import ./model
-import ./test_rigs { first_report, random_scenes, staged_rigs, tangle }
 
 fn summary(report: Report) -> List<Text> {
   report.problems.map(problem => {
@@ -87,7 +88,7 @@ test "the loops, and who hears what howl, are those of the slow model" (seed: u3
 }
 
 test "one scene's mutes and wishes make no difference to another's report" (seed: u32) {
-  for rig in staged_rigs(seed, 3) {
+  for rig in rigs_with_scenes(seed, 3) {
     var edited = copy rig
     for node in rig.gear.nodes() { edited.set_muted(0, node, not rig.scenes[0].mutes.has(node)) }
     for id in rig.gear.sounds.keys() { edited.set_wish(0, id, :viewers, :not_hear) }

@@ -1,8 +1,9 @@
 import json
+import ./drawn_rigs { hard_wired_rigs, random_rigs }
 import ./model
 import ./report { diagnose_scenes }
+import ./spellings { respelled }
 import ./steps { contexts_of, stages_of }
-import ./test_rigs { marked_rigs, random_rigs, respelled }
 
 // Voice → Channel → You, all on the gaming PC.
 fn small_rig() -> Rig {
@@ -138,13 +139,13 @@ test "an edit leaves the other sounds, the other wires and every private mark al
 }
 
 test "any rig reads back from its file" (seed: u32) {
-  for rig in random_rigs(seed, 3) + marked_rigs(seed, 3) {
+  for rig in random_rigs(seed, 3) + hard_wired_rigs(seed, 3) {
     expect Rig.from_file(json.encode(rig)) == rig
   }
 }
 
 test "a hard-wired thing keeps its mark through any edit, and a new thing has none" (seed: u32) {
-  rig = marked_rigs(seed, 1)[0]
+  rig = hard_wired_rigs(seed, 1)[0]
   marked = model.hard_wired(rig)
   for node in marked {
     var edited = copy rig
@@ -163,7 +164,7 @@ test "a hard-wired thing keeps its mark through any edit, and a new thing has no
 
 test "marks change no report, no step of the checklist and no tick" (seed: u32) {
   set_time_limit(120s)
-  rig = marked_rigs(seed, 1)[0]
+  rig = hard_wired_rigs(seed, 1)[0]
   var plain = copy rig
   for node in rig.gear.nodes() { plain.set_hard_wired(node, false) }
   expect model.hard_wired(plain) == [] and plain.wires == rig.wires and plain.scenes == rig.scenes

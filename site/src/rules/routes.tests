@@ -1,6 +1,6 @@
 import ./examples { Example, named, patch }
+import ./fixed_rigs { tangle, with_hard_wired }
 import ./gear { Place }
-import ./test_rigs { tangle, with_marks }
 
 fn spelled(rig: Rig, sound: Str, listener: Str) -> List<Text> {
   routes = Routes(rig).between(pin_of(named(rig, sound)), pin_of(named(rig, listener)))
@@ -14,13 +14,13 @@ test "with nothing hard-wired, a route takes one channel, or two and a cable" {
 }
 
 test "a route only leaves a hard-wired thing by a wire that it has" {
-  rig = with_marks(Example.tidy.rig(), ["Game", "Desktop", "Capture card"])
+  rig = with_hard_wired(Example.tidy.rig(), ["Game", "Desktop", "Capture card"])
   expect spelled(rig, "Game", "Recording") == [
     "Desktop → Capture card → Stream mix",
     "Desktop → Capture card → Stream mix → Monitor",
     "Desktop → Capture card → Stream mix → Media",
   ]
-  expect spelled(with_marks(Example.unwired.rig(), ["Game"]), "Game", "You") == []
+  expect spelled(with_hard_wired(Example.unwired.rig(), ["Game"]), "Game", "You") == []
 }
 
 test "the budget takes no route from the largest rig with nothing hard-wired" {

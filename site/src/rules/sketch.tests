@@ -1,6 +1,6 @@
+import ./drawn_rigs { Tweak, rigs_with_scenes, tweaked }
 import ./examples { Example }
 import ./model
-import ./test_rigs { Tweak, staged_rigs, tweaked }
 import ./report { diagnose }
 import ./rig { Rig }
 
@@ -12,7 +12,7 @@ test "a sketch has the rig's wires, and the flaws that its report has" (
 }
 
 test "a sketch agrees with the report on any gear, in each scene" (seed: u32) {
-  for rig in staged_rigs(seed, 10) { compare_with_report(rig) }
+  for rig in rigs_with_scenes(seed, 10) { compare_with_report(rig) }
 }
 
 fn compare_with_report(rig: Rig) {

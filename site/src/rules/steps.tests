@@ -1,6 +1,8 @@
+import ./drawn_rigs { random_rigs, rigs_with_scenes }
 import ./examples { Example, named }
+import ./fixed_rigs { cooled_mic, tangle }
 import ./follower { expect_to_build }
-import ./test_rigs { cooled_mic, random_rigs, respelled, staged_rigs, tangle }
+import ./spellings { respelled }
 
 fn lines_of(rig: Rig) -> List<Text> {
   stages_of(rig).flat_map(stage => [stage.title] + stage.steps)
@@ -53,7 +55,9 @@ test "gear that isn't wired needs no setting up" {
 }
 
 test "following the checklist builds every wire and mute of the plan, and no other" (seed: u32) {
-  for rig in random_rigs(seed, 10) + staged_rigs(seed, 3) { expect_to_build(rig, lines_of(rig)) }
+  for rig in random_rigs(seed, 10) + rigs_with_scenes(seed, 3) {
+    expect_to_build(rig, lines_of(rig))
+  }
 }
 
 test "the checklist builds the largest tangle" { expect_to_build(tangle(), lines_of(tangle())) }

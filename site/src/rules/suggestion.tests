@@ -1,12 +1,13 @@
 import json
+import ./drawn_rigs {
+  Tweak, calmed, endangered_rigs, hard_wired_rigs, random_rigs, rigs_with_scenes, roundabout_rigs,
+  spoiled_rigs, tweaked,
+}
 import ./examples { Example, named, patch }
+import ./fixed_rigs { first_report, idle_loop, tangle, with_hard_wired }
 import ./gear { SoundKind }
 import ./model
 import ./report { diagnose }
-import ./test_rigs {
-  Tweak, calmed, endangered_rigs, first_report, idle_loop, marked_rigs, random_rigs,
-  roundabout_rigs, spoiled_rigs, staged_rigs, tangle, tweaked, with_marks,
-}
 
 fn suggested(rig: Rig) -> Rig { (suggest(rig) else panic("no suggestion")).rig }
 
@@ -112,12 +113,12 @@ test "that holds for any gear, wherever the headphones and the chat app are" (se
 
 test "that holds in every scene, whatever is muted" (seed: u32) {
   set_time_limit(120s)
-  for rig in staged_rigs(seed, 2) { check_suggestion(rig) }
+  for rig in rigs_with_scenes(seed, 2) { check_suggestion(rig) }
 }
 
 test "that holds whatever is hard-wired, unless a loop or a private leak is" (seed: u32) {
   set_time_limit(120s)
-  for rig in marked_rigs(seed, 2) {
+  for rig in hard_wired_rigs(seed, 2) {
     is_stuck = model.has_loop_or_private_leak(Rig(rig.gear, hard_wires_of(rig).keys()))
     expect has_hard_wired_danger(rig) == is_stuck
     if is_stuck {
@@ -179,13 +180,13 @@ fn is_ready(rig: Rig) -> Bool {
 
 test "nothing is silenced if unplugging a few stray wires would do" (seed: u32) {
   set_time_limit(120s)
-  for drawn in random_rigs(seed, 10) + staged_rigs(seed, 3) + marked_rigs(seed, 3) {
+  for drawn in random_rigs(seed, 10) + rigs_with_scenes(seed, 3) + hard_wired_rigs(seed, 3) {
     if with_harmless_strays(drawn) is some(rig) { expect not silences_more(rig, suggested(rig)) }
   }
 }
 
 test "nothing is silenced to end a loop that runs through hard-wired cables" {
-  rig = with_harmless_strays(marked_rigs(3471, 1)[0]) else panic("the drawn rig has changed")
+  rig = with_harmless_strays(hard_wired_rigs(3471, 1)[0]) else panic("the drawn rig has changed")
   expect not silences_more(rig, suggested(rig))
 }
 
@@ -204,7 +205,7 @@ fn with_a_scene_added(example: Example) -> Rig {
 }
 
 test "a private leak is ended without taking Game off the stream" {
-  rig = with_marks(with_a_scene_added(:first_night), ["Family call", "Return cable"])
+  rig = with_hard_wired(with_a_scene_added(:first_night), ["Family call", "Return cable"])
   fixed = suggested(rig)
   expect new_faults(rig, fixed) == [] and not model.has_loop_or_private_leak(fixed)
   expect fixed.scenes.all(scene => model.problems(fixed, scene).size <= 1)
@@ -212,9 +213,9 @@ test "a private leak is ended without taking Game off the stream" {
 
 test "the howl is ended with no new problem, though an old one has to stay" {
   rig = each(
-    with_marks(with_a_scene_added(:howl), ["Team chat", "Return cable", "Stream mix"]),
-    with_marks(Example.howl.rig(), ["Desktop", "Capture card", "Stream mix"]),
-    with_marks(with_a_scene_added(:howl), ["Desktop", "Capture card", "Stream mix"]),
+    with_hard_wired(with_a_scene_added(:howl), ["Team chat", "Return cable", "Stream mix"]),
+    with_hard_wired(Example.howl.rig(), ["Desktop", "Capture card", "Stream mix"]),
+    with_hard_wired(with_a_scene_added(:howl), ["Desktop", "Capture card", "Stream mix"]),
   )
   fixed = suggested(rig)
   expect new_faults(rig, fixed) == [] and not model.has_loop_or_private_leak(fixed)
@@ -232,7 +233,7 @@ fn with_harmless_strays(drawn: Rig) -> Rig? {
 // So a sound is only silenced where plugging it back in would do harm.
 test "every change in a suggestion is needed" (seed: u32) {
   set_time_limit(120s)
-  for rig in random_rigs(seed, 3) + staged_rigs(seed, 1) + marked_rigs(seed, 1) {
+  for rig in random_rigs(seed, 3) + rigs_with_scenes(seed, 1) + hard_wired_rigs(seed, 1) {
     suggestion = suggest(rig) else continue
     for wire in suggestion.unplug + suggestion.plug {
       var undone = copy suggestion.rig
@@ -252,14 +253,14 @@ test "every change in a suggestion is needed" (seed: u32) {
 
 test "once a suggestion is applied, asking again finds nothing" (seed: u32) {
   set_time_limit(120s)
-  for rig in random_rigs(seed, 2) + staged_rigs(seed, 1) + marked_rigs(seed, 1) {
+  for rig in random_rigs(seed, 2) + rigs_with_scenes(seed, 1) + hard_wired_rigs(seed, 1) {
     if suggest(rig) is some(it) { expect suggest(it.rig) is none }
   }
 }
 
 test "adding the channel that's named lets everything be fixed" (seed: u32) {
   set_time_limit(120s)
-  for rig in random_rigs(seed, 3) + staged_rigs(seed, 1) {
+  for rig in random_rigs(seed, 3) + rigs_with_scenes(seed, 1) {
     var larger = copy rig
     larger.add_channel(missing_channel(rig) else continue)
     expect is_ready(suggest(larger)?.rig else larger)
@@ -268,7 +269,7 @@ test "adding the channel that's named lets everything be fixed" (seed: u32) {
 
 test "it does so with the marks as they are" (seed: u32) {
   set_time_limit(120s)
-  for rig in marked_rigs(seed, 2) {
+  for rig in hard_wired_rigs(seed, 2) {
     var larger = copy rig
     larger.add_channel(missing_channel(rig) else continue)
     fixed = suggest(larger)?.rig else larger
@@ -283,7 +284,7 @@ test "a fix is found for scenes that are known to have one" (seed: u32) {
 
 test "a fix is found that works round what's hard-wired, if there's known to be one" (seed: u32) {
   set_time_limit(120s)
-  for rig in spoiled_rigs(seed, 1, 8, has_marks: true) + roundabout_rigs(seed, 1) {
+  for rig in spoiled_rigs(seed, 1, 8, has_hard_wiring: true) + roundabout_rigs(seed, 1) {
     expect is_ready(suggest(rig)?.rig else rig)
   }
 }
@@ -340,7 +341,7 @@ test "one scene with no mutes gets the suggestions that it always did" {
 test "scenes with nothing hard-wired get the suggestions that they always did, or better ones" {
   set_time_limit(120s)
   var sum: u32 = 0
-  for number, rig in staged_rigs(0, 40) {
+  for number, rig in rigs_with_scenes(0, 40) {
     offered = suggest(rig)?.rig else rig
     if number == 20 {
       expect is_ready(offered)
@@ -361,7 +362,7 @@ test "a hard-wired loop or private leak gets no suggestion, until one wire of it
     (Example.first_night, ["Family call", "Desktop", "Capture card", "Stream mix"]),
     (Example.howl, ["Return cable", "Desktop", "Capture card", "Stream mix"]),
   )
-  var rig = with_marks(example.rig(), names)
+  var rig = with_hard_wired(example.rig(), names)
   rig.set_muted(0, named(rig, "Desktop"), each(false, true))
   expect suggest(rig) is none and missing_channel(rig) is none
   rig.set_hard_wired(named(rig, names[each(0..4)]), false)
@@ -369,7 +370,7 @@ test "a hard-wired loop or private leak gets no suggestion, until one wire of it
 }
 
 test "one scene may have a hard-wired thing unmuted, but not muted" {
-  var rig = with_marks(Example.tidy.rig(), ["Music", "Media"])
+  var rig = with_hard_wired(Example.tidy.rig(), ["Music", "Media"])
   rig.set_muted(0, named(rig, "Media"), true)
   expect suggest(rig)?.change_count() == 1 and suggested(rig).scenes[0].mutes.is_empty()
 
@@ -381,14 +382,14 @@ test "one scene may have a hard-wired thing unmuted, but not muted" {
 test "a sound that's hard-wired to the other computer is brought back by a cable" {
   var rig = Example.tidy.rig()
   rig.disconnect(Wire { from: named(rig, "Desktop"), to: :listener(:you) })
-  rig = with_marks(rig, ["Game", "Team chat", "Desktop"])
+  rig = with_hard_wired(rig, ["Game", "Team chat", "Desktop"])
   suggestion = suggest(rig) else panic("no suggestion")
   expect suggestion.change_count() == 1 and is_ready(suggestion.rig)
   expect suggestion.plug == [Wire { from: named(rig, "Capture card"), to: named(rig, "Monitor") }]
 }
 
 test "one scene is rewired afresh without losing the mute that quiets a hard-wired thing" {
-  var rig = with_marks(Example.tidy.rig(), ["Music", "Media"])
+  var rig = with_hard_wired(Example.tidy.rig(), ["Music", "Media"])
   rig.set_wish(0, 3, :viewers, :not_hear)
   rig.set_muted(0, named(rig, "Media"), true)
   expect is_ready(rig)

@@ -1,87 +1,14 @@
-// Rigs for tests to try.
+// Rigs that are drawn at random, for tests to try. Some tests name a seed, so a change to what's
+// drawn, or to the order of the draws, changes their rigs.
 import random { Rng }
-import unicode
-import ./examples { Example, named, patch }
+import ./examples { Example, patch }
 import ./gear {
   Channel, Computer, Gear, Listener, Node, Place, Sound, SoundId, SoundKind, Wire, Wish, Wishes,
   max_channels, max_sounds,
 }
 import ./model
-import ./report { Report, diagnose }
 import ./rig { Rig }
 import ./scene { Scene, first_scene }
-
-// "First night", as the page exported it before there were scenes.
-pub const old_export: Str = embed "old_first_night.json"
-
-// "Hot mic" with Game muted in Live, as the page exported it before things could be hard-wired.
-pub const unmarked_export: Str = embed "old_hot_mic.json"
-
-pub fn first_report(rig: Rig) -> Report { diagnose(rig, rig.scenes[0]) }
-
-pub type Tweak = toggle(u8) | wish(SoundId, Listener, Wish) | make_private(SoundId)
-
-pub fn tweaked(example: Example, tweaks: [Tweak]) -> Rig {
-  var rig = example.rig()
-  wires = rig.gear.possible_wires()
-  for tweak in tweaks {
-    match tweak {
-      :toggle(number) => {
-        // Generated numbers tend to be small, so they're spread out.
-        wire = wires[Int(number) * 37 % wires.size]
-        rig.toggle(wire)
-      }
-      :wish(id, listener, wish) => rig.set_wish(0, id, listener, wish)
-      :make_private(id) => rig.set_private(id, true)
-    }
-  }
-
-  rig
-}
-
-// The largest rig, with everything on one computer and wired to everything else.
-pub fn tangle() -> Rig {
-  var rig = Rig()
-  for _ in 0..8 { rig.add_sound(:call, :streaming) }
-  for _ in 0..16 { rig.add_channel(:streaming_mixer) }
-  rig.move_to(:listener(:you), :streaming)
-  rig.move_to(:listener(:teammates), :streaming)
-  Rig(rig.gear, rig.gear.possible_wires())
-}
-
-// "Hot mic", once its suggestion has been applied.
-pub fn cooled_mic() -> Rig {
-  var rig = Example.hot_mic.rig()
-  rig.set_muted(1, named(rig, "Aux cable"), true)
-  rig
-}
-
-pub fn with_marks(take rig: Rig, names: [Str]) -> Rig {
-  for name in names { rig.set_hard_wired(named(rig, name), true) }
-  rig
-}
-
-// A rig whose only problem is a loop, which no sound gets into and nobody hears.
-pub fn idle_loop() -> Rig {
-  var rig = Example.tidy.rig()
-  for _ in 0..2 { rig.add_channel(:gaming_mixer) }
-  patch(edit rig, "Channel > Channel 2 > Channel")
-  rig
-}
-
-// Returns the rig without its loops and private leaks, and the wires that had to be left out.
-pub fn calmed(rig: Rig) -> (Rig, List<Wire>) {
-  var calm = Rig(rig.gear, [], rig.scenes), strays = List<Wire>()
-  for wire in rig.wires {
-    calm.connect(wire)
-    if model.has_loop_or_private_leak(calm) {
-      calm.disconnect(wire)
-      strays.push(wire)
-    }
-  }
-
-  (calm, strays)
-}
 
 // Rigs with any gear on either computer, from empty to about a dozen channels.
 pub fn random_rigs(seed: u32, count: Int) -> List<Rig> {
@@ -94,48 +21,40 @@ pub fn random_rigs(seed: u32, count: Int) -> List<Rig> {
   rigs
 }
 
-// The same, with one to six scenes that each have their own mutes and wishes.
-pub fn staged_rigs(seed: u32, count: Int) -> List<Rig> {
+// Random rigs with one to six scenes that each have their own mutes and wishes.
+pub fn rigs_with_scenes(seed: u32, count: Int) -> List<Rig> {
   var rng = random.new(~seed), rigs = random_rigs(seed, count)
   for edit rig in rigs {
-    stage(edit rng, edit rig, pick(edit rng, [1, 2, 2, 2, 3, 3, 6]))
+    add_random_scenes(edit rng, edit rig, pick(edit rng, [1, 2, 2, 2, 3, 3, 6]))
   }
 
   rigs
 }
 
-fn stage(edit rng: Rng, edit rig: Rig, scene_count: Int) {
-  for id in 1..scene_count { rig.add_scene(0, id) }
-  for at in 0..scene_count {
-    odds = pick(edit rng, [0.0, 0.1, 0.2, 0.3])
-    for node in rig.gear.nodes() { rig.set_muted(at, node, rng.chance(odds)) }
-    for id in rig.gear.sounds.keys() {
-      for listener in Listener.all {
-        if rng.chance(0.3) { rig.set_wish(at, id, listener, pick(edit rng, Wish.all)) }
-      }
-    }
-  }
+// Each scene of some `rigs_with_scenes`.
+pub fn random_scenes(seed: u32, count: Int) -> List<(Rig, Scene)> {
+  rigs_with_scenes(seed, count).flat_map(rig => rig.scenes.map(scene => (rig, scene)))
 }
 
-// The same, with a few, many or all of their things hard-wired.
-pub fn marked_rigs(seed: u32, count: Int) -> List<Rig> {
-  var rng = random.new(seed ^ 1), rigs = staged_rigs(seed, count)
-  for edit rig in rigs { mark_some(edit rng, edit rig) }
+// Random rigs with scenes, in which a few, many or all of the things are hard-wired.
+pub fn hard_wired_rigs(seed: u32, count: Int) -> List<Rig> {
+  var rng = random.new(seed ^ 1), rigs = rigs_with_scenes(seed, count)
+  for edit rig in rigs { hard_wire_some(edit rng, edit rig) }
   rigs
 }
 
-fn mark_some(edit rng: Rng, edit rig: Rig) {
-  odds = pick(edit rng, [0.15, 0.3, 0.3, 0.5, 0.5, 0.7, 1.0])
-  for node in rig.gear.nodes() { rig.set_hard_wired(node, rng.chance(odds)) }
-}
-
-// Rigs that are known to have a fix. Each scene wishes for what it hears, and then some wires and
-// mutes are changed, though no wire that leaves a hard-wired thing.
-pub fn spoiled_rigs(seed: u32, count: Int, changes: Int, has_marks: Bool = false) -> List<Rig> {
+// Rigs that are known to have a fix. Each was flawless, and then some wires and mutes were changed,
+// though no wire that leaves a hard-wired thing.
+pub fn spoiled_rigs(
+  seed: u32,
+  count: Int,
+  changes: Int,
+  has_hard_wiring: Bool = false,
+) -> List<Rig> {
   var rng = random.new(seed), rigs = List<Rig>()
-  for drawn in staged_rigs(seed, count) {
-    var rig = contented(drawn)
-    if has_marks { mark_some(edit rng, edit rig) }
+  for drawn in rigs_with_scenes(seed, count) {
+    var rig = made_flawless(drawn)
+    if has_hard_wiring { hard_wire_some(edit rng, edit rig) }
     wires = rig.gear.possible_wires().filter(wire => not model.hard_wired(rig).has(wire.from))
     if wires.is_empty() { continue }
     for _ in 0..changes {
@@ -159,15 +78,15 @@ pub fn roundabout_rigs(seed: u32, count: Int) -> List<Rig> {
   var rng = random.new(seed), rigs = List<Rig>()
   for _ in 0..count {
     var drawn = Example.unwired.rig()
-    stage(edit rng, edit drawn, pick(edit rng, [1, 1, 2, 3]))
+    add_random_scenes(edit rng, edit drawn, pick(edit rng, [1, 1, 2, 3]))
     possible = drawn.gear.possible_wires()
     for node in drawn.gear.nodes() {
       wires = possible.filter(wire => wire.from == node)
       for _ in 0..min(wires.size, 2) { drawn.connect(pick(edit rng, wires)) }
     }
 
-    var rig = contented(drawn)
-    mark_some(edit rng, edit rig)
+    var rig = made_flawless(drawn)
+    hard_wire_some(edit rng, edit rig)
     for wire in copy rig.wires {
       if not model.hard_wired(rig).has(wire.from) and rng.chance(0.5) { rig.disconnect(wire) }
     }
@@ -206,18 +125,44 @@ pub fn endangered_rigs(seed: u32, count: Int) -> List<(Rig, Rig)> {
   pairs
 }
 
-// Gives each channel another that's in the same place, or else itself.
-fn swapped_channels(edit rng: Rng, gear: Gear) -> Map<Node, Node> {
-  var swaps = Map<Node, Node>()
-  for place in Place.all {
-    alike = gear.nodes().filter(node => gear.place_of(node) == place)
-    for at, other in rng.sample(alike, alike.size) { swaps[alike[at]] = other }
+pub type Tweak = toggle(u8) | wish(SoundId, Listener, Wish) | make_private(SoundId)
+
+// An example with some changes, which a test can take as parameters and so have shrunk.
+pub fn tweaked(example: Example, tweaks: [Tweak]) -> Rig {
+  var rig = example.rig()
+  wires = rig.gear.possible_wires()
+  for tweak in tweaks {
+    match tweak {
+      :toggle(number) => {
+        // Generated numbers tend to be small, so they're spread out.
+        wire = wires[Int(number) * 37 % wires.size]
+        rig.toggle(wire)
+      }
+      :wish(id, listener, wish) => rig.set_wish(0, id, listener, wish)
+      :make_private(id) => rig.set_private(id, true)
+    }
   }
 
-  swaps
+  rig
 }
 
-fn contented(drawn: Rig) -> Rig {
+// Returns the rig without its loops and private leaks, and the wires that had to be left out.
+pub fn calmed(rig: Rig) -> (Rig, List<Wire>) {
+  var calm = Rig(rig.gear, [], rig.scenes), strays = List<Wire>()
+  for wire in rig.wires {
+    calm.connect(wire)
+    if model.has_loop_or_private_leak(calm) {
+      calm.disconnect(wire)
+      strays.push(wire)
+    }
+  }
+
+  (calm, strays)
+}
+
+// Returns a rig that has no problems. It leaves out each wire that would make a loop, a private
+// leak, a double or an echo, and then has every scene wish for just what it hears.
+fn made_flawless(drawn: Rig) -> Rig {
   var rig = Rig(drawn.gear, [], drawn.scenes)
   ids = rig.gear.sounds.keys()
   for wire in calmed(drawn).0.wires {
@@ -244,28 +189,33 @@ fn contented(drawn: Rig) -> Rig {
   rig
 }
 
-// Each scene of some staged rigs.
-pub fn random_scenes(seed: u32, count: Int) -> List<(Rig, Scene)> {
-  staged_rigs(seed, count).flat_map(rig => rig.scenes.map(scene => (rig, scene)))
+fn add_random_scenes(edit rng: Rng, edit rig: Rig, scene_count: Int) {
+  for id in 1..scene_count { rig.add_scene(0, id) }
+  for at in 0..scene_count {
+    odds = pick(edit rng, [0.0, 0.1, 0.2, 0.3])
+    for node in rig.gear.nodes() { rig.set_muted(at, node, rng.chance(odds)) }
+    for id in rig.gear.sounds.keys() {
+      for listener in Listener.all {
+        if rng.chance(0.3) { rig.set_wish(at, id, listener, pick(edit rng, Wish.all)) }
+      }
+    }
+  }
 }
 
-fn pick<T: Copy>(edit rng: Rng, choices: [T]) -> T { choices[rng.below(choices.size)] }
+fn hard_wire_some(edit rng: Rng, edit rig: Rig) {
+  odds = pick(edit rng, [0.15, 0.3, 0.3, 0.5, 0.5, 0.7, 1.0])
+  for node in rig.gear.nodes() { rig.set_hard_wired(node, rng.chance(odds)) }
+}
 
-// Writes the same words with other capitals, spaces and accent codes, and marks that don't show.
-pub fn respelled(name: Str, seed: u32) -> Text {
-  var rng = random.new(seed), spelling = ""
-  for character in name.chars {
-    letter = "{character}"
-    ways: List<Text> = if character == ' ' {
-      [" ", "  ", "\u{a0}", "\u{2009}", " \u{200b} "]
-    } else {
-      [letter, unicode.upper(letter), unicode.lower(letter), unicode.nfd(letter)]
-    }
-
-    spelling.add(pick(edit rng, ways))
+// Gives each channel another that's in the same place, or else itself.
+fn swapped_channels(edit rng: Rng, gear: Gear) -> Map<Node, Node> {
+  var swaps = Map<Node, Node>()
+  for place in Place.all {
+    alike = gear.nodes().filter(node => gear.place_of(node) == place)
+    for at, other in rng.sample(alike, alike.size) { swaps[alike[at]] = other }
   }
 
-  spelling + pick(edit rng, ["", "\u{200b}", "\u{200e}"])
+  swaps
 }
 
 fn random_unwired(edit rng: Rng) -> Rig {
@@ -330,3 +280,5 @@ fn random_wires(edit rng: Rng, gear: Gear) -> List<Wire> {
 fn goes_back(wire: Wire) -> Bool {
   wire.from is :channel(a) and wire.to is :channel(b) and a > b
 }
+
+pub fn pick<T: Copy>(edit rng: Rng, choices: [T]) -> T { choices[rng.below(choices.size)] }
