@@ -1,4 +1,4 @@
-import json
+// recorded_suggestions.tests checks that the answers for some drawn plans stay just as they are.
 import ./drawn_rigs {
   Tweak, calmed, endangered_rigs, hard_wired_rigs, random_rigs, rigs_with_scenes, roundabout_rigs,
   spoiled_rigs, tweaked,
@@ -11,128 +11,33 @@ import ./report { diagnose }
 
 fn suggested(rig: Rig) -> Rig { (suggest(rig) else panic("no suggestion")).rig }
 
-test "a suggestion clears every problem in the examples that have enough gear" {
-  example = each(Example.first_night, Example.howl, Example.unwired)
-  expect first_report(suggested(example.rig())).problem_count() == 0
+fn is_ready(rig: Rig) -> Bool {
+  rig.scenes.all(scene => model.problems(rig, scene) == []) and model.looping(rig).size == 0
 }
 
-test "nothing is suggested for a rig with no problems" {
-  expect suggest(Example.tidy.rig()) is none
-  expect suggest(Rig()) is none
-}
-
-test "one stray wire takes one change" {
-  var rig = Example.tidy.rig()
-  patch(edit rig, "Game > Mic")
-  suggestion = suggest(rig) else panic("no suggestion")
-  expect suggestion.unplug == [Wire { from: named(rig, "Game"), to: named(rig, "Mic") }]
-  expect suggestion.plug == []
-}
-
-test "one problem isn't traded for another, and the missing cable is named" {
-  var rig = Example.cable_short.rig()
-  expect suggest(rig) is none
-  expect missing_channel(rig) == Place.cable_to_streaming
-  rig.add_channel(:cable_to_streaming)
-  expect first_report(suggested(rig)).problem_count() == 0
-}
-
-test "a secret is kept even if that makes a silence" {
-  var rig = Rig()
-  rig.move_to(:listener(:you), :streaming)
-  rig.add_sound(:call, :streaming)
-  rig.add_sound(:music, :streaming)
-  rig.add_channel(:streaming_mixer)
-  patch(edit rig, "Call > Channel > You")
-  patch(edit rig, "Music > Channel > Viewers")
-  expect first_report(suggested(rig)).problems.map(it => (it.fault, it.id)) == [(:silence, 0)]
-  expect missing_channel(rig) == Place.streaming_mixer
-}
-
-test "a loop that two stray wires made is ended without taking a sound off the stream" {
-  var rig = Example.cable_short.rig()
-  patch(edit rig, "Headset > Desktop")
-  patch(edit rig, "Stream mix > Return cable")
-  expect first_report(suggested(rig)).problems.map(it => (it.fault, rig.name(:sound(it.id))))
-    == [(:leak, "Team chat")]
-}
-
-test "a loop or a private leak is no excuse for silencing a sound that has no part in it" {
-  rig = each(Example.first_night.rig(), idle_loop())
-  var muted = copy rig
-  muted.disconnect(Wire { from: named(rig, "Mic"), to: :listener(:teammates) })
-  expect is_worse(rig, muted, 0) and not is_worse(rig, rig, 0)
-}
-
-// Two channels can't make her three mixes, so the echo can be mended and the leak can't.
-test "mending an echo doesn't bring out a leak that it was hiding" {
-  var rig = Rig()
-  rig.move_to(:listener(:you), :streaming)
-  for kind in [SoundKind.music, :voice, :alerts] { rig.add_sound(kind, :streaming) }
-  for place in Place.all { rig.add_channel(place) }
-  rig.add_channel(:streaming_mixer)
-  rig.set_wish(0, 1, :you, :not_hear)
-  rig.set_wish(0, 1, :teammates, :either)
-  rig.set_wish(0, 1, :recording, :either)
-  rig.set_wish(0, 2, :viewers, :not_hear)
-  patch(edit rig, "Voice > Channel 2 > Viewers")
-  patch(edit rig, "Music > Channel 2 > You")
-  patch(edit rig, "Alerts > Channel 3 > Recording")
-  patch(edit rig, "Channel 2 > Cable 2 > Channel > Cable > Channel 3 > You")
-  expect first_report(suggested(rig)).problems.map(it => (it.fault, it.id)) == [(:leak, 1)]
-  expect first_report(rig).hearing(1, :you)?.faults() == [:echo, :twice, :leak]
-}
-
-test "the largest tangle is untangled" {
-  expect first_report(suggested(tangle())).problem_count() == 0
-}
-
-test "the largest tangle is untangled in six scenes, each with its own mutes" {
-  set_time_limit(120s)
-  var rig = tangle()
-  for at in 1..6 {
-    rig.add_scene(at - 1, at)
-    for node in [Node.sound(at), :channel(at)] { rig.set_muted(at, node, true) }
-  }
-
-  expect is_ready(suggested(rig))
-}
-
-test "a suggestion ends every private leak and loop, and otherwise only takes faults away" (
-  example: Example,
-  tweaks: List<Tweak>,
-) {
-  set_time_limit(120s)
-  check_suggestion(tweaked(example, tweaks))
-}
-
-test "that holds for any gear, wherever the headphones and the chat app are" (seed: u32) {
-  set_time_limit(120s)
-  for rig in random_rigs(seed, 3) { check_suggestion(rig) }
-}
-
-test "that holds in every scene, whatever is muted" (seed: u32) {
-  set_time_limit(120s)
-  for rig in rigs_with_scenes(seed, 2) { check_suggestion(rig) }
-}
-
-test "that holds whatever is hard-wired, unless a loop or a private leak is" (seed: u32) {
-  set_time_limit(120s)
-  for rig in hard_wired_rigs(seed, 2) {
-    is_stuck = model.has_loop_or_private_leak(Rig(rig.gear, hard_wires_of(rig).keys()))
-    expect has_hard_wired_danger(rig) == is_stuck
-    if is_stuck {
-      expect suggest(rig) is none and missing_channel(rig) is none
-    } else {
-      check_suggestion(rig)
+// The faults that any cell of any scene has gained.
+fn new_faults(before: Rig, after: Rig) -> List<Fault> {
+  var found = List<Fault>()
+  for at, scene in before.scenes {
+    for id in before.gear.sounds.keys() {
+      for listener in Listener.all {
+        known = model.faults(before, scene, id, listener)
+        found += model.faults(after, after.scenes[at], id, listener).filter(it => not known.has(it))
+      }
     }
   }
+
+  found
 }
+
+fn silences_more(before: Rig, after: Rig) -> Bool { new_faults(before, after).has(:silence) }
 
 fn hard_wires_of(rig: Rig) -> Set<Wire> {
   Set.of(rig.wires.filter(wire => model.hard_wired(rig).has(wire.from)))
 }
 
+// The suggestion changes only what it may, leaves no loop and no private leak, and otherwise only
+// takes faults away. It may silence a sound if there was a loop or a private leak to end.
 fn check_suggestion(rig: Rig) {
   offered = suggest(rig)?.rig else rig
   expect offered.gear == rig.gear and hard_wires_of(offered) == hard_wires_of(rig)
@@ -157,51 +62,149 @@ fn check_suggestion(rig: Rig) {
   }
 }
 
-// The faults that any cell of any scene has gained.
-fn new_faults(before: Rig, after: Rig) -> List<Fault> {
-  var found = List<Fault>()
-  for at, scene in before.scenes {
-    for id in before.gear.sounds.keys() {
-      for listener in Listener.all {
-        known = model.faults(before, scene, id, listener)
-        found += model.faults(after, after.scenes[at], id, listener).filter(it => not known.has(it))
-      }
-    }
-  }
-
-  found
-}
-
-fn silences_more(before: Rig, after: Rig) -> Bool { new_faults(before, after).has(:silence) }
-
-fn is_ready(rig: Rig) -> Bool {
-  rig.scenes.all(scene => model.problems(rig, scene) == []) and model.looping(rig).size == 0
-}
-
-test "nothing is silenced if unplugging a few stray wires would do" (seed: u32) {
-  set_time_limit(120s)
-  for drawn in random_rigs(seed, 10) + rigs_with_scenes(seed, 3) + hard_wired_rigs(seed, 3) {
-    if with_harmless_strays(drawn) is some(rig) { expect not silences_more(rig, suggested(rig)) }
-  }
-}
-
-test "nothing is silenced to end a loop that runs through hard-wired cables" {
-  rig = with_harmless_strays(hard_wired_rigs(3471, 1)[0]) else panic("the drawn rig has changed")
-  expect not silences_more(rig, suggested(rig))
-}
-
-test "nothing is silenced if any wiring would do without it" (seed: u32) {
-  set_time_limit(120s)
-  for (rig, answer) in endangered_rigs(seed, 3) {
-    expect new_faults(rig, answer) == [] and not model.has_loop_or_private_leak(answer)
-    expect new_faults(rig, suggested(rig)) == []
-  }
-}
-
 fn with_a_scene_added(example: Example) -> Rig {
   var rig = example.rig()
   rig.add_scene(0, 1)
   rig
+}
+
+// Returns a rig whose loops and private leaks can be ended by unplugging up to three wires, without
+// a silence.
+fn with_harmless_strays(drawn: Rig) -> Rig? {
+  (calm, left_out) = calmed(drawn)
+  strays = left_out.filter(wire => not model.hard_wired(drawn).has(wire.from))
+  rig = Rig(calm.gear, calm.wires + strays[..min(strays.size, 3)], calm.scenes)
+  if strays.is_empty() or silences_more(rig, calm) { none } else { rig }
+}
+
+// Whole fixes.
+
+test "a suggestion clears every problem in the examples that have enough gear" {
+  example = each(Example.first_night, Example.howl, Example.unwired)
+  expect first_report(suggested(example.rig())).problem_count() == 0
+}
+
+test "nothing is suggested for a rig with no problems" {
+  expect suggest(Example.tidy.rig()) is none
+  expect suggest(Rig()) is none
+}
+
+test "a suggestion for one stray wire is to unplug it, and no more" {
+  var rig = Example.tidy.rig()
+  patch(edit rig, "Game > Mic")
+  suggestion = suggest(rig) else panic("no suggestion")
+  expect suggestion.unplug == [Wire { from: named(rig, "Game"), to: named(rig, "Mic") }]
+  expect suggestion.plug == []
+}
+
+test "a suggestion for a hot mic is one mute, in just its scene" {
+  rig = Example.hot_mic.rig()
+  suggestion = suggest(rig) else panic("no suggestion")
+  expect suggestion.change_count() == 1 and is_ready(suggestion.rig)
+  expect suggestion.mutes[1].mute.keys() == [named(rig, "Aux cable")]
+}
+
+test "a suggestion fixes the largest tangle" {
+  expect first_report(suggested(tangle())).problem_count() == 0
+}
+
+test "a suggestion fixes the largest tangle in six scenes, each with its own mutes" {
+  set_time_limit(120s)
+  var rig = tangle()
+  for at in 1..6 {
+    rig.add_scene(at - 1, at)
+    for node in [Node.sound(at), :channel(at)] { rig.set_muted(at, node, true) }
+  }
+
+  expect is_ready(suggested(rig))
+}
+
+test "a fix is found for scenes that are known to have one" (seed: u32) {
+  set_time_limit(120s)
+  for rig in spoiled_rigs(seed, 2, 8) { expect is_ready(suggest(rig)?.rig else rig) }
+}
+
+// Doing no harm.
+
+test "a suggestion for a tweaked example ends every loop and private leak, and does no harm" (
+  example: Example,
+  tweaks: List<Tweak>,
+) {
+  set_time_limit(120s)
+  check_suggestion(tweaked(example, tweaks))
+}
+
+test "a suggestion for any gear ends every loop and private leak, and does no harm" (seed: u32) {
+  set_time_limit(120s)
+  for rig in random_rigs(seed, 3) { check_suggestion(rig) }
+}
+
+test "a suggestion ends every loop and private leak, muted or not, and harms no scene" (seed: u32) {
+  set_time_limit(120s)
+  for rig in rigs_with_scenes(seed, 2) { check_suggestion(rig) }
+}
+
+test "a suggestion keeps hard wires and does no harm, and a hard-wired danger gets none" (
+  seed: u32,
+) {
+  set_time_limit(120s)
+  for rig in hard_wired_rigs(seed, 2) {
+    is_stuck = model.has_loop_or_private_leak(Rig(rig.gear, hard_wires_of(rig).keys()))
+    expect has_hard_wired_danger(rig) == is_stuck
+    if is_stuck {
+      expect suggest(rig) is none and missing_channel(rig) is none
+    } else {
+      check_suggestion(rig)
+    }
+  }
+}
+
+// Two channels can't make her three mixes, so the echo can be mended and the leak can't.
+test "mending an echo doesn't bring out a leak that it was hiding" {
+  var rig = Rig()
+  rig.move_to(:listener(:you), :streaming)
+  for kind in [SoundKind.music, :voice, :alerts] { rig.add_sound(kind, :streaming) }
+  for place in Place.all { rig.add_channel(place) }
+  rig.add_channel(:streaming_mixer)
+  rig.set_wish(0, 1, :you, :not_hear)
+  rig.set_wish(0, 1, :teammates, :either)
+  rig.set_wish(0, 1, :recording, :either)
+  rig.set_wish(0, 2, :viewers, :not_hear)
+  patch(edit rig, "Voice > Channel 2 > Viewers")
+  patch(edit rig, "Music > Channel 2 > You")
+  patch(edit rig, "Alerts > Channel 3 > Recording")
+  patch(edit rig, "Channel 2 > Cable 2 > Channel > Cable > Channel 3 > You")
+  expect first_report(suggested(rig)).problems.map(it => (it.fault, it.id)) == [(:leak, 1)]
+  expect first_report(rig).hearing(1, :you)?.faults() == [:echo, :twice, :leak]
+}
+
+// Silence as a last resort.
+
+test "a secret is kept even if that makes a silence" {
+  var rig = Rig()
+  rig.move_to(:listener(:you), :streaming)
+  rig.add_sound(:call, :streaming)
+  rig.add_sound(:music, :streaming)
+  rig.add_channel(:streaming_mixer)
+  patch(edit rig, "Call > Channel > You")
+  patch(edit rig, "Music > Channel > Viewers")
+  expect first_report(suggested(rig)).problems.map(it => (it.fault, it.id)) == [(:silence, 0)]
+  expect missing_channel(rig) == Place.streaming_mixer
+}
+
+test "a loop or a private leak is no excuse for silencing a sound that has no part in it" {
+  rig = each(Example.first_night.rig(), idle_loop())
+  var muted = copy rig
+  muted.disconnect(Wire { from: named(rig, "Mic"), to: :listener(:teammates) })
+  expect is_worse(rig, muted, 0) and not is_worse(rig, rig, 0)
+}
+
+test "a loop that two stray wires made is ended without taking a sound off the stream" {
+  var rig = Example.cable_short.rig()
+  patch(edit rig, "Headset > Desktop")
+  patch(edit rig, "Stream mix > Return cable")
+  expect first_report(suggested(rig)).problems.map(it => (it.fault, rig.name(:sound(it.id))))
+    == [(:leak, "Team chat")]
 }
 
 test "a private leak is ended without taking Game off the stream" {
@@ -221,14 +224,27 @@ test "the howl is ended with no new problem, though an old one has to stay" {
   expect new_faults(rig, fixed) == [] and not model.has_loop_or_private_leak(fixed)
 }
 
-// Returns a rig whose loops and private leaks can be ended by unplugging up to three wires, without
-// a silence.
-fn with_harmless_strays(drawn: Rig) -> Rig? {
-  (calm, left_out) = calmed(drawn)
-  strays = left_out.filter(wire => not model.hard_wired(drawn).has(wire.from))
-  rig = Rig(calm.gear, calm.wires + strays[..min(strays.size, 3)], calm.scenes)
-  if strays.is_empty() or silences_more(rig, calm) { none } else { rig }
+test "nothing is silenced to end a loop that runs through hard-wired cables" {
+  rig = with_harmless_strays(hard_wired_rigs(3471, 1)[0]) else panic("the drawn rig has changed")
+  expect not silences_more(rig, suggested(rig))
 }
+
+test "nothing is silenced if unplugging a few stray wires would do" (seed: u32) {
+  set_time_limit(120s)
+  for drawn in random_rigs(seed, 10) + rigs_with_scenes(seed, 3) + hard_wired_rigs(seed, 3) {
+    if with_harmless_strays(drawn) is some(rig) { expect not silences_more(rig, suggested(rig)) }
+  }
+}
+
+test "nothing is silenced if any wiring would do without it" (seed: u32) {
+  set_time_limit(120s)
+  for (rig, answer) in endangered_rigs(seed, 3) {
+    expect new_faults(rig, answer) == [] and not model.has_loop_or_private_leak(answer)
+    expect new_faults(rig, suggested(rig)) == []
+  }
+}
+
+// No more changes than are needed, and no fewer.
 
 // So a sound is only silenced where plugging it back in would do harm.
 test "every change in a suggestion is needed" (seed: u32) {
@@ -258,35 +274,8 @@ test "once a suggestion is applied, asking again finds nothing" (seed: u32) {
   }
 }
 
-test "adding the channel that's named lets everything be fixed" (seed: u32) {
-  set_time_limit(120s)
-  for rig in random_rigs(seed, 3) + rigs_with_scenes(seed, 1) {
-    var larger = copy rig
-    larger.add_channel(missing_channel(rig) else continue)
-    expect is_ready(suggest(larger)?.rig else larger)
-  }
-}
-
-test "it does so with the marks as they are" (seed: u32) {
-  set_time_limit(120s)
-  for rig in hard_wired_rigs(seed, 2) {
-    var larger = copy rig
-    larger.add_channel(missing_channel(rig) else continue)
-    fixed = suggest(larger)?.rig else larger
-    expect is_ready(fixed) and hard_wires_of(fixed) == hard_wires_of(rig)
-  }
-}
-
-test "a fix is found for scenes that are known to have one" (seed: u32) {
-  set_time_limit(120s)
-  for rig in spoiled_rigs(seed, 2, 8) { expect is_ready(suggest(rig)?.rig else rig) }
-}
-
-test "a fix is found that works round what's hard-wired, if there's known to be one" (seed: u32) {
-  set_time_limit(120s)
-  for rig in spoiled_rigs(seed, 1, 8, has_hard_wiring: true) + roundabout_rigs(seed, 1) {
-    expect is_ready(suggest(rig)?.rig else rig)
-  }
+test "a suggestion goes on to a whole fix that only a partial one opens the way to" {
+  expect is_ready(suggested(rigs_with_scenes(0, 21)[20]))
 }
 
 test "a sound that nothing can be done for doesn't keep the rest from being mended" (seed: u32) {
@@ -299,62 +288,22 @@ test "a sound that nothing can be done for doesn't keep the rest from being mend
   expect is_ready(mended)
 }
 
-test "a hot mic takes one mute, in just its scene" {
-  rig = Example.hot_mic.rig()
+// Hard-wired things.
+
+test "a fix is found that works round what's hard-wired, if there's known to be one" (seed: u32) {
+  set_time_limit(120s)
+  for rig in spoiled_rigs(seed, 1, 8, has_hard_wiring: true) + roundabout_rigs(seed, 1) {
+    expect is_ready(suggest(rig)?.rig else rig)
+  }
+}
+
+test "a sound that's hard-wired to the other computer is brought back by a cable" {
+  var rig = Example.tidy.rig()
+  rig.disconnect(Wire { from: named(rig, "Desktop"), to: :listener(:you) })
+  rig = with_hard_wired(rig, ["Game", "Team chat", "Desktop"])
   suggestion = suggest(rig) else panic("no suggestion")
   expect suggestion.change_count() == 1 and is_ready(suggestion.rig)
-  expect suggestion.mutes[1].mute.keys() == [named(rig, "Aux cable")]
-}
-
-test "a channel that only a later scene needs is named" {
-  var rig = Example.hot_mic.rig()
-  for name in ["Aux cable", "Headset"] { rig.remove(named(rig, name)) }
-  for at in 0..2 {
-    for id in [3, 4] { rig.set_wish(at, id, :you, :either) }
-  }
-
-  expect not is_ready(suggest(rig)?.rig else rig)
-  expect is_ready(suggested(Rig(rig.gear, rig.wires, [rig.scenes[0]])))
-  rig.add_channel(missing_channel(rig) else panic("nothing was named"))
-  expect is_ready(suggested(rig))
-}
-
-// The sum is what the last program without scenes gave for these plans.
-test "one scene with no mutes gets the suggestions that it always did" {
-  set_time_limit(120s)
-  var sum: u32 = 0
-  for rig in random_rigs(0, 60) {
-    found = suggest(rig)
-    wires = if found is some(it) { it.unplug + it.plug } else { [] }
-    expect (found?.rig else rig).scenes == rig.scenes
-    told = wires.map(wire => rig.spell([wire.from, wire.to])).join(", ")
-    for byte in "{told}; {missing_channel(rig)?.name else ""}".bytes {
-      sum = sum *% 31 +% u32(byte)
-    }
-  }
-
-  expect sum == 2092512720
-}
-
-// The sum is what the last program without hard-wired things gave for these plans. It left two
-// problems in the one that's passed over.
-test "scenes with nothing hard-wired get the suggestions that they always did, or better ones" {
-  set_time_limit(120s)
-  var sum: u32 = 0
-  for number, rig in rigs_with_scenes(0, 40) {
-    offered = suggest(rig)?.rig else rig
-    if number == 20 {
-      expect is_ready(offered)
-      continue
-    }
-
-    told = json.encode(offered.wires) + json.encode(offered.scenes)
-    for byte in "{told}; {missing_channel(rig)?.name else ""}".bytes {
-      sum = sum *% 31 +% u32(byte)
-    }
-  }
-
-  expect sum == 1848535767
+  expect suggestion.plug == [Wire { from: named(rig, "Capture card"), to: named(rig, "Monitor") }]
 }
 
 test "a hard-wired loop or private leak gets no suggestion, until one wire of it is free" {
@@ -379,20 +328,55 @@ test "one scene may have a hard-wired thing unmuted, but not muted" {
   expect suggest(rig) is none and missing_channel(rig) is none
 }
 
-test "a sound that's hard-wired to the other computer is brought back by a cable" {
-  var rig = Example.tidy.rig()
-  rig.disconnect(Wire { from: named(rig, "Desktop"), to: :listener(:you) })
-  rig = with_hard_wired(rig, ["Game", "Team chat", "Desktop"])
-  suggestion = suggest(rig) else panic("no suggestion")
-  expect suggestion.change_count() == 1 and is_ready(suggestion.rig)
-  expect suggestion.plug == [Wire { from: named(rig, "Capture card"), to: named(rig, "Monitor") }]
+// The missing channel or cable.
+
+test "one problem isn't traded for another, and the missing cable is named" {
+  var rig = Example.cable_short.rig()
+  expect suggest(rig) is none
+  expect missing_channel(rig) == Place.cable_to_streaming
+  rig.add_channel(:cable_to_streaming)
+  expect first_report(suggested(rig)).problem_count() == 0
 }
 
-test "one scene is rewired afresh without losing the mute that quiets a hard-wired thing" {
+test "a channel that only a later scene needs is named" {
+  var rig = Example.hot_mic.rig()
+  for name in ["Aux cable", "Headset"] { rig.remove(named(rig, name)) }
+  for at in 0..2 {
+    for id in [3, 4] { rig.set_wish(at, id, :you, :either) }
+  }
+
+  expect not is_ready(suggest(rig)?.rig else rig)
+  expect is_ready(suggested(Rig(rig.gear, rig.wires, [rig.scenes[0]])))
+  rig.add_channel(missing_channel(rig) else panic("nothing was named"))
+  expect is_ready(suggested(rig))
+}
+
+test "a missing cable is named in a plan that needs its mute on a hard-wired thing" {
   var rig = with_hard_wired(Example.tidy.rig(), ["Music", "Media"])
   rig.set_wish(0, 3, :viewers, :not_hear)
   rig.set_muted(0, named(rig, "Media"), true)
   expect is_ready(rig)
   rig.remove(named(rig, "Return cable"))
   expect missing_channel(rig) == Place.cable_to_gaming
+}
+
+test "adding the channel that's named lets everything be fixed" (seed: u32) {
+  set_time_limit(120s)
+  for rig in random_rigs(seed, 3) + rigs_with_scenes(seed, 1) {
+    var larger = copy rig
+    larger.add_channel(missing_channel(rig) else continue)
+    expect is_ready(suggest(larger)?.rig else larger)
+  }
+}
+
+test "adding the channel that's named lets everything be fixed, with the hard wires as they are" (
+  seed: u32,
+) {
+  set_time_limit(120s)
+  for rig in hard_wired_rigs(seed, 2) {
+    var larger = copy rig
+    larger.add_channel(missing_channel(rig) else continue)
+    fixed = suggest(larger)?.rig else larger
+    expect is_ready(fixed) and hard_wires_of(fixed) == hard_wires_of(rig)
+  }
 }
