@@ -8,29 +8,27 @@ import ./sketch {
   Flaw, FlawSet, Goals, Link, Pin, Sketch, mute_link, pin_of, positions_in, without,
 }
 
-// How many wirings to judge when mending all the flaws at once, and when mending one.
-const whole_budget = 12_000
-const single_budget = 600
+// Each budget is a number of wirings to judge, and README.md gives them under Limits.
 
-// How many to share among a flaw's scenes, when mending it in one at a time.
-const scenes_budget = 240
+// For a whole fix. Half goes to changing her wiring, and half to starting from bare gear.
+const whole_fix_budget = 24_000
 
-// How many times to start over when rebuilding, and how many wirings to judge each time. The first
-// few times treat a flaw's scenes alike, which leaves far fewer ways to try.
-const rebuilds = 8
-const rebuilds_with_scenes_alike = 3
-const rebuild_budget = 1500
+// For a wiring that has no new flaw, before settling for a silence. It's halved in the same way.
+const harmless_budget = 24_000
 
-// How many more to judge after an answer is found, in the hope of a shorter one.
+// For one flaw, and then to share among that flaw's scenes if it's in several.
+const one_flaw_budget = 600
+const flaw_scenes_budget = 240
+
+// The most that's spent once an answer is found, in the hope of a shorter one.
 const polish_budget = 2500
 
-type Search {
-  rig: Rig,
-  goals: Goals,
-  routes: Routes,
-  hard_wired: List<Pin>,
-  starts_muted: Bool = false,
-}
+// How many times to start over when rebuilding. The first few times treat a flaw's scenes alike,
+// which leaves far fewer ways to try.
+const rebuilds = 8
+const rebuilds_with_scenes_alike = 3
+
+type Search { rig: Rig, goals: Goals, routes: Routes, hard_wired: List<Pin> }
 
 fn Search.new(rig: Rig) -> Search {
   gear = rig.gear
@@ -47,7 +45,7 @@ fn Search.new(rig: Rig) -> Search {
 pub fn better_sketch(rig: Rig) -> Sketch {
   search = Search(rig)
   start = Sketch(rig.wires, rig.scenes)
-  flawless = search.mend(start, [], whole_budget) else search.wire_afresh(start)
+  flawless = search.mend(start, [], whole_fix_budget / 2) else search.wire_afresh(start)
   search.seen_through(start, flawless else search.mend_partly(start))
 }
 
@@ -61,7 +59,7 @@ fn Search.seen_through(self, start: Sketch, take better: Sketch) -> Sketch {
 
     // Wiring afresh has failed already, and would again from the same beginning.
     has_new_beginning = @stripped(current) != @stripped(asked_about)
-    flawless = @mend(current, [], whole_budget)
+    flawless = @mend(current, [], whole_fix_budget / 2)
       else (if has_new_beginning { @wire_afresh(current) } else { none })
     better = flawless else @mend_each(current)
     asked_about = current
@@ -87,37 +85,58 @@ fn Search.stripped(self, current: Sketch) -> Sketch {
   Sketch(@rig.hard_wires(), @rig.scenes.map(scene => Scene { ..scene, mutes }))
 }
 
+fn Search.flaws_beyond(self, current: Sketch, tolerated: FlawSet) -> List<Flaw> {
+  without(current.flaws(@goals), tolerated)
+}
+
 fn Search.wire_afresh(self, current: Sketch) -> Sketch? {
-  opening = Search { ..self, starts_muted: @may_mute() }
-  opening.mend(@stripped(current), [], whole_budget)
+  strategy: Strategy = if @may_mute() { :unmuting } else { :rewiring }
+  @mend(@stripped(current), [], whole_fix_budget / 2, strategy: strategy)
+}
+
+// `unmuting` suits a start in which everything is muted, and `rewiring` suits any other.
+type Strategy = rewiring | unmuting
+
+// About how many changes it would take to mend these flaws.
+fn Strategy.estimate(self, flaws: [Flaw]) -> Int {
+  in_all_scenes = flaws.sum(flaw => flaw.scenes.count_ones())
+  match self {
+    // That's the longest way of mending a flaw, and half again for each other scene that has it.
+    :rewiring => 2 * (flaws.size + in_all_scenes)
+    // A whole route has to be unmuted too, in each scene.
+    :unmuting => 12 * in_all_scenes
+  }
+}
+
+fn Strategy.next_flaw(self, flaws: [Flaw]) -> Flaw? {
+  match self {
+    :rewiring => flaws.first()
+    // From silence, any flaw but a missing sound is a dead end, so it's best to meet that at once.
+    :unmuting => flaws.first_where(flaw => flaw.kind != :missing) else flaws.first()
+  }
 }
 
 type Attempt { changes: List<Link>, next_flaw: Flaw?, cost: Int }
 
-fn is_cheaper(a: Attempt, b: Attempt) -> Bool { a.cost < b.cost }
-
-fn Search.attempt(self, changed: Sketch, take changes: List<Link>, tolerated: FlawSet) -> Attempt {
-  flaws = without(changed.flaws(@goals), tolerated)
-
-  count = flaws.sum(flaw => flaw.scenes.count_ones())
-
-  // From silence, any flaw but a missing sound is a dead end, so it's best to meet that at once.
-  // Mending a flaw takes more changes too, since a whole route has to be unmuted.
-  if @starts_muted {
-    next_flaw = flaws.first_where(flaw => flaw.kind != :missing) else flaws.first()
-    return Attempt { cost: changes.size + 12 * count, next_flaw, changes }
-  }
-
-  // A flaw costs about as many changes as the longest way of mending it, and half as many again for
-  // each other scene that has it.
-  Attempt { cost: changes.size + 2 * (flaws.size + count), next_flaw: flaws.first(), changes }
+// `flaws` are those that the changes leave to be mended.
+fn Attempt.new(take changes: List<Link>, flaws: [Flaw], strategy: Strategy) -> Attempt {
+  cost = changes.size + strategy.estimate(flaws)
+  Attempt { changes, next_flaw: strategy.next_flaw(flaws), cost }
 }
 
-// Takes the cheapest attempt so far, and tries each way of mending its first flaw. Of the attempts
+fn is_cheaper(a: Attempt, b: Attempt) -> Bool { a.cost < b.cost }
+
+// Takes the cheapest attempt so far, and tries each way of mending its next flaw. Of the attempts
 // that are left with only tolerated flaws, the one with the fewest changes wins.
-fn Search.mend(self, start: Sketch, to_tolerate: [Flaw], budget: Int) -> Sketch? {
+fn Search.mend(
+  self,
+  start: Sketch,
+  to_tolerate: [Flaw],
+  budget: Int,
+  strategy: Strategy = :rewiring,
+) -> Sketch? {
   tolerated = FlawSet(to_tolerate)
-  var attempts = Heap.of([@attempt(start, [], tolerated)], is_cheaper)
+  var attempts = Heap.of([Attempt([], @flaws_beyond(start, tolerated), strategy)], is_cheaper)
   var seen = Set<Sketch>(), tries_left = budget
   var best: Sketch? = none, fewest_changes = Int.max_value()
   while attempts.pop(is_cheaper) is some(attempt) {
@@ -139,7 +158,7 @@ fn Search.mend(self, start: Sketch, to_tolerate: [Flaw], budget: Int) -> Sketch?
       tries_left -= 1
       next = current.toggled(remedy)
       if seen.has(next) { continue }
-      attempts.push(@attempt(next, changes, tolerated), is_cheaper)
+      attempts.push(Attempt(changes, @flaws_beyond(next, tolerated), strategy), is_cheaper)
       seen.put(next)
     }
   }
@@ -237,9 +256,10 @@ fn Search.mend_partly(self, start: Sketch) -> Sketch {
   known =
     start.flaws(@goals).filter(flaw => not @is_urgent(flaw)).map(flaw => as_reported(@rig, flaw))
   mended = @mend_each(@mend_urgent(start, known))
-  if without(mended.flaws(@goals), FlawSet(known)).is_empty() { return mended }
+  if @flaws_beyond(mended, FlawSet(known)).is_empty() { return mended }
 
-  harmless = @mend(start, known, whole_budget) else @rebuild(start, known)
+  harmless =
+    @mend(start, known, harmless_budget / 2) else @rebuild(start, known, harmless_budget / 2)
   if harmless is some(it) { @mend_each(it) } else { mended }
 }
 
@@ -254,11 +274,11 @@ type Rebuilding {
 
 // Looks for any wiring that has only tolerated flaws. An early choice can spoil all that follow, so
 // it starts over several times, and begins with the sounds that gave the most trouble.
-fn Search.rebuild(self, start: Sketch, to_tolerate: [Flaw]) -> Sketch? {
+fn Search.rebuild(self, start: Sketch, to_tolerate: [Flaw], budget: Int) -> Sketch? {
   var work = Rebuilding { start, tolerated: FlawSet(to_tolerate) }
   for number in 0..rebuilds {
     work.keeps_scenes_alike = number < rebuilds_with_scenes_alike
-    work.tries_left = rebuild_budget
+    work.tries_left = budget / rebuilds
     if @build_on(@stripped(start), edit work) is some(built) { return built }
   }
 
@@ -268,7 +288,7 @@ fn Search.rebuild(self, start: Sketch, to_tolerate: [Flaw]) -> Sketch? {
 // Opens one route after another, and prefers those that are most like hers. That can't mend any
 // flaw but a missing sound, so any other is a dead end.
 fn Search.build_on(self, current: Sketch, edit work: Rebuilding) -> Sketch? {
-  flaws = without(current.flaws(@goals), work.tolerated)
+  flaws = @flaws_beyond(current, work.tolerated)
   if flaws.any(flaw => flaw.kind != :missing) { return none }
   flaw = flaws.max_by(it => work.setbacks.get((it.from, it.to)) else 0) else return current
 
@@ -300,9 +320,10 @@ fn Search.mend_urgent(self, start: Sketch, known: [Flaw]) -> Sketch {
     current = current.toggled(@urgent_cut(current, flaw))
   }
 
-  for (silence, budget) in portions(without(current.flaws(@goals), FlawSet(known))) {
+  for (silence, budget) in portions(@flaws_beyond(current, FlawSet(known))) {
+    // Mending one silence may have mended another.
     flaws = current.flaws(@goals)
-    if without([silence], FlawSet(flaws)) == [silence] { continue }
+    if not flaws.any(flaw => flaw.overlaps(silence)) { continue }
     others = without(flaws, FlawSet([silence])) + known
     current = @mend(start, others, budget) else @mend(current, others, budget) else current
   }
@@ -343,11 +364,11 @@ fn as_reported(rig: Rig, take flaw: Flaw) -> Flaw {
 fn portions(flaws: [Flaw]) -> List<(Flaw, Int)> {
   var found = List<(Flaw, Int)>()
   for flaw in flaws {
-    found.push((flaw, single_budget))
+    found.push((flaw, one_flaw_budget))
     scenes = positions_in(flaw.scenes)
     if scenes.size == 1 { continue }
     for at in scenes {
-      found.push((Flaw { ..flaw, scenes: sketch.bit(at) }, scenes_budget / scenes.size))
+      found.push((Flaw { ..flaw, scenes: sketch.bit(at) }, flaw_scenes_budget / scenes.size))
     }
   }
 
@@ -357,7 +378,7 @@ fn portions(flaws: [Flaw]) -> List<(Flaw, Int)> {
 // Mends the flaws that can be mended without causing others.
 fn Search.mend_each(self, take current: Sketch) -> Sketch {
   for (flaw, budget) in portions(current.flaws(@goals)) {
-    others = without(current.flaws(@goals), FlawSet([flaw]))
+    others = @flaws_beyond(current, FlawSet([flaw]))
     if @mend(current, others, budget) is some(mended) { current = mended }
   }
 
@@ -380,7 +401,7 @@ fn Search.without_needless_changes(self, start: Sketch, take better: Sketch) -> 
     changed = better.toggled(start.mute_links() + start.links())
     for link in changed.mute_links() + changed.links() {
       undone = better.toggled([link])
-      if without(undone.flaws(@goals), flaws).is_empty() { (better, is_settled) = (undone, false) }
+      if @flaws_beyond(undone, flaws).is_empty() { (better, is_settled) = (undone, false) }
     }
   }
 

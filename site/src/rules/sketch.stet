@@ -129,6 +129,11 @@ pub type FlawKind = feedback | unwanted | echo | doubled | missing
 // For feedback, `from` and `to` are the same channel.
 pub data Flaw { kind: FlawKind, from: Pin, to: Pin, scenes: SceneBits }
 
+// They're the same flaw, in at least one scene.
+pub fn Flaw.overlaps(self, other: Flaw) -> Bool {
+  @slot() == other.slot() and (@scenes & other.scenes) != 0
+}
+
 // This has the scenes of each flaw, at its slot.
 pub type FlawSet { scenes: List<SceneBits> }
 
