@@ -95,17 +95,17 @@ test "an exported plan opens in another browser" {
   expect has_wire(other, "Return cable → Desktop")
 }
 
-test "a mark outlasts a rename, a move, a reload and an export, but not removal" {
+test "a hard-wired mark outlasts a rename, a move, a reload and an export, but not removal" {
   tab = open_example("Ready to go live")
   toggle_hard_wired(tab, ["Music", "Capture card"])
   tab.click("Music")
   tab.type("Name", "Playlist")
   tab.click("On the Gaming PC")
-  marked: List<Text> = ["Playlist", "Capture card"]
-  expect hard_wired(tab) == marked and tab.count(css("[data-wire^=Playlist]")) == 0
+  names: List<Text> = ["Playlist", "Capture card"]
+  expect hard_wired(tab) == names and tab.count(css("[data-wire^=Playlist]")) == 0
   tab.reload()
-  expect hard_wired(tab) == marked
-  expect hard_wired(carry_to_another_browser(tab)) == marked
+  expect hard_wired(tab) == names
+  expect hard_wired(carry_to_another_browser(tab)) == names
 
   tab.click("Capture card")
   tab.click("Remove")
@@ -113,7 +113,7 @@ test "a mark outlasts a rename, a move, a reload and an export, but not removal"
   expect hard_wired(tab) == ["Playlist"] and not tab.is_checked("Hard-wired")
 }
 
-test "an example that she has only marked is set aside with its marks" {
+test "an example in which she has only hard-wired something is set aside as she left it" {
   tab = open_example("Ready to go live")
   toggle_hard_wired(tab, ["Game"])
   choose_example(tab, "Ready to go live")

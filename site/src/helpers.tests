@@ -120,7 +120,7 @@ pub fn wish(tab: BrowserTab, cell: Str, choice: Str) {
 
 pub fn hard_wired(tab: BrowserTab) -> List<Text> { tab.texts(css(".face:has(.hard-wired) .name")) }
 
-// Sets or clears each thing's mark, by keyboard.
+// Sets or clears each thing's hard-wired mark, by keyboard.
 pub fn toggle_hard_wired(tab: BrowserTab, names: [Str]) {
   for name in names {
     tab.press_in(name, "enter")

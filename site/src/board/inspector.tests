@@ -148,7 +148,7 @@ test "she can still plug, unplug and mute a hard-wired thing" {
   expect tab.attribute("Game", "aria-description") == "Muted, hard-wired"
 }
 
-test "on a phone, a tap sets the mark, which shows clear of the name, the lock and a mute's tag" {
+test "on a phone, a tap hard-wires a thing, whose pin is clear of its name, lock and mute tag" {
   set_time_limit(120s)
   tab = open_page(device: phone(360, 740))
   for name in ["Family call", "Return cable"] {

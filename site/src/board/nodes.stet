@@ -13,7 +13,7 @@ import ./layout { Spot, board_width, node_width }
 
 fn percent(width: F64) -> F64 { width * 100.0 / board_width }
 
-table describe_marks(is_muted: Bool, is_hard_wired: Bool) -> Text? {
+table describe_state(is_muted: Bool, is_hard_wired: Bool) -> Text? {
   true  | true  => "Muted, hard-wired"
   true  | false => "Muted"
   false | true  => "Hard-wired"
@@ -39,7 +39,7 @@ pub view NodeBox(rig: Rig, spot: Spot) {
     <button
       class="plain face"
       aria-label={name}
-      aria-description={describe_marks(is_muted, is_hard_wired)}
+      aria-description={describe_state(is_muted, is_hard_wired)}
       aria-pressed={is_selected}
       on.click={focus.toggle(spot.node)}
     >

@@ -41,7 +41,7 @@ pub view Problems() {
         lit={highlight.of_problem(plan.rig, plan.scene, problem)}
       >
         for hearing in problem.hearings key hearing.listener {
-          <Routes hearing={hearing} fault={problem.fault}/>
+          <PathList hearing={hearing} fault={problem.fault}/>
         }
         if problem.fault == :silence
             and words.how_far_it_gets(plan.rig, plan.scene, problem) is some(sentence) {
@@ -81,7 +81,7 @@ view Card(row: Str, badge: Str, is_urgent: Bool, title: Str, lit: Highlight, chi
   </li>
 }
 
-view Routes(hearing: Hearing, fault: Fault) {
+view PathList(hearing: Hearing, fault: Fault) {
   live routes = hearing.routes_behind(fault)
 
   <div class="routes">

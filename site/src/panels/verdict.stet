@@ -80,8 +80,8 @@ view Proposal(current: Advice) {
       <p>"Try adding channels or cables, or set some cells to “Either way”."</p>
     }
   }
-  if not are_all_clear(current.afterward) and words.what_is_hard_wired(plan.rig) is some(marks) {
-    <p class="marks"><Icon name={icons.pin}/>" {marks}"</p>
+  if not are_all_clear(current.afterward) and words.what_is_hard_wired(plan.rig) is some(sentence) {
+    <p class="hard-wiring"><Icon name={icons.pin}/>" {sentence}"</p>
   }
   if current.missing is some(place) {
     <p>"With one more {words.channel_at(place)}, everything could be fixed."</p>

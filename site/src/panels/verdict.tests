@@ -217,7 +217,7 @@ test "a suggestion doesn't leave a private sound to a mute" {
   }
 }
 
-test "marking things withdraws a suggestion, and the next one leaves their wires alone" {
+test "hard-wiring things withdraws a suggestion, and the next one leaves their wires alone" {
   tab = open_example("Ready to go live")
   tab.click("Voice")
   tab.click("Plug Voice into Desktop")
@@ -262,12 +262,12 @@ test "a hard-wired thing that feeds nothing is left so, and named, and the rest 
   expect tab.texts(css(".verdict button")) == ["Apply", "Not now"]
 }
 
-test "a missing cable isn't named while marks would make it useless" {
+test "a missing cable isn't named while hard-wired things would make it useless" {
   set_time_limit(120s)
   tab = open_example("One cable short")
   ask_for_fix(tab)
-  unmarked = proposal(tab)
-  expect unmarked == [
+  with_none_hard_wired = proposal(tab)
+  expect with_none_hard_wired == [
     "No better wiring was found",
     "With one more cable to the Streaming PC, everything could be fixed.",
   ]
@@ -283,10 +283,10 @@ test "a missing cable isn't named while marks would make it useless" {
 
   for _ in 0..2 { tab.press("ctrl+z") }
   ask_for_fix(tab)
-  expect proposal(tab) == unmarked
+  expect proposal(tab) == with_none_hard_wired
 }
 
-test "a missing cable that would still help is named beside the marks, and can be added" {
+test "a missing cable that would still help is named beside what's hard-wired, and can be added" {
   tab = open_rig(with_hard_wired(Example.cable_short.rig(), ["Voice"]))
   ask_for_fix(tab)
   expect proposal(tab)[1..] == [
@@ -298,7 +298,7 @@ test "a missing cable that would still help is named beside the marks, and can b
   expect problems(tab) == [] and hard_wired(tab) == ["Voice"]
 }
 
-test "marks are shared by the scenes, and a hard-wired thing can still be given a mute" {
+test "a thing is hard-wired in every scene, and can still be given a mute" {
   set_time_limit(120s)
   tab = open_example("Hot mic")
   names = tab.texts(css(".node:not(.listener) .name"))
@@ -306,7 +306,7 @@ test "marks are shared by the scenes, and a hard-wired thing can still be given 
   choose_scene(tab, "Be right back")
   expect names.size == 14 and hard_wired(tab) == names
   ask_for_fix(tab)
-  expect tab.texts(css(".verdict :is(h3, li, .marks)"))
+  expect tab.texts(css(".verdict :is(h3, li, .hard-wiring)"))
     == ["1 change would fix everything", "Mute Aux cable in Be right back"]
 }
 

@@ -219,9 +219,9 @@ pub proof fn other_scenes_keep_their_faults(
     == has_fault(before, before.scenes[at], id, listener, fault)
 }
 
-// Marking something leaves each scene with the faults that it had. Its sounds, paths and loops go
-// by the wires and the mutes, which are the very same.
-pub proof fn marks_change_no_fault(
+// Hard-wiring something leaves each scene with the faults that it had. Its sounds, paths and loops
+// go by the wires and the mutes, which are the very same.
+pub proof fn hard_wiring_changes_no_fault(
   before: Rig,
   after: Rig,
   at: Int,

@@ -63,8 +63,8 @@ pub fn Rig.from_file(text: Str) -> Rig? {
 
 fn has_repeats(names: [Text]) -> Bool { Set.of(names).size < names.size }
 
-// A suggestion only keeps the secrets that are still marked, so no other edit may lose a mark.
-spec fn keeps_marks(before: Gear, after: Gear) -> Bool {
+// A suggestion only guards the sounds that are still private, so no other edit may lose that mark.
+spec fn keeps_private_marks(before: Gear, after: Gear) -> Bool {
   every id, sound in before.sounds { after.sounds.get(id)?.is_private == sound.is_private }
 }
 
@@ -107,7 +107,7 @@ pub fn Rig.spell(self, route: [Node]) -> Text { route.map(node => @name(node)).j
 
 // Returns none if the rig has no room for another.
 pub fn Rig.add_sound(edit self, kind: SoundKind, computer: Computer) -> ignorable Node? {
-  claim keeps_marks(old @gear, @gear) and keeps_hard_wiring(old @gear, @gear)
+  claim keeps_private_marks(old @gear, @gear) and keeps_hard_wiring(old @gear, @gear)
   claim if result is some(node) {
     every scene in @scenes { not scene.mutes.has(node) }
   }
@@ -121,7 +121,7 @@ pub fn Rig.add_sound(edit self, kind: SoundKind, computer: Computer) -> ignorabl
 
 // Returns none if the rig has no room for another.
 pub fn Rig.add_channel(edit self, place: Place) -> ignorable Node? {
-  claim keeps_marks(old @gear, @gear) and keeps_hard_wiring(old @gear, @gear)
+  claim keeps_private_marks(old @gear, @gear) and keeps_hard_wiring(old @gear, @gear)
   claim if result is some(node) {
     every scene in @scenes { not scene.mutes.has(node) }
   }
@@ -155,7 +155,7 @@ pub fn Rig.remove(edit self, node: Node) {
 
 // Moves a sound, the headphones or the chat app, which loses the wires that it had.
 pub fn Rig.move_to(edit self, node: Node, computer: Computer) {
-  claim keeps_marks(old @gear, @gear) and keeps_hard_wiring(old @gear, @gear)
+  claim keeps_private_marks(old @gear, @gear) and keeps_hard_wiring(old @gear, @gear)
 
   @change_gear(gear => match node {
     :sound(id) => if edit gear.sounds.get(id) is some(sound) { sound.computer = computer }
@@ -251,7 +251,8 @@ pub fn Rig.remove_scene(edit self, at: Int) {
   if @scenes.size > 1 { _ = @scenes.remove(at) }
 }
 
-// What a reader gets from a name, whatever its capitals, its spacing and its marks that don't show.
+// What a reader gets from a name, whatever its capitals, its spacing and its characters that don't
+// show.
 pub fn reading_of(name: Str) -> Text {
   shown = unicode.split_where(name, unicode.is_default_ignorable).join("")
   unicode.name_key(unicode.words(shown).join(" "))
@@ -282,7 +283,7 @@ fn name_from(typed: Str) -> Name {
 
 // Paths and the checklist speak of things by name, so no two may share one.
 pub fn Rig.rename(edit self, node: Node, typed: Str) {
-  claim keeps_marks(old @gear, @gear) and keeps_hard_wiring(old @gear, @gear)
+  claim keeps_private_marks(old @gear, @gear) and keeps_hard_wiring(old @gear, @gear)
 
   name = name_from(typed)
   if @node_named(name) is some(other) and other != node { fail NameError.taken }

@@ -146,23 +146,23 @@ test "any rig reads back from its file" (seed: u32) {
 
 test "a hard-wired thing keeps its mark through any edit, and a new thing has none" (seed: u32) {
   rig = hard_wired_rigs(seed, 1)[0]
-  marked = model.hard_wired(rig)
-  for node in marked {
+  hard_wired = model.hard_wired(rig)
+  for node in hard_wired {
     var edited = copy rig
     edited.rename(node, "Renamed")
     for computer in Computer.all { edited.move_to(node, computer) }
     if node is :sound(id) { edited.set_private(id, true) }
     edited.set_muted(0, node, true)
-    expect model.hard_wired(edited) == marked
+    expect model.hard_wired(edited) == hard_wired
 
     edited.remove(node)
     edited.add_sound(:game, :gaming)
     edited.add_channel(:cable_to_streaming)
-    expect model.hard_wired(edited) == marked.filter(other => other != node)
+    expect model.hard_wired(edited) == hard_wired.filter(other => other != node)
   }
 }
 
-test "marks change no report, no step of the checklist and no tick" (seed: u32) {
+test "hard-wiring changes no report, no step of the checklist and no tick" (seed: u32) {
   set_time_limit(120s)
   rig = hard_wired_rigs(seed, 1)[0]
   var plain = copy rig
@@ -170,7 +170,7 @@ test "marks change no report, no step of the checklist and no tick" (seed: u32) 
   expect model.hard_wired(plain) == [] and plain.wires == rig.wires and plain.scenes == rig.scenes
   expect stages_of(plain) == stages_of(rig) and contexts_of(plain) == contexts_of(rig)
 
-  // A report has a copy of each sound, with its mark.
+  // A report has a copy of each sound, which says if it's hard-wired.
   var reports = diagnose_scenes(rig)
   for edit report in reports {
     for edit it in report.hearings { it.sound.is_hard_wired = false }

@@ -52,7 +52,7 @@ test "new things don't inherit the mutes or wishes of removed ones, in any scene
   expect rig.scenes.all(it => it.mutes.is_empty() and it.wishes[0] == usual_wishes(:voice))
 }
 
-test "moving, renaming and marking a sound leave the scenes alone" {
+test "moving a sound, renaming it and making it private leave the scenes alone" {
   var rig = two_scenes()
   rig.set_muted(0, :sound(0), true)
   scenes = rig.scenes

@@ -12,8 +12,8 @@
 // All the searching is by search/fewest_changes.stet, apart from the last try in step 2, which is
 // by search/any_wiring.stet. Both get the changes to try from search/remedies.stet.
 import ./hearing { Fault, trace_sound }
+import ./hookups { Hookups }
 import ./rig { Rig }
-import ./routes { Routes }
 import ./scene { Scene }
 import ./sketch {
   Flaw, FlawSet, Goals, Link, Pin, Sketch, mute_link, pin_of, positions_in, without,
@@ -48,14 +48,14 @@ pub fn can_be_flawless(rig: Rig) -> Bool {
   Search(rig).whole_fix_from_bare_gear(Sketch(rig.wires, rig.scenes)) is not none
 }
 
-type Search { rig: Rig, goals: Goals, routes: Routes, hard_wired: List<Pin> }
+type Search { rig: Rig, goals: Goals, hookups: Hookups, hard_wired: List<Pin> }
 
 fn Search.new(rig: Rig) -> Search {
   gear = rig.gear
   Search {
     rig,
     goals: Goals(rig),
-    routes: Routes(rig),
+    hookups: Hookups(rig),
     hard_wired: gear.nodes().filter(node => gear.is_hard_wired(node)).map(pin_of),
   }
 }

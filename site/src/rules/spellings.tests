@@ -3,7 +3,8 @@ import random
 import unicode
 import ./drawn_rigs { pick }
 
-// Writes the same words with other capitals, spaces and accent codes, and marks that don't show.
+// Writes the same words with other capitals, spaces and accent codes, and characters that don't
+// show.
 pub fn respelled(name: Str, seed: u32) -> Text {
   var rng = random.new(seed), spelling = ""
   for character in name.chars {

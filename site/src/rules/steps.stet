@@ -5,7 +5,8 @@ import ./rig { Rig, reading_of }
 import ./scene { Scene, SceneId, first_scene_id }
 import ./words { device_of, list_of }
 
-// The wiring's stages have no scene.
+// A part of the checklist, under one heading. A step is its words. The wiring's stages have no
+// scene.
 pub data Stage { title: Text, steps: List<Text>, scene: SceneId? = none }
 
 pub fn stages_of(rig: Rig) -> List<Stage> {
@@ -181,8 +182,9 @@ fn sounds_wished(rig: Rig, scene: Scene, listener: Listener, wish: Wish) -> Text
   if ids.is_empty() { none } else { listed(rig, ids.map(id => Node.sound(id))) }
 }
 
-// Two scenes can have steps with the same words. The scene that a plan starts with goes by the
-// words alone, as ticks did before there were scenes.
+// What a step's tick is saved under, since two scenes can have steps with the same words. The scene
+// that a plan starts with goes by the words alone, so that ticks from before there were scenes
+// still count.
 pub fn tick_name(scene: SceneId?, step: Str) -> Text {
   if scene is some(id) and id != first_scene_id { "{id}: {step}" } else { step }
 }
@@ -221,12 +223,14 @@ fn check_context(rig: Rig, scene: Scene, listener: Listener) -> Context {
   if mutes.is_empty() { :through(wires) } else { :through_mutes(wires, mutes) }
 }
 
-pub fn as_text(stages: [Stage], done: [Text]) -> Text {
+pub fn as_text(stages: [Stage], done_names: [Text]) -> Text {
   stages
     .map(stage => {
-      lines = stage.steps.map(
-        step => "[{if done.has(tick_name(stage.scene, step)) { "x" } else { " " }}] {step}\n"
-      )
+      lines = stage.steps.map(step => {
+        is_done = done_names.has(tick_name(stage.scene, step))
+        "[{if is_done { "x" } else { " " }}] {step}\n"
+      })
+
       "{stage.title}\n{lines.join("")}"
     })
     .join("\n")

@@ -7,7 +7,7 @@ part of search
 const starts = 8
 const starts_with_scenes_alike = 3
 
-// `setbacks` counts how often no route would do, from each sound to each listener.
+// `setbacks` counts how often no hookup would do, from each sound to each listener.
 type Building {
   start: Sketch,
   tolerated: FlawSet,
@@ -29,7 +29,7 @@ fn Search.any_wiring(self, start: Sketch, to_tolerate: [Flaw], budget: Int) -> S
   none
 }
 
-// Opens one route after another, and prefers those that are most like hers. That can't mend any
+// Opens one hookup after another, and prefers those that are most like hers. That can't mend any
 // flaw but a missing sound, so any other is a dead end.
 fn Search.build_on(self, current: Sketch, edit work: Building) -> Sketch? {
   flaws = @flaws_beyond(current, work.tolerated)

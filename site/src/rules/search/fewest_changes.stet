@@ -29,9 +29,7 @@ fn Search.fewest_changes(
     if tries_left <= 0 { continue }
     for remedy in @remedies(current, flaw) {
       changes = attempt.changes + remedy
-      if changes.size >= size_of_best or remedy.any(link => attempt.changes.has(link)) {
-        continue
-      }
+      if changes.size >= size_of_best or remedy.any(link => attempt.changes.has(link)) { continue }
 
       tries_left -= 1
       next = current.toggled(remedy)
@@ -63,7 +61,7 @@ fn Strategy.estimate(self, flaws: [Flaw]) -> Int {
   match self {
     // That's the longest way of mending a flaw, and half again for each other scene that has it.
     :rewiring => 2 * (flaws.size + in_all_scenes)
-    // A whole route has to be unmuted too, in each scene.
+    // A whole hookup has to be unmuted too, in each scene.
     :unmuting => 12 * in_all_scenes
   }
 }

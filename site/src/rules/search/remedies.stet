@@ -24,7 +24,7 @@ fn Search.cuts(self, wires: [Link]) -> List<List<Link>> {
   wires.filter(((from, _)) => not @hard_wired.has(Pin(from))).map(link => [link])
 }
 
-// The ways to unmute something on a sound's way to a listener, or to open a route.
+// The ways to unmute something on a sound's way to a listener, or to open a hookup.
 fn Search.openings(self, current: Sketch, flaw: Flaw, groups: [List<Int>]) -> List<List<Link>> {
   var openings = List<List<Link>>()
   has_mutes = current.has_mutes()
@@ -34,10 +34,10 @@ fn Search.openings(self, current: Sketch, flaw: Flaw, groups: [List<Int>]) -> Li
     }
   }
 
-  for route in @routes.between(flaw.from, flaw.to) {
-    plugs = route.filter(((from, to)) => not current.has(from, to))
+  for hookup in @hookups.between(flaw.from, flaw.to) {
+    plugs = hookup.filter(((from, to)) => not current.has(from, to))
     if has_mutes {
-      openings.append(opened(current, plugs, senders(route), groups))
+      openings.append(opened(current, plugs, senders(hookup), groups))
     } else {
       openings.push(plugs)
     }

@@ -1,4 +1,4 @@
-// The routes that a search tries, to get a sound to a listener. With nothing hard-wired, they go
+// The ways that a search tries to get a sound to a listener. With nothing hard-wired, they go
 // through one channel, or through two and a cable. Hard-wired things can call for longer ways.
 import ./gear { Listener }
 import ./rig { Rig }
@@ -7,11 +7,14 @@ import ./sketch { Link, Pin, Sketch, pin_of }
 // How many trails to follow from each sound. It's more than any rig has with nothing hard-wired.
 const trail_budget = 500
 
-pub type Routes { by_ends: Map<(Pin, Pin), List<List<Link>>> }
+// The wires that would take a sound to a listener, whether or not they're plugged in yet.
+pub type Hookup = List<Link>
 
-pub fn Routes.new(rig: Rig) -> Routes {
+pub type Hookups { by_ends: Map<(Pin, Pin), List<Hookup>> }
+
+pub fn Hookups.new(rig: Rig) -> Hookups {
   ways = Ways(rig)
-  var by_ends = Map<(Pin, Pin), List<List<Link>>>()
+  var by_ends = Map<(Pin, Pin), List<Hookup>>()
   for sound in rig.gear.sounds.keys().map(id => pin_of(:sound(id))) {
     for trail in ways.trails_from(sound) {
       for listener in Listener.all.map(it => pin_of(:listener(it))) {
@@ -22,15 +25,15 @@ pub fn Routes.new(rig: Rig) -> Routes {
     }
   }
 
-  Routes { by_ends }
+  Hookups { by_ends }
 }
 
 // The shortest come first.
-pub fn Routes.between(self, sound: Pin, listener: Pin) -> [List<Link>] {
-  if @by_ends.get((sound, listener)) is some(routes) { routes[..] } else { [] }
+pub fn Hookups.between(self, sound: Pin, listener: Pin) -> [Hookup] {
+  if @by_ends.get((sound, listener)) is some(hookups) { hookups[..] } else { [] }
 }
 
-fn links_along(pins: [Pin]) -> List<Link> {
+fn links_along(pins: [Pin]) -> Hookup {
   List.filled_by(pins.size - 1, at => (pins[at], pins[at + 1]))
 }
 
