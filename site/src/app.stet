@@ -4,10 +4,10 @@ import widgets/toasts
 import widgets/tooltips
 import ./board/board { Board }
 import ./board/inspector { Inspector }
+import ./naming
 import ./panels/sidebar { Sidebar }
 import ./scene_bar { SceneBar }
 import ./state/focus
-import ./state/naming
 import ./state/plan
 import ./toolbar { Toolbar }
 
@@ -33,7 +33,7 @@ view Page() {
   <div
     class="page dark"
     on.keydown={if @keys.press(event, commands) is some(shortcut) { run(shortcut) }}
-    on.mousedown={if event.button == 0 { naming.begin_press() }}
+    on.mousedown={naming.notice_press(event)}
   >
     <header>
       <img src="/icon.svg" alt="" width="40" height="40"/>

@@ -223,4 +223,9 @@ test "a suggestion can be answered just after a scene is named" {
   tab.type("Scene name", "Starting soon")
   press(tab, answer, hand)
   expect scenes(tab)[0] == "Starting soon 0 problems" and tab.is_visible(verdict)
+  expect tab.is_focused(css(".verdict"))
+
+  // Here the name is saved after the click, so it's undone first.
+  tab.press("ctrl+z")
+  expect scenes(tab)[0] == "Live 0 problems" and tab.is_visible(verdict)
 }

@@ -2,8 +2,8 @@
 import icons { Icon }
 import widgets/tabs
 import widgets/toasts
-import ./rules/scene { SceneId, max_scenes }
-import ./state/naming
+import ./naming { NameField }
+import ./rules/scene { max_scenes }
 import ./state/plan
 
 fn add_scene() {
@@ -47,7 +47,10 @@ pub view SceneBar() {
       }
     </tabs.Tabs>
     <div class="row tools">
-      <NameField id={plan.scene.id} name={plan.scene.name} key={(plan.scene.id, plan.scene.name)}/>
+      <div class="input name">
+        <Icon name={icons.pencil}/>
+        <NameField named={:scene(plan.scene.id)} name={plan.scene.name}/>
+      </div>
       <button class="ghost small" aria-label="Add a scene" on.click={add_scene()}>
         <Icon name={icons.plus}/>"Scene"
       </button>
@@ -60,24 +63,5 @@ pub view SceneBar() {
         <Icon name={icons.trash_2}/><span class="wide-only">"Remove scene"</span>
       </button>
     </div>
-  </div>
-}
-
-view NameField(id: SceneId, name: Text) {
-  var typed = name
-
-  fn rename() {
-    if not naming.submit(:scene(id), @typed) { @typed = name }
-  }
-
-  <div class="input name">
-    <Icon name={icons.pencil}/>
-    <input
-      id="scene-name"
-      aria-label="Scene name"
-      value={edit @typed}
-      on.change={rename()}
-      on.keydown.escape={@typed = name}
-    />
   </div>
 }

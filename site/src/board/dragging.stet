@@ -1,11 +1,11 @@
 // The wire that's being dragged out of a socket.
 import page
 import widgets/toasts
+import ../naming
 import ../rules/gear { Node, Wire }
-import ../state/focus
-import ../state/naming
-import ../state/plan
 import ../rules/words
+import ../state/focus
+import ../state/plan
 import ./curves { Point }
 import ./layout { Layout, board_width }
 
@@ -27,10 +27,7 @@ pub live drag: Drag? = if @held is some(it) and focus.selected == it.from { it }
 
 pub fn start(from: Node, event: PointerEvent) {
   if event.button != 0 { return }
-
-  // A finger, unlike a mouse, leaves the focus in a name field.
-  naming.begin_press()
-  for field in ["name", "scene-name"] { Window.report_change(field) }
+  naming.notice_grab()
   @pressed = Press { from, pointer: event.id, x: event.client_x, y: event.client_y }
 }
 
@@ -46,7 +43,7 @@ pub fn follow(event: PointerEvent) {
 }
 
 pub fn release(layout: Layout, event: PointerEvent) {
-  naming.end_press()
+  naming.notice_drop()
   if @pressed is some(press) { focus.select(press.from) }
   if @drag is some(drag) and drag.pointer == event.id and point_of(event) is some(point) {
     if layout.node_at(point) is some(to) and to != drag.from and is_in_sight(event) {

@@ -1,8 +1,8 @@
 // The bar under the board, which has the settings of whatever is selected.
 import icons { Icon }
+import ../naming { NameField }
 import ../rules/gear { Computer, Node }
 import ../state/focus
-import ../state/naming
 import ../state/plan
 import ../rules/words
 import ./dragging
@@ -53,7 +53,7 @@ view Settings(node: Node) {
     return
   }
 
-  <NameField node={node} key={plan.rig.name(node)}/>
+  <NameField named={:thing(node)} name={plan.rig.name(node)} class="name"/>
   if node is :sound(id) and plan.rig.gear.sounds.get(id) is some(sound) {
     <ComputerChoice node={node} current={sound.computer}/>
     // The pointer finds the tip on the label, and the keyboard on the switch.
@@ -102,14 +102,4 @@ view ComputerChoice(node: Node, current: Computer) {
       </button>
     }
   </div>
-}
-
-view NameField(node: Node) {
-  var typed = plan.rig.name(node)
-
-  fn rename() {
-    if not naming.submit(:thing(node), @typed) { @typed = plan.rig.name(node) }
-  }
-
-  <input id="name" class="name" aria-label="Name" value={edit @typed} on.change={rename()}/>
 }

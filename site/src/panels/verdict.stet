@@ -1,5 +1,6 @@
 // The verdict on the plan, and the suggested fix when she asks for one.
 import icons { Icon }
+import ../naming { ClickBeforeSaving }
 import ../rules/gear { Node, Wire }
 import ../rules/report { are_all_clear, total_problems }
 import ../rules/suggestion { MuteChanges, has_hard_wired_danger }
@@ -89,10 +90,9 @@ view Proposal(current: Advice) {
   <Answers current={current}/>
 }
 
-// Saving a scene's name withdraws the suggestion. So a press here only takes the focus from a name
-// field once it has been answered.
+// Saving a scene's name withdraws the suggestion, and these buttons with it.
 view Answers(current: Advice) {
-  <div class="row" role="presentation" on.mousedown.prevent={} on.click={Window.focus("verdict")}>
+  <ClickBeforeSaving class="row" then_focus="verdict">
     if current.suggestion is not none {
       <button class="primary" on.click={advice.accept()}>"Apply"</button>
     }
@@ -102,7 +102,7 @@ view Answers(current: Advice) {
       </button>
     }
     <button class="ghost" on.click={advice.dismiss()}>"Not now"</button>
-  </div>
+  </ClickBeforeSaving>
 }
 
 view Changes(title: Str, wires: List<Wire>, ...div) {
