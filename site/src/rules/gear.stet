@@ -57,9 +57,11 @@ pub data Sound {
   is_hard_wired: Bool = false,
 }
 
+pub fn Sound.is_secret_from(self, listener: Listener) -> Bool { @is_private and listener.is_public }
+
 // Whether this listener must not hear the sound, whatever was wished.
 pub fn Sound.is_barred_from(self, listener: Listener) -> Bool {
-  (@is_private and listener.is_public) or (@kind == :chat and listener == :teammates)
+  @is_secret_from(listener) or (@kind == :chat and listener == :teammates)
 }
 
 pub fn Sound.wish(self, wishes: Wishes, listener: Listener) -> Wish {

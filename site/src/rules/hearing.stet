@@ -32,7 +32,7 @@ pub data Hearing {
 pub fn Hearing.is_heard(self) -> Bool { not @paths.is_empty() }
 
 pub fn Hearing.has(self, fault: Fault) -> Bool {
-  is_secret = @sound.is_private and @listener.is_public
+  is_secret = @sound.is_secret_from(@listener)
   match fault {
     :private_leak => @is_heard() and is_secret
     :muted_leak => not @blocked.is_empty() and is_secret

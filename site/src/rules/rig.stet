@@ -1,10 +1,11 @@
-// A rig is the gear, the wires between it, and its scenes. These are all the ways to change one.
+// A rig is the gear, the wires between it, and its scenes. These are all the ways to change one,
+// and to look things up in it.
 import json { Json }
-import unicode
 import ./gear {
-  Channel, ChannelId, Computer, Gear, Listener, Name, Node, Place, Sound, SoundId, SoundKind, Wire,
-  Wish, max_channels, max_sounds,
+  Channel, ChannelId, Computer, Gear, Listener, Node, Place, Sound, SoundId, SoundKind, Wire, Wish,
+  max_channels, max_sounds,
 }
+import ./names { NameError, name_from, reading_of, unused_name }
 import ./old_rig { RigV1 }
 import ./scene { Scene, SceneId, can_share_a_rig, carries_over, first_scene, max_scenes }
 
@@ -251,34 +252,9 @@ pub fn Rig.remove_scene(edit self, at: Int) {
   if @scenes.size > 1 { _ = @scenes.remove(at) }
 }
 
-// What a reader gets from a name, whatever its capitals, its spacing and its characters that don't
-// show.
-pub fn reading_of(name: Str) -> Text {
-  shown = unicode.split_where(name, unicode.is_default_ignorable).join("")
-  unicode.name_key(unicode.words(shown).join(" "))
-}
-
 pub fn Rig.node_named(self, name: Str) -> Node? {
   reading = reading_of(name)
   @gear.nodes().first_where(node => reading_of(@name(node)) == reading)
-}
-
-fn unused_name(stem: Str, is_taken: fn(Str) -> Bool) -> Name {
-  var name: Text = stem, number = 1
-  while is_taken(name) {
-    number += 1
-    name = "{stem} {number}"
-  }
-
-  name
-}
-
-pub type NameError = blank | too_long | taken
-
-fn name_from(typed: Str) -> Name {
-  trimmed = unicode.trim(typed)
-  if reading_of(trimmed).is_empty() { fail NameError.blank }
-  Name.of(trimmed) else fail NameError.too_long
 }
 
 // Paths and the checklist speak of things by name, so no two may share one.

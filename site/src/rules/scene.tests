@@ -1,6 +1,7 @@
 import json
 import ./examples { Example, named }
-import ./rig { NameError, Rig }
+import ./names { NameError }
+import ./rig { Rig }
 
 // Live, and Be right back, which mutes Aux cable and doesn't want Voice on the stream.
 fn two_scenes() -> Rig {

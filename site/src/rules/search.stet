@@ -111,7 +111,7 @@ fn Search.flaws_beyond(self, current: Sketch, tolerated: FlawSet) -> List<Flaw> 
 // A loop or a private leak, which no suggestion may leave.
 fn Search.is_urgent(self, flaw: Flaw) -> Bool {
   match (sketch.node_at(flaw.from), sketch.node_at(flaw.to)) {
-    (:sound(id), :listener(listener)) => @rig.gear.sounds[id].is_private and listener.is_public
+    (:sound(id), :listener(listener)) => @rig.gear.sounds[id].is_secret_from(listener)
     else => flaw.kind == :feedback
   }
 }

@@ -190,7 +190,7 @@ fn goal_of(rig: Rig, id: SoundId, listener: Listener) -> Goal {
     to: pin_of(:listener(listener)),
     wanted,
     unwanted,
-    is_secret: sound.is_private and listener.is_public,
+    is_secret: sound.is_secret_from(listener),
     can_echo: sound.kind == :voice and listener == :you,
   }
 }

@@ -1,7 +1,8 @@
 // The setup checklist, which turns a rig into things to do.
 import ./gear { Computer, Listener, Node, Place, Wire, Wish }
+import ./names { reading_of }
 import ./paths { upstream }
-import ./rig { Rig, reading_of }
+import ./rig { Rig }
 import ./scene { Scene, SceneId, first_scene_id }
 import ./words { device_of, list_of }
 
@@ -190,6 +191,8 @@ pub fn tick_name(scene: SceneId?, step: Str) -> Text {
 }
 
 // What a step's words leave unsaid: where it's done, or which wires and mutes a sound check tries.
+// Contexts are saved with the ticks, and those from before there were mutes say `through`. So a
+// check with no mute on its way is still `through`, or those ticks would no longer match.
 pub type Context = on(Computer) | through(Set<Wire>) | through_mutes(Set<Wire>, Set<Node>)
 
 // The keys are the ticks' names.

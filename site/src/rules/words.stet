@@ -1,8 +1,9 @@
 // The sentences that the page builds from a rig.
 import ./gear { Listener, Node, Place, max_name_length }
+import ./names { NameError }
 import ./paths { reaches }
 import ./report { Feedback, Problem, Report, total_problems }
-import ./rig { NameError, Rig }
+import ./rig { Rig }
 import ./scene { Scene }
 
 pub fn what_it_can_feed(rig: Rig, node: Node) -> Text {
