@@ -7,6 +7,18 @@
   --bad: light-dark(#b3202c, #ff7b7b);
   --iffy: light-dark(#8a5a00, #ffc15e);
   --good: light-dark(#13703f, #6fdfa6);
+
+  /* Each color that's used in more than one place, from the darkest to the lightest. */
+  --ink: #0d0c14;
+  --sunken: #14121d;
+  --dusk: #1b1927;
+  --raised: #252236;
+  --raised-top: #2e2a42;
+  --howl: #ff3b4e;
+  --bright-border: #8d86b3;
+  --soft-text: #b4b1c2;
+  --pale: #c9c4e4;
+  --highlight: #fff;
 }
 
 /* Each sound has a color, which goes by its id. */

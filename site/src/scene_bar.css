@@ -20,7 +20,10 @@
   border-radius: var(--radius);
   box-shadow: none;
 }
-.scenes :global([aria-selected="true"]) { border-color: #fff; background: #2e2a42 }
+.scenes :global([aria-selected="true"]) {
+  border-color: var(--highlight);
+  background: var(--raised-top);
+}
 bdi { overflow: hidden; text-overflow: ellipsis }
 .badge { flex: none }
 

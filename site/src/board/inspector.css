@@ -10,12 +10,12 @@
 .inspector.open {
   position: sticky;
   bottom: 8px;
-  border: 1px solid #8d86b3;
-  background: #252236;
+  border: 1px solid var(--bright-border);
+  background: var(--raised);
   box-shadow: 0 0 24px #000a;
 }
 
-p { margin: 0; color: #b4b1c2; font-size: 0.8125rem }
+p { margin: 0; color: var(--soft-text); font-size: 0.8125rem }
 b { color: var(--foreground) }
 .name { width: 11rem }
 label { overflow-wrap: anywhere }

@@ -9,23 +9,23 @@
   padding: 0 16px;
   border: 1px solid #45405e;
   border-radius: 9px;
-  background: linear-gradient(#2e2a42, #252236);
+  background: linear-gradient(var(--raised-top), var(--raised));
   box-shadow: 0 2px 8px #0007;
   font-weight: 600;
   text-align: start;
 }
-.face:hover { border-color: #8d86b3 }
+.face:hover { border-color: var(--bright-border) }
 .face :global(svg) { flex: none; color: var(--sound, #aaa4c9) }
 
 .sound .face {
   border-color: color-mix(in srgb, var(--sound) 55%, transparent);
-  background: color-mix(in srgb, var(--sound) 13%, #1b1927);
+  background: color-mix(in srgb, var(--sound) 13%, var(--dusk));
 }
-.cable .face { border-radius: 21px; background: #14121d }
-.listener .face { border-color: #d9d5ee; background: #e9e6f7; color: #1b1927 }
+.cable .face { border-radius: 21px; background: var(--sunken) }
+.listener .face { border-color: #d9d5ee; background: #e9e6f7; color: var(--dusk) }
 .listener .face :global(svg) { color: inherit }
 
-.is-muted .face { border: 1px dashed #b4b1c2; background: #14121d }
+.is-muted .face { border: 1px dashed var(--soft-text); background: var(--sunken) }
 .is-muted :global(.label) { text-decoration: line-through }
 .mute-tag {
   position: absolute;
@@ -37,15 +37,15 @@
   padding: 0 6px;
   translate: -50%;
   border-radius: 8px;
-  background: #c9c4e4;
-  color: #0d0c14;
+  background: var(--pale);
+  color: var(--ink);
   font-size: 0.6875rem;
   line-height: 15px;
   white-space: nowrap;
   --sound: currentColor;
 }
 .to-mute { background: var(--bad) }
-.to-unmute { background: #fff }
+.to-unmute { background: var(--highlight) }
 
 /* The pin is under the socket whose wires it holds, where it's clear of a mute's tag. */
 .hard-wired {
@@ -57,10 +57,10 @@
   width: 16px;
   height: 16px;
   border-radius: 4px;
-  background: #c9c4e4;
-  box-shadow: 0 0 0 2px #0d0c14;
+  background: var(--pale);
+  box-shadow: 0 0 0 2px var(--ink);
   font-size: 0.75rem;
-  --sound: #0d0c14;
+  --sound: var(--ink);
 }
 .cable .hard-wired { right: auto; left: -12px }
 
@@ -71,7 +71,7 @@
   width: 20px;
   border-radius: 50%;
   background: var(--iffy);
-  box-shadow: 0 0 0 2px #0d0c14;
+  box-shadow: 0 0 0 2px var(--ink);
   font-weight: 800;
   line-height: 20px;
   text-align: center;
@@ -86,7 +86,7 @@
   gap: 3px;
   translate: -50%;
   border-radius: 6px;
-  background: #0d0c14;
+  background: var(--ink);
 }
 .lamps:has(i) { padding: 3px 5px }
 .lamps i {
@@ -103,16 +103,22 @@
 .socket {
   width: 13px;
   height: 13px;
-  border: 2px solid #8d86b3;
+  border: 2px solid var(--bright-border);
   border-radius: 50%;
-  background: #0d0c14;
+  background: var(--ink);
 }
-.socket.out { background: var(--sound, #c9c4e4); border-color: #0d0c14; width: 15px; height: 15px }
-.socket.out { cursor: grab; touch-action: none }
+.socket.out {
+  width: 15px;
+  height: 15px;
+  border-color: var(--ink);
+  background: var(--sound, var(--pale));
+  cursor: grab;
+  touch-action: none;
+}
 .socket.out::after { content: ""; position: absolute; inset: -10px }
 .socket.out:hover { scale: 1.3 }
 
-.face[aria-pressed="true"] { outline: 2px solid #fff; outline-offset: 2px }
+.face[aria-pressed="true"] { outline: 2px solid var(--highlight); outline-offset: 2px }
 .dim .face, .dim .lamps { filter: brightness(0.62) saturate(0.5) }
 
 .plug {
@@ -123,10 +129,10 @@
   padding: 0;
   border: 2px solid var(--good);
   border-radius: 50%;
-  background: #0d0c14;
+  background: var(--ink);
   color: var(--good);
 }
-.plug.plugged { border-color: #0d0c14; background: #fff; color: #0d0c14 }
+.plug.plugged { border-color: var(--ink); background: var(--highlight); color: var(--ink) }
 .plug:hover { scale: 1.15 }
 
 @container (width < 640px) {

@@ -1,11 +1,16 @@
 svg { position: absolute; inset: 0; width: 100%; height: 100%; pointer-events: none }
 polyline { fill: none; stroke-linejoin: round; vector-effect: non-scaling-stroke }
 
-.sleeve { stroke: #0d0c14; opacity: 0.75 }
-.looping .sleeve { stroke: #ff3b4e; opacity: 1; filter: drop-shadow(0 0 7px #ff3b4e) }
+.sleeve { stroke: var(--ink); opacity: 0.75 }
+.looping .sleeve { stroke: var(--howl); opacity: 1; filter: drop-shadow(0 0 7px var(--howl)) }
 .idle { stroke: #6d6985; stroke-width: 2 }
 .strand { stroke: var(--sound); stroke-width: 2.2; transition: opacity 0.15s }
-.loose { stroke: #fff; stroke-width: 2.5; stroke-dasharray: 2 6; stroke-linecap: round }
+.loose {
+  stroke: var(--highlight);
+  stroke-width: 2.5;
+  stroke-dasharray: 2 6;
+  stroke-linecap: round;
+}
 
 .wire { transition: opacity 0.15s }
 .dim { opacity: 0.16 }
@@ -19,4 +24,4 @@ polyline { fill: none; stroke-linejoin: round; vector-effect: non-scaling-stroke
 
 .previewing .wire:not(.lit) { opacity: 0.22 }
 .to-unplug { stroke: var(--bad); stroke-width: 3.5; stroke-dasharray: 0 7; stroke-linecap: round }
-.to-plug { stroke: #fff; stroke-width: 4 }
+.to-plug { stroke: var(--highlight); stroke-width: 4 }

@@ -41,7 +41,13 @@
 }
 .tile:hover { border-color: var(--foreground) }
 b { color: var(--tone); font-size: 0.8125rem }
-small { display: flex; align-items: center; gap: 3px; color: #b4b1c2; font-size: 0.6875rem }
+small {
+  display: flex;
+  align-items: center;
+  gap: 3px;
+  color: var(--soft-text);
+  font-size: 0.6875rem;
+}
 
 @media (width < 480px) {
   .name { font-size: 0.75rem }

@@ -6,7 +6,7 @@
   border-radius: var(--radius);
   background: var(--card);
 }
-.problem:hover, .problem:has([aria-pressed="true"]) { border-color: #8d86b3 }
+.problem:hover, .problem:has([aria-pressed="true"]) { border-color: var(--bright-border) }
 
 header { display: flex; align-items: center; gap: 8px }
 header > * { flex: none }
