@@ -1,14 +1,37 @@
 import json
 import test_tabs { css, open_tab, role, wait }
 import ./helpers {
-  carry_to_another_browser, choose_example, desktop, hard_wired, has_wire, lit_wires, open_example,
-  open_file, open_page, open_rig, problems, toggle_hard_wired,
+  ask_for_fix, carry_to_another_browser, choose_example, desktop, hard_wired, has_wire, lit_wires,
+  open_example, open_file, open_page, open_rig, problems, toggle_hard_wired,
 }
 import ./rules/drawn_rigs { rigs_with_scenes }
 import ./rules/examples { Example }
 import ./rules/fixed_rigs { export_before_scenes }
 
 with test_tabs
+
+test "README.md's example goes from five problems to the checklist, as it says" {
+  tab = open_tab("/")
+  expect tab.is_visible("5 problems to fix")
+    and problems(tab) == [
+      "Viewers and the recording hear Family call, which is private",
+      "Teammates hear an echo of Team chat",
+      "Viewers and the recording hear Voice twice",
+      "The recording hears Music, but shouldn't",
+      "You can't hear Alerts",
+    ]
+  tab.click("Alerts")
+  tab.click("Plug Alerts into Monitor")
+  expect tab.is_visible("4 problems to fix")
+  ask_for_fix(tab)
+  expect tab.texts(css(".verdict h3")) == ["8 changes would fix everything"]
+  tab.click("Apply")
+  expect tab.texts(css(".verdict h3")) == ["Ready to go live"]
+  tab.click("Setup checklist")
+  steps = tab.texts(css("aside section label"))
+  expect steps.size == 27 and tab.texts(css("aside section h3")).last() == "Sound check"
+  expect steps[0] == "Connect Return cable from the Streaming PC to the Gaming PC."
+}
 
 test "opening an example can be undone and redone, by button or by key" {
   tab = open_example("Start from scratch")

@@ -360,7 +360,7 @@ test "when a private leak is hard-wired all the way, the page says why it offers
   expect tab.texts(css(".verdict button")) == ["Not now"]
 }
 
-test "a plan that was saved before things could be hard-wired gets the suggestion that it did" {
+test "a plan that was saved before things could be hard-wired opens, and can be mended" {
   tab = open_page(rig: export_before_hard_wiring)
   expect scenes(tab) == ["Live 1 problem", "Be right back 1 problem"]
   ask_for_fix(tab)
