@@ -282,10 +282,10 @@ In the code, a plan is a `Rig`, and a sound, channel, cable or listener is a `No
 | panels/ | It draws the table, the problems, the suggested fix and the checklist. |
 | helpers.tests | It has the page tests' ways to open, work and read the page. |
 
-In rules/, fixed_rigs.tests and drawn_rigs.tests make the tests' plans, and
-recorded_suggestions.tests catches a suggestion that changes by accident. model.tests is the slow
-model, and follower.tests follows a checklist. Keep those two and the spec functions apart from the
-code that they check, however alike they look.
+In rules/, fixed_rigs.tests and drawn_rigs.tests make the tests' plans, and search.tests catches a
+suggestion that changes by accident. model.tests is the slow model, and follower.tests follows a
+checklist. Keep those two and the spec functions apart from the code that they check, however alike
+they look.
 
 The page uses Stet's look, data table, undo, uploads, icons, menus, tabs, toasts, tooltips and
 shortcuts. It leaves out these parts:

@@ -1,4 +1,4 @@
-// recorded_suggestions.tests checks that the answers for some drawn plans stay just as they are.
+// search.tests checks that the answers for some drawn plans stay just as they are.
 import ./drawn_rigs {
   Tweak, calmed, endangered_rigs, hard_wired_rigs, random_rigs, rigs_with_scenes, roundabout_rigs,
   spoiled_rigs, tweaked,

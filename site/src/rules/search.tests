@@ -3,7 +3,6 @@
 import json
 import ./drawn_rigs { hard_wired_rigs, random_rigs, rigs_with_scenes }
 import ./gear { Wire }
-import ./rig { Rig }
 import ./suggestion { missing_channel, suggest }
 
 fn spelled(rig: Rig, wires: [Wire]) -> Text {
